@@ -1,0 +1,23 @@
+// What the tests of the routes share. They run the real server beside an empty database, on a
+// simulated network and clock.
+import keys { FakeKeys }
+import server/db { Schema }
+import server/scenarios { TestClient, as_user }
+import server/test_db
+import ./database
+import ./main
+
+const admin_key: Str = "the admin's key for tests"
+
+// The test database accepts any client, so its password is empty.
+pub fn test_keys() -> FakeKeys {
+  FakeKeys.with_keys([("DATABASE_URL", "".bytes), ("ADMIN_KEY", admin_key.bytes)])
+}
+
+pub fn with_server(scene: fn()) { test_db.run(main.main, database.Migrations.steps, scene) }
+
+pub fn with_key(name: Str, key: Str) -> TestClient {
+  as_user(name).with_header("authorization", "Bearer {key}")
+}
+
+pub fn admin() -> TestClient { with_key("admin", admin_key) }

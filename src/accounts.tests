@@ -1,6 +1,6 @@
 import keys
 import server/scenarios { anonymous }
-import ./scenes { admin, test_keys, with_key, with_server }
+import ./scenes { add_person, admin, test_keys, with_key, with_server }
 
 with scenarios
 with Keys, KeyChecks = test_keys()
@@ -12,5 +12,29 @@ test "the admin adds an account, and a stranger can't" {
     expect with_key("eve", "a guess at the key").post("/accounts", ana).status() == 401
     expect admin().post("/accounts", `{"name":"ana","role":"boss"}`).status() == 400
     expect admin().post("/accounts", ana).int_at("id") == 2
+  })
+}
+
+test "only maintainers manage accounts" {
+  with_server(() => {
+    for person in [add_person("ana", :designer), add_person("bia", :component_owner)] {
+      expect person.get("/accounts").status() == 403
+      expect person.post("/accounts", `{"name":"eve","role":"maintainer"}`).status() == 403
+      expect person.post("/accounts/1/key", "").status() == 403
+    }
+
+    listed = add_person("caio", :maintainer).get("/accounts")
+    expect listed.int_at("items.size") == 4
+    expect listed.json_at("items.2") == `{"id":3,"name":"bia","role":"component_owner"}`
+  })
+}
+
+test "a new key ends the last one" {
+  with_server(() => {
+    caio = add_person("caio", :maintainer)
+    key = admin().post("/accounts/2/key", "").text_at("key")
+    expect caio.get("/accounts").status() == 401
+    expect with_key("caio", key).get("/accounts").status() == 200
+    expect admin().post("/accounts/3/key", "").status() == 404
   })
 }

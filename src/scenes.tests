@@ -1,9 +1,11 @@
 // What the tests of the routes share. They run the real server beside an empty database, on a
 // simulated network and clock.
+import json
 import keys { FakeKeys }
 import server/db { Schema }
 import server/scenarios { TestClient, as_user }
 import server/test_db
+import ./access { Role }
 import ./database
 import ./main
 
@@ -21,3 +23,10 @@ pub fn with_key(name: Str, key: Str) -> TestClient {
 }
 
 pub fn admin() -> TestClient { with_key("admin", admin_key) }
+
+pub fn add_person(name: Str, role: Role) -> TestClient {
+  id = admin()
+    .post("/accounts", json.object().put("name", name).put("role", role).finish())
+    .int_at("id")
+  with_key(name, admin().post("/accounts/{id}/key", "").text_at("key"))
+}

@@ -1,0 +1,131 @@
+// The tokens and themes of a design system, and the ways to change them.
+//
+// Aliases and components refer to a token by an id that it keeps for life, so a rename has nothing
+// to rewrite. A catalog may have loops and missing targets, as long as it isn't released.
+import ./values { Kind, Value }
+
+pub const max_tokens = 5_000
+pub const max_themes = 32
+
+// The one theme that has no parent. It's always there.
+pub const base: Name = "base"
+
+// The name of a token or a theme. It's ASCII, so that two names that look alike are alike.
+pub type Name = Text
+  where is_name(it),
+    "must be 1 to 100 letters, digits, dots, dashes or underscores, starting with a letter or digit"
+
+fn is_name(text: Str) -> Bool {
+  first = text.bytes.first() else return false
+  text.size <= 100
+    and (first.is_letter() or first.is_digit())
+    and text.bytes.all(c => c.is_letter() or c.is_digit() or c is '.' | '-' | '_')
+}
+
+pub type TokenId = distinct Int
+pub type Definition = literal(Value) | alias(TokenId)
+
+// A theme holds only what it overrides.
+pub data Theme { parent: Name?, definitions: Map<TokenId, Definition> = Map() }
+
+pub type Catalog {
+  // A name also has an id while it's only an alias's target, or after its token has been removed.
+  // That lets edits come in any order, and lets a report name what's missing.
+  pub readonly ids: Map<Name, TokenId>,
+  pub readonly kinds: Map<TokenId, Kind>,  // The tokens that exist.
+  pub readonly themes: Map<Name, Theme>,
+  next_id: Int,
+}
+
+pub table Refusal | reason: Literal {
+  unknown_token   | "there's no token of that name"
+  unknown_theme   | "there's no theme of that name"
+  name_taken      | "that name is taken"
+  base_is_fixed   | "the base theme can't be removed or given a parent"
+  too_many_tokens | "there can't be more than 5,000 tokens"
+  too_many_themes | "there can't be more than 32 themes"
+}
+
+pub fn Catalog.new() -> Catalog {
+  themes = Map.of_pairs([(copy base, Theme { parent: none })])
+  Catalog { ids: Map(), kinds: Map(), themes, next_id: 1 }
+}
+
+// ## Tokens
+
+// Returns the token of that name, if it exists.
+pub fn Catalog.token(self, name: Name) -> TokenId? {
+  id = try @ids.get(name)
+  if @kinds.has(id) { id } else { none }
+}
+
+// Returns the name's id, whether or not such a token exists yet.
+pub fn Catalog.reserve(edit self, name: Name) -> TokenId {
+  if @ids.get(name) is some(id) { return id }
+  id = TokenId(@next_id)
+  @next_id += 1
+  @ids[name] = id
+  id
+}
+
+pub fn Catalog.add_token(edit self, name: Name, kind: Kind) {
+  if @token(name) is not none { fail Refusal.name_taken }
+  if @kinds.size >= max_tokens { fail Refusal.too_many_tokens }
+  id = @reserve(name)
+  @kinds[id] = kind
+}
+
+pub fn Catalog.remove_token(edit self, name: Name) {
+  id = @token(name) else fail Refusal.unknown_token
+  @kinds.swap_remove(id)
+  for _, edit theme in @themes { theme.definitions.swap_remove(id) }
+}
+
+// A reserved name is refused too, since whatever waits for that name would capture this token.
+pub fn Catalog.rename_token(edit self, from: Name, to: Name) {
+  claim succeeds == ((old self).token(from) is not none and not (old @ids).has(to))
+  claim if succeeds {
+    @token(to) == (old self).token(from) and @token(from) is none
+  }
+
+  claim every other: Name {
+    if other != from and other != to { @token(other) == (old self).token(other) }
+  }
+
+  claim identical(@themes, old @themes) and identical(@kinds, old @kinds)
+
+  id = @token(from) else fail Refusal.unknown_token
+  if @ids.has(to) { fail Refusal.name_taken }
+  @ids.swap_remove(from)
+  @ids[to] = id
+}
+
+// With none, the theme goes back to what it inherits.
+pub fn Catalog.define(edit self, token: Name, theme: Name, definition: Definition?) {
+  id = @token(token) else fail Refusal.unknown_token
+  edit layer = @themes.get(theme) else fail Refusal.unknown_theme
+  if definition is some(given) {
+    layer.definitions[id] = given
+  } else {
+    layer.definitions.swap_remove(id)
+  }
+}
+
+// ## Themes
+
+pub fn Catalog.add_theme(edit self, name: Name, parent: Name) {
+  if @themes.has(name) { fail Refusal.name_taken }
+  if @themes.size >= max_themes { fail Refusal.too_many_themes }
+  @themes[name] = Theme { parent }
+}
+
+pub fn Catalog.set_parent(edit self, name: Name, parent: Name) {
+  if name == base { fail Refusal.base_is_fixed }
+  edit theme = @themes.get(name) else fail Refusal.unknown_theme
+  theme.parent = parent
+}
+
+pub fn Catalog.remove_theme(edit self, name: Name) {
+  if name == base { fail Refusal.base_is_fixed }
+  if @themes.swap_remove(name) is none { fail Refusal.unknown_theme }
+}

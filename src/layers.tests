@@ -1,0 +1,32 @@
+import ./catalog { Catalog, base }
+
+// Each is a theme and its parent.
+fn with_themes(themes: [(Name, Name)]) -> Catalog {
+  var draft = Catalog.new()
+  for (name, parent) in themes { draft.add_theme(name, parent) }
+  draft
+}
+
+test "the nearest theme that defines a token wins" {
+  var draft = with_themes([("natal", "dark"), ("dark", base), ("junina", base)])
+  draft.add_token("ink", :color)
+  ink = draft.reserve("ink")
+  black = Definition.alias(draft.reserve("black"))
+  white = Definition.alias(draft.reserve("white"))
+  draft.define("ink", "dark", white)
+  expect definitions_in(draft.themes, base).is_empty()
+
+  draft.define("ink", base, black)
+  expect definitions_in(draft.themes, "natal").get(ink) == white
+  expect definitions_in(draft.themes, "junina").get(ink) == black
+
+  draft.define("ink", "dark", none)
+  expect definitions_in(draft.themes, "natal").get(ink) == black
+}
+
+test "a line of parents ends at the base, a loop or a missing theme" {
+  expect ancestry(with_themes([("a", "b"), ("b", base)]).themes, "a") == :rooted
+  expect ancestry(with_themes([("a", "a")]).themes, "a") == :looped
+  expect ancestry(with_themes([("a", "b"), ("b", "c"), ("c", "b")]).themes, "a") == :looped
+  expect ancestry(with_themes([("a", "b"), ("b", "c")]).themes, "a") == :missing("c")
+}

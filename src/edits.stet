@@ -1,0 +1,83 @@
+// The edits that a proposal is made of, as designers write them.
+import json { Json }
+import ./catalog { Catalog, Definition, Name, Refusal, base }
+import ./values { Kind, Value }
+
+// A definition that names its target. An alias is written in braces, as in the Design Tokens
+// format.
+pub type Written = literal(Value) | alias(Name)
+
+pub Written is Shown {
+  fn text(self) -> Text {
+    match self {
+      :literal(value) => "{value}"
+      :alias(target) => "\{{target}}"
+    }
+  }
+}
+
+pub Written is FromText {
+  misfit = `must be a color such as #ffe600, a size such as 16px, or an alias such as {brand}`
+
+  fn read(text: Str) -> Written? {
+    rest = text.strip_prefix("\{") else return :literal(try Value.read(text))
+    :alias(try Name.of(copy try rest.strip_suffix("}")))
+  }
+}
+
+pub data AddToken { token: Name, kind: Kind, value: Written? = none }  // The value is for base.
+pub data RenameToken { token: Name, to: Name }
+pub data RemoveToken { token: Name }
+pub data SetValue { token: Name, theme: Name = base, value: Written }
+pub data UnsetValue { token: Name, theme: Name = base }
+pub data PlaceTheme { theme: Name, parent: Name = base }
+pub data RemoveTheme { theme: Name }
+
+pub type Edit =
+  | add_token(AddToken)
+  | rename_token(RenameToken)
+  | remove_token(RemoveToken)
+  | set_value(SetValue)
+  | unset_value(UnsetValue)
+  | add_theme(PlaceTheme)
+  | set_parent(PlaceTheme)
+  | remove_theme(RemoveTheme)
+
+pub Edit is Json { tag = :member("op") }
+
+pub data RefusedEdit { index: Int, refusal: Refusal }
+
+// Returns the catalog as the edits leave it, when they're made in order.
+pub fn apply(take before: Catalog, edits: [Edit]) -> Catalog {
+  var draft = before
+  for index, one in edits {
+    apply_one(edit draft, one) catch refusal { fail RefusedEdit { index, refusal } }
+  }
+
+  draft
+}
+
+fn apply_one(edit draft: Catalog, one: Edit) {
+  match one {
+    :add_token(add) => {
+      draft.add_token(add.token, add.kind)
+      if add.value is some(value) { set_value(edit draft, add.token, base, value) }
+    }
+    :rename_token(rename) => draft.rename_token(rename.token, rename.to)
+    :remove_token(remove) => draft.remove_token(remove.token)
+    :set_value(set) => set_value(edit draft, set.token, set.theme, set.value)
+    :unset_value(unset) => draft.define(unset.token, unset.theme, none)
+    :add_theme(place) => draft.add_theme(place.theme, place.parent)
+    :set_parent(place) => draft.set_parent(place.theme, place.parent)
+    :remove_theme(remove) => draft.remove_theme(remove.theme)
+  }
+}
+
+fn set_value(edit draft: Catalog, token: Name, theme: Name, value: Written) {
+  definition: Definition = match value {
+    :literal(literal) => :literal(literal)
+    :alias(target) => :alias(draft.reserve(target))
+  }
+
+  draft.define(token, theme, definition)
+}

@@ -1,0 +1,27 @@
+// A small design system that several tests start from.
+import json
+import ./catalog { Catalog }
+import ./edits { Edit }
+
+// natal inherits from dark, and dark from base.
+pub const marketplace: Str = `
+  {"op":"add_theme","theme":"dark"}
+  {"op":"add_theme","theme":"natal","parent":"dark"}
+  {"op":"add_token","token":"text","kind":"color","value":"{black}"}
+  {"op":"add_token","token":"surface","kind":"color","value":"{white}"}
+  {"op":"add_token","token":"black","kind":"color","value":"#000"}
+  {"op":"add_token","token":"white","kind":"color","value":"#fff"}
+  {"op":"add_token","token":"gap","kind":"size","value":"16px"}
+  {"op":"set_value","token":"text","theme":"dark","value":"{white}"}
+  {"op":"set_value","token":"surface","theme":"dark","value":"{black}"}
+  {"op":"set_value","token":"black","theme":"natal","value":"#030"}
+  `
+
+// Tests write one edit on each line.
+pub fn as_list(lines: Str) -> Text { "[{lines.lines().join(",")}]" }
+
+pub fn edited(before: Catalog, lines: Str) -> Catalog {
+  edits.apply(before, json.decode_strict<List<Edit>>(as_list(lines)))
+}
+
+pub fn sample() -> Catalog { edited(Catalog.new(), marketplace) }

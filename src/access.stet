@@ -1,12 +1,14 @@
 // Who is calling, and which rows they may reach. A statement takes each table from one of these
 // functions, so a handler can't forget the rule.
 
+import error
 import json { Json }
 import keys
 import sql { Row }
 import server/auth
-import server/http { Staff }
+import server/http { SignedIn, Staff }
 import server/tables
+import server/verbs
 
 // ## Callers
 
@@ -15,7 +17,31 @@ pub type Role = designer | component_owner | maintainer
 pub Role is Json
 pub Role is Row
 
+pub type Reader = SignedIn<Text>  // Every role may read the whole design system.
 pub type Maintainer = Staff<Text>
+
+// A designer or a maintainer.
+pub check Designer { pub person: Person }
+
+pub Designer is verbs.Caller<Text> {
+  checks = ["component_owner"]
+  fn admit(take by: SignedIn<Text>, _: (), edit _: verbs.NoDatabase) -> Designer {
+    Designer { person: acting_as(by, :designer) }
+  }
+}
+
+pub data Person { id: Int, is_maintainer: Bool }
+
+// A maintainer may do whatever another role may.
+fn acting_as(caller: SignedIn<Text>, role: Role) -> Person {
+  is_maintainer = caller.role == Int(Role.maintainer)
+  if caller.role != Int(role) and not is_maintainer { fail error.forbidden() }
+  Person { id: account_id(caller), is_maintainer }
+}
+
+pub fn account_id(caller: SignedIn<Text>) -> Int {
+  caller.id.to_int() else panic("sign_in gives an account's id")
+}
 
 // The first migration adds this account, which is a maintainer.
 const admin_id: Str = "1"
@@ -49,4 +75,21 @@ Accounts is tables.OfMember {
 
 pub fn accounts(maintainer: Maintainer) -> sql.Writable<Accounts, sql.Everyone> {
   Accounts.whole().for_staff(maintainer)
+}
+
+// ## Proposals
+
+pub type Proposals {}
+
+Proposals is tables.Shared {
+  name = "proposal"
+  fixed = ["author_id", "title", "edits"]
+}
+
+pub fn proposals(_: Reader) -> sql.Rows<Proposals> { Proposals.rows().read_only() }
+
+// A designer's own, or for a maintainer, everyone's.
+pub fn proposals_to_change(designer: Designer) -> sql.Writable<Proposals, sql.Everyone> {
+  if designer.person.is_maintainer { return Proposals.rows() }
+  Proposals.rows().restrict_to("author_id = {designer.person.id}")
 }

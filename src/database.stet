@@ -1,5 +1,6 @@
 // The tables. Every statement in the program is checked against them.
 import server/db
+import server/db_rules
 import server/idempotency_sql
 
 pub type Migrations {}
@@ -20,6 +21,26 @@ pub Migrations is db.Schema {
           key_hash bytea unique);
         insert into account (name, role) values ('admin', 'maintainer')
         """,
+    ),
+    db.step(
+      "create_proposal",
+      """
+        create table proposal (
+          id bigserial primary key,
+          author_id bigint not null references account,
+          title text not null,
+          edits jsonb not null,
+          status text not null default 'open' check (status in ('open', 'closed', 'released')),
+          created_at timestamptz not null default now());
+        create index proposal_by_status on proposal (status, id)
+        """,
+    ),
+
+    // What a maintainer has reviewed can't be swapped for something else, or brought back.
+    db_rules.on_update(
+      "proposal_is_settled_once",
+      "proposal",
+      "old.status = 'open' and new.edits = old.edits",
     ),
   ]
 }

@@ -3,11 +3,12 @@
 import json
 import keys { FakeKeys }
 import server/db { Schema }
-import server/scenarios { TestClient, as_user }
+import server/scenarios { Reply, TestClient, as_user }
 import server/test_db
 import ./access { Role }
 import ./database
 import ./main
+import ./samples
 
 const admin_key: Str = "the admin's key for tests"
 
@@ -29,4 +30,12 @@ pub fn add_person(name: Str, role: Role) -> TestClient {
     .post("/accounts", json.object().put("name", name).put("role", role).finish())
     .int_at("id")
   with_key(name, admin().post("/accounts/{id}/key", "").text_at("key"))
+}
+
+pub fn try_proposing(designer: TestClient, lines: Str) -> Reply {
+  designer.post("/proposals", `{"title":"Some edits","edits":` + samples.as_list(lines) + "}")
+}
+
+pub fn propose(designer: TestClient, lines: Str) -> Int {
+  try_proposing(designer, lines).int_at("id")
 }

@@ -1,0 +1,76 @@
+// Designers propose edits. A proposal never changes, so to mend one, close it and make another.
+import error
+import format
+import json { Json }
+import sql { Row }
+import server/db { Page, Tx }
+import server/http { Created }
+import server/owned
+import server/row
+import server/verbs { Verbs }
+import ./access { Designer, Reader }
+import ./edits { Edit }
+
+pub fn add_routes(edit router: http.Router<Text>) {
+  router.read("GET /proposals", list_proposals)
+  router.read("GET /proposals/:id", show_proposal)
+  router.change("POST /proposals/:id/close", close)
+
+  // One proposal may import a whole design system.
+  router.with(http.Options { max_body: 2_000_000, cpu: 5s }, group => {
+    group.change("POST /proposals", add_proposal)
+  })
+}
+
+pub type Status = open | closed | released
+pub Status is Json
+pub Status is Row
+
+pub type Edits = distinct List<Edit>
+pub Edits is Json { is_saved = true }
+
+data Summary is Json, Row {
+  id: Int,
+  title: Text,
+  author_id: Int,
+  status: Status,
+  created_at: Moment,
+}
+
+data Proposal is Json, Row { summary: format.Flat<Summary>, edits: json.AsText<Edits> }
+data Filter is http.Query { status: Status? = none }
+
+fn list_proposals(reader: Reader, filter: Filter, paging: owned.Wanted<100>) -> Page<Summary> {
+  var rows = access.proposals(reader)
+  if filter.status is some(status) { rows = rows.where("status = {status}") }
+  db.page<Summary>(rows, "id desc", paging.page())
+}
+
+fn show_proposal(reader: Reader, id: Int) -> Proposal {
+  error.found(db.find<Proposal>(access.proposals(reader), id))
+}
+
+type Title = Text where 1 <= it.char_count() <= 200
+type SomeEdits = List<Edit> where not it.is_empty(), "can't be empty"
+
+data NewProposal is Json { title: Title, edits: SomeEdits }
+data Added is Json, Row { id: Int }
+
+fn add_proposal(designer: Designer, edit tx: Tx, new: NewProposal) -> Created<Added> {
+  Created(row.required(tx.execute_one<Added>("""
+    insert into {access.proposals_to_change(designer)} (author_id, title, edits)
+    values ({designer.person.id}, {new.title}, {json.AsText(Edits(new.edits))})
+    returning id
+    """)))
+}
+
+// Someone else's proposal gets 404.
+fn close(designer: Designer, edit tx: Tx, id: Int) {
+  rows = access.proposals_to_change(designer)
+  if error.found(tx.find<Summary>(rows, id)).status != :open { fail not_open() }
+  tx.must_change("update {rows} set status = 'closed' where id = {id}")
+}
+
+fn not_open() -> error.Error {
+  error.conflict("that proposal has been released or closed", code: "not_open")
+}

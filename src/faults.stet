@@ -1,0 +1,81 @@
+// What stops a release: a loop, a missing target or a value of the wrong kind, in any theme.
+import ./aliases { Resolved }
+import ./catalog { Catalog, Name, TokenId }
+import ./layers
+import ./values { Kind }
+
+// A token that has to give a value of some kind. A token's declaration is such a need, in each
+// theme where it has a definition, and so is a component's use of it, in every theme.
+pub data Need { token: TokenId, kind: Kind }
+
+pub type Fault =
+  | theme_loop
+  | missing_parent(Name)
+  | alias_loop(TokenId)
+  | missing_target(token: TokenId, target: TokenId)
+  | wrong_kind(Need)
+
+pub spec fn gives(resolved: Resolved, token: TokenId, kind: Kind) -> Bool {
+  match kind {
+    :color => resolved.get(token) is some(:value(:color(_)))
+    :size => resolved.get(token) is some(:value(:size(_)))
+  }
+}
+
+pub spec fn is_sound(draft: Catalog, theme: Name, resolved: Resolved, needs: Set<Need>) -> Bool {
+  layers.is_rooted(draft.themes, theme, draft.themes.size)
+    and every token, _ in resolved {
+      draft.kinds.get(token) is some(kind) and gives(resolved, token, kind)
+    }
+    and every need in needs { gives(resolved, need.token, need.kind) }
+}
+
+pub fn Need.fault(self, resolved: Resolved) -> Fault? {
+  claim (result is none) == gives(resolved, @token, @kind)
+
+  match resolved.get(@token) else :missing(@token) {
+    :value(value) => if value.kind() == @kind { none } else { :wrong_kind(self) }
+    :missing(target) => :missing_target(@token, target)
+    :looped => :alias_loop(@token)
+  }
+}
+
+// Returns each of the theme's faults once. `resolved` is that theme's.
+pub fn in_theme(draft: Catalog, theme: Name, resolved: Resolved, needs: Set<Need>) -> Set<Fault> {
+  claim result.is_empty() == is_sound(draft, theme, resolved, needs)
+
+  var found = Set<Fault>()
+  match layers.ancestry(draft.themes, theme) {
+    :rooted => {}
+    :looped => found.add(:theme_loop)
+    :missing(parent) => found.add(:missing_parent(parent))
+  }
+
+  for token, _ in resolved {
+    kind = draft.kinds.get(token) else panic("a token's definitions are removed with it")
+    if Need { token, kind }.fault(resolved) is some(fault) { found.add(fault) }
+  }
+
+  for need in needs {
+    if need.fault(resolved) is some(fault) { found.add(fault) }
+  }
+
+  found
+}
+
+// Only `approve` makes one, and a release can't be saved without it.
+pub check Approved { pub catalog: Catalog }
+
+pub fn approve(take draft: Catalog, needs: Set<Need>) -> Approved? {
+  claim (result is not none) == every theme, _ in draft.themes {
+    is_sound(draft, theme, aliases.resolve(draft, theme), needs)
+  }
+
+  claim if result is some(approved) { identical(approved.catalog, draft) }
+
+  for theme, _ in draft.themes {
+    if not in_theme(draft, theme, aliases.resolve(draft, theme), needs).is_empty() { return none }
+  }
+
+  Approved { catalog: draft }
+}

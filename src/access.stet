@@ -36,11 +36,11 @@ pub data Person { id: Int, is_maintainer: Bool }
 fn acting_as(caller: SignedIn<Text>, role: Role) -> Person {
   is_maintainer = caller.role == Int(Role.maintainer)
   if caller.role != Int(role) and not is_maintainer { fail error.forbidden() }
-  Person { id: account_id(caller), is_maintainer }
+  Person { id: account_id(caller.id), is_maintainer }
 }
 
-pub fn account_id(caller: SignedIn<Text>) -> Int {
-  caller.id.to_int() else panic("sign_in gives an account's id")
+pub fn account_id(caller_id: Str) -> Int {
+  caller_id.to_int() else panic("sign_in gives an account's id")
 }
 
 // The first migration adds this account, which is a maintainer.
@@ -86,10 +86,24 @@ Proposals is tables.Shared {
   fixed = ["author_id", "title", "edits"]
 }
 
-pub fn proposals(_: Reader) -> sql.Rows<Proposals> { Proposals.rows().read_only() }
+pub fn proposals() -> sql.Rows<Proposals> { Proposals.rows().read_only() }
 
 // A designer's own, or for a maintainer, everyone's.
 pub fn proposals_to_change(designer: Designer) -> sql.Writable<Proposals, sql.Everyone> {
   if designer.person.is_maintainer { return Proposals.rows() }
   Proposals.rows().restrict_to("author_id = {designer.person.id}")
 }
+
+pub fn proposals_to_release(_: Maintainer) -> sql.Writable<Proposals, sql.Everyone> {
+  Proposals.rows()
+}
+
+// ## Releases
+
+pub type Releases {}
+Releases is tables.Shared { name = "release" }
+
+pub fn releases() -> sql.Rows<Releases> { Releases.rows().read_only() }
+
+// package.stet lets only history.stet call this.
+pub fn releases_to_add(_: Maintainer) -> sql.Writable<Releases, sql.Everyone> { Releases.rows() }

@@ -2,6 +2,8 @@
 //
 // Aliases and components refer to a token by an id that it keeps for life, so a rename has nothing
 // to rewrite. A catalog may have loops and missing targets, as long as it isn't released.
+import error
+import json { Json }
 import ./values { Kind, Value }
 
 pub const max_tokens = 5_000
@@ -37,7 +39,9 @@ pub type Catalog {
   next_id: Int,
 }
 
-pub table Refusal | reason: Literal {
+pub Catalog is Json { is_saved = true }
+
+pub table Refusal | reason: error.Sentence {
   unknown_token   | "there's no token of that name"
   unknown_theme   | "there's no theme of that name"
   name_taken      | "that name is taken"
@@ -67,6 +71,9 @@ pub fn Catalog.reserve(edit self, name: Name) -> TokenId {
   @ids[name] = id
   id
 }
+
+// Frees the names that no token has. Ids aren't used again.
+pub fn Catalog.forget_reserved(edit self) { @ids.retain((_, id) => @kinds.has(id)) }
 
 pub fn Catalog.add_token(edit self, name: Name, kind: Kind) {
   if @token(name) is not none { fail Refusal.name_taken }

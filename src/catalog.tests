@@ -39,6 +39,8 @@ test "a rename keeps the id, and frees the old name for another token" {
   expect catalog.rename_token("ink", "paper") fails :name_taken
   catalog.remove_token("paper")
   expect catalog.rename_token("ink", "paper") fails :name_taken
+  catalog.forget_reserved()
+  catalog.rename_token("ink", "paper")
 }
 
 test "the base theme stays, and other themes have to exist" {

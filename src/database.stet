@@ -42,5 +42,20 @@ pub Migrations is db.Schema {
       "proposal",
       "old.status = 'open' and new.edits = old.edits",
     ),
+
+    // A release is always read whole and never changes, so its catalog is one document.
+    db.step(
+      "create_release",
+      """
+        create table release (
+          version bigint primary key check (version >= 1),
+          proposal_id bigint not null unique references proposal,
+          maintainer_id bigint not null references account,
+          released_at timestamptz not null default now(),
+          catalog jsonb not null)
+        """,
+    ),
+    db_rules.on_update("release_never_changes", "release", "false"),
+    db_rules.on_delete("release_is_never_deleted", "release", "false"),
   ]
 }

@@ -9,7 +9,9 @@ import server/owned
 import server/row
 import server/verbs { Verbs }
 import ./access { Designer, Reader }
+import ./catalog { Catalog }
 import ./edits { Edit }
+import ./history
 
 pub fn add_routes(edit router: http.Router<Text>) {
   router.read("GET /proposals", list_proposals)
@@ -40,14 +42,14 @@ data Summary is Json, Row {
 data Proposal is Json, Row { summary: format.Flat<Summary>, edits: json.AsText<Edits> }
 data Filter is http.Query { status: Status? = none }
 
-fn list_proposals(reader: Reader, filter: Filter, paging: owned.Wanted<100>) -> Page<Summary> {
-  var rows = access.proposals(reader)
+fn list_proposals(_: Reader, filter: Filter, paging: owned.Wanted<100>) -> Page<Summary> {
+  var rows = access.proposals()
   if filter.status is some(status) { rows = rows.where("status = {status}") }
   db.page<Summary>(rows, "id desc", paging.page())
 }
 
-fn show_proposal(reader: Reader, id: Int) -> Proposal {
-  error.found(db.find<Proposal>(access.proposals(reader), id))
+fn show_proposal(_: Reader, id: Int) -> Proposal {
+  error.found(db.find<Proposal>(access.proposals(), id))
 }
 
 type Title = Text where 1 <= it.char_count() <= 200
@@ -56,7 +58,9 @@ type SomeEdits = List<Edit> where not it.is_empty(), "can't be empty"
 data NewProposal is Json { title: Title, edits: SomeEdits }
 data Added is Json, Row { id: Int }
 
+// A proposal with faults is accepted, since its report is how a designer finds them.
 fn add_proposal(designer: Designer, edit tx: Tx, new: NewProposal) -> Created<Added> {
+  _ = draft(history.latest(edit tx).catalog, new.edits)
   Created(row.required(tx.execute_one<Added>("""
     insert into {access.proposals_to_change(designer)} (author_id, title, edits)
     values ({designer.person.id}, {new.title}, {json.AsText(Edits(new.edits))})
@@ -69,6 +73,21 @@ fn close(designer: Designer, edit tx: Tx, id: Int) {
   rows = access.proposals_to_change(designer)
   if error.found(tx.find<Summary>(rows, id)).status != :open { fail not_open() }
   tx.must_change("update {rows} set status = 'closed' where id = {id}")
+}
+
+// Fails unless the proposal is open.
+pub fn open_edits(edit tx: Tx, id: Int) -> List<Edit> {
+  proposal = error.found(tx.find<Proposal>(access.proposals(), id))
+  if proposal.summary.value.status != :open { fail not_open() }
+  proposal.edits.value.value
+}
+
+// An edit that fitted when it was proposed may no longer fit a later release.
+pub fn draft(take released: Catalog, proposed: [Edit]) -> Catalog {
+  edits.apply(released, proposed) catch refused {
+    conflict = error.conflict(refused.refusal.reason, code: "edit_refused")
+    fail error.with_field(conflict, "edits[{refused.index}]")
+  }
 }
 
 fn not_open() -> error.Error {

@@ -39,3 +39,12 @@ pub fn try_proposing(designer: TestClient, lines: Str) -> Reply {
 pub fn propose(designer: TestClient, lines: Str) -> Int {
   try_proposing(designer, lines).int_at("id")
 }
+
+pub fn try_releasing(maintainer: TestClient, proposal: Int, over: Int) -> Reply {
+  maintainer.post("/proposals/{proposal}/release", json.object().put("over", over).finish())
+}
+
+// Proposes the edits, and releases them over that version.
+pub fn publish(lines: Str, over: Int) {
+  expect try_releasing(admin(), propose(admin(), lines), over).int_at("version") == over + 1
+}

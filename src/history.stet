@@ -1,0 +1,25 @@
+// The stored releases. Version 0 is the empty catalog, and has no row.
+import json
+import sql { Row }
+import server/db { Tx }
+import ./access { Maintainer }
+import ./catalog { Catalog }
+import ./faults { Approved }
+
+pub data Release { version: Int, catalog: Catalog }
+
+data Stored is Row { version: Int, catalog: json.AsText<Catalog> }
+
+pub fn latest(edit tx: Tx) -> Release {
+  stored = tx.one<Stored>(
+    "select version, catalog from {access.releases()} order by version desc limit 1"
+  ) else return Release { version: 0, catalog: Catalog.new() }
+  Release { version: stored.version, catalog: stored.catalog.value }
+}
+
+pub fn add(edit tx: Tx, by: Maintainer, version: Int, proposal_id: Int, approved: Approved) {
+  tx.execute("""
+    insert into {access.releases_to_add(by)} (version, proposal_id, maintainer_id, catalog)
+    values ({version}, {proposal_id}, {access.account_id(by.id)}, {json.AsText(approved.catalog)})
+    """)
+}

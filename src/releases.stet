@@ -1,0 +1,43 @@
+// Maintainers release proposals.
+import error
+import json { Json }
+import server/db { Tx }
+import server/http { Created }
+import server/verbs { Verbs }
+import ./access { Maintainer }
+import ./faults
+import ./history
+import ./proposals
+
+pub fn add_routes(edit router: http.Router<Text>) {
+  router.change("POST /proposals/:id/release", release)
+}
+
+// `over` is the version that the maintainer compared the proposal with.
+data Review is Json { over: Int }
+data Released is Json { version: Int }
+
+fn release(maintainer: Maintainer, edit tx: Tx, id: Int, review: Review) -> Created<Released> {
+  proposed = proposals.open_edits(edit tx, id)
+  latest = history.latest(edit tx)
+  if review.over != latest.version {
+    fail error.conflict(
+      "the latest release is {latest.version}, so review the proposal over that",
+      code: "stale_review",
+    )
+  }
+
+  var draft = proposals.draft(latest.catalog, proposed)
+  draft.forget_reserved()
+  approved = faults.approve(draft, Set()) else fail error.conflict(
+    "a theme would have faults, which the proposal's report lists",
+    code: "has_faults",
+  )
+
+  version = latest.version + 1
+  history.add(edit tx, maintainer, version, id, approved)
+  tx.must_change(
+    "update {access.proposals_to_release(maintainer)} set status = 'released' where id = {id}"
+  )
+  Created(Released { version })
+}

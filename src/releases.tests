@@ -1,0 +1,98 @@
+import keys
+import tasks
+import server/scenarios
+import server/test_db
+import ./samples { marketplace }
+import ./scenes {
+  add_person, admin, propose, publish, test_keys, try_proposing, try_releasing, with_server,
+}
+
+with scenarios
+with Keys, KeyChecks = test_keys()
+
+const wider: Str = `{"op":"set_value","token":"gap","value":"20px"}`
+
+fn release_count() -> Int { test_db.rows("select version from release").size }
+
+test "only a maintainer releases, and only an open proposal" {
+  with_server(() => {
+    (ana, bia) = (add_person("ana", :designer), add_person("bia", :component_owner))
+    id = propose(ana, marketplace)
+    expect try_releasing(ana, id, over: 0).status() == 403
+    expect try_releasing(bia, id, over: 0).status() == 403
+    expect try_releasing(admin(), id, over: 0).int_at("version") == 1
+    expect ana.get("/proposals/{id}").text_at("status") == "released"
+    expect try_releasing(admin(), id, over: 1).text_at("code") == "not_open"
+
+    closed = propose(ana, wider)
+    expect ana.post("/proposals/{closed}/close", "").status() == 204
+    expect try_releasing(admin(), closed, over: 1).text_at("code") == "not_open"
+    expect try_releasing(admin(), 99, over: 1).status() == 404
+  })
+}
+
+test "a fault in any theme refuses the release" {
+  with_server(() => {
+    publish(marketplace, over: 0)
+    for faulty in [
+      `{"op":"set_value","token":"white","theme":"natal","value":"{text}"}`,
+      `{"op":"set_value","token":"white","theme":"natal","value":"{snow}"}`,
+      `{"op":"set_value","token":"gap","theme":"natal","value":"{text}"}`,
+      `{"op":"set_value","token":"text","theme":"natal","value":"2px"}`,
+      `{"op":"set_parent","theme":"dark","parent":"natal"}`,
+      `{"op":"remove_theme","theme":"dark"}`,
+    ] {
+      refused = try_releasing(admin(), propose(admin(), faulty), over: 1)
+      expect refused.status() == 409 and refused.text_at("code") == "has_faults"
+    }
+
+    expect release_count() == 1
+  })
+}
+
+test "two proposals that are each sound can't be released into a loop" {
+  with_server(() => {
+    publish(marketplace, over: 0)
+    first = propose(admin(), `{"op":"set_value","token":"black","value":"{white}"}`)
+    second = propose(admin(), `{"op":"set_value","token":"white","value":"{black}"}`)
+    expect try_releasing(admin(), first, over: 1).status() == 201
+    expect try_releasing(admin(), second, over: 1).text_at("code") == "stale_review"
+    expect try_releasing(admin(), second, over: 2).text_at("code") == "has_faults"
+  })
+}
+
+test "an edit has to fit the latest release, when it's proposed and when it's released" {
+  with_server(() => {
+    refused = try_proposing(admin(), wider)
+    expect refused.status() == 409 and refused.text_at("field") == "edits[0]"
+
+    publish(marketplace, over: 0)
+    id = propose(admin(), wider)
+    publish(`{"op":"rename_token","token":"gap","to":"space"}`, over: 1)
+    expect try_releasing(admin(), id, over: 2).text_at("code") == "edit_refused"
+  })
+}
+
+test "when two maintainers release over one version at once, only one does" {
+  with_server(() => {
+    publish(marketplace, over: 0)
+    maintainers = [admin(), add_person("caio", :maintainer)]
+    ids = [propose(admin(), wider), propose(admin(), wider)]
+    replies = simulate(
+      only: [],
+      () => tasks.map_index(2, i => try_releasing(maintainers[i], ids[i], over: 1)),
+    )
+    expect replies.count(reply => reply.status() == 201) == 1
+    expect replies.any(reply => reply.status() == 409 and reply.text_at("code") == "stale_review")
+    expect release_count() == 2
+  })
+}
+
+test "a retry doesn't release twice, even if a reply is lost" {
+  with_server(() => {
+    (retrying, id) = (admin().with_header("idempotency-key", "k"), propose(admin(), marketplace))
+    _ = simulate(only: [:lost_reply], () => try_releasing(retrying, id, over: 0))
+    expect try_releasing(retrying, id, over: 0).int_at("version") == 1
+    expect release_count() == 1
+  })
+}

@@ -63,6 +63,11 @@ pub fn Catalog.token(self, name: Name) -> TokenId? {
   if @kinds.has(id) { id } else { none }
 }
 
+pub type Names = Map<TokenId, Name>
+
+// Includes the reserved names, so it has each id that's in a definition.
+pub fn Catalog.names(self) -> Names { Map.of_pairs(@ids.map((name, id) => (id, name))) }
+
 // Returns the name's id, whether or not such a token exists yet.
 pub fn Catalog.reserve(edit self, name: Name) -> TokenId {
   if @ids.get(name) is some(id) { return id }

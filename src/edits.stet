@@ -1,6 +1,6 @@
 // The edits that a proposal is made of, as designers write them.
 import json { Json }
-import ./catalog { Catalog, Definition, Name, Refusal, base }
+import ./catalog { Catalog, Definition, Name, Names, Refusal, base }
 import ./values { Kind, Value }
 
 // A definition that names its target. An alias is written in braces, as in the Design Tokens
@@ -22,6 +22,13 @@ pub Written is FromText {
   fn read(text: Str) -> Written? {
     rest = text.strip_prefix("\{") else return :literal(try Value.read(text))
     :alias(try Name.of(copy try rest.strip_suffix("}")))
+  }
+}
+
+pub fn written(definition: Definition, names: Names) -> Written {
+  match definition {
+    :literal(value) => :literal(value)
+    :alias(target) => :alias(names[target])
   }
 }
 

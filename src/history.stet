@@ -10,11 +10,22 @@ pub data Release { version: Int, catalog: Catalog }
 
 data Stored is Row { version: Int, catalog: json.AsText<Catalog> }
 
+fn Stored.release(take self) -> Release { Release { version: @version, catalog: @catalog.value } }
+
+fn empty() -> Release { Release { version: 0, catalog: Catalog.new() } }
+
 pub fn latest(edit tx: Tx) -> Release {
   stored = tx.one<Stored>(
     "select version, catalog from {access.releases()} order by version desc limit 1"
-  ) else return Release { version: 0, catalog: Catalog.new() }
-  Release { version: stored.version, catalog: stored.catalog.value }
+  ) else return empty()
+  stored.release()
+}
+
+pub fn numbered(edit tx: Tx, version: Int) -> Release? {
+  if version == 0 { return empty() }
+  stored =
+    try tx.one<Stored>("select version, catalog from {access.releases()} where version = {version}")
+  stored.release()
 }
 
 pub fn add(edit tx: Tx, by: Maintainer, version: Int, proposal_id: Int, approved: Approved) {

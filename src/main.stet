@@ -12,12 +12,14 @@ import ./access { Role }
 import ./accounts
 import ./database
 import ./proposals
+import ./published
 import ./releases
 
 fn add_routes(edit router: http.Router<Text>) {
   accounts.add_routes(edit router)
   proposals.add_routes(edit router)
   releases.add_routes(edit router)
+  published.add_routes(edit router)
   router.health("/healthz", () => true)
 }
 

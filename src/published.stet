@@ -1,0 +1,79 @@
+// Shows what has been released: each version's definitions, and its values in a theme.
+import error
+import json { Json }
+import sql { Row }
+import server/db { Page, Tx }
+import server/http
+import server/owned
+import server/verbs { Verbs }
+import ./access { Reader }
+import ./aliases
+import ./catalog { Name, Names, TokenId }
+import ./edits { Written }
+import ./history { Release }
+import ./values { Kind, Value }
+
+pub fn add_routes(edit router: http.Router<Text>) {
+  router.read("GET /releases", list_releases)
+  router.query("GET /releases/:version", show_definitions)
+  router.query("GET /releases/:version/themes/:theme", show_values)
+}
+
+data Summary is Json, Row {
+  version: Int,
+  proposal_id: Int,
+  maintainer_id: Int,
+  released_at: Moment,
+}
+
+fn list_releases(_: Reader, paging: owned.Wanted<100>) -> Page<Summary> {
+  db.page<Summary>(access.releases(), "version desc", paging.page())
+}
+
+// `version` is a number or "latest".
+fn find_release(edit tx: Tx, version: Str) -> Release {
+  if version == "latest" { return history.latest(edit tx) }
+  error.found(history.numbered(edit tx, error.found(version.to_int())))
+}
+
+data ThemeView { parent: Name?, values: Map<Name, Written> }
+ThemeView is Json { writes_null = true }
+
+data Definitions is Json { version: Int, tokens: Map<Name, Kind>, themes: Map<Name, ThemeView> }
+
+fn show_definitions(_: Reader, edit tx: Tx, version: Str) -> Definitions {
+  release = find_release(edit tx, version)
+  names = release.catalog.names()
+  var themes = Map<Name, ThemeView>()
+  for name in release.catalog.themes.keys().sorted() {
+    theme = release.catalog.themes[name]
+    written = by_name(theme.definitions, names, definition => edits.written(definition, names))
+    themes[name] = ThemeView { parent: theme.parent, values: written }
+  }
+
+  Definitions {
+    version: release.version,
+    tokens: by_name(release.catalog.kinds, names, kind => kind),
+    themes,
+  }
+}
+
+data Values is Json { version: Int, theme: Name, values: Map<Name, Value> }
+
+fn show_values(_: Reader, edit tx: Tx, version: Str, theme: Name) -> Values {
+  release = find_release(edit tx, version)
+  if not release.catalog.themes.has(theme) { fail error.not_found() }
+  resolved = by_name(aliases.resolve(release.catalog, theme), release.catalog.names(), outcome => {
+    :value(value) = outcome else panic("a release has no faults")
+    value
+  })
+
+  Values { version: release.version, theme, values: resolved }
+}
+
+// The result is in order of name.
+fn by_name<T, U>(by_id: Map<TokenId, T>, names: Names, show: fn(T) -> U) -> Map<Name, U> {
+  var entries = by_id.map((id, item) => (copy names[id], show(item)))
+  entries.sort_by(entry => entry.0[..])
+  Map.of_pairs(entries)
+}

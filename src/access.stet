@@ -30,6 +30,16 @@ pub Designer is verbs.Caller<Text> {
   }
 }
 
+// A component owner or a maintainer.
+pub check Owner { pub person: Person }
+
+pub Owner is verbs.Caller<Text> {
+  checks = ["designer"]
+  fn admit(take by: SignedIn<Text>, _: (), edit _: verbs.NoDatabase) -> Owner {
+    Owner { person: acting_as(by, :component_owner) }
+  }
+}
+
 pub data Person { id: Int, is_maintainer: Bool }
 
 // A maintainer may do whatever another role may.
@@ -107,3 +117,20 @@ pub fn releases() -> sql.Rows<Releases> { Releases.rows().read_only() }
 
 // package.stet lets only history.stet call this.
 pub fn releases_to_add(_: Maintainer) -> sql.Writable<Releases, sql.Everyone> { Releases.rows() }
+
+// ## Components
+
+pub type Components {}
+
+Components is tables.Shared {
+  name = "component"
+  fixed = ["owner_id"]
+}
+
+pub fn components() -> sql.Rows<Components> { Components.rows().read_only() }
+
+// An owner's own, or for a maintainer, everyone's.
+pub fn components_to_change(owner: Owner) -> sql.Writable<Components, sql.Everyone> {
+  if owner.person.is_maintainer { return Components.rows() }
+  Components.rows().restrict_to("owner_id = {owner.person.id}")
+}

@@ -57,5 +57,15 @@ pub Migrations is db.Schema {
     ),
     db_rules.on_update("release_never_changes", "release", "false"),
     db_rules.on_delete("release_is_never_deleted", "release", "false"),
+    db.step(
+      "create_component",
+      """
+        create table component (
+          id bigserial primary key,
+          owner_id bigint not null references account,
+          name text not null unique,
+          usage jsonb not null)
+        """,
+    ),
   ]
 }

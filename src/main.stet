@@ -10,6 +10,7 @@ import server/db { Db }
 import server/http
 import ./access { Role }
 import ./accounts
+import ./components
 import ./database
 import ./proposals
 import ./published
@@ -20,6 +21,7 @@ fn add_routes(edit router: http.Router<Text>) {
   proposals.add_routes(edit router)
   releases.add_routes(edit router)
   published.add_routes(edit router)
+  components.add_routes(edit router)
   router.health("/healthz", () => true)
 }
 

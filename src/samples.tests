@@ -25,3 +25,6 @@ pub fn edited(before: Catalog, lines: Str) -> Catalog {
 }
 
 pub fn sample() -> Catalog { edited(Catalog.new(), marketplace) }
+
+pub const card: Str =
+  `{"name":"Card","pairs":[{"text":"text","background":"surface"}],"sizes":["gap"]}`

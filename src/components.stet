@@ -1,0 +1,136 @@
+// Component owners register the tokens that their components use.
+import error
+import format
+import json { Json }
+import sql { Row }
+import server/db { Page, Tx }
+import server/http { Created }
+import server/owned
+import server/row
+import server/verbs { Verbs }
+import ./access { Owner, Reader }
+import ./catalog { Catalog, Name, TokenId, base }
+import ./history
+import ./usage { Pair, Usage }
+import ./values { Kind }
+
+const max_components = 1_000
+
+pub fn add_routes(edit router: http.Router<Text>) {
+  router.read("GET /components", list_components)
+  router.query("GET /components/:id", show_component)
+  router.change("POST /components", add_component)
+  router.change("PUT /components/:id", replace_component)
+  router.change("DELETE /components/:id", remove_component)
+}
+
+type ComponentName = Text where 1 <= it.char_count() <= 100
+data NamedPair { text: Name, background: Name }
+type Pairs = List<NamedPair> where it.size <= 100
+type Tokens = List<Name> where it.size <= 100
+
+// A component as its owner writes it.
+data Registration is Json {
+  name: ComponentName,
+  pairs: Pairs = [],
+  colors: Tokens = [],
+  sizes: Tokens = [],
+}
+
+data Summary is Json, Row { id: Int, owner_id: Int, name: Text }
+
+fn list_components(_: Reader, paging: owned.Wanted<100>) -> Page<Summary> {
+  db.page<Summary>(access.components(), "id", paging.page())
+}
+
+data Stored is Row { id: Int, owner_id: Int, name: ComponentName, usage: json.AsText<Usage> }
+data Details is Json { id: Int, owner_id: Int, registration: format.Flat<Registration> }
+
+fn show_component(_: Reader, edit tx: Tx, id: Int) -> Details {
+  stored = error.found(tx.find<Stored>(access.components(), id))
+  (used, names) = (stored.usage.value, history.latest(edit tx).catalog.names())
+  registration = Registration {
+    name: stored.name,
+    pairs: used.pairs.map(pair => NamedPair {
+      text: names[pair.text],
+      background: names[pair.background],
+    }),
+    colors: used.colors.map(token => copy names[token]),
+    sizes: used.sizes.map(token => copy names[token]),
+  }
+
+  Details { id, owner_id: stored.owner_id, registration: format.Flat(registration) }
+}
+
+data Added is Json, Row { id: Int }
+
+fn add_component(owner: Owner, edit tx: Tx, new: Registration) -> Created<Added> {
+  if row.required(tx.one<Int>("select count(*) from {access.components()}")) >= max_components {
+    fail error.conflict(
+      "there can't be more than {max_components} components",
+      code: "too_many_components",
+    )
+  }
+
+  if id_of(edit tx, new.name) is not none { fail name_taken() }
+  used = new.usage(history.latest(edit tx).catalog)
+  Created(row.required(tx.execute_one<Added>("""
+    insert into {access.components_to_change(owner)} (owner_id, name, usage)
+    values ({owner.person.id}, {new.name}, {json.AsText(used)})
+    returning id
+    """)))
+}
+
+// Someone else's component gets 404, here and in `remove_component`.
+fn replace_component(owner: Owner, edit tx: Tx, id: Int, new: Registration) {
+  rows = access.components_to_change(owner)
+  _ = error.found(tx.find<Summary>(rows, id))
+  if id_of(edit tx, new.name) is some(other) and other != id { fail name_taken() }
+  used = new.usage(history.latest(edit tx).catalog)
+  tx.must_change("update {rows} set name = {new.name}, usage = {json.AsText(used)} where id = {id}")
+}
+
+fn remove_component(owner: Owner, edit tx: Tx, id: Int) {
+  tx.must_change("delete from {access.components_to_change(owner)} where id = {id}")
+}
+
+fn id_of(edit tx: Tx, name: Str) -> Int? {
+  tx.one<Int>("select id from {access.components()} where name = {name}")
+}
+
+fn name_taken() -> error.Error {
+  error.conflict("another component has that name", code: "name_taken")
+}
+
+fn Registration.usage(self, released: Catalog) -> Usage {
+  var used = Usage { pairs: Set(), colors: Set(), sizes: Set() }
+  for i, pair in @pairs {
+    used.pairs.add(Pair {
+      text: usable(released, pair.text, :color, "pairs[{i}].text"),
+      background: usable(released, pair.background, :color, "pairs[{i}].background"),
+    })
+  }
+
+  for i, name in @colors {
+    used.colors.add(usable(released, name, :color, "colors[{i}]"))
+  }
+
+  for i, name in @sizes { used.sizes.add(usable(released, name, :size, "sizes[{i}]")) }
+  used
+}
+
+// A release has no faults, and each of its themes inherits from base. So a token that base defines
+// has a value of its own kind in every theme.
+fn usable(released: Catalog, name: Name, kind: Kind, field: Str) -> TokenId {
+  token = released.token(name) else fail unusable(field, "there's no token of that name")
+  if released.kinds[token] != kind { fail unusable(field, "that token is of the wrong kind") }
+  if not released.themes[base].definitions.has(token) {
+    fail unusable(field, "that token has no value in the base theme")
+  }
+
+  token
+}
+
+fn unusable(field: Str, take reason: error.Sentence) -> error.Error {
+  error.with_field(error.conflict(reason, code: "unusable_token"), field)
+}

@@ -1,0 +1,81 @@
+import keys
+import tasks
+import server/scenarios
+import ./samples { card, marketplace }
+import ./scenes { add_person, admin, publish, test_keys, with_server }
+
+with scenarios
+with Keys, KeyChecks = test_keys()
+
+test "only its owner or a maintainer changes a component" {
+  with_server(() => {
+    publish(marketplace, over: 0)
+    (bia, edu) = (add_person("bia", :component_owner), add_person("edu", :component_owner))
+    ana = add_person("ana", :designer)
+    expect ana.post("/components", card).status() == 403
+    path = "/components/{bia.post("/components", card).int_at("id")}"
+
+    expect ana.put(path, card).status() == 403 and ana.delete(path).status() == 403
+    expect edu.put(path, card).status() == 404 and edu.delete(path).status() == 404
+    expect admin().put(path, `{"name":"Tile","colors":["black","black"]}`).status() == 204
+    expect ana.get(path).body
+      == `{"id":1,"owner_id":2,"name":"Tile","pairs":[],"colors":["black"],"sizes":[]}`
+    expect bia.put(path, card).status() == 204 and bia.put(path, card).status() == 204
+    expect ana.get("/components").text_at("items.0.name") == "Card"
+    expect bia.delete(path).status() == 204 and ana.get(path).status() == 404
+  })
+}
+
+test "a component's tokens have to work in every theme" {
+  with_server(() => {
+    publish(marketplace, over: 0)
+    publish(
+      `
+        {"op":"add_token","token":"holly","kind":"color"}
+        {"op":"set_value","token":"holly","theme":"natal","value":"#080"}
+        `,
+      over: 1,
+    )
+
+    for (body, field) in [
+      (`{"name":"A","pairs":[{"text":"ink","background":"white"}]}`, "pairs[0].text"),
+      (`{"name":"A","pairs":[{"text":"text","background":"gap"}]}`, "pairs[0].background"),
+      (`{"name":"A","colors":["white","holly"]}`, "colors[1]"),
+      (`{"name":"A","sizes":["white"]}`, "sizes[0]"),
+    ] {
+      refused = admin().post("/components", body)
+      expect refused.text_at("code") == "unusable_token" and refused.text_at("field") == field
+    }
+  })
+}
+
+test "a component follows a rename, even when the old name is used again" {
+  with_server(() => {
+    publish(marketplace, over: 0)
+    id = admin().post("/components", card).int_at("id")
+    publish(
+      `
+        {"op":"rename_token","token":"text","to":"ink"}
+        {"op":"add_token","token":"text","kind":"size","value":"1rem"}
+        `,
+      over: 1,
+    )
+    expect admin().get("/components/{id}").json_at("pairs")
+      == `[{"text":"ink","background":"surface"}]`
+  })
+}
+
+test "two components can't have one name, even if they're registered at once" {
+  with_server(() => {
+    publish(marketplace, over: 0)
+    owners = [add_person("bia", :component_owner), add_person("edu", :component_owner)]
+    statuses = simulate(
+      only: [],
+      () => tasks.map_index(2, i => owners[i].post("/components", card).status()),
+    )
+    expect statuses.sorted() == [201, 409]
+
+    id = admin().post("/components", `{"name":"Tile"}`).int_at("id")
+    expect admin().put("/components/{id}", card).text_at("code") == "name_taken"
+  })
+}

@@ -11,7 +11,7 @@ import server/verbs { Verbs }
 import ./access { Owner, Reader }
 import ./catalog { Catalog, Name, TokenId, base }
 import ./history
-import ./usage { Pair, Usage }
+import ./usage { Component, Pair, Usage }
 import ./values { Kind }
 
 const max_components = 1_000
@@ -44,6 +44,16 @@ fn list_components(_: Reader, paging: owned.Wanted<100>) -> Page<Summary> {
 }
 
 data Stored is Row { id: Int, owner_id: Int, name: ComponentName, usage: json.AsText<Usage> }
+
+pub fn all(edit tx: Tx) -> List<Component> {
+  var found = List<Component>()
+  for stored in take tx.all<Stored>("select * from {access.components()} order by id") {
+    found.push(Component { id: stored.id, name: take stored.name, usage: take stored.usage.value })
+  }
+
+  found
+}
+
 data Details is Json { id: Int, owner_id: Int, registration: format.Flat<Registration> }
 
 fn show_component(_: Reader, edit tx: Tx, id: Int) -> Details {

@@ -5,9 +5,11 @@ import server/db { Tx }
 import server/http { Created }
 import server/verbs { Verbs }
 import ./access { Maintainer }
+import ./components
 import ./faults
 import ./history
 import ./proposals
+import ./usage
 
 pub fn add_routes(edit router: http.Router<Text>) {
   router.change("POST /proposals/:id/release", release)
@@ -29,10 +31,11 @@ fn release(maintainer: Maintainer, edit tx: Tx, id: Int, review: Review) -> Crea
 
   var draft = proposals.draft(latest.catalog, proposed)
   draft.forget_reserved()
-  approved = faults.approve(draft, Set()) else fail error.conflict(
-    "a theme would have faults, which the proposal's report lists",
-    code: "has_faults",
-  )
+  approved = faults.approve(draft, usage.needs_of(components.all(edit tx)))
+    else fail error.conflict(
+      "a theme would have faults, which the proposal's report lists",
+      code: "has_faults",
+    )
 
   version = latest.version + 1
   history.add(edit tx, maintainer, version, id, approved)

@@ -2,7 +2,7 @@ import keys
 import tasks
 import server/scenarios
 import server/test_db
-import ./samples { marketplace }
+import ./samples { card, marketplace }
 import ./scenes {
   add_person, admin, propose, publish, test_keys, try_proposing, try_releasing, with_server,
 }
@@ -94,5 +94,46 @@ test "a retry doesn't release twice, even if a reply is lost" {
     _ = simulate(only: [:lost_reply], () => try_releasing(retrying, id, over: 0))
     expect try_releasing(retrying, id, over: 0).int_at("version") == 1
     expect release_count() == 1
+  })
+}
+
+test "a release can't take a token away from a component, or change its kind" {
+  with_server(() => {
+    publish(marketplace, over: 0)
+    component = admin().post("/components", card).int_at("id")
+    ids = [
+      `{"op":"remove_token","token":"gap"}`,
+      `{"op":"unset_value","token":"surface"}`,
+      `
+        {"op":"remove_token","token":"gap"}
+        {"op":"add_token","token":"gap","kind":"color","value":"#fff"}
+        `,
+    ].map(lines => propose(admin(), lines))
+
+    for id in ids {
+      expect try_releasing(admin(), id, over: 1).text_at("code") == "has_faults"
+    }
+
+    expect admin().delete("/components/{component}").status() == 204
+    expect try_releasing(admin(), ids[0], over: 1).status() == 201
+  })
+}
+
+test "a token is either removed or registered, when both are asked for at once" {
+  with_server(() => {
+    publish(marketplace, over: 0)
+    bia = add_person("bia", :component_owner)
+    id = propose(admin(), `{"op":"remove_token","token":"gap"}`)
+    statuses = simulate(only: [], () => tasks.map_index(2, i => {
+      reply = if i == 0 {
+        try_releasing(admin(), id, over: 1)
+      } else {
+        bia.post("/components", card)
+      }
+
+      reply.status()
+    }))
+
+    expect statuses.sorted() == [201, 409]
   })
 }

@@ -4,6 +4,7 @@
 // to rewrite. A catalog may have loops and missing targets, as long as it isn't released.
 import error
 import json { Json }
+import ./aliases
 import ./values { Kind, Value }
 
 pub const max_tokens = 5_000
@@ -105,6 +106,9 @@ pub fn Catalog.rename_token(edit self, from: Name, to: Name) {
   }
 
   claim identical(@themes, old @themes) and identical(@kinds, old @kinds)
+  claim every theme: Name {
+    aliases.resolve(self, theme) == aliases.resolve(old self, theme)
+  }
 
   id = @token(from) else fail Refusal.unknown_token
   if @ids.has(to) { fail Refusal.name_taken }

@@ -27,6 +27,8 @@ fn stacked(themes: Themes, theme: Name, levels: Int) -> Map<TokenId, Definition>
   if levels <= 0 { return Map() }
   layer = themes.get(theme) else return Map()
   parent = layer.parent else return layer.definitions
+
+  // allow(may-not-terminate): `levels` counts down from the number of themes, which is at most 32.
   var definitions = stacked(themes, parent, levels - 1)
   for token, definition in layer.definitions { definitions[token] = definition }
   definitions

@@ -1,0 +1,86 @@
+// What a report is made of: changed values, pairs that are hard to read, and unused tokens.
+import colors { Color }
+import ./aliases { Resolved }
+import ./catalog { Catalog, Theme, TokenId }
+import ./contrast { Ratio }
+import ./faults { Need }
+import ./usage { Pair }
+import ./values { Value }
+
+pub fn value_of(resolved: Resolved, token: TokenId) -> Value? {
+  :value(value) = try resolved.get(token) else return none
+  value
+}
+
+// Gaining a value or losing one is a change too.
+pub spec fn differs(before: Resolved, after: Resolved, token: TokenId) -> Bool {
+  (before.get(token) is some(:value(_)) or after.get(token) is some(:value(_)))
+    and before.get(token) != after.get(token)
+}
+
+pub fn changed(before: Resolved, after: Resolved) -> Set<TokenId> {
+  claim every token: TokenId { result.has(token) == differs(before, after, token) }
+
+  not_kept(before, after).union(not_kept(after, before))
+}
+
+// Returns the tokens that have a value in `one`, and don't have that value in `other`.
+fn not_kept(one: Resolved, other: Resolved) -> Set<TokenId> {
+  claim every token: TokenId {
+    result.has(token) == (one.get(token) is some(:value(_)) and one.get(token) != other.get(token))
+  }
+
+  Set.of(
+    one.keys()
+      .filter(token => one.get(token) is some(:value(_)) and one.get(token) != other.get(token))
+  )
+}
+
+pub data Measured { text: Color, background: Color, ratio: Ratio? }
+
+// It's none if either token gives no color, which is a fault.
+pub fn measure(resolved: Resolved, pair: Pair) -> Measured? {
+  :color(text) = try value_of(resolved, pair.text) else return none
+  :color(background) = try value_of(resolved, pair.background) else return none
+  Measured { text, background, ratio: contrast.ratio(text, background) }
+}
+
+// Returns the pair's colors and ratio, if it's below the threshold.
+pub fn low_contrast(resolved: Resolved, pair: Pair, threshold: Ratio) -> Measured? {
+  claim (result is not none)
+    == (resolved.get(pair.text) is some(:value(:color(text)))
+      and resolved.get(pair.background) is some(:value(:color(background)))
+      and not (contrast.ratio(text, background) is some(ratio) and ratio >= threshold))
+
+  measured = try measure(resolved, pair)
+  if contrast.is_below(measured.ratio, threshold) { measured } else { none }
+}
+
+pub spec fn points_to(theme: Theme, token: TokenId) -> Bool {
+  any _, definition in theme.definitions { definition == :alias(token) }
+}
+
+// Returns the tokens that no component needs, and that no alias in any theme points to.
+pub fn unused(draft: Catalog, needs: Set<Need>) -> Set<TokenId> {
+  claim every token: TokenId {
+    result.has(token)
+      == (draft.kinds.has(token)
+        and every need in needs { need.token != token }
+        and every _, theme in draft.themes { not points_to(theme, token) })
+  }
+
+  var tokens = Set.of(draft.kinds.keys())
+  for need in needs { tokens.swap_remove(need.token) }
+  for _, theme in draft.themes { remove_targets(edit tokens, theme) }
+  tokens
+}
+
+fn remove_targets(edit tokens: Set<TokenId>, theme: Theme) {
+  claim every token: TokenId {
+    tokens.has(token) == ((old tokens).has(token) and not points_to(theme, token))
+  }
+
+  for _, definition in theme.definitions {
+    if definition is :alias(target) { tokens.swap_remove(target) }
+  }
+}

@@ -1,0 +1,40 @@
+import ./catalog { Name, base }
+import ./samples { edited, sample }
+
+fn named(draft: Catalog, tokens: Set<TokenId>) -> Text {
+  names = draft.names()
+  tokens.map(token => copy names[token]).sorted().join(" ")
+}
+
+fn changed_in(theme: Name, lines: Str) -> Text {
+  draft = edited(sample(), lines)
+  named(draft, changed(aliases.resolve(sample(), theme), aliases.resolve(draft, theme)))
+}
+
+test "a change reaches through aliases, as far as a theme that overrides it" {
+  softer = `{"op":"set_value","token":"black","value":"#222"}`
+  expect changed_in(base, softer) == "black text"
+  expect changed_in("dark", softer) == "black surface"
+  expect changed_in("natal", softer) == ""
+}
+
+test "another way to the same value is no change, and losing a value is one" {
+  expect changed_in(base, `{"op":"set_value","token":"text","value":"#000000FF"}`) == ""
+  expect changed_in(base, `{"op":"rename_token","token":"black","to":"ink"}`) == ""
+  expect changed_in(base, `{"op":"remove_token","token":"black"}`) == "black text"
+}
+
+test "a pair is measured in the theme's own colors" {
+  var draft = sample()
+  pair = Pair { text: draft.reserve("text"), background: draft.reserve("surface") }
+  expect low_contrast(aliases.resolve(draft, "dark"), pair, 21) is none
+  expect low_contrast(aliases.resolve(draft, "natal"), pair, 21)?.ratio == 14.25
+}
+
+test "an alias in any theme is a use, and so is a component's need" {
+  var draft = sample()
+  expect named(draft, unused(draft, Set())) == "gap surface text"
+  draft = edited(draft, `{"op":"set_value","token":"black","theme":"natal","value":"{text}"}`)
+  need = Need { token: draft.reserve("gap"), kind: :size }
+  expect named(draft, unused(draft, Set.of([need]))) == "surface"
+}

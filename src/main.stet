@@ -15,10 +15,12 @@ import ./database
 import ./proposals
 import ./published
 import ./releases
+import ./reviews
 
 fn add_routes(edit router: http.Router<Text>) {
   accounts.add_routes(edit router)
   proposals.add_routes(edit router)
+  reviews.add_routes(edit router)
   releases.add_routes(edit router)
   published.add_routes(edit router)
   components.add_routes(edit router)

@@ -1,0 +1,44 @@
+// Reports on a proposal, or on the latest release as it stands.
+import server/db
+import server/http
+import server/verbs { Verbs }
+import ./access { Reader }
+import ./components
+import ./history
+import ./listing { Window }
+import ./proposals
+import ./report { Question, Report }
+
+pub fn add_routes(edit router: http.Router<Text>) {
+  router.read("GET /proposals/:id/report", report_on_proposal)
+  router.read("GET /report", report_on_latest)
+}
+
+type Limit = Int where 0 <= it <= 10_000
+data Options is http.Query { offset: Size = 0, limit: Limit = 1_000 }
+
+fn report_on_proposal(_: Reader, request: http.Request, id: Int, options: Options) -> Report {
+  answer(request, id, options)
+}
+
+fn report_on_latest(_: Reader, request: http.Request, options: Options) -> Report {
+  answer(request, none, options)
+}
+
+// The rows are read at one moment, and the connection is given back before the long work begins.
+fn answer(request: http.Request, proposal_id: Int?, options: Options) -> Report {
+  (proposed, latest, registered) = db.snapshot(tx => {
+    proposed = if proposal_id is some(id) { proposals.open_edits(edit tx, id) } else { [] }
+    (proposed, history.latest(edit tx), components.all(edit tx))
+  })
+
+  question = Question {
+    over: latest.version,
+    draft: proposals.draft(latest.catalog, proposed),
+    released: latest.catalog,
+    components: registered,
+    window: Window { offset: options.offset, limit: options.limit },
+  }
+
+  request.compute(() => report.make(question))
+}

@@ -1,0 +1,107 @@
+import keys
+import server/scenarios { Reply, anonymous }
+import ./samples { card, marketplace }
+import ./scenes { add_person, admin, propose, publish, test_keys, with_server }
+
+with scenarios
+with Keys, KeyChecks = test_keys()
+
+fn with_card(scene: fn()) {
+  with_server(() => {
+    publish(marketplace, over: 0)
+    expect admin().post("/components", card).status() == 201
+    scene()
+  })
+}
+
+fn report_on(lines: Str, query: Str = "") -> Reply {
+  admin().get("/proposals/{propose(admin(), lines)}/report?{query}")
+}
+
+test "a report has each value that changes, in each theme" {
+  with_card(() => {
+    softer = `{"op":"set_value","token":"black","value":"#222"}`
+    shown = report_on(softer)
+    expect shown.int_at("over") == 1 and shown.json_at("is_releasable") == "true"
+    expect shown.int_at("changes.total") == 4 and shown.int_at("changes.items.size") == 4
+    expect shown.json_at("changes.items.3")
+      == `{"theme":"dark","token":"surface","before":"#000000","after":"#222222"}`
+
+    part = report_on(softer, "offset=3&limit=2")
+    expect part.int_at("changes.total") == 4
+    expect part.json_at("changes.items") == "[{shown.json_at("changes.items.3")}]"
+  })
+}
+
+test "a rename is reported, and changes nothing" {
+  with_card(() => {
+    shown = report_on(`
+      {"op":"rename_token","token":"black","to":"spare"}
+      {"op":"rename_token","token":"white","to":"black"}
+      {"op":"rename_token","token":"spare","to":"white"}
+      `)
+
+    expect shown.json_at("renames")
+      == `[{"from":"black","to":"white"},{"from":"white","to":"black"}]`
+    expect shown.int_at("changes.total") == 0 and shown.int_at("faults.total") == 0
+  })
+}
+
+test "a theme that's added or removed has no values on one side" {
+  with_card(() => {
+    added = report_on(`{"op":"add_theme","theme":"junina"}`)
+    expect added.json_at("changes.items.1")
+      == `{"theme":"junina","token":"gap","before":null,"after":"16px"}`
+    removed = report_on(`{"op":"remove_theme","theme":"natal"}`)
+    expect removed.json_at("changes.items.1")
+      == `{"theme":"natal","token":"gap","before":"16px","after":null}`
+    expect removed.json_at("is_releasable") == "true"
+  })
+}
+
+test "a report names each fault" {
+  with_card(() => {
+    for (lines, first) in [
+      (
+        `{"op":"set_value","token":"gap","theme":"natal","value":"{gap}"}`,
+        `{"theme":"natal","problem":"alias_loop","token":"gap"}`,
+      ),
+      (
+        `{"op":"set_value","token":"gap","value":"{gpa}"}`,
+        `{"theme":"base","problem":"missing_target","token":"gap","target":"gpa"}`,
+      ),
+      (
+        `{"op":"remove_token","token":"gap"}`,
+        `{"theme":"base","problem":"missing_target","token":"gap","target":"gap"}`,
+      ),
+      (
+        `{"op":"set_value","token":"gap","theme":"dark","value":"{text}"}`,
+        `{"theme":"dark","problem":"wrong_kind","token":"gap","expected":"size"}`,
+      ),
+      (
+        `{"op":"set_parent","theme":"natal","parent":"natal"}`,
+        `{"theme":"natal","problem":"theme_loop"}`,
+      ),
+      (
+        `{"op":"remove_theme","theme":"dark"}`,
+        `{"theme":"natal","problem":"missing_parent","target":"dark"}`,
+      ),
+    ] {
+      shown = report_on(lines)
+      expect shown.json_at("is_releasable") == "false" and shown.json_at("faults.items.0") == first
+    }
+  })
+}
+
+test "anyone with an account sees what nothing uses" {
+  with_card(() => {
+    ana = add_person("ana", :designer)
+    expect ana.get("/report").json_at("unused") == "[]"
+    expect report_on(`{"op":"add_token","token":"spare","kind":"size"}`).json_at("unused")
+      == `["spare"]`
+    expect admin().delete("/components/1").status() == 204
+    expect ana.get("/report").json_at("unused") == `["gap","surface","text"]`
+    expect anonymous().get("/report").status() == 401
+    expect ana.get("/proposals/1/report").text_at("code") == "not_open"
+  })
+}

@@ -56,6 +56,13 @@ pub fn low_contrast(resolved: Resolved, pair: Pair, threshold: Ratio) -> Measure
   if contrast.is_below(measured.ratio, threshold) { measured } else { none }
 }
 
+// True unless the pair was the same before, or is known to have been no better.
+pub fn is_worse(before: Measured?, after: Measured) -> Bool {
+  earlier = before else return true
+  if earlier.ratio is some(was) and after.ratio is some(now) { return now < was }
+  earlier != after
+}
+
 pub spec fn points_to(theme: Theme, token: TokenId) -> Bool {
   any _, definition in theme.definitions { definition == :alias(token) }
 }

@@ -31,6 +31,20 @@ test "a pair is measured in the theme's own colors" {
   expect low_contrast(aliases.resolve(draft, "natal"), pair, 21)?.ratio == 14.25
 }
 
+fn on_white(text: Str, alpha: u8 = 255) -> Measured {
+  ink = colors.parse(text) else panic("the tests' colors are valid")
+  background = colors.rgb(255, 255, 255).with_alpha(alpha)
+  Measured { text: ink, background, ratio: contrast.ratio(ink, background) }
+}
+
+test "a pair is worse if it's new, if its ratio falls, or if it changes and can't be measured" {
+  expect is_worse(none, on_white("#999"))
+  expect is_worse(on_white("#999"), on_white("#aaa"))
+  expect not is_worse(on_white("#999"), on_white(each("#999", "#888")))
+  expect is_worse(on_white("#999"), on_white("#999", alpha: 128))
+  expect not is_worse(on_white("#999", alpha: 128), on_white("#999", alpha: 128))
+}
+
 test "an alias in any theme is a use, and so is a component's need" {
   var draft = sample()
   expect named(draft, unused(draft, Set())) == "gap surface text"

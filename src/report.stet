@@ -2,6 +2,7 @@
 import json { Json }
 import ./aliases { Resolved }
 import ./catalog { Catalog, Name, Names, TokenId }
+import ./contrast { Ratio }
 import ./faults { Fault }
 import ./findings
 import ./listing { Listing, Window }
@@ -10,10 +11,13 @@ import ./values { Kind, Value }
 
 pub data Report is Json {
   over: Int,  // The version that the draft is compared with.
+  threshold: Ratio,
   is_releasable: Bool = true,
   faults: Listing<FaultLine> = Listing {},
   renames: List<Rename> = [],
   changes: Listing<Change> = Listing {},
+  low_contrast: Listing<LowPair> = Listing {},
+  components: List<Affected> = [],
   unused: List<Name> = [],
 }
 
@@ -32,11 +36,38 @@ pub data Rename { from: Name, to: Name }
 pub data Change { theme: Name, token: Name, before: Value?, after: Value? }
 pub Change is Json { writes_null = true }
 
+// The two ratios are none where they can't be measured.
+pub data LowPair {
+  theme: Name,
+  component: Text,
+  text: Name,
+  background: Name,
+  ratio: Ratio?,
+  ratio_before: Ratio?,
+  is_worse: Bool,
+}
+
+pub LowPair is Json { writes_null = true }
+
+// Each list has the names of themes.
+pub data Affected {
+  id: Int,
+  name: Text,
+  changed_in: List<Name> = [],     // One of its tokens changes value.
+  unreadable_in: List<Name> = [],  // One of its pairs gets worse, and ends below the threshold.
+  broken_in: List<Name> = [],      // One of its tokens has no value, or one of the wrong kind.
+}
+
+fn Affected.is_untouched(self) -> Bool {
+  @changed_in.is_empty() and @unreadable_in.is_empty() and @broken_in.is_empty()
+}
+
 pub data Question {
   over: Int,
   released: Catalog,
   draft: Catalog,
   components: List<Component>,
+  threshold: Ratio,
   window: Window,
 }
 
@@ -45,26 +76,52 @@ data Comparison { theme: Name, before: Resolved, after: Resolved, changed: Set<T
 
 // Tokens go by their names in the draft, which still has those of the tokens that it removes.
 pub fn make(question: Question) -> Report {
-  (released, draft) = (question.released, question.draft)
+  (released, draft, window) = (question.released, question.draft, question.window)
   (names, needs) = (draft.names(), usage.needs_of(question.components))
   var report = Report {
     over: question.over,
+    threshold: question.threshold,
     renames: renames(released, names),
     unused: findings.unused(draft, needs).map(token => copy names[token]).sorted(),
   }
 
+  needs_of_each = question.components.map(component => component.usage.needs())
+  var affected =
+    question.components.map(component => Affected { id: component.id, name: component.name })
+
   for theme in Set.of(released.themes.keys() + draft.themes.keys()).keys().sorted() {
     (before, after) = (aliases.resolve(released, theme), aliases.resolve(draft, theme))
     compared = Comparison { theme, changed: findings.changed(before, after), before, after }
-    report.add_changes(compared, names, question.window)
-    if not draft.themes.has(theme) { continue }
+    found = if draft.themes.has(theme) {
+      faults.in_theme(draft, theme, compared.after, needs)
+    } else {
+      Set()
+    }
 
-    for fault in faults.in_theme(draft, theme, compared.after, needs) {
-      report.is_releasable = false
-      report.faults.add(question.window, () => fault_line(theme, fault, names))
+    for fault in found {
+      report.faults.add(window, () => fault_line(theme, fault, names))
+    }
+
+    report.add_changes(compared, names, window)
+
+    for i, component in question.components {
+      if needs_of_each[i].any(need => compared.changed.has(need.token)) {
+        affected[i].changed_in.push(theme)
+      }
+
+      if report.add_low_pairs(component, compared, names, window) {
+        affected[i].unreadable_in.push(theme)
+      }
+
+      if not found.is_empty()
+          and needs_of_each[i].any(need => need.fault(compared.after) is not none) {
+        affected[i].broken_in.push(theme)
+      }
     }
   }
 
+  report.is_releasable = report.faults.total == 0
+  report.components = affected.filter(component => not component.is_untouched())
   report
 }
 
@@ -84,6 +141,34 @@ fn Report.add_changes(edit self, compared: Comparison, names: Names, window: Win
       after: findings.value_of(compared.after, token),
     })
   }
+}
+
+// Returns true if any of those pairs has got worse.
+fn Report.add_low_pairs(
+  edit self,
+  component: Component,
+  compared: Comparison,
+  names: Names,
+  window: Window,
+) -> Bool {
+  var is_any_worse = false
+  for pair in component.usage.pairs {
+    after = findings.low_contrast(compared.after, pair, @threshold) else continue
+    before = findings.measure(compared.before, pair)
+    is_worse = findings.is_worse(before, after)
+    if is_worse { is_any_worse = true }
+    @low_contrast.add(window, () => LowPair {
+      theme: compared.theme,
+      component: component.name,
+      text: names[pair.text],
+      background: names[pair.background],
+      ratio: after.ratio,
+      ratio_before: before?.ratio,
+      is_worse,
+    })
+  }
+
+  is_any_worse
 }
 
 fn fault_line(theme: Name, fault: Fault, names: Names) -> FaultLine {

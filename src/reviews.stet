@@ -4,6 +4,7 @@ import server/http
 import server/verbs { Verbs }
 import ./access { Reader }
 import ./components
+import ./contrast { Ratio }
 import ./history
 import ./listing { Window }
 import ./proposals
@@ -15,7 +16,9 @@ pub fn add_routes(edit router: http.Router<Text>) {
 }
 
 type Limit = Int where 0 <= it <= 10_000
-data Options is http.Query { offset: Size = 0, limit: Limit = 1_000 }
+
+// WCAG asks 4.5 of normal text, at level AA.
+data Options is http.Query { threshold: Ratio = 4.5, offset: Size = 0, limit: Limit = 1_000 }
 
 fn report_on_proposal(_: Reader, request: http.Request, id: Int, options: Options) -> Report {
   answer(request, id, options)
@@ -37,6 +40,7 @@ fn answer(request: http.Request, proposal_id: Int?, options: Options) -> Report 
     draft: proposals.draft(latest.catalog, proposed),
     released: latest.catalog,
     components: registered,
+    threshold: options.threshold,
     window: Window { offset: options.offset, limit: options.limit },
   }
 

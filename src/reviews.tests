@@ -105,3 +105,51 @@ test "anyone with an account sees what nothing uses" {
     expect ana.get("/proposals/1/report").text_at("code") == "not_open"
   })
 }
+
+test "a report shows the components that an edit changes or makes unreadable" {
+  with_card(() => {
+    expect admin().post("/components", `{"name":"Rule","colors":["white"]}`).status() == 201
+    paler = `{"op":"set_value","token":"black","theme":"natal","value":"#777"}`
+    shown = report_on(paler)
+    expect shown.json_at("low_contrast.items")
+      == `[{"theme":"natal","component":"Card","text":"text","background":"surface","ratio":4.47,"ratio_before":14.25,"is_worse":true}]`
+    expect shown.json_at("components")
+      == `[{"id":1,"name":"Card","changed_in":["natal"],"unreadable_in":["natal"],"broken_in":[]}]`
+
+    lenient = report_on(paler, "threshold=4.47")
+    expect lenient.int_at("low_contrast.total") == 0
+    expect lenient.json_at("components.0.unreadable_in") == "[]"
+
+    broken = report_on(`{"op":"set_value","token":"gap","theme":"dark","value":"{gap}"}`)
+    expect broken.json_at("components.0.broken_in") == `["dark","natal"]`
+
+    // Low contrast is for the maintainer to weigh.
+    publish(paler, over: 1)
+  })
+}
+
+test "a pair that was already low is listed, but isn't blamed on the proposal" {
+  with_card(() => {
+    shown = report_on(`{"op":"add_token","token":"spare","kind":"size"}`, "threshold=15")
+    expect shown.json_at("low_contrast.items.0.is_worse") == "false"
+    expect shown.json_at("components") == "[]"
+    expect admin().get("/report?threshold=15").json_at("low_contrast")
+      == shown.json_at("low_contrast")
+  })
+}
+
+test "a pair on a translucent background is listed at any threshold" {
+  with_card(() => {
+    shown = report_on(`{"op":"set_value","token":"surface","value":"#fff8"}`, "threshold=1")
+    expect shown.int_at("low_contrast.total") == 1
+    expect shown.json_at("low_contrast.items.0.ratio") == "null"
+  })
+}
+
+test "a threshold is from 1 to 21" {
+  with_server(() => {
+    for text in ["0.99", "21.01", "4.555", "4,5", "high"] {
+      expect admin().get("/report?threshold={text}").status() == 400
+    }
+  })
+}

@@ -1,5 +1,5 @@
-// A slow, plain design system, written from SPEC.md. It shares nothing with the real one: it goes by
-// names, keeps values as text, and looks up one step at a time.
+// A slow, plain design system, written from SPEC.md. It shares nothing with the real one: it goes
+// by names, keeps values as text, and looks up one step at a time.
 
 pub data Model {
   kinds: Map<Text, Text> = Map(),
@@ -49,7 +49,9 @@ pub fn Model.breaks_component(self, theme: Str) -> Bool {
 
 pub fn Model.is_faulty(self, theme: Str) -> Bool {
   not @line_of(theme).has("base")
-    or @kinds.any((token, kind) => @cell(theme, token) is not none and not @gives(theme, token, kind))
+    or @kinds.any(
+      (token, kind) => @cell(theme, token) is not none and not @gives(theme, token, kind)
+    )
     or @breaks_component(theme)
 }
 
@@ -61,20 +63,28 @@ pub fn Model.is_low(self, theme: Str, pair: (Text, Text)) -> Bool {
 }
 
 pub fn Model.unused(self) -> List<Text> {
-  @kinds.keys().filter(token => not @component_tokens().has(token) and not @cells.values().has("\{{token}}")).sorted()
+  @kinds.keys()
+    .filter(token => not @component_tokens().has(token) and not @cells.values().has("\{{token}}"))
+    .sorted()
 }
 
 pub fn Model.renamed(self, from: Str, to: Str) -> Model {
   Model {
     kinds: Map.of_pairs(@kinds.map((token, kind) => (swapped(token, from, to), copy kind))),
     parents: @parents,
-    cells: Map.of_pairs(@cells.map((key, cell) => (
-      (copy key.0, swapped(key.1, from, to)),
-      swapped(cell, "\{{from}}", "\{{to}}"),
-    ))),
+    cells: Map.of_pairs(
+      @cells.map(
+        (key, cell) => (
+          (copy key.0, swapped(key.1, from, to)),
+          swapped(cell, "\{{from}}", "\{{to}}"),
+        )
+      )
+    ),
     pairs: @pairs.map(pair => (swapped(pair.0, from, to), swapped(pair.1, from, to))),
     sizes: @sizes.map(token => swapped(token, from, to)),
   }
 }
 
-fn swapped(text: Str, from: Str, to: Str) -> Text { if text == from { to } else { text } }
+fn swapped(text: Str, from: Str, to: Str) -> Text {
+  if text == from { to } else { text }
+}

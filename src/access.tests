@@ -1,0 +1,57 @@
+import keys
+import server/access_test { Customer }
+import server/scenarios
+import server/test_db
+import ./samples { card, marketplace }
+import ./scenes { add_person, admin, propose, publish, test_keys, try_releasing, with_server }
+
+with scenarios
+with Keys, KeyChecks = test_keys()
+
+const other_edits: Str = `
+  {"op":"rename_token","token":"black","to":"ink"}
+  {"op":"unset_value","token":"ink","theme":"natal"}
+  {"op":"remove_token","token":"ink"}
+  {"op":"set_parent","theme":"natal","parent":"base"}
+  {"op":"remove_theme","theme":"dark"}
+  `
+
+fn with_release(scene: fn()) {
+  with_server(() => {
+    publish(marketplace, over: 0)
+    scene()
+  })
+}
+
+fn set_up_team(name: Str) -> Customer {
+  maintainer = add_person("{name} maintains", :maintainer)
+  designer = add_person("{name} designs", :designer)
+  owner = add_person("{name} owns", :component_owner)
+  component = card.replace(`"Card"`, json.quote(name) + `,"colors":["white"]`)
+  expect owner.put("/components/{owner.post("/components", component).int_at("id")}", component)
+      .status()
+    == 204
+
+  wider = `{"op":"set_value","token":"gap","value":"20px"}`
+  over = maintainer.get("/report").int_at("over")
+  expect try_releasing(maintainer, propose(designer, wider), over).status() == 201
+  expect owner.get("/proposals/{propose(designer, other_edits)}/report").status() == 200
+  expect owner.get("/releases/1/themes/dark").status() == 200
+
+  Customer {
+    people: [maintainer, designer, owner],
+    never_changes: [
+      ([designer, owner], "select account::text from account"),
+      ([designer, owner], "select release::text from release"),
+      ([designer], "select component::text from component"),
+      ([owner], "select proposal::text from proposal"),
+    ],
+  }
+}
+
+// This finds each route by itself, including any that's added later. Everyone reads everything, so
+// it's only the roles that are kept apart.
+test "no route lets a role change what isn't its own" {
+  set_time_limit(5m)
+  access_test.run(with_release, set_up_team, [:shared("/*")], read_rows: test_db.rows)
+}

@@ -14,6 +14,8 @@ const other_edits: Str = `
   {"op":"remove_token","token":"ink"}
   {"op":"set_parent","theme":"natal","parent":"base"}
   {"op":"remove_theme","theme":"dark"}
+  {"op":"add_theme","theme":"junina"}
+  {"op":"add_token","token":"corn","kind":"color","value":"#fc0"}
   `
 
 fn with_release(scene: fn()) {

@@ -19,11 +19,16 @@ import ./reviews
 
 fn add_routes(edit router: http.Router<Text>) {
   accounts.add_routes(edit router)
-  proposals.add_routes(edit router)
-  reviews.add_routes(edit router)
-  releases.add_routes(edit router)
-  published.add_routes(edit router)
-  components.add_routes(edit router)
+
+  // These read a whole catalog. At the largest size that takes most of a second (test/largest.py).
+  router.with(http.Options { cpu: 5s }, group => {
+    proposals.add_routes(edit group)
+    reviews.add_routes(edit group)
+    releases.add_routes(edit group)
+    published.add_routes(edit group)
+    components.add_routes(edit group)
+  })
+
   router.health("/healthz", () => true)
 }
 

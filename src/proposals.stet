@@ -19,7 +19,7 @@ pub fn add_routes(edit router: http.Router<Text>) {
   router.change("POST /proposals/:id/close", close)
 
   // One proposal may import a whole design system.
-  router.with(http.Options { max_body: 2_000_000, cpu: 5s }, group => {
+  router.with(http.Options { max_body: 2_000_000 }, group => {
     group.change("POST /proposals", add_proposal)
   })
 }

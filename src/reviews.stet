@@ -11,8 +11,11 @@ import ./proposals
 import ./report { Question, Report }
 
 pub fn add_routes(edit router: http.Router<Text>) {
-  router.read("GET /proposals/:id/report", report_on_proposal)
-  router.read("GET /report", report_on_latest)
+  // A long report gives way to other requests, and isn't cut off.
+  router.with(http.Options { slow: :finish }, group => {
+    group.read("GET /proposals/:id/report", report_on_proposal)
+    group.read("GET /report", report_on_latest)
+  })
 }
 
 type Limit = Int where 0 <= it <= 10_000

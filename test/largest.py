@@ -1,0 +1,115 @@
+#!/usr/bin/env python3
+"""Fills the built server to every limit, and sends each route its largest request.
+
+There are 5,000 tokens in one chain of aliases, and 32 themes in one line of parents, each of which
+overrides every token. 1,000 components each list 100 pairs, colors and sizes. Names are 100 long.
+"""
+import json
+import os
+import subprocess
+import time
+import urllib.error
+import urllib.request
+
+KEY = "the admin's key for this script"
+TOKENS = [f"t{i}".ljust(100, "_") for i in range(5000)]
+COLORS, SIZES = TOKENS[:4800], TOKENS[4800:]
+THEMES = ["base"] + [f"theme{i}".ljust(100, "_") for i in range(1, 32)]
+
+
+def call(method, path, body=None, status=200, label=None):
+    request = urllib.request.Request(
+        os.environ["URL"] + path,
+        method=method,
+        data=None if body is None else json.dumps(body, separators=(",", ":")).encode(),
+        headers={"authorization": f"Bearer {KEY}", "content-type": "application/json"},
+    )
+    began = time.monotonic()
+    try:
+        reply = urllib.request.urlopen(request, timeout=60)
+    except urllib.error.HTTPError as refusal:
+        reply = refusal
+    text = reply.read()
+    assert reply.status == status, (method, path, reply.status, text[:300])
+    if label:
+        print(f"{label}: {time.monotonic() - began:.2f} s, {len(text):,} bytes", flush=True)
+    return json.loads(text) if text else None
+
+
+def wait_until_up():
+    for _ in range(300):
+        try:
+            return urllib.request.urlopen(os.environ["URL"] + "/healthz", timeout=5)
+        except OSError:
+            time.sleep(0.1)
+    raise SystemExit("the server didn't start")
+
+
+def propose(edits, label=None):
+    return call("POST", "/proposals", {"title": "Large", "edits": edits}, 201, label)["id"]
+
+
+def release(proposal, over, status=201, label=None):
+    return call("POST", f"/proposals/{proposal}/release", {"over": over}, status, label)
+
+
+def chains(color):
+    """Each token points to the next, and the last of each kind has a value."""
+    for names, kind, end in [(COLORS, "color", color), (SIZES, "size", "4px")]:
+        for name, value in zip(names, [f"{{{target}}}" for target in names[1:]] + [end]):
+            yield name, kind, value
+
+
+def component(n):
+    colors = [COLORS[(n * 300 + i) % len(COLORS)] for i in range(300)]
+    pairs = [{"text": colors[i], "background": colors[100 + i]} for i in range(100)]
+    return {"name": f"c{n}".ljust(100, "_"), "pairs": pairs, "colors": colors[200:], "sizes": SIZES[:100]}
+
+
+def fill():
+    added = [{"op": "add_token", "token": t, "kind": k, "value": v} for t, k, v in chains("#000")]
+    release(propose(added), over=0)
+    for n in range(999):
+        call("POST", "/components", component(n), 201)
+
+    for over, (parent, theme) in enumerate(zip(THEMES, THEMES[1:]), start=1):
+        edits = [{"op": "add_theme", "theme": theme, "parent": parent}]
+        edits += [{"op": "set_value", "token": t, "theme": theme, "value": v} for t, _, v in chains("#111")]
+        release(propose(edits), over)
+
+    call("POST", "/components", component(999), 201, "register")
+    assert call("POST", "/components", {"name": "More"}, 409)["code"] == "too_many_components"
+
+
+def try_each_route():
+    call("PUT", "/components/1", component(0), 204, "replace a component")
+    assert len(call("GET", "/components/1", label="show a component")["pairs"]) == 100
+    assert len(call("GET", "/releases/latest", label="definitions")["themes"]) == 32
+    values = call("GET", f"/releases/latest/themes/{THEMES[-1]}", label="values")["values"]
+    assert len(values) == 5000 and values[COLORS[0]] == "#111111"
+
+    # A loop in every theme breaks every component.
+    loop = propose([{"op": "set_value", "token": COLORS[-1], "theme": t, "value": f"{{{COLORS[0]}}}"} for t in THEMES])
+    report = call("GET", f"/proposals/{loop}/report?limit=10000", label="report on loops")
+    assert report["faults"]["total"] == 32 * 4800 and len(report["components"][999]["broken_in"]) == 32
+    assert release(loop, 32, 409)["code"] == "has_faults"
+
+    # Every color changes, every token is renamed, and every pair is of one color on itself.
+    edits = [{"op": "set_value", "token": COLORS[-1], "theme": t, "value": "#fff8"} for t in THEMES]
+    edits += [{"op": "rename_token", "token": t, "to": "r" + t[1:]} for t in TOKENS]
+    repaint = propose(edits, "propose")
+    assert len(call("GET", f"/proposals/{repaint}", label="show a proposal")["edits"]) == 5032
+    report = call("GET", f"/proposals/{repaint}/report?limit=10000", label="report on changes")
+    assert report["changes"]["total"] == 32 * 4800 and len(report["changes"]["items"]) == 10000
+    assert report["low_contrast"]["total"] == 32 * 1000 * 100 and len(report["renames"]) == 5000
+    assert release(repaint, 32, label="release")["version"] == 33
+
+
+server = subprocess.Popen([os.environ["PROGRAM"]], env={**os.environ, "ADMIN_KEY": KEY})
+try:
+    wait_until_up()
+    fill()
+    try_each_route()
+finally:
+    server.terminate()
+    server.wait()

@@ -1,3 +1,105 @@
 # Design Token Aliases
 
 An HTTP service on Postgres that resolves named colors and sizes through aliases and layered themes, and shows which components an edit would change or make unreadable.
+
+Designers propose edits, component owners register the tokens that they use, and maintainers read a proposal's report and release it.
+
+## Running it
+It needs Postgres 14 or later. `stet build` writes tmp/main, and `stet release` writes a build for shipping to out/.
+
+    export ADMIN_KEY=$(openssl rand -hex 16)
+    kit/bin/with-database tmp/main &
+
+That serves http://127.0.0.1:8080 on a development database. To use your own, set `DATABASE_URL` and run the program itself, which creates its tables. `HOST` and `PORT` say where it listens, and `HOSTS` lists the names that it answers to.
+
+    api() { path=$1; shift; curl -s "127.0.0.1:8080$path" -H "Authorization: Bearer $ADMIN_KEY" "$@"; echo; }
+
+    api /proposals --json '{"title": "First tokens", "edits": [
+      {"op": "add_token", "token": "brand", "kind": "color", "value": "#2d3277"},
+      {"op": "add_token", "token": "button.text", "kind": "color", "value": "#fff"},
+      {"op": "add_token", "token": "button.fill", "kind": "color", "value": "{brand}"},
+      {"op": "add_theme", "theme": "carnaval"}]}'
+    api /proposals/1/release --json '{"over": 0}'
+    api /components --json '{"name": "Button", "pairs": [{"text": "button.text", "background": "button.fill"}]}'
+
+    api /proposals --json '{"title": "Yellow for Carnaval", "edits": [
+      {"op": "set_value", "token": "brand", "theme": "carnaval", "value": "#ffe600"}]}'
+    api '/proposals/2/report?threshold=4.5'
+
+The report shows that `button.fill` changes along with `brand`, and that the Button becomes unreadable:
+
+    {"over": 1, "threshold": 4.50, "is_releasable": true,
+     "faults": {"total": 0, "items": []},
+     "renames": [],
+     "changes": {"total": 2, "items": [
+       {"theme": "carnaval", "token": "brand", "before": "#2d3277", "after": "#ffe600"},
+       {"theme": "carnaval", "token": "button.fill", "before": "#2d3277", "after": "#ffe600"}]},
+     "low_contrast": {"total": 1, "items": [
+       {"theme": "carnaval", "component": "Button", "text": "button.text", "background": "button.fill",
+        "ratio": 1.26, "ratio_before": 11.44, "is_worse": true}]},
+     "components": [
+       {"id": 1, "name": "Button", "changed_in": ["carnaval"], "unreadable_in": ["carnaval"], "broken_in": []}],
+     "unused": []}
+
+## Routes
+Each takes a bearer key. `ADMIN_KEY` is a maintainer's, and a maintainer may do whatever another role may.
+
+| Route | Who | What |
+|-|-|-|
+| `GET`, `POST /accounts` | maintainer | `{name, role}`, where the role is `designer`, `component_owner` or `maintainer` |
+| `POST /accounts/:id/key` | maintainer | Makes a key, and ends the last one |
+| `POST /proposals` | designer | `{title, edits}`. A proposal can't be changed afterward |
+| `GET /proposals`, `/proposals/:id` | any role | The list takes `?status=open`, `closed` or `released` |
+| `POST /proposals/:id/close` | its author | Withdraws it. Another designer gets 404 |
+| `GET /proposals/:id/report` | any role | Compares an open proposal with the latest release |
+| `GET /report` | any role | The low pairs and unused tokens of the latest release |
+| `POST /proposals/:id/release` | maintainer | `{over}`, from the report. It's refused if another release has come since |
+| `GET /releases`, `/releases/:version` | any role | The tokens and themes as they were written. The version may be `latest`, and 0 is empty |
+| `GET /releases/:version/themes/:theme` | any role | Each token's resolved value |
+| `POST /components` | component owner | `{name, pairs: [{text, background}], colors, sizes}`, naming released tokens that have a value in `base` |
+| `PUT`, `DELETE /components/:id` | its owner | Replaces or removes it. Another owner gets 404 |
+| `GET /components`, `/components/:id` | any role | Shows its tokens under their latest names |
+
+`GET /healthz` needs no key. A list comes 100 at a time, so pass its `next` as `?after=`. A write may have an `idempotency-key` header, which makes it safe to retry. An error is `{error, code, field}`, and a 409's code is `edit_refused`, `has_faults`, `stale_review`, `not_open`, `unusable_token`, `name_taken` or `too_many_components`.
+
+### Edits
+They're made in order, but an alias or a theme may come before what it points to. The theme `base` is always there, and is the default for a `theme` or a `parent` in brackets.
+
+| `op` | Fields |
+|-|-|
+| `add_token` | `token`, `kind` (`color` or `size`), and optionally its `value` in base |
+| `rename_token` | `token`, `to` |
+| `remove_token` | `token` |
+| `set_value` | `token`, [`theme`], `value` |
+| `unset_value` | `token`, [`theme`], which then inherits it |
+| `add_theme`, `set_parent` | `theme`, [`parent`] |
+| `remove_theme` | `theme` |
+
+A value is a hex color (`#fff`, `#2d3277`, `#00000080`), a size (`16px`, `1.5rem`, `-0.02em`, with up to four places) or an alias (`{brand}`). A name is up to 100 ASCII letters, digits, dots, dashes and underscores, and starts with a letter or a digit.
+
+### Reports
+- `faults` are what would refuse the release: `alias_loop`, `missing_target`, `wrong_kind`, `theme_loop` or `missing_parent`.
+- `changes` are the resolved values that differ, with null for no value. A renamed token is compared with itself, under its new name.
+- `low_contrast` has every pair whose WCAG 2 ratio is below `?threshold=`, which is from 1 to 21 and is 4.5 by default. Ratios are rounded down. Translucent text is painted over its background. A translucent background can't be measured, so its pair is always listed, with a null ratio.
+- `components` are those that the proposal affects. `unreadable_in` lists the themes where a pair gets worse and ends below the threshold.
+- `unused` are the tokens that no component lists and no alias points to.
+
+`faults`, `changes` and `low_contrast` each give their `total` and the first 1,000 items. For others, pass `?offset=` and `?limit=`, which is at most 10,000.
+
+### Limits
+There may be 5,000 tokens, 32 themes and 1,000 components, each with 100 pairs, 100 other colors and 100 sizes. A proposal may be 2 MB. With all of those reached, a report or a release took under a second.
+
+## What's proved, and what's tested
+Proved, for every catalog:
+- A token resolves to just what you'd get by following its aliases one at a time, looking up each step in the requested theme and then through its parents. It's called a loop only if that never ends.
+- A draft is approved for release exactly when no theme has a loop, a missing target or parent, or a value of the wrong kind, and each token that the given components use has a value of the right kind in every theme. The compiler lets nothing but an approved draft be passed to the function that saves a release.
+- Renaming a token changes no resolved value in any theme. The new name stands for the same token, and other names for what they did.
+- In a theme, the tokens that are found to have changed are exactly those whose values differ, and a pair of colors is found to be low exactly when its ratio is below the threshold or can't be measured. The tokens that are found unused are exactly those that no component needs and no alias points to.
+
+Only tested:
+- Applying a proposal's other edits, and putting the findings together in a report, with its affected components. Both are compared with a plain model on generated proposals.
+- Reading colors and sizes, and the contrast ratio itself, which is compared with WCAG's formula.
+- The routes and their SQL: who may do what, loading the right release and components, releases and registrations that race, retries and restarts.
+- The largest sizes, on the built program (test/largest.py).
+
+Checked by the database on every write: a release is never changed or deleted, no version or proposal is released twice, and a proposal that's closed or released stays so.

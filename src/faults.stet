@@ -64,7 +64,7 @@ pub fn in_theme(draft: Catalog, theme: Name, resolved: Resolved, needs: Set<Need
 }
 
 // Only `approve` makes one, and a release can't be saved without it.
-pub check Approved { pub catalog: Catalog }
+pub check Approved { pub readonly catalog: Catalog }
 
 pub fn approve(take draft: Catalog, needs: Set<Need>) -> Approved? {
   claim (result is not none) == every theme, _ in draft.themes {

@@ -39,8 +39,73 @@ pub type Catalog {
   pub readonly themes: Map<Name, Theme>,
   next_id: Int,
 }
+  // As a claim on the type itself, this would be tested at each load, in quadratic time.
+  claim every method except [forget_reserved] {
+    if (old self).is_consistent() { @is_consistent() }
+  }
+
+  // Whatever holds an id, such as a component, can still name it.
+  claim every method except [forget_reserved] { keeps_names(old self, self) }
+  claim every method { reuses_no_id(old self, self) }
 
 pub Catalog is Json { is_saved = true }
+
+// ## Rules about ids
+
+pub spec fn Catalog.has_name_for(self, id: TokenId) -> Bool {
+  any name: Name { @ids.get(name) == id }
+}
+
+pub spec fn Catalog.has_issued(self, id: TokenId) -> Bool { Int(id) < @next_id }
+
+pub spec fn Catalog.has_distinct_ids(self) -> Bool {
+  every one: Name {
+    every other: Name {
+      if @ids.has(one) and @ids.get(one) == @ids.get(other) { one == other }
+    }
+  }
+}
+
+// What the theme itself says of the token, apart from its parents.
+pub spec fn Catalog.definition(self, theme: Name, token: TokenId) -> Definition? {
+  (try @themes.get(theme)).definitions.get(token)
+}
+
+pub spec fn Catalog.is_consistent(self) -> Bool {
+  @has_distinct_ids()
+    and every id: TokenId {
+      if @has_name_for(id) { @has_issued(id) }
+    }
+    and every id: TokenId {
+      if @kinds.has(id) { @has_name_for(id) }
+    }
+    and every theme: Name {
+      every token: TokenId {
+        if @definition(theme, token) is some(definition) {
+          @kinds.has(token) and if definition is :alias(target) { @has_name_for(target) }
+        }
+      }
+    }
+    and @themes.has(base)
+    and every name: Name {
+      if @themes.get(name) is some(theme) { (theme.parent is none) == (name == base) }
+    }
+}
+
+pub spec fn keeps_names(before: Catalog, after: Catalog) -> Bool {
+  every id: TokenId {
+    if before.has_name_for(id) { after.has_name_for(id) }
+  }
+}
+
+// An id that has lost its name never gets another.
+pub spec fn reuses_no_id(before: Catalog, after: Catalog) -> Bool {
+  every id: TokenId {
+    if before.has_issued(id) {
+      after.has_issued(id) and if after.has_name_for(id) { before.has_name_for(id) }
+    }
+  }
+}
 
 pub table Refusal | reason: error.Sentence {
   unknown_token   | "there's no token of that name"
@@ -52,6 +117,8 @@ pub table Refusal | reason: error.Sentence {
 }
 
 pub fn Catalog.new() -> Catalog {
+  claim result.is_consistent()
+
   themes = Map.of_pairs([(copy base, Theme { parent: none })])
   Catalog { ids: Map(), kinds: Map(), themes, next_id: 1 }
 }
@@ -67,12 +134,30 @@ pub fn Catalog.token(self, name: Name) -> TokenId? {
 pub type Names = Map<TokenId, Name>
 
 // Includes the reserved names, so it has each id that's in a definition.
-pub fn Catalog.names(self) -> Names { Map.of_pairs(@ids.map((name, id) => (id, name))) }
+pub fn Catalog.names(self) -> Names {
+  claim every id: TokenId { result.has(id) == @has_name_for(id) }
+  claim every id: TokenId {
+    if result.get(id) is some(name) { @ids.get(name) == id }
+  }
+
+  Map.of_pairs(@ids.map((name, id) => (id, name)))
+}
 
 // Returns the name's id, whether or not such a token exists yet.
 pub fn Catalog.reserve(edit self, name: Name) -> TokenId {
+  claim @ids.get(name) == result
+  claim if (old @ids).get(name) is some(had) {
+    result == had
+  } else {
+    not (old self).has_issued(result)
+  }
+
+  claim every other: Name { other == name or @ids.get(other) == (old @ids).get(other) }
+  claim identical(@themes, old @themes) and identical(@kinds, old @kinds)
+
   if @ids.get(name) is some(id) { return id }
   id = TokenId(@next_id)
+  prove if @is_consistent() { not @has_name_for(id) }
   @next_id += 1
   @ids[name] = id
   id
@@ -118,6 +203,8 @@ pub fn Catalog.rename_token(edit self, from: Name, to: Name) {
 
 // With none, the theme goes back to what it inherits.
 pub fn Catalog.define(edit self, token: Name, theme: Name, definition: Definition?) {
+  proved require if definition is some(:alias(target)) { @has_name_for(target) }
+
   id = @token(token) else fail Refusal.unknown_token
   edit layer = @themes.get(theme) else fail Refusal.unknown_theme
   if definition is some(given) {

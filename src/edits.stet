@@ -1,6 +1,6 @@
 // The edits that a proposal is made of, as designers write them.
 import json { Json }
-import ./catalog { Catalog, Definition, Name, Names, Refusal, base }
+import ./catalog { Catalog, Definition, Name, Names, Refusal, base, keeps_names, reuses_no_id }
 import ./values { Kind, Value }
 
 // A definition that names its target. An alias is written in braces, as in the Design Tokens
@@ -56,8 +56,16 @@ pub data RefusedEdit { index: Int, refusal: Refusal }
 
 // Returns the catalog as the edits leave it, when they're made in order.
 pub fn apply(take before: Catalog, edits: [Edit]) -> Catalog {
+  claim if succeeds and (old before).is_consistent() { result.is_consistent() }
+  claim if succeeds {
+    keeps_names(old before, result) and reuses_no_id(old before, result)
+  }
+
   var draft = before
   for index, one in edits {
+    invariant if (old before).is_consistent() { draft.is_consistent() }
+    invariant keeps_names(old before, draft) and reuses_no_id(old before, draft)
+
     apply_one(edit draft, one) catch refusal { fail RefusedEdit { index, refusal } }
   }
 
@@ -65,6 +73,9 @@ pub fn apply(take before: Catalog, edits: [Edit]) -> Catalog {
 }
 
 fn apply_one(edit draft: Catalog, one: Edit) {
+  claim if (old draft).is_consistent() { draft.is_consistent() }
+  claim keeps_names(old draft, draft) and reuses_no_id(old draft, draft)
+
   match one {
     :add_token(add) => {
       draft.add_token(add.token, add.kind)

@@ -8,7 +8,7 @@ import server/owned
 import server/verbs { Verbs }
 import ./access { Reader }
 import ./aliases
-import ./catalog { Name, Names, TokenId }
+import ./catalog { Catalog, Name, Names, TokenId }
 import ./edits { Written }
 import ./history { Release }
 import ./values { Kind, Value }
@@ -63,12 +63,26 @@ data Values is Json { version: Int, theme: Name, values: Map<Name, Value> }
 fn show_values(_: Reader, edit tx: Tx, version: Str, theme: Name) -> Values {
   release = find_release(edit tx, version)
   if not release.catalog.themes.has(theme) { fail error.not_found() }
-  resolved = by_name(aliases.resolve(release.catalog, theme), release.catalog.names(), outcome => {
+  Values { version: release.version, theme, values: named_values(release.catalog, theme) }
+}
+
+fn named_values(released: Catalog, theme: Name) -> Map<Name, Value> {
+  // A name has its own token's value, and no value is left out.
+  spec resolved = aliases.resolve(released, theme)
+  claim if released.is_consistent() {
+    every name: Name {
+      if released.ids.get(name) is some(token) and resolved.get(token) is some(:value(value)) {
+        result.get(name) == value
+      } else {
+        not result.has(name)
+      }
+    }
+  }
+
+  by_name(aliases.resolve(released, theme), released.names(), outcome => {
     :value(value) = outcome else panic("a release has no faults")
     value
   })
-
-  Values { version: release.version, theme, values: resolved }
 }
 
 // The result is in order of name.

@@ -71,6 +71,8 @@ pub spec fn Catalog.definition(self, theme: Name, token: TokenId) -> Definition?
   (try @themes.get(theme)).definitions.get(token)
 }
 
+pub spec fn Catalog.parent(self, theme: Name) -> Name? { (try @themes.get(theme)).parent }
+
 pub spec fn Catalog.is_consistent(self) -> Bool {
   @has_distinct_ids()
     and every id: TokenId {
@@ -127,6 +129,8 @@ pub fn Catalog.new() -> Catalog {
 
 // Returns the token of that name, if it exists.
 pub fn Catalog.token(self, name: Name) -> TokenId? {
+  claim every id: TokenId { (result == id) == (@ids.get(name) == id and @kinds.has(id)) }
+
   id = try @ids.get(name)
   if @kinds.has(id) { id } else { none }
 }

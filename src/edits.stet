@@ -1,6 +1,10 @@
 // The edits that a proposal is made of, as designers write them.
+part edit_rules
+
 import json { Json }
-import ./catalog { Catalog, Definition, Name, Names, Refusal, base, keeps_names, reuses_no_id }
+import ./catalog {
+  Catalog, Definition, Name, Names, Refusal, TokenId, base, keeps_names, reuses_no_id,
+}
 import ./values { Kind, Value }
 
 // A definition that names its target. An alias is written in braces, as in the Design Tokens
@@ -61,10 +65,13 @@ pub fn apply(take before: Catalog, edits: [Edit]) -> Catalog {
     keeps_names(old before, result) and reuses_no_id(old before, result)
   }
 
+  claim if succeeds and (old before).is_consistent() { leaves_the_rest(edits, old before, result) }
+
   var draft = before
   for index, one in edits {
     invariant if (old before).is_consistent() { draft.is_consistent() }
     invariant keeps_names(old before, draft) and reuses_no_id(old before, draft)
+    invariant if (old before).is_consistent() { leaves_the_rest(edits[..index], old before, draft) }
 
     apply_one(edit draft, one) catch refusal { fail RefusedEdit { index, refusal } }
   }
@@ -75,6 +82,14 @@ pub fn apply(take before: Catalog, edits: [Edit]) -> Catalog {
 fn apply_one(edit draft: Catalog, one: Edit) {
   claim if (old draft).is_consistent() { draft.is_consistent() }
   claim keeps_names(old draft, draft) and reuses_no_id(old draft, draft)
+
+  // A valid edit is never refused, and does what it says.
+  claim if (old draft).is_consistent() {
+    if one.refusal(old draft) is some(reason) { fails given and given == reason } else { succeeds }
+  }
+
+  claim if succeeds and (old draft).is_consistent() { one.is_made(old draft, draft) }
+  claim if succeeds and (old draft).is_consistent() { leaves_the_rest([one], old draft, draft) }
 
   match one {
     :add_token(add) => {

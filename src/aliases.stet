@@ -40,6 +40,13 @@ pub fn resolve(catalog: Catalog, theme: Name) -> Resolved {
   claim every token: TokenId { result.has(token) == definitions.has(token) }
   claim every token, outcome in result { ends_in(definitions, token, outcome) }
 
+  // An alias has no value without its target.
+  claim every token: TokenId {
+    if catalog.definition(theme, token) is some(:alias(target)) {
+      result.has(token) and if result.get(token) is some(:value(_)) { result.has(target) }
+    }
+  }
+
   follow_all(layers.definitions_in(catalog.themes, theme))
 }
 

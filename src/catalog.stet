@@ -94,6 +94,14 @@ pub spec fn Catalog.is_consistent(self) -> Bool {
     }
 }
 
+pub spec fn Catalog.has_every_target(self) -> Bool {
+  every theme: Name {
+    every token: TokenId {
+      if @definition(theme, token) is some(:alias(target)) { @kinds.has(target) }
+    }
+  }
+}
+
 pub spec fn keeps_names(before: Catalog, after: Catalog) -> Bool {
   every id: TokenId {
     if before.has_name_for(id) { after.has_name_for(id) }
@@ -168,7 +176,13 @@ pub fn Catalog.reserve(edit self, name: Name) -> TokenId {
 }
 
 // Frees the names that no token has. Ids aren't used again.
-pub fn Catalog.forget_reserved(edit self) { @ids.retain((_, id) => @kinds.has(id)) }
+pub fn Catalog.forget_reserved(edit self) {
+  claim every name: Name { @ids.get(name) == (old self).token(name) }
+  claim identical(@themes, old @themes) and identical(@kinds, old @kinds)
+  claim if (old self).is_consistent() and (old self).has_every_target() { @is_consistent() }
+
+  @ids.retain((_, id) => @kinds.has(id))
+}
 
 pub fn Catalog.add_token(edit self, name: Name, kind: Kind) {
   if @token(name) is not none { fail Refusal.name_taken }

@@ -1,6 +1,6 @@
 // What stops a release: a loop, a missing target or a value of the wrong kind, in any theme.
 import ./aliases { Resolved }
-import ./catalog { Catalog, Name, TokenId }
+import ./catalog { Catalog, Name, TokenId, base, reuses_no_id }
 import ./layers
 import ./values { Kind }
 
@@ -66,16 +66,42 @@ pub fn in_theme(draft: Catalog, theme: Name, resolved: Resolved, needs: Set<Need
 // Only `approve` makes one, and a release can't be saved without it.
 pub check Approved { pub readonly catalog: Catalog }
 
+// It judges the very draft that a report shows, and only then frees the names that no token has.
 pub fn approve(take draft: Catalog, needs: Set<Need>) -> Approved? {
   claim (result is not none) == every theme, _ in draft.themes {
     is_sound(draft, theme, aliases.resolve(draft, theme), needs)
   }
 
-  claim if result is some(approved) { identical(approved.catalog, draft) }
+  // What's saved has the draft's tokens, names, definitions and values.
+  claim if result is some(approved) {
+    identical(approved.catalog.themes, draft.themes)
+      and identical(approved.catalog.kinds, draft.kinds)
+      and reuses_no_id(draft, approved.catalog)
+      and every name: Name { approved.catalog.ids.get(name) == draft.token(name) }
+  }
+
+  claim if result is some(approved) {
+    every theme: Name {
+      aliases.resolve(approved.catalog, theme) == aliases.resolve(draft, theme)
+    }
+  }
+
+  // No name is freed that an alias or a component still needs.
+  claim if result is some(approved) and draft.is_consistent() {
+    approved.catalog.is_consistent()
+      and every need in needs { approved.catalog.has_name_for(need.token) }
+  }
 
   for theme, _ in draft.themes {
     if not in_theme(draft, theme, aliases.resolve(draft, theme), needs).is_empty() { return none }
   }
 
-  Approved { catalog: draft }
+  prove draft.has_every_target()
+  prove if draft.themes.has(base) {
+    every need in needs { draft.kinds.has(need.token) }
+  }
+
+  var tidied = draft
+  tidied.forget_reserved()
+  Approved { catalog: tidied }
 }

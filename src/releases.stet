@@ -29,8 +29,7 @@ fn release(maintainer: Maintainer, edit tx: Tx, id: Int, review: Review) -> Crea
     )
   }
 
-  var draft = proposals.draft(latest.catalog, proposed)
-  draft.forget_reserved()
+  draft = proposals.draft(latest.catalog, proposed)
   approved = faults.approve(draft, usage.needs_of(components.all(edit tx)))
     else fail error.conflict(
       "a theme would have faults, which the proposal's report lists",

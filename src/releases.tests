@@ -73,6 +73,17 @@ test "an edit has to fit the latest release, when it's proposed and when it's re
   })
 }
 
+test "a removed token's name is free once that's released" {
+  with_server(() => {
+    publish(marketplace, over: 0)
+    remove = `{"op":"remove_token","token":"gap"}`
+    rename = `{"op":"rename_token","token":"black","to":"gap"}`
+    expect try_proposing(admin(), "{remove}\n{rename}").text_at("field") == "edits[1]"
+    publish(remove, over: 1)
+    publish(rename, over: 2)
+  })
+}
+
 test "when two maintainers release over one version at once, only one does" {
   with_server(() => {
     publish(marketplace, over: 0)

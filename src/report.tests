@@ -152,9 +152,9 @@ test "reports and releases agree with the model" (proposals: List<List<Step>>) {
       expect_agreement(report, before, draft.plain)
     }
 
-    draft.real.forget_reserved()
     is_sound = not draft.plain.parents.any((theme, _) => draft.plain.is_faulty(theme))
-    expect (faults.approve(draft.real, usage.needs_of([card])) is not none) == is_sound
-    if is_sound { released = draft }
+    approved = faults.approve(draft.real, usage.needs_of([card]))
+    expect (approved is not none) == is_sound
+    if approved is some(saved) { released = Twins { real: saved.catalog, plain: draft.plain } }
   }
 }

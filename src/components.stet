@@ -9,8 +9,11 @@ import server/owned
 import server/row
 import server/verbs { Verbs }
 import ./access { Owner, Reader }
+import ./aliases
 import ./catalog { Catalog, Name, TokenId, base }
+import ./faults { Need }
 import ./history
+import ./layers
 import ./usage { Component, Pair, Usage }
 import ./values { Kind }
 
@@ -112,7 +115,52 @@ fn name_taken() -> error.Error {
   error.conflict("another component has that name", code: "name_taken")
 }
 
+spec fn is_usable(released: Catalog, name: Name, kind: Kind) -> Bool {
+  released.ids.get(name) is some(token)
+    and released.kinds.get(token) == kind
+    and released.definition(base, token) is not none
+}
+
+spec fn NamedPair.stands_for(self, pair: Pair, released: Catalog) -> Bool {
+  released.ids.get(@text) == pair.text and released.ids.get(@background) == pair.background
+}
+
 fn Registration.usage(self, released: Catalog) -> Usage {
+  claim succeeds
+    == (every pair in @pairs {
+      is_usable(released, pair.text, :color) and is_usable(released, pair.background, :color)
+    }
+      and every name in @colors { is_usable(released, name, :color) }
+      and every name in @sizes { is_usable(released, name, :size) })
+
+  // It holds just the tokens that were named.
+  claim if succeeds {
+    every pair: Pair {
+      result.pairs.has(pair) == any named in @pairs { named.stands_for(pair, released) }
+    }
+  }
+
+  claim if succeeds {
+    every token: TokenId {
+      result.colors.has(token) == any name in @colors { released.ids.get(name) == token }
+        and result.sizes.has(token) == any name in @sizes { released.ids.get(name) == token }
+    }
+  }
+
+  // Each has a value of the right kind in every theme of a release.
+  claim if succeeds and released.is_consistent() {
+    every theme: Name {
+      if faults.is_sound_by_itself(released, theme, aliases.resolve(released, theme)) {
+        every need: Need {
+          if usage.relies_on(result, need) {
+            faults.gives(aliases.resolve(released, theme), need.token, need.kind)
+          }
+        }
+      }
+    }
+  }
+
+  proof layers.inherits_from_base(released)
   var used = Usage { pairs: Set(), colors: Set(), sizes: Set() }
   for i, pair in @pairs {
     used.pairs.add(Pair {
@@ -129,9 +177,11 @@ fn Registration.usage(self, released: Catalog) -> Usage {
   used
 }
 
-// A release has no faults, and each of its themes inherits from base. So a token that base defines
-// has a value of its own kind in every theme.
+// Every theme of a release inherits from base, so only base has to be looked at.
 fn usable(released: Catalog, name: Name, kind: Kind, field: Str) -> TokenId {
+  claim succeeds == is_usable(released, name, kind)
+  claim if succeeds { released.ids.get(name) == result }
+
   token = released.token(name) else fail unusable(field, "there's no token of that name")
   if released.kinds[token] != kind { fail unusable(field, "that token is of the wrong kind") }
   if not released.themes[base].definitions.has(token) {

@@ -22,11 +22,14 @@ pub spec fn gives(resolved: Resolved, token: TokenId, kind: Kind) -> Bool {
   }
 }
 
+pub spec fn is_sound_by_itself(draft: Catalog, theme: Name, resolved: Resolved) -> Bool {
+  layers.is_rooted(draft.themes, theme, draft.themes.size) and every token, _ in resolved {
+    draft.kinds.get(token) is some(kind) and gives(resolved, token, kind)
+  }
+}
+
 pub spec fn is_sound(draft: Catalog, theme: Name, resolved: Resolved, needs: Set<Need>) -> Bool {
-  layers.is_rooted(draft.themes, theme, draft.themes.size)
-    and every token, _ in resolved {
-      draft.kinds.get(token) is some(kind) and gives(resolved, token, kind)
-    }
+  is_sound_by_itself(draft, theme, resolved)
     and every need in needs { gives(resolved, need.token, need.kind) }
 }
 

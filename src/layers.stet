@@ -1,5 +1,5 @@
 // What a theme inherits from its parents.
-import ./catalog { Definition, Name, Theme, TokenId }
+import ./catalog { Catalog, Definition, Name, Theme, TokenId, base }
 
 pub type Themes = Map<Name, Theme>
 
@@ -40,6 +40,30 @@ pub spec fn is_rooted(themes: Themes, theme: Name, levels: Int) -> Bool {
   layer = themes.get(theme) else return false
   parent = layer.parent else return true
   is_rooted(themes, parent, levels - 1)
+}
+
+// What base defines has a definition in each theme whose parents are sound.
+pub proof fn inherits_from_base(catalog: Catalog) {
+  claim if catalog.is_consistent() {
+    every theme: Name {
+      every token: TokenId {
+        if catalog.definition(base, token) is not none
+            and is_rooted(catalog.themes, theme, catalog.themes.size) {
+          nearest(catalog.themes, theme, token, catalog.themes.size) is not none
+        }
+      }
+    }
+  }
+}
+
+proof fn reaches_base(themes: Themes, theme: Name, token: TokenId, levels: Int) {
+  about nearest(themes, theme, token, levels), is_rooted(themes, theme, levels)
+
+  require every name, layer in themes { layer.parent is not none or name == base }
+  require themes.get(base) is some(layer) and layer.definitions.has(token)
+  require is_rooted(themes, theme, levels)
+
+  claim nearest(themes, theme, token, levels) is not none
 }
 
 pub type Ancestry = rooted | looped | missing(Name)

@@ -7,8 +7,15 @@ pub type Ratio = Hundredths where 1 <= it <= 21
 // It's rounded down, so that 4.499 doesn't pass for 4.5. It's none if the background is
 // translucent, since the answer then depends on what's behind that.
 pub fn ratio(text: Color, background: Color) -> Ratio? {
+  claim never panics
+  claim (result is none) == (background.alpha() != 255)
+
+  // Text that can't be seen never passes for readable.
+  claim if result is some(found) and (text.alpha() == 0 or text == background) { found == 1 }
+
   if background.alpha() != 255 { return none }
   (ink, paper) = (luminance(painted_over(text, background)), luminance(background))
+  prove if text.alpha() == 0 or text == background { ink == paper }
   Hundredths.units(100 * (max(ink, paper) + flare) / (min(ink, paper) + flare))
 }
 
@@ -23,9 +30,11 @@ pub fn is_below(measured: Ratio?, threshold: Ratio) -> Bool {
 const full_light = 1_000_000_000_000
 const flare = full_light * 500  // 0.05 of white's luminance
 
-const light: List<Int> = List.filled_by(256, channel => {
+type Light = Int where 0 <= it <= full_light
+
+const light: List<Light> = List.filled_by(256, channel => {
   linear = colors.srgb_to_linear(F64(channel) / 255.0)
-  (linear * F64(full_light)).round().to_int() else panic("it's at most full_light")
+  Light((linear * F64(full_light)).round().to_int() else panic("it's at most full_light"))
 })
 
 fn luminance(color: Color) -> Int {
@@ -34,6 +43,12 @@ fn luminance(color: Color) -> Int {
 
 // Blends the sRGB channels, as a browser does.
 fn painted_over(top: Color, below: Color) -> Color {
+  claim if top.alpha() == 0 or top == below {
+    result.red() == below.red()
+      and result.green() == below.green()
+      and result.blue() == below.blue()
+  }
+
   alpha = top.alpha()
   colors.rgb(
     blend(top.red(), below.red(), alpha),
@@ -43,5 +58,9 @@ fn painted_over(top: Color, below: Color) -> Color {
 }
 
 fn blend(top: u8, below: u8, alpha: u8) -> u8 {
+  // It's the exact mix, rounded to the nearest.
+  claim -127 <= 255 * result - (top * alpha + below * (255 - alpha)) <= 127
+  claim if alpha == 0 or top == below { result == below }
+
   u8((Int(top) * alpha + Int(below) * (255 - alpha) + 127) / 255)
 }

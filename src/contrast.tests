@@ -1,3 +1,5 @@
+import arrays
+
 fn ratio_of(text: Str, background: Str) -> Ratio? {
   ratio(try colors.parse(text), try colors.parse(background))
 }
@@ -29,9 +31,30 @@ fn plain_luminance(channels: [u8; 3]) -> F64 {
   0.2126 * linear[0] + 0.7152 * linear[1] + 0.0722 * linear[2]
 }
 
-test "any two colors agree with the formula, rounded down" (text: [u8; 3], back: [u8; 3]) {
-  (a, b) = (plain_luminance(text) + 0.05, plain_luminance(back) + 0.05)
+test "translucent text takes each channel from its own background" {
+  expect ratio_of("#ff000080", "#00f") == ratio_of("#80007f", "#00f")
+  expect ratio_of("#ffffff33", "#000") == ratio_of("#333", "#000")
+  expect ratio_of("#2d3277cc", "#ffe600") == ratio_of("#57565f", "#ffe600")
+}
+
+fn expect_formula(text: [u8; 3], alpha: u8, back: [u8; 3]) {
+  opacity = F64(alpha) / 255.0
+  seen = arrays.map([0, 1, 2], i => {
+    mixed = F64(back[i]) + opacity * (F64(text[i]) - F64(back[i]))
+    u8(mixed.round().to_int() else panic("it's between two channels"))
+  })
+
+  (a, b) = (plain_luminance(seen) + 0.05, plain_luminance(back) + 0.05)
   exact = 100.0 * if a > b { a / b } else { b / a }
-  found = ratio(colors.rgb(text[0], text[1], text[2]), colors.rgb(back[0], back[1], back[2]))
+  ink = colors.rgb(text[0], text[1], text[2]).with_alpha(alpha)
+  found = ratio(ink, colors.rgb(back[0], back[1], back[2]))
   expect found is some(rounded) and exact - 1.000001 < F64(rounded.units) < exact + 0.000001
+}
+
+test "any two colors agree with the formula, rounded down" (text: [u8; 3], back: [u8; 3]) {
+  expect_formula(text, 255, back)
+}
+
+test "so does text of every opacity" (text: [u8; 3], back: [u8; 3]) {
+  for alpha in 0..255 { expect_formula(text, u8(alpha), back) }
 }

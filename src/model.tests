@@ -1,13 +1,18 @@
 // A slow, plain design system, written from SPEC.md. It shares nothing with the real one: it goes
 // by names, keeps values as text, and looks up one step at a time.
+import json
+import ./steps { Cell, Layer, Step, Token, Uses }
+
+pub data Part { pairs: List<(Text, Text)>, colors: List<Text>, sizes: List<Text> }
 
 pub data Model {
   kinds: Map<Text, Text> = Map(),
   parents: Map<Text, Text> = Map.of_pairs([("base", "")]),
   cells: Map<(Text, Text), Text> = Map(),  // By theme and token.
-  pairs: List<(Text, Text)> = [],          // The one component's text and background tokens,
-  sizes: List<Text> = [],                  // and its sizes.
+  components: List<Part> = [],             // Their ids count from 1.
 }
+
+// ## Values
 
 fn Model.line_of(self, theme: Str) -> List<Text> {
   var line = List<Text>(), at = copy theme
@@ -23,52 +28,169 @@ fn Model.cell(self, theme: Str, token: Str) -> Text? {
   @line_of(theme).filter_map(layer => copy @cells.get((copy layer, copy token))).first()
 }
 
-pub fn Model.value(self, theme: Str, token: Str) -> Text? {
+type End = value(Text) | missing(Text) | endless
+
+fn Model.follow(self, theme: Str, token: Str) -> End {
   var at = copy token
   for _ in 0..=@kinds.size {
-    cell = try @cell(theme, at)
-    if not cell.starts_with("\{") { return cell }
+    cell = @cell(theme, at) else return :missing(at)
+    if not cell.starts_with("\{") { return :value(cell) }
     at = cell.trim_prefix("\{").trim_suffix("}")
   }
 
-  none
+  :endless
 }
 
-fn Model.gives(self, theme: Str, token: Str, kind: Str) -> Bool {
-  @value(theme, token) is some(value) and value.starts_with("#") == (kind == "color")
+pub fn Model.value(self, theme: Str, token: Str) -> Text? {
+  :value(value) = @follow(theme, token) else return none
+  value
 }
 
-pub fn Model.component_tokens(self) -> List<Text> {
-  @pairs.map(pair => copy pair.0) + @pairs.map(pair => copy pair.1) + @sizes
+// ## Faults
+
+fn Model.fault(self, theme: Str, token: Str, kind: Str) -> Text? {
+  match @follow(theme, token) {
+    :value(value) if value.starts_with("#") == (kind == "color") => none
+    :value(_) => "{theme} wrong_kind {token} {kind}"
+    :missing(target) => "{theme} missing_target {token} {target}"
+    :endless => "{theme} alias_loop {token}"
+  }
 }
 
-pub fn Model.breaks_component(self, theme: Str) -> Bool {
-  @pairs.any(pair => not @gives(theme, pair.0, "color") or not @gives(theme, pair.1, "color"))
-    or @sizes.any(token => not @gives(theme, token, "size"))
+// Each token, with the kind that it's used as.
+fn Part.needs(self) -> List<(Text, Text)> {
+  colors = @pairs.map(pair => copy pair.0) + @pairs.map(pair => copy pair.1) + @colors
+  colors.map(token => (copy token, copy "color")) + @sizes.map(token => (copy token, copy "size"))
 }
 
-pub fn Model.is_faulty(self, theme: Str) -> Bool {
-  not @line_of(theme).has("base")
-    or @kinds.any(
-      (token, kind) => @cell(theme, token) is not none and not @gives(theme, token, kind)
-    )
-    or @breaks_component(theme)
+pub fn Model.faults(self) -> List<Text> {
+  var found = Set<Text>()
+  for theme, _ in @parents {
+    line = @line_of(theme)
+    next = @parents[line[line.size - 1]]
+    if line.has(next) {
+      found.add("{theme} theme_loop")
+    } else if next != "" {
+      found.add("{theme} missing_parent {next}")
+    }
+
+    defined = @kinds.filter((token, _) => @cell(theme, token) is not none).into_list()
+    for (token, kind) in defined + @components.flat_map(component => component.needs()) {
+      if @fault(theme, token, kind) is some(fault) { found.add(fault) }
+    }
+  }
+
+  found.keys().sorted()
 }
 
-// Of black, white and #777777, only a color on itself and gray with white are below 4.5.
-pub fn Model.is_low(self, theme: Str, pair: (Text, Text)) -> Bool {
-  if not @gives(theme, pair.0, "color") or not @gives(theme, pair.1, "color") { return false }
-  both = [@value(theme, pair.0), @value(theme, pair.1)]
-  both[0] == both[1] or (both.has("#777777") and both.has("#ffffff"))
+// A component is refused if it would be broken in any theme.
+pub fn Model.register(edit self, used: Uses) -> Bool {
+  @components.push(Part {
+    pairs: Set.of(used.pairs.map(pair => ("{pair.text}", "{pair.background}"))).keys(),
+    colors: Set.of(used.colors.map(token => "{token}")).keys(),
+    sizes: Set.of(used.sizes.map(token => "{token}")).keys(),
+  })
+
+  if @faults().is_empty() { return true }
+  _ = @components.pop()
+  false
 }
 
-pub fn Model.unused(self) -> List<Text> {
-  @kinds.keys()
-    .filter(token => not @component_tokens().has(token) and not @cells.values().has("\{{token}}"))
-    .sorted()
+// ## Contrast
+
+// Red, green, blue and alpha, each from 0 to 255.
+fn channels(color: Str) -> List<F64> {
+  digits = "{color}ff"
+  [1, 3, 5, 7].map(at => F64(digits[at..at + 2].parse_digits(16) else panic("it's in hex")))
 }
 
-pub fn Model.renamed(self, from: Str, to: Str) -> Model {
+fn luminance(color: [F64]) -> F64 {
+  linear = color.map(channel => {
+    c = channel / 255.0
+    if c <= 0.04045 { c / 12.92 } else { ((c + 0.055) / 1.055).pow(2.4) }
+  })
+
+  0.2126 * linear[0] + 0.7152 * linear[1] + 0.0722 * linear[2]
+}
+
+fn hundredths(colors: (Text, Text)?) -> Int? {
+  (text, background) = try colors
+  (ink, paper) = (channels(text), channels(background))
+  if paper[3] < 255.0 { return none }
+  seen = [0, 1, 2].map(i => (paper[i] + (ink[i] - paper[i]) * ink[3] / 255.0).round())
+  ratio = (luminance(seen) + 0.05) / (luminance(paper) + 0.05)
+
+  // Without the nudge, black on white could fall a hair short of 21.
+  (100.0 * max(ratio, 1.0 / ratio) + 1e-9).floor().to_int()
+}
+
+fn Model.colors(self, theme: Str, pair: (Text, Text)) -> (Text, Text)? {
+  (text, background) = (try @value(theme, pair.0), try @value(theme, pair.1))
+  if text.starts_with("#") and background.starts_with("#") { (text, background) } else { none }
+}
+
+// ## Edits
+
+pub data Draft {
+  released: Model,
+  before: Model,  // The release, with the draft's names.
+  after: Model,
+  new_names: Map<Text, Text>,  // By released name.
+  awaited: Set<Text> = Set(),  // Names that have been removed or pointed at, and have no token.
+}
+
+pub fn Draft.new(released: Model) -> Draft {
+  new_names = Map.of(released.kinds.keys(), name => (copy name, copy name))
+  Draft { released, before: released, after: released, new_names }
+}
+
+pub fn Draft.refusal(self, step: Step) -> Str? {
+  (kinds, parents) = (@after.kinds, @after.parents)
+  match step {
+    :add_token(token, _, _) if kinds.has(token.name) => "name_taken"
+    :rename(token, _) | :remove_token(token) | :set(token, _, _) | :unset(token, _)
+      if not kinds.has(token.name) => "unknown_token"
+    :rename(_, to) if kinds.has(to.name) or @awaited.has(to.name) => "name_taken"
+    :add_theme(theme, _) if parents.has(theme.name) => "name_taken"
+    :set_parent(:base, _) | :remove_theme(:base) => "base_is_fixed"
+    :set(_, theme, _) | :unset(_, theme) | :set_parent(theme, _) | :remove_theme(theme)
+      if not parents.has(theme.name) => "unknown_theme"
+    else => none
+  }
+}
+
+pub fn Draft.apply(edit self, step: Step) {
+  match step {
+    :add_token(token, kind, value) => {
+      @after.kinds["{token}"] = "{kind}"
+      @awaited.swap_remove(token.name)
+      if value is some(cell) { @set(token, :base, cell) }
+    }
+    :rename(from, to) => {
+      (@before, @after) = (@before.renamed(from.name, to.name), @after.renamed(from.name, to.name))
+      for _, edit name in @new_names { name = swapped(name, from.name, to.name) }
+    }
+    :remove_token(token) => {
+      @after.kinds.swap_remove("{token}")
+      @after.cells.retain((key, _) => key.1 != "{token}")
+      @awaited.add(token.name)
+    }
+    :set(token, theme, cell) => @set(token, theme, cell)
+    :unset(token, theme) => @after.cells.swap_remove(("{theme}", "{token}"))
+    :add_theme(theme, parent) | :set_parent(theme, parent) => @after.parents["{theme}"] = "{parent}"
+    :remove_theme(theme) => {
+      @after.parents.swap_remove("{theme}")
+      @after.cells.retain((key, _) => key.0 != "{theme}")
+    }
+  }
+}
+
+fn Draft.set(edit self, token: Token, theme: Layer, cell: Cell) {
+  @after.cells[("{theme}", "{token}")] = cell.spelled()
+  if cell is :alias(target) and not @after.kinds.has(target.name) { @awaited.add(target.name) }
+}
+
+fn Model.renamed(self, from: Str, to: Str) -> Model {
   Model {
     kinds: Map.of_pairs(@kinds.map((token, kind) => (swapped(token, from, to), copy kind))),
     parents: @parents,
@@ -80,11 +202,115 @@ pub fn Model.renamed(self, from: Str, to: Str) -> Model {
         )
       )
     ),
-    pairs: @pairs.map(pair => (swapped(pair.0, from, to), swapped(pair.1, from, to))),
-    sizes: @sizes.map(token => swapped(token, from, to)),
+    components: @components.map(component => Part {
+      pairs: component.pairs.map(pair => (swapped(pair.0, from, to), swapped(pair.1, from, to))),
+      colors: component.colors.map(token => swapped(token, from, to)),
+      sizes: component.sizes.map(token => swapped(token, from, to)),
+    }),
   }
 }
 
 fn swapped(text: Str, from: Str, to: Str) -> Text {
   if text == from { to } else { text }
+}
+
+// ## Reports
+
+// Each line has the values of one JSON object, in order, with "null" for a null.
+pub data Lines {
+  faults: List<Text>,  // These are sorted, since they come in no promised order.
+  renames: List<Text>,
+  unused: List<Text>,
+  changes: List<Text> = [],
+  low_contrast: List<Text> = [],
+  components: List<Text> = [],
+}
+
+fn shown(ratio: Int?) -> Text {
+  known = ratio else return "null"
+  "{known / 100}.{(known % 100).zero_pad(2)}"
+}
+
+fn Draft.low_pairs(self, theme: Str, component: Part, threshold: Int) -> List<Text> {
+  component.pairs.filter_map(pair => {
+    (old_colors, colors) = (@before.colors(theme, pair), try @after.colors(theme, pair))
+    (was, now) = (hundredths(old_colors), hundredths(colors))
+    if now is some(ratio) and ratio >= threshold { return none }
+    is_worse = if was is some(a) and now is some(b) { b < a } else { old_colors != colors }
+    "{pair.0} {pair.1} {shown(now)} {shown(was)} {is_worse}"
+  })
+}
+
+// The threshold is in hundredths.
+pub fn Draft.report(self, threshold: Int) -> Lines {
+  (before, after) = (@before, @after)
+  themes = Layer.all.map(theme => "{theme}").sorted()
+  needs = after.components.flat_map(component => component.needs())
+  var lines = Lines {
+    faults: after.faults(),
+    renames: @new_names.filter((from, to) => from != to).map((from, to) => "{from} {to}").sorted(),
+    unused: after.kinds.keys()
+      .filter(
+        token => needs.all(need => need.0 != token) and not after.cells.values().has("\{{token}}")
+      )
+      .sorted(),
+  }
+
+  for theme in themes {
+    for token in Token.all {
+      (was, now) = (before.value(theme, token.name), after.value(theme, token.name))
+      if was != now {
+        lines.changes.push("{theme} {token} {was else "null"} {now else "null"}")
+      }
+    }
+
+    for i, component in after.components {
+      for pair in @low_pairs(theme, component, threshold) {
+        lines.low_contrast.push("{theme} C{i + 1} {pair}")
+      }
+    }
+  }
+
+  for i, component in after.components {
+    own = component.needs()
+    changed = themes.filter(
+      theme => own.any(need => before.value(theme, need.0) != after.value(theme, need.0))
+    )
+    unreadable = themes.filter(
+      theme => @low_pairs(theme, component, threshold).any(pair => pair.ends_with("true"))
+    )
+    broken = themes.filter(
+      theme => after.parents.has(theme)
+        and own.any(need => after.fault(theme, need.0, need.1) is not none)
+    )
+    if (changed + unreadable + broken).is_empty() { continue }
+    lines.components.push(
+      "{i + 1} C{i + 1} [{changed.join(",")}] [{unreadable.join(",")}] [{broken.join(",")}]"
+    )
+  }
+
+  lines
+}
+
+// Reads a real report's JSON.
+pub fn Lines.read(report: Str) -> Lines {
+  sent = json.parse(report)
+  for name in ["faults", "changes", "low_contrast"] {
+    expect sent.at(name).at("total").int() == sent.at(name).at("items").items().count()
+  }
+
+  expect sent.at("is_releasable").bool() == (sent.at("faults").at("total").int() == 0)
+  Lines {
+    faults: lines_of(sent.at("faults").at("items")).sorted(),
+    renames: lines_of(sent.at("renames")),
+    unused: sent.at("unused").decode<List<Text>>(),
+    changes: lines_of(sent.at("changes").at("items")),
+    low_contrast: lines_of(sent.at("low_contrast").at("items")),
+    components: lines_of(sent.at("components")),
+  }
+}
+
+fn lines_of(list: json.Node) -> List<Text> {
+  objects = list.decode<List<Map<Text, json.RawJson>>>()
+  objects.map(object => object.map((_, value) => value.text().replace(`"`, "")).join(" "))
 }

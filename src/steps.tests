@@ -1,0 +1,85 @@
+// The edits and components that the model tests generate. With so few names, they often meet.
+import json { Json }
+
+pub type Token = a | b | c | d | e | f
+pub type Layer = base | dark | natal | junina
+pub type TokenKind = color | size
+
+// On white, gray is just below 4.5 and slate just above. Veil and smoke are translucent.
+pub table Literal | spelling: Str {
+  black           | "#000000"
+  white           | "#ffffff"
+  gray            | "#777777"
+  slate           | "#767676"
+  navy            | "#2d3277"
+  veil            | "#ffe60080"
+  smoke           | "#102030cc"
+  pixels          | "16px"
+  rems            | "1rem"
+}
+
+pub type Cell = literal(Literal) | alias(Token)
+
+pub fn Cell.spelled(self) -> Text {
+  match self {
+    :literal(literal) => literal.spelling
+    :alias(token) => "\{{token}}"
+  }
+}
+
+pub type Step =
+  | add_token(Token, TokenKind, Cell?)
+  | rename(Token, Token)
+  | remove_token(Token)
+  | set(Token, Layer, Cell)
+  | unset(Token, Layer)
+  | add_theme(Layer, Layer)
+  | set_parent(Layer, Layer)
+  | remove_theme(Layer)
+
+pub fn Step.as_json(self) -> Text {
+  fields = match self {
+    :add_token(token, kind, none) => "op:add_token token:{token} kind:{kind}"
+    :add_token(token, kind, some(cell)) =>
+      "op:add_token token:{token} kind:{kind} value:{cell.spelled()}"
+    :rename(token, to) => "op:rename_token token:{token} to:{to}"
+    :remove_token(token) => "op:remove_token token:{token}"
+    :set(token, theme, cell) => "op:set_value token:{token} theme:{theme} value:{cell.spelled()}"
+    :unset(token, theme) => "op:unset_value token:{token} theme:{theme}"
+    :add_theme(theme, parent) => "op:add_theme theme:{theme} parent:{parent}"
+    :set_parent(theme, parent) => "op:set_parent theme:{theme} parent:{parent}"
+    :remove_theme(theme) => "op:remove_theme theme:{theme}"
+  }
+
+  `{"` + fields.replace(":", `":"`).replace(" ", `","`) + `"}`
+}
+
+pub data TokenPair { text: Token, background: Token }
+pub type Few<T> = List<T> where it.size <= 3
+
+pub data Uses is Json {
+  pairs: Few<TokenPair> = [],
+  colors: Few<Token> = [],
+  sizes: Few<Token> = [],
+}
+
+pub const first_steps: List<Step> = [
+  :add_theme(:dark, :base),
+  :add_theme(:natal, :dark),
+  :add_token(:a, :color, Cell.alias(:c)),
+  :add_token(:b, :color, Cell.alias(:d)),
+  :add_token(:c, :color, Cell.literal(:black)),
+  :add_token(:d, :color, Cell.literal(:white)),
+  :add_token(:e, :size, Cell.literal(:pixels)),
+  :set(:a, :dark, :alias(:d)),
+  :set(:b, :dark, :alias(:c)),
+  :set(:c, :natal, :literal(:gray)),
+]
+
+pub const first_uses: List<Uses> = [
+  Uses { pairs: [TokenPair { text: :a, background: :b }], sizes: [:e] },
+  Uses {
+    pairs: [TokenPair { text: :b, background: :a }, TokenPair { text: :a, background: :b }],
+    colors: [:b],
+  },
+]

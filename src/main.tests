@@ -1,0 +1,134 @@
+// Runs generated histories through the whole server and the model. Unlike report.tests, this covers
+// what the routes load and save, and proposals that stay open while others are released.
+import json
+import server/scenarios { Reply, kill, start }
+import ./model { Draft, Lines, Model }
+import ./scenes { admin, test_keys, try_proposing, try_releasing, with_server }
+import ./steps { Few, Layer, Step, Token, Uses, first_steps, first_uses }
+
+with scenarios
+with Keys, KeyChecks = test_keys()
+
+data Proposed { id: Int, steps: List<Step> }
+data History { version: Int = 0, latest: Model = Model {}, open: List<Proposed> = [] }
+
+// It's none if an edit doesn't fit, and then the reply has to say which.
+fn History.draft(self, proposed: [Step], reply: Reply) -> Draft? {
+  var draft = Draft(@latest)
+  for i, step in proposed {
+    if draft.refusal(step) is not none {
+      expect reply.text_at("code") == "edit_refused" and reply.text_at("field") == "edits[{i}]"
+      return none
+    }
+
+    draft.apply(step)
+  }
+
+  draft
+}
+
+fn History.propose(edit self, proposed: [Step]) {
+  reply = try_proposing(admin(), proposed.map(step => step.as_json()).join("\n"))
+  if @draft(proposed, reply) is none { return }
+  @open.push(Proposed { id: reply.int_at("id"), steps: proposed })
+}
+
+fn History.review_and_release(edit self) {
+  proposed = @open.pop() else return
+  shown = admin().get("/proposals/{proposed.id}/report?threshold=7")
+  reply = try_releasing(admin(), proposed.id, over: @version)
+  draft = @draft(proposed.steps, shown) else {
+    expect reply.body == shown.body
+    return
+  }
+
+  expect Lines.read(shown.body) == draft.report(700) and shown.int_at("over") == @version
+  if draft.after.faults().is_empty() {
+    (@version, @latest) = (@version + 1, draft.after)
+    expect reply.int_at("version") == @version
+  } else {
+    expect reply.text_at("code") == "has_faults"
+  }
+}
+
+fn History.register(edit self, used: Uses) {
+  id = @latest.components.size + 1
+  reply = admin().post("/components", "\{\"name\":\"C{id}\",{json.encode(used).trim_prefix("\{")}")
+  if @latest.register(used) {
+    expect reply.int_at("id") == id
+  } else {
+    expect reply.text_at("code") == "unusable_token"
+  }
+}
+
+fn History.expect_published(self) {
+  for theme in Layer.all {
+    shown = admin().get("/releases/latest/themes/{theme}")
+    if not @latest.parents.has(theme.name) {
+      expect shown.status() == 404
+      continue
+    }
+
+    values = Token.all.filter_map(token => ("{token}", try @latest.value(theme.name, token.name)))
+    expect shown.json_at("values") == json.encode(Map.of_pairs(values))
+  }
+
+  for i, component in @latest.components {
+    shown = admin().get("/components/{i + 1}")
+    pairs = component.pairs.map(
+      pair => json.object().put("text", pair.0).put("background", pair.1).finish()
+    )
+    expect shown.json_at("pairs") == "[{pairs.join(",")}]"
+    expect shown.json_at("colors") == json.encode(component.colors)
+    expect shown.json_at("sizes") == json.encode(component.sizes)
+  }
+
+  expect Lines.read(admin().get("/report").body) == Draft(@latest).report(450)
+}
+
+// `release` takes the newest proposal that hasn't been tried.
+type Action = propose(Step, Few<Step>) | release | publish(Step) | register(Uses) | crash
+type Actions = List<Action> where it.size <= 16
+
+fn play(actions: [Action]) {
+  with_server(() => {
+    var history = History {}
+    history.propose(first_steps)
+    history.review_and_release()
+    for used in first_uses { history.register(used) }
+    for action in actions {
+      match action {
+        :propose(first, more) => history.propose([first] + more)
+        :release => history.review_and_release()
+        :publish(step) => {
+          history.propose([step])
+          history.review_and_release()
+        }
+        :register(used) => history.register(used)
+        :crash => {
+          kill()
+          start([])
+        }
+      }
+    }
+
+    history.expect_published()
+  })
+}
+
+test "the server agrees with the model" (actions: Actions) { play(actions) }
+
+test "an open proposal meets a new token under an old name" {
+  play([
+    :propose(:set(:c, :dark, :literal(:veil)), [:rename(:a, :e)]),
+    :propose(:set(:c, :base, :literal(:navy)), [:set(:a, :natal, :alias(:c))]),
+    :publish(:rename(:c, :f)),
+    :crash,
+    :publish(:add_token(:c, :color, none)),
+    :register(Uses { colors: [:c] }),
+    :release,
+    :register(Uses { colors: [:c, :f] }),
+    :release,
+    :publish(:remove_token(:c)),
+  ])
+}

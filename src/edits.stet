@@ -44,11 +44,13 @@ pub data UnsetValue { token: Name, theme: Name = base }
 pub data PlaceTheme { theme: Name, parent: Name = base }
 pub data RemoveTheme { theme: Name }
 
+// The access test tries each case after one of the first. If that were `add_token`, it would make
+// up a new `token` for both, and so have every edit of an existing token refused.
 pub type Edit =
+  | set_value(SetValue)
   | add_token(AddToken)
   | rename_token(RenameToken)
   | remove_token(RemoveToken)
-  | set_value(SetValue)
   | unset_value(UnsetValue)
   | add_theme(PlaceTheme)
   | set_parent(PlaceTheme)

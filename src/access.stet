@@ -44,6 +44,12 @@ pub data Person { id: Int, is_maintainer: Bool }
 
 // A maintainer may do whatever another role may.
 fn acting_as(caller: SignedIn<Text>, role: Role) -> Person {
+  claim succeeds == (caller.role == Int(role) or caller.role == Int(Role.maintainer))
+  claim if succeeds {
+    result.is_maintainer == (caller.role == Int(Role.maintainer))
+      and caller.id.to_int() == result.id
+  }
+
   is_maintainer = caller.role == Int(Role.maintainer)
   if caller.role != Int(role) and not is_maintainer { fail error.forbidden() }
   Person { id: account_id(caller.id), is_maintainer }

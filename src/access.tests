@@ -1,5 +1,6 @@
 import keys
 import server/access_test { Customer }
+import server/request_search
 import server/scenarios
 import server/test_db
 import ./samples { card, marketplace }
@@ -40,13 +41,25 @@ fn set_up_team(name: Str) -> Customer {
   expect owner.get("/proposals/{propose(designer, other_edits)}/report").status() == 200
   expect owner.get("/releases/1/themes/dark").status() == 200
 
+  // These two have colleagues' work to leave alone.
+  other_designer = add_person("{name} sketches", :designer)
+  other_owner = add_person("{name} builds", :component_owner)
+
   Customer {
-    people: [maintainer, designer, owner],
+    people: [maintainer, designer, owner, other_designer, other_owner],
     never_changes: [
       ([designer, owner], "select account::text from account"),
       ([designer, owner], "select release::text from release"),
       ([designer], "select component::text from component"),
       ([owner], "select proposal::text from proposal"),
+      (
+        [other_designer],
+        "select p::text from proposal p join account a on a.id = author_id where a.name not like '% sketches'",
+      ),
+      (
+        [other_owner],
+        "select c::text from component c join account a on a.id = owner_id where a.name not like '% builds'",
+      ),
     ],
   }
 }
@@ -56,4 +69,11 @@ fn set_up_team(name: Str) -> Customer {
 test "no route lets a role change what isn't its own" {
   set_time_limit(5m)
   access_test.run(with_release, set_up_team, [:shared("/*")], read_rows: test_db.rows)
+}
+
+type Seed = u8 where it < 12  // Each takes a few seconds.
+
+test "no request panics, gets a 500 or breaks a rule of the database" (seed: Seed) {
+  set_time_limit(5m)
+  request_search.run(with_release, seed, set_up_team, requests: 300)
 }

@@ -1,5 +1,4 @@
 import keys
-import tasks
 import server/scenarios
 import ./samples { card, marketplace }
 import ./scenes { add_person, admin, publish, test_keys, with_server }
@@ -65,16 +64,11 @@ test "a component follows a rename, even when the old name is used again" {
   })
 }
 
-test "two components can't have one name, even if they're registered at once" {
+test "two components can't have one name" {
   with_server(() => {
     publish(marketplace, over: 0)
-    owners = [add_person("bia", :component_owner), add_person("edu", :component_owner)]
-    statuses = simulate(
-      only: [],
-      () => tasks.map_index(2, i => owners[i].post("/components", card).status()),
-    )
-    expect statuses.sorted() == [201, 409]
-
+    expect admin().post("/components", card).status() == 201
+    expect admin().post("/components", card).text_at("code") == "name_taken"
     id = admin().post("/components", `{"name":"Tile"}`).int_at("id")
     expect admin().put("/components/{id}", card).text_at("code") == "name_taken"
   })

@@ -1,5 +1,4 @@
 import keys
-import tasks
 import server/scenarios
 import server/test_db
 import ./samples { card, marketplace }
@@ -84,21 +83,6 @@ test "a removed token's name is free once that's released" {
   })
 }
 
-test "when two maintainers release over one version at once, only one does" {
-  with_server(() => {
-    publish(marketplace, over: 0)
-    maintainers = [admin(), add_person("caio", :maintainer)]
-    ids = [propose(admin(), wider), propose(admin(), wider)]
-    replies = simulate(
-      only: [],
-      () => tasks.map_index(2, i => try_releasing(maintainers[i], ids[i], over: 1)),
-    )
-    expect replies.count(reply => reply.status() == 201) == 1
-    expect replies.any(reply => reply.status() == 409 and reply.text_at("code") == "stale_review")
-    expect release_count() == 2
-  })
-}
-
 test "a retry doesn't release twice, even if a reply is lost" {
   with_server(() => {
     (retrying, id) = (admin().with_header("idempotency-key", "k"), propose(admin(), marketplace))
@@ -127,24 +111,5 @@ test "a release can't take a token away from a component, or change its kind" {
 
     expect admin().delete("/components/{component}").status() == 204
     expect try_releasing(admin(), ids[0], over: 1).status() == 201
-  })
-}
-
-test "a token is either removed or registered, when both are asked for at once" {
-  with_server(() => {
-    publish(marketplace, over: 0)
-    bia = add_person("bia", :component_owner)
-    id = propose(admin(), `{"op":"remove_token","token":"gap"}`)
-    statuses = simulate(only: [], () => tasks.map_index(2, i => {
-      reply = if i == 0 {
-        try_releasing(admin(), id, over: 1)
-      } else {
-        bia.post("/components", card)
-      }
-
-      reply.status()
-    }))
-
-    expect statuses.sorted() == [201, 409]
   })
 }

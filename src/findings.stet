@@ -8,6 +8,8 @@ import ./usage { Pair }
 import ./values { Value }
 
 pub fn value_of(resolved: Resolved, token: TokenId) -> Value? {
+  claim if resolved.get(token) is some(:value(found)) { result == found } else { result is none }
+
   :value(value) = try resolved.get(token) else return none
   value
 }
@@ -40,6 +42,13 @@ pub data Measured { text: Color, background: Color, ratio: Ratio? }
 
 // It's none if either token gives no color, which is a fault.
 pub fn measure(resolved: Resolved, pair: Pair) -> Measured? {
+  claim if resolved.get(pair.text) is some(:value(:color(ink)))
+      and resolved.get(pair.background) is some(:value(:color(paper))) {
+    result == Measured { text: ink, background: paper, ratio: contrast.ratio(ink, paper) }
+  } else {
+    result is none
+  }
+
   :color(text) = try value_of(resolved, pair.text) else return none
   :color(background) = try value_of(resolved, pair.background) else return none
   Measured { text, background, ratio: contrast.ratio(text, background) }
@@ -51,6 +60,7 @@ pub fn low_contrast(resolved: Resolved, pair: Pair, threshold: Ratio) -> Measure
     == (resolved.get(pair.text) is some(:value(:color(text)))
       and resolved.get(pair.background) is some(:value(:color(background)))
       and not (contrast.ratio(text, background) is some(ratio) and ratio >= threshold))
+  claim result is none or result == measure(resolved, pair)
 
   measured = try measure(resolved, pair)
   if contrast.is_below(measured.ratio, threshold) { measured } else { none }
@@ -58,6 +68,18 @@ pub fn low_contrast(resolved: Resolved, pair: Pair, threshold: Ratio) -> Measure
 
 // True unless the pair was the same before, or is known to have been no better.
 pub fn is_worse(before: Measured?, after: Measured) -> Bool {
+  // A pair that drops below a threshold is always worse, and one that's untouched never is.
+  claim every threshold: Ratio {
+    if before?.ratio is some(had)
+        and had >= threshold
+        and contrast.is_below(after.ratio, threshold) {
+      result
+    }
+  }
+
+  claim if before is none { result }
+  claim if before == after { not result }
+
   earlier = before else return true
   if earlier.ratio is some(was) and after.ratio is some(now) { return now < was }
   earlier != after

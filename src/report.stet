@@ -1,12 +1,14 @@
 // Compares a draft with the release that it was made from, in every theme.
+part report_rules
+
 import json { Json }
 import ./aliases { Resolved }
 import ./catalog { Catalog, Name, Names, TokenId }
 import ./contrast { Ratio }
-import ./faults { Fault }
+import ./faults { Fault, Need }
 import ./findings
 import ./listing { Listing, Window }
-import ./usage { Component }
+import ./usage { Component, Pair }
 import ./values { Kind, Value }
 
 pub data Report is Json {
@@ -72,36 +74,89 @@ pub data Question {
 }
 
 // One theme, before and after. A theme that doesn't exist on one side has no values there.
-data Comparison { theme: Name, before: Resolved, after: Resolved, changed: Set<TokenId> }
+pub type Comparison { theme: Name, before: Resolved, after: Resolved, changed: Set<TokenId> }
+  claim every token: TokenId {
+    @changed.has(token) == findings.differs(@before, @after, token)
+  }
+
+pub fn Question.compare(self, theme: Name) -> Comparison {
+  claim result.theme == theme
+  claim identical(result.before, aliases.resolve(@released, theme))
+  claim identical(result.after, aliases.resolve(@draft, theme))
+
+  (before, after) = (aliases.resolve(@released, theme), aliases.resolve(@draft, theme))
+  Comparison { theme, changed: findings.changed(before, after), before, after }
+}
+
+pub fn Question.themes(self) -> List<Name> {
+  claim every theme: Name {
+    result.has(theme) == (@released.themes.has(theme) or @draft.themes.has(theme))
+  }
+
+  Set.of(@released.themes.keys() + @draft.themes.keys()).keys().sorted()
+}
 
 // Tokens go by their names in the draft, which still has those of the tokens that it removes.
 pub fn make(question: Question) -> Report {
+  spec named = question.draft.names()
+  spec needed = usage.needs_of(question.components)
+  claim result.over == question.over and result.threshold == question.threshold
+  claim result.is_releasable == (result.faults.total == 0)
+  claim if faults.approve(question.draft, needed) returns approved {
+    result.is_releasable == (approved is not none)
+  }
+
+  claim are_the_renames(result.renames, question.released, named)
+  claim are_the_names(result.unused, findings.unused(question.draft, needed), named)
+
+  // Only the window cuts a list short.
+  claim result.fills(question.window)
+
+  // Each line is true, and a list that isn't cut short hides nothing.
+  claim every line in result.changes.items { line.is_true(question.compare(line.theme), named) }
+  claim every theme in question.themes() {
+    hides_no_change(result.changes, question.compare(theme), named)
+  }
+
   (released, draft, window) = (question.released, question.draft, question.window)
   (names, needs) = (draft.names(), usage.needs_of(question.components))
   var report = Report {
     over: question.over,
     threshold: question.threshold,
     renames: renames(released, names),
-    unused: findings.unused(draft, needs).map(token => copy names[token]).sorted(),
+    unused: names_of(findings.unused(draft, needs), names),
   }
 
   needs_of_each = question.components.map(component => component.usage.needs())
   var affected =
     question.components.map(component => Affected { id: component.id, name: component.name })
 
-  for theme in Set.of(released.themes.keys() + draft.themes.keys()).keys().sorted() {
-    (before, after) = (aliases.resolve(released, theme), aliases.resolve(draft, theme))
-    compared = Comparison { theme, changed: findings.changed(before, after), before, after }
+  themes = question.themes()
+  for at, theme in themes {
+    invariant report.over == question.over and report.threshold == question.threshold
+    invariant report.fills(window)
+    invariant (report.faults.total == 0) == every done in themes[..at] {
+      if draft.themes.has(done) {
+        faults.is_sound(draft, done, aliases.resolve(draft, done), needs)
+      }
+    }
+
+    invariant every line in report.changes.items {
+      line.is_true(question.compare(line.theme), names)
+    }
+
+    invariant every done in themes[..at] {
+      hides_no_change(report.changes, question.compare(done), names)
+    }
+
+    compared = question.compare(theme)
     found = if draft.themes.has(theme) {
       faults.in_theme(draft, theme, compared.after, needs)
     } else {
       Set()
     }
 
-    for fault in found {
-      report.faults.add(window, () => fault_line(theme, fault, names))
-    }
-
+    report.add_faults(theme, found, names, window)
     report.add_changes(compared, names, window)
 
     for i, component in question.components {
@@ -120,20 +175,53 @@ pub fn make(question: Question) -> Report {
     }
   }
 
+  prove every theme, _ in draft.themes { themes.has(theme) }
+  prove (report.faults.total == 0) == every theme, _ in draft.themes {
+    faults.is_sound(draft, theme, aliases.resolve(draft, theme), needs)
+  }
+
   report.is_releasable = report.faults.total == 0
   report.components = affected.filter(component => not component.is_untouched())
   report
 }
 
+fn names_of(tokens: Set<TokenId>, names: Names) -> List<Name> {
+  claim are_the_names(result, tokens, names)
+
+  tokens.map(token => copy names[token]).sorted()
+}
+
 fn renames(released: Catalog, names: Names) -> List<Rename> {
+  claim are_the_renames(result, released, names)
+
   all = released.ids.map((from, token) => Rename { from, to: names[token] })
   all.filter(rename => rename.from != rename.to).sorted_by(rename => rename.from[..])
 }
 
+fn Report.add_faults(edit self, theme: Name, found: Set<Fault>, names: Names, window: Window) {
+  proved require @faults.fills(window)
+  claim @faults.fills(window) and @faults.total == old @faults.total + found.size
+
+  for fault in found { @faults.add(window, () => fault_line(theme, fault, names)) }
+}
+
 fn Report.add_changes(edit self, compared: Comparison, names: Names, window: Window) {
-  for (name, token) in compared.changed
-      .map(token => (copy names[token], token))
-      .sorted_by(entry => entry.0[..]) {
+  proved require @changes.fills(window)
+  claim @changes.fills(window) and @changes.extends(old @changes)
+  claim every line in @changes.items {
+    (old @changes.items).has(line) or line.is_true(compared, names)
+  }
+
+  claim hides_no_change(@changes, compared, names)
+
+  entries = by_name(compared.changed, names)
+  for at, (name, token) in entries {
+    invariant if @changes.is_whole() {
+      every done in entries[..at] {
+        any line in @changes.items { line.describes(done.1, compared, names) }
+      }
+    }
+
     @changes.add(window, () => Change {
       theme: compared.theme,
       token: name,
@@ -141,6 +229,15 @@ fn Report.add_changes(edit self, compared: Comparison, names: Names, window: Win
       after: findings.value_of(compared.after, token),
     })
   }
+}
+
+fn by_name(tokens: Set<TokenId>, names: Names) -> List<(Name, TokenId)> {
+  claim every entry in result { tokens.has(entry.1) and names.get(entry.1) == entry.0 }
+  claim every token in tokens {
+    any entry in result { entry.1 == token }
+  }
+
+  tokens.map(token => (copy names[token], token)).sorted_by(entry => entry.0[..])
 }
 
 // Returns true if any of those pairs has got worse.
@@ -151,6 +248,9 @@ fn Report.add_low_pairs(
   names: Names,
   window: Window,
 ) -> Bool {
+  proved require @low_contrast.fills(window)
+  claim @low_contrast.fills(window)
+
   var is_any_worse = false
   for pair in component.usage.pairs {
     after = findings.low_contrast(compared.after, pair, @threshold) else continue

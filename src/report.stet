@@ -60,6 +60,17 @@ pub data Affected {
   broken_in: List<Name> = [],      // One of its tokens has no value, or one of the wrong kind.
 }
 
+// What a draft does to one component in one theme.
+pub data Effects { is_changed: Bool, is_unreadable: Bool, is_broken: Bool }
+
+fn Affected.add(edit self, theme: Name, effects: Effects) {
+  claim @adds_to(old self, theme, effects)
+
+  if effects.is_changed { @changed_in.push(theme) }
+  if effects.is_unreadable { @unreadable_in.push(theme) }
+  if effects.is_broken { @broken_in.push(theme) }
+}
+
 fn Affected.is_untouched(self) -> Bool {
   @changed_in.is_empty() and @unreadable_in.is_empty() and @broken_in.is_empty()
 }
@@ -96,6 +107,17 @@ pub fn Question.themes(self) -> List<Name> {
   Set.of(@released.themes.keys() + @draft.themes.keys()).keys().sorted()
 }
 
+// A theme that the draft removes has no faults.
+pub fn Question.faults_in(self, compared: Comparison, needs: Set<Need>) -> Set<Fault> {
+  claim result.is_empty()
+    == if @draft.themes.has(compared.theme) {
+      faults.is_sound(@draft, compared.theme, compared.after, needs)
+    }
+
+  if not @draft.themes.has(compared.theme) { return Set() }
+  faults.in_theme(@draft, compared.theme, compared.after, needs)
+}
+
 // Tokens go by their names in the draft, which still has those of the tokens that it removes.
 pub fn make(question: Question) -> Report {
   spec named = question.draft.names()
@@ -116,6 +138,38 @@ pub fn make(question: Question) -> Report {
   claim every line in result.changes.items { line.is_true(question.compare(line.theme), named) }
   claim every theme in question.themes() {
     hides_no_change(result.changes, question.compare(theme), named)
+  }
+
+  claim every line in result.low_contrast.items {
+    line.is_true(question, question.compare(line.theme), named)
+  }
+
+  claim every theme in question.themes() {
+    hides_no_low_pair(result.low_contrast, question, question.compare(theme), named)
+  }
+
+  claim every line in result.faults.items {
+    line.is_true(question.faults_in(question.compare(line.theme), needed), named)
+  }
+
+  claim every theme in question.themes() {
+    hides_no_fault(result.faults, theme, question.faults_in(question.compare(theme), needed), named)
+  }
+
+  // A component is listed under just the themes in which it's changed, made unreadable or broken.
+  claim every line in result.components {
+    any component in question.components {
+      line.is_for(component) and every theme in question.themes() {
+        line.effects(theme) == question.effects(component, question.compare(theme))
+      }
+    }
+  }
+
+  claim every component in question.components {
+    every theme in question.themes() {
+      question.effects(component, question.compare(theme)).is_none()
+        or any line in result.components { line.is_for(component) }
+    }
   }
 
   (released, draft, window) = (question.released, question.draft, question.window)
@@ -149,28 +203,59 @@ pub fn make(question: Question) -> Report {
       hides_no_change(report.changes, question.compare(done), names)
     }
 
-    compared = question.compare(theme)
-    found = if draft.themes.has(theme) {
-      faults.in_theme(draft, theme, compared.after, needs)
-    } else {
-      Set()
+    invariant every line in report.low_contrast.items {
+      line.is_true(question, question.compare(line.theme), names)
     }
 
+    invariant every done in themes[..at] {
+      hides_no_low_pair(report.low_contrast, question, question.compare(done), names)
+    }
+
+    invariant every line in report.faults.items {
+      line.is_true(question.faults_in(question.compare(line.theme), needs), names)
+    }
+
+    invariant every done in themes[..at] {
+      hides_no_fault(report.faults, done, question.faults_in(question.compare(done), needs), names)
+    }
+
+    invariant affected.size == question.components.size
+    invariant every i, component in question.components { affected[i].is_for(component) }
+    invariant every line in affected {
+      every other: Name { themes[..at].has(other) or line.effects(other).is_none() }
+    }
+
+    invariant every i, component in question.components {
+      every done in themes[..at] {
+        affected[i].effects(done) == question.effects(component, question.compare(done))
+      }
+    }
+
+    compared = question.compare(theme)
+    found = question.faults_in(compared, needs)
     report.add_faults(theme, found, names, window)
     report.add_changes(compared, names, window)
+    is_unreadable = report.add_low_contrast(question, compared, names)
+    spec earlier = affected
+    add_effects(
+      edit affected,
+      question,
+      needs_of_each,
+      compared,
+      is_unreadable,
+      not found.is_empty(),
+    )
 
-    for i, component in question.components {
-      if needs_of_each[i].any(need => compared.changed.has(need.token)) {
-        affected[i].changed_in.push(theme)
-      }
+    prove every i, component in question.components {
+      affected[i].effects(theme) == question.effects(component, compared)
+    } by {
+      prove earlier[i].effects(theme).is_none()
+        or earlier[i].effects(theme) == question.effects(component, compared)
+    }
 
-      if report.add_low_pairs(component, compared, names, window) {
-        affected[i].unreadable_in.push(theme)
-      }
-
-      if not found.is_empty()
-          and needs_of_each[i].any(need => need.fault(compared.after) is not none) {
-        affected[i].broken_in.push(theme)
+    prove every i in 0..affected.size {
+      every other: Name {
+        other == theme or affected[i].effects(other) == earlier[i].effects(other)
       }
     }
   }
@@ -201,6 +286,10 @@ fn renames(released: Catalog, names: Names) -> List<Rename> {
 fn Report.add_faults(edit self, theme: Name, found: Set<Fault>, names: Names, window: Window) {
   proved require @faults.fills(window)
   claim @faults.fills(window) and @faults.total == old @faults.total + found.size
+  claim @faults.extends(old @faults) and hides_no_fault(@faults, theme, found, names)
+  claim every line in @faults.items {
+    (old @faults.items).has(line) or (line.theme == theme and line.is_true(found, names))
+  }
 
   for fault in found { @faults.add(window, () => fault_line(theme, fault, names)) }
 }
@@ -240,24 +329,84 @@ fn by_name(tokens: Set<TokenId>, names: Names) -> List<(Name, TokenId)> {
   tokens.map(token => (copy names[token], token)).sorted_by(entry => entry.0[..])
 }
 
-// Returns true if any of those pairs has got worse.
+// Returns, for each component, whether any of its low pairs has got worse.
+fn Report.add_low_contrast(
+  edit self,
+  question: Question,
+  compared: Comparison,
+  names: Names,
+) -> List<Bool> {
+  proved require @low_contrast.fills(question.window)
+  claim @low_contrast.fills(question.window) and @low_contrast.extends(old @low_contrast)
+  claim every line in @low_contrast.items {
+    (old @low_contrast.items).has(line) or line.is_true(question, compared, names)
+  }
+
+  claim hides_no_low_pair(@low_contrast, question, compared, names)
+  claim result.size == question.components.size
+  claim every i, component in question.components {
+    result[i] == question.makes_unreadable(component, compared)
+  }
+
+  var is_unreadable = List<Bool>()
+  for at, component in question.components {
+    invariant @low_contrast.fills(question.window) and @low_contrast.extends(old @low_contrast)
+    invariant every line in @low_contrast.items {
+      (old @low_contrast.items).has(line) or line.is_true(question, compared, names)
+    }
+
+    invariant every done in question.components[..at] {
+      has_low_pairs_of(@low_contrast, done, question, compared, names)
+    }
+
+    invariant is_unreadable.size == at
+    invariant every i in 0..at {
+      is_unreadable[i] == question.makes_unreadable(question.components[i], compared)
+    }
+
+    is_unreadable.push(@add_low_pairs(component, question, compared, names))
+  }
+
+  is_unreadable
+}
+
 fn Report.add_low_pairs(
   edit self,
   component: Component,
+  question: Question,
   compared: Comparison,
   names: Names,
-  window: Window,
 ) -> Bool {
-  proved require @low_contrast.fills(window)
-  claim @low_contrast.fills(window)
+  proved require @low_contrast.fills(question.window)
+  claim @low_contrast.fills(question.window) and @low_contrast.extends(old @low_contrast)
+  claim every line in @low_contrast.items {
+    (old @low_contrast.items).has(line) or line.is_true_of(component, question, compared, names)
+  }
+
+  claim has_low_pairs_of(@low_contrast, component, question, compared, names)
+  claim result == question.makes_unreadable(component, compared)
 
   var is_any_worse = false
   for pair in component.usage.pairs {
-    after = findings.low_contrast(compared.after, pair, @threshold) else continue
+    invariant @low_contrast.fills(question.window)
+    invariant if @low_contrast.is_whole() {
+      every done in component.usage.pairs {
+        if not _rest.has(done) and question.is_low(done, compared) {
+          any line in @low_contrast.items { line.describes(component, done, compared, names) }
+        }
+      }
+    }
+
+    invariant is_any_worse == any done in component.usage.pairs {
+      not _rest.has(done) and question.worsens(done, compared)
+    }
+
+    after = findings.low_contrast(compared.after, pair, question.threshold) else continue
     before = findings.measure(compared.before, pair)
     is_worse = findings.is_worse(before, after)
     if is_worse { is_any_worse = true }
-    @low_contrast.add(window, () => LowPair {
+    spec earlier = @low_contrast
+    @low_contrast.add(question.window, () => LowPair {
       theme: compared.theme,
       component: component.name,
       text: names[pair.text],
@@ -266,12 +415,68 @@ fn Report.add_low_pairs(
       ratio_before: before?.ratio,
       is_worse,
     })
+
+    prove @low_contrast.extends(earlier)
+    prove if @low_contrast.is_whole() {
+      @low_contrast.items.last() is some(line) and line.describes(component, pair, compared, names)
+    }
   }
 
   is_any_worse
 }
 
+// Each list has an item for each component.
+fn add_effects(
+  edit affected: [Affected],
+  question: Question,
+  needs_of_each: [Set<Need>],
+  compared: Comparison,
+  is_unreadable: [Bool],
+  has_faults: Bool,
+) {
+  spec count = question.components.size
+  proved require affected.size == count
+    and needs_of_each.size == count
+    and is_unreadable.size == count
+  proved require every i, component in question.components {
+    is_unreadable[i] == question.makes_unreadable(component, compared)
+      and every need: Need {
+        needs_of_each[i].has(need) == usage.relies_on(component.usage, need)
+      }
+      and if question.breaks(component, compared) { has_faults }
+  }
+
+  proved require if has_faults { question.draft.themes.has(compared.theme) }
+  claim every i, component in question.components {
+    affected[i].adds_to((old affected)[i], compared.theme, question.effects(component, compared))
+  }
+
+  for i in 0..question.components.size {
+    invariant every done in 0..i {
+      affected[done].adds_to(
+        (old affected)[done],
+        compared.theme,
+        question.effects(question.components[done], compared),
+      )
+    }
+
+    invariant every later in i..count { identical(affected[later], (old affected)[later]) }
+
+    needs = needs_of_each[i]
+    effects = Effects {
+      is_changed: needs.any(need => compared.changed.has(need.token)),
+      is_unreadable: is_unreadable[i],
+      is_broken: has_faults and needs.any(need => need.fault(compared.after) is not none),
+    }
+
+    prove effects == question.effects(question.components[i], compared)
+    affected[i].add(compared.theme, effects)
+  }
+}
+
 fn fault_line(theme: Name, fault: Fault, names: Names) -> FaultLine {
+  claim result.theme == theme and result.describes(fault, names)
+
   match fault {
     :theme_loop => FaultLine { theme, problem: :theme_loop }
     :missing_parent(parent) => FaultLine { theme, problem: :missing_parent, target: parent }

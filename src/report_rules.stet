@@ -40,3 +40,160 @@ pub spec fn hides_no_change(lines: Listing<Change>, compared: Comparison, names:
     }
   }
 }
+
+// ## Low contrast
+
+pub spec fn LowPair.describes(
+  self,
+  component: Component,
+  pair: Pair,
+  compared: Comparison,
+  names: Names,
+) -> Bool {
+  before = findings.measure(compared.before, pair)
+  @theme == compared.theme
+    and @component == component.name
+    and names.get(pair.text) == @text
+    and names.get(pair.background) == @background
+    and findings.measure(compared.after, pair) is some(after)
+    and @ratio == after.ratio
+    and @ratio_before == before?.ratio
+    and @is_worse == findings.is_worse(before, after)
+}
+
+pub spec fn Question.is_low(self, pair: Pair, compared: Comparison) -> Bool {
+  findings.low_contrast(compared.after, pair, @threshold) is not none
+}
+
+pub spec fn LowPair.is_true_of(
+  self,
+  component: Component,
+  question: Question,
+  compared: Comparison,
+  names: Names,
+) -> Bool {
+  any pair in component.usage.pairs {
+    question.is_low(pair, compared) and @describes(component, pair, compared, names)
+  }
+}
+
+pub spec fn LowPair.is_true(self, question: Question, compared: Comparison, names: Names) -> Bool {
+  @theme == compared.theme
+    and any component in question.components { @is_true_of(component, question, compared, names) }
+}
+
+pub spec fn has_low_pairs_of(
+  lines: Listing<LowPair>,
+  component: Component,
+  question: Question,
+  compared: Comparison,
+  names: Names,
+) -> Bool {
+  if lines.is_whole() {
+    every pair in component.usage.pairs {
+      if question.is_low(pair, compared) {
+        any line in lines.items { line.describes(component, pair, compared, names) }
+      }
+    }
+  }
+}
+
+pub spec fn hides_no_low_pair(
+  lines: Listing<LowPair>,
+  question: Question,
+  compared: Comparison,
+  names: Names,
+) -> Bool {
+  every component in question.components {
+    has_low_pairs_of(lines, component, question, compared, names)
+  }
+}
+
+// ## Faults
+
+pub spec fn FaultLine.describes(self, fault: Fault, names: Names) -> Bool {
+  match fault {
+    :theme_loop => @problem is :theme_loop
+    :missing_parent(parent) => @problem is :missing_parent and @target == parent
+    :alias_loop(token) => @problem is :alias_loop and @token == names.get(token)
+    :missing_target(token, target) =>
+      @problem is :missing_target and @token == names.get(token) and @target == names.get(target)
+    :wrong_kind(need) =>
+      @problem is :wrong_kind and @token == names.get(need.token) and @expected == need.kind
+  }
+}
+
+pub spec fn FaultLine.is_true(self, found: Set<Fault>, names: Names) -> Bool {
+  any fault in found { @describes(fault, names) }
+}
+
+pub spec fn hides_no_fault(
+  lines: Listing<FaultLine>,
+  theme: Name,
+  found: Set<Fault>,
+  names: Names,
+) -> Bool {
+  if lines.is_whole() {
+    every fault in found {
+      any line in lines.items { line.theme == theme and line.describes(fault, names) }
+    }
+  }
+}
+
+// ## Affected components
+
+pub spec fn Question.worsens(self, pair: Pair, compared: Comparison) -> Bool {
+  findings.low_contrast(compared.after, pair, @threshold) is some(after)
+    and findings.is_worse(findings.measure(compared.before, pair), after)
+}
+
+pub spec fn Question.makes_unreadable(self, component: Component, compared: Comparison) -> Bool {
+  any pair in component.usage.pairs { @worsens(pair, compared) }
+}
+
+pub spec fn Question.breaks(self, component: Component, compared: Comparison) -> Bool {
+  @draft.themes.has(compared.theme) and any need: Need {
+    usage.relies_on(component.usage, need)
+      and not faults.gives(compared.after, need.token, need.kind)
+  }
+}
+
+pub spec fn Question.effects(self, component: Component, compared: Comparison) -> Effects {
+  opaque
+
+  Effects {
+    is_changed: any need: Need {
+      usage.relies_on(component.usage, need) and compared.changed.has(need.token)
+    },
+    is_unreadable: @makes_unreadable(component, compared),
+    is_broken: @breaks(component, compared),
+  }
+}
+
+pub spec fn Effects.is_none(self) -> Bool { not (@is_changed or @is_unreadable or @is_broken) }
+
+pub spec fn Affected.is_for(self, component: Component) -> Bool {
+  @id == component.id and @name == component.name
+}
+
+pub spec fn Affected.effects(self, theme: Name) -> Effects {
+  Effects {
+    is_changed: @changed_in.has(theme),
+    is_unreadable: @unreadable_in.has(theme),
+    is_broken: @broken_in.has(theme),
+  }
+}
+
+spec fn Affected.adds_to(self, earlier: Affected, theme: Name, effects: Effects) -> Bool {
+  @id == earlier.id
+    and @name == earlier.name
+    and gains(earlier.changed_in, @changed_in, theme, effects.is_changed)
+    and gains(earlier.unreadable_in, @unreadable_in, theme, effects.is_unreadable)
+    and gains(earlier.broken_in, @broken_in, theme, effects.is_broken)
+}
+
+spec fn gains(before: [Name], after: [Name], theme: Name, is_added: Bool) -> Bool {
+  every name: Name {
+    after.has(name) == (before.has(name) or (is_added and name == theme))
+  }
+}

@@ -8,4 +8,5 @@ limits src/main.stet
   // One file says which rows a statement can reach. Plain SQL can reach any (stet doc POSTGRES).
   only src/access may use server/tables
   only src/history may use src/access.releases_to_add
+  only src/releases may use src/history.add
   nobody may use db.unchecked

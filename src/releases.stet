@@ -20,6 +20,28 @@ data Review is Json { over: Int }
 data Released is Json { version: Int }
 
 fn release(maintainer: Maintainer, edit tx: Tx, id: Int, review: Review) -> Created<Released> {
+  // What's saved is this proposal, on top of the release that was reviewed, and it was approved for
+  // all the components.
+  claim before proposals.open_edits(_, asked) { asked == id }
+  claim before proposals.draft(released, edits) {
+    any history.latest(_) returned loaded {
+      loaded.version == review.over and identical(loaded.catalog, released)
+    } and any proposals.open_edits(_, _) returned stored { stored == edits }
+  }
+
+  claim before faults.approve(judged, needs) {
+    any proposals.draft(_, _) returned made { identical(made, judged) }
+      and any components.all(_) returned registered { identical(needs, usage.needs_of(registered)) }
+  }
+
+  claim before history.add(_, _, number, proposal_id, saved) {
+    number == review.over + 1
+      and proposal_id == id
+      and any faults.approve(_, _) returned verdict { identical(verdict, some(saved)) }
+  }
+
+  claim if succeeds { history.add.calls.size == 1 }
+
   proposed = proposals.open_edits(edit tx, id)
   latest = history.latest(edit tx)
   if review.over != latest.version {

@@ -33,6 +33,33 @@ fn report_on_latest(_: Reader, request: http.Request, options: Options) -> Repor
 
 // The rows are read at one moment, and the connection is given back before the long work begins.
 fn answer(request: http.Request, proposal_id: Int?, options: Options) -> Report {
+  // What's sent is the report on what was loaded, at the caller's threshold and window.
+  claim before proposals.draft(released, edits) {
+    any history.latest(_) returned loaded { identical(loaded.catalog, released) }
+      and if proposal_id is some(wanted) {
+        any proposals.open_edits(_, asked) returned stored { asked == wanted and stored == edits }
+      } else {
+        edits.is_empty()
+      }
+  }
+
+  claim before report.make(asked) {
+    asked.threshold == options.threshold
+      and asked.window.offset == options.offset
+      and asked.window.limit == options.limit
+      and any proposals.draft(_, _) returned made { identical(made, asked.draft) }
+  }
+
+  claim before report.make(asked) {
+    any history.latest(_) returned loaded {
+      loaded.version == asked.over and identical(loaded.catalog, asked.released)
+    } and any components.all(_) returned all { identical(all, asked.components) }
+  }
+
+  claim if succeeds {
+    any report.make(_) returned made { identical(made, result) }
+  }
+
   (proposed, latest, registered) = db.snapshot(tx => {
     proposed = if proposal_id is some(id) { proposals.open_edits(edit tx, id) } else { [] }
     (proposed, history.latest(edit tx), components.all(edit tx))

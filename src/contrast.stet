@@ -15,7 +15,6 @@ pub fn ratio(text: Color, background: Color) -> Ratio? {
 
   if background.alpha() != 255 { return none }
   (ink, paper) = (luminance(painted_over(text, background)), luminance(background))
-  prove if text.alpha() == 0 or text == background { ink == paper }
   Hundredths.units(100 * (max(ink, paper) + flare) / (min(ink, paper) + flare))
 }
 

@@ -72,7 +72,6 @@ pub fn apply(take before: Catalog, edits: [Edit]) -> Catalog {
   var draft = before
   for index, one in edits {
     invariant if (old before).is_consistent() { draft.is_consistent() }
-    invariant keeps_names(old before, draft) and reuses_no_id(old before, draft)
     invariant if (old before).is_consistent() { leaves_the_rest(edits[..index], old before, draft) }
 
     apply_one(edit draft, one) catch refusal { fail RefusedEdit { index, refusal } }

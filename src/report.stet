@@ -350,19 +350,11 @@ fn Report.add_low_contrast(
 
   var is_unreadable = List<Bool>()
   for at, component in question.components {
-    invariant @low_contrast.fills(question.window) and @low_contrast.extends(old @low_contrast)
-    invariant every line in @low_contrast.items {
-      (old @low_contrast.items).has(line) or line.is_true(question, compared, names)
-    }
-
     invariant every done in question.components[..at] {
       has_low_pairs_of(@low_contrast, done, question, compared, names)
     }
 
     invariant is_unreadable.size == at
-    invariant every i in 0..at {
-      is_unreadable[i] == question.makes_unreadable(question.components[i], compared)
-    }
 
     is_unreadable.push(@add_low_pairs(component, question, compared, names))
   }

@@ -1,5 +1,3 @@
-import arrays
-
 fn ratio_of(text: Str, background: Str) -> Ratio? {
   ratio(try colors.parse(text), try colors.parse(background))
 }
@@ -22,7 +20,7 @@ test "a ratio that equals the threshold isn't below it" {
 }
 
 // WCAG's formula, word for word.
-fn plain_luminance(channels: [u8; 3]) -> F64 {
+fn plain_luminance(channels: [u8]) -> F64 {
   linear = channels.map(channel => {
     c = F64(channel) / 255.0
     if c <= 0.04045 { c / 12.92 } else { ((c + 0.055) / 1.055).pow(2.4) }
@@ -39,7 +37,7 @@ test "translucent text takes each channel from its own background" {
 
 fn expect_formula(text: [u8; 3], alpha: u8, back: [u8; 3]) {
   opacity = F64(alpha) / 255.0
-  seen = arrays.map([0, 1, 2], i => {
+  seen = [0, 1, 2].map(i => {
     mixed = F64(back[i]) + opacity * (F64(text[i]) - F64(back[i]))
     u8(mixed.round().to_int() else panic("it's between two channels"))
   })

@@ -62,6 +62,14 @@ pub data RefusedEdit { index: Int, refusal: Refusal }
 
 // Returns the catalog as the edits leave it, when they're made in order.
 pub fn apply(take before: Catalog, edits: [Edit]) -> Catalog {
+  // Each edit is made once and in order, and only a refused edit refuses the list.
+  claim before apply_one(_, next) { edits.get(apply_one.calls.size) == next }
+  claim if succeeds {
+    apply_one.calls.size == edits.size and apply_one never failed
+  } else {
+    apply_one failed _
+  }
+
   claim if succeeds and (old before).is_consistent() { result.is_consistent() }
   claim if succeeds {
     keeps_names(old before, result) and reuses_no_id(old before, result)

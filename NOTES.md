@@ -13,10 +13,12 @@
 4. A report hides nothing: it has every value that changes and every pair below my threshold, and it never calls a token unused while something uses it.
 5. What I release is what I reviewed: a proposal is released once, on top of the release that I compared it with, and a release never changes afterward.
 6. Only a maintainer releases, and only its owner or a maintainer changes a component or closes a proposal.
+7. My edit changes only what it names, and isn't refused if it's valid.
+8. A name stands for one token, and a token's id never goes to another, so no alias or component silently gets a different token.
 
 ## Other rules
 - A token may have a value in some themes only, such as a seasonal color. It's then left out of the others, and no alias or component may need it there.
-- A token can't be renamed to a name that the same proposal has removed, or has pointed an alias at. Whatever referred to that name would silently get the renamed token.
+- A token can't be renamed to a name that the same proposal has removed, or has pointed an alias at while no token had it. Whatever referred to that name would silently get the renamed token.
 - A token that's removed and added again in one proposal is the same token to aliases and components. That's how to change its kind.
 - A proposal's edits go by names, and apply to the latest release, whichever that is when it's reported on or released. If two proposals set the same value, the later release wins, and its report shows that.
 - `over` covers releases alone. A component that's registered after a report was read is protected from faults, but the release isn't held back for its contrast.

@@ -90,16 +90,23 @@ A value is a hex color (`#fff`, `#2d3277`, `#00000080`), a size (`16px`, `1.5rem
 There may be 5,000 tokens, 32 themes and 1,000 components, each with 100 pairs, 100 other colors and 100 sizes. A proposal may be 2 MB. With all of those reached, a report or a release took under a second.
 
 ## What's proved, and what's tested
-Proved, for every catalog:
-- A token resolves to just what you'd get by following its aliases one at a time, looking up each step in the requested theme and then through its parents. It's called a loop only if that never ends.
-- A draft is approved for release exactly when no theme has a loop, a missing target or parent, or a value of the wrong kind, and each token that the given components use has a value of the right kind in every theme. The compiler lets nothing but an approved draft be passed to the function that saves a release.
-- Renaming a token changes no resolved value in any theme. The new name stands for the same token, and other names for what they did.
-- In a theme, the tokens that are found to have changed are exactly those whose values differ, and a pair of colors is found to be low exactly when its ratio is below the threshold or can't be measured. The tokens that are found unused are exactly those that no component needs and no alias points to.
+Proved, for every catalog, of calls that don't panic:
+- **Aliases.** A token resolves to just what you'd get by following its aliases one at a time, looking up each step in the requested theme and then through its parents. It's called a loop only if that never ends. A theme's values are listed under their own tokens' names, with none left out.
+- **Names.** No two names stand for one token, each token and each alias's target has a name, and a token's id never goes to another once its name is freed. That's true of the empty catalog, and each edit and each approval keeps it true.
+- **Edits.** An edit is refused only for an unknown token or theme, a taken name, moving or removing `base`, or a limit. Otherwise it does what it says. A proposal's edits are each made once, in order, and leave alone every token, definition and theme that they aren't about.
+- **Renames.** Renaming a token changes no resolved value in any theme. The new name stands for the same token, and other names for what they did.
+- **Releases.** A draft is approved exactly when no theme has a loop, a missing target or parent, or a value of the wrong kind, and each token that the components use has a value of the right kind in every theme. What's passed on to be saved has the draft's tokens, names and values, and still names each component's tokens. The route saves only that, made from the proposal that was asked for, on top of the version in `over`.
+- **Components.** A registration's tokens are accepted exactly when each is of the right kind and is defined in `base`. It then holds just the tokens that were named, and in a release with no faults, each has a value of that kind in every theme.
+- **Reports.** `is_releasable` is true exactly when the draft would be approved. `renames`, `unused` and `components` have all that they should and nothing else. Each line of `changes` and `low_contrast` is true, and each line of `faults` is a fault that was found. If one of those three has as many items as its `total`, none is missing, and only `offset` and `limit` make it shorter. The route returns that report, on what it loaded and at the caller's threshold.
+- **Contrast.** Any text on an opaque background gets a ratio from 1 to 21, and 1 if it's fully transparent or the background's own color. A pair that drops below the threshold always counts as worse, and one whose colors stay the same never does.
+- **Roles.** Only a designer or a maintainer is let in as a designer, and likewise for a component owner.
 
-Only tested:
-- Applying a proposal's other edits, and putting the findings together in a report, with its affected components. Both are compared with a plain model on generated proposals.
-- Reading colors and sizes, and the contrast ratio itself, which is compared with WCAG's formula.
-- The routes and their SQL: who may do what, loading the right release and components, releases and registrations that race, retries and restarts.
-- The largest sizes, on the built program (test/largest.py).
+Where those proofs stop, and tests take over:
+- **The database.** The proofs about names, edits, components and values by name take for granted that a loaded catalog is one that was approved and saved. Saving and loading the right rows, and reading and writing JSON, are tested by running generated histories through the whole server and a plain model.
+- **The rest of a report:** which problem a fault is given, the order of the lines, that none is repeated, the totals and pages of a list that's cut short, and whether a pair that was already low is worse. Whole reports are compared with the model, and pages with whole reports.
+- **The ratio itself,** which is compared with WCAG's formula for generated colors at every opacity, and reading colors and sizes.
+- **Signing in, which role each route asks for, and whose rows it may change.** Each route is tried as each role, and as a colleague in the same role.
+- **Races.** Seven pairs of requests are each tried at every head start, one database round trip at a time, and in a sample of task orders. Retries and restarts have examples.
+- **Panics and the largest sizes,** by generated requests, and on the built program (test/largest.py).
 
 Checked by the database on every write: a release is never changed or deleted, no version or proposal is released twice, and a proposal that's closed or released stays so.

@@ -38,3 +38,10 @@ test "a new key ends the last one" {
     expect admin().post("/accounts/3/key", "").status() == 404
   })
 }
+
+test "the admin's key is a setting, so no request makes another" {
+  with_server(() => {
+    refused = add_person("caio", :maintainer).post("/accounts/1/key", "")
+    expect refused.status() == 409 and refused.text_at("code") == "key_is_a_setting"
+  })
+}

@@ -67,5 +67,15 @@ pub Migrations is db.Schema {
           usage jsonb not null)
         """,
     ),
+
+    // The admin's only key is ADMIN_KEY, so changing that shuts out whoever else had the account.
+    db.step(
+      "admin_has_no_stored_key",
+      """
+        update account set key_hash = null where id = 1;
+        alter table account add constraint admin_has_no_stored_key
+          check (id <> 1 or key_hash is null)
+        """,
+    ),
   ]
 }

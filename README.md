@@ -47,7 +47,7 @@ Each takes a bearer key. `ADMIN_KEY` is a maintainer's, and a maintainer may do 
 | Route | Who | What |
 |-|-|-|
 | `GET`, `POST /accounts` | maintainer | `{name, role}`, where the role is `designer`, `component_owner` or `maintainer` |
-| `POST /accounts/:id/key` | maintainer | Makes a key, and ends the last one |
+| `POST /accounts/:id/key` | maintainer | Makes a key, and ends the last one. For the admin, change `ADMIN_KEY` instead |
 | `POST /proposals` | designer | `{title, edits}`. A proposal can't be changed afterward |
 | `GET /proposals`, `/proposals/:id` | any role | The list takes `?status=open`, `closed` or `released` |
 | `POST /proposals/:id/close` | its author | Withdraws it. Another designer gets 404 |
@@ -60,7 +60,7 @@ Each takes a bearer key. `ADMIN_KEY` is a maintainer's, and a maintainer may do 
 | `PUT`, `DELETE /components/:id` | its owner | Replaces or removes it. Another owner gets 404 |
 | `GET /components`, `/components/:id` | any role | Shows its tokens under their latest names |
 
-`GET /healthz` needs no key. A list comes 100 at a time, so pass its `next` as `?after=`. A write may have an `idempotency-key` header, which makes it safe to retry. An error is `{error, code, field}`, and a 409's code is `edit_refused`, `has_faults`, `stale_review`, `not_open`, `unusable_token`, `name_taken` or `too_many_components`.
+`GET /healthz` needs no key. A list comes 100 at a time, so pass its `next` as `?after=`. A write may have an `idempotency-key` header, which makes it safe to retry. An error is `{error, code, field}`, and a 409's code is `edit_refused`, `has_faults`, `stale_review`, `not_open`, `unusable_token`, `name_taken`, `too_many_components` or `key_is_a_setting`.
 
 ### Edits
 They're made in order, but an alias or a theme may come before what it points to. The theme `base` is always there, and is the default for a `theme` or a `parent` in brackets.
@@ -109,4 +109,4 @@ Where those proofs stop, and tests take over:
 - **Races.** Seven pairs of requests are each tried at every head start, one database round trip at a time, and in a sample of task orders. Retries and restarts have examples.
 - **Panics and the largest sizes,** by generated requests, and on the built program (test/largest.py).
 
-Checked by the database on every write: a release is never changed or deleted, no version or proposal is released twice, and a proposal that's closed or released stays so.
+Checked by the database on every write: a release is never changed or deleted, no version or proposal is released twice, a proposal that's closed or released stays so, and no key is stored for the admin.

@@ -60,7 +60,7 @@ pub fn account_id(caller_id: Str) -> Int {
 }
 
 // The first migration adds this account, which is a maintainer.
-const admin_id: Str = "1"
+pub const admin_id = 1
 
 data KeyHolder is Row { id: Int, role: Role }
 
@@ -71,7 +71,7 @@ pub fn sign_in(request: http.SignInRequest, admin_key: keys.Key) -> auth.SignIn<
   }
 
   if proof is not none {
-    return auth.by_proof_lookup(proof, _ => :found(copy admin_id, Int(Role.maintainer)))
+    return auth.by_proof_lookup(proof, _ => :found("{admin_id}", Int(Role.maintainer)))
   }
 
   auth.by_hash(request.bearer(), hash => {

@@ -1,4 +1,5 @@
 // Maintainers add accounts, and hand out their keys.
+import error
 import json { Json }
 import sql { Row }
 import server/auth
@@ -37,6 +38,10 @@ fn add_account(maintainer: Maintainer, edit tx: Tx, new: NewAccount) -> Created<
 
 // The account's last key stops working.
 fn replace_key(maintainer: Maintainer, edit tx: Tx, id: Int) -> http.Response {
+  if id == access.admin_id {
+    fail error.conflict("to replace the admin's key, change ADMIN_KEY", code: "key_is_a_setting")
+  }
+
   key = auth.new_token()
   tx.must_change("update {access.accounts(maintainer)} set key_hash = {key.hash} where id = {id}")
   http.json_with_token(201, "key", key)

@@ -5,7 +5,7 @@ import tasks
 import server/scenarios { Call, Reply, TestClient, set_peer, wait }
 import server/test_db
 import ./samples { card, marketplace }
-import ./scenes { add_person, admin, propose, publish, test_keys, with_server }
+import ./scenes { add_person, admin, propose, publish, test_keys, with_key, with_server }
 
 with scenarios
 with Keys, KeyChecks = test_keys()
@@ -18,6 +18,7 @@ type Race =
   | removal_and_new_component
   | removal_and_changed_component
   | one_component_name
+  | shutting_out_and_new_key
 
 // `simulate` gives even the shortest scene only 16 orders, so each race is begun in five ways.
 test "each race, with its tasks in different orders" {
@@ -49,6 +50,7 @@ fn run(race: Race, send: Send) {
       :removal_and_new_component => removed_or_registered(send, "POST", "/components", 201)
       :removal_and_changed_component => removed_or_registered(send, "PUT", "/components/1", 204)
       :one_component_name => only_one_gets_the_name(send)
+      :shutting_out_and_new_key => stays_shut_out(send)
     }
   })
 }
@@ -150,4 +152,13 @@ fn only_one_gets_the_name(send: Send) {
   replies = send(calls[0], calls[1])
   expect replies.any(reply => reply.status() == 201)
   expect replies.any(reply => is_refused(reply, "name_taken"))
+}
+
+fn stays_shut_out(send: Send) {
+  caio = add_person("caio", :maintainer)
+  calls = [admin(), caio].map(person => person.new_request("POST", "/accounts/2/key", ""))
+  replies = send(calls[0], calls[1])
+  expect with_key("heir", replies[0].text_at("key")).get("/accounts").status() == 200
+  expect replies[1].status() == 401
+    or with_key("caio", replies[1].text_at("key")).get("/accounts").status() == 401
 }

@@ -1,6 +1,7 @@
 import keys
+import tasks
 import server/db { Schema }
-import server/scenarios { anonymous }
+import server/scenarios { anonymous, served_routes, wait }
 import server/test_db
 import ./database
 import ./main
@@ -40,6 +41,28 @@ test "a new key ends the last one" {
     expect caio.get("/accounts").status() == 401
     expect with_key("caio", key).get("/accounts").status() == 200
     expect admin().post("/accounts/3/key", "").status() == 404
+  })
+}
+
+// This finds each route by itself, including any that's added later.
+test "no write is let in if its key was replaced while its body was on the way" {
+  with_server(() => {
+    _ = add_person("caio", :maintainer)
+    writes = served_routes().filter(((method, _)) => method != "GET")
+    expect not writes.is_empty()
+    for (method, pattern) in writes {
+      caio = with_key("caio", admin().post("/accounts/2/key", "").text_at("key"))
+      replies = tasks.map_index(2, i => {
+        if i == 0 {
+          return caio.with_slow_body(1s).call(method, pattern.replace(":id", "2"), `{ }`)
+        }
+
+        wait(500ms)
+        admin().post("/accounts/2/key", "")
+      })
+
+      expect replies[0].status() == 401 and replies[1].status() == 201
+    }
   })
 }
 

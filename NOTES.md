@@ -15,6 +15,7 @@
 6. Only a maintainer releases, and only its owner or a maintainer changes a component or closes a proposal.
 7. My edit changes only what it names, and isn't refused if it's valid.
 8. A name stands for one token, and a token's id never goes to another, so no alias or component silently gets a different token.
+9. An account has one key, and a key that's been replaced can't begin a change, even in a request that had already signed in. A change whose transaction has begun may still finish, but can't undo the replacement.
 
 ## Other rules
 - A token may have a value in some themes only, such as a seasonal color. It's then left out of the others, and no alias or component may need it there.

@@ -60,7 +60,7 @@ Each takes a bearer key. `ADMIN_KEY` is a maintainer's, and a maintainer may do 
 | `PUT`, `DELETE /components/:id` | its owner | Replaces or removes it. Another owner gets 404 |
 | `GET /components`, `/components/:id` | any role | Shows its tokens under their latest names |
 
-`GET /healthz` needs no key. A list comes 100 at a time, so pass its `next` as `?after=`. A write may have an `idempotency-key` header, which makes it safe to retry. An error is `{error, code, field}`, and a 409's code is `edit_refused`, `has_faults`, `stale_review`, `not_open`, `unusable_token`, `name_taken`, `too_many_components` or `key_is_a_setting`.
+`GET /healthz` needs no key. A list comes 100 at a time, so pass its `next` as `?after=`. A write may have an `idempotency-key` header, which makes it safe to retry, though a repeated request for a key makes a new one. An error is `{error, code, field}`, and a 409's code is `edit_refused`, `has_faults`, `stale_review`, `not_open`, `unusable_token`, `name_taken`, `too_many_components` or `key_is_a_setting`.
 
 ### Edits
 They're made in order, but an alias or a theme may come before what it points to. The theme `base` is always there, and is the default for a `theme` or a `parent` in brackets.
@@ -105,8 +105,8 @@ Where those proofs stop, and tests take over:
 - **The database.** The proofs about names, edits, components and values by name take for granted that a loaded catalog is one that was approved and saved. Saving and loading the right rows, and reading and writing JSON, are tested by running generated histories through the whole server and a plain model.
 - **The rest of a report:** which problem a fault is given, the order of the lines, that none is repeated, the totals and pages of a list that's cut short, and whether a pair that was already low is worse. Whole reports are compared with the model, and pages with whole reports.
 - **The ratio itself,** which is compared with WCAG's formula for generated colors at every opacity, and reading colors and sizes.
-- **Signing in, which role each route asks for, and whose rows it may change.** Each route is tried as each role, and as a colleague in the same role.
-- **Races.** Seven pairs of requests are each tried at every head start, one database round trip at a time, and in a sample of task orders. Retries and restarts have examples.
+- **Signing in, which role each route asks for, and whose rows it may change.** Each route is tried as each role, and as a colleague in the same role, and each write with a key that's replaced partway through it.
+- **Races.** Eight pairs of requests are each tried at every head start, one database round trip at a time, and in a sample of task orders. Retries and restarts have examples.
 - **Panics and the largest sizes,** by generated requests, and on the built program (test/largest.py).
 
 Checked by the database on every write: a release is never changed or deleted, no version or proposal is released twice, a proposal that's closed or released stays so, and no key is stored for the admin.

@@ -6,6 +6,7 @@ import json { Json }
 import keys
 import sql { Row }
 import server/auth
+import server/db { Tx }
 import server/http { SignedIn, Staff }
 import server/tables
 import server/verbs
@@ -17,15 +18,28 @@ pub type Role = designer | component_owner | maintainer
 pub Role is Json
 pub Role is Row
 
-pub type Reader = SignedIn<Text>  // Every role may read the whole design system.
-pub type Maintainer = Staff<Text>
+// An account, and the key that it signed in with. The admin's key isn't stored, so that's none.
+pub type Login { account_id: Int, key_hash: [u8; 32]? }
+
+pub type Reader = SignedIn<Login>  // Every role may read the whole design system.
+
+pub check Maintainer { pub id: Int, staff: Staff<Login> }
+
+pub Maintainer is verbs.Caller<Login> {
+  checks = ["current_key"]
+  fn admit(take by: Staff<Login>, _: (), edit tx: Tx) -> Maintainer {
+    check_key(edit tx, http.caller_of_staff(by))
+    Maintainer { id: by.id.account_id, staff: by }
+  }
+}
 
 // A designer or a maintainer.
 pub check Designer { pub person: Person }
 
-pub Designer is verbs.Caller<Text> {
-  checks = ["component_owner"]
-  fn admit(take by: SignedIn<Text>, _: (), edit _: verbs.NoDatabase) -> Designer {
+pub Designer is verbs.Caller<Login> {
+  checks = ["current_key", "component_owner"]
+  fn admit(take by: SignedIn<Login>, _: (), edit tx: Tx) -> Designer {
+    check_key(edit tx, by)
     Designer { person: acting_as(by, :designer) }
   }
 }
@@ -33,9 +47,10 @@ pub Designer is verbs.Caller<Text> {
 // A component owner or a maintainer.
 pub check Owner { pub person: Person }
 
-pub Owner is verbs.Caller<Text> {
-  checks = ["designer"]
-  fn admit(take by: SignedIn<Text>, _: (), edit _: verbs.NoDatabase) -> Owner {
+pub Owner is verbs.Caller<Login> {
+  checks = ["current_key", "designer"]
+  fn admit(take by: SignedIn<Login>, _: (), edit tx: Tx) -> Owner {
+    check_key(edit tx, by)
     Owner { person: acting_as(by, :component_owner) }
   }
 }
@@ -43,20 +58,25 @@ pub Owner is verbs.Caller<Text> {
 pub data Person { id: Int, is_maintainer: Bool }
 
 // A maintainer may do whatever another role may.
-fn acting_as(caller: SignedIn<Text>, role: Role) -> Person {
+fn acting_as(caller: SignedIn<Login>, role: Role) -> Person {
   claim succeeds == (caller.role == Int(role) or caller.role == Int(Role.maintainer))
   claim if succeeds {
     result.is_maintainer == (caller.role == Int(Role.maintainer))
-      and caller.id.to_int() == result.id
+      and result.id == caller.id.account_id
   }
 
   is_maintainer = caller.role == Int(Role.maintainer)
   if caller.role != Int(role) and not is_maintainer { fail error.forbidden() }
-  Person { id: account_id(caller.id), is_maintainer }
+  Person { id: caller.id.account_id, is_maintainer }
 }
 
-pub fn account_id(caller_id: Str) -> Int {
-  caller_id.to_int() else panic("sign_in gives an account's id")
+// `sign_in` ran before this transaction began, and the key may have been replaced since.
+fn check_key(edit tx: Tx, caller: SignedIn<Login>) {
+  hash = caller.id.key_hash else return
+  own = Accounts.readable(caller.owner())
+  if tx.one<Int>("select id from {own} where key_hash = {hash}") is none {
+    fail error.new(401, "that key has been replaced")
+  }
 }
 
 // The first migration adds this account, which is a maintainer.
@@ -65,20 +85,25 @@ pub const admin_id = 1
 data KeyHolder is Row { id: Int, role: Role }
 
 // The admin's key is a setting. Every other is stored, as its hash.
-pub fn sign_in(request: http.SignInRequest, admin_key: keys.Key) -> auth.SignIn<Text> {
+pub fn sign_in(request: http.SignInRequest, admin_key: keys.Key) -> auth.SignIn<Login> {
   proof = auth.verify_key("ADMIN_KEY", request.bearer(), admin_key) catch e {
     return auth.key_unavailable(e)
   }
 
   if proof is not none {
-    return auth.by_proof_lookup(proof, _ => :found("{admin_id}", Int(Role.maintainer)))
+    admin = Login { account_id: admin_id, key_hash: none }
+    return auth.by_proof_lookup_with_id(proof, _ => :found(admin, Int(Role.maintainer)), id_as_text)
   }
 
-  auth.by_hash(request.bearer(), hash => {
-    holder = Accounts.whole().find_by_token<KeyHolder>("key_hash", hash) else return :unknown
-    :found("{holder.id}", Int(holder.role))
-  })
+  auth.by_hash_with_id(request.bearer(), find_holder, id_as_text)
 }
+
+fn find_holder(take key_hash: [u8; 32]) -> auth.LookupResult<Login> {
+  holder = Accounts.whole().find_by_token<KeyHolder>("key_hash", key_hash) else return :unknown
+  :found(Login { account_id: holder.id, key_hash }, Int(holder.role))
+}
+
+fn id_as_text(login: Login) -> Text { "{login.account_id}" }
 
 // ## Accounts
 
@@ -90,7 +115,7 @@ Accounts is tables.OfMember {
 }
 
 pub fn accounts(maintainer: Maintainer) -> sql.Writable<Accounts, sql.Everyone> {
-  Accounts.whole().for_staff(maintainer)
+  Accounts.whole().for_staff(maintainer.staff)
 }
 
 // ## Proposals

@@ -8,7 +8,7 @@ import server/http { Created }
 import server/owned
 import server/row
 import server/verbs { Verbs }
-import ./access { Owner, Reader }
+import ./access { Login, Owner, Reader }
 import ./aliases
 import ./catalog { Catalog, Name, TokenId, base }
 import ./faults { Need }
@@ -19,7 +19,7 @@ import ./values { Kind }
 
 const max_components = 1_000
 
-pub fn add_routes(edit router: http.Router<Text>) {
+pub fn add_routes(edit router: http.Router<Login>) {
   router.read("GET /components", list_components)
   router.query("GET /components/:id", show_component)
   router.change("POST /components", add_component)

@@ -31,6 +31,6 @@ pub fn numbered(edit tx: Tx, version: Int) -> Release? {
 pub fn add(edit tx: Tx, by: Maintainer, version: Int, proposal_id: Int, approved: Approved) {
   tx.execute("""
     insert into {access.releases_to_add(by)} (version, proposal_id, maintainer_id, catalog)
-    values ({version}, {proposal_id}, {access.account_id(by.id)}, {json.AsText(approved.catalog)})
+    values ({version}, {proposal_id}, {by.id}, {json.AsText(approved.catalog)})
     """)
 }

@@ -8,7 +8,7 @@ import system
 import server/config
 import server/db { Db }
 import server/http
-import ./access { Role }
+import ./access { Login, Role }
 import ./accounts
 import ./components
 import ./database
@@ -17,7 +17,7 @@ import ./published
 import ./releases
 import ./reviews
 
-fn add_routes(edit router: http.Router<Text>) {
+fn add_routes(edit router: http.Router<Login>) {
   accounts.add_routes(edit router)
 
   // These read a whole catalog. At the largest size that takes most of a second (test/largest.py).

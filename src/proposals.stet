@@ -8,12 +8,12 @@ import server/http { Created }
 import server/owned
 import server/row
 import server/verbs { Verbs }
-import ./access { Designer, Reader }
+import ./access { Designer, Login, Reader }
 import ./catalog { Catalog }
 import ./edits { Edit }
 import ./history
 
-pub fn add_routes(edit router: http.Router<Text>) {
+pub fn add_routes(edit router: http.Router<Login>) {
   router.read("GET /proposals", list_proposals)
   router.read("GET /proposals/:id", show_proposal)
   router.change("POST /proposals/:id/close", close)

@@ -6,14 +6,14 @@ import server/db { Page, Tx }
 import server/http
 import server/owned
 import server/verbs { Verbs }
-import ./access { Reader }
+import ./access { Login, Reader }
 import ./aliases
 import ./catalog { Catalog, Name, Names, TokenId }
 import ./edits { Written }
 import ./history { Release }
 import ./values { Kind, Value }
 
-pub fn add_routes(edit router: http.Router<Text>) {
+pub fn add_routes(edit router: http.Router<Login>) {
   router.read("GET /releases", list_releases)
   router.query("GET /releases/:version", show_definitions)
   router.query("GET /releases/:version/themes/:theme", show_values)

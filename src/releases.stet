@@ -4,14 +4,14 @@ import json { Json }
 import server/db { Tx }
 import server/http { Created }
 import server/verbs { Verbs }
-import ./access { Maintainer }
+import ./access { Login, Maintainer }
 import ./components
 import ./faults
 import ./history
 import ./proposals
 import ./usage
 
-pub fn add_routes(edit router: http.Router<Text>) {
+pub fn add_routes(edit router: http.Router<Login>) {
   router.change("POST /proposals/:id/release", release)
 }
 

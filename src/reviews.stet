@@ -2,7 +2,7 @@
 import server/db
 import server/http
 import server/verbs { Verbs }
-import ./access { Reader }
+import ./access { Login, Reader }
 import ./components
 import ./contrast { Ratio }
 import ./history
@@ -10,7 +10,7 @@ import ./listing { Window }
 import ./proposals
 import ./report { Question, Report }
 
-pub fn add_routes(edit router: http.Router<Text>) {
+pub fn add_routes(edit router: http.Router<Login>) {
   // A long report gives way to other requests, and isn't cut off.
   router.with(http.Options { slow: :finish }, group => {
     group.read("GET /proposals/:id/report", report_on_proposal)

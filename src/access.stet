@@ -39,6 +39,10 @@ pub check Designer { pub person: Person }
 pub Designer is verbs.Caller<Login> {
   checks = ["current_key", "component_owner"]
   fn admit(take by: SignedIn<Login>, _: (), edit tx: Tx) -> Designer {
+    claim if succeeds {
+      by.role == Int(Role.designer) or by.role == Int(Role.maintainer)
+    }
+
     check_key(edit tx, by)
     Designer { person: acting_as(by, :designer) }
   }
@@ -50,6 +54,10 @@ pub check Owner { pub person: Person }
 pub Owner is verbs.Caller<Login> {
   checks = ["current_key", "designer"]
   fn admit(take by: SignedIn<Login>, _: (), edit tx: Tx) -> Owner {
+    claim if succeeds {
+      by.role == Int(Role.component_owner) or by.role == Int(Role.maintainer)
+    }
+
     check_key(edit tx, by)
     Owner { person: acting_as(by, :component_owner) }
   }

@@ -84,6 +84,13 @@ pub fn open_edits(edit tx: Tx, id: Int) -> List<Edit> {
 
 // An edit that fitted when it was proposed may no longer fit a later release.
 pub fn draft(take released: Catalog, proposed: [Edit]) -> Catalog {
+  claim before edits.apply(start, list) { identical(start, old released) and list == proposed }
+  claim if succeeds {
+    any edits.apply(_, _) returned made { identical(made, result) }
+  } else {
+    edits.apply failed _
+  }
+
   edits.apply(released, proposed) catch refused {
     conflict = error.conflict(refused.refusal.reason, code: "edit_refused")
     fail error.with_field(conflict, "edits[{refused.index}]")

@@ -61,6 +61,14 @@ fn show_definitions(_: Reader, edit tx: Tx, version: Str) -> Definitions {
 data Values is Json { version: Int, theme: Name, values: Map<Name, Value> }
 
 fn show_values(_: Reader, edit tx: Tx, version: Str, theme: Name) -> Values {
+  claim if succeeds {
+    result.theme == theme and any find_release(_, asked) returned found {
+      asked == version
+        and result.version == found.version
+        and result.values == named_values(found.catalog, theme)
+    }
+  }
+
   release = find_release(edit tx, version)
   if not release.catalog.themes.has(theme) { fail error.not_found() }
   Values { version: release.version, theme, values: named_values(release.catalog, theme) }

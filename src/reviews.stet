@@ -24,10 +24,20 @@ type Limit = Int where 0 <= it <= 10_000
 data Options is http.Query { threshold: Ratio = 4.5, offset: Size = 0, limit: Limit = 1_000 }
 
 fn report_on_proposal(_: Reader, request: http.Request, id: Int, options: Options) -> Report {
+  claim before answer(_, asked, given) { asked == id and given == options }
+  claim if succeeds {
+    any answer(_, _, _) returned made { identical(made, result) }
+  }
+
   answer(request, id, options)
 }
 
 fn report_on_latest(_: Reader, request: http.Request, options: Options) -> Report {
+  claim before answer(_, asked, given) { asked is none and given == options }
+  claim if succeeds {
+    any answer(_, _, _) returned made { identical(made, result) }
+  }
+
   answer(request, none, options)
 }
 

@@ -44,6 +44,20 @@ spec fn Edit.is_made(self, before: Catalog, after: Catalog) -> Bool {
   }
 }
 
+// True if each edit is made on what the one before it left, and the last one leaves `after`.
+pub spec fn are_made(edits: [Edit], before: Catalog, after: Catalog) -> Bool {
+  last = edits.last() else return identical(after, before)
+  any earlier: Catalog {
+    last.leads(earlier, after) and are_made(edits[..edits.size - 1], before, earlier)
+  }
+}
+
+spec fn Edit.leads(self, from: Catalog, to: Catalog) -> Bool {
+  opaque
+
+  @is_made(from, to) and leaves_the_rest([self], from, to)
+}
+
 // True if that's how the theme itself defines the token.
 spec fn says(draft: Catalog, token: Name, theme: Name, value: Written?) -> Bool {
   id = draft.ids.get(token) else return false

@@ -76,11 +76,13 @@ pub fn apply(take before: Catalog, edits: [Edit]) -> Catalog {
   }
 
   claim if succeeds and (old before).is_consistent() { leaves_the_rest(edits, old before, result) }
+  claim if succeeds and (old before).is_consistent() { are_made(edits, old before, result) }
 
   var draft = before
   for index, one in edits {
     invariant if (old before).is_consistent() { draft.is_consistent() }
     invariant if (old before).is_consistent() { leaves_the_rest(edits[..index], old before, draft) }
+    invariant if (old before).is_consistent() { are_made(edits[..index], old before, draft) }
 
     apply_one(edit draft, one) catch refusal { fail RefusedEdit { index, refusal } }
   }

@@ -1,4 +1,6 @@
 // What stops a release: a loop, a missing target or a value of the wrong kind, in any theme.
+part proofs/faults
+
 import ./aliases { Resolved }
 import ./catalog { Catalog, Name, TokenId, base, reuses_no_id }
 import ./layers
@@ -43,9 +45,34 @@ pub fn Need.fault(self, resolved: Resolved) -> Fault? {
   }
 }
 
+pub spec fn Fault.is_in(
+  self,
+  draft: Catalog,
+  theme: Name,
+  resolved: Resolved,
+  needs: Set<Need>,
+) -> Bool {
+  match self {
+    :theme_loop => layers.ancestry(draft.themes, theme) is :looped
+    :missing_parent(parent) => layers.ancestry(draft.themes, theme) == :missing(parent)
+    :alias_loop(token) => resolved.get(token) is some(:looped)
+    :missing_target(token, target) => if resolved.get(token) is some(outcome) {
+      outcome == :missing(target)
+    } else {
+      target == token and any need in needs { need.token == token }
+    }
+    :wrong_kind(need) => (needs.has(need) or draft.kinds.get(need.token) == need.kind)
+      and resolved.get(need.token) is some(:value(_))
+      and not gives(resolved, need.token, need.kind)
+  }
+}
+
 // Returns each of the theme's faults once. `resolved` is that theme's.
 pub fn in_theme(draft: Catalog, theme: Name, resolved: Resolved, needs: Set<Need>) -> Set<Fault> {
   claim result.is_empty() == is_sound(draft, theme, resolved, needs)
+  claim every fault: Fault {
+    result.has(fault) == fault.is_in(draft, theme, resolved, needs)
+  }
 
   var found = Set<Fault>()
   match layers.ancestry(draft.themes, theme) {
@@ -54,15 +81,23 @@ pub fn in_theme(draft: Catalog, theme: Name, resolved: Resolved, needs: Set<Need
     :missing(parent) => found.add(:missing_parent(parent))
   }
 
+  spec of_parents = found
   for token, _ in resolved {
+    invariant every fault in of_parents { found.has(fault) }
+    invariant every fault in found { fault.is_in(draft, theme, resolved, needs) }
+
     kind = draft.kinds.get(token) else panic("a token's definitions are removed with it")
     if Need { token, kind }.fault(resolved) is some(fault) { found.add(fault) }
   }
 
   for need in needs {
+    invariant every fault in of_parents { found.has(fault) }
+    invariant every fault in found { fault.is_in(draft, theme, resolved, needs) }
+
     if need.fault(resolved) is some(fault) { found.add(fault) }
   }
 
+  proof none_is_missed(draft, theme, resolved, needs, found)
   found
 }
 

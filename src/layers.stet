@@ -68,13 +68,29 @@ proof fn reaches_base(themes: Themes, theme: Name, token: TokenId, levels: Int) 
 
 pub type Ancestry = rooted | looped | missing(Name)
 
+// The theme that's so many parents above this one.
+pub spec fn ancestor(themes: Themes, theme: Name, levels: Int) -> Name? {
+  if levels <= 0 { return theme }
+  (try themes.get(try ancestor(themes, theme, levels - 1))).parent
+}
+
 // Says where the theme's line of parents ends.
 pub fn ancestry(themes: Themes, theme: Name) -> Ancestry {
   claim (result is :rooted) == is_rooted(themes, theme, themes.size)
+  claim if result is :missing(name) {
+    not themes.has(name)
+      and any levels in 0..=themes.size { ancestor(themes, theme, levels) == name }
+  }
+
+  // A line that's longer than the number of themes has one of them twice.
+  claim if result is :looped {
+    ancestor(themes, theme, themes.size) is some(name) and themes.has(name)
+  }
 
   var at = theme
   for passed in 0..themes.size {
     invariant is_rooted(themes, theme, themes.size) == is_rooted(themes, at, themes.size - passed)
+    invariant ancestor(themes, theme, passed) == at
 
     layer = themes.get(at) else break
     at = layer.parent else return :rooted

@@ -114,6 +114,12 @@ pub fn Question.faults_in(self, compared: Comparison, needs: Set<Need>) -> Set<F
       faults.is_sound(@draft, compared.theme, compared.after, needs)
     }
 
+  claim every fault: Fault {
+    result.has(fault)
+      == (@draft.themes.has(compared.theme)
+        and fault.is_in(@draft, compared.theme, compared.after, needs))
+  }
+
   if not @draft.themes.has(compared.theme) { return Set() }
   faults.in_theme(@draft, compared.theme, compared.after, needs)
 }

@@ -79,6 +79,7 @@ pub fn is_worse(before: Measured?, after: Measured) -> Bool {
 
   claim if before is none { result }
   claim if before == after { not result }
+  claim if before?.ratio is some(had) and after.ratio is some(has) { result == (has < had) }
 
   earlier = before else return true
   if earlier.ratio is some(was) and after.ratio is some(now) { return now < was }

@@ -171,6 +171,12 @@ pub fn make(question: Question) -> Report {
     }
   }
 
+  claim every line in result.components {
+    line.changed_in.size + line.unreadable_in.size + line.broken_in.size > 0 and every theme: Name {
+      question.themes().has(theme) or line.effects(theme).is_none()
+    }
+  }
+
   claim every component in question.components {
     every theme in question.themes() {
       question.effects(component, question.compare(theme)).is_none()

@@ -139,6 +139,7 @@ pub fn make(question: Question) -> Report {
 
   // Only the window cuts a list short.
   claim result.fills(question.window)
+  claim result.counts(question, question.themes(), needed)
 
   // Each line is true, and a list that isn't cut short hides nothing.
   claim every line in result.changes.items { line.is_true(question.compare(line.theme), named) }
@@ -201,6 +202,7 @@ pub fn make(question: Question) -> Report {
   for at, theme in themes {
     invariant report.over == question.over and report.threshold == question.threshold
     invariant report.fills(window)
+    invariant report.counts(question, themes[..at], needs)
     invariant (report.faults.total == 0) == every done in themes[..at] {
       if draft.themes.has(done) {
         faults.is_sound(draft, done, aliases.resolve(draft, done), needs)
@@ -309,6 +311,7 @@ fn Report.add_faults(edit self, theme: Name, found: Set<Fault>, names: Names, wi
 fn Report.add_changes(edit self, compared: Comparison, names: Names, window: Window) {
   proved require @changes.fills(window)
   claim @changes.fills(window) and @changes.extends(old @changes)
+  claim @changes.total == old @changes.total + compared.changed.size
   claim every line in @changes.items {
     (old @changes.items).has(line) or line.is_true(compared, names)
   }
@@ -333,6 +336,7 @@ fn Report.add_changes(edit self, compared: Comparison, names: Names, window: Win
 }
 
 fn by_name(tokens: Set<TokenId>, names: Names) -> List<(Name, TokenId)> {
+  claim result.size == tokens.size
   claim every entry in result { tokens.has(entry.1) and names.get(entry.1) == entry.0 }
   claim every token in tokens {
     any entry in result { entry.1 == token }
@@ -355,6 +359,7 @@ fn Report.add_low_contrast(
   }
 
   claim hides_no_low_pair(@low_contrast, question, compared, names)
+  claim @low_contrast.total == old @low_contrast.total + question.count_low(compared.after)
   claim result.size == question.components.size
   claim every i, component in question.components {
     result[i] == question.makes_unreadable(component, compared)
@@ -388,6 +393,8 @@ fn Report.add_low_pairs(
   }
 
   claim has_low_pairs_of(@low_contrast, component, question, compared, names)
+  claim @low_contrast.total
+    == old @low_contrast.total + question.count_low_of(component, compared.after)
   claim result == question.makes_unreadable(component, compared)
 
   var is_any_worse = false

@@ -5,6 +5,14 @@ pub spec fn Report.fills(self, window: Window) -> Bool {
   @faults.fills(window) and @changes.fills(window) and @low_contrast.fills(window)
 }
 
+// True if each total is the number of lines in those themes, whatever the window is.
+pub spec fn Report.counts(self, question: Question, themes: [Name], needs: Set<Need>) -> Bool {
+  @faults.total == themes.sum(theme => question.count_faults(theme, needs))
+    and @changes.total == themes.sum(theme => question.count_changes(theme))
+    and @low_contrast.total
+      == themes.sum(theme => question.count_low(aliases.resolve(question.draft, theme)))
+}
+
 pub spec fn are_the_names(lines: [Name], tokens: Set<TokenId>, names: Names) -> Bool {
   every name: Name {
     lines.has(name) == any token in tokens { names.get(token) == name }
@@ -21,6 +29,10 @@ pub spec fn are_the_renames(lines: [Rename], released: Catalog, names: Names) ->
 }
 
 // ## Changed values
+
+pub spec fn Question.count_changes(self, theme: Name) -> Int {
+  findings.changed(aliases.resolve(@released, theme), aliases.resolve(@draft, theme)).size
+}
 
 pub spec fn Change.describes(self, token: TokenId, compared: Comparison, names: Names) -> Bool {
   @theme == compared.theme
@@ -63,6 +75,15 @@ pub spec fn LowPair.describes(
 
 pub spec fn Question.is_low(self, pair: Pair, compared: Comparison) -> Bool {
   findings.low_contrast(compared.after, pair, @threshold) is not none
+}
+
+pub spec fn Question.count_low_of(self, component: Component, after: Resolved) -> Int {
+  component.usage.pairs.keys()
+    .count(pair => findings.low_contrast(after, pair, @threshold) is not none)
+}
+
+pub spec fn Question.count_low(self, after: Resolved) -> Int {
+  @components.sum(component => @count_low_of(component, after))
 }
 
 pub spec fn LowPair.is_true_of(
@@ -110,6 +131,11 @@ pub spec fn hides_no_low_pair(
 }
 
 // ## Faults
+
+pub spec fn Question.count_faults(self, theme: Name, needs: Set<Need>) -> Int {
+  if not @draft.themes.has(theme) { return 0 }
+  faults.in_theme(@draft, theme, aliases.resolve(@draft, theme), needs).size
+}
 
 pub spec fn FaultLine.describes(self, fault: Fault, names: Names) -> Bool {
   match fault {

@@ -1,7 +1,7 @@
 import keys
 import tasks
 import server/db { Schema }
-import server/scenarios { anonymous, served_routes, wait }
+import server/scenarios { anonymous, served_routes, set_peer, wait }
 import server/test_db
 import ./database
 import ./main
@@ -81,5 +81,16 @@ test "the database holds no key for the admin, even if an earlier build stored o
     with db.Pool = db.new_pool(), db.Db = test_db.of_scene() {
       expect db.execute("update account set key_hash = sha256('another')") fails _
     }
+  })
+}
+
+test "while the database is down, a key is neither accepted nor called wrong" {
+  with_server(() => {
+    caio = add_person("caio", :maintainer).with_timeout(1m)
+    set_peer("sql", :down)
+    expect caio.get("/accounts").status() == 503
+    set_peer("sql", :ok)
+    wait(10s)
+    expect caio.get("/accounts").status() == 200
   })
 }

@@ -52,3 +52,15 @@ test "an alias in any theme is a use, and so is a component's need" {
   need = Need { token: draft.reserve("gap"), kind: :size }
   expect named(draft, unused(draft, Set.of([need]))) == "surface"
 }
+
+test "tokens that point to each other in different themes use each other" {
+  draft = edited(Catalog.new(), `
+    {"op":"add_theme","theme":"dark"}
+    {"op":"add_token","token":"sun","kind":"color","value":"#fc0"}
+    {"op":"add_token","token":"moon","kind":"color","value":"{sun}"}
+    {"op":"set_value","token":"moon","theme":"dark","value":"#ccc"}
+    {"op":"set_value","token":"sun","theme":"dark","value":"{moon}"}
+    `)
+
+  expect faults.approve(draft, Set()) is not none and unused(draft, Set()).is_empty()
+}

@@ -113,3 +113,14 @@ test "a release can't take a token away from a component, or change its kind" {
     expect try_releasing(admin(), ids[0], over: 1).status() == 201
   })
 }
+
+test "a component that's registered after the review doesn't hold a release back for its contrast" {
+  with_server(() => {
+    publish(marketplace, over: 0)
+    id = propose(admin(), `{"op":"set_value","token":"text","value":"{surface}"}`)
+    expect admin().get("/proposals/{id}/report").int_at("low_contrast.total") == 0
+    expect admin().post("/components", card).status() == 201
+    expect try_releasing(admin(), id, over: 1).status() == 201
+    expect admin().get("/report").int_at("low_contrast.total") == 1
+  })
+}

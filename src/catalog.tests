@@ -60,3 +60,7 @@ test "the limits on tokens and themes" {
   expect catalog.add_token("more", :size) fails :too_many_tokens
   expect catalog.add_theme("more", base) fails :too_many_themes
 }
+
+test "any catalog reads back from its JSON" (saved: Catalog) {
+  expect json.decode<Catalog>(json.encode(saved)) == saved
+}

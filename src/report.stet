@@ -225,6 +225,7 @@ pub fn make(question: Question) -> Report {
       hides_no_low_pair(report.low_contrast, question, question.compare(done), names)
     }
 
+    // As with the two lists above, the lines so far are true, and the themes so far hide none.
     invariant every line in report.faults.items {
       line.is_true(question.faults_in(question.compare(line.theme), needs), names)
     }

@@ -1,3 +1,5 @@
+import colors
+
 fn with_tokens(names: [Name]) -> Catalog {
   var catalog = Catalog.new()
   for name in names { catalog.add_token(name, :color) }
@@ -61,6 +63,11 @@ test "the limits on tokens and themes" {
   expect catalog.add_theme("more", base) fails :too_many_themes
 }
 
-test "any catalog reads back from its JSON" (saved: Catalog) {
+test "any catalog reads back from its JSON" (given: Catalog, token: TokenId, rgba: [u8; 4]) {
+  // A Color can't be generated, so this adds one.
+  var saved = copy given
+  color = colors.rgb(rgba[0], rgba[1], rgba[2]).with_alpha(rgba[3])
+  saved.themes.get_or_insert(base, Theme { parent: none }).definitions[token] =
+    :literal(:color(color))
   expect json.decode<Catalog>(json.encode(saved)) == saved
 }

@@ -82,7 +82,7 @@ A value is a hex color (`#fff`, `#2d3277`, `#00000080`), a size (`16px`, `1.5rem
 - `changes` are the resolved values that differ, with null for no value. A renamed token is compared with itself, under its new name.
 - `low_contrast` has every pair whose WCAG 2 ratio is below `?threshold=`, which is from 1 to 21 and is 4.5 by default. Ratios are rounded down. Translucent text is painted over its background. A translucent background can't be measured, so its pair is always listed, with a null ratio.
 - `components` are those that the proposal affects. `unreadable_in` lists the themes where a pair gets worse and ends below the threshold.
-- `unused` are the tokens that no component lists and no alias points to.
+- `unused` are the tokens that no component reaches. A token is used if a component lists it, or a used token has an alias to it in any theme. The latest release's can all be removed in one proposal, though not always one by one.
 
 `faults`, `changes` and `low_contrast` each give their `total` and the first 1,000 items. For others, pass `?offset=` and `?limit=`, which is at most 10,000.
 

@@ -1,7 +1,8 @@
 // What a report is made of: changed values, pairs that are hard to read, and unused tokens.
 import colors { Color }
-import ./aliases { Resolved }
-import ./catalog { Catalog, Theme, TokenId }
+import graph
+import ./aliases { Resolved, Steps }
+import ./catalog { Catalog, Name, TokenId }
 import ./contrast { Ratio }
 import ./faults { Need }
 import ./usage { Pair }
@@ -86,31 +87,42 @@ pub fn is_worse(before: Measured?, after: Measured) -> Bool {
   earlier != after
 }
 
-pub spec fn points_to(theme: Theme, token: TokenId) -> Bool {
-  any _, definition in theme.definitions { definition == :alias(token) }
+pub spec fn points_to(draft: Catalog, token: TokenId, target: TokenId) -> Bool {
+  any theme: Name {
+    draft.definition(theme, token) is some(:alias(to)) and to == target
+  }
 }
 
-// Returns the tokens that no component needs, and that no alias in any theme points to.
+// True if at most so many aliases lead to it from a token that a component lists. Each of them may
+// be in a different theme.
+pub spec fn is_reached(draft: Catalog, needs: Set<Need>, token: TokenId, steps: Int) -> Bool {
+  if any need in needs { need.token == token } { return true }
+  steps > 0 and any source: TokenId {
+    points_to(draft, source, token) and is_reached(draft, needs, source, steps - 1)
+  }
+}
+
+pub spec fn is_used(draft: Catalog, needs: Set<Need>, token: TokenId) -> Bool {
+  any steps: Steps { is_reached(draft, needs, token, steps.count) }
+}
+
+// Returns the tokens that no component reaches.
 pub fn unused(draft: Catalog, needs: Set<Need>) -> Set<TokenId> {
   claim every token: TokenId {
-    result.has(token)
-      == (draft.kinds.has(token)
-        and every need in needs { need.token != token }
-        and every _, theme in draft.themes { not points_to(theme, token) })
+    result.has(token) == (draft.kinds.has(token) and not is_used(draft, needs, token))
   }
 
-  var tokens = Set.of(draft.kinds.keys())
-  for need in needs { tokens.swap_remove(need.token) }
-  for _, theme in draft.themes { remove_targets(edit tokens, theme) }
-  tokens
+  used = graph.reachable(needs.map(need => need.token), token => targets(draft, token))
+  Set.of(draft.kinds.keys()).difference(used)
 }
 
-fn remove_targets(edit tokens: Set<TokenId>, theme: Theme) {
-  claim every token: TokenId {
-    tokens.has(token) == ((old tokens).has(token) and not points_to(theme, token))
+fn targets(draft: Catalog, token: TokenId) -> List<TokenId> {
+  claim every target: TokenId { result.has(target) == points_to(draft, token, target) }
+
+  var found = List<TokenId>()
+  for _, theme in draft.themes {
+    if theme.definitions.get(token) is some(:alias(target)) { found.push(target) }
   }
 
-  for _, definition in theme.definitions {
-    if definition is :alias(target) { tokens.swap_remove(target) }
-  }
+  found
 }

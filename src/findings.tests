@@ -45,15 +45,16 @@ test "a pair is worse if it's new, if its ratio falls, or if it changes and can'
   expect not is_worse(on_white("#999", alpha: 128), on_white("#999", alpha: 128))
 }
 
-test "an alias in any theme is a use, and so is a component's need" {
+test "a component's need is a use, and so is a used token's alias in any theme" {
   var draft = sample()
-  expect named(draft, unused(draft, Set())) == "gap surface text"
+  expect named(draft, unused(draft, Set())) == "black gap surface text white"
+  needs = Set.of([Need { token: draft.reserve("black"), kind: :color }])
+  expect named(draft, unused(draft, needs)) == "gap surface text white"
   draft = edited(draft, `{"op":"set_value","token":"black","theme":"natal","value":"{text}"}`)
-  need = Need { token: draft.reserve("gap"), kind: :size }
-  expect named(draft, unused(draft, Set.of([need]))) == "surface"
+  expect named(draft, unused(draft, needs)) == "gap surface"
 }
 
-test "tokens that point to each other in different themes use each other" {
+test "tokens that point to each other in different themes are unused, until one is needed" {
   draft = edited(Catalog.new(), `
     {"op":"add_theme","theme":"dark"}
     {"op":"add_token","token":"sun","kind":"color","value":"#fc0"}
@@ -62,5 +63,8 @@ test "tokens that point to each other in different themes use each other" {
     {"op":"set_value","token":"sun","theme":"dark","value":"{moon}"}
     `)
 
-  expect faults.approve(draft, Set()) is not none and unused(draft, Set()).is_empty()
+  expect faults.approve(draft, Set()) is not none
+  expect named(draft, unused(draft, Set())) == "moon sun"
+  need = Need { token: draft.ids[each("sun", "moon")], kind: :color }
+  expect unused(draft, Set.of([need])).is_empty()
 }

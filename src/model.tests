@@ -241,19 +241,25 @@ fn Draft.low_pairs(self, theme: Str, component: Part, threshold: Int) -> List<Te
   })
 }
 
+fn Model.unused(self) -> List<Text> {
+  var used = Set.of(@components.flat_map(component => component.needs()).map(need => copy need.0))
+  for _ in Token.all {
+    for (_, token), cell in @cells {
+      if used.has(token) and cell.starts_with("\{") { used.add(cell[1..cell.size - 1]) }
+    }
+  }
+
+  @kinds.keys().filter(token => not used.has(token)).sorted()
+}
+
 // The threshold is in hundredths.
 pub fn Draft.report(self, threshold: Int) -> Lines {
   (before, after) = (@before, @after)
   themes = Layer.all.map(theme => "{theme}").sorted()
-  needs = after.components.flat_map(component => component.needs())
   var lines = Lines {
     faults: after.faults(),
     renames: @new_names.filter((from, to) => from != to).map((from, to) => "{from} {to}").sorted(),
-    unused: after.kinds.keys()
-      .filter(
-        token => needs.all(need => need.0 != token) and not after.cells.values().has("\{{token}}")
-      )
-      .sorted(),
+    unused: after.unused(),
   }
 
   for theme in themes {

@@ -138,17 +138,19 @@ test "a window cuts the three long lists, and changes nothing else" (
   }
 }
 
-test "removing a token that's called unused harms nothing else" (proposed: List<Step>) {
+test "removing all the tokens that are called unused harms nothing else" (proposed: List<Step>) {
   var twins = Twins()
   expect twins.try_step(:add_token(:f, :color, steps.Cell.alias(:c))) and twins.try_release()
   for step in proposed {
     if not (twins.try_step(step) and twins.try_release()) { continue }
-    for name in twins.report(4.5).unused {
-      var without = copy twins
+    unused = twins.report(4.5).unused
+    var without = copy twins
+    for name in unused {
       expect Token.from_name(name) is some(token) and without.try_step(:remove_token(token))
-      report = without.report(4.5)
-      expect report.is_releasable and report.components.is_empty()
-      expect report.changes.items.all(change => change.token == name)
     }
+
+    report = without.report(4.5)
+    expect report.is_releasable and report.components.is_empty() and report.unused.is_empty()
+    expect report.changes.items.all(change => unused.has(change.token))
   }
 }

@@ -100,7 +100,7 @@ test "anyone with an account sees what nothing uses" {
     expect report_on(`{"op":"add_token","token":"spare","kind":"size"}`).json_at("unused")
       == `["spare"]`
     expect admin().delete("/components/1").status() == 204
-    expect ana.get("/report").json_at("unused") == `["gap","surface","text"]`
+    expect ana.get("/report").json_at("unused") == `["black","gap","surface","text","white"]`
     expect anonymous().get("/report").status() == 401
     expect ana.get("/proposals/1/report").text_at("code") == "not_open"
   })

@@ -1,16 +1,71 @@
-// What stops a release: a loop, a missing target or a value of the wrong kind, in any theme.
+// What stops a release: a loop, a missing target or a value of the wrong kind, in any theme, or
+// the removal of a theme that a component names.
 part proofs/faults
 
 import ./aliases { Resolved }
-import ./catalog { Catalog, Name, TokenId, base, reuses_no_id }
+import ./catalog { Catalog, Name, TokenId, reuses_no_id }
 import ./layers
 import ./values { Kind }
 
 // A token that has to give a value of some kind. A token's declaration is such a need, in each
-// theme where it has a definition, and so is a component's use of it, in every theme.
+// theme where it has a definition, and so is a component's use of it, wherever that appears.
 pub data Need { token: TokenId, kind: Kind }
 
+// What the components need, under each theme that they name.
+pub data Needs { by_theme: Map<Name, Set<Need>> = Map() }
+
+pub spec fn Needs.has(self, named: Name, need: Need) -> Bool {
+  @by_theme.get(named) is some(needs) and needs.has(need)
+}
+
+pub fn Needs.add(edit self, themes: Set<Name>, more: Set<Need>) {
+  claim every named: Name {
+    @by_theme.has(named) == ((old @by_theme).has(named) or themes.has(named))
+  }
+
+  claim every named: Name {
+    every need: Need {
+      @has(named, need) == ((old self).has(named, need) or (themes.has(named) and more.has(need)))
+    }
+  }
+
+  for named in themes { @by_theme.get_or_insert(named, Set()).add_all(more) }
+}
+
+// Returns the needs of the components that appear in the theme.
+pub fn Needs.in_theme(self, draft: Catalog, theme: Name) -> Set<Need> {
+  claim every need: Need {
+    result.has(need) == any named: Name {
+      @has(named, need) and layers.covers(draft.themes, named, theme)
+    }
+  }
+
+  @under(layers.lineage(draft.themes, theme))
+}
+
+pub fn Needs.anywhere(self) -> Set<Need> {
+  claim every need: Need {
+    result.has(need) == any named: Name { @has(named, need) }
+  }
+
+  @under(Set.of(@by_theme.keys()))
+}
+
+fn Needs.under(self, themes: Set<Name>) -> Set<Need> {
+  claim every need: Need {
+    result.has(need) == any named in themes { @has(named, need) }
+  }
+
+  var found = Set<Need>()
+  for named in themes {
+    if @by_theme.get(named) is some(needs) { found.add_all(needs) }
+  }
+
+  found
+}
+
 pub type Fault =
+  | missing_theme
   | theme_loop
   | missing_parent(Name)
   | alias_loop(TokenId)
@@ -53,6 +108,7 @@ pub spec fn Fault.is_in(
   needs: Set<Need>,
 ) -> Bool {
   match self {
+    :missing_theme => false  // That's for a theme that the draft doesn't have.
     :theme_loop => layers.ancestry(draft.themes, theme) is :looped
     :missing_parent(parent) => layers.ancestry(draft.themes, theme) == :missing(parent)
     :alias_loop(token) => resolved.get(token) is some(:looped)
@@ -105,10 +161,12 @@ pub fn in_theme(draft: Catalog, theme: Name, resolved: Resolved, needs: Set<Need
 pub check Approved { pub readonly catalog: Catalog }
 
 // It judges the very draft that a report shows, and only then frees the names that no token has.
-pub fn approve(take draft: Catalog, needs: Set<Need>) -> Approved? {
-  claim (result is not none) == every theme, _ in draft.themes {
-    is_sound(draft, theme, aliases.resolve(draft, theme), needs)
-  }
+pub fn approve(take draft: Catalog, needs: Needs) -> Approved? {
+  claim (result is not none)
+    == (every named, _ in needs.by_theme { draft.themes.has(named) }
+      and every theme, _ in draft.themes {
+        is_sound(draft, theme, aliases.resolve(draft, theme), needs.in_theme(draft, theme))
+      })
 
   // What's saved has the draft's tokens, names, definitions and values.
   claim if result is some(approved) {
@@ -126,17 +184,20 @@ pub fn approve(take draft: Catalog, needs: Set<Need>) -> Approved? {
 
   // No name is freed that an alias or a component still needs.
   claim if result is some(approved) and draft.is_consistent() {
-    approved.catalog.is_consistent()
-      and every need in needs { approved.catalog.has_name_for(need.token) }
+    approved.catalog.is_consistent() and every _, needed in needs.by_theme {
+      every need in needed { approved.catalog.has_name_for(need.token) }
+    }
   }
 
+  if needs.by_theme.any((named, _) => not draft.themes.has(named)) { return none }
   for theme, _ in draft.themes {
-    if not in_theme(draft, theme, aliases.resolve(draft, theme), needs).is_empty() { return none }
+    needed = needs.in_theme(draft, theme)
+    if not in_theme(draft, theme, aliases.resolve(draft, theme), needed).is_empty() { return none }
   }
 
   prove draft.has_every_target()
-  prove if draft.themes.has(base) {
-    every need in needs { draft.kinds.has(need.token) }
+  prove every _, needed in needs.by_theme {
+    every need in needed { draft.kinds.has(need.token) }
   }
 
   var tidied = draft

@@ -42,6 +42,39 @@ pub spec fn is_rooted(themes: Themes, theme: Name, levels: Int) -> Bool {
   is_rooted(themes, parent, levels - 1)
 }
 
+// True if `above` is among the first `levels` themes of the line that starts with the theme itself.
+pub spec fn inherits(themes: Themes, theme: Name, above: Name, levels: Int) -> Bool {
+  if levels <= 0 { return false }
+  layer = themes.get(theme) else return false
+  theme == above or (layer.parent is some(parent) and inherits(themes, parent, above, levels - 1))
+}
+
+// True if a component that names `named` appears in the theme.
+pub spec fn covers(themes: Themes, named: Name, theme: Name) -> Bool {
+  themes.has(theme) and (named == base or inherits(themes, theme, named, themes.size))
+}
+
+// Returns the theme and those that it inherits from, or nothing if there's no such theme. Base
+// counts even where a draft's parents don't lead to it.
+pub fn lineage(themes: Themes, theme: Name) -> Set<Name> {
+  claim every named: Name { result.has(named) == covers(themes, named, theme) }
+
+  if not themes.has(theme) { return Set() }
+  var found = Set.of([copy base]), at = theme
+  for passed in 0..themes.size {
+    invariant every named: Name {
+      covers(themes, named, theme)
+        == (found.has(named) or inherits(themes, at, named, themes.size - passed))
+    }
+
+    layer = themes.get(at) else break
+    found.add(at)
+    at = layer.parent else break
+  }
+
+  found
+}
+
 // What base defines has a definition in each theme whose parents are sound.
 pub proof fn inherits_from_base(catalog: Catalog) {
   claim if catalog.is_consistent() {

@@ -30,3 +30,17 @@ test "a line of parents ends at the base, a loop or a missing theme" {
   expect ancestry(with_themes([("a", "b"), ("b", "c"), ("c", "b")]).themes, "a") == :looped
   expect ancestry(with_themes([("a", "b"), ("b", "c")]).themes, "a") == :missing("c")
 }
+
+test "a lineage has base, and the themes that exist in the line of parents" {
+  draft = with_themes([("a", "b"), ("b", base), ("c", "d"), ("d", "c"), ("e", "gone")])
+  for (theme, expected) in [
+    ("base", "base"),
+    ("a", "a b base"),
+    ("b", "b base"),
+    ("c", "base c d"),
+    ("e", "base e"),
+    ("gone", ""),
+  ] {
+    expect lineage(draft.themes, theme).keys().sorted().join(" ") == expected
+  }
+}

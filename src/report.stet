@@ -5,8 +5,9 @@ import json { Json }
 import ./aliases { Resolved }
 import ./catalog { Catalog, Name, Names, TokenId }
 import ./contrast { Ratio }
-import ./faults { Fault, Need }
+import ./faults { Fault, Need, Needs }
 import ./findings
+import ./layers
 import ./listing { Listing, Window }
 import ./usage { Component, Pair }
 import ./values { Kind, Value }
@@ -23,7 +24,13 @@ pub data Report is Json {
   unused: List<Name> = [],
 }
 
-pub type Problem = theme_loop | missing_parent | alias_loop | missing_target | wrong_kind
+pub type Problem =
+  | missing_theme
+  | theme_loop
+  | missing_parent
+  | alias_loop
+  | missing_target
+  | wrong_kind
 
 pub data FaultLine {
   theme: Name,
@@ -57,7 +64,7 @@ pub data Affected {
   name: Text,
   changed_in: List<Name> = [],     // One of its tokens changes value.
   unreadable_in: List<Name> = [],  // One of its pairs gets worse, and ends below the threshold.
-  broken_in: List<Name> = [],      // One of its tokens has no value, or one of the wrong kind.
+  broken_in: List<Name> = [],      // A token has no value of its kind, or a named theme is gone.
 }
 
 // What a draft does to one component in one theme.
@@ -85,7 +92,13 @@ pub data Question {
 }
 
 // One theme, before and after. A theme that doesn't exist on one side has no values there.
-pub type Comparison { theme: Name, before: Resolved, after: Resolved, changed: Set<TokenId> }
+pub type Comparison {
+  theme: Name,
+  before: Resolved,
+  after: Resolved,
+  changed: Set<TokenId>,
+  lineage_after: Set<Name>,
+}
   claim every token: TokenId {
     @changed.has(token) == findings.differs(@before, @after, token)
   }
@@ -94,34 +107,64 @@ pub fn Question.compare(self, theme: Name) -> Comparison {
   claim result.theme == theme
   claim identical(result.before, aliases.resolve(@released, theme))
   claim identical(result.after, aliases.resolve(@draft, theme))
+  claim identical(result.lineage_after, layers.lineage(@draft.themes, theme))
 
   (before, after) = (aliases.resolve(@released, theme), aliases.resolve(@draft, theme))
-  Comparison { theme, changed: findings.changed(before, after), before, after }
+  Comparison {
+    theme,
+    changed: findings.changed(before, after),
+    before,
+    after,
+    lineage_after: layers.lineage(@draft.themes, theme),
+  }
+}
+
+pub fn Comparison.shows_after(self, component: Component) -> Bool {
+  component.usage.themes.has_any(@lineage_after)
 }
 
 pub fn Question.themes(self) -> List<Name> {
   claim every theme: Name {
-    result.has(theme) == (@released.themes.has(theme) or @draft.themes.has(theme))
+    result.has(theme)
+      == (@released.themes.has(theme)
+        or @draft.themes.has(theme)
+        or any component in @components { component.usage.themes.has(theme) })
   }
 
-  Set.of(@released.themes.keys() + @draft.themes.keys()).keys().sorted()
+  var all = Set.of(@released.themes.keys() + @draft.themes.keys())
+  for component in @components { all.add_all(component.usage.themes) }
+  all.keys().sorted()
 }
 
-// A theme that the draft removes has no faults.
-pub fn Question.faults_in(self, compared: Comparison, needs: Set<Need>) -> Set<Fault> {
+// A theme that the draft removes has one fault if a component names it, and otherwise none.
+pub fn Question.faults_in(self, compared: Comparison, needs: Needs) -> Set<Fault> {
   claim result.is_empty()
     == if @draft.themes.has(compared.theme) {
-      faults.is_sound(@draft, compared.theme, compared.after, needs)
+      faults.is_sound(
+        @draft,
+        compared.theme,
+        compared.after,
+        needs.in_theme(@draft, compared.theme),
+      )
+    } else {
+      not needs.by_theme.has(compared.theme)
     }
 
   claim every fault: Fault {
     result.has(fault)
-      == (@draft.themes.has(compared.theme)
-        and fault.is_in(@draft, compared.theme, compared.after, needs))
+      == if @draft.themes.has(compared.theme) {
+        fault.is_in(@draft, compared.theme, compared.after, needs.in_theme(@draft, compared.theme))
+      } else {
+        fault is :missing_theme and needs.by_theme.has(compared.theme)
+      }
   }
 
-  if not @draft.themes.has(compared.theme) { return Set() }
-  faults.in_theme(@draft, compared.theme, compared.after, needs)
+  theme = compared.theme
+  if not @draft.themes.has(theme) {
+    return if needs.by_theme.has(theme) { Set.of([Fault.missing_theme]) } else { Set() }
+  }
+
+  faults.in_theme(@draft, theme, compared.after, needs.in_theme(@draft, theme))
 }
 
 // Tokens go by their names in the draft, which still has those of the tokens that it removes.
@@ -135,7 +178,7 @@ pub fn make(question: Question) -> Report {
   }
 
   claim are_the_renames(result.renames, question.released, named)
-  claim are_the_names(result.unused, findings.unused(question.draft, needed), named)
+  claim are_the_names(result.unused, findings.unused(question.draft, needed.anywhere()), named)
 
   // Only the window cuts a list short.
   claim result.fills(question.window)
@@ -191,7 +234,7 @@ pub fn make(question: Question) -> Report {
     over: question.over,
     threshold: question.threshold,
     renames: renames(released, names),
-    unused: names_of(findings.unused(draft, needs), names),
+    unused: names_of(findings.unused(draft, needs.anywhere()), names),
   }
 
   needs_of_each = question.components.map(component => component.usage.needs())
@@ -205,7 +248,9 @@ pub fn make(question: Question) -> Report {
     invariant report.counts(question, themes[..at], needs)
     invariant (report.faults.total == 0) == every done in themes[..at] {
       if draft.themes.has(done) {
-        faults.is_sound(draft, done, aliases.resolve(draft, done), needs)
+        faults.is_sound(draft, done, aliases.resolve(draft, done), needs.in_theme(draft, done))
+      } else {
+        not needs.by_theme.has(done)
       }
     }
 
@@ -276,9 +321,12 @@ pub fn make(question: Question) -> Report {
   }
 
   prove every theme, _ in draft.themes { themes.has(theme) }
-  prove (report.faults.total == 0) == every theme, _ in draft.themes {
-    faults.is_sound(draft, theme, aliases.resolve(draft, theme), needs)
-  }
+  prove every theme, _ in needs.by_theme { themes.has(theme) }
+  prove (report.faults.total == 0)
+    == (every theme, _ in needs.by_theme { draft.themes.has(theme) }
+      and every theme, _ in draft.themes {
+        faults.is_sound(draft, theme, aliases.resolve(draft, theme), needs.in_theme(draft, theme))
+      })
 
   report.is_releasable = report.faults.total == 0
   report.components = affected.filter(component => not component.is_untouched())
@@ -458,12 +506,12 @@ fn add_effects(
       and if question.breaks(component, compared) { has_faults }
   }
 
-  proved require if has_faults { question.draft.themes.has(compared.theme) }
   claim every i, component in question.components {
     affected[i].adds_to((old affected)[i], compared.theme, question.effects(component, compared))
   }
 
-  for i in 0..question.components.size {
+  is_removed = not question.draft.themes.has(compared.theme)
+  for i, component in question.components {
     invariant every done in 0..i {
       affected[done].adds_to(
         (old affected)[done],
@@ -478,10 +526,16 @@ fn add_effects(
     effects = Effects {
       is_changed: needs.any(need => compared.changed.has(need.token)),
       is_unreadable: is_unreadable[i],
-      is_broken: has_faults and needs.any(need => need.fault(compared.after) is not none),
+      is_broken: if is_removed {
+        component.usage.themes.has(compared.theme)
+      } else {
+        has_faults
+          and compared.shows_after(component)
+          and needs.any(need => need.fault(compared.after) is not none)
+      },
     }
 
-    prove effects == question.effects(question.components[i], compared)
+    prove effects == question.effects(component, compared)
     affected[i].add(compared.theme, effects)
   }
 }
@@ -490,6 +544,7 @@ fn fault_line(theme: Name, fault: Fault, names: Names) -> FaultLine {
   claim result.theme == theme and result.describes(fault, names)
 
   match fault {
+    :missing_theme => FaultLine { theme, problem: :missing_theme }
     :theme_loop => FaultLine { theme, problem: :theme_loop }
     :missing_parent(parent) => FaultLine { theme, problem: :missing_parent, target: parent }
     :alias_loop(token) => FaultLine { theme, problem: :alias_loop, token: names[token] }

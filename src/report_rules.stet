@@ -6,7 +6,7 @@ pub spec fn Report.fills(self, window: Window) -> Bool {
 }
 
 // True if each total is the number of lines in those themes, whatever the window is.
-pub spec fn Report.counts(self, question: Question, themes: [Name], needs: Set<Need>) -> Bool {
+pub spec fn Report.counts(self, question: Question, themes: [Name], needs: Needs) -> Bool {
   @faults.total == themes.sum(theme => question.count_faults(theme, needs))
     and @changes.total == themes.sum(theme => question.count_changes(theme))
     and @low_contrast.total
@@ -132,13 +132,17 @@ pub spec fn hides_no_low_pair(
 
 // ## Faults
 
-pub spec fn Question.count_faults(self, theme: Name, needs: Set<Need>) -> Int {
-  if not @draft.themes.has(theme) { return 0 }
-  faults.in_theme(@draft, theme, aliases.resolve(@draft, theme), needs).size
+pub spec fn Question.count_faults(self, theme: Name, needs: Needs) -> Int {
+  if not @draft.themes.has(theme) {
+    return if needs.by_theme.has(theme) { 1 } else { 0 }
+  }
+
+  faults.in_theme(@draft, theme, aliases.resolve(@draft, theme), needs.in_theme(@draft, theme)).size
 }
 
 pub spec fn FaultLine.describes(self, fault: Fault, names: Names) -> Bool {
   match fault {
+    :missing_theme => @problem is :missing_theme
     :theme_loop => @problem is :theme_loop
     :missing_parent(parent) => @problem is :missing_parent and @target == parent
     :alias_loop(token) => @problem is :alias_loop and @token == names.get(token)
@@ -178,7 +182,8 @@ pub spec fn Question.makes_unreadable(self, component: Component, compared: Comp
 }
 
 pub spec fn Question.breaks(self, component: Component, compared: Comparison) -> Bool {
-  @draft.themes.has(compared.theme) and any need: Need {
+  if not @draft.themes.has(compared.theme) { return component.usage.themes.has(compared.theme) }
+  compared.shows_after(component) and any need: Need {
     usage.relies_on(component.usage, need)
       and not faults.gives(compared.after, need.token, need.kind)
   }

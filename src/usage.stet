@@ -1,15 +1,28 @@
-// Which tokens a component uses. They're kept by id, so a component follows a rename.
+// Which tokens a component uses, and in which themes. Tokens are kept by id, so a component follows
+// a rename.
 import json { Json }
-import ./catalog { TokenId }
-import ./faults { Need }
+import ./catalog { Catalog, Name, TokenId, base }
+import ./faults { Need, Needs }
+import ./layers
 
 pub data Pair { text: TokenId, background: TokenId }
 
-// `colors` is for those that aren't in a pair, such as a border's.
-pub data Usage { pairs: Set<Pair>, colors: Set<TokenId>, sizes: Set<TokenId> }
+pub type NamedThemes = Set<Name> where not it.is_empty()
+
+pub data Usage {
+  pairs: Set<Pair>,
+  colors: Set<TokenId>,  // Those that aren't in a pair, such as a border's.
+  sizes: Set<TokenId>,
+  themes: NamedThemes = Set.of([copy base]),
+}
+
 pub Usage is Json { is_saved = true }
 
 pub data Component { id: Int, name: Text, usage: Usage }
+
+pub spec fn appears(used: Usage, catalog: Catalog, theme: Name) -> Bool {
+  any named in used.themes { layers.covers(catalog.themes, named, theme) }
+}
 
 pub spec fn relies_on(used: Usage, need: Need) -> Bool {
   match need.kind {
@@ -33,12 +46,20 @@ pub fn Usage.needs(self) -> Set<Need> {
   needs
 }
 
-pub fn needs_of(components: [Component]) -> Set<Need> {
-  claim every need: Need {
-    result.has(need) == any component in components { relies_on(component.usage, need) }
+pub fn needs_of(components: [Component]) -> Needs {
+  claim every named: Name {
+    result.by_theme.has(named) == any component in components { component.usage.themes.has(named) }
   }
 
-  var needs = Set<Need>()
-  for component in components { needs.add_all(component.usage.needs()) }
+  claim every named: Name {
+    every need: Need {
+      result.has(named, need) == any component in components {
+        component.usage.themes.has(named) and relies_on(component.usage, need)
+      }
+    }
+  }
+
+  var needs = Needs {}
+  for component in components { needs.add(component.usage.themes, component.usage.needs()) }
   needs
 }

@@ -91,12 +91,14 @@ pub data Question {
   window: Window,
 }
 
-// One theme, before and after. A theme that doesn't exist on one side has no values there.
+// One theme, before and after. A theme that doesn't exist on one side has no values there, and
+// a component has none on a side whose lineage has none of its themes.
 pub type Comparison {
   theme: Name,
   before: Resolved,
   after: Resolved,
   changed: Set<TokenId>,
+  lineage_before: Set<Name>,
   lineage_after: Set<Name>,
 }
   claim every token: TokenId {
@@ -107,6 +109,7 @@ pub fn Question.compare(self, theme: Name) -> Comparison {
   claim result.theme == theme
   claim identical(result.before, aliases.resolve(@released, theme))
   claim identical(result.after, aliases.resolve(@draft, theme))
+  claim identical(result.lineage_before, layers.lineage(@released.themes, theme))
   claim identical(result.lineage_after, layers.lineage(@draft.themes, theme))
 
   (before, after) = (aliases.resolve(@released, theme), aliases.resolve(@draft, theme))
@@ -115,8 +118,13 @@ pub fn Question.compare(self, theme: Name) -> Comparison {
     changed: findings.changed(before, after),
     before,
     after,
+    lineage_before: layers.lineage(@released.themes, theme),
     lineage_after: layers.lineage(@draft.themes, theme),
   }
+}
+
+pub fn Comparison.shows_before(self, component: Component) -> Bool {
+  component.usage.themes.has_any(@lineage_before)
 }
 
 pub fn Comparison.shows_after(self, component: Component) -> Bool {
@@ -408,7 +416,8 @@ fn Report.add_low_contrast(
   }
 
   claim hides_no_low_pair(@low_contrast, question, compared, names)
-  claim @low_contrast.total == old @low_contrast.total + question.count_low(compared.after)
+  claim @low_contrast.total
+    == old @low_contrast.total + question.count_low(compared.after, compared.lineage_after)
   claim result.size == question.components.size
   claim every i, component in question.components {
     result[i] == question.makes_unreadable(component, compared)
@@ -443,26 +452,29 @@ fn Report.add_low_pairs(
 
   claim has_low_pairs_of(@low_contrast, component, question, compared, names)
   claim @low_contrast.total
-    == old @low_contrast.total + question.count_low_of(component, compared.after)
+    == old @low_contrast.total
+      + question.count_low_of(component, compared.after, compared.lineage_after)
   claim result == question.makes_unreadable(component, compared)
 
+  if not compared.shows_after(component) { return false }
+  was_shown = compared.shows_before(component)
   var is_any_worse = false
   for pair in component.usage.pairs {
     invariant @low_contrast.fills(question.window)
     invariant if @low_contrast.is_whole() {
       every done in component.usage.pairs {
-        if not _rest.has(done) and question.is_low(done, compared) {
+        if not _rest.has(done) and question.is_low(component, done, compared) {
           any line in @low_contrast.items { line.describes(component, done, compared, names) }
         }
       }
     }
 
     invariant is_any_worse == any done in component.usage.pairs {
-      not _rest.has(done) and question.worsens(done, compared)
+      not _rest.has(done) and question.worsens(component, done, compared)
     }
 
     after = findings.low_contrast(compared.after, pair, question.threshold) else continue
-    before = findings.measure(compared.before, pair)
+    before = if was_shown { findings.measure(compared.before, pair) } else { none }
     is_worse = findings.is_worse(before, after)
     if is_worse { is_any_worse = true }
     spec earlier = @low_contrast
@@ -524,7 +536,7 @@ fn add_effects(
 
     needs = needs_of_each[i]
     effects = Effects {
-      is_changed: needs.any(need => compared.changed.has(need.token)),
+      is_changed: compared.changes(component, needs),
       is_unreadable: is_unreadable[i],
       is_broken: if is_removed {
         component.usage.themes.has(compared.theme)
@@ -537,6 +549,18 @@ fn add_effects(
 
     prove effects == question.effects(component, compared)
     affected[i].add(compared.theme, effects)
+  }
+}
+
+// `needs` are the component's own.
+fn Comparison.changes(self, component: Component, needs: Set<Need>) -> Bool {
+  claim result == any need in needs { @differs_for(component, need.token) }
+
+  match (@shows_before(component), @shows_after(component)) {
+    (true, true) => needs.any(need => @changed.has(need.token))
+    (true, false) => needs.any(need => findings.value_of(@before, need.token) is not none)
+    (false, true) => needs.any(need => findings.value_of(@after, need.token) is not none)
+    (false, false) => false
   }
 }
 

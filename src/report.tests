@@ -113,6 +113,20 @@ test "every change of a text or its background agrees with the model" {
   }
 }
 
+test "a component has values and pairs only where it appears, on each side" {
+  var twins = Twins()
+  twins.components.truncate(1)
+  twins.components[0].usage.themes = Set.of<Name>(["dark"])
+  expect twins.try_step(:set_parent(:natal, :base)) and twins.try_step(:add_theme(:junina, :dark))
+
+  report = twins.report(21)
+  expect report.components == [Affected { id: 1, name: "C1", changed_in: ["junina", "natal"] }]
+  expect report.low_contrast.total == 0
+
+  expect twins.try_step(:set(:c, :base, :literal(:gray)))
+  expect twins.report(21).low_contrast.items.map(pair => copy pair.theme) == ["dark", "junina"]
+}
+
 fn Listing.cut_to<T: Copy>(self, window: Window) -> Listing<T> {
   Listing {
     total: @total,

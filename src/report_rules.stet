@@ -9,8 +9,7 @@ pub spec fn Report.fills(self, window: Window) -> Bool {
 pub spec fn Report.counts(self, question: Question, themes: [Name], needs: Needs) -> Bool {
   @faults.total == themes.sum(theme => question.count_faults(theme, needs))
     and @changes.total == themes.sum(theme => question.count_changes(theme))
-    and @low_contrast.total
-      == themes.sum(theme => question.count_low(aliases.resolve(question.draft, theme)))
+    and @low_contrast.total == themes.sum(theme => question.count_low_in(theme))
 }
 
 pub spec fn are_the_names(lines: [Name], tokens: Set<TokenId>, names: Names) -> Bool {
@@ -55,6 +54,14 @@ pub spec fn hides_no_change(lines: Listing<Change>, compared: Comparison, names:
 
 // ## Low contrast
 
+pub spec fn Comparison.measure_before(
+  self,
+  component: Component,
+  pair: Pair,
+) -> findings.Measured? {
+  if @shows_before(component) { findings.measure(@before, pair) } else { none }
+}
+
 pub spec fn LowPair.describes(
   self,
   component: Component,
@@ -62,7 +69,7 @@ pub spec fn LowPair.describes(
   compared: Comparison,
   names: Names,
 ) -> Bool {
-  before = findings.measure(compared.before, pair)
+  before = compared.measure_before(component, pair)
   @theme == compared.theme
     and @component == component.name
     and names.get(pair.text) == @text
@@ -73,17 +80,28 @@ pub spec fn LowPair.describes(
     and @is_worse == findings.is_worse(before, after)
 }
 
-pub spec fn Question.is_low(self, pair: Pair, compared: Comparison) -> Bool {
-  findings.low_contrast(compared.after, pair, @threshold) is not none
+pub spec fn Question.is_low(self, component: Component, pair: Pair, compared: Comparison) -> Bool {
+  compared.shows_after(component)
+    and findings.low_contrast(compared.after, pair, @threshold) is not none
 }
 
-pub spec fn Question.count_low_of(self, component: Component, after: Resolved) -> Int {
+pub spec fn Question.count_low_of(
+  self,
+  component: Component,
+  after: Resolved,
+  lineage: Set<Name>,
+) -> Int {
+  if not component.usage.themes.has_any(lineage) { return 0 }
   component.usage.pairs.keys()
     .count(pair => findings.low_contrast(after, pair, @threshold) is not none)
 }
 
-pub spec fn Question.count_low(self, after: Resolved) -> Int {
-  @components.sum(component => @count_low_of(component, after))
+pub spec fn Question.count_low(self, after: Resolved, lineage: Set<Name>) -> Int {
+  @components.sum(component => @count_low_of(component, after, lineage))
+}
+
+pub spec fn Question.count_low_in(self, theme: Name) -> Int {
+  @count_low(aliases.resolve(@draft, theme), layers.lineage(@draft.themes, theme))
 }
 
 pub spec fn LowPair.is_true_of(
@@ -94,7 +112,7 @@ pub spec fn LowPair.is_true_of(
   names: Names,
 ) -> Bool {
   any pair in component.usage.pairs {
-    question.is_low(pair, compared) and @describes(component, pair, compared, names)
+    question.is_low(component, pair, compared) and @describes(component, pair, compared, names)
   }
 }
 
@@ -112,7 +130,7 @@ pub spec fn has_low_pairs_of(
 ) -> Bool {
   if lines.is_whole() {
     every pair in component.usage.pairs {
-      if question.is_low(pair, compared) {
+      if question.is_low(component, pair, compared) {
         any line in lines.items { line.describes(component, pair, compared, names) }
       }
     }
@@ -172,13 +190,21 @@ pub spec fn hides_no_fault(
 
 // ## Affected components
 
-pub spec fn Question.worsens(self, pair: Pair, compared: Comparison) -> Bool {
-  findings.low_contrast(compared.after, pair, @threshold) is some(after)
-    and findings.is_worse(findings.measure(compared.before, pair), after)
+// A component has no values where it doesn't appear.
+pub spec fn Comparison.differs_for(self, component: Component, token: TokenId) -> Bool {
+  was = if @shows_before(component) { findings.value_of(@before, token) } else { none }
+  now = if @shows_after(component) { findings.value_of(@after, token) } else { none }
+  was != now
+}
+
+pub spec fn Question.worsens(self, component: Component, pair: Pair, compared: Comparison) -> Bool {
+  compared.shows_after(component)
+    and findings.low_contrast(compared.after, pair, @threshold) is some(after)
+    and findings.is_worse(compared.measure_before(component, pair), after)
 }
 
 pub spec fn Question.makes_unreadable(self, component: Component, compared: Comparison) -> Bool {
-  any pair in component.usage.pairs { @worsens(pair, compared) }
+  any pair in component.usage.pairs { @worsens(component, pair, compared) }
 }
 
 pub spec fn Question.breaks(self, component: Component, compared: Comparison) -> Bool {
@@ -194,7 +220,7 @@ pub spec fn Question.effects(self, component: Component, compared: Comparison) -
 
   Effects {
     is_changed: any need: Need {
-      usage.relies_on(component.usage, need) and compared.changed.has(need.token)
+      usage.relies_on(component.usage, need) and compared.differs_for(component, need.token)
     },
     is_unreadable: @makes_unreadable(component, compared),
     is_broken: @breaks(component, compared),

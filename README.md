@@ -56,11 +56,11 @@ Each takes a bearer key. `ADMIN_KEY` is a maintainer's, and a maintainer may do 
 | `POST /proposals/:id/release` | maintainer | `{over}`, from the report. It's refused if another release has come since |
 | `GET /releases`, `/releases/:version` | any role | The tokens and themes as they were written. The version may be `latest`, and 0 is empty |
 | `GET /releases/:version/themes/:theme` | any role | Each token's resolved value |
-| `POST /components` | component owner | `{name, pairs: [{text, background}], colors, sizes}`, naming released tokens that have a value in `base` |
+| `POST /components` | component owner | `{name, pairs: [{text, background}], colors, sizes, themes}`, naming released tokens and themes |
 | `PUT`, `DELETE /components/:id` | its owner | Replaces or removes it. Another owner gets 404 |
-| `GET /components`, `/components/:id` | any role | Shows its tokens under their latest names |
+| `GET /components`, `/components/:id` | any role | Shows its tokens under their latest names, and its themes sorted |
 
-`GET /healthz` needs no key. A list comes 100 at a time, so pass its `next` as `?after=`. A write may have an `idempotency-key` header, which makes it safe to retry, though a repeated request for a key makes a new one. An error is `{error, code, field}`, and a 409's code is `edit_refused`, `has_faults`, `stale_review`, `not_open`, `unusable_token`, `name_taken`, `too_many_components` or `key_is_a_setting`.
+`GET /healthz` needs no key. A list comes 100 at a time, so pass its `next` as `?after=`. A write may have an `idempotency-key` header, which makes it safe to retry, though a repeated request for a key makes a new one. An error is `{error, code, field}`, and a 409's code is `edit_refused`, `has_faults`, `stale_review`, `not_open`, `unknown_theme`, `unusable_token`, `name_taken`, `too_many_components` or `key_is_a_setting`.
 
 ### Edits
 They're made in order, but an alias or a theme may come before what it points to. The theme `base` is always there, and is the default for a `theme` or a `parent` in brackets.
@@ -77,11 +77,18 @@ They're made in order, but an alias or a theme may come before what it points to
 
 A value is a hex color (`#fff`, `#2d3277`, `#00000080`), a size (`16px`, `1.5rem`, `-0.02em`, with up to four places) or an alias (`{brand}`). A name is up to 100 ASCII letters, digits, dots, dashes and underscores, and starts with a letter or a digit.
 
+### Seasonal components
+A component's `themes` are 1 to 32 names, and `["base"]` by default, even in a `PUT`. It *appears* in those themes and in all that inherit from them, and is checked only there.
+
+    {"name": "Banner", "pairs": [{"text": "white", "background": "red"}], "themes": ["natal"]}
+
+Each theme has to be in the latest release (`unknown_theme`), and each token needs a value of the right kind in each of them, the theme's own or inherited (`unusable_token`). A theme can't be removed while a component names it.
+
 ### Reports
-- `faults` are what would refuse the release: `alias_loop`, `missing_target`, `wrong_kind`, `theme_loop` or `missing_parent`.
+- `faults` are what would refuse the release: `alias_loop`, `missing_target`, `wrong_kind`, `theme_loop`, `missing_parent`, or `missing_theme` for a removed theme that a component names.
 - `changes` are the resolved values that differ, with null for no value. A renamed token is compared with itself, under its new name.
-- `low_contrast` has every pair whose WCAG 2 ratio is below `?threshold=`, which is from 1 to 21 and is 4.5 by default. Ratios are rounded down. Translucent text is painted over its background. A translucent background can't be measured, so its pair is always listed, with a null ratio.
-- `components` are those that the proposal affects. `unreadable_in` lists the themes where a pair gets worse and ends below the threshold.
+- `low_contrast` has, for each theme where a component appears, every pair whose WCAG 2 ratio is below `?threshold=`, which is from 1 to 21 and is 4.5 by default. Ratios are rounded down. Translucent text is painted over its background. A translucent background can't be measured, so its pair is always listed, with a null ratio.
+- `components` are those that the proposal affects. `unreadable_in` lists the themes where a pair gets worse and ends below the threshold. A component has no values where it doesn't appear. So it's changed where it starts or stops appearing, and where it starts, its low pairs are worse, with a null `ratio_before`. It's broken in a theme that it names and the proposal removes.
 - `unused` are the tokens that no component reaches. A token is used if a component lists it, or a used token has an alias to it in any theme. The latest release's can all be removed in one proposal, though not always one by one.
 
 `faults`, `changes` and `low_contrast` each give their `total` and the first 1,000 items. For others, pass `?offset=` and `?limit=`, which is at most 10,000.

@@ -9,8 +9,8 @@ import server/owned
 import server/row
 import server/verbs { Verbs }
 import ./access { Login, Owner, Reader }
-import ./aliases
-import ./catalog { Catalog, Name, TokenId, base }
+import ./aliases { Definitions }
+import ./catalog { Catalog, Name, TokenId, base, max_themes }
 import ./faults { Need }
 import ./history
 import ./layers
@@ -31,6 +31,7 @@ type ComponentName = Text where 1 <= it.char_count() <= 100
 data NamedPair { text: Name, background: Name }
 type Pairs = List<NamedPair> where it.size <= 100
 type Tokens = List<Name> where it.size <= 100
+type Themes = List<Name> where 1 <= it.size <= max_themes
 
 // A component as its owner writes it.
 data Registration is Json {
@@ -38,6 +39,7 @@ data Registration is Json {
   pairs: Pairs = [],
   colors: Tokens = [],
   sizes: Tokens = [],
+  themes: Themes = [base],
 }
 
 data Summary is Json, Row { id: Int, owner_id: Int, name: Text }
@@ -70,6 +72,7 @@ fn show_component(_: Reader, edit tx: Tx, id: Int) -> Details {
     }),
     colors: used.colors.map(token => copy names[token]),
     sizes: used.sizes.map(token => copy names[token]),
+    themes: used.themes.keys().sorted(),
   }
 
   Details { id, owner_id: stored.owner_id, registration: format.Flat(registration) }
@@ -115,10 +118,12 @@ fn name_taken() -> error.Error {
   error.conflict("another component has that name", code: "name_taken")
 }
 
-spec fn is_usable(released: Catalog, name: Name, kind: Kind) -> Bool {
+spec fn Registration.can_use(self, released: Catalog, name: Name, kind: Kind) -> Bool {
   released.ids.get(name) is some(token)
     and released.kinds.get(token) == kind
-    and released.definition(base, token) is not none
+    and every theme in @themes {
+      layers.nearest(released.themes, theme, token, released.themes.size) is not none
+    }
 }
 
 spec fn NamedPair.stands_for(self, pair: Pair, released: Catalog) -> Bool {
@@ -127,13 +132,18 @@ spec fn NamedPair.stands_for(self, pair: Pair, released: Catalog) -> Bool {
 
 fn Registration.usage(self, released: Catalog) -> Usage {
   claim succeeds
-    == (every pair in @pairs {
-      is_usable(released, pair.text, :color) and is_usable(released, pair.background, :color)
-    }
-      and every name in @colors { is_usable(released, name, :color) }
-      and every name in @sizes { is_usable(released, name, :size) })
+    == (every theme in @themes { released.themes.has(theme) }
+      and every pair in @pairs {
+        @can_use(released, pair.text, :color) and @can_use(released, pair.background, :color)
+      }
+      and every name in @colors { @can_use(released, name, :color) }
+      and every name in @sizes { @can_use(released, name, :size) })
 
-  // It holds just the tokens that were named.
+  // It holds just the themes and tokens that were named.
+  claim if succeeds {
+    every theme: Name { result.themes.has(theme) == @themes.has(theme) }
+  }
+
   claim if succeeds {
     every pair: Pair {
       result.pairs.has(pair) == any named in @pairs { named.stands_for(pair, released) }
@@ -147,10 +157,11 @@ fn Registration.usage(self, released: Catalog) -> Usage {
     }
   }
 
-  // Each has a value of the right kind in every theme of a release.
+  // Each has a value of the right kind wherever the component appears in a release.
   claim if succeeds and released.is_consistent() {
     every theme: Name {
-      if faults.is_sound_by_itself(released, theme, aliases.resolve(released, theme)) {
+      if usage.appears(result, released, theme)
+          and faults.is_sound_by_itself(released, theme, aliases.resolve(released, theme)) {
         every need: Need {
           if usage.relies_on(result, need) {
             faults.gives(aliases.resolve(released, theme), need.token, need.kind)
@@ -160,32 +171,51 @@ fn Registration.usage(self, released: Catalog) -> Usage {
     }
   }
 
-  proof layers.inherits_from_base(released)
-  var used = Usage { pairs: Set(), colors: Set(), sizes: Set() }
+  if @themes.find_where(theme => not released.themes.has(theme)) is some(at) {
+    unknown = error.conflict("there's no theme of that name", code: "unknown_theme")
+    fail error.with_field(unknown, "themes[{at}]")
+  }
+
+  proof layers.inherits_definitions(released)
+  defined = @themes.map(theme => layers.definitions_in(released.themes, theme))
+  var used = Usage { pairs: Set(), colors: Set(), sizes: Set(), themes: Set.of(@themes) }
   for i, pair in @pairs {
     used.pairs.add(Pair {
-      text: usable(released, pair.text, :color, "pairs[{i}].text"),
-      background: usable(released, pair.background, :color, "pairs[{i}].background"),
+      text: usable(released, defined, pair.text, :color, "pairs[{i}].text"),
+      background: usable(released, defined, pair.background, :color, "pairs[{i}].background"),
     })
   }
 
   for i, name in @colors {
-    used.colors.add(usable(released, name, :color, "colors[{i}]"))
+    used.colors.add(usable(released, defined, name, :color, "colors[{i}]"))
   }
 
-  for i, name in @sizes { used.sizes.add(usable(released, name, :size, "sizes[{i}]")) }
+  for i, name in @sizes {
+    used.sizes.add(usable(released, defined, name, :size, "sizes[{i}]"))
+  }
+
   used
 }
 
-// Every theme of a release inherits from base, so only base has to be looked at.
-fn usable(released: Catalog, name: Name, kind: Kind, field: Str) -> TokenId {
-  claim succeeds == is_usable(released, name, kind)
+// `defined` has each named theme's definitions. In a release, whatever has a definition has a
+// value, there and in the themes below.
+fn usable(
+  released: Catalog,
+  defined: [Definitions],
+  name: Name,
+  kind: Kind,
+  field: Str,
+) -> TokenId {
+  claim succeeds
+    == (released.ids.get(name) is some(id)
+      and released.kinds.get(id) == kind
+      and every definitions in defined { definitions.has(id) })
   claim if succeeds { released.ids.get(name) == result }
 
   token = released.token(name) else fail unusable(field, "there's no token of that name")
   if released.kinds[token] != kind { fail unusable(field, "that token is of the wrong kind") }
-  if not released.themes[base].definitions.has(token) {
-    fail unusable(field, "that token has no value in the base theme")
+  if not defined.all(definitions => definitions.has(token)) {
+    fail unusable(field, "that token has no value in one of the component's themes")
   }
 
   token

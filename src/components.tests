@@ -18,14 +18,14 @@ test "only its owner or a maintainer changes a component" {
     expect edu.put(path, card).status() == 404 and edu.delete(path).status() == 404
     expect admin().put(path, `{"name":"Tile","colors":["black","black"]}`).status() == 204
     expect ana.get(path).body
-      == `{"id":1,"owner_id":2,"name":"Tile","pairs":[],"colors":["black"],"sizes":[]}`
+      == `{"id":1,"owner_id":2,"name":"Tile","pairs":[],"colors":["black"],"sizes":[],"themes":["base"]}`
     expect bia.put(path, card).status() == 204 and bia.put(path, card).status() == 204
     expect ana.get("/components").text_at("items.0.name") == "Card"
     expect bia.delete(path).status() == 204 and ana.get(path).status() == 404
   })
 }
 
-test "a component's tokens have to work in every theme" {
+test "a component that names no themes needs tokens that work in every theme" {
   with_server(() => {
     publish(marketplace, over: 0)
     publish(

@@ -75,28 +75,59 @@ pub fn lineage(themes: Themes, theme: Name) -> Set<Name> {
   found
 }
 
-// What base defines has a definition in each theme whose parents are sound.
-pub proof fn inherits_from_base(catalog: Catalog) {
+// What has a definition in a named theme has one in each theme that it covers, if that theme's
+// parents are sound.
+pub proof fn inherits_definitions(catalog: Catalog) {
   claim if catalog.is_consistent() {
-    every theme: Name {
-      every token: TokenId {
-        if catalog.definition(base, token) is not none
-            and is_rooted(catalog.themes, theme, catalog.themes.size) {
-          nearest(catalog.themes, theme, token, catalog.themes.size) is not none
+    every named: Name {
+      every theme: Name {
+        every token: TokenId {
+          if nearest(catalog.themes, named, token, catalog.themes.size) is not none
+              and covers(catalog.themes, named, theme)
+              and is_rooted(catalog.themes, theme, catalog.themes.size) {
+            nearest(catalog.themes, theme, token, catalog.themes.size) is not none
+          }
         }
       }
     }
   }
 }
 
-proof fn reaches_base(themes: Themes, theme: Name, token: TokenId, levels: Int) {
-  about nearest(themes, theme, token, levels), is_rooted(themes, theme, levels)
+proof fn reaches_base(themes: Themes, theme: Name, levels: Int) {
+  about is_rooted(themes, theme, levels)
 
   require every name, layer in themes { layer.parent is not none or name == base }
-  require themes.get(base) is some(layer) and layer.definitions.has(token)
   require is_rooted(themes, theme, levels)
 
+  claim inherits(themes, theme, base, levels)
+}
+
+proof fn reaches_definition(
+  themes: Themes,
+  theme: Name,
+  above: Name,
+  token: TokenId,
+  levels: Int,
+  more: Int,
+) {
+  about inherits(themes, theme, above, levels), nearest(themes, above, token, more)
+
+  require is_rooted(themes, theme, levels), inherits(themes, theme, above, levels)
+  require nearest(themes, above, token, more) is not none
+
   claim nearest(themes, theme, token, levels) is not none
+
+  decreases max(levels, 0)
+
+  if themes.get(theme) is some(layer)
+      and not layer.definitions.has(token)
+      and layer.parent is some(parent) {
+    if theme == above {
+      reaches_definition(themes, parent, parent, token, levels - 1, more - 1)
+    } else {
+      reaches_definition(themes, parent, above, token, levels - 1, more)
+    }
+  }
 }
 
 pub type Ancestry = rooted | looped | missing(Name)

@@ -1,0 +1,198 @@
+// A Christmas banner, whose red exists only in natal and in natal's child noite.
+import keys
+import server/scenarios { Reply }
+import ./scenes { admin, propose, publish, test_keys, try_releasing, with_server }
+
+with scenarios
+with Keys, KeyChecks = test_keys()
+
+const christmas: Str = `
+  {"op":"add_token","token":"white","kind":"color","value":"#fff"}
+  {"op":"add_theme","theme":"dark"}
+  {"op":"add_theme","theme":"natal"}
+  {"op":"add_theme","theme":"noite","parent":"natal"}
+  {"op":"add_token","token":"red","kind":"color"}
+  {"op":"set_value","token":"red","theme":"natal","value":"#cc0000"}
+  {"op":"set_value","token":"red","theme":"noite","value":"#ff0000"}
+  `
+
+const plain_banner: Str = `{"name":"Banner","pairs":[{"text":"white","background":"red"}]}`
+
+fn banner(themes: Str) -> Text { plain_banner.trim_suffix("}") + `,"themes":` + themes + "}" }
+
+fn with_banner(scene: fn()) {
+  with_server(() => {
+    publish(christmas, over: 0)
+    expect admin().post("/components", banner(`["natal"]`)).status() == 201
+    scene()
+  })
+}
+
+// A test's first proposal has the id 2.
+fn report_on(lines: Str, query: Str = "") -> Reply {
+  admin().get("/proposals/{propose(admin(), lines)}/report?{query}")
+}
+
+fn is_refused(reply: Reply, code: Str, field: Str) -> Bool {
+  reply.status() == 409 and reply.text_at("code") == code and reply.text_at("field") == field
+}
+
+test "a seasonal component's contrast is checked where it appears, and its color is used" {
+  with_banner(() => {
+    shown = admin().get("/report")
+    expect shown.json_at("low_contrast")
+      == `{"total":1,"items":[{"theme":"noite","component":"Banner","text":"white","background":"red","ratio":3.99,"ratio_before":3.99,"is_worse":false}]}`
+    expect shown.json_at("unused") == "[]" and shown.json_at("components") == "[]"
+    expect shown.json_at("is_releasable") == "true"
+  })
+}
+
+test "a component's themes have to exist, and then each has to have its tokens" {
+  with_banner(() => {
+    for body in [banner(`["natal","dark"]`), plain_banner] {
+      expect is_refused(admin().put("/components/1", body), "unusable_token", "pairs[0].background")
+    }
+
+    for (themes, field) in [
+      (`["dark","pascoa"]`, "themes[1]"),
+      (`["natal","natal","Natal","ano-novo"]`, "themes[2]"),
+    ] {
+      expect is_refused(admin().put("/components/1", banner(themes)), "unknown_theme", field)
+    }
+
+    expect admin().get("/components/1").json_at("themes") == `["natal"]`
+  })
+}
+
+test "a component names 1 to 32 themes, which read back sorted and once each" {
+  with_banner(() => {
+    many = `["noite"` + `,"natal"`.repeat(31)
+    for themes in [copy "[]", "null", `[""]`, many + `,"natal"]`] {
+      expect admin().put("/components/1", banner(themes)).status() == 400
+    }
+
+    for themes in [copy `["noite","natal","noite"]`, many + "]"] {
+      expect admin().put("/components/1", banner(themes)).status() == 204
+      expect admin().get("/components/1").json_at("themes") == `["natal","noite"]`
+    }
+  })
+}
+
+test "a release can't take a token away where a component appears" {
+  with_banner(() => {
+    shown = report_on(`{"op":"unset_value","token":"red","theme":"natal"}`)
+    expect shown.json_at("faults.items")
+      == `[{"theme":"natal","problem":"missing_target","token":"red","target":"red"}]`
+    expect shown.json_at("components")
+      == `[{"id":1,"name":"Banner","changed_in":["natal"],"unreadable_in":[],"broken_in":["natal"]}]`
+    expect try_releasing(admin(), 2, over: 1).text_at("code") == "has_faults"
+  })
+}
+
+test "a component changes where it starts or stops appearing" {
+  with_banner(() => {
+    moves = `
+      {"op":"set_parent","theme":"dark","parent":"natal"}
+      {"op":"set_parent","theme":"noite","parent":"base"}
+      `
+
+    shown = report_on(moves, "threshold=7")
+    expect shown.json_at("is_releasable") == "true" and shown.int_at("low_contrast.total") == 2
+    expect shown.json_at("low_contrast.items.0")
+      == `{"theme":"dark","component":"Banner","text":"white","background":"red","ratio":5.88,"ratio_before":null,"is_worse":true}`
+    expect shown.json_at("low_contrast.items.1")
+      == `{"theme":"natal","component":"Banner","text":"white","background":"red","ratio":5.88,"ratio_before":5.88,"is_worse":false}`
+    expect shown.json_at("components")
+      == `[{"id":1,"name":"Banner","changed_in":["dark","noite"],"unreadable_in":["dark"],"broken_in":[]}]`
+    expect try_releasing(admin(), 2, over: 1).status() == 201
+  })
+}
+
+test "a theme can't be removed while a component names it" {
+  with_banner(() => {
+    shown = report_on(`
+      {"op":"remove_theme","theme":"noite"}
+      {"op":"remove_theme","theme":"natal"}
+      `)
+
+    expect shown.json_at("faults")
+      == `{"total":1,"items":[{"theme":"natal","problem":"missing_theme"}]}`
+    expect shown.json_at("components")
+      == `[{"id":1,"name":"Banner","changed_in":["natal","noite"],"unreadable_in":[],"broken_in":["natal"]}]`
+    expect try_releasing(admin(), 2, over: 1).text_at("code") == "has_faults"
+
+    // It's still one fault for two components, and one that has no tokens is broken too.
+    expect admin().post("/components", `{"name":"Bell","themes":["natal"]}`).status() == 201
+    again = admin().get("/proposals/2/report")
+    expect again.json_at("faults") == shown.json_at("faults")
+    expect again.json_at("components.1")
+      == `{"id":2,"name":"Bell","changed_in":[],"unreadable_in":[],"broken_in":["natal"]}`
+
+    expect admin().delete("/components/1").status() == 204
+    expect try_releasing(admin(), 2, over: 1).text_at("code") == "has_faults"
+    expect admin().delete("/components/2").status() == 204
+    expect try_releasing(admin(), 2, over: 1).status() == 201
+  })
+}
+
+test "a theme that's removed and added again is the same theme" {
+  with_banner(() => {
+    shown = report_on(`
+      {"op":"remove_theme","theme":"natal"}
+      {"op":"add_theme","theme":"natal"}
+      {"op":"set_value","token":"red","theme":"natal","value":"#cc0000"}
+      `)
+
+    expect shown.json_at("is_releasable") == "true" and shown.json_at("components") == "[]"
+    expect try_releasing(admin(), 2, over: 1).status() == 201
+  })
+}
+
+test "in a theme that has lost its parent, a component appears only if it names that theme or base" {
+  with_banner(() => {
+    expect admin().post("/components", `{"name":"Rule","colors":["white"]}`).status() == 201
+    star = `{"name":"Star","colors":["white"],"themes":["noite"]}`
+    expect admin().post("/components", star).status() == 201
+    shown = report_on(`{"op":"remove_theme","theme":"natal"}`)
+    expect shown.json_at("components.0.changed_in") == `["natal","noite"]`
+    expect shown.json_at("components.0.broken_in") == `["natal"]`
+    expect shown.json_at("components.1.broken_in") == `["noite"]`
+    expect shown.json_at("components.2.broken_in") == `["noite"]`
+  })
+}
+
+test "dead tokens don't hide each other, and an alias counts even where no component appears" {
+  with_banner(() => {
+    shown = report_on(`
+      {"op":"add_token","token":"old.blue","kind":"color","value":"#00f"}
+      {"op":"add_token","token":"old.link","kind":"color","value":"{old.blue}"}
+      {"op":"add_token","token":"a","kind":"color","value":"#000"}
+      {"op":"add_token","token":"b","kind":"color","value":"{a}"}
+      {"op":"add_token","token":"snow","kind":"color","value":"#eee"}
+      {"op":"set_value","token":"a","theme":"dark","value":"{b}"}
+      {"op":"set_value","token":"b","theme":"dark","value":"#fff"}
+      {"op":"set_value","token":"white","theme":"dark","value":"{snow}"}
+      `)
+
+    expect shown.json_at("is_releasable") == "true" and shown.json_at("components") == "[]"
+    expect shown.json_at("unused") == `["a","b","old.blue","old.link"]`
+  })
+}
+
+test "a component that was stored without themes names base" {
+  with_server(
+    inserts: [
+      `insert into component (owner_id, name, usage) values (1, 'Rule', '{"pairs":[],"colors":[1],"sizes":[]}')`,
+    ],
+    () => {
+      publish(christmas, over: 0)  // This gives white the id 1.
+      expect admin().post("/components", banner(`["natal"]`)).status() == 201
+      expect admin().get("/components/1").body
+        == `{"id":1,"owner_id":1,"name":"Rule","pairs":[],"colors":["white"],"sizes":[],"themes":["base"]}`
+
+      shown = report_on(`{"op":"set_value","token":"white","value":"#eee"}`)
+      expect shown.json_at("components.0.changed_in") == `["base","dark","natal","noite"]`
+      expect shown.json_at("components.1.changed_in") == `["natal","noite"]`
+    },
+  )
+}

@@ -53,9 +53,12 @@ fn History.review_and_release(edit self) {
 
 fn History.register(edit self, used: Uses) {
   id = @latest.components.size + 1
-  reply = admin().post("/components", "\{\"name\":\"C{id}\",{json.encode(used).trim_prefix("\{")}")
+  fields = json.encode(used).trim_prefix("\{").replace(`,"themes":[]`, "")
+  reply = admin().post("/components", "\{\"name\":\"C{id}\",{fields}")
   if @latest.register(used) {
     expect reply.int_at("id") == id
+  } else if used.themes.find_where(theme => not @latest.parents.has(theme.name)) is some(at) {
+    expect reply.text_at("code") == "unknown_theme" and reply.text_at("field") == "themes[{at}]"
   } else {
     expect reply.text_at("code") == "unusable_token"
   }
@@ -81,6 +84,7 @@ fn History.expect_published(self) {
     expect shown.json_at("pairs") == "[{pairs.join(",")}]"
     expect shown.json_at("colors") == json.encode(component.colors)
     expect shown.json_at("sizes") == json.encode(component.sizes)
+    expect shown.json_at("themes") == json.encode(component.themes)
   }
 
   expect Lines.read(admin().get("/report").body) == Draft(@latest).report(450)

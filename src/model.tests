@@ -1,9 +1,14 @@
-// A slow, plain design system, written from SPEC.md. It shares nothing with the real one: it goes
-// by names, keeps values as text, and looks up one step at a time.
+// A slow, plain design system, written from SPEC.md and NOTES.md. It shares nothing with the real
+// one: it goes by names, keeps values as text, and looks up one step at a time.
 import json
 import ./steps { Cell, Layer, Step, Token, Uses }
 
-pub data Part { pairs: List<(Text, Text)>, colors: List<Text>, sizes: List<Text> }
+pub data Part {
+  pairs: List<(Text, Text)>,
+  colors: List<Text>,
+  sizes: List<Text>,
+  themes: List<Text>,
+}
 
 pub data Model {
   kinds: Map<Text, Text> = Map(),
@@ -22,6 +27,11 @@ fn Model.line_of(self, theme: Str) -> List<Text> {
   }
 
   line
+}
+
+fn Model.shows(self, component: Part, theme: Str) -> Bool {
+  @parents.has(theme)
+    and (component.themes.has("base") or @line_of(theme).any(layer => component.themes.has(layer)))
 }
 
 fn Model.cell(self, theme: Str, token: Str) -> Text? {
@@ -44,6 +54,10 @@ fn Model.follow(self, theme: Str, token: Str) -> End {
 pub fn Model.value(self, theme: Str, token: Str) -> Text? {
   :value(value) = @follow(theme, token) else return none
   value
+}
+
+fn Model.value_for(self, component: Part, theme: Str, token: Str) -> Text? {
+  if @shows(component, theme) { @value(theme, token) } else { none }
 }
 
 // ## Faults
@@ -75,9 +89,14 @@ pub fn Model.faults(self) -> List<Text> {
     }
 
     defined = @kinds.filter((token, _) => @cell(theme, token) is not none).into_list()
-    for (token, kind) in defined + @components.flat_map(component => component.needs()) {
+    present = @components.filter(component => @shows(component, theme))
+    for (token, kind) in defined + present.flat_map(component => component.needs()) {
       if @fault(theme, token, kind) is some(fault) { found.add(fault) }
     }
+  }
+
+  for theme in @components.flat_map(component => copy component.themes) {
+    if not @parents.has(theme) { found.add("{theme} missing_theme") }
   }
 
   found.keys().sorted()
@@ -89,6 +108,7 @@ pub fn Model.register(edit self, used: Uses) -> Bool {
     pairs: Set.of(used.pairs.map(pair => ("{pair.text}", "{pair.background}"))).keys(),
     colors: Set.of(used.colors.map(token => "{token}")).keys(),
     sizes: Set.of(used.sizes.map(token => "{token}")).keys(),
+    themes: Set.of(used.named_themes().map(theme => "{theme}")).keys().sorted(),
   })
 
   if @faults().is_empty() { return true }
@@ -124,8 +144,9 @@ fn hundredths(colors: (Text, Text)?) -> Int? {
   (100.0 * max(ratio, 1.0 / ratio) + 1e-9).floor().to_int()
 }
 
-fn Model.colors(self, theme: Str, pair: (Text, Text)) -> (Text, Text)? {
-  (text, background) = (try @value(theme, pair.0), try @value(theme, pair.1))
+fn Model.colors(self, component: Part, theme: Str, pair: (Text, Text)) -> (Text, Text)? {
+  text = try @value_for(component, theme, pair.0)
+  background = try @value_for(component, theme, pair.1)
   if text.starts_with("#") and background.starts_with("#") { (text, background) } else { none }
 }
 
@@ -206,6 +227,7 @@ fn Model.renamed(self, from: Str, to: Str) -> Model {
       pairs: component.pairs.map(pair => (swapped(pair.0, from, to), swapped(pair.1, from, to))),
       colors: component.colors.map(token => swapped(token, from, to)),
       sizes: component.sizes.map(token => swapped(token, from, to)),
+      themes: component.themes,
     }),
   }
 }
@@ -233,7 +255,8 @@ fn shown(ratio: Int?) -> Text {
 
 fn Draft.low_pairs(self, theme: Str, component: Part, threshold: Int) -> List<Text> {
   component.pairs.filter_map(pair => {
-    (old_colors, colors) = (@before.colors(theme, pair), try @after.colors(theme, pair))
+    old_colors = @before.colors(component, theme, pair)
+    colors = try @after.colors(component, theme, pair)
     (was, now) = (hundredths(old_colors), hundredths(colors))
     if now is some(ratio) and ratio >= threshold { return none }
     is_worse = if was is some(a) and now is some(b) { b < a } else { old_colors != colors }
@@ -280,14 +303,18 @@ pub fn Draft.report(self, threshold: Int) -> Lines {
   for i, component in after.components {
     own = component.needs()
     changed = themes.filter(
-      theme => own.any(need => before.value(theme, need.0) != after.value(theme, need.0))
+      theme => own.any(
+        need => before.value_for(component, theme, need.0)
+          != after.value_for(component, theme, need.0)
+      )
     )
     unreadable = themes.filter(
       theme => @low_pairs(theme, component, threshold).any(pair => pair.ends_with("true"))
     )
     broken = themes.filter(
-      theme => after.parents.has(theme)
-        and own.any(need => after.fault(theme, need.0, need.1) is not none)
+      theme => (component.themes.has(theme) and not after.parents.has(theme))
+        or (after.shows(component, theme)
+          and own.any(need => after.fault(theme, need.0, need.1) is not none))
     )
     if (changed + unreadable + broken).is_empty() { continue }
     lines.components.push(

@@ -17,6 +17,7 @@ type Race =
   | release_and_report
   | removal_and_new_component
   | removal_and_changed_component
+  | theme_removal_and_seasonal_component
   | one_component_name
   | shutting_out_and_new_key
 
@@ -49,6 +50,7 @@ fn run(race: Race, send: Send) {
       :release_and_report => report_names_its_version(send)
       :removal_and_new_component => removed_or_registered(send, "POST", "/components", 201)
       :removal_and_changed_component => removed_or_registered(send, "PUT", "/components/1", 204)
+      :theme_removal_and_seasonal_component => theme_removed_or_named(send)
       :one_component_name => only_one_gets_the_name(send)
       :shutting_out_and_new_key => stays_shut_out(send)
     }
@@ -143,6 +145,15 @@ fn removed_or_registered(send: Send, method: Str, path: Str, accepted: Int) {
   expect (replies[0].status() == 201 and is_refused(replies[1], "unusable_token"))
     or (is_refused(replies[0], "has_faults") and replies[1].status() == accepted)
   expect bia.get("/report").int_at("faults.total") == 0
+}
+
+fn theme_removed_or_named(send: Send) {
+  id = propose(admin(), `{"op":"remove_theme","theme":"natal"}`)
+  register = admin().new_request("POST", "/components", `{"name":"Bell","themes":["natal"]}`)
+  replies = send(release_call(admin(), id), register)
+  expect (replies[0].status() == 201 and is_refused(replies[1], "unknown_theme"))
+    or (is_refused(replies[0], "has_faults") and replies[1].status() == 201)
+  expect admin().get("/report").int_at("faults.total") == 0
 }
 
 fn only_one_gets_the_name(send: Send) {

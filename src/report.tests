@@ -56,6 +56,7 @@ fn Twins.try_registering(edit self, used: Uses) -> Bool {
       })),
       colors: Set.of(used.colors.map(token => @id(token))),
       sizes: Set.of(used.sizes.map(token => @id(token))),
+      themes: Set.of(used.named_themes().map(theme => Name("{theme}"))),
     },
   })
 
@@ -125,6 +126,36 @@ test "a component has values and pairs only where it appears, on each side" {
 
   expect twins.try_step(:set(:c, :base, :literal(:gray)))
   expect twins.report(21).low_contrast.items.map(pair => copy pair.theme) == ["dark", "junina"]
+}
+
+// Generated steps seldom give a component a token that base lacks.
+test "every two moves of a seasonal component's themes agree with the model" {
+  var twins = Twins()
+  seasonal: List<Step> = [
+    :add_theme(:junina, :natal),
+    :add_token(:f, :color, none),
+    :set(:f, :natal, :literal(:navy)),
+  ]
+
+  for step in seasonal { expect twins.try_step(step) }
+  expect twins.try_release()
+  pair = steps.TokenPair { text: :f, background: :d }
+  expect twins.try_registering(Uses { pairs: [pair], themes: [:natal] })
+  expect twins.try_registering(Uses { colors: [:f], themes: [:junina] })
+
+  var moves = List<Step>()
+  for theme in Layer.all {
+    moves.extend([:remove_theme(theme), :add_theme(theme, :base), :unset(:f, theme)])
+    for parent in Layer.all { moves.push(:set_parent(theme, parent)) }
+  }
+
+  _ = twins.try_step(each(moves))
+  for second in moves {
+    var moved = copy twins
+    _ = moved.try_step(second)
+    moved.expect_agreement(21)
+    _ = moved.try_release()
+  }
 }
 
 fn Listing.cut_to<T: Copy>(self, window: Window) -> Listing<T> {

@@ -61,6 +61,11 @@ pub data Uses is Json {
   pairs: Few<TokenPair> = [],
   colors: Few<Token> = [],
   sizes: Few<Token> = [],
+  themes: Few<Layer> = [],  // If it's empty, the registration leaves it out.
+}
+
+pub fn Uses.named_themes(self) -> List<Layer> {
+  if @themes.is_empty() { [:base] } else { @themes }
 }
 
 pub const first_steps: List<Step> = [
@@ -82,4 +87,5 @@ pub const first_uses: List<Uses> = [
     pairs: [TokenPair { text: :b, background: :a }, TokenPair { text: :a, background: :b }],
     colors: [:b],
   },
+  Uses { pairs: [TokenPair { text: :c, background: :d }], themes: [:dark] },
 ]

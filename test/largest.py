@@ -3,10 +3,12 @@
 
 There are 5,000 tokens in one chain of aliases, and 32 themes in one line of parents, each of which
 overrides every token. 1,000 components each list 100 pairs, colors and sizes. Names are 100 long.
+Every tenth component names all 32 themes, or with --all-themes, every one (slow/all_themes.sh).
 """
 import json
 import os
 import subprocess
+import sys
 import time
 import urllib.error
 import urllib.request
@@ -63,18 +65,20 @@ def chains(color):
 def component(n):
     colors = [COLORS[(n * 300 + i) % len(COLORS)] for i in range(300)]
     pairs = [{"text": colors[i], "background": colors[100 + i]} for i in range(100)]
-    return {"name": f"c{n}".ljust(100, "_"), "pairs": pairs, "colors": colors[200:], "sizes": SIZES[:100]}
+    name = f"c{n}".ljust(100, "_")
+    themes = THEMES if n % 10 == 9 or "--all-themes" in sys.argv else ["base"]
+    return {"name": name, "pairs": pairs, "colors": colors[200:], "sizes": SIZES[:100], "themes": themes}
 
 
 def fill():
     added = [{"op": "add_token", "token": t, "kind": k, "value": v} for t, k, v in chains("#000")]
+    added += [{"op": "add_theme", "theme": t, "parent": p} for p, t in zip(THEMES, THEMES[1:])]
     release(propose(added), over=0)
     for n in range(999):
         call("POST", "/components", component(n), 201)
 
-    for over, (parent, theme) in enumerate(zip(THEMES, THEMES[1:]), start=1):
-        edits = [{"op": "add_theme", "theme": theme, "parent": parent}]
-        edits += [{"op": "set_value", "token": t, "theme": theme, "value": v} for t, _, v in chains("#111")]
+    for over, theme in enumerate(THEMES[1:], start=1):
+        edits = [{"op": "set_value", "token": t, "theme": theme, "value": v} for t, _, v in chains("#111")]
         release(propose(edits), over)
 
     call("POST", "/components", component(999), 201, "register")
@@ -82,8 +86,8 @@ def fill():
 
 
 def try_each_route():
-    call("PUT", "/components/1", component(0), 204, "replace a component")
-    assert len(call("GET", "/components/1", label="show a component")["pairs"]) == 100
+    call("PUT", "/components/1000", component(999), 204, "replace a component")
+    assert len(call("GET", "/components/1000", label="show a component")["pairs"]) == 100
     assert len(call("GET", "/releases/latest", label="definitions")["themes"]) == 32
     values = call("GET", f"/releases/latest/themes/{THEMES[-1]}", label="values")["values"]
     assert len(values) == 5000 and values[COLORS[0]] == "#111111"
@@ -103,6 +107,19 @@ def try_each_route():
     assert report["changes"]["total"] == 32 * 4800 and len(report["changes"]["items"]) == 10000
     assert report["low_contrast"]["total"] == 32 * 1000 * 100 and len(report["renames"]) == 5000
     assert release(repaint, 32, label="release")["version"] == 33
+
+    # Each removed theme is one fault, however many components name it.
+    bare = propose([{"op": "remove_theme", "theme": t} for t in THEMES[1:]])
+    report = call("GET", f"/proposals/{bare}/report", label="report on removed themes")
+    assert report["faults"]["total"] == 31 and len(report["components"][999]["broken_in"]) == 31
+    assert release(bare, 33, 409)["code"] == "has_faults"
+
+    # With no components, every token is unused, and one proposal removes them all.
+    for n in range(1000):
+        call("DELETE", f"/components/{n + 1}", status=204)
+    unused = call("GET", "/report", label="report on unused tokens")["unused"]
+    assert len(unused) == 5000
+    release(propose([{"op": "remove_token", "token": t} for t in unused]), 33, label="remove them")
 
 
 server = subprocess.Popen([os.environ["PROGRAM"]], env={**os.environ, "ADMIN_KEY": KEY})

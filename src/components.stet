@@ -9,7 +9,7 @@ import server/owned
 import server/row
 import server/verbs { Verbs }
 import ./access { Login, Owner, Reader }
-import ./aliases { Definitions }
+import ./aliases
 import ./catalog { Catalog, Name, TokenId, base, max_themes }
 import ./faults { Need }
 import ./history
@@ -121,9 +121,15 @@ fn name_taken() -> error.Error {
 spec fn Registration.can_use(self, released: Catalog, name: Name, kind: Kind) -> Bool {
   released.ids.get(name) is some(token)
     and released.kinds.get(token) == kind
-    and every theme in @themes {
-      layers.nearest(released.themes, theme, token, released.themes.size) is not none
-    }
+    and @has_everywhere(released, token)
+}
+
+spec fn Registration.has_everywhere(self, released: Catalog, token: TokenId) -> Bool {
+  opaque
+
+  released.kinds.has(token) and every theme in @themes {
+    layers.nearest(released.themes, theme, token, released.themes.size) is not none
+  }
 }
 
 spec fn NamedPair.stands_for(self, pair: Pair, released: Catalog) -> Bool {
@@ -171,50 +177,94 @@ fn Registration.usage(self, released: Catalog) -> Usage {
     }
   }
 
-  if @themes.find_where(theme => not released.themes.has(theme)) is some(at) {
-    unknown = error.conflict("there's no theme of that name", code: "unknown_theme")
-    fail error.with_field(unknown, "themes[{at}]")
-  }
-
-  proof layers.inherits_definitions(released)
-  defined = @themes.map(theme => layers.definitions_in(released.themes, theme))
+  defined = @defined_tokens(released)
   var used = Usage { pairs: Set(), colors: Set(), sizes: Set(), themes: Set.of(@themes) }
   for i, pair in @pairs {
     used.pairs.add(Pair {
-      text: usable(released, defined, pair.text, :color, "pairs[{i}].text"),
-      background: usable(released, defined, pair.background, :color, "pairs[{i}].background"),
+      text: @usable(released, defined, pair.text, :color, "pairs[{i}].text"),
+      background: @usable(released, defined, pair.background, :color, "pairs[{i}].background"),
     })
   }
 
   for i, name in @colors {
-    used.colors.add(usable(released, defined, name, :color, "colors[{i}]"))
+    used.colors.add(@usable(released, defined, name, :color, "colors[{i}]"))
   }
 
   for i, name in @sizes {
-    used.sizes.add(usable(released, defined, name, :size, "sizes[{i}]"))
+    used.sizes.add(@usable(released, defined, name, :size, "sizes[{i}]"))
   }
 
+  proof has_values(self, released, used)
   used
 }
 
-// `defined` has each named theme's definitions. In a release, whatever has a definition has a
-// value, there and in the themes below.
-fn usable(
+proof fn has_values(new: Registration, released: Catalog, used: Usage) {
+  require every theme in used.themes { new.themes.has(theme) }
+  require every need: Need {
+    if usage.relies_on(used, need) {
+      released.kinds.get(need.token) == need.kind and new.has_everywhere(released, need.token)
+    }
+  }
+
+  claim if released.is_consistent() {
+    every theme: Name {
+      every need: Need {
+        if usage.appears(used, released, theme)
+            and layers.is_rooted(released.themes, theme, released.themes.size)
+            and usage.relies_on(used, need) {
+          layers.nearest(released.themes, theme, need.token, released.themes.size) is not none
+        }
+      }
+    }
+  }
+
+  layers.inherits_definitions(released)
+}
+
+// Returns the tokens that each named theme defines or inherits, and fails if one isn't a theme.
+fn Registration.defined_tokens(self, released: Catalog) -> Set<TokenId> {
+  claim succeeds == every theme in @themes { released.themes.has(theme) }
+  claim if succeeds {
+    every token: TokenId { result.has(token) == @has_everywhere(released, token) }
+  }
+
+  var tokens = Set.of(released.kinds.keys())
+  for i, theme in @themes {
+    invariant every token: TokenId {
+      tokens.has(token)
+        == (released.kinds.has(token) and every done in @themes[..i] {
+          layers.nearest(released.themes, done, token, released.themes.size) is not none
+        })
+    }
+
+    if not released.themes.has(theme) {
+      unknown = error.conflict("there's no theme of that name", code: "unknown_theme")
+      fail error.with_field(unknown, "themes[{i}]")
+    }
+
+    definitions = layers.definitions_in(released.themes, theme)
+    tokens.retain(token => definitions.has(token))
+  }
+
+  tokens
+}
+
+// In a release, whatever has a definition in a theme has a value there, and in the themes below it.
+fn Registration.usable(
+  self,
   released: Catalog,
-  defined: [Definitions],
+  defined: Set<TokenId>,
   name: Name,
   kind: Kind,
   field: Str,
 ) -> TokenId {
-  claim succeeds
-    == (released.ids.get(name) is some(id)
-      and released.kinds.get(id) == kind
-      and every definitions in defined { definitions.has(id) })
+  proved require every token: TokenId { defined.has(token) == @has_everywhere(released, token) }
+  claim succeeds == @can_use(released, name, kind)
   claim if succeeds { released.ids.get(name) == result }
 
   token = released.token(name) else fail unusable(field, "there's no token of that name")
   if released.kinds[token] != kind { fail unusable(field, "that token is of the wrong kind") }
-  if not defined.all(definitions => definitions.has(token)) {
+  if not defined.has(token) {
     fail unusable(field, "that token has no value in one of the component's themes")
   }
 

@@ -29,7 +29,17 @@ pub fn Needs.add(edit self, themes: Set<Name>, more: Set<Need>) {
     }
   }
 
-  for named in themes { @by_theme.get_or_insert(named, Set()).add_all(more) }
+  for named in themes {
+    invariant every other: Name {
+      every need: Need {
+        @has(other, need)
+          == ((old self).has(other, need)
+            or (themes.has(other) and not _rest.has(other) and more.has(need)))
+      }
+    }
+
+    @by_theme.get_or_insert(named, Set()).add_all(more)
+  }
 }
 
 // Returns the needs of the components that appear in the theme.
@@ -196,8 +206,12 @@ pub fn approve(take draft: Catalog, needs: Needs) -> Approved? {
   }
 
   prove draft.has_every_target()
-  prove every _, needed in needs.by_theme {
+  prove every named, needed in needs.by_theme {
     every need in needed { draft.kinds.has(need.token) }
+  } by {
+    prove layers.covers(draft.themes, named, named)
+    prove is_sound(draft, named, aliases.resolve(draft, named), needs.in_theme(draft, named))
+    prove needs.has(named, need) and needs.in_theme(draft, named).has(need)
   }
 
   var tidied = draft

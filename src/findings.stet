@@ -1,4 +1,6 @@
 // What a report is made of: changed values, pairs that are hard to read, and unused tokens.
+part proofs/findings
+
 import colors { Color }
 import graph
 import ./aliases { Resolved, Steps }
@@ -113,16 +115,32 @@ pub fn unused(draft: Catalog, needs: Set<Need>) -> Set<TokenId> {
   }
 
   used = graph.reachable(needs.map(need => need.token), token => targets(draft, token))
+  prove every token in used {
+    every target: TokenId {
+      if points_to(draft, token, target) { used.has(target) }
+    }
+  } by {
+    prove used.keys().has(token)
+    prove targets(draft, token).has(target)
+  }
+
+  prove is_closed(draft, needs, used)
+  prove is_in_order(draft, needs, used.keys())
+  proof are_the_used(draft, needs, used)
   Set.of(draft.kinds.keys()).difference(used)
 }
 
 fn targets(draft: Catalog, token: TokenId) -> List<TokenId> {
+  claim never panics
+  claim terminates
   claim every target: TokenId { result.has(target) == points_to(draft, token, target) }
 
-  var found = List<TokenId>()
-  for _, theme in draft.themes {
-    if theme.definitions.get(token) is some(:alias(target)) { found.push(target) }
+  prove every name, theme in draft.themes {
+    draft.definition(name, token) == theme.definitions.get(token)
   }
 
-  found
+  draft.themes.filter_map((_, theme) => {
+    :alias(target) = try theme.definitions.get(token) else return none
+    target
+  })
 }

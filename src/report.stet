@@ -1,5 +1,5 @@
 // Compares a draft with the release that it was made from, in every theme.
-part report_rules
+part report_rules, proofs/report
 
 import json { Json }
 import ./aliases { Resolved }
@@ -140,7 +140,17 @@ pub fn Question.themes(self) -> List<Name> {
   }
 
   var all = Set.of(@released.themes.keys() + @draft.themes.keys())
-  for component in @components { all.add_all(component.usage.themes) }
+  for at, component in @components {
+    invariant every theme: Name {
+      all.has(theme)
+        == (@released.themes.has(theme)
+          or @draft.themes.has(theme)
+          or any done in @components[..at] { done.usage.themes.has(theme) })
+    }
+
+    all.add_all(component.usage.themes)
+  }
+
   all.keys().sorted()
 }
 
@@ -301,6 +311,7 @@ pub fn make(question: Question) -> Report {
 
     compared = question.compare(theme)
     found = question.faults_in(compared, needs)
+    proof breaking_is_a_fault(question, compared, needs, found)
     report.add_faults(theme, found, names, window)
     report.add_changes(compared, names, window)
     is_unreadable = report.add_low_contrast(question, compared, names)

@@ -1,0 +1,23 @@
+part of report
+
+proof fn breaking_is_a_fault(
+  question: Question,
+  compared: Comparison,
+  needs: Needs,
+  found: Set<Fault>,
+) {
+  require identical(needs, usage.needs_of(question.components))
+  require identical(compared.lineage_after, layers.lineage(question.draft.themes, compared.theme))
+  require identical(found, question.faults_in(compared, needs))
+  claim every component in question.components {
+    if question.breaks(component, compared) { not found.is_empty() }
+  }
+
+  prove every component in question.components {
+    every named in component.usage.themes {
+      needs.by_theme.has(named) and every need: Need {
+        if usage.relies_on(component.usage, need) { needs.has(named, need) }
+      }
+    }
+  }
+}

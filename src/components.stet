@@ -1,4 +1,6 @@
 // Component owners register the tokens that their components use.
+part proofs/components
+
 import error
 import format
 import json { Json }
@@ -194,31 +196,8 @@ fn Registration.usage(self, released: Catalog) -> Usage {
     used.sizes.add(@usable(released, defined, name, :size, "sizes[{i}]"))
   }
 
-  proof has_values(self, released, used)
+  proof has_definitions(self, released, used)
   used
-}
-
-proof fn has_values(new: Registration, released: Catalog, used: Usage) {
-  require every theme in used.themes { new.themes.has(theme) }
-  require every need: Need {
-    if usage.relies_on(used, need) {
-      released.kinds.get(need.token) == need.kind and new.has_everywhere(released, need.token)
-    }
-  }
-
-  claim if released.is_consistent() {
-    every theme: Name {
-      every need: Need {
-        if usage.appears(used, released, theme)
-            and layers.is_rooted(released.themes, theme, released.themes.size)
-            and usage.relies_on(used, need) {
-          layers.nearest(released.themes, theme, need.token, released.themes.size) is not none
-        }
-      }
-    }
-  }
-
-  layers.inherits_definitions(released)
 }
 
 // Returns the tokens that each named theme defines or inherits, and fails if one isn't a theme.

@@ -3,10 +3,11 @@ part proofs/findings
 
 import colors { Color }
 import graph
-import ./aliases { Resolved, Steps }
+import ./aliases { Definitions, Outcome, Resolved, Steps }
 import ./catalog { Catalog, Name, TokenId }
 import ./contrast { Ratio }
 import ./faults { Need }
+import ./layers
 import ./usage { Pair }
 import ./values { Value }
 
@@ -143,4 +144,42 @@ fn targets(draft: Catalog, token: TokenId) -> List<TokenId> {
     :alias(target) = try theme.definitions.get(token) else return none
     target
   })
+}
+
+// True if `after` is `before` with just its unused tokens removed.
+pub spec fn is_pruned(before: Catalog, needs: Set<Need>, after: Catalog) -> Bool {
+  after.themes.size == before.themes.size
+    and every theme: Name {
+      after.themes.has(theme) == before.themes.has(theme)
+        and after.parent(theme) == before.parent(theme)
+    }
+    and every token: TokenId {
+      if is_used(before, needs, token) {
+        after.kinds.get(token) == before.kinds.get(token) and every theme: Name {
+          after.definition(theme, token) == before.definition(theme, token)
+        }
+      } else {
+        not after.kinds.has(token) and every theme: Name { after.definition(theme, token) is none }
+      }
+    }
+}
+
+// Removing all the unused tokens gives a sound theme no fault, and changes no component's values.
+pub proof fn pruning_is_harmless(before: Catalog, needs: Set<Need>, after: Catalog, theme: Name) {
+  require is_pruned(before, needs, after)
+  require aliases.resolve(before, theme) returns _, aliases.resolve(after, theme) returns _
+
+  claim if faults.is_sound_by_itself(before, theme, aliases.resolve(before, theme)) {
+    faults.is_sound_by_itself(after, theme, aliases.resolve(after, theme))
+  }
+
+  claim every need in needs {
+    aliases.resolve(after, theme).get(need.token) == aliases.resolve(before, theme).get(need.token)
+  }
+
+  keeps_outcomes(before, needs, after, theme)
+  keeps_parents(before, needs, after, theme, before.themes.size)
+  prove every need in needs { is_used(before, needs, need.token) } by {
+    is_used_after(before, needs, need.token, Steps { count: 0 })
+  }
 }

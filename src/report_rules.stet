@@ -27,6 +27,14 @@ pub spec fn are_the_renames(lines: [Rename], released: Catalog, names: Names) ->
   }
 }
 
+// "Before" goes by the release's parents, and "after" by the draft's.
+pub proof fn shown_where_it_appears(question: Question, component: Component, theme: Name) {
+  claim question.compare(theme).shows_before(component)
+    == usage.appears(component.usage, question.released, theme)
+  claim question.compare(theme).shows_after(component)
+    == usage.appears(component.usage, question.draft, theme)
+}
+
 // ## Changed values
 
 pub spec fn Question.count_changes(self, theme: Name) -> Int {

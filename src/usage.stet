@@ -1,6 +1,7 @@
 // Which tokens a component uses, and in which themes. Tokens are kept by id, so a component follows
 // a rename.
 import json { Json }
+import ./aliases
 import ./catalog { Catalog, Name, TokenId, base }
 import ./faults { Need, Needs }
 import ./layers
@@ -62,4 +63,63 @@ pub fn needs_of(components: [Component]) -> Needs {
   var needs = Needs {}
   for component in components { needs.add(component.usage.themes, component.usage.needs()) }
   needs
+}
+
+// True if each of its tokens has a value of the right kind, or it doesn't appear in the theme.
+pub spec fn has_values(used: Usage, catalog: Catalog, theme: Name) -> Bool {
+  every need: Need {
+    if appears(used, catalog, theme) and relies_on(used, need) {
+      faults.gives(aliases.resolve(catalog, theme), need.token, need.kind)
+    }
+  }
+}
+
+pub spec fn works_in(used: Usage, catalog: Catalog) -> Bool {
+  every named in used.themes { catalog.themes.has(named) }
+    and every theme, _ in catalog.themes { has_values(used, catalog, theme) }
+}
+
+// No release breaks a component, and no component holds one back over a theme that it isn't in.
+pub proof fn approved_when_components_work(draft: Catalog, components: [Component]) {
+  require faults.approve(draft, needs_of(components)) returns _
+  require every theme, _ in draft.themes {
+    aliases.resolve(draft, theme) returns _
+      and needs_of(components).in_theme(draft, theme) returns _
+  }
+
+  claim (faults.approve(draft, needs_of(components)) is not none)
+    == (every component in components { works_in(component.usage, draft) }
+      and every theme, _ in draft.themes {
+        faults.is_sound_by_itself(draft, theme, aliases.resolve(draft, theme))
+      })
+
+  needs = needs_of(components)
+  prove every theme, _ in draft.themes {
+    faults.is_sound(draft, theme, aliases.resolve(draft, theme), needs.in_theme(draft, theme))
+      == (faults.is_sound_by_itself(draft, theme, aliases.resolve(draft, theme))
+        and every component in components { has_values(component.usage, draft, theme) })
+  } by {
+    needed_in_theme(components, draft, theme)
+  }
+}
+
+proof fn needed_in_theme(components: [Component], draft: Catalog, theme: Name) {
+  require needs_of(components).in_theme(draft, theme) returns _
+  claim every need: Need {
+    needs_of(components).in_theme(draft, theme).has(need) == any component in components {
+      appears(component.usage, draft, theme) and relies_on(component.usage, need)
+    }
+  }
+}
+
+// A token counts as listed whatever themes its component names.
+pub proof fn needed_anywhere(components: [Component]) {
+  claim every need: Need {
+    needs_of(components).anywhere().has(need)
+      == any component in components { relies_on(component.usage, need) }
+  }
+
+  prove every component in components {
+    component.usage.themes.has(component.usage.themes.key_at(0))
+  }
 }

@@ -59,3 +59,130 @@ proof fn are_the_used(draft: Catalog, needs: Set<Need>, tokens: Set<TokenId>) {
     has_reached(draft, needs, tokens, steps.count)
   }
 }
+
+// ## Removing the unused tokens
+
+proof fn uses_targets(draft: Catalog, needs: Set<Need>, token: TokenId, target: TokenId) {
+  require is_used(draft, needs, token), points_to(draft, token, target)
+  claim is_used(draft, needs, target)
+
+  prove every steps: Steps {
+    if is_reached(draft, needs, token, steps.count) { is_used(draft, needs, target) }
+  } by {
+    is_used_after(draft, needs, target, Steps { count: max(steps.count, 0) + 1 })
+  }
+}
+
+proof fn keeps_parents(
+  before: Catalog,
+  needs: Set<Need>,
+  after: Catalog,
+  theme: Name,
+  levels: Int,
+) {
+  require is_pruned(before, needs, after)
+  claim layers.is_rooted(after.themes, theme, levels)
+    == layers.is_rooted(before.themes, theme, levels)
+  decreases max(levels, 0)
+
+  prove after.parent(theme) == before.parent(theme)
+
+  if levels > 0 and before.parent(theme) is some(parent) {
+    keeps_parents(before, needs, after, parent, levels - 1)
+  }
+}
+
+proof fn keeps_definition(
+  before: Catalog,
+  needs: Set<Need>,
+  after: Catalog,
+  theme: Name,
+  token: TokenId,
+  levels: Int,
+) {
+  require is_pruned(before, needs, after)
+
+  spec had = layers.nearest(before.themes, theme, token, levels)
+  claim layers.nearest(after.themes, theme, token, levels)
+    == if is_used(before, needs, token) { had } else { none }
+  claim if had is some(:alias(target)) { points_to(before, token, target) }
+
+  decreases max(levels, 0)
+
+  prove after.parent(theme) == before.parent(theme)
+  prove after.definition(theme, token)
+    == if is_used(before, needs, token) { before.definition(theme, token) } else { none }
+  if levels > 0 and before.parent(theme) is some(parent) {
+    keeps_definition(before, needs, after, parent, token, levels - 1)
+  }
+}
+
+proof fn keeps_chain(
+  before: Catalog,
+  needs: Set<Need>,
+  after: Catalog,
+  theme: Name,
+  token: TokenId,
+  steps: Int,
+) {
+  require is_pruned(before, needs, after), is_used(before, needs, token)
+  require layers.definitions_in(before.themes, theme) returns _,
+    layers.definitions_in(after.themes, theme) returns _
+  claim aliases.followed(layers.definitions_in(after.themes, theme), token, steps)
+    == aliases.followed(layers.definitions_in(before.themes, theme), token, steps)
+  decreases max(steps, 0)
+
+  keeps_definition(before, needs, after, theme, token, before.themes.size)
+  if steps > 0 and layers.definitions_in(before.themes, theme).get(token) is some(:alias(target)) {
+    uses_targets(before, needs, token, target)
+    keeps_chain(before, needs, after, theme, target, steps - 1)
+  }
+}
+
+proof fn ends_once(definitions: Definitions, token: TokenId, steps: Int, others: Int) {
+  claim if aliases.followed(definitions, token, steps) is some(one)
+      and aliases.followed(definitions, token, others) is some(other) {
+    one == other
+  }
+
+  decreases max(steps, 0)
+
+  if steps > 0 and definitions.get(token) is some(:alias(target)) {
+    ends_once(definitions, target, steps - 1, others - 1)
+  }
+}
+
+proof fn keeps_outcomes(before: Catalog, needs: Set<Need>, after: Catalog, theme: Name) {
+  require is_pruned(before, needs, after)
+  require aliases.resolve(before, theme) returns _, aliases.resolve(after, theme) returns _
+  claim every token: TokenId {
+    aliases.resolve(after, theme).get(token)
+      == if is_used(before, needs, token) {
+        aliases.resolve(before, theme).get(token)
+      } else {
+        none
+      }
+  } by {
+    keeps_definition(before, needs, after, theme, token, before.themes.size)
+    if is_used(before, needs, token) {
+      had = layers.definitions_in(before.themes, theme)
+      has = layers.definitions_in(after.themes, theme)
+      prove every steps: Steps {
+        aliases.followed(has, token, steps.count) == aliases.followed(had, token, steps.count)
+      } by {
+        keeps_chain(before, needs, after, theme, token, steps.count)
+      }
+
+      prove every steps: Steps {
+        every others: Steps {
+          if aliases.followed(had, token, steps.count) is some(one)
+              and aliases.followed(had, token, others.count) is some(other) {
+            one == other
+          }
+        }
+      } by {
+        ends_once(had, token, steps.count, others.count)
+      }
+    }
+  }
+}

@@ -94,7 +94,9 @@ Each theme has to be in the latest release (`unknown_theme`), and each token nee
 `faults`, `changes` and `low_contrast` each give their `total` and the first 1,000 items. For others, pass `?offset=` and `?limit=`, which is at most 10,000.
 
 ### Limits
-There may be 5,000 tokens, 32 themes and 1,000 components, each with 100 pairs, 100 other colors and 100 sizes. A proposal may be 2 MB. With all of those reached, a report or a release took under a second.
+There may be 5,000 tokens, 32 themes and 1,000 components, each with 100 pairs, 100 other colors, 100 sizes and 32 themes. A proposal may be 2 MB. With all of those reached, a report or a release took about 1.3 seconds, and under one if the components named one theme each.
+
+Accounts have no quotas, so one account can store any number of proposals, ask for any number of reports, or take all 1,000 components. At the largest size, 300 reports at once took 7.7 GB. To cap the service's memory, set `STET_MEMORY`, as in `STET_MEMORY=1G`, and requests that don't fit get 503. Otherwise the cap is the container's limit, or all of the machine's memory.
 
 ## What's proved, and what's tested
 Proved, for every catalog, of calls that don't panic:
@@ -102,18 +104,20 @@ Proved, for every catalog, of calls that don't panic:
 - **Names.** No two names stand for one token, each token and each alias's target has a name, and a token's id never goes to another once its name is freed. That's true of the empty catalog, and each edit and each approval keeps it true.
 - **Edits.** An edit is refused only for an unknown token or theme, a taken name, moving or removing `base`, or a limit. For a rename, a name that the proposal has removed or pointed an alias at is taken too. Otherwise it does what it says. A draft is what a proposal's edits make, one after another, and they leave alone every token, definition and theme that they aren't about.
 - **Renames.** Renaming a token changes no resolved value in any theme. The new name stands for the same token, and other names for what they did.
-- **Releases.** A draft is approved exactly when no theme has a loop, a missing target or parent, or a value of the wrong kind, and each token that the components use has a value of the right kind in every theme. What's passed on to be saved has the draft's tokens, names and values, and still names each component's tokens. The route saves only that, made from the proposal that was asked for, on top of the version in `over`.
-- **Components.** A registration's tokens are accepted exactly when each is of the right kind and is defined in `base`. It then holds just the tokens that were named, and in a release with no faults, each has a value of that kind in every theme.
-- **Reports.** `is_releasable` is true exactly when the draft would be approved. `renames`, `unused` and `components` have all that they should and nothing else. Each line of `changes`, `low_contrast` and `faults` is true, down to a fault's problem, and each `total` counts all that there are. If one of those three has as many items as its `total`, none is missing, and only `offset` and `limit` make it shorter. The route returns that report, on what it loaded and at the caller's threshold.
+- **Releases.** A draft is approved exactly when no theme has a loop, a missing target or parent, or a value of the wrong kind, each theme that a component names exists, and each of a component's tokens has a value of the right kind wherever it appears. What's passed on to be saved has the draft's tokens, names and values, and still names each component's tokens. The route saves only that, made from the proposal that was asked for, on top of the version in `over`.
+- **Components.** A registration's themes and tokens are accepted exactly when each theme exists, and each token is of the right kind and is defined or inherited in each of those themes. It then holds just the themes and tokens that were named, and in a release with no faults, each token has a value of that kind wherever the component appears.
+- **Reports.** `is_releasable` is true exactly when the draft would be approved. `renames`, `unused` and `components` have all that they should and nothing else. Each line of `changes`, `low_contrast` and `faults` is true, down to a fault's problem, and each `total` counts all that there are. If one of those three has as many items as its `total`, none is missing, and only `offset` and `limit` make it shorter. A component has values and low pairs just where it appears, by the release's parents before and the proposal's after. The route returns that report, on what it loaded and at the caller's threshold.
+- **Unused tokens.** A token is called unused exactly when no chain of aliases, in any mix of themes, leads to it from one that a component lists. Without all of those, a theme that had no faults still has none, and each token that a component lists has the value that it had.
 - **Contrast.** Any text on an opaque background gets a ratio from 1 to 21, and 1 if it's fully transparent or the background's own color. A pair that drops below the threshold always counts as worse, and one whose colors stay the same never does. If both ratios are known, it's worse exactly when the new one is lower.
 - **Roles.** Only a designer or a maintainer is let in as a designer, and likewise for a component owner.
 
 Where those proofs stop, and tests take over:
 - **The database.** The proofs about names, edits, components and values by name take for granted that a loaded catalog is one that was approved and saved. Saving and loading the right rows, checking a registration against the latest release, and reading and writing JSON, are tested by running generated histories through the whole server and a plain model.
 - **The rest of a report:** the order of the lines, that none is repeated, which lines are on each page, and whether a pair is worse if it was already low and one of its ratios can't be measured. Whole reports are compared with the model, and pages with whole reports.
+- **Removing the unused tokens by a proposal,** from its edits to its report, is tested on generated releases. Which code and field a refused registration gets is tested too.
 - **The ratio itself,** which is compared with WCAG's formula for generated colors at every opacity, and reading colors and sizes.
 - **Signing in, which role each route asks for, and whose rows it may change.** Each route is tried as each role, and as a colleague in the same role, and each write with a key that's replaced partway through it.
-- **Races.** Eight pairs of requests are each tried at every head start, one database round trip at a time, and in a sample of task orders. Retries and restarts have examples.
+- **Races.** Nine pairs of requests are each tried at every head start, one database round trip at a time, and in a sample of task orders. Retries and restarts have examples.
 - **Panics and the largest sizes,** by generated requests, and on the built program (test/largest.py).
 
 Checked by the database on every write: a release is never changed or deleted, no version or proposal is released twice, a proposal that's closed or released stays so, and no key is stored for the admin.

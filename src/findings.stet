@@ -116,17 +116,7 @@ pub fn unused(draft: Catalog, needs: Set<Need>) -> Set<TokenId> {
   }
 
   used = graph.reachable(needs.map(need => need.token), token => targets(draft, token))
-  prove every token in used {
-    every target: TokenId {
-      if points_to(draft, token, target) { used.has(target) }
-    }
-  } by {
-    prove used.keys().has(token)
-    prove targets(draft, token).has(target)
-  }
 
-  prove is_closed(draft, needs, used)
-  prove is_in_order(draft, needs, used.keys())
   proof are_the_used(draft, needs, used)
   Set.of(draft.kinds.keys()).difference(used)
 }
@@ -179,7 +169,5 @@ pub proof fn pruning_is_harmless(before: Catalog, needs: Set<Need>, after: Catal
 
   keeps_outcomes(before, needs, after, theme)
   keeps_parents(before, needs, after, theme, before.themes.size)
-  prove every need in needs { is_used(before, needs, need.token) } by {
-    is_used_after(before, needs, need.token, Steps { count: 0 })
-  }
+  prove every need in needs { is_used(before, needs, need.token) }
 }

@@ -20,5 +20,6 @@ proof fn has_definitions(new: Registration, released: Catalog, used: Usage) {
     }
   }
 
+  // Only the named themes were looked at, and the others inherit from them.
   layers.inherits_definitions(released)
 }

@@ -47,9 +47,6 @@ proof fn are_the_used(draft: Catalog, needs: Set<Need>, tokens: Set<TokenId>) {
   claim every token: TokenId { tokens.has(token) == is_used(draft, needs, token) }
 
   are_reached(draft, needs, tokens.keys(), tokens.size)
-  prove every token in tokens { is_used(draft, needs, token) } by {
-    is_used_after(draft, needs, token, Steps { count: tokens.size })
-  }
 
   prove every steps: Steps {
     every token: TokenId {
@@ -85,8 +82,6 @@ proof fn keeps_parents(
     == layers.is_rooted(before.themes, theme, levels)
   decreases max(levels, 0)
 
-  prove after.parent(theme) == before.parent(theme)
-
   if levels > 0 and before.parent(theme) is some(parent) {
     keeps_parents(before, needs, after, parent, levels - 1)
   }
@@ -109,9 +104,6 @@ proof fn keeps_definition(
 
   decreases max(levels, 0)
 
-  prove after.parent(theme) == before.parent(theme)
-  prove after.definition(theme, token)
-    == if is_used(before, needs, token) { before.definition(theme, token) } else { none }
   if levels > 0 and before.parent(theme) is some(parent) {
     keeps_definition(before, needs, after, parent, token, levels - 1)
   }

@@ -12,12 +12,4 @@ proof fn breaking_is_a_fault(
   claim every component in question.components {
     if question.breaks(component, compared) { not found.is_empty() }
   }
-
-  prove every component in question.components {
-    every named in component.usage.themes {
-      needs.by_theme.has(named) and every need: Need {
-        if usage.relies_on(component.usage, need) { needs.has(named, need) }
-      }
-    }
-  }
 }

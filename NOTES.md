@@ -1,8 +1,8 @@
 # Notes
 
 ## Open questions about the spec
-- **Does a theme still inherit from a parent that the proposal removes?** Taken as no. If `natal` is removed and its child `noite` is left, a component that names only `natal` stops appearing in `noite`, so it's changed there and not broken. Such a proposal is refused either way.
-- **Is a component changed where it starts appearing, if none of its tokens has a value there?** Taken as no, since it has no values on either side, as in a new theme. It's broken there, unless it lists no tokens.
+- **Is a pair worse if it couldn't be measured before, and now can be but is below its minimum?** Taken as yes, which is what `is_worse` has always said, since nothing shows that it's no worse. So it's a regression, with a null `ratio_before`.
+- **What if a release's regressions don't fit in 2 MB?** Then it can't be accepted, and the proposal has to be split or the minimums lowered. That's about 12,000 lines with short names, and 3,000 with the longest.
 
 ## Rules that must always hold
 1. I get the value that my theme asks for: every step of an alias is looked up in my theme first, and then through its parents.
@@ -16,14 +16,22 @@
 9. An account has one key, and a key that's been replaced can't begin a change, even in a request that had already signed in. A change whose transaction has begun may still finish, but can't undo the replacement.
 10. In the latest release, every theme that my component names exists, and each of its tokens has a value of the right kind wherever it appears.
 11. Removing all of the latest release's unused tokens in one proposal is releasable, and changes no component.
+12. No release makes my pair worse and leaves it below its minimum, unless a maintainer accepted that very line, and the release records it.
+13. A report's `regressions` are exactly what its release would need accepted, if nothing changes in between.
+14. A pair that's already low never stops a release that doesn't make it worse.
 
 ## Other rules
 - A component appears in each theme that it names, and in every theme that inherits from one. One that names `base` appears in every theme, even where a proposal breaks a theme's parents.
+- A theme doesn't inherit from a parent that the proposal removes. If `natal` is removed and its child `noite` is left, a component that names only `natal` stops appearing in `noite`, so it's changed there and not broken.
+- A component isn't changed where it starts appearing, if none of its tokens has a value there. It's broken there, unless it lists no tokens.
 - A token is used exactly when a component lists it, or a used token has an alias to it in any theme, whether or not the component appears there.
 - A release is refused if it removes a theme that a component names, or if, where a component appears, it leaves it without one of its tokens or gives it the wrong kind.
-- The contrast threshold is given by whoever asks for a report. A pair has none of its own.
-- Low contrast is only reported, and doesn't stop a release.
-- Only another release makes a review stale. A component that's registered or changed after the report was read is protected from faults, but the release can make it unreadable.
+- A pair is low below the `?threshold=` of whoever asks for a report, or else below its own minimum, or else below 4.5. The report's `threshold` is 4.5 if none was given.
+- A pair's surface is one of its colors even where an opaque background hides it. So it has to be a color there, and a pair that can't be measured is worse if its surface changes.
+- A regression is a pair with a minimum that's worse, and ends below that minimum or can't be measured. It stops a release unless the maintainer accepts its line. Other low contrast is only reported.
+- Ratios are compared after they're rounded down, so a fall from 3.839 to 3.831 isn't worse.
+- An object in `accept` that lacks one of a line's fields, even a null one, or has any other field or value, accepts nothing and is ignored. A `reason` is kept only if the release has regressions.
+- Only another release makes a review stale. A component that's registered or changed after the report was read is protected from faults and regressions, but the release can make a pair unreadable if it has no minimum.
 - An open proposal doesn't follow a rename. Its edits go by names, and apply to the latest release. If a name has since gone to another token, they edit that one, and the report shows it.
 - Components' names are compared byte for byte, so a trailing space, or the `ã` of `Botão` typed as two characters, makes another name.
 - Accounts have no quotas. Nothing limits how many proposals one stores or reports one asks for, and one owner can take all 1,000 components.
@@ -32,8 +40,9 @@
 - A token that's removed and added again in one proposal is the same token to aliases and components. That's how to change its kind.
 - A theme that's removed and added again in one proposal is the same theme to components, though it has lost its own values.
 - If two proposals set the same value, the later release wins, and its report shows that.
-- A theme that's added or removed has no values on the other side, so all of its tokens count as changed, and all of a new theme's low pairs count as worse.
+- A theme that's added or removed has no values on the other side, so all of its tokens count as changed.
+- In a new theme, a pair's "before" comes from the nearest ancestor, by the proposal's parents, that the release has. A parent that the proposal removes isn't one. With no such ancestor, or if the component didn't appear there, it has no "before" and counts as worse.
 - A pair with a broken token is a fault, and isn't listed under low contrast.
 - Sizes in different units are different values, so 16px to 1rem is a change.
-- Names of tokens, themes and components are case-sensitive. Whatever a component lists twice counts once.
+- Names of tokens, themes and components are case-sensitive. Whatever a component lists twice counts once, and a pair then has the highest minimum given.
 - Accounts are never deleted, and keep their role. To shut someone out, replace their key and don't pass it on. A maintainer can make a key for any account but the admin's, so to shut one out, also replace the keys that they made.

@@ -30,7 +30,9 @@ fn set_up_team(name: Str) -> Customer {
   maintainer = add_person("{name} maintains", :maintainer)
   designer = add_person("{name} designs", :designer)
   owner = add_person("{name} owns", :component_owner)
-  component = card.replace(`"Card"`, json.quote(name) + `,"colors":["white"]`)
+  component = card
+    .replace(`"Card"`, json.quote(name) + `,"colors":["white"]`)
+    .replace(`"surface"}`, `"surface","surface":"white"}`)
   expect owner.put("/components/{owner.post("/components", component).int_at("id")}", component)
       .status()
     == 204

@@ -30,7 +30,7 @@ pub fn add_routes(edit router: http.Router<Login>) {
 }
 
 type ComponentName = Text where 1 <= it.char_count() <= 100
-data NamedPair { text: Name, background: Name }
+data NamedPair { text: Name, background: Name, surface: Name? = none }
 type Pairs = List<NamedPair> where it.size <= 100
 type Tokens = List<Name> where it.size <= 100
 type Themes = List<Name> where 1 <= it.size <= max_themes
@@ -71,6 +71,7 @@ fn show_component(_: Reader, edit tx: Tx, id: Int) -> Details {
     pairs: used.pairs.map(pair => NamedPair {
       text: names[pair.text],
       background: names[pair.background],
+      surface: pair.surface.map(token => copy names[token]),
     }),
     colors: used.colors.map(token => copy names[token]),
     sizes: used.sizes.map(token => copy names[token]),
@@ -135,14 +136,22 @@ spec fn Registration.has_everywhere(self, released: Catalog, token: TokenId) -> 
 }
 
 spec fn NamedPair.stands_for(self, pair: Pair, released: Catalog) -> Bool {
-  released.ids.get(@text) == pair.text and released.ids.get(@background) == pair.background
+  released.ids.get(@text) == pair.text
+    and released.ids.get(@background) == pair.background
+    and if @surface is some(name) {
+      pair.surface is some(token) and released.ids.get(name) == token
+    } else {
+      pair.surface is none
+    }
 }
 
 fn Registration.usage(self, released: Catalog) -> Usage {
   claim succeeds
     == (every theme in @themes { released.themes.has(theme) }
       and every pair in @pairs {
-        @can_use(released, pair.text, :color) and @can_use(released, pair.background, :color)
+        @can_use(released, pair.text, :color)
+          and @can_use(released, pair.background, :color)
+          and if pair.surface is some(name) { @can_use(released, name, :color) }
       }
       and every name in @colors { @can_use(released, name, :color) }
       and every name in @sizes { @can_use(released, name, :size) })
@@ -185,6 +194,11 @@ fn Registration.usage(self, released: Catalog) -> Usage {
     used.pairs.add(Pair {
       text: @usable(released, defined, pair.text, :color, "pairs[{i}].text"),
       background: @usable(released, defined, pair.background, :color, "pairs[{i}].background"),
+      surface: if pair.surface is some(name) {
+        @usable(released, defined, name, :color, "pairs[{i}].surface")
+      } else {
+        none
+      },
     })
   }
 

@@ -18,6 +18,17 @@ pub fn ratio(text: Color, background: Color) -> Ratio? {
   Hundredths.units(100 * (max(ink, paper) + flare) / (min(ink, paper) + flare))
 }
 
+// The color that text is read against. It's left translucent unless the surface is opaque.
+pub fn backdrop(background: Color, surface: Color?) -> Color {
+  claim never panics
+  claim (result.alpha() == 255) == (background.alpha() == 255 or surface?.alpha() == 255)
+  claim if background.alpha() == 255 { result == background }
+
+  below = surface else return background
+  if background.alpha() == 255 or below.alpha() != 255 { return background }
+  painted_over(background, below)
+}
+
 // What can't be measured isn't known to be readable.
 pub fn is_below(measured: Ratio?, threshold: Ratio) -> Bool {
   claim result == not (measured is some(known) and known >= threshold)

@@ -15,6 +15,21 @@ test "translucent text is painted first, and a translucent background can't be m
   expect ratio_of("#000", "#fffffffe") is none
 }
 
+fn ratio_on(text: Str, background: Str, surface: Str) -> Ratio? {
+  ratio(try colors.parse(text), backdrop(try colors.parse(background), colors.parse(surface)))
+}
+
+test "a background is painted over its surface, and then the text over that" {
+  expect ratio_on("#fff", "#00000088", "#fff") == ratio_of("#fff", "#777")
+  expect ratio_on("#00000088", "#ff000080", "#00f") == ratio_of("#00000088", "#80007f")
+  expect ratio_on("#000", "#0000", "#fff") == 21
+}
+
+test "an opaque background hides its surface, and two translucent ones can't be measured" {
+  expect ratio_on("#000", "#fff", each("#000", "#0008", "#0000")) == 21
+  expect ratio_on("#000", "#fffffffe", "#fffffffe") is none
+}
+
 test "a ratio that equals the threshold isn't below it" {
   expect not is_below(4.5, 4.5) and is_below(4.49, 4.5) and is_below(none, 1)
 }

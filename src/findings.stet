@@ -42,28 +42,42 @@ fn not_kept(one: Resolved, other: Resolved) -> Set<TokenId> {
   )
 }
 
-pub data Measured { text: Color, background: Color, ratio: Ratio? }
+pub data Measured { text: Color, background: Color, surface: Color?, ratio: Ratio? }
 
-// It's none if either token gives no color, which is a fault.
+// It's none if one of its tokens gives no color, which is a fault.
 pub fn measure(resolved: Resolved, pair: Pair) -> Measured? {
   claim if resolved.get(pair.text) is some(:value(:color(ink)))
-      and resolved.get(pair.background) is some(:value(:color(paper))) {
-    result == Measured { text: ink, background: paper, ratio: contrast.ratio(ink, paper) }
+      and resolved.get(pair.background) is some(:value(:color(paper)))
+      and if pair.surface is some(token) { faults.gives(resolved, token, :color) } {
+    result is some(found)
+      and found.text == ink
+      and found.background == paper
+      and found.ratio == contrast.ratio(ink, contrast.backdrop(paper, found.surface))
+      and if pair.surface is some(token) {
+        resolved.get(token) is some(:value(:color(below))) and found.surface == below
+      } else {
+        found.surface is none
+      }
   } else {
     result is none
   }
 
-  :color(text) = try value_of(resolved, pair.text) else return none
-  :color(background) = try value_of(resolved, pair.background) else return none
-  Measured { text, background, ratio: contrast.ratio(text, background) }
+  (text, background) = (try color_of(resolved, pair.text), try color_of(resolved, pair.background))
+  surface = if pair.surface is some(token) { some(try color_of(resolved, token)) } else { none }
+  ratio = contrast.ratio(text, contrast.backdrop(background, surface))
+  Measured { text, background, surface, ratio }
+}
+
+fn color_of(resolved: Resolved, token: TokenId) -> Color? {
+  :color(color) = try value_of(resolved, token) else return none
+  color
 }
 
 // Returns the pair's colors and ratio, if it's below the threshold.
 pub fn low_contrast(resolved: Resolved, pair: Pair, threshold: Ratio) -> Measured? {
   claim (result is not none)
-    == (resolved.get(pair.text) is some(:value(:color(text)))
-      and resolved.get(pair.background) is some(:value(:color(background)))
-      and not (contrast.ratio(text, background) is some(ratio) and ratio >= threshold))
+    == (measure(resolved, pair) is some(found)
+      and not (found.ratio is some(ratio) and ratio >= threshold))
   claim result is none or result == measure(resolved, pair)
 
   measured = try measure(resolved, pair)

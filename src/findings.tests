@@ -34,7 +34,7 @@ test "a pair is measured in the theme's own colors" {
 fn on_white(text: Str, alpha: u8 = 255) -> Measured {
   ink = colors.parse(text) else panic("the tests' colors are valid")
   background = colors.rgb(255, 255, 255).with_alpha(alpha)
-  Measured { text: ink, background, ratio: contrast.ratio(ink, background) }
+  Measured { text: ink, background, surface: none, ratio: contrast.ratio(ink, background) }
 }
 
 test "a pair is worse if it's new, if its ratio falls, or if it changes and can't be measured" {

@@ -78,10 +78,7 @@ fn History.expect_published(self) {
 
   for i, component in @latest.components {
     shown = admin().get("/components/{i + 1}")
-    pairs = component.pairs.map(
-      pair => json.object().put("text", pair.0).put("background", pair.1).finish()
-    )
-    expect shown.json_at("pairs") == "[{pairs.join(",")}]"
+    expect shown.json_at("pairs") == json.encode(component.pairs)
     expect shown.json_at("colors") == json.encode(component.colors)
     expect shown.json_at("sizes") == json.encode(component.sizes)
     expect shown.json_at("themes") == json.encode(component.themes)

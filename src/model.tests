@@ -1,14 +1,16 @@
 // A slow, plain design system, written from SPEC.md and NOTES.md. It shares nothing with the real
 // one: it goes by names, keeps values as text, and looks up one step at a time.
-import json
+import json { Json }
 import ./steps { Cell, Layer, Step, Token, Uses }
 
-pub data Part {
-  pairs: List<(Text, Text)>,
-  colors: List<Text>,
-  sizes: List<Text>,
-  themes: List<Text>,
+// It holds the names of tokens, or else their colors.
+pub data Stack is Json { text: Text, background: Text, surface: Text? }
+
+fn Stack.layers(self) -> List<Text> {
+  if @surface is some(surface) { [@text, @background, surface] } else { [@text, @background] }
 }
+
+pub data Part { pairs: List<Stack>, colors: List<Text>, sizes: List<Text>, themes: List<Text> }
 
 pub data Model {
   kinds: Map<Text, Text> = Map(),
@@ -73,7 +75,7 @@ fn Model.fault(self, theme: Str, token: Str, kind: Str) -> Text? {
 
 // Each token, with the kind that it's used as.
 fn Part.needs(self) -> List<(Text, Text)> {
-  colors = @pairs.map(pair => copy pair.0) + @pairs.map(pair => copy pair.1) + @colors
+  colors = @pairs.flat_map(pair => pair.layers()) + @colors
   colors.map(token => (copy token, copy "color")) + @sizes.map(token => (copy token, copy "size"))
 }
 
@@ -105,7 +107,11 @@ pub fn Model.faults(self) -> List<Text> {
 // A component is refused if it would be broken in any theme.
 pub fn Model.register(edit self, used: Uses) -> Bool {
   @components.push(Part {
-    pairs: Set.of(used.pairs.map(pair => ("{pair.text}", "{pair.background}"))).keys(),
+    pairs: Set.of(used.pairs.map(pair => Stack {
+      text: "{pair.text}",
+      background: "{pair.background}",
+      surface: pair.surface.map(token => "{token}"),
+    })).keys(),
     colors: Set.of(used.colors.map(token => "{token}")).keys(),
     sizes: Set.of(used.sizes.map(token => "{token}")).keys(),
     themes: Set.of(used.named_themes().map(theme => "{theme}")).keys().sorted(),
@@ -133,21 +139,30 @@ fn luminance(color: [F64]) -> F64 {
   0.2126 * linear[0] + 0.7152 * linear[1] + 0.0722 * linear[2]
 }
 
-fn hundredths(colors: (Text, Text)?) -> Int? {
-  (text, background) = try colors
-  (ink, paper) = (channels(text), channels(background))
-  if paper[3] < 255.0 { return none }
-  seen = [0, 1, 2].map(i => (paper[i] + (ink[i] - paper[i]) * ink[3] / 255.0).round())
+fn painted(top: [F64], below: [F64]) -> List<F64> {
+  [0, 1, 2].map(i => (below[i] + (top[i] - below[i]) * top[3] / 255.0).round())
+}
+
+fn hundredths(colors: Stack?) -> Int? {
+  stack = try colors
+  var paper = channels(stack.background)
+  if paper[3] < 255.0 {
+    surface = channels(try stack.surface)
+    if surface[3] < 255.0 { return none }
+    paper = painted(paper, surface)
+  }
+
+  seen = painted(channels(stack.text), paper)
   ratio = (luminance(seen) + 0.05) / (luminance(paper) + 0.05)
 
   // Without the nudge, black on white could fall a hair short of 21.
   (100.0 * max(ratio, 1.0 / ratio) + 1e-9).floor().to_int()
 }
 
-fn Model.colors(self, component: Part, theme: Str, pair: (Text, Text)) -> (Text, Text)? {
-  text = try @value_for(component, theme, pair.0)
-  background = try @value_for(component, theme, pair.1)
-  if text.starts_with("#") and background.starts_with("#") { (text, background) } else { none }
+fn Model.colors(self, component: Part, theme: Str, pair: Stack) -> Stack? {
+  values = pair.layers().filter_map(token => @value_for(component, theme, token))
+  if values.count(value => value.starts_with("#")) < pair.layers().size { return none }
+  Stack { text: values[0], background: values[1], surface: values.get(2) }
 }
 
 // ## Edits
@@ -224,7 +239,11 @@ fn Model.renamed(self, from: Str, to: Str) -> Model {
       )
     ),
     components: @components.map(component => Part {
-      pairs: component.pairs.map(pair => (swapped(pair.0, from, to), swapped(pair.1, from, to))),
+      pairs: component.pairs.map(pair => Stack {
+        text: swapped(pair.text, from, to),
+        background: swapped(pair.background, from, to),
+        surface: pair.surface.map(token => swapped(token, from, to)),
+      }),
       colors: component.colors.map(token => swapped(token, from, to)),
       sizes: component.sizes.map(token => swapped(token, from, to)),
       themes: component.themes,
@@ -260,7 +279,7 @@ fn Draft.low_pairs(self, theme: Str, component: Part, threshold: Int) -> List<Te
     (was, now) = (hundredths(old_colors), hundredths(colors))
     if now is some(ratio) and ratio >= threshold { return none }
     is_worse = if was is some(a) and now is some(b) { b < a } else { old_colors != colors }
-    "{pair.0} {pair.1} {shown(now)} {shown(was)} {is_worse}"
+    "{pair.text} {pair.background} {pair.surface else "null"} {shown(now)} {shown(was)} {is_worse}"
   })
 }
 

@@ -51,6 +51,7 @@ pub data LowPair {
   component: Text,
   text: Name,
   background: Name,
+  surface: Name?,
   ratio: Ratio?,
   ratio_before: Ratio?,
   is_worse: Bool,
@@ -494,6 +495,7 @@ fn Report.add_low_pairs(
       component: component.name,
       text: names[pair.text],
       background: names[pair.background],
+      surface: pair.surface.map(token => copy names[token]),
       ratio: after.ratio,
       ratio_before: before?.ratio,
       is_worse,

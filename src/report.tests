@@ -53,6 +53,7 @@ fn Twins.try_registering(edit self, used: Uses) -> Bool {
       pairs: Set.of(used.pairs.map(pair => Pair {
         text: @id(pair.text),
         background: @id(pair.background),
+        surface: pair.surface.map(token => @id(token)),
       })),
       colors: Set.of(used.colors.map(token => @id(token))),
       sizes: Set.of(used.sizes.map(token => @id(token))),
@@ -111,6 +112,21 @@ test "every change of a text or its background agrees with the model" {
     expect twins.try_step(:set(token, :base, :literal(value)))
     thresholds: List<Ratio> = [1, 4.47, 4.48, 21]
     for threshold in thresholds { twins.expect_agreement(threshold) }
+  }
+}
+
+test "every change of a color in a pair with a surface agrees with the model" {
+  some_colors: List<Literal> = [:white, :navy, :veil, :smoke]
+  var twins = Twins()
+  expect twins.try_step(:set(:d, :base, :literal(each(some_colors))))
+  expect twins.try_step(:add_token(:f, :color, steps.Cell.literal(each(some_colors))))
+  expect twins.try_release()
+  pair = steps.TokenPair { text: :c, background: :d, surface: Token.f }
+  expect twins.try_registering(Uses { pairs: [pair] })
+  token = each(Token.c, Token.d, Token.f)
+  for value in Literal.all {
+    expect twins.try_step(:set(token, :base, :literal(value)))
+    twins.expect_agreement(21)
   }
 }
 

@@ -82,6 +82,11 @@ pub spec fn LowPair.describes(
     and @component == component.name
     and names.get(pair.text) == @text
     and names.get(pair.background) == @background
+    and if pair.surface is some(token) {
+      @surface is some(name) and names.get(token) == name
+    } else {
+      @surface is none
+    }
     and findings.measure(compared.after, pair) is some(after)
     and @ratio == after.ratio
     and @ratio_before == before?.ratio

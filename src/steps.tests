@@ -54,7 +54,7 @@ pub fn Step.as_json(self) -> Text {
   `{"` + fields.replace(":", `":"`).replace(" ", `","`) + `"}`
 }
 
-pub data TokenPair { text: Token, background: Token }
+pub data TokenPair { text: Token, background: Token, surface: Token? = none }
 pub type Few<T> = List<T> where it.size <= 3
 
 pub data Uses is Json {

@@ -6,7 +6,8 @@ import ./catalog { Catalog, Name, TokenId, base }
 import ./faults { Need, Needs }
 import ./layers
 
-pub data Pair { text: TokenId, background: TokenId }
+// The surface is what's behind the background.
+pub data Pair { text: TokenId, background: TokenId, surface: TokenId? = none }
 
 pub type NamedThemes = Set<Name> where not it.is_empty()
 
@@ -27,8 +28,9 @@ pub spec fn appears(used: Usage, catalog: Catalog, theme: Name) -> Bool {
 
 pub spec fn relies_on(used: Usage, need: Need) -> Bool {
   match need.kind {
-    :color => used.colors.has(need.token)
-      or any pair in used.pairs { pair.text == need.token or pair.background == need.token }
+    :color => used.colors.has(need.token) or any pair in used.pairs {
+      pair.text == need.token or pair.background == need.token or pair.surface == need.token
+    }
     :size => used.sizes.has(need.token)
   }
 }
@@ -40,6 +42,7 @@ pub fn Usage.needs(self) -> Set<Need> {
   for pair in @pairs {
     needs.add(Need { token: pair.text, kind: :color })
     needs.add(Need { token: pair.background, kind: :color })
+    if pair.surface is some(token) { needs.add(Need { token, kind: :color }) }
   }
 
   for token in @colors { needs.add(Need { token, kind: :color }) }

@@ -32,7 +32,7 @@ fn set_up_team(name: Str) -> Customer {
   owner = add_person("{name} owns", :component_owner)
   component = card
     .replace(`"Card"`, json.quote(name) + `,"colors":["white"]`)
-    .replace(`"surface"}`, `"surface","surface":"white"}`)
+    .replace(`"surface"}`, `"surface","surface":"white","minimum":3}`)
   expect owner.put("/components/{owner.post("/components", component).int_at("id")}", component)
       .status()
     == 204

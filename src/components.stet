@@ -13,6 +13,7 @@ import server/verbs { Verbs }
 import ./access { Login, Owner, Reader }
 import ./aliases
 import ./catalog { Catalog, Name, TokenId, base, max_themes }
+import ./contrast { Ratio }
 import ./faults { Need }
 import ./history
 import ./layers
@@ -30,7 +31,7 @@ pub fn add_routes(edit router: http.Router<Login>) {
 }
 
 type ComponentName = Text where 1 <= it.char_count() <= 100
-data NamedPair { text: Name, background: Name, surface: Name? = none }
+data NamedPair { text: Name, background: Name, surface: Name? = none, minimum: Ratio? = none }
 type Pairs = List<NamedPair> where it.size <= 100
 type Tokens = List<Name> where it.size <= 100
 type Themes = List<Name> where 1 <= it.size <= max_themes
@@ -72,6 +73,7 @@ fn show_component(_: Reader, edit tx: Tx, id: Int) -> Details {
       text: names[pair.text],
       background: names[pair.background],
       surface: pair.surface.map(token => copy names[token]),
+      minimum: pair.minimum,
     }),
     colors: used.colors.map(token => copy names[token]),
     sizes: used.sizes.map(token => copy names[token]),
@@ -145,6 +147,24 @@ spec fn NamedPair.stands_for(self, pair: Pair, released: Catalog) -> Bool {
     }
 }
 
+fn NamedPair.has_colors_of(self, other: NamedPair) -> Bool {
+  @text == other.text and @background == other.background and @surface == other.surface
+}
+
+// Each listing of the same colors gets the same answer, so they become one pair.
+fn Registration.highest_minimum(self, pair: NamedPair) -> Ratio? {
+  claim every other in @pairs {
+    if other.has_colors_of(pair) and other.minimum is some(given) {
+      result is some(highest) and highest >= given
+    }
+  }
+
+  claim result is none
+    or any other in @pairs { other.has_colors_of(pair) and other.minimum == result }
+
+  @pairs.filter_map(other => if other.has_colors_of(pair) { other.minimum } else { none }).max()
+}
+
 fn Registration.usage(self, released: Catalog) -> Usage {
   claim succeeds
     == (every theme in @themes { released.themes.has(theme) }
@@ -163,7 +183,9 @@ fn Registration.usage(self, released: Catalog) -> Usage {
 
   claim if succeeds {
     every pair: Pair {
-      result.pairs.has(pair) == any named in @pairs { named.stands_for(pair, released) }
+      result.pairs.has(pair) == any named in @pairs {
+        named.stands_for(pair, released) and pair.minimum == @highest_minimum(named)
+      }
     }
   }
 
@@ -199,6 +221,7 @@ fn Registration.usage(self, released: Catalog) -> Usage {
       } else {
         none
       },
+      minimum: @highest_minimum(pair),
     })
   }
 

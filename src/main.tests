@@ -1,8 +1,10 @@
 // Runs generated histories through the whole server and the model. Unlike report.tests, this covers
 // what the routes load and save, and proposals that stay open while others are released.
-import json
+import format
+import json { Json }
 import server/scenarios { Reply, kill, start }
-import ./model { Draft, Lines, Model }
+import ./contrast { Ratio }
+import ./model { Draft, Lines, Model, Stack }
 import ./scenes { admin, test_keys, try_proposing, try_releasing, with_server }
 import ./steps { Few, Layer, Step, Token, Uses, first_steps, first_uses }
 
@@ -64,6 +66,8 @@ fn History.register(edit self, used: Uses) {
   }
 }
 
+data ShownPair is Json { stack: format.Flat<Stack>, minimum: Ratio? }
+
 fn History.expect_published(self) {
   for theme in Layer.all {
     shown = admin().get("/releases/latest/themes/{theme}")
@@ -78,13 +82,15 @@ fn History.expect_published(self) {
 
   for i, component in @latest.components {
     shown = admin().get("/components/{i + 1}")
-    expect shown.json_at("pairs") == json.encode(component.pairs)
+    pairs =
+      component.pairs.map((stack, minimum) => ShownPair { stack: format.Flat(stack), minimum })
+    expect shown.json_at("pairs") == json.encode(pairs)
     expect shown.json_at("colors") == json.encode(component.colors)
     expect shown.json_at("sizes") == json.encode(component.sizes)
     expect shown.json_at("themes") == json.encode(component.themes)
   }
 
-  expect Lines.read(admin().get("/report").body) == Draft(@latest).report(450)
+  expect Lines.read(admin().get("/report").body) == Draft(@latest).report(none)
 }
 
 // `release` takes the newest proposal that hasn't been tried.

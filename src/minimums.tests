@@ -1,6 +1,7 @@
 // A hero, a caption and a tinted chip, in base and dark.
 import keys
 import server/scenarios { Reply }
+import ./samples
 import ./scenes { admin, propose, publish, test_keys, try_releasing, with_server }
 
 with scenarios
@@ -16,9 +17,13 @@ const brand: Str = `
   {"op":"set_value","token":"page","theme":"dark","value":"#1a1a1a"}
   `
 
-const hero: Str = `{"name":"Hero","pairs":[{"text":"white","background":"blue"}]}`
-const caption: Str = `{"name":"Caption","pairs":[{"text":"gray","background":"page"}]}`
-const chip: Str = `{"name":"Chip","pairs":[{"text":"blue","background":"tint","surface":"page"}]}`
+const hero: Str = `{"name":"Hero","pairs":[{"text":"white","background":"blue","minimum":3}]}`
+
+const caption: Str =
+  `{"name":"Caption","pairs":[{"text":"gray","background":"page","minimum":4.5}]}`
+
+const chip: Str =
+  `{"name":"Chip","pairs":[{"text":"blue","background":"tint","surface":"page","minimum":3}]}`
 
 // They get the ids 1, 2 and 3.
 fn with_three(scene: fn()) {
@@ -79,4 +84,63 @@ test "a component lists its surface like any other color" {
     publish(`{"op":"rename_token","token":"page","to":"paper"}`, over: 1)
     expect admin().get("/components/3").text_at("pairs.0.surface") == "paper"
   })
+}
+
+// ## Minimums
+
+test "a pair is low below its own minimum, unless the caller gives a threshold" {
+  with_three(() => {
+    shown = admin().get("/report")
+    expect shown.json_at("is_releasable") == "true" and shown.json_at("threshold") == "4.50"
+    expect shown.json_at("low_contrast")
+      == `{"total":1,"items":[{"theme":"dark","component":"Caption","text":"gray","background":"page","surface":null,"minimum":4.50,"ratio":3.83,"ratio_before":3.83,"is_worse":false}]}`
+
+    // Hero gets worse, and ends at 3.15.
+    paler = `{"op":"set_value","token":"blue","value":"#4a90fa"}`
+    expect report_on(paler).json_at("components.0.unreadable_in") == "[]"
+    expect report_on(paler, "threshold=4.5").json_at("components.0.unreadable_in")
+      == `["base","dark"]`
+  })
+}
+
+test "a minimum is from 1 to 21, with up to two places, and a pair may already be below it" {
+  with_three(() => {
+    for minimum in ["0.99", "21.01", "4.499"] {
+      expect admin().put("/components/2", caption.replace("4.5", minimum)).status() == 400
+    }
+
+    for minimum in ["1", "4.49", "21"] {
+      expect admin().put("/components/2", caption.replace("4.5", minimum)).status() == 204
+    }
+  })
+}
+
+test "pairs of the same three tokens count once, with the highest minimum" {
+  with_three(() => {
+    pairs = samples.as_list(`
+      {"text":"white","background":"blue","minimum":3}
+      {"text":"white","background":"blue","surface":"page"}
+      {"text":"white","background":"blue","minimum":4.5}
+      {"text":"white","background":"blue"}
+      `)
+
+    expect admin().put("/components/1", `{"name":"Hero","pairs":` + pairs + "}").status() == 204
+    expect admin().get("/components/1").json_at("pairs")
+      == `[{"text":"white","background":"blue","minimum":4.50},{"text":"white","background":"blue","surface":"page"}]`
+  })
+}
+
+test "a pair that was stored before minimums has neither field" {
+  with_server(
+    inserts: [
+      `insert into component (owner_id, name, usage) values (1, 'Hero', '{"pairs":[{"text":1,"background":3}],"colors":[],"sizes":[]}')`,
+    ],
+    () => {
+      publish(brand, over: 0)  // This gives white the id 1, and blue 3.
+      expect admin().get("/components/1").json_at("pairs")
+        == `[{"text":"white","background":"blue"}]`
+      expect admin().get("/report").int_at("low_contrast.total") == 2
+      publish(`{"op":"set_value","token":"blue","value":"#fff"}`, over: 1)
+    },
+  )
 }

@@ -1,6 +1,7 @@
 // A slow, plain design system, written from SPEC.md and NOTES.md. It shares nothing with the real
 // one: it goes by names, keeps values as text, and looks up one step at a time.
 import json { Json }
+import ./contrast { Ratio }
 import ./steps { Cell, Layer, Step, Token, Uses }
 
 // It holds the names of tokens, or else their colors.
@@ -10,7 +11,12 @@ fn Stack.layers(self) -> List<Text> {
   if @surface is some(surface) { [@text, @background, surface] } else { [@text, @background] }
 }
 
-pub data Part { pairs: List<Stack>, colors: List<Text>, sizes: List<Text>, themes: List<Text> }
+pub data Part {
+  pairs: Map<Stack, Ratio?>,
+  colors: List<Text>,
+  sizes: List<Text>,
+  themes: List<Text>,
+}
 
 pub data Model {
   kinds: Map<Text, Text> = Map(),
@@ -75,7 +81,7 @@ fn Model.fault(self, theme: Str, token: Str, kind: Str) -> Text? {
 
 // Each token, with the kind that it's used as.
 fn Part.needs(self) -> List<(Text, Text)> {
-  colors = @pairs.flat_map(pair => pair.layers()) + @colors
+  colors = @pairs.keys().flat_map(pair => pair.layers()) + @colors
   colors.map(token => (copy token, copy "color")) + @sizes.map(token => (copy token, copy "size"))
 }
 
@@ -106,12 +112,16 @@ pub fn Model.faults(self) -> List<Text> {
 
 // A component is refused if it would be broken in any theme.
 pub fn Model.register(edit self, used: Uses) -> Bool {
+  var pairs = Map<Stack, Ratio?>()
+  for pair in used.pairs {
+    surface = pair.surface.map(token => "{token}")
+    stack = Stack { text: "{pair.text}", background: "{pair.background}", surface }
+    edit kept = pairs.get_or_insert(stack, none)
+    if (pair.minimum?.units else 0) > (kept?.units else 0) { kept = pair.minimum }
+  }
+
   @components.push(Part {
-    pairs: Set.of(used.pairs.map(pair => Stack {
-      text: "{pair.text}",
-      background: "{pair.background}",
-      surface: pair.surface.map(token => "{token}"),
-    })).keys(),
+    pairs,
     colors: Set.of(used.colors.map(token => "{token}")).keys(),
     sizes: Set.of(used.sizes.map(token => "{token}")).keys(),
     themes: Set.of(used.named_themes().map(theme => "{theme}")).keys().sorted(),
@@ -239,15 +249,21 @@ fn Model.renamed(self, from: Str, to: Str) -> Model {
       )
     ),
     components: @components.map(component => Part {
-      pairs: component.pairs.map(pair => Stack {
-        text: swapped(pair.text, from, to),
-        background: swapped(pair.background, from, to),
-        surface: pair.surface.map(token => swapped(token, from, to)),
-      }),
+      pairs: Map.of_pairs(
+        component.pairs.map((pair, minimum) => (pair.renamed(from, to), minimum))
+      ),
       colors: component.colors.map(token => swapped(token, from, to)),
       sizes: component.sizes.map(token => swapped(token, from, to)),
       themes: component.themes,
     }),
+  }
+}
+
+fn Stack.renamed(self, from: Str, to: Str) -> Stack {
+  Stack {
+    text: swapped(@text, from, to),
+    background: swapped(@background, from, to),
+    surface: @surface.map(token => swapped(token, from, to)),
   }
 }
 
@@ -272,14 +288,15 @@ fn shown(ratio: Int?) -> Text {
   "{known / 100}.{(known % 100).zero_pad(2)}"
 }
 
-fn Draft.low_pairs(self, theme: Str, component: Part, threshold: Int) -> List<Text> {
-  component.pairs.filter_map(pair => {
+fn Draft.low_pairs(self, theme: Str, component: Part, threshold: Int?) -> List<Text> {
+  component.pairs.filter_map((pair, minimum) => {
     old_colors = @before.colors(component, theme, pair)
     colors = try @after.colors(component, theme, pair)
     (was, now) = (hundredths(old_colors), hundredths(colors))
-    if now is some(ratio) and ratio >= threshold { return none }
+    if now is some(ratio) and ratio >= (threshold else minimum?.units else 450) { return none }
     is_worse = if was is some(a) and now is some(b) { b < a } else { old_colors != colors }
-    "{pair.text} {pair.background} {pair.surface else "null"} {shown(now)} {shown(was)} {is_worse}"
+    tokens = "{pair.text} {pair.background} {pair.surface else "null"}"
+    "{tokens} {shown(minimum?.units)} {shown(now)} {shown(was)} {is_worse}"
   })
 }
 
@@ -295,7 +312,7 @@ fn Model.unused(self) -> List<Text> {
 }
 
 // The threshold is in hundredths.
-pub fn Draft.report(self, threshold: Int) -> Lines {
+pub fn Draft.report(self, threshold: Int?) -> Lines {
   (before, after) = (@before, @after)
   themes = Layer.all.map(theme => "{theme}").sorted()
   var lines = Lines {

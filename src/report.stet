@@ -12,6 +12,9 @@ import ./listing { Listing, Window }
 import ./usage { Component, Pair }
 import ./values { Kind, Value }
 
+// WCAG asks this of normal text, at level AA.
+const default_threshold: Ratio = 4.5
+
 pub data Report is Json {
   over: Int,  // The version that the draft is compared with.
   threshold: Ratio,
@@ -52,6 +55,7 @@ pub data LowPair {
   text: Name,
   background: Name,
   surface: Name?,
+  minimum: Ratio?,
   ratio: Ratio?,
   ratio_before: Ratio?,
   is_worse: Bool,
@@ -64,7 +68,7 @@ pub data Affected {
   id: Int,
   name: Text,
   changed_in: List<Name> = [],     // One of its tokens changes value.
-  unreadable_in: List<Name> = [],  // One of its pairs gets worse, and ends below the threshold.
+  unreadable_in: List<Name> = [],  // One of its pairs gets worse, and ends low.
   broken_in: List<Name> = [],      // A token has no value of its kind, or a named theme is gone.
 }
 
@@ -88,8 +92,12 @@ pub data Question {
   released: Catalog,
   draft: Catalog,
   components: List<Component>,
-  threshold: Ratio,
+  threshold: Ratio?,
   window: Window,
+}
+
+fn Question.threshold_for(self, pair: Pair) -> Ratio {
+  @threshold else pair.minimum else default_threshold
 }
 
 // One theme, before and after. A theme that doesn't exist on one side has no values there, and
@@ -190,7 +198,7 @@ pub fn Question.faults_in(self, compared: Comparison, needs: Needs) -> Set<Fault
 pub fn make(question: Question) -> Report {
   spec named = question.draft.names()
   spec needed = usage.needs_of(question.components)
-  claim result.over == question.over and result.threshold == question.threshold
+  claim result.over == question.over and result.threshold == (question.threshold else 4.5)
   claim result.is_releasable == (result.faults.total == 0)
   claim if faults.approve(question.draft, needed) returns approved {
     result.is_releasable == (approved is not none)
@@ -251,7 +259,7 @@ pub fn make(question: Question) -> Report {
   (names, needs) = (draft.names(), usage.needs_of(question.components))
   var report = Report {
     over: question.over,
-    threshold: question.threshold,
+    threshold: question.threshold else default_threshold,
     renames: renames(released, names),
     unused: names_of(findings.unused(draft, needs.anywhere()), names),
   }
@@ -262,7 +270,7 @@ pub fn make(question: Question) -> Report {
 
   themes = question.themes()
   for at, theme in themes {
-    invariant report.over == question.over and report.threshold == question.threshold
+    invariant report.over == question.over and report.threshold == (question.threshold else 4.5)
     invariant report.fills(window)
     invariant report.counts(question, themes[..at], needs)
     invariant (report.faults.total == 0) == every done in themes[..at] {
@@ -485,7 +493,7 @@ fn Report.add_low_pairs(
       not _rest.has(done) and question.worsens(component, done, compared)
     }
 
-    after = findings.low_contrast(compared.after, pair, question.threshold) else continue
+    after = findings.low_contrast(compared.after, pair, question.threshold_for(pair)) else continue
     before = if was_shown { findings.measure(compared.before, pair) } else { none }
     is_worse = findings.is_worse(before, after)
     if is_worse { is_any_worse = true }
@@ -496,6 +504,7 @@ fn Report.add_low_pairs(
       text: names[pair.text],
       background: names[pair.background],
       surface: pair.surface.map(token => copy names[token]),
+      minimum: pair.minimum,
       ratio: after.ratio,
       ratio_before: before?.ratio,
       is_worse,

@@ -50,10 +50,11 @@ fn Twins.try_registering(edit self, used: Uses) -> Bool {
     id,
     name: "C{id}",
     usage: Usage {
-      pairs: Set.of(used.pairs.map(pair => Pair {
-        text: @id(pair.text),
-        background: @id(pair.background),
-        surface: pair.surface.map(token => @id(token)),
+      pairs: Set.of(@plain.released.components[id - 1].pairs.map((pair, minimum) => Pair {
+        text: @released.ids[pair.text],
+        background: @released.ids[pair.background],
+        surface: pair.surface.map(name => @released.ids[name]),
+        minimum,
       })),
       colors: Set.of(used.colors.map(token => @id(token))),
       sizes: Set.of(used.sizes.map(token => @id(token))),
@@ -68,7 +69,7 @@ fn Twins.id(self, token: Token) -> TokenId { @released.ids[token.name] }
 
 fn Twins.report(
   self,
-  threshold: Ratio,
+  threshold: Ratio?,
   window: Window = Window { offset: 0, limit: 10_000 },
 ) -> Report {
   make(Question {
@@ -81,8 +82,8 @@ fn Twins.report(
   })
 }
 
-fn Twins.expect_agreement(self, threshold: Ratio) {
-  expect Lines.read(json.encode(@report(threshold))) == @plain.report(threshold.units)
+fn Twins.expect_agreement(self, threshold: Ratio?) {
+  expect Lines.read(json.encode(@report(threshold))) == @plain.report(threshold?.units)
 }
 
 data Round { new_component: Uses?, steps: List<Step>, threshold: Ratio }
@@ -96,6 +97,7 @@ test "edits, reports and releases agree with the model" (rounds: List<Round>) {
     }
 
     twins.expect_agreement(4.5)
+    twins.expect_agreement(none)
     _ = twins.try_release()
   }
 }
@@ -110,7 +112,7 @@ test "every change of a text or its background agrees with the model" {
   token = each(Token.c, Token.d)
   for value in Literal.all {
     expect twins.try_step(:set(token, :base, :literal(value)))
-    thresholds: List<Ratio> = [1, 4.47, 4.48, 21]
+    thresholds: List<Ratio?> = [none, 1, 4.47, 4.48, 21]
     for threshold in thresholds { twins.expect_agreement(threshold) }
   }
 }

@@ -87,6 +87,7 @@ pub spec fn LowPair.describes(
     } else {
       @surface is none
     }
+    and @minimum == pair.minimum
     and findings.measure(compared.after, pair) is some(after)
     and @ratio == after.ratio
     and @ratio_before == before?.ratio
@@ -95,7 +96,7 @@ pub spec fn LowPair.describes(
 
 pub spec fn Question.is_low(self, component: Component, pair: Pair, compared: Comparison) -> Bool {
   compared.shows_after(component)
-    and findings.low_contrast(compared.after, pair, @threshold) is not none
+    and findings.low_contrast(compared.after, pair, @threshold_for(pair)) is not none
 }
 
 pub spec fn Question.count_low_of(
@@ -106,7 +107,7 @@ pub spec fn Question.count_low_of(
 ) -> Int {
   if not component.usage.themes.has_any(lineage) { return 0 }
   component.usage.pairs.keys()
-    .count(pair => findings.low_contrast(after, pair, @threshold) is not none)
+    .count(pair => findings.low_contrast(after, pair, @threshold_for(pair)) is not none)
 }
 
 pub spec fn Question.count_low(self, after: Resolved, lineage: Set<Name>) -> Int {
@@ -212,7 +213,7 @@ pub spec fn Comparison.differs_for(self, component: Component, token: TokenId) -
 
 pub spec fn Question.worsens(self, component: Component, pair: Pair, compared: Comparison) -> Bool {
   compared.shows_after(component)
-    and findings.low_contrast(compared.after, pair, @threshold) is some(after)
+    and findings.low_contrast(compared.after, pair, @threshold_for(pair)) is some(after)
     and findings.is_worse(compared.measure_before(component, pair), after)
 }
 

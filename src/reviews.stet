@@ -20,8 +20,8 @@ pub fn add_routes(edit router: http.Router<Login>) {
 
 type Limit = Int where 0 <= it <= 10_000
 
-// WCAG asks 4.5 of normal text, at level AA.
-data Options is http.Query { threshold: Ratio = 4.5, offset: Size = 0, limit: Limit = 1_000 }
+data Options { threshold: Ratio? = none, offset: Size = 0, limit: Limit = 1_000 }
+Options is http.Query { null_is_none = false }
 
 fn report_on_proposal(_: Reader, request: http.Request, id: Int, options: Options) -> Report {
   claim before answer(_, asked, given) { asked == id and given == options }

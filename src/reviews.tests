@@ -112,7 +112,7 @@ test "a report shows the components that an edit changes or makes unreadable" {
     paler = `{"op":"set_value","token":"black","theme":"natal","value":"#777"}`
     shown = report_on(paler)
     expect shown.json_at("low_contrast.items")
-      == `[{"theme":"natal","component":"Card","text":"text","background":"surface","surface":null,"ratio":4.47,"ratio_before":14.25,"is_worse":true}]`
+      == `[{"theme":"natal","component":"Card","text":"text","background":"surface","surface":null,"minimum":null,"ratio":4.47,"ratio_before":14.25,"is_worse":true}]`
     expect shown.json_at("components")
       == `[{"id":1,"name":"Card","changed_in":["natal"],"unreadable_in":["natal"],"broken_in":[]}]`
 
@@ -148,7 +148,7 @@ test "a pair on a translucent background is listed at any threshold" {
 
 test "a threshold is from 1 to 21" {
   with_server(() => {
-    for text in ["0.99", "21.01", "4.555", "4,5", "high"] {
+    for text in ["0.99", "21.01", "4.555", "4,5", "high", ""] {
       expect admin().get("/report?threshold={text}").status() == 400
     }
   })

@@ -41,7 +41,7 @@ test "a seasonal component's contrast is checked where it appears, and its color
   with_banner(() => {
     shown = admin().get("/report")
     expect shown.json_at("low_contrast")
-      == `{"total":1,"items":[{"theme":"noite","component":"Banner","text":"white","background":"red","surface":null,"ratio":3.99,"ratio_before":3.99,"is_worse":false}]}`
+      == `{"total":1,"items":[{"theme":"noite","component":"Banner","text":"white","background":"red","surface":null,"minimum":null,"ratio":3.99,"ratio_before":3.99,"is_worse":false}]}`
     expect shown.json_at("unused") == "[]" and shown.json_at("components") == "[]"
     expect shown.json_at("is_releasable") == "true"
   })
@@ -99,9 +99,9 @@ test "a component changes where it starts or stops appearing" {
     shown = report_on(moves, "threshold=7")
     expect shown.json_at("is_releasable") == "true" and shown.int_at("low_contrast.total") == 2
     expect shown.json_at("low_contrast.items.0")
-      == `{"theme":"dark","component":"Banner","text":"white","background":"red","surface":null,"ratio":5.88,"ratio_before":null,"is_worse":true}`
+      == `{"theme":"dark","component":"Banner","text":"white","background":"red","surface":null,"minimum":null,"ratio":5.88,"ratio_before":null,"is_worse":true}`
     expect shown.json_at("low_contrast.items.1")
-      == `{"theme":"natal","component":"Banner","text":"white","background":"red","surface":null,"ratio":5.88,"ratio_before":5.88,"is_worse":false}`
+      == `{"theme":"natal","component":"Banner","text":"white","background":"red","surface":null,"minimum":null,"ratio":5.88,"ratio_before":5.88,"is_worse":false}`
     expect shown.json_at("components")
       == `[{"id":1,"name":"Banner","changed_in":["dark","noite"],"unreadable_in":["dark"],"broken_in":[]}]`
     expect try_releasing(admin(), 2, over: 1).status() == 201

@@ -1,5 +1,6 @@
 // The edits and components that the model tests generate. With so few names, they often meet.
 import json { Json }
+import ./contrast { Ratio }
 
 pub type Token = a | b | c | d | e | f
 pub type Layer = base | dark | natal | junina
@@ -54,7 +55,13 @@ pub fn Step.as_json(self) -> Text {
   `{"` + fields.replace(":", `":"`).replace(" ", `","`) + `"}`
 }
 
-pub data TokenPair { text: Token, background: Token, surface: Token? = none }
+pub data TokenPair {
+  text: Token,
+  background: Token,
+  surface: Token? = none,
+  minimum: Ratio? = none,
+}
+
 pub type Few<T> = List<T> where it.size <= 3
 
 pub data Uses is Json {
@@ -84,8 +91,11 @@ pub const first_steps: List<Step> = [
 pub const first_uses: List<Uses> = [
   Uses { pairs: [TokenPair { text: :a, background: :b }], sizes: [:e] },
   Uses {
-    pairs: [TokenPair { text: :b, background: :a }, TokenPair { text: :a, background: :b }],
+    pairs: [
+      TokenPair { text: :b, background: :a, minimum: 7 },
+      TokenPair { text: :a, background: :b },
+    ],
     colors: [:b],
   },
-  Uses { pairs: [TokenPair { text: :c, background: :d }], themes: [:dark] },
+  Uses { pairs: [TokenPair { text: :c, background: :d, minimum: 4.47 }], themes: [:dark] },
 ]

@@ -3,11 +3,17 @@
 import json { Json }
 import ./aliases
 import ./catalog { Catalog, Name, TokenId, base }
+import ./contrast { Ratio }
 import ./faults { Need, Needs }
 import ./layers
 
 // The surface is what's behind the background.
-pub data Pair { text: TokenId, background: TokenId, surface: TokenId? = none }
+pub data Pair {
+  text: TokenId,
+  background: TokenId,
+  surface: TokenId? = none,
+  minimum: Ratio? = none,
+}
 
 pub type NamedThemes = Set<Name> where not it.is_empty()
 

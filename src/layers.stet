@@ -75,6 +75,30 @@ pub fn lineage(themes: Themes, theme: Name) -> Set<Name> {
   found
 }
 
+// The first of the theme and its parents that `known` has too, looking at up to `levels` of them.
+pub spec fn first_known(themes: Themes, known: Themes, theme: Name, levels: Int) -> Name? {
+  if levels <= 0 { return none }
+  layer = try themes.get(theme)
+  if known.has(theme) { return theme }
+  first_known(themes, known, try layer.parent, levels - 1)
+}
+
+pub fn nearest_known(themes: Themes, known: Themes, theme: Name) -> Name? {
+  claim result == first_known(themes, known, theme, themes.size)
+
+  var at = theme
+  for passed in 0..themes.size {
+    invariant first_known(themes, known, theme, themes.size)
+      == first_known(themes, known, at, themes.size - passed)
+
+    layer = try themes.get(at)
+    if known.has(at) { return at }
+    at = try layer.parent
+  }
+
+  none
+}
+
 // What has a definition in a named theme has one in each theme that it covers, if that theme's
 // parents are sound.
 pub proof fn inherits_definitions(catalog: Catalog) {

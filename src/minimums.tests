@@ -144,3 +144,46 @@ test "a pair that was stored before minimums has neither field" {
     },
   )
 }
+
+// ## New themes
+
+const natal: Str = `{"op":"add_theme","theme":"natal","parent":"dark"}`
+
+test "a new theme isn't blamed for its parent's low pairs" {
+  with_three(() => {
+    shown = report_on(natal)
+    expect shown.json_at("is_releasable") == "true" and shown.int_at("components.size") == 3
+    expect outline(shown, "low_contrast")
+      == ["dark Caption 3.83 3.83 false", "natal Caption 3.83 3.83 false"]
+    for i in 0..3 {
+      expect shown.json_at("components.{i}.changed_in") == `["natal"]`
+      expect shown.json_at("components.{i}.unreadable_in") == "[]"
+    }
+
+    expect shown.json_at("changes.items.0.before") == "null"
+  })
+}
+
+test "a new theme's pairs are compared with its nearest released ancestor, as that was released" {
+  with_three(() => {
+    shown = report_on(`
+      {"op":"add_theme","theme":"natal","parent":"dark"}
+      {"op":"add_theme","theme":"noite","parent":"natal"}
+      {"op":"set_value","token":"page","theme":"dark","value":"#333"}
+      `)
+
+    expect outline(shown, "low_contrast")
+      == ["dark", "natal", "noite"].map(theme => "{theme} Caption 2.78 3.83 true")
+  })
+}
+
+test "a new theme's pair has no before if its component didn't appear in the ancestor" {
+  with_three(() => {
+    publish(`{"op":"add_theme","theme":"night"}`, over: 1)
+    seasonal = caption.replace("]}", `],"themes":["night"]}`)
+    expect admin().put("/components/2", seasonal).status() == 204
+    shown = report_on(natal + "\n" + `{"op":"set_parent","theme":"dark","parent":"night"}`)
+    expect outline(shown, "low_contrast")
+      == ["dark Caption 3.83 null true", "natal Caption 3.83 null true"]
+  })
+}

@@ -289,8 +289,9 @@ fn shown(ratio: Int?) -> Text {
 }
 
 fn Draft.low_pairs(self, theme: Str, component: Part, threshold: Int?) -> List<Text> {
+  source = @after.line_of(theme).first_where(layer => @before.parents.has(layer)) else theme
   component.pairs.filter_map((pair, minimum) => {
-    old_colors = @before.colors(component, theme, pair)
+    old_colors = @before.colors(component, source, pair)
     colors = try @after.colors(component, theme, pair)
     (was, now) = (hundredths(old_colors), hundredths(colors))
     if now is some(ratio) and ratio >= (threshold else minimum?.units else 450) { return none }

@@ -100,6 +100,16 @@ fn Question.threshold_for(self, pair: Pair) -> Ratio {
   @threshold else pair.minimum else default_threshold
 }
 
+// The released theme that gives pairs their "before".
+pub data Baseline { values: Resolved, lineage: Set<Name> }
+
+// A new theme isn't blamed for the low pairs that it inherits.
+fn Question.baseline_theme(self, theme: Name) -> Name {
+  claim if @released.themes.has(theme) { result == theme }
+
+  layers.nearest_known(@draft.themes, @released.themes, theme) else theme
+}
+
 // One theme, before and after. A theme that doesn't exist on one side has no values there, and
 // a component has none on a side whose lineage has none of its themes.
 pub type Comparison {
@@ -109,6 +119,7 @@ pub type Comparison {
   changed: Set<TokenId>,
   lineage_before: Set<Name>,
   lineage_after: Set<Name>,
+  baseline: Baseline,
 }
   claim every token: TokenId {
     @changed.has(token) == findings.differs(@before, @after, token)
@@ -120,8 +131,16 @@ pub fn Question.compare(self, theme: Name) -> Comparison {
   claim identical(result.after, aliases.resolve(@draft, theme))
   claim identical(result.lineage_before, layers.lineage(@released.themes, theme))
   claim identical(result.lineage_after, layers.lineage(@draft.themes, theme))
+  claim identical(result.baseline.values, aliases.resolve(@released, @baseline_theme(theme)))
+  claim identical(result.baseline.lineage, layers.lineage(@released.themes, @baseline_theme(theme)))
 
   (before, after) = (aliases.resolve(@released, theme), aliases.resolve(@draft, theme))
+  source = @baseline_theme(theme)
+  baseline = Baseline {
+    values: if source == theme { before } else { aliases.resolve(@released, source) },
+    lineage: layers.lineage(@released.themes, source),
+  }
+
   Comparison {
     theme,
     changed: findings.changed(before, after),
@@ -129,6 +148,7 @@ pub fn Question.compare(self, theme: Name) -> Comparison {
     after,
     lineage_before: layers.lineage(@released.themes, theme),
     lineage_after: layers.lineage(@draft.themes, theme),
+    baseline,
   }
 }
 
@@ -477,7 +497,7 @@ fn Report.add_low_pairs(
   claim result == question.makes_unreadable(component, compared)
 
   if not compared.shows_after(component) { return false }
-  was_shown = compared.shows_before(component)
+  was_shown = component.usage.themes.has_any(compared.baseline.lineage)
   var is_any_worse = false
   for pair in component.usage.pairs {
     invariant @low_contrast.fills(question.window)
@@ -494,7 +514,7 @@ fn Report.add_low_pairs(
     }
 
     after = findings.low_contrast(compared.after, pair, question.threshold_for(pair)) else continue
-    before = if was_shown { findings.measure(compared.before, pair) } else { none }
+    before = if was_shown { findings.measure(compared.baseline.values, pair) } else { none }
     is_worse = findings.is_worse(before, after)
     if is_worse { is_any_worse = true }
     spec earlier = @low_contrast

@@ -146,6 +146,25 @@ test "a component has values and pairs only where it appears, on each side" {
   expect twins.report(21).low_contrast.items.map(pair => copy pair.theme) == ["dark", "junina"]
 }
 
+// Generated steps seldom add two themes at once.
+test "every way to place two new themes agrees with the model" {
+  var twins = Twins()
+  expect twins.try_step(:remove_theme(:natal)) and twins.try_step(:set(:c, :dark, :literal(:gray)))
+  expect twins.try_release()
+  expect twins.try_step(:add_theme(:natal, each(Layer.all)))
+  expect twins.try_step(:add_theme(:junina, each(Layer.all)))
+  twins.expect_agreement(21)
+  moves: List<Step> = [
+    :set(:c, :natal, :literal(:slate)),
+    :set_parent(:dark, :junina),
+    :remove_theme(:dark),
+  ]
+  for step in moves {
+    expect twins.try_step(step)
+    twins.expect_agreement(21)
+  }
+}
+
 // Generated steps seldom give a component a token that base lacks.
 test "every two moves of a seasonal component's themes agree with the model" {
   var twins = Twins()

@@ -33,6 +33,8 @@ pub proof fn shown_where_it_appears(question: Question, component: Component, th
     == usage.appears(component.usage, question.released, theme)
   claim question.compare(theme).shows_after(component)
     == usage.appears(component.usage, question.draft, theme)
+  claim component.usage.themes.has_any(question.compare(theme).baseline.lineage)
+    == usage.appears(component.usage, question.released, question.baseline_theme(theme))
 }
 
 // ## Changed values
@@ -62,12 +64,8 @@ pub spec fn hides_no_change(lines: Listing<Change>, compared: Comparison, names:
 
 // ## Low contrast
 
-pub spec fn Comparison.measure_before(
-  self,
-  component: Component,
-  pair: Pair,
-) -> findings.Measured? {
-  if @shows_before(component) { findings.measure(@before, pair) } else { none }
+pub spec fn Baseline.measure(self, component: Component, pair: Pair) -> findings.Measured? {
+  if component.usage.themes.has_any(@lineage) { findings.measure(@values, pair) } else { none }
 }
 
 pub spec fn LowPair.describes(
@@ -77,7 +75,7 @@ pub spec fn LowPair.describes(
   compared: Comparison,
   names: Names,
 ) -> Bool {
-  before = compared.measure_before(component, pair)
+  before = compared.baseline.measure(component, pair)
   @theme == compared.theme
     and @component == component.name
     and names.get(pair.text) == @text
@@ -214,7 +212,7 @@ pub spec fn Comparison.differs_for(self, component: Component, token: TokenId) -
 pub spec fn Question.worsens(self, component: Component, pair: Pair, compared: Comparison) -> Bool {
   compared.shows_after(component)
     and findings.low_contrast(compared.after, pair, @threshold_for(pair)) is some(after)
-    and findings.is_worse(compared.measure_before(component, pair), after)
+    and findings.is_worse(compared.baseline.measure(component, pair), after)
 }
 
 pub spec fn Question.makes_unreadable(self, component: Component, compared: Comparison) -> Bool {

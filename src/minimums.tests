@@ -1,4 +1,5 @@
 // A hero, a caption and a tinted chip, in base and dark.
+import json
 import keys
 import server/scenarios { Reply }
 import ./samples
@@ -24,6 +25,8 @@ const caption: Str =
 
 const chip: Str =
   `{"name":"Chip","pairs":[{"text":"blue","background":"tint","surface":"page","minimum":3}]}`
+
+const paler: Str = `{"op":"set_value","token":"blue","value":"#4a90fa"}`
 
 // They get the ids 1, 2 and 3.
 fn with_three(scene: fn()) {
@@ -92,11 +95,11 @@ test "a pair is low below its own minimum, unless the caller gives a threshold" 
   with_three(() => {
     shown = admin().get("/report")
     expect shown.json_at("is_releasable") == "true" and shown.json_at("threshold") == "4.50"
+    expect shown.json_at("regressions") == `{"total":0,"items":[]}`
     expect shown.json_at("low_contrast")
       == `{"total":1,"items":[{"theme":"dark","component":"Caption","text":"gray","background":"page","surface":null,"minimum":4.50,"ratio":3.83,"ratio_before":3.83,"is_worse":false}]}`
 
-    // Hero gets worse, and ends at 3.15.
-    paler = `{"op":"set_value","token":"blue","value":"#4a90fa"}`
+    // Hero gets worse, but stays above 3.
     expect report_on(paler).json_at("components.0.unreadable_in") == "[]"
     expect report_on(paler, "threshold=4.5").json_at("components.0.unreadable_in")
       == `["base","dark"]`
@@ -185,5 +188,69 @@ test "a new theme's pair has no before if its component didn't appear in the anc
     shown = report_on(natal + "\n" + `{"op":"set_parent","theme":"dark","parent":"night"}`)
     expect outline(shown, "low_contrast")
       == ["dark Caption 3.83 null true", "natal Caption 3.83 null true"]
+  })
+}
+
+// ## Regressions
+
+const paler_chip: Str = `{"theme":"base","component":"Chip","text":"blue","background":"tint","surface":"page","minimum":3.00,"ratio":2.79,"ratio_before":3.22,"is_worse":true}`
+
+fn set(token: Str, theme: Str, value: Str) -> Text {
+  json.object()
+    .put("op", "set_value")
+    .put("token", token)
+    .put("theme", theme)
+    .put("value", value)
+    .finish()
+}
+
+test "a pair that falls below its minimum is a regression, at any threshold" {
+  with_three(() => {
+    for query in ["", "threshold=1", "threshold=21"] {
+      shown = report_on(paler, query)
+      expect shown.json_at("is_releasable") == "false"
+      expect shown.int_at("regressions.total") == 1
+      expect shown.json_at("regressions.items") == "[{paler_chip}]"
+    }
+
+    past_it = report_on(paler, "offset=1")
+    expect past_it.json_at("regressions") == `{"total":1,"items":[]}`
+    expect past_it.json_at("is_releasable") == "false"
+  })
+}
+
+test "a pair that's already low is a regression only if it gets worse" {
+  with_three(() => {
+    darker = report_on(set("gray", "dark", "#707070"))
+    expect outline(darker, "regressions") == ["dark Caption 3.51 3.83 true"]
+
+    lighter = report_on(set("gray", "dark", "#7a7a7a"))
+    expect outline(lighter, "low_contrast") == ["dark Caption 4.05 3.83 false"]
+    expect lighter.json_at("is_releasable") == "true"
+    expect try_releasing(admin(), 3, over: 1).status() == 201
+  })
+}
+
+test "a pair that ends just at its minimum is no regression" {
+  with_three(() => {
+    for (minimum, count) in [("3.51", 0), ("3.52", 1)] {
+      expect admin().put("/components/2", caption.replace("4.5", minimum)).status() == 204
+      expect report_on(set("gray", "dark", "#707070")).int_at("regressions.total") == count
+    }
+  })
+}
+
+test "a new theme's own colors can be a regression" {
+  with_three(() => {
+    shown = report_on("{natal}\n{set("page", "natal", "#333")}")
+    expect outline(shown, "regressions") == ["natal Caption 2.78 3.83 true"]
+  })
+}
+
+test "a pair that can no longer be measured is a regression" {
+  with_three(() => {
+    expect admin().delete("/components/2").status() == 204
+    shown = report_on(set("page", "base", "#ffffff80"))
+    expect outline(shown, "regressions") == ["base Chip null 3.22 true"]
   })
 }

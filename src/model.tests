@@ -280,6 +280,7 @@ pub data Lines {
   unused: List<Text>,
   changes: List<Text> = [],
   low_contrast: List<Text> = [],
+  regressions: List<Text> = [],
   components: List<Text> = [],
 }
 
@@ -301,6 +302,24 @@ fn Draft.low_pairs(self, theme: Str, component: Part, threshold: Int?) -> List<T
   })
 }
 
+pub fn Draft.regressions(self) -> List<Text> {
+  var found = List<Text>()
+  for theme in @after.parents.keys().sorted() {
+    for i, component in @after.components {
+      held = Part {
+        ..component,
+        pairs: component.pairs.filter((_, minimum) => minimum is not none),
+      }
+
+      for pair in @low_pairs(theme, held, none) {
+        if pair.ends_with("true") { found.push("{theme} C{i + 1} {pair}") }
+      }
+    }
+  }
+
+  found
+}
+
 fn Model.unused(self) -> List<Text> {
   var used = Set.of(@components.flat_map(component => component.needs()).map(need => copy need.0))
   for _ in Token.all {
@@ -320,6 +339,7 @@ pub fn Draft.report(self, threshold: Int?) -> Lines {
     faults: after.faults(),
     renames: @new_names.filter((from, to) => from != to).map((from, to) => "{from} {to}").sorted(),
     unused: after.unused(),
+    regressions: @regressions(),
   }
 
   for theme in themes {
@@ -365,17 +385,19 @@ pub fn Draft.report(self, threshold: Int?) -> Lines {
 // Reads a real report's JSON.
 pub fn Lines.read(report: Str) -> Lines {
   sent = json.parse(report)
-  for name in ["faults", "changes", "low_contrast"] {
+  for name in ["faults", "changes", "low_contrast", "regressions"] {
     expect sent.at(name).at("total").int() == sent.at(name).at("items").items().count()
   }
 
-  expect sent.at("is_releasable").bool() == (sent.at("faults").at("total").int() == 0)
+  expect sent.at("is_releasable").bool()
+    == ["faults", "regressions"].all(name => sent.at(name).at("total").int() == 0)
   Lines {
     faults: lines_of(sent.at("faults").at("items")).sorted(),
     renames: lines_of(sent.at("renames")),
     unused: sent.at("unused").decode<List<Text>>(),
     changes: lines_of(sent.at("changes").at("items")),
     low_contrast: lines_of(sent.at("low_contrast").at("items")),
+    regressions: lines_of(sent.at("regressions").at("items")),
     components: lines_of(sent.at("components")),
   }
 }

@@ -23,6 +23,7 @@ pub data Report is Json {
   renames: List<Rename> = [],
   changes: Listing<Change> = Listing {},
   low_contrast: Listing<LowPair> = Listing {},
+  regressions: Listing<LowPair> = Listing {},
   components: List<Affected> = [],
   unused: List<Name> = [],
 }
@@ -96,8 +97,15 @@ pub data Question {
   window: Window,
 }
 
-fn Question.threshold_for(self, pair: Pair) -> Ratio {
-  @threshold else pair.minimum else default_threshold
+// Which of the two lists of pairs is meant.
+pub type Filter = low(threshold: Ratio?) | regressions
+
+// The ratio that a pair has to reach to stay off the list, or none if it's never on it.
+fn Filter.bar(self, pair: Pair) -> Ratio? {
+  match self {
+    :low(threshold) => threshold else pair.minimum else default_threshold
+    :regressions => pair.minimum
+  }
 }
 
 // The released theme that gives pairs their "before".
@@ -219,9 +227,9 @@ pub fn make(question: Question) -> Report {
   spec named = question.draft.names()
   spec needed = usage.needs_of(question.components)
   claim result.over == question.over and result.threshold == (question.threshold else 4.5)
-  claim result.is_releasable == (result.faults.total == 0)
+  claim result.is_releasable == (result.faults.total == 0 and result.regressions.total == 0)
   claim if faults.approve(question.draft, needed) returns approved {
-    result.is_releasable == (approved is not none)
+    (result.faults.total == 0) == (approved is not none)
   }
 
   claim are_the_renames(result.renames, question.released, named)
@@ -238,11 +246,25 @@ pub fn make(question: Question) -> Report {
   }
 
   claim every line in result.low_contrast.items {
-    line.is_true(question, question.compare(line.theme), named)
+    line.is_true(:low(question.threshold), question, question.compare(line.theme), named)
   }
 
   claim every theme in question.themes() {
-    hides_no_low_pair(result.low_contrast, question, question.compare(theme), named)
+    hides_no_pair(
+      result.low_contrast,
+      :low(question.threshold),
+      question,
+      question.compare(theme),
+      named,
+    )
+  }
+
+  claim every line in result.regressions.items {
+    line.is_true(:regressions, question, question.compare(line.theme), named)
+  }
+
+  claim every theme in question.themes() {
+    hides_no_pair(result.regressions, :regressions, question, question.compare(theme), named)
   }
 
   claim every line in result.faults.items {
@@ -288,7 +310,7 @@ pub fn make(question: Question) -> Report {
   var affected =
     question.components.map(component => Affected { id: component.id, name: component.name })
 
-  themes = question.themes()
+  (themes, low) = (question.themes(), Filter.low(question.threshold))
   for at, theme in themes {
     invariant report.over == question.over and report.threshold == (question.threshold else 4.5)
     invariant report.fills(window)
@@ -310,14 +332,22 @@ pub fn make(question: Question) -> Report {
     }
 
     invariant every line in report.low_contrast.items {
-      line.is_true(question, question.compare(line.theme), names)
+      line.is_true(low, question, question.compare(line.theme), names)
     }
 
     invariant every done in themes[..at] {
-      hides_no_low_pair(report.low_contrast, question, question.compare(done), names)
+      hides_no_pair(report.low_contrast, low, question, question.compare(done), names)
     }
 
-    // As with the two lists above, the lines so far are true, and the themes so far hide none.
+    invariant every line in report.regressions.items {
+      line.is_true(:regressions, question, question.compare(line.theme), names)
+    }
+
+    invariant every done in themes[..at] {
+      hides_no_pair(report.regressions, :regressions, question, question.compare(done), names)
+    }
+
+    // As with the lists above, the lines so far are true, and the themes so far hide none.
     invariant every line in report.faults.items {
       line.is_true(question.faults_in(question.compare(line.theme), needs), names)
     }
@@ -343,7 +373,8 @@ pub fn make(question: Question) -> Report {
     proof breaking_is_a_fault(question, compared, needs, found)
     report.add_faults(theme, found, names, window)
     report.add_changes(compared, names, window)
-    is_unreadable = report.add_low_contrast(question, compared, names)
+    is_unreadable = add_pairs(edit report.low_contrast, low, question, compared, names)
+    _ = add_pairs(edit report.regressions, :regressions, question, compared, names)
     spec earlier = affected
     add_effects(
       edit affected,
@@ -376,7 +407,7 @@ pub fn make(question: Question) -> Report {
         faults.is_sound(draft, theme, aliases.resolve(draft, theme), needs.in_theme(draft, theme))
       })
 
-  report.is_releasable = report.faults.total == 0
+  report.is_releasable = report.faults.total == 0 and report.regressions.total == 0
   report.components = affected.filter(component => not component.is_untouched())
   report
 }
@@ -442,83 +473,86 @@ fn by_name(tokens: Set<TokenId>, names: Names) -> List<(Name, TokenId)> {
   tokens.map(token => (copy names[token], token)).sorted_by(entry => entry.0[..])
 }
 
-// Returns, for each component, whether any of its low pairs has got worse.
-fn Report.add_low_contrast(
-  edit self,
+// Returns, for each component, whether any of its listed pairs has got worse.
+fn add_pairs(
+  edit lines: Listing<LowPair>,
+  filter: Filter,
   question: Question,
   compared: Comparison,
   names: Names,
 ) -> List<Bool> {
-  proved require @low_contrast.fills(question.window)
-  claim @low_contrast.fills(question.window) and @low_contrast.extends(old @low_contrast)
-  claim every line in @low_contrast.items {
-    (old @low_contrast.items).has(line) or line.is_true(question, compared, names)
+  proved require lines.fills(question.window)
+  claim lines.fills(question.window) and lines.extends(old lines)
+  claim every line in lines.items {
+    (old lines.items).has(line) or line.is_true(filter, question, compared, names)
   }
 
-  claim hides_no_low_pair(@low_contrast, question, compared, names)
-  claim @low_contrast.total
-    == old @low_contrast.total + question.count_low(compared.after, compared.lineage_after)
+  claim hides_no_pair(lines, filter, question, compared, names)
+  claim lines.total == old lines.total + filter.count(question, compared)
   claim result.size == question.components.size
   claim every i, component in question.components {
-    result[i] == question.makes_unreadable(component, compared)
+    result[i] == filter.lists_worse(component, compared)
   }
 
-  var is_unreadable = List<Bool>()
+  var is_any_worse = List<Bool>()
   for at, component in question.components {
     invariant every done in question.components[..at] {
-      has_low_pairs_of(@low_contrast, done, question, compared, names)
+      has_pairs_of(lines, filter, done, compared, names)
     }
 
-    invariant is_unreadable.size == at
+    invariant is_any_worse.size == at
 
-    is_unreadable.push(@add_low_pairs(component, question, compared, names))
+    is_any_worse.push(add_pairs_of(edit lines, question.window, filter, component, compared, names))
   }
 
-  is_unreadable
+  is_any_worse
 }
 
-fn Report.add_low_pairs(
-  edit self,
+fn add_pairs_of(
+  edit lines: Listing<LowPair>,
+  window: Window,
+  filter: Filter,
   component: Component,
-  question: Question,
   compared: Comparison,
   names: Names,
 ) -> Bool {
-  proved require @low_contrast.fills(question.window)
-  claim @low_contrast.fills(question.window) and @low_contrast.extends(old @low_contrast)
-  claim every line in @low_contrast.items {
-    (old @low_contrast.items).has(line) or line.is_true_of(component, question, compared, names)
+  proved require lines.fills(window)
+  claim lines.fills(window) and lines.extends(old lines)
+  claim every line in lines.items {
+    (old lines.items).has(line) or line.is_true_of(filter, component, compared, names)
   }
 
-  claim has_low_pairs_of(@low_contrast, component, question, compared, names)
-  claim @low_contrast.total
-    == old @low_contrast.total
-      + question.count_low_of(component, compared.after, compared.lineage_after)
-  claim result == question.makes_unreadable(component, compared)
+  claim has_pairs_of(lines, filter, component, compared, names)
+  claim lines.total == old lines.total + filter.count_of(component, compared)
+  claim result == filter.lists_worse(component, compared)
 
   if not compared.shows_after(component) { return false }
   was_shown = component.usage.themes.has_any(compared.baseline.lineage)
   var is_any_worse = false
   for pair in component.usage.pairs {
-    invariant @low_contrast.fills(question.window)
-    invariant if @low_contrast.is_whole() {
+    invariant lines.fills(window)
+    invariant if lines.is_whole() {
       every done in component.usage.pairs {
-        if not _rest.has(done) and question.is_low(component, done, compared) {
-          any line in @low_contrast.items { line.describes(component, done, compared, names) }
+        if not _rest.has(done) and filter.lists(component, done, compared) {
+          any line in lines.items { line.describes(component, done, compared, names) }
         }
       }
     }
 
     invariant is_any_worse == any done in component.usage.pairs {
-      not _rest.has(done) and question.worsens(component, done, compared)
+      not _rest.has(done)
+        and filter.lists(component, done, compared)
+        and compared.worsens(component, done)
     }
 
-    after = findings.low_contrast(compared.after, pair, question.threshold_for(pair)) else continue
+    bar = filter.bar(pair) else continue
+    after = findings.low_contrast(compared.after, pair, bar) else continue
     before = if was_shown { findings.measure(compared.baseline.values, pair) } else { none }
     is_worse = findings.is_worse(before, after)
+    if filter is :regressions and not is_worse { continue }
     if is_worse { is_any_worse = true }
-    spec earlier = @low_contrast
-    @low_contrast.add(question.window, () => LowPair {
+    spec earlier = lines
+    lines.add(window, () => LowPair {
       theme: compared.theme,
       component: component.name,
       text: names[pair.text],
@@ -530,9 +564,9 @@ fn Report.add_low_pairs(
       is_worse,
     })
 
-    prove @low_contrast.extends(earlier)
-    prove if @low_contrast.is_whole() {
-      @low_contrast.items.last() is some(line) and line.describes(component, pair, compared, names)
+    prove lines.extends(earlier)
+    prove if lines.is_whole() {
+      lines.items.last() is some(line) and line.describes(component, pair, compared, names)
     }
   }
 

@@ -123,7 +123,7 @@ test "every change of a color in a pair with a surface agrees with the model" {
   expect twins.try_step(:set(:d, :base, :literal(each(some_colors))))
   expect twins.try_step(:add_token(:f, :color, steps.Cell.literal(each(some_colors))))
   expect twins.try_release()
-  pair = steps.TokenPair { text: :c, background: :d, surface: Token.f }
+  pair = steps.TokenPair { text: :c, background: :d, surface: Token.f, minimum: 11.44 }
   expect twins.try_registering(Uses { pairs: [pair] })
   token = each(Token.c, Token.d, Token.f)
   for value in Literal.all {
@@ -204,7 +204,7 @@ fn Listing.cut_to<T: Copy>(self, window: Window) -> Listing<T> {
 
 type Small = Int where 0 <= it <= 8
 
-test "a window cuts the three long lists, and changes nothing else" (
+test "a window cuts the four long lists, and changes nothing else" (
   proposed: List<Step>,
   offset: Small,
   limit: Small,
@@ -217,6 +217,7 @@ test "a window cuts the three long lists, and changes nothing else" (
     faults: whole.faults.cut_to(window),
     changes: whole.changes.cut_to(window),
     low_contrast: whole.low_contrast.cut_to(window),
+    regressions: whole.regressions.cut_to(window),
   }
 }
 

@@ -2,14 +2,19 @@
 part of report
 
 pub spec fn Report.fills(self, window: Window) -> Bool {
-  @faults.fills(window) and @changes.fills(window) and @low_contrast.fills(window)
+  @faults.fills(window)
+    and @changes.fills(window)
+    and @low_contrast.fills(window)
+    and @regressions.fills(window)
 }
 
 // True if each total is the number of lines in those themes, whatever the window is.
 pub spec fn Report.counts(self, question: Question, themes: [Name], needs: Needs) -> Bool {
   @faults.total == themes.sum(theme => question.count_faults(theme, needs))
     and @changes.total == themes.sum(theme => question.count_changes(theme))
-    and @low_contrast.total == themes.sum(theme => question.count_low_in(theme))
+    and @low_contrast.total
+      == themes.sum(theme => question.count_pairs(:low(question.threshold), theme))
+    and @regressions.total == themes.sum(theme => question.count_pairs(:regressions, theme))
 }
 
 pub spec fn are_the_names(lines: [Name], tokens: Set<TokenId>, names: Names) -> Bool {
@@ -62,7 +67,7 @@ pub spec fn hides_no_change(lines: Listing<Change>, compared: Comparison, names:
   }
 }
 
-// ## Low contrast
+// ## Low contrast and regressions
 
 pub spec fn Baseline.measure(self, component: Component, pair: Pair) -> findings.Measured? {
   if component.usage.themes.has_any(@lineage) { findings.measure(@values, pair) } else { none }
@@ -92,72 +97,89 @@ pub spec fn LowPair.describes(
     and @is_worse == findings.is_worse(before, after)
 }
 
-pub spec fn Question.is_low(self, component: Component, pair: Pair, compared: Comparison) -> Bool {
-  compared.shows_after(component)
-    and findings.low_contrast(compared.after, pair, @threshold_for(pair)) is not none
+pub spec fn Comparison.worsens(self, component: Component, pair: Pair) -> Bool {
+  findings.measure(@after, pair) is some(after)
+    and findings.is_worse(@baseline.measure(component, pair), after)
 }
 
-pub spec fn Question.count_low_of(
-  self,
-  component: Component,
-  after: Resolved,
-  lineage: Set<Name>,
-) -> Int {
-  if not component.usage.themes.has_any(lineage) { return 0 }
-  component.usage.pairs.keys()
-    .count(pair => findings.low_contrast(after, pair, @threshold_for(pair)) is not none)
+pub spec fn Comparison.ends_below(self, pair: Pair, bar: Ratio) -> Bool {
+  findings.low_contrast(@after, pair, bar) is not none
 }
 
-pub spec fn Question.count_low(self, after: Resolved, lineage: Set<Name>) -> Int {
-  @components.sum(component => @count_low_of(component, after, lineage))
+pub spec fn Filter.lists(self, component: Component, pair: Pair, compared: Comparison) -> Bool {
+  compared.shows_after(component) and match self {
+    :low(threshold) => compared.ends_below(pair, threshold else pair.minimum else 4.5)
+    :regressions => pair.minimum is some(minimum)
+      and compared.ends_below(pair, minimum)
+      and compared.worsens(component, pair)
+  }
 }
 
-pub spec fn Question.count_low_in(self, theme: Name) -> Int {
-  @count_low(aliases.resolve(@draft, theme), layers.lineage(@draft.themes, theme))
+pub spec fn Filter.lists_worse(self, component: Component, compared: Comparison) -> Bool {
+  any pair in component.usage.pairs {
+    @lists(component, pair, compared) and compared.worsens(component, pair)
+  }
+}
+
+pub spec fn Filter.count_of(self, component: Component, compared: Comparison) -> Int {
+  component.usage.pairs.keys().count(pair => @lists(component, pair, compared))
+}
+
+pub spec fn Filter.count(self, question: Question, compared: Comparison) -> Int {
+  question.components.sum(component => @count_of(component, compared))
+}
+
+pub spec fn Question.count_pairs(self, filter: Filter, theme: Name) -> Int {
+  filter.count(self, @compare(theme))
 }
 
 pub spec fn LowPair.is_true_of(
   self,
+  filter: Filter,
   component: Component,
-  question: Question,
   compared: Comparison,
   names: Names,
 ) -> Bool {
   any pair in component.usage.pairs {
-    question.is_low(component, pair, compared) and @describes(component, pair, compared, names)
+    filter.lists(component, pair, compared) and @describes(component, pair, compared, names)
   }
 }
 
-pub spec fn LowPair.is_true(self, question: Question, compared: Comparison, names: Names) -> Bool {
+pub spec fn LowPair.is_true(
+  self,
+  filter: Filter,
+  question: Question,
+  compared: Comparison,
+  names: Names,
+) -> Bool {
   @theme == compared.theme
-    and any component in question.components { @is_true_of(component, question, compared, names) }
+    and any component in question.components { @is_true_of(filter, component, compared, names) }
 }
 
-pub spec fn has_low_pairs_of(
+pub spec fn has_pairs_of(
   lines: Listing<LowPair>,
+  filter: Filter,
   component: Component,
-  question: Question,
   compared: Comparison,
   names: Names,
 ) -> Bool {
   if lines.is_whole() {
     every pair in component.usage.pairs {
-      if question.is_low(component, pair, compared) {
+      if filter.lists(component, pair, compared) {
         any line in lines.items { line.describes(component, pair, compared, names) }
       }
     }
   }
 }
 
-pub spec fn hides_no_low_pair(
+pub spec fn hides_no_pair(
   lines: Listing<LowPair>,
+  filter: Filter,
   question: Question,
   compared: Comparison,
   names: Names,
 ) -> Bool {
-  every component in question.components {
-    has_low_pairs_of(lines, component, question, compared, names)
-  }
+  every component in question.components { has_pairs_of(lines, filter, component, compared, names) }
 }
 
 // ## Faults
@@ -209,14 +231,8 @@ pub spec fn Comparison.differs_for(self, component: Component, token: TokenId) -
   was != now
 }
 
-pub spec fn Question.worsens(self, component: Component, pair: Pair, compared: Comparison) -> Bool {
-  compared.shows_after(component)
-    and findings.low_contrast(compared.after, pair, @threshold_for(pair)) is some(after)
-    and findings.is_worse(compared.baseline.measure(component, pair), after)
-}
-
 pub spec fn Question.makes_unreadable(self, component: Component, compared: Comparison) -> Bool {
-  any pair in component.usage.pairs { @worsens(component, pair, compared) }
+  Filter.low(@threshold).lists_worse(component, compared)
 }
 
 pub spec fn Question.breaks(self, component: Component, compared: Comparison) -> Bool {

@@ -77,5 +77,16 @@ pub Migrations is db.Schema {
           check (id <> 1 or key_hash is null)
         """,
     ),
+
+    // The accepted lines hold names and not ids, so nothing that comes later alters them.
+    db.step(
+      "release_has_exceptions",
+      """
+        alter table release
+          add column exceptions jsonb not null default '[]',
+          add column reason text,
+          add constraint exceptions_have_a_reason check ((reason is null) = (exceptions = '[]'))
+        """,
+    ),
   ]
 }

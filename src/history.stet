@@ -1,10 +1,12 @@
 // The stored releases. Version 0 is the empty catalog, and has no row.
-import json
+import json { Json }
 import sql { Row }
 import server/db { Tx }
 import ./access { Maintainer }
 import ./catalog { Catalog }
+import ./exceptions { Accepted }
 import ./faults { Approved }
+import ./report { LowPair }
 
 pub data Release { version: Int, catalog: Catalog }
 
@@ -28,9 +30,23 @@ pub fn numbered(edit tx: Tx, version: Int) -> Release? {
   stored.release()
 }
 
-pub fn add(edit tx: Tx, by: Maintainer, version: Int, proposal_id: Int, approved: Approved) {
+pub type Lines = distinct List<LowPair>
+pub Lines is Json { is_saved = true }
+
+pub fn add(
+  edit tx: Tx,
+  by: Maintainer,
+  version: Int,
+  proposal_id: Int,
+  approved: Approved,
+  accepted: Accepted,
+  reason: Text?,
+) {
+  kept_reason = if accepted.lines.is_empty() { none } else { reason }
   tx.execute("""
-    insert into {access.releases_to_add(by)} (version, proposal_id, maintainer_id, catalog)
-    values ({version}, {proposal_id}, {by.id}, {json.AsText(approved.catalog)})
+    insert into {access.releases_to_add(by)}
+      (version, proposal_id, maintainer_id, catalog, exceptions, reason)
+    values ({version}, {proposal_id}, {by.id}, {json.AsText(approved.catalog)},
+      {json.AsText(Lines(accepted.lines))}, {kept_reason})
     """)
 }

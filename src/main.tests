@@ -5,7 +5,7 @@ import json { Json }
 import server/scenarios { Reply, kill, start }
 import ./contrast { Ratio }
 import ./model { Draft, Lines, Model, Stack }
-import ./scenes { admin, test_keys, try_proposing, try_releasing, with_server }
+import ./scenes { accepting, admin, test_keys, try_proposing, try_releasing, with_server }
 import ./steps { Few, Layer, Step, Token, Uses, first_steps, first_uses }
 
 with scenarios
@@ -38,7 +38,7 @@ fn History.propose(edit self, proposed: [Step]) {
 fn History.review_and_release(edit self) {
   proposed = @open.pop() else return
   shown = admin().get("/proposals/{proposed.id}/report?threshold=7")
-  reply = try_releasing(admin(), proposed.id, over: @version)
+  var reply = try_releasing(admin(), proposed.id, over: @version)
   draft = @draft(proposed.steps, shown) else {
     expect reply.body == shown.body
     return
@@ -46,11 +46,27 @@ fn History.review_and_release(edit self) {
 
   expect Lines.read(shown.body) == draft.report(700) and shown.int_at("over") == @version
   if draft.after.faults().is_empty() {
+    expect (reply.status() == 201) == (shown.json_at("is_releasable") == "true")
+    if not draft.regressions().is_empty() { reply = @accept(proposed.id, shown, reply) }
     (@version, @latest) = (@version + 1, draft.after)
     expect reply.int_at("version") == @version
   } else {
     expect reply.text_at("code") == "has_faults"
   }
+}
+
+// Each of the report's regressions is needed, and together they're enough.
+fn History.accept(self, id: Int, report: Reply, refusal: Reply) -> Reply {
+  expect refusal.text_at("code") == "has_regressions"
+  path = "/proposals/{id}/release"
+  lines = json.decode<List<json.RawJson>>(report.json_at("regressions.items"))
+  for at in 0..lines.size {
+    var others = copy lines
+    _ = others.remove(at)
+    expect admin().post(path, accepting(json.encode(others), @version)).body == refusal.body
+  }
+
+  admin().post(path, accepting(json.encode(lines.reversed() + lines), @version))
 }
 
 fn History.register(edit self, used: Uses) {

@@ -3,7 +3,7 @@ import json
 import keys
 import server/scenarios { Reply }
 import ./samples
-import ./scenes { admin, propose, publish, test_keys, try_releasing, with_server }
+import ./scenes { accepting, admin, propose, publish, test_keys, try_releasing, with_server }
 
 with scenarios
 with Keys, KeyChecks = test_keys()
@@ -252,5 +252,94 @@ test "a pair that can no longer be measured is a regression" {
     expect admin().delete("/components/2").status() == 204
     shown = report_on(set("page", "base", "#ffffff80"))
     expect outline(shown, "regressions") == ["base Chip null 3.22 true"]
+  })
+}
+
+// ## Releases
+
+fn release(id: Int, body: Str) -> Reply { admin().post("/proposals/{id}/release", body) }
+
+fn is_refused(reply: Reply, code: Str = "has_regressions") -> Bool {
+  reply.status() == 409 and reply.text_at("code") == code
+}
+
+test "a regression stops a release, until that very line is accepted with a reason" {
+  with_three(() => {
+    id = propose(admin(), paler)
+    expect is_refused(try_releasing(admin(), id, over: 1))
+    expect is_refused(release(id, accepting("[]", over: 1)))
+    expect is_refused(release(id, accepting("[{paler_chip.replace("2.79", "2.8")}]", over: 1)))
+
+    unexplained = release(id, `{"over":1,"accept":[` + paler_chip + "]}")
+    expect unexplained.status() == 400 and unexplained.text_at("field") == "reason"
+    for reason in [copy "", "é".repeat(501), copy "a\0"] {
+      expect release(id, accepting("[{paler_chip}]", over: 1, reason)).status() == 400
+    }
+
+    plain_number = paler_chip.replace("3.00", "3")
+    expect release(id, accepting("[{plain_number}]", over: 1, "é".repeat(500))).status() == 201
+  })
+}
+
+test "a line that differs in any field accepts nothing, and is ignored" {
+  with_three(() => {
+    shown = report_on(set("gray", "dark", "#707070"))
+    line = shown.json_at("regressions.items.0")
+    others = [
+      (`"dark"`, `"base"`),
+      (`"dark"`, `"not a name"`),
+      ("Caption", "Hero"),
+      ("gray", "blue"),
+      ("page", "white"),
+      ("null", `"page"`),
+      (`"surface":null,`, ""),
+      (`"surface"`, `"beneath"`),
+      ("4.50", "null"),
+      ("3.51", "3.511"),
+      ("3.83", "3.84"),
+      ("true", "false"),
+      ("true", `true,"note":1`),
+    ]
+      .map(((from, to)) => line.replace(from, to))
+      .join(",")
+
+    expect is_refused(release(2, accepting("[{others}]", over: 1)))
+    expect release(2, accepting("[{others},{line},{paler_chip}]", over: 1)).status() == 201
+  })
+}
+
+test "a stale review and faults come first, and can't be accepted" {
+  with_three(() => {
+    shown = report_on(paler + "\n" + `{"op":"remove_token","token":"gray"}`)
+    expect shown.json_at("regressions.items") == "[{paler_chip}]"
+    expect is_refused(try_releasing(admin(), 2, over: 0), "stale_review")
+    expect is_refused(try_releasing(admin(), 2, over: 1), "has_faults")
+    everything =
+      "[{paler_chip},{shown.json_at("faults.items.0")},{shown.json_at("faults.items.1")}]"
+    expect is_refused(release(2, accepting(everything, over: 1)), "has_faults")
+  })
+}
+
+test "a release is judged by the components as they are at that moment" {
+  with_three(() => {
+    expect admin().delete("/components/2").status() == 204
+    expect report_on(set("gray", "base", "#999")).json_at("is_releasable") == "true"
+    id = admin().post("/components", caption).int_at("id")
+    expect is_refused(try_releasing(admin(), 2, over: 1))
+    expect outline(admin().get("/proposals/2/report"), "regressions")
+      == ["base Caption 2.84 4.54 true"]
+
+    expect admin().put("/components/{id}", caption.replace(`,"minimum":4.5`, "")).status() == 204
+    expect try_releasing(admin(), 2, over: 1).status() == 201
+  })
+}
+
+test "accepting doesn't carry over" {
+  with_three(() => {
+    expect release(propose(admin(), paler), accepting("[{paler_chip}]", over: 1)).status() == 201
+    publish(natal, over: 2)
+    again = report_on(set("blue", "base", "#4b91fa"))
+    expect outline(again, "regressions") == ["base Chip 2.76 2.79 true"]
+    expect is_refused(release(4, accepting("[{paler_chip}]", over: 3)))
   })
 }

@@ -60,7 +60,7 @@ fn run(race: Race, send: Send) {
 // ## Timing
 
 const round_trip = 10ms
-const longest_lead = 20
+const longest_lead = 26
 
 type Send = fn(Call, Call) -> List<Reply>
 

@@ -6,17 +6,36 @@ import server/http { Created }
 import server/verbs { Verbs }
 import ./access { Login, Maintainer }
 import ./components
+import ./exceptions
 import ./faults
 import ./history
+import ./listing { Window }
 import ./proposals
+import ./report { LowPair, Question }
 import ./usage
 
 pub fn add_routes(edit router: http.Router<Login>) {
-  router.change("POST /proposals/:id/release", release)
+  // A review may accept thousands of lines.
+  router.with(http.Options { max_body: 2_000_000 }, group => {
+    group.change("POST /proposals/:id/release", release)
+  })
 }
 
+type Object = Map<Text, json.RawJson>
+type Reason = Text where 1 <= it.char_count() <= 500
+
 // `over` is the version that the maintainer compared the proposal with.
-data Review is Json { over: Int }
+data Review is Json { over: Int, accept: List<Object> = [], reason: Reason? = none }
+
+fn Review.offered(self) -> Set<LowPair> { Set.of(@accept.filter_map(sent => as_line(sent))) }
+
+// It's none unless the object has just the fields of a report's line, including any that are null.
+fn as_line(sent: Object) -> LowPair? {
+  line = try json.try_decode<LowPair>(json.encode(sent))
+  whole = try json.try_decode<Object>(json.encode(line))
+  if Set.of(sent.keys()) == Set.of(whole.keys()) { line } else { none }
+}
+
 data Released is Json { version: Int }
 
 fn release(maintainer: Maintainer, edit tx: Tx, id: Int, review: Review) -> Created<Released> {
@@ -31,16 +50,34 @@ fn release(maintainer: Maintainer, edit tx: Tx, id: Int, review: Review) -> Crea
 
   claim before faults.approve(judged, needs) {
     any proposals.draft(_, _) returned made { identical(made, judged) }
-      and any components.all(_) returned registered { identical(needs, usage.needs_of(registered)) }
+      and any components.all(_) returned all { identical(needs, usage.needs_of(all)) }
   }
 
-  claim before history.add(_, _, number, proposal_id, saved) {
+  // Its regressions were judged on the same things, against the lines that the maintainer sent.
+  claim before exceptions.accept(asked, offered) {
+    any history.latest(_) returned loaded { identical(loaded.catalog, asked.released) }
+      and any proposals.draft(_, _) returned made { identical(made, asked.draft) }
+      and any components.all(_) returned all { identical(all, asked.components) }
+      and identical(offered, review.offered())
+  }
+
+  claim before history.add(_, by, _, _, _, recorded, reason) {
+    by.id == maintainer.id
+      and reason == review.reason
+      and any exceptions.accept(_, _) returned verdict { identical(verdict, some(recorded)) }
+  }
+
+  claim before history.add(_, _, number, proposal_id, saved, _, _) {
     number == review.over + 1
       and proposal_id == id
       and any faults.approve(_, _) returned verdict { identical(verdict, some(saved)) }
   }
 
   claim if succeeds { history.add.calls.size == 1 }
+
+  if not review.accept.is_empty() {
+    _ = error.check_field("reason", review.reason, "is needed to accept regressions")
+  }
 
   proposed = proposals.open_edits(edit tx, id)
   latest = history.latest(edit tx)
@@ -52,14 +89,28 @@ fn release(maintainer: Maintainer, edit tx: Tx, id: Int, review: Review) -> Crea
   }
 
   draft = proposals.draft(latest.catalog, proposed)
-  approved = faults.approve(draft, usage.needs_of(components.all(edit tx)))
-    else fail error.conflict(
-      "a theme would have faults, which the proposal's report lists",
-      code: "has_faults",
-    )
+  registered = components.all(edit tx)
+  approved = faults.approve(draft, usage.needs_of(registered)) else fail error.conflict(
+    "a theme would have faults, which the proposal's report lists",
+    code: "has_faults",
+  )
+
+  question = Question {
+    over: latest.version,
+    released: latest.catalog,
+    draft,
+    components: registered,
+    threshold: none,
+    window: Window { offset: 0, limit: 0 },  // Only a report uses this and the threshold.
+  }
+
+  accepted = exceptions.accept(question, review.offered()) else fail error.conflict(
+    "a pair would have a regression that wasn't accepted, which the proposal's report lists",
+    code: "has_regressions",
+  )
 
   version = latest.version + 1
-  history.add(edit tx, maintainer, version, id, approved)
+  history.add(edit tx, maintainer, version, id, approved, accepted, review.reason)
   tx.must_change(
     "update {access.proposals_to_release(maintainer)} set status = 'released' where id = {id}"
   )

@@ -114,7 +114,7 @@ test "a release can't take a token away from a component, or change its kind" {
   })
 }
 
-test "a component that's registered after the review doesn't hold a release back for its contrast" {
+test "a pair without a minimum doesn't hold a release back, even if it's registered after the review" {
   with_server(() => {
     publish(marketplace, over: 0)
     id = propose(admin(), `{"op":"set_value","token":"text","value":"{surface}"}`)

@@ -62,7 +62,10 @@ pub data LowPair {
   is_worse: Bool,
 }
 
-pub LowPair is Json { writes_null = true }
+pub LowPair is Json {
+  writes_null = true
+  is_saved = true
+}
 
 // Each list has the names of themes.
 pub data Affected {
@@ -571,6 +574,18 @@ fn add_pairs_of(
   }
 
   is_any_worse
+}
+
+// The lines that a report has for the component in this theme.
+pub fn Comparison.regressions(self, component: Component, names: Names) -> List<LowPair> {
+  claim every line: LowPair {
+    result.has(line) == line.is_true_of(:regressions, component, self, names)
+  }
+
+  var lines = Listing<LowPair> {}
+  whole = Window { offset: 0, limit: component.usage.pairs.size }
+  _ = add_pairs_of(edit lines, whole, :regressions, component, self, names)
+  lines.items
 }
 
 // Each list has an item for each component.

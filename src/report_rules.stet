@@ -156,6 +156,11 @@ pub spec fn LowPair.is_true(
     and any component in question.components { @is_true_of(filter, component, compared, names) }
 }
 
+pub spec fn Question.has_regression(self, line: LowPair) -> Bool {
+  @themes().has(line.theme)
+    and line.is_true(:regressions, self, @compare(line.theme), @draft.names())
+}
+
 pub spec fn has_pairs_of(
   lines: Listing<LowPair>,
   filter: Filter,

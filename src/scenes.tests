@@ -47,6 +47,11 @@ pub fn try_releasing(maintainer: TestClient, proposal: Int, over: Int) -> Reply 
   maintainer.post("/proposals/{proposal}/release", json.object().put("over", over).finish())
 }
 
+// `lines` is a JSON list.
+pub fn accepting(lines: Str, over: Int, reason: Str = "New brand blue") -> Text {
+  "\{\"over\":{over},\"accept\":{lines},\"reason\":{json.quote(reason)}}"
+}
+
 // Proposes the edits, and releases them over that version.
 pub fn publish(lines: Str, over: Int) {
   expect try_releasing(admin(), propose(admin(), lines), over).int_at("version") == over + 1

@@ -41,6 +41,8 @@ pub spec fn relies_on(used: Usage, need: Need) -> Bool {
   }
 }
 
+pub fn Usage.has_minimum(self) -> Bool { @pairs.any(pair => pair.minimum is not none) }
+
 pub fn Usage.needs(self) -> Set<Need> {
   claim every need: Need { result.has(need) == relies_on(self, need) }
 

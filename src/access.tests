@@ -4,7 +4,9 @@ import server/request_search
 import server/scenarios
 import server/test_db
 import ./samples { card, marketplace }
-import ./scenes { add_person, admin, propose, publish, test_keys, try_releasing, with_server }
+import ./scenes {
+  accepting, add_person, admin, propose, publish, test_keys, try_releasing, with_server,
+}
 
 with scenarios
 with Keys, KeyChecks = test_keys()
@@ -40,8 +42,11 @@ fn set_up_team(name: Str) -> Customer {
   wider = `{"op":"set_value","token":"gap","value":"20px"}`
   over = maintainer.get("/report").int_at("over")
   expect try_releasing(maintainer, propose(designer, wider), over).status() == 201
+  review = accepting("[]", over + 1)
+  expect maintainer.post("/proposals/{propose(designer, wider)}/release", review).status() == 201
   expect owner.get("/proposals/{propose(designer, other_edits)}/report").status() == 200
   expect owner.get("/releases/1/themes/dark").status() == 200
+  expect owner.get("/releases/1/exceptions").status() == 200
 
   // These two have colleagues' work to leave alone.
   other_designer = add_person("{name} sketches", :designer)

@@ -33,6 +33,30 @@ pub fn numbered(edit tx: Tx, version: Int) -> Release? {
 pub type Lines = distinct List<LowPair>
 pub Lines is Json { is_saved = true }
 
+// What a release's maintainer accepted. With no items, there's no reason and nobody accepted them.
+pub data Exceptions {
+  version: Int,
+  reason: Text? = none,
+  accepted_by: Int? = none,
+  items: json.AsText<Lines> = json.AsText(Lines([])),
+}
+
+pub Exceptions is Json { writes_null = true }
+pub Exceptions is Row
+
+pub fn latest_version(edit tx: Tx) -> Int {
+  tx.one<Int>("select version from {access.releases()} order by version desc limit 1") else 0
+}
+
+pub fn exceptions_of(edit tx: Tx, version: Int) -> Exceptions? {
+  if version == 0 { return Exceptions { version } }
+  tx.one<Exceptions>("""
+    select version, reason, exceptions as items,
+      case when reason is not null then maintainer_id end as accepted_by
+    from {access.releases()} where version = {version}
+    """)
+}
+
 pub fn add(
   edit tx: Tx,
   by: Maintainer,

@@ -12,7 +12,13 @@ with scenarios
 with Keys, KeyChecks = test_keys()
 
 data Proposed { id: Int, steps: List<Step> }
-data History { version: Int = 0, latest: Model = Model {}, open: List<Proposed> = [] }
+
+data History {
+  version: Int = 0,
+  latest: Model = Model {},
+  open: List<Proposed> = [],
+  exceptions: List<Text> = ["[]"],
+}
 
 // It's none if an edit doesn't fit, and then the reply has to say which.
 fn History.draft(self, proposed: [Step], reply: Reply) -> Draft? {
@@ -50,6 +56,7 @@ fn History.review_and_release(edit self) {
     if not draft.regressions().is_empty() { reply = @accept(proposed.id, shown, reply) }
     (@version, @latest) = (@version + 1, draft.after)
     expect reply.int_at("version") == @version
+    @exceptions.push(shown.json_at("regressions.items"))
   } else {
     expect reply.text_at("code") == "has_faults"
   }
@@ -106,6 +113,12 @@ fn History.expect_published(self) {
     expect shown.json_at("themes") == json.encode(component.themes)
   }
 
+  for version, items in @exceptions {
+    shown = admin().get("/releases/{version}/exceptions")
+    expect shown.json_at("items") == items
+    expect shown.json_at("accepted_by") == if items == "[]" { "null" } else { "1" }
+  }
+
   expect Lines.read(admin().get("/report").body) == Draft(@latest).report(none)
 }
 
@@ -153,5 +166,15 @@ test "an open proposal meets a new token under an old name" {
     :register(Uses { colors: [:c, :f] }),
     :release,
     :publish(:remove_token(:c)),
+  ])
+}
+
+test "accepted regressions outlast a rename and a restart" {
+  play([
+    :publish(:set(:c, :base, :literal(:gray))),
+    :publish(:add_theme(:junina, :natal)),
+    :publish(:set(:d, :base, :literal(:veil))),
+    :publish(:rename(:a, :f)),
+    :crash,
   ])
 }

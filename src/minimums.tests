@@ -1,9 +1,15 @@
 // A hero, a caption and a tinted chip, in base and dark.
 import json
 import keys
-import server/scenarios { Reply }
+import server/db { Schema }
+import server/scenarios { Reply, anonymous }
+import server/test_db
+import ./database
+import ./main
 import ./samples
-import ./scenes { accepting, admin, propose, publish, test_keys, try_releasing, with_server }
+import ./scenes {
+  accepting, add_person, admin, propose, publish, test_keys, try_releasing, with_server,
+}
 
 with scenarios
 with Keys, KeyChecks = test_keys()
@@ -342,4 +348,57 @@ test "accepting doesn't carry over" {
     expect outline(again, "regressions") == ["base Chip 2.76 2.79 true"]
     expect is_refused(release(4, accepting("[{paler_chip}]", over: 3)))
   })
+}
+
+// ## Exceptions
+
+fn exceptions_of(version: Str) -> Text { admin().get("/releases/{version}/exceptions").body }
+
+fn no_exceptions(version: Int) -> Text {
+  `{"version":` + "{version}" + `,"reason":null,"accepted_by":null,"items":[]}`
+}
+
+test "a release records who accepted what, and later changes leave that alone" {
+  with_three(() => {
+    caio = add_person("caio", :maintainer)
+    lines = "[{paler_chip},{paler_chip.replace("Chip", "Tag")},{paler_chip}]"
+    id = propose(admin(), paler)
+    expect caio.post("/proposals/{id}/release", accepting(lines, over: 1)).status() == 201
+    record = `{"version":2,"reason":"New brand blue","accepted_by":2,"items":[` + paler_chip + "]}"
+    expect exceptions_of("latest") == record
+
+    // With nothing to accept, the lines and the reason aren't kept.
+    expect admin().delete("/components/3").status() == 204
+    rename = propose(admin(), `{"op":"rename_token","token":"blue","to":"azul"}`)
+    expect release(rename, accepting(lines, over: 2)).status() == 201
+    expect exceptions_of("2") == record and exceptions_of("latest") == no_exceptions(3)
+
+    expect add_person("ana", :designer).get("/releases/2/exceptions").body == record
+    expect add_person("bia", :component_owner).get("/releases/2/exceptions").body == record
+    expect anonymous().get("/releases/2/exceptions").status() == 401
+  })
+}
+
+test "version 0 has no exceptions, and an unknown version isn't found" {
+  with_server(() => {
+    expect exceptions_of("0") == no_exceptions(0) and exceptions_of("latest") == no_exceptions(0)
+    for version in ["1", "-1", "newest"] {
+      expect admin().get("/releases/{version}/exceptions").status() == 404
+    }
+  })
+}
+
+test "a release that was stored before exceptions has none" {
+  test_db.run(
+    main.main,
+    database.Migrations.steps[..10],
+    inserts: [
+      `insert into proposal (author_id, title, edits, status) values (1, 'Old', '[]', 'released')`,
+      `insert into release (version, proposal_id, maintainer_id, catalog) values (1, 1, 1, '{"ids":{},"kinds":[],"themes":{"base":{"definitions":[]}},"next_id":1}')`,
+    ],
+    () => {
+      publish(brand, over: 1)
+      expect exceptions_of("1") == no_exceptions(1)
+    },
+  )
 }

@@ -1,4 +1,5 @@
-// Shows what has been released: each version's definitions, and its values in a theme.
+// Shows what has been released: each version's definitions, its values in a theme, and the
+// regressions that were accepted for it.
 import error
 import json { Json }
 import sql { Row }
@@ -10,13 +11,14 @@ import ./access { Login, Reader }
 import ./aliases
 import ./catalog { Catalog, Name, Names, TokenId }
 import ./edits { Written }
-import ./history { Release }
+import ./history { Exceptions, Release }
 import ./values { Kind, Value }
 
 pub fn add_routes(edit router: http.Router<Login>) {
   router.read("GET /releases", list_releases)
   router.query("GET /releases/:version", show_definitions)
   router.query("GET /releases/:version/themes/:theme", show_values)
+  router.query("GET /releases/:version/exceptions", show_exceptions)
 }
 
 data Summary is Json, Row {
@@ -34,6 +36,16 @@ fn list_releases(_: Reader, paging: owned.Wanted<100>) -> Page<Summary> {
 fn find_release(edit tx: Tx, version: Str) -> Release {
   if version == "latest" { return history.latest(edit tx) }
   error.found(history.numbered(edit tx, error.found(version.to_int())))
+}
+
+fn show_exceptions(_: Reader, edit tx: Tx, version: Str) -> Exceptions {
+  number = if version == "latest" {
+    history.latest_version(edit tx)
+  } else {
+    error.found(version.to_int())
+  }
+
+  error.found(history.exceptions_of(edit tx, number))
 }
 
 data ThemeView { parent: Name?, values: Map<Name, Written> }

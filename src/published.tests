@@ -60,6 +60,7 @@ test "the database refuses to change a release or reopen its proposal" {
     publish(marketplace, over: 0)
     with db.Pool = db.new_pool(), db.Db = test_db.of_scene() {
       expect db.execute("update release set catalog = '[]'") fails _
+      expect db.execute("update release set reason = 'Why', exceptions = '[1]'") fails _
       expect db.execute("delete from release") fails _
       expect db.execute("update proposal set status = 'open'") fails _
       expect db.execute("update account set name = 'root'") == 1

@@ -18,6 +18,7 @@ type Race =
   | removal_and_new_component
   | removal_and_changed_component
   | theme_removal_and_seasonal_component
+  | regression_and_new_minimum
   | one_component_name
   | shutting_out_and_new_key
 
@@ -51,6 +52,7 @@ fn run(race: Race, send: Send) {
       :removal_and_new_component => removed_or_registered(send, "POST", "/components", 201)
       :removal_and_changed_component => removed_or_registered(send, "PUT", "/components/1", 204)
       :theme_removal_and_seasonal_component => theme_removed_or_named(send)
+      :regression_and_new_minimum => harmed_or_protected(send)
       :one_component_name => only_one_gets_the_name(send)
       :shutting_out_and_new_key => stays_shut_out(send)
     }
@@ -154,6 +156,19 @@ fn theme_removed_or_named(send: Send) {
   expect (replies[0].status() == 201 and is_refused(replies[1], "unknown_theme"))
     or (is_refused(replies[0], "has_faults") and replies[1].status() == 201)
   expect admin().get("/report").int_at("faults.total") == 0
+}
+
+// The rename shows which came first, since the component asks for the old name.
+fn harmed_or_protected(send: Send) {
+  id = propose(admin(), `
+    {"op":"set_value","token":"text","value":"{surface}"}
+    {"op":"rename_token","token":"gap","to":"space"}
+    `)
+
+  held = card.replace(`"surface"}`, `"surface","minimum":4.5}`)
+  replies = send(release_call(admin(), id), admin().new_request("POST", "/components", held))
+  expect (replies[0].status() == 201 and is_refused(replies[1], "unusable_token"))
+    or (is_refused(replies[0], "has_regressions") and replies[1].status() == 201)
 }
 
 fn only_one_gets_the_name(send: Send) {

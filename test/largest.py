@@ -3,7 +3,8 @@
 
 There are 5,000 tokens in one chain of aliases, and 32 themes in one line of parents, each of which
 overrides every token. 1,000 components each list 100 pairs, colors and sizes. Names are 100 long.
-Every tenth component names all 32 themes, or with --all-themes, every one (slow/all_themes.sh).
+Each pair has a surface. Every tenth component names all 32 themes, and every sixteenth gives its
+pairs a minimum. With --all-themes, every one does both (slow/all_themes.sh).
 """
 import json
 import os
@@ -17,6 +18,8 @@ KEY = "the admin's key for this script"
 TOKENS = [f"t{i}".ljust(100, "_") for i in range(5000)]
 COLORS, SIZES = TOKENS[:4800], TOKENS[4800:]
 THEMES = ["base"] + [f"theme{i}".ljust(100, "_") for i in range(1, 32)]
+IS_ALL = "--all-themes" in sys.argv
+WITH_MINIMUMS = range(0, 1000, 1 if IS_ALL else 16)
 
 
 def call(method, path, body=None, status=200, label=None):
@@ -51,8 +54,8 @@ def propose(edits, label=None):
     return call("POST", "/proposals", {"title": "Large", "edits": edits}, 201, label)["id"]
 
 
-def release(proposal, over, status=201, label=None):
-    return call("POST", f"/proposals/{proposal}/release", {"over": over}, status, label)
+def release(proposal, over, status=201, label=None, **review):
+    return call("POST", f"/proposals/{proposal}/release", {"over": over, **review}, status, label)
 
 
 def chains(color):
@@ -63,11 +66,13 @@ def chains(color):
 
 
 def component(n):
-    colors = [COLORS[(n * 300 + i) % len(COLORS)] for i in range(300)]
-    pairs = [{"text": colors[i], "background": colors[100 + i]} for i in range(100)]
+    colors = [COLORS[(n * 300 + i) % len(COLORS)] for i in range(400)]
+    pairs = [{"text": colors[i], "background": colors[100 + i], "surface": colors[300 + i]} for i in range(100)]
+    if n in WITH_MINIMUMS:
+        pairs = [{**pair, "minimum": 20.99} for pair in pairs]
     name = f"c{n}".ljust(100, "_")
-    themes = THEMES if n % 10 == 9 or "--all-themes" in sys.argv else ["base"]
-    return {"name": name, "pairs": pairs, "colors": colors[200:], "sizes": SIZES[:100], "themes": themes}
+    themes = THEMES if n % 10 == 9 or IS_ALL else ["base"]
+    return {"name": name, "pairs": pairs, "colors": colors[200:300], "sizes": SIZES[:100], "themes": themes}
 
 
 def fill():
@@ -106,20 +111,34 @@ def try_each_route():
     report = call("GET", f"/proposals/{repaint}/report?limit=10000", label="report on changes")
     assert report["changes"]["total"] == 32 * 4800 and len(report["changes"]["items"]) == 10000
     assert report["low_contrast"]["total"] == 32 * 1000 * 100 and len(report["renames"]) == 5000
-    assert release(repaint, 32, label="release")["version"] == 33
+    assert report["regressions"]["total"] == 32 * len(WITH_MINIMUMS) * 100
+    assert release(repaint, 32, 409, "refuse regressions")["code"] == "has_regressions"
+
+    # With an opaque color, nothing gets worse, so the release has to look at every pair.
+    edits = [{**edit, "value": "#fff"} if "value" in edit else edit for edit in edits]
+    assert release(propose(edits), 32, label="release")["version"] == 33
+
+    # In the last theme, 50 pairs of 63 components can't be measured. Their lines come to almost 2 MB.
+    veil = propose([{"op": "set_value", "token": "r" + COLORS[349][1:], "theme": THEMES[-1], "value": "#0008"}])
+    lines = call("GET", f"/proposals/{veil}/report?limit=10000", label="report on regressions")["regressions"]["items"]
+    assert len(lines) == 50 * 63
+    for label, offered in [("accept all but one", lines[:-1]), ("ignore empty lines", [{}] * 666_000)]:
+        assert release(veil, 33, 409, label, accept=offered, reason="Veiled")["code"] == "has_regressions"
+    release(veil, 33, label="accept regressions", accept=lines[::-1], reason="Veiled")
+    assert call("GET", "/releases/34/exceptions", label="exceptions")["items"] == lines
 
     # Each removed theme is one fault, however many components name it.
     bare = propose([{"op": "remove_theme", "theme": t} for t in THEMES[1:]])
     report = call("GET", f"/proposals/{bare}/report", label="report on removed themes")
     assert report["faults"]["total"] == 31 and len(report["components"][999]["broken_in"]) == 31
-    assert release(bare, 33, 409)["code"] == "has_faults"
+    assert release(bare, 34, 409)["code"] == "has_faults"
 
     # With no components, every token is unused, and one proposal removes them all.
     for n in range(1000):
         call("DELETE", f"/components/{n + 1}", status=204)
     unused = call("GET", "/report", label="report on unused tokens")["unused"]
     assert len(unused) == 5000
-    release(propose([{"op": "remove_token", "token": t} for t in unused]), 33, label="remove them")
+    release(propose([{"op": "remove_token", "token": t} for t in unused]), 34, label="remove them")
 
 
 server = subprocess.Popen([os.environ["PROGRAM"]], env={**os.environ, "ADMIN_KEY": KEY})

@@ -15,17 +15,29 @@ pub fn accept(question: Question, offered: Set<LowPair>) -> Accepted? {
     every line: LowPair { accepted.lines.has(line) == question.has_regression(line) }
   }
 
-  // This saves resolving every theme twice more.
-  if not question.components.any(component => component.usage.has_minimum()) {
-    return Accepted { lines: [] }
-  }
-
+  if not question.has_minimum() { return Accepted { lines: [] } }
   names = question.draft.names()
   var lines = List<LowPair>()
-  for theme in question.themes() {
+  themes = question.themes()
+  for at, theme in themes {
+    invariant every line in lines { offered.has(line) }
+    invariant every line: LowPair {
+      lines.has(line) == (themes[..at].has(line.theme) and question.has_regression(line))
+    }
+
     compared = question.compare(theme)
-    for component in question.components {
+    spec earlier = lines
+    for i, component in question.components {
+      invariant every line in lines { offered.has(line) }
+      invariant every line: LowPair {
+        lines.has(line)
+          == (earlier.has(line) or any done in question.components[..i] {
+            line.is_true_of(:regressions, done, compared, names)
+          })
+      }
+
       found = compared.regressions(component, names)
+      prove every line in found { question.has_regression(line) }
       if not found.all(line => offered.has(line)) { return none }
       lines.append(found)
     }

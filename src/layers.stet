@@ -85,6 +85,7 @@ pub spec fn first_known(themes: Themes, known: Themes, theme: Name, levels: Int)
 
 pub fn nearest_known(themes: Themes, known: Themes, theme: Name) -> Name? {
   claim result == first_known(themes, known, theme, themes.size)
+  claim if known.has(theme) { (result else theme) == theme }
 
   var at = theme
   for passed in 0..themes.size {

@@ -111,15 +111,9 @@ fn Filter.bar(self, pair: Pair) -> Ratio? {
   }
 }
 
-// The released theme that gives pairs their "before".
+// The released theme that gives pairs their "before". For a new theme it's the nearest released
+// ancestor, so that it isn't blamed for the low pairs that it inherits.
 pub data Baseline { values: Resolved, lineage: Set<Name> }
-
-// A new theme isn't blamed for the low pairs that it inherits.
-fn Question.baseline_theme(self, theme: Name) -> Name {
-  claim if @released.themes.has(theme) { result == theme }
-
-  layers.nearest_known(@draft.themes, @released.themes, theme) else theme
-}
 
 // One theme, before and after. A theme that doesn't exist on one side has no values there, and
 // a component has none on a side whose lineage has none of its themes.
@@ -146,7 +140,7 @@ pub fn Question.compare(self, theme: Name) -> Comparison {
   claim identical(result.baseline.lineage, layers.lineage(@released.themes, @baseline_theme(theme)))
 
   (before, after) = (aliases.resolve(@released, theme), aliases.resolve(@draft, theme))
-  source = @baseline_theme(theme)
+  source = layers.nearest_known(@draft.themes, @released.themes, theme) else theme
   baseline = Baseline {
     values: if source == theme { before } else { aliases.resolve(@released, source) },
     lineage: layers.lineage(@released.themes, source),
@@ -194,6 +188,11 @@ pub fn Question.themes(self) -> List<Name> {
   all.keys().sorted()
 }
 
+// Without one there are no regressions, so the themes needn't be resolved again to look for them.
+pub fn Question.has_minimum(self) -> Bool {
+  @components.any(component => component.usage.pairs.any(pair => pair.minimum is not none))
+}
+
 // A theme that the draft removes has one fault if a component names it, and otherwise none.
 pub fn Question.faults_in(self, compared: Comparison, needs: Needs) -> Set<Fault> {
   claim result.is_empty()
@@ -235,6 +234,7 @@ pub fn make(question: Question) -> Report {
     (result.faults.total == 0) == (approved is not none)
   }
 
+  claim result.regressions == regressions(question)
   claim are_the_renames(result.renames, question.released, named)
   claim are_the_names(result.unused, findings.unused(question.draft, needed.anywhere()), named)
 
@@ -260,14 +260,6 @@ pub fn make(question: Question) -> Report {
       question.compare(theme),
       named,
     )
-  }
-
-  claim every line in result.regressions.items {
-    line.is_true(:regressions, question, question.compare(line.theme), named)
-  }
-
-  claim every theme in question.themes() {
-    hides_no_pair(result.regressions, :regressions, question, question.compare(theme), named)
   }
 
   claim every line in result.faults.items {
@@ -342,15 +334,7 @@ pub fn make(question: Question) -> Report {
       hides_no_pair(report.low_contrast, low, question, question.compare(done), names)
     }
 
-    invariant every line in report.regressions.items {
-      line.is_true(:regressions, question, question.compare(line.theme), names)
-    }
-
-    invariant every done in themes[..at] {
-      hides_no_pair(report.regressions, :regressions, question, question.compare(done), names)
-    }
-
-    // As with the lists above, the lines so far are true, and the themes so far hide none.
+    // As with the two lists above, the lines so far are true, and the themes so far hide none.
     invariant every line in report.faults.items {
       line.is_true(question.faults_in(question.compare(line.theme), needs), names)
     }
@@ -374,10 +358,10 @@ pub fn make(question: Question) -> Report {
     compared = question.compare(theme)
     found = question.faults_in(compared, needs)
     proof breaking_is_a_fault(question, compared, needs, found)
+    proof counts_of_theme(question, theme, compared, needs, found)
     report.add_faults(theme, found, names, window)
     report.add_changes(compared, names, window)
     is_unreadable = add_pairs(edit report.low_contrast, low, question, compared, names)
-    _ = add_pairs(edit report.regressions, :regressions, question, compared, names)
     spec earlier = affected
     add_effects(
       edit affected,
@@ -410,9 +394,38 @@ pub fn make(question: Question) -> Report {
         faults.is_sound(draft, theme, aliases.resolve(draft, theme), needs.in_theme(draft, theme))
       })
 
+  report.regressions = regressions(question)
   report.is_releasable = report.faults.total == 0 and report.regressions.total == 0
   report.components = affected.filter(component => not component.is_untouched())
   report
+}
+
+fn regressions(question: Question) -> Listing<LowPair> {
+  claim result.fills(question.window)
+  claim result.total == question.themes().sum(theme => question.count_pairs(:regressions, theme))
+  claim every line in result.items { question.has_regression(line) }
+  claim if result.is_whole() {
+    every line: LowPair {
+      if question.has_regression(line) { result.items.has(line) }
+    }
+  }
+
+  var lines = Listing<LowPair> {}
+  if not question.has_minimum() { return lines }
+  (themes, names) = (question.themes(), question.draft.names())
+  for at, theme in themes {
+    invariant lines.fills(question.window)
+    invariant lines.total == themes[..at].sum(done => question.count_pairs(:regressions, done))
+    invariant every line in lines.items { question.has_regression(line) }
+    invariant every done in themes[..at] {
+      hides_no_pair(lines, :regressions, question, question.compare(done), names)
+    }
+
+    compared = question.compare(theme)
+    _ = add_pairs(edit lines, :regressions, question, compared, names)
+  }
+
+  lines
 }
 
 fn names_of(tokens: Set<TokenId>, names: Names) -> List<Name> {
@@ -491,7 +504,11 @@ fn add_pairs(
   }
 
   claim hides_no_pair(lines, filter, question, compared, names)
-  claim lines.total == old lines.total + filter.count(question, compared)
+  claim lines.total
+    == old lines.total + filter.count(
+      question, compared.after, compared.lineage_after, compared.baseline.values,
+      compared.baseline.lineage,
+    )
   claim result.size == question.components.size
   claim every i, component in question.components {
     result[i] == filter.lists_worse(component, compared)
@@ -526,7 +543,11 @@ fn add_pairs_of(
   }
 
   claim has_pairs_of(lines, filter, component, compared, names)
-  claim lines.total == old lines.total + filter.count_of(component, compared)
+  claim lines.total
+    == old lines.total + filter.count_of(
+      component, compared.after, compared.lineage_after, compared.baseline.values,
+      compared.baseline.lineage,
+    )
   claim result == filter.lists_worse(component, compared)
 
   if not compared.shows_after(component) { return false }

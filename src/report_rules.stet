@@ -2,10 +2,7 @@
 part of report
 
 pub spec fn Report.fills(self, window: Window) -> Bool {
-  @faults.fills(window)
-    and @changes.fills(window)
-    and @low_contrast.fills(window)
-    and @regressions.fills(window)
+  @faults.fills(window) and @changes.fills(window) and @low_contrast.fills(window)
 }
 
 // True if each total is the number of lines in those themes, whatever the window is.
@@ -14,7 +11,6 @@ pub spec fn Report.counts(self, question: Question, themes: [Name], needs: Needs
     and @changes.total == themes.sum(theme => question.count_changes(theme))
     and @low_contrast.total
       == themes.sum(theme => question.count_pairs(:low(question.threshold), theme))
-    and @regressions.total == themes.sum(theme => question.count_pairs(:regressions, theme))
 }
 
 pub spec fn are_the_names(lines: [Name], tokens: Set<TokenId>, names: Names) -> Bool {
@@ -69,6 +65,10 @@ pub spec fn hides_no_change(lines: Listing<Change>, compared: Comparison, names:
 
 // ## Low contrast and regressions
 
+pub spec fn Question.baseline_theme(self, theme: Name) -> Name {
+  layers.nearest_known(@draft.themes, @released.themes, theme) else theme
+}
+
 pub spec fn Baseline.measure(self, component: Component, pair: Pair) -> findings.Measured? {
   if component.usage.themes.has_any(@lineage) { findings.measure(@values, pair) } else { none }
 }
@@ -102,35 +102,73 @@ pub spec fn Comparison.worsens(self, component: Component, pair: Pair) -> Bool {
     and findings.is_worse(@baseline.measure(component, pair), after)
 }
 
-pub spec fn Comparison.ends_below(self, pair: Pair, bar: Ratio) -> Bool {
-  findings.low_contrast(@after, pair, bar) is not none
-}
-
-pub spec fn Filter.lists(self, component: Component, pair: Pair, compared: Comparison) -> Bool {
-  compared.shows_after(component) and match self {
-    :low(threshold) => compared.ends_below(pair, threshold else pair.minimum else 4.5)
+// True if the pair belongs on the list, in a theme where its component appears.
+pub spec fn Filter.takes(
+  self,
+  pair: Pair,
+  after: Resolved,
+  before: Resolved,
+  was_shown: Bool,
+) -> Bool {
+  match self {
+    :low(threshold) =>
+      findings.low_contrast(after, pair, threshold else pair.minimum else 4.5) is not none
     :regressions => pair.minimum is some(minimum)
-      and compared.ends_below(pair, minimum)
-      and compared.worsens(component, pair)
+      and findings.low_contrast(after, pair, minimum) is some(now)
+      and (not was_shown or findings.is_worse(findings.measure(before, pair), now))
   }
 }
 
+pub spec fn Filter.lists(self, component: Component, pair: Pair, compared: Comparison) -> Bool {
+  was_shown = component.usage.themes.has_any(compared.baseline.lineage)
+  compared.shows_after(component)
+    and @takes(pair, compared.after, compared.baseline.values, was_shown)
+}
+
 pub spec fn Filter.lists_worse(self, component: Component, compared: Comparison) -> Bool {
+  opaque
+
   any pair in component.usage.pairs {
     @lists(component, pair, compared) and compared.worsens(component, pair)
   }
 }
 
-pub spec fn Filter.count_of(self, component: Component, compared: Comparison) -> Int {
-  component.usage.pairs.keys().count(pair => @lists(component, pair, compared))
+// These take a comparison's parts, since `compare` isn't known to return inside a sum.
+pub spec fn Filter.count_of(
+  self,
+  component: Component,
+  after: Resolved,
+  lineage_after: Set<Name>,
+  before: Resolved,
+  lineage_before: Set<Name>,
+) -> Int {
+  if not component.usage.themes.has_any(lineage_after) { return 0 }
+  was_shown = component.usage.themes.has_any(lineage_before)
+  component.usage.pairs.keys().count(pair => @takes(pair, after, before, was_shown))
 }
 
-pub spec fn Filter.count(self, question: Question, compared: Comparison) -> Int {
-  question.components.sum(component => @count_of(component, compared))
+pub spec fn Filter.count(
+  self,
+  question: Question,
+  after: Resolved,
+  lineage_after: Set<Name>,
+  before: Resolved,
+  lineage_before: Set<Name>,
+) -> Int {
+  question.components.sum(
+    component => @count_of(component, after, lineage_after, before, lineage_before)
+  )
 }
 
 pub spec fn Question.count_pairs(self, filter: Filter, theme: Name) -> Int {
-  filter.count(self, @compare(theme))
+  source = @baseline_theme(theme)
+  filter.count(
+    self,
+    aliases.resolve(@draft, theme),
+    layers.lineage(@draft.themes, theme),
+    aliases.resolve(@released, source),
+    layers.lineage(@released.themes, source),
+  )
 }
 
 pub spec fn LowPair.is_true_of(
@@ -140,6 +178,8 @@ pub spec fn LowPair.is_true_of(
   compared: Comparison,
   names: Names,
 ) -> Bool {
+  opaque
+
   any pair in component.usage.pairs {
     filter.lists(component, pair, compared) and @describes(component, pair, compared, names)
   }

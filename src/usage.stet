@@ -15,6 +15,10 @@ pub data Pair {
   minimum: Ratio? = none,
 }
 
+pub spec fn Pair.has(self, token: TokenId) -> Bool {
+  @text == token or @background == token or @surface == token
+}
+
 pub type NamedThemes = Set<Name> where not it.is_empty()
 
 pub data Usage {
@@ -34,27 +38,49 @@ pub spec fn appears(used: Usage, catalog: Catalog, theme: Name) -> Bool {
 
 pub spec fn relies_on(used: Usage, need: Need) -> Bool {
   match need.kind {
-    :color => used.colors.has(need.token) or any pair in used.pairs {
-      pair.text == need.token or pair.background == need.token or pair.surface == need.token
-    }
+    :color => used.colors.has(need.token) or any pair in used.pairs { pair.has(need.token) }
     :size => used.sizes.has(need.token)
   }
 }
-
-pub fn Usage.has_minimum(self) -> Bool { @pairs.any(pair => pair.minimum is not none) }
 
 pub fn Usage.needs(self) -> Set<Need> {
   claim every need: Need { result.has(need) == relies_on(self, need) }
 
   var needs = Set<Need>()
   for pair in @pairs {
+    invariant every need: Need {
+      needs.has(need)
+        == (need.kind is :color
+          and any done in @pairs { not _rest.has(done) and done.has(need.token) })
+    }
+
     needs.add(Need { token: pair.text, kind: :color })
     needs.add(Need { token: pair.background, kind: :color })
     if pair.surface is some(token) { needs.add(Need { token, kind: :color }) }
   }
 
-  for token in @colors { needs.add(Need { token, kind: :color }) }
-  for token in @sizes { needs.add(Need { token, kind: :size }) }
+  spec of_pairs = needs
+  for token in @colors {
+    invariant every need: Need {
+      needs.has(need)
+        == (of_pairs.has(need)
+          or (need.kind is :color and @colors.has(need.token) and not _rest.has(need.token)))
+    }
+
+    needs.add(Need { token, kind: :color })
+  }
+
+  spec of_colors = needs
+  for token in @sizes {
+    invariant every need: Need {
+      needs.has(need)
+        == (of_colors.has(need)
+          or (need.kind is :size and @sizes.has(need.token) and not _rest.has(need.token)))
+    }
+
+    needs.add(Need { token, kind: :size })
+  }
+
   needs
 }
 

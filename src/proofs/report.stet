@@ -13,3 +13,22 @@ proof fn breaking_is_a_fault(
     if question.breaks(component, compared) { not found.is_empty() }
   }
 }
+
+proof fn counts_of_theme(
+  question: Question,
+  theme: Name,
+  compared: Comparison,
+  needs: Needs,
+  found: Set<Fault>,
+) {
+  require identical(compared, question.compare(theme))
+  require identical(found, question.faults_in(compared, needs))
+  claim question.count_faults(theme, needs) == found.size
+  claim question.count_changes(theme) == compared.changed.size
+  claim every filter: Filter {
+    question.count_pairs(filter, theme) == filter.count(
+      question, compared.after, compared.lineage_after, compared.baseline.values,
+      compared.baseline.lineage,
+    )
+  }
+}

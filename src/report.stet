@@ -120,11 +120,11 @@ pub data Baseline { values: Resolved, lineage: Set<Name> }
 pub type Comparison {
   theme: Name,
   before: Resolved,
-  after: Resolved,
+  pub readonly after: Resolved,
   changed: Set<TokenId>,
   lineage_before: Set<Name>,
   lineage_after: Set<Name>,
-  baseline: Baseline,
+  pub readonly baseline: Baseline,
 }
   claim every token: TokenId {
     @changed.has(token) == findings.differs(@before, @after, token)

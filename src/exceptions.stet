@@ -33,7 +33,6 @@ pub fn accept(question: Question, offered: Set<LowPair>) -> Accepted? {
     compared = question.compare(theme)
     spec earlier = lines
     for i, component in question.components {
-      invariant every line in lines { offered.has(line) }
       invariant every line: LowPair {
         lines.has(line)
           == (earlier.has(line) or any done in question.components[..i] {

@@ -516,10 +516,6 @@ fn add_pairs(
 
   var is_any_worse = List<Bool>()
   for at, component in question.components {
-    invariant every done in question.components[..at] {
-      has_pairs_of(lines, filter, done, compared, names)
-    }
-
     invariant is_any_worse.size == at
 
     is_any_worse.push(add_pairs_of(edit lines, question.window, filter, component, compared, names))

@@ -1,8 +1,8 @@
 # Notes
 
 ## Open questions about the spec
-- **Is a pair worse if it couldn't be measured before, and now can be but is below its minimum?** Taken as yes, which is what `is_worse` has always said, since nothing shows that it's no worse. So it's a regression, with a null `ratio_before`.
-- **What if a release's regressions don't fit in 2 MB?** Then it can't be accepted, and the proposal has to be split or the minimums lowered. That's about 12,000 lines with short names, and 3,000 with the longest.
+- **Does a component follow a theme that's renamed?** The ticket doesn't mention components. Taken as yes, as it follows a token. Otherwise no seasonal component's theme could be renamed (rule 10), or the component would silently move to whichever theme took the old name.
+- **May a theme be renamed to a name that no theme has, but that one still gives as its parent?** That happens after the parent is removed, or before it's added. The ticket doesn't list it as a refusal, but the child would start to inherit other values (rule 15), so it gets `edit_refused`. Move the child first.
 
 ## Rules that must always hold
 1. I get the value that my theme asks for: every step of an alias is looked up in my theme first, and then through its parents.
@@ -19,6 +19,8 @@
 12. No release makes my pair worse and leaves it below its minimum, unless a maintainer accepted that very line, and the release records it.
 13. A report's `regressions` are exactly what its release would need accepted, if nothing changes in between.
 14. A pair that's already low never stops a release that doesn't make it worse.
+15. Renaming a theme changes no resolved value, in it or in any other theme, and my component appears in the same themes as it did.
+16. A proposal that renames no theme has an empty `theme_renames`, and each theme is compared with the released one of its name.
 
 ## Other rules
 - A component appears in each theme that it names, and in every theme that inherits from one. One that names `base` appears in every theme, even where a proposal breaks a theme's parents.
@@ -29,16 +31,21 @@
 - A pair is low below the `?threshold=` of whoever asks for a report, or else below its own minimum, or else below 4.5. The report's `threshold` is 4.5 if none was given.
 - A pair's surface is one of its colors even where an opaque background hides it. So it has to be a color there, and a pair that can't be measured is worse if its surface changes.
 - A regression is a pair with a minimum that's worse, and ends below that minimum or can't be measured. It stops a release unless the maintainer accepts its line. Other low contrast is only reported.
+- A pair that couldn't be measured, and now can be but is below its minimum, is a regression, with a null `ratio_before`.
+- Regressions that don't fit in a request of 2 MB can't be accepted. The proposal has to be split, or the minimums lowered.
 - Ratios are compared after they're rounded down, so a fall from 3.839 to 3.831 isn't worse.
 - An object in `accept` that lacks one of a line's fields, even a null one, or has any other field or value, accepts nothing and is ignored. A `reason` is kept only if the release has regressions.
 - Only another release makes a review stale. A component that's registered or changed after the report was read is protected from faults and regressions, but the release can make a pair unreadable if it has no minimum.
-- An open proposal doesn't follow a rename. Its edits go by names, and apply to the latest release. If a name has since gone to another token, they edit that one, and the report shows it.
+- An open proposal doesn't follow a rename. Its edits go by names, and apply to the latest release. If a name has since gone to another token or theme, they edit that one, and the report shows it.
 - Components' names are compared byte for byte, so a trailing space, or the `ã` of `Botão` typed as two characters, makes another name.
 - Accounts have no quotas. Nothing limits how many proposals one stores or reports one asks for, and one owner can take all 1,000 components.
 - A token may have a value in some themes only, such as a seasonal color. It's then left out of the others, and no alias or component may need it there.
 - A token can't be renamed to a name that the same proposal has removed, or has pointed an alias at while no token had it. Whatever referred to that name would silently get the renamed token.
 - A token that's removed and added again in one proposal is the same token to aliases and components. That's how to change its kind.
-- A theme that's removed and added again in one proposal is the same theme to components, though it has lost its own values.
+- A theme that's removed and added again in one proposal is the same theme to components, though it has lost its own values. It has to be added under the name that it was removed by.
+- A theme may be renamed to a name that the same proposal has removed, and is still a different theme from the removed one. A component that names the removed one gets `missing_theme`. Both are listed under that name, with the removed one's changes first.
+- A theme that's renamed and then removed isn't in `theme_renames`, and is listed under its released name.
+- A release that renames a theme renames it in every component too. Earlier releases' exceptions keep the old name.
 - If two proposals set the same value, the later release wins, and its report shows that.
 - A theme that's added or removed has no values on the other side, so all of its tokens count as changed.
 - In a new theme, a pair's "before" comes from the nearest ancestor, by the proposal's parents, that the release has. A parent that the proposal removes isn't one. With no such ancestor, or if the component didn't appear there, it has no "before" and counts as worse.

@@ -18,6 +18,7 @@ const other_edits: Str = `
   {"op":"set_parent","theme":"natal","parent":"base"}
   {"op":"remove_theme","theme":"dark"}
   {"op":"add_theme","theme":"junina"}
+  {"op":"rename_theme","theme":"junina","to":"arraia"}
   {"op":"add_token","token":"corn","kind":"color","value":"#fc0"}
   `
 

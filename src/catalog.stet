@@ -117,11 +117,36 @@ pub spec fn reuses_no_id(before: Catalog, after: Catalog) -> Bool {
   }
 }
 
+// ## Rules about renaming a theme
+
+pub spec fn renamed(name: Name, from: Name, to: Name) -> Name {
+  if name == from { to } else { name }
+}
+
+// Each theme keeps its own values and its parent, and `from` is called `to` wherever it's named.
+pub spec fn renames_theme(before: Catalog, after: Catalog, from: Name, to: Name) -> Bool {
+  not after.themes.has(from) and after.themes.size == before.themes.size and every name: Name {
+    if name != to {
+      after.themes.has(renamed(name, from, to)) == before.themes.has(name)
+        and if before.parent(name) is some(parent) {
+          after.parent(renamed(name, from, to)) == renamed(parent, from, to)
+        } else {
+          after.parent(renamed(name, from, to)) is none
+        }
+        and every token: TokenId {
+          after.definition(renamed(name, from, to), token) == before.definition(name, token)
+        }
+    }
+  }
+}
+
 pub table Refusal | reason: error.Sentence {
   unknown_token   | "there's no token of that name"
   unknown_theme   | "there's no theme of that name"
   name_taken      | "that name is taken"
   base_is_fixed   | "the base theme can't be removed or given a parent"
+  base_keeps_name | "the base theme can't be renamed"
+  name_is_awaited | "a theme's missing parent has that name"
   too_many_tokens | "there can't be more than 5,000 tokens"
   too_many_themes | "there can't be more than 32 themes"
 }
@@ -244,6 +269,20 @@ pub fn Catalog.set_parent(edit self, name: Name, parent: Name) {
   if name == base { fail Refusal.base_is_fixed }
   edit theme = @themes.get(name) else fail Refusal.unknown_theme
   theme.parent = parent
+}
+
+// A missing parent's name is refused too, since its children would start to inherit from this
+// theme.
+pub fn Catalog.rename_theme(edit self, from: Name, to: Name) {
+  if from == base { fail Refusal.base_keeps_name }
+  if not @themes.has(from) { fail Refusal.unknown_theme }
+  if @themes.has(to) { fail Refusal.name_taken }
+  if @themes.any((_, theme) => theme.parent == to) { fail Refusal.name_is_awaited }
+
+  @themes[to] = @themes.swap_remove(from) else panic("it was just found")
+  for _, edit theme in @themes {
+    if theme.parent == from { theme.parent = to }
+  }
 }
 
 pub fn Catalog.remove_theme(edit self, name: Name) {

@@ -19,6 +19,11 @@ spec fn Edit.refusal(self, draft: Catalog) -> Refusal? {
     :set_parent(place) if not draft.themes.has(place.theme) => :unknown_theme
     :remove_theme(remove) if remove.theme == base => :base_is_fixed
     :remove_theme(remove) if not draft.themes.has(remove.theme) => :unknown_theme
+    :rename_theme(rename) if rename.theme == base => :base_keeps_name
+    :rename_theme(rename) if not draft.themes.has(rename.theme) => :unknown_theme
+    :rename_theme(rename) if draft.themes.has(rename.to) => :name_taken
+    :rename_theme(rename) if any child: Name { draft.parent(child) == rename.to } =>
+      :name_is_awaited
     else => none
   }
 }
@@ -41,6 +46,7 @@ spec fn Edit.is_made(self, before: Catalog, after: Catalog) -> Bool {
     :unset_value(unset) => says(after, unset.token, unset.theme, none)
     :add_theme(place) | :set_parent(place) => after.parent(place.theme) == place.parent
     :remove_theme(remove) => not after.themes.has(remove.theme)
+    :rename_theme(rename) => catalog.renames_theme(before, after, rename.theme, rename.to)
   }
 }
 
@@ -96,9 +102,14 @@ pub spec fn leaves_other_themes(edits: [Edit], before: Catalog, after: Catalog) 
   every theme: Name {
     if every one in edits { not one.is_about_theme(theme) } {
       after.themes.has(theme) == before.themes.has(theme)
-        and after.parent(theme) == before.parent(theme)
+        and (after.parent(theme) == before.parent(theme)
+          or (before.parent(theme) is some(parent) and any one in edits { one.renames(parent) }))
     }
   }
+}
+
+pub spec fn Edit.renames(self, theme: Name) -> Bool {
+  self is :rename_theme(rename) and rename.theme == theme
 }
 
 pub spec fn Edit.is_about_token(self, name: Name) -> Bool {
@@ -115,6 +126,7 @@ pub spec fn Edit.is_about_value(self, token: Name, theme: Name) -> Bool {
     :set_value(set) => set.token == token and set.theme == theme
     :unset_value(unset) => unset.token == token and unset.theme == theme
     :remove_theme(remove) => remove.theme == theme
+    :rename_theme(rename) => rename.theme == theme or rename.to == theme
     else => false
   }
 }
@@ -123,6 +135,7 @@ pub spec fn Edit.is_about_theme(self, name: Name) -> Bool {
   match self {
     :add_theme(place) | :set_parent(place) => place.theme == name
     :remove_theme(remove) => remove.theme == name
+    :rename_theme(rename) => rename.theme == name or rename.to == name
     else => false
   }
 }

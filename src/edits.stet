@@ -42,6 +42,7 @@ pub data RemoveToken { token: Name }
 pub data SetValue { token: Name, theme: Name = base, value: Written }
 pub data UnsetValue { token: Name, theme: Name = base }
 pub data PlaceTheme { theme: Name, parent: Name = base }
+pub data RenameTheme { theme: Name, to: Name }
 pub data RemoveTheme { theme: Name }
 
 // The access test tries each case after one of the first. If that were `add_token`, it would make
@@ -55,6 +56,7 @@ pub type Edit =
   | add_theme(PlaceTheme)
   | set_parent(PlaceTheme)
   | remove_theme(RemoveTheme)
+  | rename_theme(RenameTheme)
 
 pub Edit is Json { tag = :member("op") }
 
@@ -114,6 +116,7 @@ fn apply_one(edit draft: Catalog, one: Edit) {
     :add_theme(place) => draft.add_theme(place.theme, place.parent)
     :set_parent(place) => draft.set_parent(place.theme, place.parent)
     :remove_theme(remove) => draft.remove_theme(remove.theme)
+    :rename_theme(rename) => draft.rename_theme(rename.theme, rename.to)
   }
 }
 

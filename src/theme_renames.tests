@@ -1,0 +1,119 @@
+// natal becomes festas. Its parent is base, and its child is noite.
+import keys
+import server/scenarios { Reply }
+import ./scenes { admin, propose, publish, test_keys, try_proposing, with_server }
+
+with scenarios
+with Keys, KeyChecks = test_keys()
+
+const christmas: Str = `
+  {"op":"add_token","token":"text","kind":"color","value":"#1a1a1a"}
+  {"op":"add_token","token":"page","kind":"color","value":"#fff"}
+  {"op":"add_token","token":"accent","kind":"color","value":"{text}"}
+  {"op":"add_theme","theme":"natal"}
+  {"op":"set_value","token":"accent","theme":"natal","value":"#c00"}
+  {"op":"add_theme","theme":"noite","parent":"natal"}
+  {"op":"set_value","token":"text","theme":"noite","value":"#fff"}
+  {"op":"set_value","token":"page","theme":"noite","value":"#000"}
+  `
+
+fn with_christmas(scene: fn()) {
+  with_server(() => {
+    publish(christmas, over: 0)
+    scene()
+  })
+}
+
+fn rename(theme: Str, to: Str) -> Text {
+  "\{\"op\":\"rename_theme\",\"theme\":\"{theme}\",\"to\":\"{to}\"}\n"
+}
+
+fn add(theme: Str, parent: Str = "base") -> Text {
+  "\{\"op\":\"add_theme\",\"theme\":\"{theme}\",\"parent\":\"{parent}\"}\n"
+}
+
+fn remove(theme: Str) -> Text { "\{\"op\":\"remove_theme\",\"theme\":\"{theme}\"}\n" }
+
+fn set_accent(theme: Str, value: Str) -> Text {
+  "\{\"op\":\"set_value\",\"token\":\"accent\",\"theme\":\"{theme}\",\"value\":\"{value}\"}\n"
+}
+
+fn accent_in(theme: Str, version: Str = "latest") -> Text {
+  admin().get("/releases/{version}/themes/{theme}").text_at("values.accent")
+}
+
+fn is_refused(reply: Reply, edit_at: Int) -> Bool {
+  reply.status() == 409
+    and reply.text_at("code") == "edit_refused"
+    and reply.text_at("field") == "edits[{edit_at}]"
+}
+
+// ## The edit
+
+test "a renamed theme is served under its new name, and earlier releases keep the old one" {
+  with_christmas(() => {
+    earlier = admin().get("/releases/1").json_at("themes")
+    publish(rename("natal", "festas"), over: 1)
+    expect admin().get("/proposals/2").json_at("edits")
+      == `[{"op":"rename_theme","theme":"natal","to":"festas"}]`
+
+    latest = admin().get("/releases/latest")
+    expect latest.json_at("themes") == earlier.replace("natal", "festas")
+    expect latest.text_at("themes.noite.parent") == "festas"
+    expect accent_in("festas") == "#cc0000" and accent_in("noite") == "#cc0000"
+    expect admin().get("/releases/latest/themes/natal").status() == 404
+    expect accent_in("natal", version: "1") == "#cc0000"
+    expect admin().get("/releases/1/themes/festas").status() == 404
+  })
+}
+
+test "later edits use the new name, and may give the old one to another theme" {
+  with_christmas(() => {
+    stale = rename("natal", "festas") + set_accent("natal", "#080")
+    expect is_refused(try_proposing(admin(), stale), 1)
+
+    publish(rename("natal", "natal-2026") + add("natal"), over: 1)
+    expect accent_in("natal") == "#1a1a1a"
+    expect accent_in("natal-2026") == "#cc0000" and accent_in("noite") == "#cc0000"
+  })
+}
+
+test "base and unknown themes can't be renamed, and the new name has to be free and well formed" {
+  with_christmas(() => {
+    for (theme, to) in [
+      ("base", "festas"),
+      ("verao", "festas"),
+      ("natal", "noite"),
+      ("natal", "base"),
+      ("natal", "natal"),
+    ] {
+      expect is_refused(try_proposing(admin(), rename(theme, to)), 0)
+    }
+
+    for line in [rename("natal", "a b"), `{"op":"rename_theme","theme":"natal"}`] {
+      reply = try_proposing(admin(), line)
+      expect reply.status() == 400 and reply.text_at("field") == "edits[0].to"
+    }
+  })
+}
+
+test "a theme can't take the name of a missing parent, whose children would get its values" {
+  with_christmas(() => {
+    expect is_refused(try_proposing(admin(), add("eve", "festas") + rename("natal", "festas")), 1)
+    orphaning = remove("natal") + add("verao")
+    expect is_refused(try_proposing(admin(), orphaning + rename("verao", "natal")), 2)
+    expect is_refused(try_proposing(admin(), orphaning + rename("noite", "natal")), 2)
+
+    moving = `{"op":"set_parent","theme":"noite","parent":"verao"}` + "\n"
+    publish(orphaning + moving + rename("verao", "natal"), over: 1)
+    expect admin().get("/releases/latest").text_at("themes.noite.parent") == "natal"
+  })
+}
+
+test "an open proposal doesn't follow a renamed theme" {
+  with_christmas(() => {
+    waiting = propose(admin(), set_accent("natal", "#080"))
+    publish(rename("natal", "festas"), over: 1)
+    expect is_refused(admin().get("/proposals/{waiting}/report"), 0)
+  })
+}

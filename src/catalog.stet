@@ -38,6 +38,9 @@ pub type Catalog {
   pub readonly kinds: Map<TokenId, Kind>,  // The tokens that exist.
   pub readonly themes: Map<Name, Theme>,
   next_id: Int,
+
+  // Each name that a draft has renamed a theme to or from, for `former_name`. A release has none.
+  pub readonly former_names: Map<Name, Name?> = Map(),
 }
   // As a claim on the type itself, this would be tested at each load, in quadratic time.
   claim every method except [forget_reserved] {
@@ -259,6 +262,21 @@ pub fn Catalog.define(edit self, token: Name, theme: Name, definition: Definitio
 
 // ## Themes
 
+// What a theme of that name was called before the draft's renames. It's none if a rename has freed
+// the name, since a theme that's added under it is another one.
+pub fn Catalog.former_name(self, theme: Name) -> Name? {
+  if @former_names.get(theme) is some(former) { former } else { theme }
+}
+
+// True if the theme that had that name before the draft's renames is still there, under any name.
+pub fn Catalog.keeps_theme(self, former: Name) -> Bool {
+  claim result == any theme: Name { @themes.has(theme) and @former_name(theme) == former }
+
+  @themes.any((theme, _) => @former_name(theme) == former)
+}
+
+pub fn Catalog.forget_former_names(edit self) { @former_names.clear() }
+
 pub fn Catalog.add_theme(edit self, name: Name, parent: Name) {
   if @themes.has(name) { fail Refusal.name_taken }
   if @themes.size >= max_themes { fail Refusal.too_many_themes }
@@ -283,6 +301,9 @@ pub fn Catalog.rename_theme(edit self, from: Name, to: Name) {
   for _, edit theme in @themes {
     if theme.parent == from { theme.parent = to }
   }
+
+  @former_names[to] = @former_name(from)
+  @former_names[from] = none
 }
 
 pub fn Catalog.remove_theme(edit self, name: Name) {

@@ -51,13 +51,14 @@ pub fn accept(question: Question, offered: Set<LowPair>) -> Accepted? {
 }
 
 // If a pair ends below both its minimum and the ratio that it had, or can no longer be measured,
-// then its line was offered, and the release records it.
+// then its line was offered, and the release records it. `former` is the theme's released name.
 pub proof fn no_harm_goes_unrecorded(
   question: Question,
   offered: Set<LowPair>,
   component: Component,
   pair: Pair,
   theme: Name,
+  former: Name,
   had: Ratio,
   minimum: Ratio,
 ) {
@@ -71,9 +72,10 @@ pub proof fn no_harm_goes_unrecorded(
   require names.has(pair.text),
     names.has(pair.background),
     if pair.surface is some(token) { names.has(token) }
-  require usage.appears(component.usage, question.released, theme),
+  require question.draft.former_name(theme) == former
+  require usage.appears(component.usage, question.released, former),
     usage.appears(component.usage, question.draft, theme)
-  require findings.measure(aliases.resolve(question.released, theme), pair)?.ratio == had
+  require findings.measure(aliases.resolve(question.released, former), pair)?.ratio == had
   require findings.measure(aliases.resolve(question.draft, theme), pair) is some(now)
     and not (now.ratio is some(has) and (has >= had or has >= minimum))
 
@@ -98,7 +100,7 @@ pub proof fn no_harm_goes_unrecorded(
     is_worse: true,
   }
 
-  prove compared.shows_after(component) and question.baseline_theme(theme) == theme
+  prove compared.shows_after(component) and question.baseline_theme(theme) == former
   prove component.usage.themes.has_any(compared.baseline.lineage)
   prove line.describes(component, pair, compared, names)
   prove line.is_true_of(:regressions, component, compared, names)

@@ -216,5 +216,6 @@ pub fn approve(take draft: Catalog, needs: Needs) -> Approved? {
 
   var tidied = draft
   tidied.forget_reserved()
+  tidied.forget_former_names()
   Approved { catalog: tidied }
 }

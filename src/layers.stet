@@ -75,25 +75,30 @@ pub fn lineage(themes: Themes, theme: Name) -> Set<Name> {
   found
 }
 
-// The first of the theme and its parents that `known` has too, looking at up to `levels` of them.
-pub spec fn first_known(themes: Themes, known: Themes, theme: Name, levels: Int) -> Name? {
+// The first of the theme and its parents that `known` has too, under its name there. This looks at
+// up to `levels` of them.
+pub spec fn first_known(draft: Catalog, known: Themes, theme: Name, levels: Int) -> Name? {
   if levels <= 0 { return none }
-  layer = try themes.get(theme)
-  if known.has(theme) { return theme }
-  first_known(themes, known, try layer.parent, levels - 1)
+  layer = try draft.themes.get(theme)
+  if draft.former_name(theme) is some(former) and known.has(former) { return former }
+  first_known(draft, known, try layer.parent, levels - 1)
 }
 
-pub fn nearest_known(themes: Themes, known: Themes, theme: Name) -> Name? {
-  claim result == first_known(themes, known, theme, themes.size)
-  claim if known.has(theme) { (result else theme) == theme }
+pub fn nearest_known(draft: Catalog, known: Themes, theme: Name) -> Name? {
+  claim result == first_known(draft, known, theme, draft.themes.size)
+  claim if draft.themes.has(theme)
+      and draft.former_name(theme) is some(former)
+      and known.has(former) {
+    result == former
+  }
 
   var at = theme
-  for passed in 0..themes.size {
-    invariant first_known(themes, known, theme, themes.size)
-      == first_known(themes, known, at, themes.size - passed)
+  for passed in 0..draft.themes.size {
+    invariant first_known(draft, known, theme, draft.themes.size)
+      == first_known(draft, known, at, draft.themes.size - passed)
 
-    layer = try themes.get(at)
-    if known.has(at) { return at }
+    layer = try draft.themes.get(at)
+    if draft.former_name(at) is some(former) and known.has(former) { return former }
     at = try layer.parent
   }
 

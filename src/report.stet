@@ -21,6 +21,7 @@ pub data Report is Json {
   is_releasable: Bool = true,
   faults: Listing<FaultLine> = Listing {},
   renames: List<Rename> = [],
+  theme_renames: List<Rename> = [],
   changes: Listing<Change> = Listing {},
   low_contrast: Listing<LowPair> = Listing {},
   regressions: Listing<LowPair> = Listing {},
@@ -111,12 +112,14 @@ fn Filter.bar(self, pair: Pair) -> Ratio? {
   }
 }
 
-// The released theme that gives pairs their "before". For a new theme it's the nearest released
-// ancestor, so that it isn't blamed for the low pairs that it inherits.
-pub data Baseline { values: Resolved, lineage: Set<Name> }
+// A theme as the release has it. Both parts are empty if there's no such theme.
+pub data ReleasedTheme { values: Resolved, lineage: Set<Name> }
 
-// One theme, before and after. A theme that doesn't exist on one side has no values there, and
-// a component has none on a side whose lineage has none of its themes.
+// What's listed under one name: the draft's theme, before and after, and the released theme if the
+// draft removes it. There are both only where one theme is renamed to a removed one's name.
+//
+// A theme that doesn't exist on one side has no values there, and a component has none on a side
+// whose lineage has none of its themes.
 pub type Comparison {
   theme: Name,
   before: Resolved,
@@ -124,7 +127,11 @@ pub type Comparison {
   changed: Set<TokenId>,
   lineage_before: Set<Name>,
   lineage_after: Set<Name>,
-  pub readonly baseline: Baseline,
+  removed: ReleasedTheme,
+
+  // This gives pairs their "before". For a new theme it's the nearest released ancestor, so that it
+  // isn't blamed for the low pairs that it inherits.
+  pub readonly baseline: ReleasedTheme,
 }
   claim every token: TokenId {
     @changed.has(token) == findings.differs(@before, @after, token)
@@ -132,18 +139,21 @@ pub type Comparison {
 
 pub fn Question.compare(self, theme: Name) -> Comparison {
   claim result.theme == theme
-  claim identical(result.before, aliases.resolve(@released, theme))
+  claim identical(result.before, @released_values(@origin(theme)))
   claim identical(result.after, aliases.resolve(@draft, theme))
-  claim identical(result.lineage_before, layers.lineage(@released.themes, theme))
+  claim identical(result.lineage_before, @released_lineage(@origin(theme)))
   claim identical(result.lineage_after, layers.lineage(@draft.themes, theme))
-  claim identical(result.baseline.values, aliases.resolve(@released, @baseline_theme(theme)))
-  claim identical(result.baseline.lineage, layers.lineage(@released.themes, @baseline_theme(theme)))
+  claim identical(result.removed.values, @released_values(@if_removed(theme)))
+  claim identical(result.removed.lineage, @released_lineage(@if_removed(theme)))
+  claim identical(result.baseline.values, @released_values(@baseline_theme(theme)))
+  claim identical(result.baseline.lineage, @released_lineage(@baseline_theme(theme)))
 
-  (before, after) = (aliases.resolve(@released, theme), aliases.resolve(@draft, theme))
-  source = layers.nearest_known(@draft.themes, @released.themes, theme) else theme
-  baseline = Baseline {
-    values: if source == theme { before } else { aliases.resolve(@released, source) },
-    lineage: layers.lineage(@released.themes, source),
+  (origin, removed) = (@origin(theme), @if_removed(theme))
+  (before, after) = (@released_values(origin), aliases.resolve(@draft, theme))
+  source = layers.nearest_known(@draft, @released.themes, theme)
+  baseline = ReleasedTheme {
+    values: if source == origin { before } else { @released_values(source) },
+    lineage: @released_lineage(source),
   }
 
   Comparison {
@@ -151,10 +161,32 @@ pub fn Question.compare(self, theme: Name) -> Comparison {
     changed: findings.changed(before, after),
     before,
     after,
-    lineage_before: layers.lineage(@released.themes, theme),
+    lineage_before: @released_lineage(origin),
     lineage_after: layers.lineage(@draft.themes, theme),
+    removed: ReleasedTheme {
+      values: @released_values(removed),
+      lineage: @released_lineage(removed),
+    },
     baseline,
   }
+}
+
+// The release's name for the draft's theme. It's none if either of them lacks that theme.
+pub fn Question.origin(self, theme: Name) -> Name? {
+  former = try @draft.former_name(theme)
+  if @draft.themes.has(theme) and @released.themes.has(former) { former } else { none }
+}
+
+fn Question.if_removed(self, theme: Name) -> Name? {
+  if @draft.keeps_theme(theme) { none } else { theme }
+}
+
+fn Question.released_values(self, theme: Name?) -> Resolved {
+  aliases.resolve(@released, theme else return Map())
+}
+
+fn Question.released_lineage(self, theme: Name?) -> Set<Name> {
+  layers.lineage(@released.themes, theme else return Set())
 }
 
 pub fn Comparison.shows_before(self, component: Component) -> Bool {
@@ -236,6 +268,7 @@ pub fn make(question: Question) -> Report {
 
   claim result.regressions == regressions(question)
   claim are_the_renames(result.renames, question.released, named)
+  claim are_the_theme_renames(result.theme_renames, question)
   claim are_the_names(result.unused, findings.unused(question.draft, needed.anywhere()), named)
 
   // Only the window cuts a list short.
@@ -298,6 +331,7 @@ pub fn make(question: Question) -> Report {
     over: question.over,
     threshold: question.threshold else default_threshold,
     renames: renames(released, names),
+    theme_renames: theme_renames(question),
     unused: names_of(findings.unused(draft, needs.anywhere()), names),
   }
 
@@ -441,6 +475,13 @@ fn renames(released: Catalog, names: Names) -> List<Rename> {
   all.filter(rename => rename.from != rename.to).sorted_by(rename => rename.from[..])
 }
 
+fn theme_renames(question: Question) -> List<Rename> {
+  claim are_the_theme_renames(result, question)
+
+  all = question.draft.themes.keys().filter_map(to => Rename { from: try question.origin(to), to })
+  all.filter(rename => rename.from != rename.to).sorted_by(rename => rename.from[..])
+}
+
 fn Report.add_faults(edit self, theme: Name, found: Set<Fault>, names: Names, window: Window) {
   proved require @faults.fills(window)
   claim @faults.fills(window) and @faults.total == old @faults.total + found.size
@@ -455,26 +496,73 @@ fn Report.add_faults(edit self, theme: Name, found: Set<Fault>, names: Names, wi
 fn Report.add_changes(edit self, compared: Comparison, names: Names, window: Window) {
   proved require @changes.fills(window)
   claim @changes.fills(window) and @changes.extends(old @changes)
-  claim @changes.total == old @changes.total + compared.changed.size
+  claim @changes.total
+    == old @changes.total
+      + findings.changed(compared.removed.values, Map()).size
+      + compared.changed.size
   claim every line in @changes.items {
     (old @changes.items).has(line) or line.is_true(compared, names)
   }
 
   claim hides_no_change(@changes, compared, names)
 
-  entries = by_name(compared.changed, names)
+  (theme, removed) = (compared.theme, compared.removed.values)
+  add_differences(
+    edit @changes,
+    window,
+    theme,
+    findings.changed(removed, Map()),
+    removed,
+    Map(),
+    names,
+  )
+  add_differences(
+    edit @changes,
+    window,
+    theme,
+    compared.changed,
+    compared.before,
+    compared.after,
+    names,
+  )
+}
+
+fn add_differences(
+  edit lines: Listing<Change>,
+  window: Window,
+  theme: Name,
+  changed: Set<TokenId>,
+  before: Resolved,
+  after: Resolved,
+  names: Names,
+) {
+  proved require lines.fills(window)
+  claim lines.fills(window) and lines.extends(old lines)
+  claim lines.total == old lines.total + changed.size
+  claim every line in lines.items {
+    (old lines.items).has(line)
+      or any token in changed { line.describes(theme, token, before, after, names) }
+  }
+
+  claim if lines.is_whole() {
+    every token in changed {
+      any line in lines.items { line.describes(theme, token, before, after, names) }
+    }
+  }
+
+  entries = by_name(changed, names)
   for at, (name, token) in entries {
-    invariant if @changes.is_whole() {
+    invariant if lines.is_whole() {
       every done in entries[..at] {
-        any line in @changes.items { line.describes(done.1, compared, names) }
+        any line in lines.items { line.describes(theme, done.1, before, after, names) }
       }
     }
 
-    @changes.add(window, () => Change {
-      theme: compared.theme,
+    lines.add(window, () => Change {
+      theme,
       token: name,
-      before: findings.value_of(compared.before, token),
-      after: findings.value_of(compared.after, token),
+      before: findings.value_of(before, token),
+      after: findings.value_of(after, token),
     })
   }
 }
@@ -663,6 +751,11 @@ fn add_effects(
 // `needs` are the component's own.
 fn Comparison.changes(self, component: Component, needs: Set<Need>) -> Bool {
   claim result == any need in needs { @differs_for(component, need.token) }
+
+  if component.usage.themes.has_any(@removed.lineage)
+      and needs.any(need => findings.value_of(@removed.values, need.token) is not none) {
+    return true
+  }
 
   match (@shows_before(component), @shows_after(component)) {
     (true, true) => needs.any(need => @changed.has(need.token))

@@ -28,48 +28,91 @@ pub spec fn are_the_renames(lines: [Rename], released: Catalog, names: Names) ->
   }
 }
 
+pub spec fn are_the_theme_renames(lines: [Rename], question: Question) -> Bool {
+  every line: Rename {
+    lines.has(line)
+      == (line.from != line.to
+        and question.released.themes.has(line.from)
+        and question.draft.themes.has(line.to)
+        and question.draft.former_name(line.to) == line.from)
+  }
+}
+
+spec fn Question.appeared(self, component: Component, theme: Name?) -> Bool {
+  theme is some(name) and usage.appears(component.usage, @released, name)
+}
+
 // "Before" goes by the release's parents, and "after" by the draft's.
 pub proof fn shown_where_it_appears(question: Question, component: Component, theme: Name) {
   claim question.compare(theme).shows_before(component)
-    == usage.appears(component.usage, question.released, theme)
+    == question.appeared(component, question.origin(theme))
   claim question.compare(theme).shows_after(component)
     == usage.appears(component.usage, question.draft, theme)
+  claim component.usage.themes.has_any(question.compare(theme).removed.lineage)
+    == question.appeared(component, question.if_removed(theme))
   claim component.usage.themes.has_any(question.compare(theme).baseline.lineage)
-    == usage.appears(component.usage, question.released, question.baseline_theme(theme))
+    == question.appeared(component, question.baseline_theme(theme))
 }
 
 // ## Changed values
 
 pub spec fn Question.count_changes(self, theme: Name) -> Int {
-  findings.changed(aliases.resolve(@released, theme), aliases.resolve(@draft, theme)).size
+  findings.changed(@released_values(@if_removed(theme)), Map()).size
+    + findings.changed(@released_values(@origin(theme)), aliases.resolve(@draft, theme)).size
 }
 
-pub spec fn Change.describes(self, token: TokenId, compared: Comparison, names: Names) -> Bool {
-  @theme == compared.theme
+pub spec fn Change.describes(
+  self,
+  theme: Name,
+  token: TokenId,
+  before: Resolved,
+  after: Resolved,
+  names: Names,
+) -> Bool {
+  @theme == theme
     and names.get(token) == @token
-    and @before == findings.value_of(compared.before, token)
-    and @after == findings.value_of(compared.after, token)
+    and @before == findings.value_of(before, token)
+    and @after == findings.value_of(after, token)
 }
 
 pub spec fn Change.is_true(self, compared: Comparison, names: Names) -> Bool {
-  any token in compared.changed { @describes(token, compared, names) }
+  any token in compared.changed {
+    @describes(compared.theme, token, compared.before, compared.after, names)
+  }
+    or any token: TokenId {
+      compared.loses(token)
+        and @describes(compared.theme, token, compared.removed.values, Map(), names)
+    }
+}
+
+pub spec fn Comparison.loses(self, token: TokenId) -> Bool {
+  @removed.values.get(token) is some(:value(_))
 }
 
 pub spec fn hides_no_change(lines: Listing<Change>, compared: Comparison, names: Names) -> Bool {
   if lines.is_whole() {
     every token in compared.changed {
-      any line in lines.items { line.describes(token, compared, names) }
+      any line in lines.items {
+        line.describes(compared.theme, token, compared.before, compared.after, names)
+      }
     }
+      and every token: TokenId {
+        if compared.loses(token) {
+          any line in lines.items {
+            line.describes(compared.theme, token, compared.removed.values, Map(), names)
+          }
+        }
+      }
   }
 }
 
 // ## Low contrast and regressions
 
-pub spec fn Question.baseline_theme(self, theme: Name) -> Name {
-  layers.nearest_known(@draft.themes, @released.themes, theme) else theme
+pub spec fn Question.baseline_theme(self, theme: Name) -> Name? {
+  layers.nearest_known(@draft, @released.themes, theme)
 }
 
-pub spec fn Baseline.measure(self, component: Component, pair: Pair) -> findings.Measured? {
+pub spec fn ReleasedTheme.measure(self, component: Component, pair: Pair) -> findings.Measured? {
   if component.usage.themes.has_any(@lineage) { findings.measure(@values, pair) } else { none }
 }
 
@@ -166,8 +209,8 @@ pub spec fn Question.count_pairs(self, filter: Filter, theme: Name) -> Int {
     self,
     aliases.resolve(@draft, theme),
     layers.lineage(@draft.themes, theme),
-    aliases.resolve(@released, source),
-    layers.lineage(@released.themes, source),
+    @released_values(source),
+    @released_lineage(source),
   )
 }
 
@@ -273,7 +316,7 @@ pub spec fn hides_no_fault(
 pub spec fn Comparison.differs_for(self, component: Component, token: TokenId) -> Bool {
   was = if @shows_before(component) { findings.value_of(@before, token) } else { none }
   now = if @shows_after(component) { findings.value_of(@after, token) } else { none }
-  was != now
+  was != now or (component.usage.themes.has_any(@removed.lineage) and @loses(token))
 }
 
 pub spec fn Question.makes_unreadable(self, component: Component, compared: Comparison) -> Bool {

@@ -1,4 +1,5 @@
 // natal becomes festas. Its parent is base, and its child is noite.
+import json
 import keys
 import server/scenarios { Reply }
 import ./scenes { admin, propose, publish, test_keys, try_proposing, with_server }
@@ -115,5 +116,92 @@ test "an open proposal doesn't follow a renamed theme" {
     waiting = propose(admin(), set_accent("natal", "#080"))
     publish(rename("natal", "festas"), over: 1)
     expect is_refused(admin().get("/proposals/{waiting}/report"), 0)
+  })
+}
+
+// ## Reports
+
+// A test's first proposal has the id 2.
+fn report_on(lines: Str) -> Reply { admin().get("/proposals/{propose(admin(), lines)}/report") }
+
+// Each object in the list becomes a line of its values.
+fn outline(report: Reply, path: Str) -> List<Text> {
+  objects = json.decode<List<Map<Text, json.RawJson>>>(report.json_at(path))
+  objects.map(object => object.map((_, value) => value.text().replace(`"`, "")).join(" "))
+}
+
+fn all_new_in(theme: Str) -> List<Text> {
+  ["{theme} accent null #1a1a1a", "{theme} page null #ffffff", "{theme} text null #1a1a1a"]
+}
+
+fn natal_removed() -> List<Text> {
+  ["natal accent #cc0000 null", "natal page #ffffff null", "natal text #1a1a1a null"]
+}
+
+test "a report lists a renamed theme, and none of its values" {
+  with_christmas(() => {
+    report = report_on(rename("natal", "festas"))
+    expect report.json_at("theme_renames") == `[{"from":"natal","to":"festas"}]`
+    expect report.json_at("is_releasable") == "true"
+    expect report.int_at("changes.total") == 0 and report.json_at("renames") == "[]"
+    expect admin().get("/report").json_at("theme_renames") == "[]"
+
+    publish(rename("natal", "festas"), over: 1)
+    expect admin().get("/report").json_at("theme_renames") == "[]"
+    expect admin().get("/report").int_at("changes.total") == 0
+  })
+}
+
+test "a renamed theme is compared with itself, under its new name" {
+  with_christmas(() => {
+    report = report_on(rename("natal", "festas") + set_accent("festas", "#080"))
+    expect outline(report, "changes.items")
+      == ["festas accent #cc0000 #008800", "noite accent #cc0000 #008800"]
+  })
+}
+
+test "only the name that a theme ends with counts" {
+  with_christmas(() => {
+    twice = report_on(rename("natal", "a") + rename("a", "b"))
+    expect outline(twice, "theme_renames") == ["natal b"] and twice.int_at("changes.total") == 0
+    back = report_on(rename("natal", "a") + rename("a", "natal"))
+    expect back.json_at("theme_renames") == "[]" and back.int_at("changes.total") == 0
+    swapped = report_on(rename("noite", "a") + rename("natal", "noite") + rename("a", "natal"))
+    expect outline(swapped, "theme_renames") == ["natal noite", "noite natal"]
+    expect swapped.int_at("changes.total") == 0
+  })
+}
+
+test "a new theme is new under any name, even one that a rename has freed" {
+  with_christmas(() => {
+    added = report_on(add("a") + rename("a", "verao"))
+    expect added.json_at("theme_renames") == "[]"
+    expect outline(added, "changes.items") == all_new_in("verao")
+
+    reused = report_on(rename("natal", "natal-2026") + add("natal"))
+    expect outline(reused, "theme_renames") == ["natal natal-2026"]
+    expect outline(reused, "changes.items") == all_new_in("natal")
+  })
+}
+
+test "a theme that's renamed and then removed goes by its released name, unless it's added again" {
+  with_christmas(() => {
+    publish(remove("noite"), over: 1)
+    removal = rename("natal", "a") + remove("a")
+    expect report_on(removal).body == report_on(remove("natal")).body
+
+    again = report_on(removal + add("a"))
+    expect outline(again, "theme_renames") == ["natal a"]
+    expect outline(again, "changes.items") == ["a accent #cc0000 #1a1a1a"]
+  })
+}
+
+test "a theme that takes a removed one's name hides none of that one's changes" {
+  with_christmas(() => {
+    publish(remove("noite") + add("verao"), over: 1)
+    report = report_on(remove("natal") + rename("verao", "natal") + set_accent("natal", "#080"))
+    expect outline(report, "theme_renames") == ["verao natal"]
+    expect outline(report, "changes.items") == natal_removed() + ["natal accent #1a1a1a #008800"]
+    expect report.json_at("is_releasable") == "true"
   })
 }

@@ -24,7 +24,8 @@ proof fn counts_of_theme(
   require identical(compared, question.compare(theme))
   require identical(found, question.faults_in(compared, needs))
   claim question.count_faults(theme, needs) == found.size
-  claim question.count_changes(theme) == compared.changed.size
+  claim question.count_changes(theme)
+    == findings.changed(compared.removed.values, Map()).size + compared.changed.size
   claim every filter: Filter {
     question.count_pairs(filter, theme) == filter.count(
       question, compared.after, compared.lineage_after, compared.baseline.values,

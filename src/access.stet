@@ -173,3 +173,7 @@ pub fn components_to_change(owner: Owner) -> sql.Writable<Components, sql.Everyo
   if owner.person.is_maintainer { return Components.rows() }
   Components.rows().restrict_to("owner_id = {owner.person.id}")
 }
+
+pub fn components_to_release(_: Maintainer) -> sql.Writable<Components, sql.Everyone> {
+  Components.rows()
+}

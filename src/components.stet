@@ -10,7 +10,7 @@ import server/http { Created }
 import server/owned
 import server/row
 import server/verbs { Verbs }
-import ./access { Login, Owner, Reader }
+import ./access { Login, Maintainer, Owner, Reader }
 import ./aliases
 import ./catalog { Catalog, Name, TokenId, base, max_themes }
 import ./contrast { Ratio }
@@ -60,6 +60,19 @@ pub fn all(edit tx: Tx) -> List<Component> {
   }
 
   found
+}
+
+// Gives each component's themes the names that they have in the draft, which is being released.
+pub fn rename_themes(edit tx: Tx, by: Maintainer, registered: [Component], draft: Catalog) {
+  for component in registered {
+    themes = component.usage.themes_in(draft)
+    if themes == component.usage.themes { continue }
+    used = Usage { ..component.usage, themes }
+    tx.must_change("""
+      update {access.components_to_release(by)} set usage = {json.AsText(used)}
+      where id = {component.id}
+      """)
+  }
 }
 
 data Details is Json { id: Int, owner_id: Int, registration: format.Flat<Registration> }

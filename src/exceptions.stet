@@ -74,7 +74,7 @@ pub proof fn no_harm_goes_unrecorded(
     if pair.surface is some(token) { names.has(token) }
   require question.draft.former_name(theme) == former
   require usage.appears(component.usage, question.released, former),
-    usage.appears(component.usage, question.draft, theme)
+    usage.will_appear(component.usage, question.draft, theme)
   require findings.measure(aliases.resolve(question.released, former), pair)?.ratio == had
   require findings.measure(aliases.resolve(question.draft, theme), pair) is some(now)
     and not (now.ratio is some(has) and (has >= had or has >= minimum))

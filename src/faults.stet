@@ -11,7 +11,7 @@ import ./values { Kind }
 // theme where it has a definition, and so is a component's use of it, wherever that appears.
 pub data Need { token: TokenId, kind: Kind }
 
-// What the components need, under each theme that they name.
+// What the components need, under each theme that they name, by its released name.
 pub data Needs { by_theme: Map<Name, Set<Need>> = Map() }
 
 pub spec fn Needs.has(self, named: Name, need: Need) -> Bool {
@@ -45,12 +45,11 @@ pub fn Needs.add(edit self, themes: Set<Name>, more: Set<Need>) {
 // Returns the needs of the components that appear in the theme.
 pub fn Needs.in_theme(self, draft: Catalog, theme: Name) -> Set<Need> {
   claim every need: Need {
-    result.has(need) == any named: Name {
-      @has(named, need) and layers.covers(draft.themes, named, theme)
-    }
+    result.has(need)
+      == any named: Name { @has(named, need) and layers.will_cover(draft, named, theme) }
   }
 
-  @under(layers.lineage(draft.themes, theme))
+  @under(layers.former_lineage(draft, theme))
 }
 
 pub fn Needs.anywhere(self) -> Set<Need> {
@@ -173,7 +172,7 @@ pub check Approved { pub readonly catalog: Catalog }
 // It judges the very draft that a report shows, and only then frees the names that no token has.
 pub fn approve(take draft: Catalog, needs: Needs) -> Approved? {
   claim (result is not none)
-    == (every named, _ in needs.by_theme { draft.themes.has(named) }
+    == (every named, _ in needs.by_theme { draft.keeps_theme(named) }
       and every theme, _ in draft.themes {
         is_sound(draft, theme, aliases.resolve(draft, theme), needs.in_theme(draft, theme))
       })
@@ -182,6 +181,7 @@ pub fn approve(take draft: Catalog, needs: Needs) -> Approved? {
   claim if result is some(approved) {
     identical(approved.catalog.themes, draft.themes)
       and identical(approved.catalog.kinds, draft.kinds)
+      and approved.catalog.former_names.is_empty()
       and reuses_no_id(draft, approved.catalog)
       and every name: Name { approved.catalog.ids.get(name) == draft.token(name) }
   }
@@ -199,7 +199,7 @@ pub fn approve(take draft: Catalog, needs: Needs) -> Approved? {
     }
   }
 
-  if needs.by_theme.any((named, _) => not draft.themes.has(named)) { return none }
+  if needs.by_theme.any((named, _) => not draft.keeps_theme(named)) { return none }
   for theme, _ in draft.themes {
     needed = needs.in_theme(draft, theme)
     if not in_theme(draft, theme, aliases.resolve(draft, theme), needed).is_empty() { return none }

@@ -75,6 +75,20 @@ pub fn lineage(themes: Themes, theme: Name) -> Set<Name> {
   found
 }
 
+// Like `covers`, for a draft that may have renamed the theme that the component names.
+pub spec fn will_cover(draft: Catalog, named: Name, theme: Name) -> Bool {
+  any name: Name {
+    draft.former_name(name) == named and covers(draft.themes, name, theme)
+  }
+}
+
+// The theme's lineage, under the names that components have until the draft is released.
+pub fn former_lineage(draft: Catalog, theme: Name) -> Set<Name> {
+  claim every named: Name { result.has(named) == will_cover(draft, named, theme) }
+
+  Set.of(lineage(draft.themes, theme).filter_map(name => draft.former_name(name)))
+}
+
 // The first of the theme and its parents that `known` has too, under its name there. This looks at
 // up to `levels` of them.
 pub spec fn first_known(draft: Catalog, known: Themes, theme: Name, levels: Int) -> Name? {

@@ -73,7 +73,15 @@ fn release(maintainer: Maintainer, edit tx: Tx, id: Int, review: Review) -> Crea
       and any faults.approve(_, _) returned verdict { identical(verdict, some(saved)) }
   }
 
-  claim if succeeds { history.add.calls.size == 1 }
+  // The components follow this draft's renames, once.
+  claim before components.rename_themes(_, _, followers, followed) {
+    any components.all(_) returned all { identical(all, followers) }
+      and any proposals.draft(_, _) returned made { identical(made, followed) }
+  }
+
+  claim if succeeds {
+    history.add.calls.size == 1 and components.rename_themes.calls.size == 1
+  }
 
   if not review.accept.is_empty() {
     _ = error.check_field("reason", review.reason, "is needed to accept regressions")
@@ -111,6 +119,7 @@ fn release(maintainer: Maintainer, edit tx: Tx, id: Int, review: Review) -> Crea
 
   version = latest.version + 1
   history.add(edit tx, maintainer, version, id, approved, accepted, review.reason)
+  components.rename_themes(edit tx, maintainer, question.components, question.draft)
   tx.must_change(
     "update {access.proposals_to_release(maintainer)} set status = 'released' where id = {id}"
   )

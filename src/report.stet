@@ -119,7 +119,7 @@ pub data ReleasedTheme { values: Resolved, lineage: Set<Name> }
 // draft removes it. There are both only where one theme is renamed to a removed one's name.
 //
 // A theme that doesn't exist on one side has no values there, and a component has none on a side
-// whose lineage has none of its themes.
+// whose lineage has none of its themes. Lineages have the release's names, as components do.
 pub type Comparison {
   theme: Name,
   before: Resolved,
@@ -142,7 +142,7 @@ pub fn Question.compare(self, theme: Name) -> Comparison {
   claim identical(result.before, @released_values(@origin(theme)))
   claim identical(result.after, aliases.resolve(@draft, theme))
   claim identical(result.lineage_before, @released_lineage(@origin(theme)))
-  claim identical(result.lineage_after, layers.lineage(@draft.themes, theme))
+  claim identical(result.lineage_after, layers.former_lineage(@draft, theme))
   claim identical(result.removed.values, @released_values(@if_removed(theme)))
   claim identical(result.removed.lineage, @released_lineage(@if_removed(theme)))
   claim identical(result.baseline.values, @released_values(@baseline_theme(theme)))
@@ -162,7 +162,7 @@ pub fn Question.compare(self, theme: Name) -> Comparison {
     before,
     after,
     lineage_before: @released_lineage(origin),
-    lineage_after: layers.lineage(@draft.themes, theme),
+    lineage_after: layers.former_lineage(@draft, theme),
     removed: ReleasedTheme {
       values: @released_values(removed),
       lineage: @released_lineage(removed),
@@ -227,33 +227,31 @@ pub fn Question.has_minimum(self) -> Bool {
 
 // A theme that the draft removes has one fault if a component names it, and otherwise none.
 pub fn Question.faults_in(self, compared: Comparison, needs: Needs) -> Set<Fault> {
+  spec theme = compared.theme
   claim result.is_empty()
-    == if @draft.themes.has(compared.theme) {
-      faults.is_sound(
-        @draft,
-        compared.theme,
-        compared.after,
-        needs.in_theme(@draft, compared.theme),
-      )
-    } else {
-      not needs.by_theme.has(compared.theme)
-    }
+    == (not @is_missing(theme, needs)
+      and if @draft.themes.has(theme) {
+        faults.is_sound(@draft, theme, compared.after, needs.in_theme(@draft, theme))
+      })
 
   claim every fault: Fault {
     result.has(fault)
-      == if @draft.themes.has(compared.theme) {
-        fault.is_in(@draft, compared.theme, compared.after, needs.in_theme(@draft, compared.theme))
+      == if fault is :missing_theme {
+        @is_missing(theme, needs)
       } else {
-        fault is :missing_theme and needs.by_theme.has(compared.theme)
+        @draft.themes.has(theme)
+          and fault.is_in(@draft, theme, compared.after, needs.in_theme(@draft, theme))
       }
   }
 
-  theme = compared.theme
-  if not @draft.themes.has(theme) {
-    return if needs.by_theme.has(theme) { Set.of([Fault.missing_theme]) } else { Set() }
+  name = compared.theme
+  var found = Set<Fault>()
+  if @draft.themes.has(name) {
+    found = faults.in_theme(@draft, name, compared.after, needs.in_theme(@draft, name))
   }
 
-  faults.in_theme(@draft, theme, compared.after, needs.in_theme(@draft, theme))
+  if needs.by_theme.has(name) and not @draft.keeps_theme(name) { found.add(:missing_theme) }
+  found
 }
 
 // Tokens go by their names in the draft, which still has those of the tokens that it removes.
@@ -345,11 +343,10 @@ pub fn make(question: Question) -> Report {
     invariant report.fills(window)
     invariant report.counts(question, themes[..at], needs)
     invariant (report.faults.total == 0) == every done in themes[..at] {
-      if draft.themes.has(done) {
-        faults.is_sound(draft, done, aliases.resolve(draft, done), needs.in_theme(draft, done))
-      } else {
-        not needs.by_theme.has(done)
-      }
+      not question.is_missing(done, needs)
+        and if draft.themes.has(done) {
+          faults.is_sound(draft, done, aliases.resolve(draft, done), needs.in_theme(draft, done))
+        }
     }
 
     invariant every line in report.changes.items {
@@ -423,7 +420,7 @@ pub fn make(question: Question) -> Report {
   prove every theme, _ in draft.themes { themes.has(theme) }
   prove every theme, _ in needs.by_theme { themes.has(theme) }
   prove (report.faults.total == 0)
-    == (every theme, _ in needs.by_theme { draft.themes.has(theme) }
+    == (every theme, _ in needs.by_theme { draft.keeps_theme(theme) }
       and every theme, _ in draft.themes {
         faults.is_sound(draft, theme, aliases.resolve(draft, theme), needs.in_theme(draft, theme))
       })
@@ -718,7 +715,7 @@ fn add_effects(
     affected[i].adds_to((old affected)[i], compared.theme, question.effects(component, compared))
   }
 
-  is_removed = not question.draft.themes.has(compared.theme)
+  is_removed = not question.draft.keeps_theme(compared.theme)
   for i, component in question.components {
     invariant every done in 0..i {
       affected[done].adds_to(
@@ -734,13 +731,10 @@ fn add_effects(
     effects = Effects {
       is_changed: compared.changes(component, needs),
       is_unreadable: is_unreadable[i],
-      is_broken: if is_removed {
-        component.usage.themes.has(compared.theme)
-      } else {
-        has_faults
+      is_broken: (is_removed and component.usage.themes.has(compared.theme))
+        or (has_faults
           and compared.shows_after(component)
-          and needs.any(need => need.fault(compared.after) is not none)
-      },
+          and needs.any(need => need.fault(compared.after) is not none)),
     }
 
     prove effects == question.effects(component, compared)

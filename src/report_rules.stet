@@ -47,7 +47,7 @@ pub proof fn shown_where_it_appears(question: Question, component: Component, th
   claim question.compare(theme).shows_before(component)
     == question.appeared(component, question.origin(theme))
   claim question.compare(theme).shows_after(component)
-    == usage.appears(component.usage, question.draft, theme)
+    == usage.will_appear(component.usage, question.draft, theme)
   claim component.usage.themes.has_any(question.compare(theme).removed.lineage)
     == question.appeared(component, question.if_removed(theme))
   claim component.usage.themes.has_any(question.compare(theme).baseline.lineage)
@@ -208,7 +208,7 @@ pub spec fn Question.count_pairs(self, filter: Filter, theme: Name) -> Int {
   filter.count(
     self,
     aliases.resolve(@draft, theme),
-    layers.lineage(@draft.themes, theme),
+    layers.former_lineage(@draft, theme),
     @released_values(source),
     @released_lineage(source),
   )
@@ -272,12 +272,20 @@ pub spec fn hides_no_pair(
 
 // ## Faults
 
-pub spec fn Question.count_faults(self, theme: Name, needs: Needs) -> Int {
-  if not @draft.themes.has(theme) {
-    return if needs.by_theme.has(theme) { 1 } else { 0 }
-  }
+pub spec fn Question.is_missing(self, theme: Name, needs: Needs) -> Bool {
+  needs.by_theme.has(theme) and not @draft.keeps_theme(theme)
+}
 
-  faults.in_theme(@draft, theme, aliases.resolve(@draft, theme), needs.in_theme(@draft, theme)).size
+pub spec fn Question.count_faults(self, theme: Name, needs: Needs) -> Int {
+  missing = if @is_missing(theme, needs) { 1 } else { 0 }
+  if not @draft.themes.has(theme) { return missing }
+  missing
+    + faults.in_theme(
+      @draft,
+      theme,
+      aliases.resolve(@draft, theme),
+      needs.in_theme(@draft, theme),
+    ).size
 }
 
 pub spec fn FaultLine.describes(self, fault: Fault, names: Names) -> Bool {
@@ -324,7 +332,10 @@ pub spec fn Question.makes_unreadable(self, component: Component, compared: Comp
 }
 
 pub spec fn Question.breaks(self, component: Component, compared: Comparison) -> Bool {
-  if not @draft.themes.has(compared.theme) { return component.usage.themes.has(compared.theme) }
+  if component.usage.themes.has(compared.theme) and not @draft.keeps_theme(compared.theme) {
+    return true
+  }
+
   compared.shows_after(component) and any need: Need {
     usage.relies_on(component.usage, need)
       and not faults.gives(compared.after, need.token, need.kind)

@@ -2,7 +2,10 @@
 import json
 import keys
 import server/scenarios { Reply }
-import ./scenes { admin, propose, publish, test_keys, try_proposing, with_server }
+import ./scenes {
+  accepting, add_person, admin, propose, publish, test_keys, try_proposing, try_releasing,
+  with_server,
+}
 
 with scenarios
 with Keys, KeyChecks = test_keys()
@@ -203,5 +206,74 @@ test "a theme that takes a removed one's name hides none of that one's changes" 
     expect outline(report, "theme_renames") == ["verao natal"]
     expect outline(report, "changes.items") == natal_removed() + ["natal accent #1a1a1a #008800"]
     expect report.json_at("is_releasable") == "true"
+  })
+}
+
+// ## Components
+
+// Its ratio is 5.88 in natal, and 3.56 in noite.
+const banner: Str = `{"name":"Banner","pairs":[{"text":"accent","background":"page","minimum":4.5}],"themes":["natal"]}`
+
+fn with_banner(scene: fn()) {
+  with_christmas(() => {
+    expect add_person("bia", :component_owner).post("/components", banner).status() == 201
+    scene()
+  })
+}
+
+test "a component follows its theme, and not the name, even if it has a low pair" {
+  with_banner(() => {
+    expect admin().post("/components", `{"name":"Star","themes":["noite","base"]}`).status() == 201
+    (was_banner, was_star) = (admin().get("/components/1"), admin().get("/components/2"))
+
+    report = report_on(rename("natal", "festas") + each("", add("natal")))
+    expect report.json_at("is_releasable") == "true" and report.json_at("components") == "[]"
+    expect outline(report, "low_contrast.items")
+      == ["noite Banner accent page null 4.50 3.56 3.56 false"]
+    expect admin().get("/components/1").body == was_banner.body
+
+    expect try_releasing(admin(), 2, over: 1).status() == 201
+    expect admin().get("/components/1").body == was_banner.body.replace("natal", "festas")
+    expect admin().get("/components/2").body == was_star.body
+    expect admin().get("/report").json_at("low_contrast") == report.json_at("low_contrast")
+    expect admin().get("/report").int_at("faults.total") == 0
+  })
+}
+
+test "a rename hides no regression, and a release's exceptions keep the names that it had" {
+  with_banner(() => {
+    report = report_on(rename("natal", "festas") + set_accent("festas", "#f00"))
+    expect outline(report, "regressions.items")
+      == ["festas Banner accent page null 4.50 3.99 5.88 true"]
+    expect outline(report, "components") == ["1 Banner [festas,noite] [festas] []"]
+    expect try_releasing(admin(), 2, over: 1).text_at("code") == "has_regressions"
+    expect admin().get("/components/1").json_at("themes") == `["natal"]`
+
+    lines = report.json_at("regressions.items")
+    expect admin().post("/proposals/2/release", accepting(lines, over: 1)).status() == 201
+    publish(rename("festas", "fim-de-ano"), over: 2)
+    expect admin().get("/releases/2/exceptions").json_at("items") == lines
+    expect admin().get("/components/1").json_at("themes") == `["fim-de-ano"]`
+  })
+}
+
+test "a new theme's pairs are compared with its renamed ancestor, even under a freed name" {
+  with_banner(() => {
+    report = report_on(rename("natal", "festas") + rename("noite", "ceia") + add("natal", "ceia"))
+    expect report.json_at("is_releasable") == "true"
+    expect outline(report, "low_contrast.items") == [
+      "ceia Banner accent page null 4.50 3.56 3.56 false",
+      "natal Banner accent page null 4.50 3.56 3.56 false",
+    ]
+  })
+}
+
+test "a component whose theme is removed doesn't get the one that takes its name" {
+  with_banner(() => {
+    publish(remove("noite") + add("verao"), over: 1)
+    report = report_on(remove("natal") + rename("verao", "natal"))
+    expect outline(report, "faults.items") == ["natal missing_theme"]
+    expect outline(report, "components") == ["1 Banner [natal] [] [natal]"]
+    expect try_releasing(admin(), 3, over: 2).text_at("code") == "has_faults"
   })
 }

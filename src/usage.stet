@@ -1,5 +1,5 @@
 // Which tokens a component uses, and in which themes. Tokens are kept by id, so a component follows
-// a rename.
+// a rename. Themes are kept by name, so a release that renames one rewrites them.
 import json { Json }
 import ./aliases
 import ./catalog { Catalog, Name, TokenId, base }
@@ -34,6 +34,25 @@ pub data Component { id: Int, name: Text, usage: Usage }
 
 pub spec fn appears(used: Usage, catalog: Catalog, theme: Name) -> Bool {
   any named in used.themes { layers.covers(catalog.themes, named, theme) }
+}
+
+pub spec fn will_appear(used: Usage, draft: Catalog, theme: Name) -> Bool {
+  any named in used.themes { layers.will_cover(draft, named, theme) }
+}
+
+// Returns its themes under the draft's names. The draft has to keep them, as an approved one does.
+pub fn Usage.themes_in(self, draft: Catalog) -> NamedThemes {
+  claim every theme: Name {
+    result.has(theme)
+      == (draft.themes.has(theme)
+        and draft.former_name(theme) is some(named)
+        and @themes.has(named))
+  }
+
+  Set.of(
+    draft.themes.keys()
+      .filter(theme => draft.former_name(theme) is some(named) and @themes.has(named))
+  )
 }
 
 pub spec fn relies_on(used: Usage, need: Need) -> Bool {
@@ -105,14 +124,14 @@ pub fn needs_of(components: [Component]) -> Needs {
 // True if each of its tokens has a value of the right kind, or it doesn't appear in the theme.
 pub spec fn has_values(used: Usage, catalog: Catalog, theme: Name) -> Bool {
   every need: Need {
-    if appears(used, catalog, theme) and relies_on(used, need) {
+    if will_appear(used, catalog, theme) and relies_on(used, need) {
       faults.gives(aliases.resolve(catalog, theme), need.token, need.kind)
     }
   }
 }
 
 pub spec fn works_in(used: Usage, catalog: Catalog) -> Bool {
-  every named in used.themes { catalog.themes.has(named) }
+  every named in used.themes { catalog.keeps_theme(named) }
     and every theme, _ in catalog.themes { has_values(used, catalog, theme) }
 }
 
@@ -144,7 +163,7 @@ proof fn needed_in_theme(components: [Component], draft: Catalog, theme: Name) {
   require needs_of(components).in_theme(draft, theme) returns _
   claim every need: Need {
     needs_of(components).in_theme(draft, theme).has(need) == any component in components {
-      appears(component.usage, draft, theme) and relies_on(component.usage, need)
+      will_appear(component.usage, draft, theme) and relies_on(component.usage, need)
     }
   }
 }

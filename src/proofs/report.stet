@@ -7,7 +7,7 @@ proof fn breaking_is_a_fault(
   found: Set<Fault>,
 ) {
   require identical(needs, usage.needs_of(question.components))
-  require identical(compared.lineage_after, layers.lineage(question.draft.themes, compared.theme))
+  require identical(compared.lineage_after, layers.former_lineage(question.draft, compared.theme))
   require identical(found, question.faults_in(compared, needs))
   claim every component in question.components {
     if question.breaks(component, compared) { not found.is_empty() }

@@ -178,3 +178,19 @@ test "accepted regressions outlast a rename and a restart" {
     :crash,
   ])
 }
+
+test "components follow themes that swap names, and an open proposal goes by the names" {
+  play([
+    :register(Uses { colors: [:c], themes: [:natal, :base] }),
+    :propose(:set(:c, :natal, :literal(:navy)), []),
+    :propose(:rename_theme(:dark, :junina), [
+      :rename_theme(:natal, :dark),
+      :rename_theme(:junina, :natal),
+    ]),
+    :release,
+    :crash,
+    :release,
+    :publish(:rename_theme(:natal, :junina)),
+    :register(Uses { themes: [:natal] }),
+  ])
+}

@@ -182,12 +182,14 @@ pub data Draft {
   before: Model,  // The release, with the draft's names.
   after: Model,
   new_names: Map<Text, Text>,  // By released name.
+  new_theme_names: Map<Text, Text>,
   awaited: Set<Text> = Set(),  // Names that have been removed or pointed at, and have no token.
 }
 
 pub fn Draft.new(released: Model) -> Draft {
   new_names = Map.of(released.kinds.keys(), name => (copy name, copy name))
-  Draft { released, before: released, after: released, new_names }
+  new_theme_names = Map.of(released.parents.keys(), name => (copy name, copy name))
+  Draft { released, before: released, after: released, new_names, new_theme_names }
 }
 
 pub fn Draft.refusal(self, step: Step) -> Str? {
@@ -199,8 +201,14 @@ pub fn Draft.refusal(self, step: Step) -> Str? {
     :rename(_, to) if kinds.has(to.name) or @awaited.has(to.name) => "name_taken"
     :add_theme(theme, _) if parents.has(theme.name) => "name_taken"
     :set_parent(:base, _) | :remove_theme(:base) => "base_is_fixed"
-    :set(_, theme, _) | :unset(_, theme) | :set_parent(theme, _) | :remove_theme(theme)
-      if not parents.has(theme.name) => "unknown_theme"
+    :rename_theme(:base, _) => "base_keeps_name"
+    :set(_, theme, _)
+        | :unset(_, theme)
+        | :set_parent(theme, _)
+        | :remove_theme(theme)
+        | :rename_theme(theme, _) if not parents.has(theme.name) => "unknown_theme"
+    :rename_theme(_, to) if parents.has(to.name) => "name_taken"
+    :rename_theme(_, to) if parents.values().has(to.name) => "name_is_awaited"
     else => none
   }
 }
@@ -228,6 +236,40 @@ pub fn Draft.apply(edit self, step: Step) {
       @after.parents.swap_remove("{theme}")
       @after.cells.retain((key, _) => key.0 != "{theme}")
     }
+    :rename_theme(from, to) => {
+      @bury(to.name)
+      @before = @before.with_theme_renamed(from.name, to.name)
+      @after = @after.with_theme_renamed(from.name, to.name)
+      for _, edit name in @new_theme_names { name = swapped(name, from.name, to.name) }
+    }
+  }
+}
+
+// If a released theme was removed by that name, it goes by its released name and a tilde from here
+// on, so that no other theme can be taken for it.
+fn Draft.bury(edit self, theme: Str) {
+  if @after.parents.has(theme) { return }
+  for released, edit name in @new_theme_names {
+    if name != theme { continue }
+    name = "{released}~"
+    @before = @before.with_theme_renamed(theme, name)
+    @after.components = @after.with_theme_renamed(theme, name).components
+  }
+}
+
+fn Model.with_theme_renamed(self, from: Str, to: Str) -> Model {
+  Model {
+    kinds: @kinds,
+    parents: Map.of_pairs(
+      @parents.map((theme, parent) => (swapped(theme, from, to), swapped(parent, from, to)))
+    ),
+    cells: Map.of_pairs(
+      @cells.map((key, cell) => ((swapped(key.0, from, to), copy key.1), copy cell))
+    ),
+    components: @components.map(component => Part {
+      ..component,
+      themes: component.themes.map(theme => swapped(theme, from, to)).sorted(),
+    }),
   }
 }
 
@@ -277,6 +319,7 @@ fn swapped(text: Str, from: Str, to: Str) -> Text {
 pub data Lines {
   faults: List<Text>,  // These are sorted, since they come in no promised order.
   renames: List<Text>,
+  theme_renames: List<Text>,
   unused: List<Text>,
   changes: List<Text> = [],
   low_contrast: List<Text> = [],
@@ -333,11 +376,17 @@ fn Model.unused(self) -> List<Text> {
 
 // The threshold is in hundredths.
 pub fn Draft.report(self, threshold: Int?) -> Lines {
-  (before, after) = (@before, @after)
-  themes = Layer.all.map(theme => "{theme}").sorted()
+  var settled = copy self
+  for theme in Layer.all { settled.bury(theme.name) }
+  (before, after) = (settled.before, settled.after)
+  themes = Layer.all.map(theme => "{theme}").sorted().flat_map(theme => ["{theme}~", "{theme}"])
   var lines = Lines {
-    faults: after.faults(),
+    faults: after.faults().map(fault => fault.replace("~", "")).sorted(),
     renames: @new_names.filter((from, to) => from != to).map((from, to) => "{from} {to}").sorted(),
+    theme_renames: @new_theme_names
+      .filter((from, to) => from != to and after.parents.has(to))
+      .map((from, to) => "{from} {to}")
+      .sorted(),
     unused: after.unused(),
     regressions: @regressions(),
   }
@@ -346,7 +395,7 @@ pub fn Draft.report(self, threshold: Int?) -> Lines {
     for token in Token.all {
       (was, now) = (before.value(theme, token.name), after.value(theme, token.name))
       if was != now {
-        lines.changes.push("{theme} {token} {was else "null"} {now else "null"}")
+        lines.changes.push("{theme.trim_suffix("~")} {token} {was else "null"} {now else "null"}")
       }
     }
 
@@ -375,11 +424,15 @@ pub fn Draft.report(self, threshold: Int?) -> Lines {
     )
     if (changed + unreadable + broken).is_empty() { continue }
     lines.components.push(
-      "{i + 1} C{i + 1} [{changed.join(",")}] [{unreadable.join(",")}] [{broken.join(",")}]"
+      "{i + 1} C{i + 1} [{listed(changed)}] [{listed(unreadable)}] [{listed(broken)}]"
     )
   }
 
   lines
+}
+
+fn listed(themes: [Text]) -> Text {
+  Set.of(themes.map(theme => theme.replace("~", ""))).keys().join(",")
 }
 
 // Reads a real report's JSON.
@@ -394,6 +447,7 @@ pub fn Lines.read(report: Str) -> Lines {
   Lines {
     faults: lines_of(sent.at("faults").at("items")).sorted(),
     renames: lines_of(sent.at("renames")),
+    theme_renames: lines_of(sent.at("theme_renames")),
     unused: sent.at("unused").decode<List<Text>>(),
     changes: lines_of(sent.at("changes").at("items")),
     low_contrast: lines_of(sent.at("low_contrast").at("items")),

@@ -35,7 +35,11 @@ fn Twins.try_release(edit self) -> Bool {
   approved = faults.approve(@draft, usage.needs_of(@components))
   is_sound = @plain.after.faults().is_empty()
   expect (approved is not none) == is_sound
-  if approved is some(saved) { @released = saved.catalog }
+  if approved is some(saved) {
+    @released = saved.catalog
+    for edit component in @components { component.usage.themes = component.usage.themes_in(@draft) }
+  }
+
   @plain = Draft(if is_sound { @plain.after } else { @plain.released })
   @draft = @released
   is_sound
@@ -193,6 +197,34 @@ test "every two moves of a seasonal component's themes agree with the model" {
     moved.expect_agreement(21)
     _ = moved.try_release()
   }
+}
+
+// Tries each way to go on with that many of the moves, and to release what they make.
+fn Twins.explore(self, moves: [Step], depth: Int) {
+  @expect_agreement(21)
+  var released = copy self
+  if released.try_release() { released.expect_agreement(21) }
+  if depth == 0 { return }
+  for move in moves {
+    var moved = copy self
+    if moved.try_step(move) { moved.explore(moves, depth - 1) }
+  }
+}
+
+// Generated steps seldom pass one name from theme to theme.
+test "every four additions, removals and renames of themes agree with the model" {
+  var twins = Twins()
+  expect twins.try_step(:set_parent(:natal, each(Layer.base, Layer.dark))) and twins.try_release()
+  pair = steps.TokenPair { text: :c, background: :d, minimum: 7 }
+  expect twins.try_registering(Uses { pairs: [pair], themes: [:natal] })
+
+  var moves = List<Step>()
+  for theme in Layer.all[1..] {
+    moves.extend([:remove_theme(theme), :add_theme(theme, :base), :add_theme(theme, :natal)])
+    for to in Layer.all[1..] { moves.push(:rename_theme(theme, to)) }
+  }
+
+  if twins.try_step(each(moves)) { twins.explore(moves, depth: 3) }
 }
 
 fn Listing.cut_to<T: Copy>(self, window: Window) -> Listing<T> {

@@ -37,6 +37,7 @@ pub type Step =
   | add_theme(Layer, Layer)
   | set_parent(Layer, Layer)
   | remove_theme(Layer)
+  | rename_theme(Layer, Layer)
 
 pub fn Step.as_json(self) -> Text {
   fields = match self {
@@ -50,6 +51,7 @@ pub fn Step.as_json(self) -> Text {
     :add_theme(theme, parent) => "op:add_theme theme:{theme} parent:{parent}"
     :set_parent(theme, parent) => "op:set_parent theme:{theme} parent:{parent}"
     :remove_theme(theme) => "op:remove_theme theme:{theme}"
+    :rename_theme(theme, to) => "op:rename_theme theme:{theme} to:{to}"
   }
 
   `{"` + fields.replace(":", `":"`).replace(" ", `","`) + `"}`

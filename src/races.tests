@@ -18,6 +18,8 @@ type Race =
   | removal_and_new_component
   | removal_and_changed_component
   | theme_removal_and_seasonal_component
+  | theme_rename_and_new_component
+  | theme_rename_and_changed_component
   | regression_and_new_minimum
   | one_component_name
   | shutting_out_and_new_key
@@ -52,6 +54,8 @@ fn run(race: Race, send: Send) {
       :removal_and_new_component => removed_or_registered(send, "POST", "/components", 201)
       :removal_and_changed_component => removed_or_registered(send, "PUT", "/components/1", 204)
       :theme_removal_and_seasonal_component => theme_removed_or_named(send)
+      :theme_rename_and_new_component => followed_or_refused(send, "POST", "/components", 2)
+      :theme_rename_and_changed_component => followed_or_refused(send, "PUT", "/components/1", 1)
       :regression_and_new_minimum => harmed_or_protected(send)
       :one_component_name => only_one_gets_the_name(send)
       :shutting_out_and_new_key => stays_shut_out(send)
@@ -156,6 +160,19 @@ fn theme_removed_or_named(send: Send) {
   expect (replies[0].status() == 201 and is_refused(replies[1], "unknown_theme"))
     or (is_refused(replies[0], "has_faults") and replies[1].status() == 201)
   expect admin().get("/report").int_at("faults.total") == 0
+}
+
+// Nothing is left with the old name, and the release undoes no owner's change.
+fn followed_or_refused(send: Send, method: Str, path: Str, id: Int) {
+  expect admin().post("/components", `{"name":"Tile","themes":["natal"]}`).int_at("id") == 1
+  renaming = propose(admin(), `{"op":"rename_theme","theme":"natal","to":"festas"}`)
+  bell = `{"name":"Bell","sizes":["gap"],"themes":["natal"]}`
+  replies = send(release_call(admin(), renaming), admin().new_request(method, path, bell))
+  expect replies[0].status() == 201
+  expect admin().get("/components/1").json_at("themes") == `["festas"]`
+  if is_refused(replies[1], "unknown_theme") { return }
+  shown = admin().get("/components/{id}")
+  expect shown.json_at("themes") == `["festas"]` and shown.json_at("sizes") == `["gap"]`
 }
 
 // The rename shows which came first, since the component asks for the old name.

@@ -4,7 +4,8 @@
 There are 5,000 tokens in one chain of aliases, and 32 themes in one line of parents, each of which
 overrides every token. 1,000 components each list 100 pairs, colors and sizes. Names are 100 long.
 Each pair has a surface. Every tenth component names all 32 themes, and every sixteenth gives its
-pairs a minimum. With --all-themes, every one does both (slow/all_themes.sh).
+pairs a minimum. With --all-themes, every one does both, and each theme is renamed too
+(slow/all_themes.sh).
 """
 import json
 import os
@@ -90,6 +91,22 @@ def fill():
     assert call("POST", "/components", {"name": "More"}, 409)["code"] == "too_many_components"
 
 
+def rename_themes(over):
+    """Each theme is renamed 1,100 times, which is almost 2 MB, and every component is rewritten."""
+    edits, last = [], []
+    for i, theme in enumerate(THEMES[1:]):
+        names = [theme] + [f"{i}-{n}" for n in range(1099)] + ["r" + theme[1:]]
+        edits += [{"op": "rename_theme", "theme": a, "to": b} for a, b in zip(names, names[1:])]
+        last.append(names[-1])
+    renaming = propose(edits, "propose renamed themes")
+    report = call("GET", f"/proposals/{renaming}/report", label="report on renamed themes")
+    assert len(report["theme_renames"]) == 31 and report["changes"]["total"] == 0
+    assert report["is_releasable"] and report["components"] == []
+    version = release(renaming, over, label="release renamed themes")["version"]
+    assert call("GET", "/components/1000")["themes"] == sorted(["base"] + last)
+    return version
+
+
 def try_each_route():
     call("PUT", "/components/1000", component(999), 204, "replace a component")
     assert len(call("GET", "/components/1000", label="show a component")["pairs"]) == 100
@@ -133,12 +150,14 @@ def try_each_route():
     assert report["faults"]["total"] == 31 and len(report["components"][999]["broken_in"]) == 31
     assert release(bare, 34, 409)["code"] == "has_faults"
 
+    over = rename_themes(34) if IS_ALL else 34
+
     # With no components, every token is unused, and one proposal removes them all.
     for n in range(1000):
         call("DELETE", f"/components/{n + 1}", status=204)
     unused = call("GET", "/report", label="report on unused tokens")["unused"]
     assert len(unused) == 5000
-    release(propose([{"op": "remove_token", "token": t} for t in unused]), 34, label="remove them")
+    release(propose([{"op": "remove_token", "token": t} for t in unused]), over, label="remove them")
 
 
 server = subprocess.Popen([os.environ["PROGRAM"]], env={**os.environ, "ADMIN_KEY": KEY})

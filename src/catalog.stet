@@ -126,21 +126,34 @@ pub spec fn renamed(name: Name, from: Name, to: Name) -> Name {
   if name == from { to } else { name }
 }
 
-// Each theme keeps its own values and its parent, and `from` is called `to` wherever it's named.
+// Each theme keeps its own values, its parent and its former name, and `from` is called `to`
+// wherever it's named. Nothing was called `to` before.
 pub spec fn renames_theme(before: Catalog, after: Catalog, from: Name, to: Name) -> Bool {
-  not after.themes.has(from) and after.themes.size == before.themes.size and every name: Name {
-    if name != to {
-      after.themes.has(renamed(name, from, to)) == before.themes.has(name)
-        and if before.parent(name) is some(parent) {
-          after.parent(renamed(name, from, to)) == renamed(parent, from, to)
-        } else {
-          after.parent(renamed(name, from, to)) is none
-        }
-        and every token: TokenId {
-          after.definition(renamed(name, from, to), token) == before.definition(name, token)
-        }
+  from != base
+    and before.themes.has(from)
+    and not before.themes.has(to)
+    and every child: Name { before.parent(child) != to }
+    and not after.themes.has(from)
+    and after.former_name(from) is none
+    and after.themes.size == before.themes.size
+    and every name: Name { name == to or is_carried_over(before, after, from, to, name) }
+}
+
+pub spec fn is_carried_over(
+  before: Catalog,
+  after: Catalog,
+  from: Name,
+  to: Name,
+  name: Name,
+) -> Bool {
+  now = renamed(name, from, to)
+  after.themes.has(now) == before.themes.has(name)
+    and after.former_name(now) == before.former_name(name)
+    and after.parent(now)
+      == (if before.parent(name) == from { some(to) } else { before.parent(name) })
+    and every token: TokenId {
+      after.definition(now, token) == before.definition(name, token)
     }
-  }
 }
 
 pub table Refusal | reason: error.Sentence {
@@ -292,6 +305,9 @@ pub fn Catalog.set_parent(edit self, name: Name, parent: Name) {
 // A missing parent's name is refused too, since its children would start to inherit from this
 // theme.
 pub fn Catalog.rename_theme(edit self, from: Name, to: Name) {
+  claim if succeeds { renames_theme(old self, self, from, to) } else { identical(self, old self) }
+  claim identical(@ids, old @ids) and identical(@kinds, old @kinds)
+
   if from == base { fail Refusal.base_keeps_name }
   if not @themes.has(from) { fail Refusal.unknown_theme }
   if @themes.has(to) { fail Refusal.name_taken }

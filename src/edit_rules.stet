@@ -61,7 +61,9 @@ pub spec fn are_made(edits: [Edit], before: Catalog, after: Catalog) -> Bool {
 spec fn Edit.leads(self, from: Catalog, to: Catalog) -> Bool {
   opaque
 
-  @is_made(from, to) and leaves_the_rest([self], from, to)
+  @is_made(from, to)
+    and leaves_the_rest([self], from, to)
+    and (self is :rename_theme(_) or identical(to.former_names, from.former_names))
 }
 
 // True if that's how the theme itself defines the token.

@@ -80,6 +80,11 @@ pub fn apply(take before: Catalog, edits: [Edit]) -> Catalog {
   claim if succeeds and (old before).is_consistent() { leaves_the_rest(edits, old before, result) }
   claim if succeeds and (old before).is_consistent() { are_made(edits, old before, result) }
 
+  // With no rename of a theme, each one is compared with the released theme of its name.
+  claim if succeeds and every one in edits { one is not :rename_theme(_) } {
+    identical(result.former_names, old before.former_names)
+  }
+
   var draft = before
   for index, one in edits {
     invariant if (old before).is_consistent() { draft.is_consistent() }
@@ -103,6 +108,7 @@ fn apply_one(edit draft: Catalog, one: Edit) {
 
   claim if succeeds and (old draft).is_consistent() { one.is_made(old draft, draft) }
   claim if succeeds and (old draft).is_consistent() { leaves_the_rest([one], old draft, draft) }
+  claim one is :rename_theme(_) or identical(draft.former_names, old draft.former_names)
 
   match one {
     :add_token(add) => {

@@ -206,13 +206,7 @@ pub fn approve(take draft: Catalog, needs: Needs) -> Approved? {
   }
 
   prove draft.has_every_target()
-  prove every named, needed in needs.by_theme {
-    every need in needed { draft.kinds.has(need.token) }
-  } by {
-    prove layers.covers(draft.themes, named, named)
-    prove is_sound(draft, named, aliases.resolve(draft, named), needs.in_theme(draft, named))
-    prove needs.has(named, need) and needs.in_theme(draft, named).has(need)
-  }
+  proof needed_tokens_exist(draft, needs)
 
   var tidied = draft
   tidied.forget_reserved()

@@ -38,6 +38,30 @@ pub spec fn are_the_theme_renames(lines: [Rename], question: Question) -> Bool {
   }
 }
 
+// A released theme is compared with itself under the name that it ends with, or else it's removed.
+// No other theme has values before.
+pub proof fn compared_with_itself(question: Question, former: Name, theme: Name) {
+  spec (released, draft) = (question.released, question.draft)
+  spec is_same = draft.themes.has(theme) and draft.former_name(theme) == former
+
+  claim if released.themes.has(former) and is_same {
+    identical(question.compare(theme).before, aliases.resolve(released, former))
+      and question.compare(former).removed.values.is_empty()
+  }
+
+  claim if not draft.keeps_theme(former) {
+    identical(question.compare(former).removed.values, aliases.resolve(released, former))
+  }
+
+  claim if not draft.themes.has(theme)
+      or draft.former_name(theme) is none
+      or (is_same and not released.themes.has(former)) {
+    question.compare(theme).before.is_empty()
+  }
+
+  claim if draft.former_names.is_empty() { draft.former_name(theme) == theme }
+}
+
 spec fn Question.appeared(self, component: Component, theme: Name?) -> Bool {
   theme is some(name) and usage.appears(component.usage, @released, name)
 }
@@ -57,6 +81,8 @@ pub proof fn shown_where_it_appears(question: Question, component: Component, th
 // ## Changed values
 
 pub spec fn Question.count_changes(self, theme: Name) -> Int {
+  opaque
+
   findings.changed(@released_values(@if_removed(theme)), Map()).size
     + findings.changed(@released_values(@origin(theme)), aliases.resolve(@draft, theme)).size
 }
@@ -76,6 +102,8 @@ pub spec fn Change.describes(
 }
 
 pub spec fn Change.is_true(self, compared: Comparison, names: Names) -> Bool {
+  opaque
+
   any token in compared.changed {
     @describes(compared.theme, token, compared.before, compared.after, names)
   }
@@ -204,6 +232,8 @@ pub spec fn Filter.count(
 }
 
 pub spec fn Question.count_pairs(self, filter: Filter, theme: Name) -> Int {
+  opaque
+
   source = @baseline_theme(theme)
   filter.count(
     self,
@@ -277,6 +307,8 @@ pub spec fn Question.is_missing(self, theme: Name, needs: Needs) -> Bool {
 }
 
 pub spec fn Question.count_faults(self, theme: Name, needs: Needs) -> Int {
+  opaque
+
   missing = if @is_missing(theme, needs) { 1 } else { 0 }
   if not @draft.themes.has(theme) { return missing }
   missing

@@ -1,8 +1,10 @@
 // Which tokens a component uses, and in which themes. Tokens are kept by id, so a component follows
 // a rename. Themes are kept by name, so a release that renames one rewrites them.
+part proofs/renames
+
 import json { Json }
 import ./aliases
-import ./catalog { Catalog, Name, TokenId, base }
+import ./catalog { Catalog, Name, TokenId, base, is_carried_over, renamed, renames_theme }
 import ./contrast { Ratio }
 import ./faults { Need, Needs }
 import ./layers
@@ -177,5 +179,46 @@ pub proof fn needed_anywhere(components: [Component]) {
 
   prove every component in components {
     component.usage.themes.has(component.usage.themes.key_at(0))
+  }
+}
+
+// ## Renaming a theme
+
+// It changes no value in any theme, and a component appears in the same themes as it did.
+pub proof fn renaming_a_theme_is_harmless(
+  before: Catalog,
+  after: Catalog,
+  from: Name,
+  to: Name,
+  theme: Name,
+) {
+  spec now = renamed(theme, from, to)
+
+  require renames_theme(before, after, from, to), before.themes.has(theme), to != base
+  require aliases.resolve(before, theme) returns _, aliases.resolve(after, now) returns _
+
+  claim every token: TokenId {
+    aliases.resolve(after, now).get(token) == aliases.resolve(before, theme).get(token)
+  }
+
+  claim every used: Usage {
+    will_appear(used, after, now) == will_appear(used, before, theme)
+  }
+
+  keeps_outcomes(before, after, from, to, theme)
+  keeps_cover(before, after, from, to, theme)
+}
+
+// With the themes that a release saves for it, a component appears just where it was judged.
+pub proof fn appears_where_it_was_judged(used: Usage, saved: Usage, draft: Catalog, theme: Name) {
+  require draft.is_consistent(), used.themes_in(draft) returns _
+  require identical(saved.themes, used.themes_in(draft))
+
+  claim appears(saved, draft, theme) == will_appear(used, draft, theme)
+
+  prove every name: Name {
+    if layers.covers(draft.themes, name, theme) { draft.themes.has(name) }
+  } by {
+    inherits_from_a_theme(draft.themes, theme, name, draft.themes.size)
   }
 }

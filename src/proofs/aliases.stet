@@ -80,3 +80,53 @@ proof fn closed_set_loops(definitions: Definitions, tokens: Set<TokenId>) {
     }
   }
 }
+
+pub proof fn ends_once(definitions: Definitions, token: TokenId, steps: Int, others: Int) {
+  claim if followed(definitions, token, steps) is some(one)
+      and followed(definitions, token, others) is some(other) {
+    one == other
+  }
+
+  decreases max(steps, 0)
+
+  if steps > 0 and definitions.get(token) is some(:alias(target)) {
+    ends_once(definitions, target, steps - 1, others - 1)
+  }
+}
+
+proof fn follow_alike(one: Definitions, other: Definitions, token: TokenId, steps: Int) {
+  require every id: TokenId { one.get(id) == other.get(id) }
+  claim followed(one, token, steps) == followed(other, token, steps)
+  decreases max(steps, 0)
+
+  if steps > 0 and one.get(token) is some(:alias(target)) {
+    follow_alike(one, other, target, steps - 1)
+  }
+}
+
+// The same definitions, in any order, give a token just one outcome.
+pub proof fn end_alike(one: Definitions, other: Definitions, token: TokenId) {
+  require every id: TokenId { one.get(id) == other.get(id) }
+  claim every first: Outcome {
+    every second: Outcome {
+      if ends_in(one, token, first) and ends_in(other, token, second) { first == second }
+    }
+  }
+
+  prove every steps: Steps {
+    followed(one, token, steps.count) == followed(other, token, steps.count)
+  } by {
+    follow_alike(one, other, token, steps.count)
+  }
+
+  prove every steps: Steps {
+    every others: Steps {
+      if followed(one, token, steps.count) is some(first)
+          and followed(one, token, others.count) is some(second) {
+        first == second
+      }
+    }
+  } by {
+    ends_once(one, token, steps.count, others.count)
+  }
+}

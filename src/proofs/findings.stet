@@ -131,19 +131,6 @@ proof fn keeps_chain(
   }
 }
 
-proof fn ends_once(definitions: Definitions, token: TokenId, steps: Int, others: Int) {
-  claim if aliases.followed(definitions, token, steps) is some(one)
-      and aliases.followed(definitions, token, others) is some(other) {
-    one == other
-  }
-
-  decreases max(steps, 0)
-
-  if steps > 0 and definitions.get(token) is some(:alias(target)) {
-    ends_once(definitions, target, steps - 1, others - 1)
-  }
-}
-
 proof fn keeps_outcomes(before: Catalog, needs: Set<Need>, after: Catalog, theme: Name) {
   require is_pruned(before, needs, after)
   require aliases.resolve(before, theme) returns _, aliases.resolve(after, theme) returns _
@@ -173,7 +160,7 @@ proof fn keeps_outcomes(before: Catalog, needs: Set<Need>, after: Catalog, theme
           }
         }
       } by {
-        ends_once(had, token, steps.count, others.count)
+        aliases.ends_once(had, token, steps.count, others.count)
       }
     }
   }

@@ -94,16 +94,6 @@ pub proof fn ends_once(definitions: Definitions, token: TokenId, steps: Int, oth
   }
 }
 
-proof fn follow_alike(one: Definitions, other: Definitions, token: TokenId, steps: Int) {
-  require every id: TokenId { one.get(id) == other.get(id) }
-  claim followed(one, token, steps) == followed(other, token, steps)
-  decreases max(steps, 0)
-
-  if steps > 0 and one.get(token) is some(:alias(target)) {
-    follow_alike(one, other, target, steps - 1)
-  }
-}
-
 // The same definitions, in any order, give a token just one outcome.
 pub proof fn end_alike(one: Definitions, other: Definitions, token: TokenId) {
   require every id: TokenId { one.get(id) == other.get(id) }
@@ -115,8 +105,6 @@ pub proof fn end_alike(one: Definitions, other: Definitions, token: TokenId) {
 
   prove every steps: Steps {
     followed(one, token, steps.count) == followed(other, token, steps.count)
-  } by {
-    follow_alike(one, other, token, steps.count)
   }
 
   prove every steps: Steps {

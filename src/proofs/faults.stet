@@ -45,7 +45,6 @@ proof fn needed_tokens_exist(draft: Catalog, needs: Needs) {
   claim every named, needed in needs.by_theme {
     every need in needed { draft.kinds.has(need.token) }
   } by {
-    prove draft.keeps_theme(named)
     prove every theme: Name {
       if draft.themes.has(theme) and draft.former_name(theme) == named {
         draft.kinds.has(need.token)

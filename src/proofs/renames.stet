@@ -14,8 +14,6 @@ proof fn keeps_definition(
     == layers.nearest(before.themes, theme, token, levels)
   decreases max(levels, 0)
 
-  prove is_carried_over(before, after, from, to, theme)
-
   if levels > 0 and before.parent(theme) is some(parent) {
     keeps_definition(before, after, from, to, parent, token, levels - 1)
   }
@@ -54,8 +52,6 @@ proof fn keeps_line(
     == layers.inherits(before.themes, theme, above, levels)
   decreases max(levels, 0)
 
-  prove is_carried_over(before, after, from, to, theme)
-
   if levels > 0 and before.parent(theme) is some(parent) {
     keeps_line(before, after, from, to, parent, above, levels - 1)
   }
@@ -80,7 +76,6 @@ proof fn keeps_cover(before: Catalog, after: Catalog, from: Name, to: Name, them
   }
 
   inherits_from_a_theme(before.themes, theme, to, before.themes.size)
-  prove is_carried_over(before, after, from, to, theme)
   prove every name: Name {
     if name != to {
       layers.covers(after.themes, renamed(name, from, to), now)
@@ -88,7 +83,6 @@ proof fn keeps_cover(before: Catalog, after: Catalog, from: Name, to: Name, them
         and after.former_name(renamed(name, from, to)) == before.former_name(name)
     }
   } by {
-    prove is_carried_over(before, after, from, to, name)
     keeps_line(before, after, from, to, theme, name, before.themes.size)
   }
 }

@@ -32,6 +32,7 @@ The report shows that `button.fill` changes along with `brand`, and that the But
     {"over": 1, "threshold": 4.50, "is_releasable": false,
      "faults": {"total": 0, "items": []},
      "renames": [],
+     "theme_renames": [],
      "changes": {"total": 2, "items": [
        {"theme": "carnaval", "token": "brand", "before": "#2d3277", "after": "#ffe600"},
        {"theme": "carnaval", "token": "button.fill", "before": "#2d3277", "after": "#ffe600"}]},
@@ -63,7 +64,7 @@ Each takes a bearer key. `ADMIN_KEY` is a maintainer's, and a maintainer may do 
 | `GET /releases/:version/exceptions` | any role | `{version, reason, accepted_by, items}`: the regressions that were accepted for it |
 | `POST /components` | component owner | `{name, pairs: [{text, background, surface, minimum}], colors, sizes, themes}`, naming released tokens and themes |
 | `PUT`, `DELETE /components/:id` | its owner | Replaces or removes it. Another owner gets 404 |
-| `GET /components`, `/components/:id` | any role | Shows its tokens under their latest names, and its themes sorted |
+| `GET /components`, `/components/:id` | any role | Shows its tokens and themes under their latest names, with the themes sorted |
 
 `GET /healthz` needs no key. A list comes 100 at a time, so pass its `next` as `?after=`. A write may have an `idempotency-key` header, which makes it safe to retry, though a repeated request for a key makes a new one. An error is `{error, code, field}`, and a 409's code is `edit_refused`, `has_faults`, `has_regressions`, `stale_review`, `not_open`, `unknown_theme`, `unusable_token`, `name_taken`, `too_many_components` or `key_is_a_setting`.
 
@@ -78,7 +79,10 @@ They're made in order, but an alias or a theme may come before what it points to
 | `set_value` | `token`, [`theme`], `value` |
 | `unset_value` | `token`, [`theme`], which then inherits it |
 | `add_theme`, `set_parent` | `theme`, [`parent`] |
+| `rename_theme` | `theme`, `to` |
 | `remove_theme` | `theme` |
+
+A renamed theme keeps its own values, its parent, its children and the components that name it. Later edits use the new name, and may give the old one to another theme. Earlier releases keep the old name. `base` can't be renamed, and `to` can't be the name of a theme, or of a theme's missing parent.
 
 A value is a hex color (`#fff`, `#2d3277`, `#00000080`), a size (`16px`, `1.5rem`, `-0.02em`, with up to four places) or an alias (`{brand}`). A name is up to 100 ASCII letters, digits, dots, dashes and underscores, and starts with a letter or a digit.
 
@@ -92,12 +96,13 @@ A component's `themes` are 1 to 32 names, and `["base"]` by default, even in a `
 
     {"name": "Banner", "pairs": [{"text": "white", "background": "red"}], "themes": ["natal"]}
 
-Each theme has to be in the latest release (`unknown_theme`), and each token needs a value of the right kind in each of them, the theme's own or inherited (`unusable_token`). A theme can't be removed while a component names it.
+Each theme has to be in the latest release (`unknown_theme`), and each token needs a value of the right kind in each of them, the theme's own or inherited (`unusable_token`). A theme can't be removed while a component names it. If it's renamed, the component follows it.
 
 ### Reports
 - `is_releasable` is true if there are no faults and no regressions.
 - `faults` always refuse the release: `alias_loop`, `missing_target`, `wrong_kind`, `theme_loop`, `missing_parent`, or `missing_theme` for a removed theme that a component names.
-- `changes` are the resolved values that differ, with null for no value. A renamed token is compared with itself, under its new name.
+- `renames` has a `{from, to}` for each released token that ends with another name, and `theme_renames` has one for each such theme. Both are sorted by `from`.
+- `changes` are the resolved values that differ, with null for no value. Here and in the other lists, a renamed token or theme is compared with itself, under its new name.
 - `low_contrast` has, for each theme where a component appears, every pair that's below its minimum, or below 4.5 if it has none. With `?threshold=`, which is from 1 to 21, every pair goes by that instead. A pair that can't be measured is always listed. In a new theme, `ratio_before` and `is_worse` go by the nearest ancestor that the release has.
 - `regressions` has the pairs with a minimum that are worse, and end below it or can't be measured. Its lines are like those of `low_contrast`, and `?threshold=` has no effect on it.
 - `components` are those that the proposal affects. `unreadable_in` lists the themes where a pair gets worse and ends low. A component has no values where it doesn't appear. So it's changed where it starts or stops appearing, and where it starts, its low pairs are worse, with a null `ratio_before`, unless the theme is new and it appeared in that ancestor. It's broken in a theme that it names and the proposal removes.
@@ -112,8 +117,10 @@ A release with regressions gets `has_regressions`, after the checks for `stale_r
 
 Other lines are ignored. The release keeps its regressions, the reason and the maintainer's id as its exceptions, which never change. If it had none, `items` is empty and the other two are null. A pair that gets worse again is a regression again.
 
+The request has to fit in 2 MB, which is about 12,000 lines with short names, and 3,000 with names of 100 ASCII characters. A proposal with more regressions than that can't be accepted, so split it or lower the minimums.
+
 ### Limits
-There may be 5,000 tokens, 32 themes and 1,000 components, each with 100 pairs, 100 other colors, 100 sizes and 32 themes. A proposal may be 2 MB, and so may a request to release one. With all of those reached, and a surface and a minimum on every pair, a report or a release took up to 2 seconds. It took about one if most components named one theme and had no minimums.
+There may be 5,000 tokens, 32 themes and 1,000 components, each with 100 pairs, 100 other colors, 100 sizes and 32 themes. A proposal may be 2 MB, and so may a request to release one. With all of those reached, and a surface and a minimum on every pair, a report or a release took up to 2 seconds, or 2.5 for a release that renamed every theme. It took about one if most components named one theme and had no minimums.
 
 Accounts have no quotas, so one account can store any number of proposals, ask for any number of reports, or take all 1,000 components. At the largest size, with no surfaces or minimums, 300 reports at once took 7.7 GB. To cap the service's memory, set `STET_MEMORY`, as in `STET_MEMORY=1G`, and requests that don't fit get 503. Otherwise the cap is the container's limit, or all of the machine's memory.
 
@@ -121,12 +128,13 @@ Accounts have no quotas, so one account can store any number of proposals, ask f
 Proved, for every catalog, of calls that don't panic:
 - **Aliases.** A token resolves to just what you'd get by following its aliases one at a time, looking up each step in the requested theme and then through its parents. It's called a loop only if that never ends. A theme's values are listed under their own tokens' names, with none left out.
 - **Names.** No two names stand for one token, each token and each alias's target has a name, and a token's id never goes to another once its name is freed. That's true of the empty catalog, and each edit and each approval keeps it true.
-- **Edits.** An edit is refused only for an unknown token or theme, a taken name, moving or removing `base`, or a limit. For a rename, a name that the proposal has removed or pointed an alias at is taken too. Otherwise it does what it says. A draft is what a proposal's edits make, one after another, and they leave alone every token, definition and theme that they aren't about.
+- **Edits.** An edit is refused only for an unknown token or theme, a taken name, moving, renaming or removing `base`, or a limit. For a token's rename, a name that the proposal has removed or pointed an alias at is taken too, and for a theme's, so is that of a missing parent. Otherwise it does what it says. A draft is what a proposal's edits make, one after another, and they leave alone every token, definition and theme that they aren't about, except that a renamed theme's children follow it.
 - **Renames.** Renaming a token changes no resolved value in any theme. The new name stands for the same token, and other names for what they did.
+- **Renamed themes.** Renaming a theme changes no resolved value in it or in any other, and each component appears in the same themes as it did. A report compares a released theme with itself under the name that it ends with, or else as removed. With no such edit, every theme goes by its released name. The themes that are worked out for a component at a release make it appear just where it was judged.
 - **Releases.** A draft is approved exactly when no theme has a loop, a missing target or parent, or a value of the wrong kind, each theme that a component names exists, and each of a component's tokens has a value of the right kind wherever it appears. What's passed on to be saved has the draft's tokens, names and values, and still names each component's tokens. The route saves only that, made from the proposal that was asked for, on top of the version in `over`.
 - **Regressions.** An approved draft goes ahead exactly when each of its regressions is among the lines offered, and just those regressions are passed on to be saved, with the maintainer and the reason. They're the same lines as a report's, on the same release, proposal and components. If a pair with a minimum appears in a theme before and after, had a ratio there, and ends below both that and its minimum or can't be measured, then its line was offered and is passed on. No pair stops a release if it has no minimum, keeps its colors, or ends at least as high as it was.
 - **Components.** A registration's themes and tokens are accepted exactly when each theme exists, and each token is of the right kind and is defined or inherited in each of those themes. It then holds just the themes and tokens that were named, each pair with the highest minimum given for its three names, and in a release with no faults, each token has a value of that kind wherever the component appears.
-- **Reports.** `is_releasable` is true exactly when the draft would be approved and no regressions are counted. `renames`, `unused` and `components` have all that they should and nothing else. Each line of `changes`, `low_contrast`, `regressions` and `faults` is true, down to a fault's problem, and each `total` counts all that there are. If one of those four has as many items as its `total`, none is missing, and only `offset` and `limit` make it shorter. A component has values and low pairs just where it appears, by the release's parents before and the proposal's after. In a new theme, a pair's "before" is that of the nearest released ancestor. The route returns that report, on what it loaded and at the caller's threshold.
+- **Reports.** `is_releasable` is true exactly when the draft would be approved and no regressions are counted. `renames`, `theme_renames`, `unused` and `components` have all that they should and nothing else. Each line of `changes`, `low_contrast`, `regressions` and `faults` is true, down to a fault's problem, and each `total` counts all that there are. If one of those four has as many items as its `total`, none is missing, and only `offset` and `limit` make it shorter. A component has values and low pairs just where it appears, by the release's parents before and the proposal's after. In a new theme, a pair's "before" is that of the nearest released ancestor. The route returns that report, on what it loaded and at the caller's threshold.
 - **Unused tokens.** A token is called unused exactly when no chain of aliases, in any mix of themes, leads to it from one that a component lists. Without all of those, a theme that had no faults still has none, and each token that a component lists has the value that it had.
 - **Contrast.** Any text on an opaque background gets a ratio from 1 to 21, and 1 if it's fully transparent or the background's own color. A pair can be measured exactly when its background or its surface is opaque, and an opaque background hides its surface. A pair that drops below the threshold always counts as worse, and one whose colors stay the same never does. If both ratios are known, it's worse exactly when the new one is lower.
 - **Roles.** Only a designer or a maintainer is let in as a designer, and likewise for a component owner.
@@ -134,11 +142,12 @@ Proved, for every catalog, of calls that don't panic:
 Where those proofs stop, and tests take over:
 - **The database.** The proofs about names, edits, components and values by name take for granted that a loaded catalog is one that was approved and saved. Saving and loading the right rows, checking a registration against the latest release, and reading and writing JSON, are tested by running generated histories through the whole server and a plain model.
 - **The rest of a report:** the order of the lines, that none is repeated, which lines are on each page, and whether a pair is worse if it was already low and one of its ratios can't be measured. Whole reports are compared with the model, and pages with whole reports.
+- **Writing a renamed theme's name into each component** that names it, which the generated histories and two of the races cover.
 - **Accepting and recording:** reading the lines of `accept`, asking for a reason, the order of a release's exceptions, and saving and showing them. In the generated histories, each line of a report's regressions is needed, and together they're enough.
 - **Removing the unused tokens by a proposal,** from its edits to its report, is tested on generated releases. Which code and field a refused registration gets is tested too.
 - **The ratio itself,** which is compared with WCAG's formula for generated colors at every opacity, painting a background over its surface, which is compared with the model, and reading colors and sizes.
 - **Signing in, which role each route asks for, and whose rows it may change.** Each route is tried as each role, and as a colleague in the same role, and each write with a key that's replaced partway through it.
-- **Races.** Ten pairs of requests are each tried at every head start, one database round trip at a time, and in a sample of task orders. Retries and restarts have examples.
+- **Races.** Twelve pairs of requests are each tried at every head start, one database round trip at a time, and in a sample of task orders. Retries and restarts have examples.
 - **Panics and the largest sizes,** by generated requests, and on the built program (test/largest.py).
 
 Checked by the database on every write: a release and its exceptions are never changed or deleted, it has a reason exactly when it has exceptions, no version or proposal is released twice, a proposal that's closed or released stays so, and no key is stored for the admin.

@@ -125,23 +125,28 @@ There may be 5,000 tokens, 32 themes and 1,000 components, each with 100 pairs, 
 Accounts have no quotas, so one account can store any number of proposals, ask for any number of reports, or take all 1,000 components. At the largest size, with no surfaces or minimums, 300 reports at once took 7.7 GB. To cap the service's memory, set `STET_MEMORY`, as in `STET_MEMORY=1G`, and requests that don't fit get 503. Otherwise the cap is the container's limit, or all of the machine's memory.
 
 ## What's proved, and what's tested
+Here a *catalog* is a set of tokens and themes, and a *draft* is the catalog that a proposal's edits make from the latest release. A draft is *approved* if it has no faults, though its regressions can still stop it.
+
 Proved, for every catalog, of calls that don't panic:
 - **Aliases.** A token resolves to just what you'd get by following its aliases one at a time, looking up each step in the requested theme and then through its parents. It's called a loop only if that never ends. A theme's values are listed under their own tokens' names, with none left out.
-- **Names.** No two names stand for one token, each token and each alias's target has a name, and a token's id never goes to another once its name is freed. That's true of the empty catalog, and each edit and each approval keeps it true.
-- **Edits.** An edit is refused only for an unknown token or theme, a taken name, moving, renaming or removing `base`, or a limit. For a token's rename, a name that the proposal has removed or pointed an alias at is taken too, and for a theme's, so is that of a missing parent. Otherwise it does what it says. A draft is what a proposal's edits make, one after another, and they leave alone every token, definition and theme that they aren't about, except that a renamed theme's children follow it.
+- **Names.** No two names stand for one token, and each token and each alias's target has a name. Aliases and components hold a token by its id, which never goes to another token. That's true of the empty catalog, and each edit and each approval keeps it true.
+- **Edits.** An edit is refused only for an unknown token or theme, a taken name, moving, renaming or removing `base`, or a limit. For a token's rename, a name that the proposal has removed or pointed an alias at is taken too, and for a theme's, so is that of a missing parent. Otherwise it does what it says. A proposal's edits are made in order, and leave alone every token, value and theme that they aren't about, except that a renamed theme's children follow it.
 - **Renames.** Renaming a token changes no resolved value in any theme. The new name stands for the same token, and other names for what they did.
-- **Renamed themes.** Renaming a theme changes no resolved value in it or in any other, and each component appears in the same themes as it did. A report compares a released theme with itself under the name that it ends with, or else as removed. With no such edit, every theme goes by its released name. The themes that are worked out for a component at a release make it appear just where it was judged.
-- **Releases.** A draft is approved exactly when no theme has a loop, a missing target or parent, or a value of the wrong kind, each theme that a component names exists, and each of a component's tokens has a value of the right kind wherever it appears. What's passed on to be saved has the draft's tokens, names and values, and still names each component's tokens. The route saves only that, made from the proposal that was asked for, on top of the version in `over`.
-- **Regressions.** An approved draft goes ahead exactly when each of its regressions is among the lines offered, and just those regressions are passed on to be saved, with the maintainer and the reason. They're the same lines as a report's, on the same release, proposal and components. If a pair with a minimum appears in a theme before and after, had a ratio there, and ends below both that and its minimum or can't be measured, then its line was offered and is passed on. No pair stops a release if it has no minimum, keeps its colors, or ends at least as high as it was.
+- **Renamed themes.** Renaming a theme changes no resolved value in it or in any other, and each component appears in the same themes as it did. A report compares a released theme with itself under the name that it ends with, or else as removed. If a proposal renames no theme, each is compared with the released one of its name. Once a component is given its themes' new names, it appears in just the themes where the release checked it.
+- **Releases.** A draft is approved exactly when no theme has a loop, a missing target or parent, or a value of the wrong kind, each theme that a component names exists, and each of a component's tokens has a value of the right kind wherever it appears. What's sent to the database has that draft's tokens, names and values, including every token that a component uses. It's made from the proposal that was asked for, on top of the version in `over`.
+- **Regressions.** An approved draft goes ahead exactly when each of its regressions is in `accept`. Just those regressions are sent to the database, with the maintainer and the reason. They're the same lines as a report's, on the same release, proposal and components. A pair with a minimum is always a regression if its ratio in a theme falls and ends below that minimum, or can no longer be measured. It's never one without a minimum. Where its component already appeared, it's never one if it keeps its colors or its ratio doesn't fall.
 - **Components.** A registration's themes and tokens are accepted exactly when each theme exists, and each token is of the right kind and is defined or inherited in each of those themes. It then holds just the themes and tokens that were named, each pair with the highest minimum given for its three names, and in a release with no faults, each token has a value of that kind wherever the component appears.
-- **Reports.** `is_releasable` is true exactly when the draft would be approved and no regressions are counted. `renames`, `theme_renames`, `unused` and `components` have all that they should and nothing else. Each line of `changes`, `low_contrast`, `regressions` and `faults` is true, down to a fault's problem, and each `total` counts all that there are. If one of those four has as many items as its `total`, none is missing, and only `offset` and `limit` make it shorter. A component has values and low pairs just where it appears, by the release's parents before and the proposal's after. In a new theme, a pair's "before" is that of the nearest released ancestor. The route returns that report, on what it loaded and at the caller's threshold.
+- **Reports.** `is_releasable` is true exactly when the draft would be approved and no regressions are counted. `renames`, `theme_renames`, `unused` and `components` have all that they should and nothing else, except that `renames` also has a token that's renamed and then removed. Each line of `changes`, `low_contrast`, `regressions` and `faults` is true, down to a fault's problem, and each `total` counts all that there are. If one of those four has as many items as its `total`, none is missing, and only `offset` and `limit` make it shorter. A component has values and low pairs just where it appears, by the release's parents before and the proposal's after. In a new theme, a pair's "before" is that of the nearest released ancestor. The route returns that report, on what it loaded and at the caller's threshold.
 - **Unused tokens.** A token is called unused exactly when no chain of aliases, in any mix of themes, leads to it from one that a component lists. Without all of those, a theme that had no faults still has none, and each token that a component lists has the value that it had.
-- **Contrast.** Any text on an opaque background gets a ratio from 1 to 21, and 1 if it's fully transparent or the background's own color. A pair can be measured exactly when its background or its surface is opaque, and an opaque background hides its surface. A pair that drops below the threshold always counts as worse, and one whose colors stay the same never does. If both ratios are known, it's worse exactly when the new one is lower.
+- **Contrast.** Any text on an opaque background gets a ratio from 1 to 21, and 1 if it's fully transparent or the background's own color. A pair can be measured exactly when its background or its surface is opaque, and an opaque background hides its surface. Where its component appears both before and after, a pair is worse if its ratio falls or can no longer be measured, and isn't if it keeps its colors or its ratio doesn't fall. Where the component starts to appear, a low pair is worse even if no color changes.
 - **Roles.** Only a designer or a maintainer is let in as a designer, and likewise for a component owner.
+
+Those rules follow a theme, and not its name. If a rename lets another theme take the name `natal`, an app that asks for `natal` can get lower contrast with no regression. It isn't proved that a theme that's removed and added again counts as the same one, and REVIEWS.md has a case where it doesn't.
 
 Where those proofs stop, and tests take over:
 - **The database.** The proofs about names, edits, components and values by name take for granted that a loaded catalog is one that was approved and saved. Saving and loading the right rows, checking a registration against the latest release, and reading and writing JSON, are tested by running generated histories through the whole server and a plain model.
-- **The rest of a report:** the order of the lines, that none is repeated, which lines are on each page, and whether a pair is worse if it was already low and one of its ratios can't be measured. Whole reports are compared with the model, and pages with whole reports.
+- **The rest of a report:** the order of the lines, that none is repeated, and which lines are on each page. Whole reports are compared with the model, and pages with whole reports.
+- **A pair that couldn't be measured before.** Whether it's worse once its colors change, and so whether it stops a release, is only tested.
 - **Writing a renamed theme's name into each component** that names it, which the generated histories and two of the races cover.
 - **Accepting and recording:** reading the lines of `accept`, asking for a reason, the order of a release's exceptions, and saving and showing them. In the generated histories, each line of a report's regressions is needed, and together they're enough.
 - **Removing the unused tokens by a proposal,** from its edits to its report, is tested on generated releases. Which code and field a refused registration gets is tested too.

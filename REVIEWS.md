@@ -36,3 +36,26 @@ Each was seen, and each may be what you want.
 6. **A pair that can't be measured stops even an improvement.** With a minimum, a background of `#00000010` and no surface, darkening the text from `#1a1a1a` to `#000` is a regression.
 7. **A review doesn't go stale when a component is registered.** A pair with no minimum, registered after the report was read, was released as white on white with no warning.
 8. **Replacing a maintainer's key doesn't shut them out** if they've made a key for another account. `GET /accounts` doesn't show who made a key.
+
+## 2027-01-08, at 227e9a1
+No new bug. The code hasn't changed since the review above, so its bug is still open. This one looked where that one didn't.
+
+### What was tried
+All of it was over HTTP, on built servers and the Postgres that `stet run` starts.
+- **A crash in the middle of a release** that renames a theme and accepts regressions. The server was killed at each message to or from the database, and then the connection was cut at each, with and without an `idempotency-key`. In all 84 runs, the version, the exceptions, the components' themes and the proposal's status were saved together or not at all. A retry on another copy never released it twice.
+- **Two copies on one database,** started together. For a minute, ten callers renamed and removed tokens and themes, and registered and read components. Of about 180,000 requests none got a 5xx, each of 6,351 releases was stored as it was answered, and the latest release never showed a fault.
+- **Upgrading.** Rows written by the builds at 0b8a963, 161e8d7 and a3139f5 read back rightly, and those components followed a renamed theme. The admin's old stored key stopped working.
+- **Odd text through the database and back:** control characters, emoji, quotes and NUL in components' names, titles and reasons, and in the lines of `accept`. NUL and half a surrogate pair get 400. Also the largest sizes that a token can have, and themes named `latest` or `a.json`.
+- **Paging** each list past 250 rows, and accepting 12,000 regressions that were read in two pages. Those fit in 2 MB only as compact JSON.
+- **The largest size with random colors,** each text and background translucent, and each pair with a surface and a minimum. Reports and releases took 0.8 to 1.6 s. Reports on theme loops, and on proposals of up to 48,000 edits, took about a second. Then the same size with many readers, little memory or a busy core.
+- README.md's example, which prints what it shows.
+
+### For the owner to decide
+Each was seen, and each may be what you want. The numbers go on from the list above.
+
+9. **Rebuilding a theme under another name gets around a minimum.** Start from the release in the bug above. Add `novo`, remove `natal`, and rename `novo` to `natal`. `Card` falls from 21.00 to 2.84 in `natal`, and it's released with no regression or exception. Renaming `natal` to `velho`, adding `natal` and removing `velho` does the same. NOTES.md calls these different themes, as in item 1, but here `theme_renames` is empty, and the old theme is gone. The pair's line has a `ratio_before` of 2.84, so only `changes` and `changed_in` show it. Just removing and adding `natal` gets `has_regressions`.
+10. **A minimum doesn't protect a token's name either.** `Card` has `text` `#000` on `page` `#fff`, with a minimum of 4.5. Rename `text` to `text-old`, and add `text` as `#eee`. It's released with no low pair and no affected component, and the report calls `text` unused. An app that still asks for `text` gets 1.16. If the owner sends the same `PUT` as before, it gets 204 and moves `Card` to the new token.
+11. **A release gets 503 if checking it takes over about 3 s,** since its transaction then counts as idle. At the largest size it took 0.9 s alone. With 32 or 64 callers asking for reports nonstop, 2 of 11 releases failed. On one core that was shared with five or six busy processes, all four failed, though a report still called the proposal releasable. Nothing was lost. README.md doesn't mention this limit, and its own 2 to 2.5 s is near it.
+12. **With `STET_MEMORY`, reports can crowd out everything else, and not always with the 503 that README.md gives.** At the largest size, with `1G` and 64 callers asking for reports, reading a theme's values got 503. A release got 500, "it may have been done", and wasn't done. With `256M`, some reports got 507. The server recovered when they stopped.
+13. **An older build still starts on today's database, and ignores the newer rules.** A copy from before minimums (161e8d7), left running beside today's, released a regression with no exception. The build from before theme renames (a3139f5) gives 500 for a proposal that has one. README.md says nothing about upgrading or going back.
+14. **A registration may be only 65,536 bytes,** which README.md's limits don't say. The largest one fits as compact JSON or indented by two spaces, and gets 413 when indented by four.

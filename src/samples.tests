@@ -17,6 +17,16 @@ pub const marketplace: Str = `
   {"op":"set_value","token":"black","theme":"natal","value":"#030"}
   `
 
+// Text on the page has a ratio of 21.00 in natal, and 2.84 elsewhere.
+pub const pale_text: Str = `
+  {"op":"add_token","token":"text","kind":"color","value":"#999"}
+  {"op":"add_token","token":"page","kind":"color","value":"#fff"}
+  {"op":"add_token","token":"accent","kind":"color","value":"#c00"}
+  {"op":"add_theme","theme":"natal"}
+  {"op":"add_theme","theme":"noite"}
+  {"op":"set_value","token":"text","theme":"natal","value":"#000"}
+  `
+
 // Tests write one edit on each line.
 pub fn as_list(lines: Str) -> Text { "[{lines.lines().join(",")}]" }
 

@@ -2,6 +2,7 @@
 import json
 import keys
 import server/scenarios { Reply }
+import ./samples { pale_text }
 import ./scenes {
   accepting, add_person, admin, propose, publish, test_keys, try_proposing, try_releasing,
   with_server,
@@ -275,5 +276,72 @@ test "a component whose theme is removed doesn't get the one that takes its name
     expect outline(report, "faults.items") == ["natal missing_theme"]
     expect outline(report, "components") == ["1 Banner [natal] [] [natal]"]
     expect try_releasing(admin(), 3, over: 2).text_at("code") == "has_faults"
+  })
+}
+
+// ## Rebuilding a theme
+
+fn with_card(named: Str, scene: fn()) {
+  with_server(() => {
+    publish(pale_text, over: 0)
+    card = `{"name":"Card","pairs":[{"text":"text","background":"page","minimum":4.5}],"themes":["base"]}`
+    expect admin().post("/components", card.replace("base", named)).status() == 201
+    scene()
+  })
+}
+
+fn expect_fall_in(theme: Str, report: Reply) {
+  expect report.int_at("faults.total") == 0
+  expect outline(report, "changes.items") == ["{theme} text #000000 #999999"]
+  expect outline(report, "regressions.items")
+    == ["{theme} Card text page null 4.50 2.84 21.00 true"]
+}
+
+test "a new theme under a removed one's released name is that theme, whatever edits led there" {
+  named = each("base", "natal")
+  rebuilding = each(
+    add("novo") + remove("natal") + rename("novo", "natal"),
+    rename("natal", "velho") + add("natal") + remove("velho"),
+  )
+
+  with_card(named, () => {
+    report = report_on(rebuilding)
+    expect_fall_in("natal", report)
+    expect report.json_at("theme_renames") == "[]"
+    expect report.body == report_on(remove("natal") + add("natal")).body
+    expect try_releasing(admin(), 2, over: 1).text_at("code") == "has_regressions"
+
+    lines = report.json_at("regressions.items")
+    expect admin().post("/proposals/2/release", accepting(lines, over: 1)).status() == 201
+    expect admin().get("/releases/2/exceptions").json_at("items") == lines
+    expect admin().get("/components/1").json_at("themes") == json.encode([named])
+  })
+}
+
+test "a theme that's rebuilt with the same values changes nothing" {
+  with_card(each("base", "natal"), () => {
+    black = `{"op":"set_value","token":"text","theme":"novo","value":"#000"}` + "\n"
+    report = report_on(add("novo") + black + remove("natal") + rename("novo", "natal"))
+    expect report.json_at("is_releasable") == "true" and report.int_at("changes.total") == 0
+    expect report.json_at("theme_renames") == "[]" and report.json_at("components") == "[]"
+  })
+}
+
+test "a minimum follows a theme that the report shows as renamed, and not its name" {
+  named = each("base", "natal")
+  with_card(named, () => {
+    kept = report_on(rename("natal", "natal-2026") + add("natal"))
+    expect kept.json_at("is_releasable") == "true"
+    expect outline(kept, "theme_renames") == ["natal natal-2026"]
+    expect outline(kept, "changes.items")
+      == ["natal accent null #cc0000", "natal page null #ffffff", "natal text null #999999"]
+
+    taken = report_on(remove("natal") + rename("noite", "natal"))
+    expect outline(taken, "theme_renames") == ["noite natal"]
+    expect outline(taken, "changes.items")
+      == ["natal accent #cc0000 null", "natal page #ffffff null", "natal text #000000 null"]
+    expect taken.json_at("is_releasable") == "{named == "base"}"
+    expect outline(taken, "faults.items")
+      == if named == "base" { [] } else { ["natal missing_theme"] }
   })
 }

@@ -156,6 +156,17 @@ pub spec fn is_carried_over(
     }
 }
 
+// A name that both have is still the same theme's, unless a released theme has moved from it or to
+// it. A report shows such a move.
+pub spec fn swaps_no_theme_unseen(released: Catalog, draft: Catalog) -> Bool {
+  every name: Name {
+    if released.themes.has(name) and draft.themes.has(name) {
+      draft.keeps_theme(name)
+        or (draft.former_name(name) is some(former) and released.themes.has(former))
+    }
+  }
+}
+
 pub table Refusal | reason: error.Sentence {
   unknown_token   | "there's no token of that name"
   unknown_theme   | "there's no theme of that name"

@@ -80,6 +80,8 @@ pub fn apply(take before: Catalog, edits: [Edit]) -> Catalog {
   claim if succeeds and (old before).is_consistent() { leaves_the_rest(edits, old before, result) }
   claim if succeeds and (old before).is_consistent() { are_made(edits, old before, result) }
 
+  claim if succeeds { catalog.swaps_no_theme_unseen(old before, result) }
+
   // With no rename of a theme, each one is compared with the released theme of its name.
   claim if succeeds and every one in edits { one is not :rename_theme(_) } {
     identical(result.former_names, old before.former_names)

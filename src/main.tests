@@ -32,7 +32,7 @@ fn History.draft(self, proposed: [Step], reply: Reply) -> Draft? {
     draft.apply(step)
   }
 
-  draft
+  draft.finished()
 }
 
 fn History.propose(edit self, proposed: [Step]) {

@@ -238,9 +238,8 @@ pub fn Draft.apply(edit self, step: Step) {
     }
     :rename_theme(from, to) => {
       @bury(to.name)
-      @before = @before.with_theme_renamed(from.name, to.name)
+      @relabel(from.name, to.name)
       @after = @after.with_theme_renamed(from.name, to.name)
-      for _, edit name in @new_theme_names { name = swapped(name, from.name, to.name) }
     }
   }
 }
@@ -249,12 +248,30 @@ pub fn Draft.apply(edit self, step: Step) {
 // on, so that no other theme can be taken for it.
 fn Draft.bury(edit self, theme: Str) {
   if @after.parents.has(theme) { return }
-  for released, edit name in @new_theme_names {
-    if name != theme { continue }
-    name = "{released}~"
-    @before = @before.with_theme_renamed(theme, name)
-    @after.components = @after.with_theme_renamed(theme, name).components
+  for released, name in copy @new_theme_names {
+    if name == theme { @relabel(theme, "{released}~") }
   }
+}
+
+// After the last edit, a new theme under the name of a released one that's gone is that theme.
+pub fn Draft.finished(self) -> Draft {
+  var draft = copy self
+  for theme in Layer.all { draft.bury(theme.name) }
+  for released, _ in @released.parents {
+    is_new = draft.after.parents.has(released) and not draft.new_theme_names.values().has(released)
+    if is_new and draft.new_theme_names[released] == "{released}~" {
+      draft.relabel("{released}~", released)
+    }
+  }
+
+  draft
+}
+
+// The release's theme goes by another name from here on, and so do the components' mentions of it.
+fn Draft.relabel(edit self, from: Str, to: Str) {
+  @before = @before.with_theme_renamed(from, to)
+  @after.components = @after.with_theme_renamed(from, to).components
+  for _, edit name in @new_theme_names { name = swapped(name, from, to) }
 }
 
 fn Model.with_theme_renamed(self, from: Str, to: Str) -> Model {
@@ -374,11 +391,9 @@ fn Model.unused(self) -> List<Text> {
   @kinds.keys().filter(token => not used.has(token)).sorted()
 }
 
-// The threshold is in hundredths.
+// The draft has to be finished. The threshold is in hundredths.
 pub fn Draft.report(self, threshold: Int?) -> Lines {
-  var settled = copy self
-  for theme in Layer.all { settled.bury(theme.name) }
-  (before, after) = (settled.before, settled.after)
+  (before, after) = (@before, @after)
   themes = Layer.all.map(theme => "{theme}").sorted().flat_map(theme => ["{theme}~", "{theme}"])
   var lines = Lines {
     faults: after.faults().map(fault => fault.replace("~", "")).sorted(),

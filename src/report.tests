@@ -6,7 +6,13 @@ import ./steps { Layer, Literal, Step, Token, Uses, first_steps, first_uses }
 import ./usage { Pair, Usage }
 
 // The real thing and the model, side by side.
-data Twins { released: Catalog, draft: Catalog, components: List<Component> = [], plain: Draft }
+data Twins {
+  released: Catalog,
+  proposed: List<Edit> = [],
+  draft: Catalog,
+  components: List<Component> = [],
+  plain: Draft,
+}
 
 fn Twins.new() -> Twins {
   var twins = Twins { released: Catalog.new(), draft: Catalog.new(), plain: Draft(Model {}) }
@@ -18,14 +24,14 @@ fn Twins.new() -> Twins {
 
 fn Twins.try_step(edit self, step: Step) -> Bool {
   expected = @plain.refusal(step)
-  @draft = edits.apply(@draft, [
-    json.decode<Edit>(step.as_json()),
-  ]) catch edits.RefusedEdit(refused) {
+  proposed = @proposed + [json.decode<Edit>(step.as_json())]
+  @draft = edits.apply(@released, proposed) catch edits.RefusedEdit(refused) {
     expect expected == refused.refusal.name
     return false
   }
 
   expect expected is none
+  @proposed = proposed
   @plain.apply(step)
   true
 }
@@ -33,15 +39,16 @@ fn Twins.try_step(edit self, step: Step) -> Bool {
 // Either way, a new proposal begins.
 fn Twins.try_release(edit self) -> Bool {
   approved = faults.approve(@draft, usage.needs_of(@components))
-  is_sound = @plain.after.faults().is_empty()
+  after = @plain.finished().after
+  is_sound = after.faults().is_empty()
   expect (approved is not none) == is_sound
   if approved is some(saved) {
     @released = saved.catalog
     for edit component in @components { component.usage.themes = component.usage.themes_in(@draft) }
   }
 
-  @plain = Draft(if is_sound { @plain.after } else { @plain.released })
-  @draft = @released
+  @plain = Draft(if is_sound { after } else { @plain.released })
+  (@proposed, @draft) = ([], @released)
   is_sound
 }
 
@@ -87,7 +94,7 @@ fn Twins.report(
 }
 
 fn Twins.expect_agreement(self, threshold: Ratio?) {
-  expect Lines.read(json.encode(@report(threshold))) == @plain.report(threshold?.units)
+  expect Lines.read(json.encode(@report(threshold))) == @plain.finished().report(threshold?.units)
 }
 
 data Round { new_component: Uses?, steps: List<Step>, threshold: Ratio }

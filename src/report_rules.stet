@@ -62,6 +62,23 @@ pub proof fn compared_with_itself(question: Question, former: Name, theme: Name)
   claim if draft.former_names.is_empty() { draft.former_name(theme) == theme }
 }
 
+// If a name is there before and after, and `theme_renames` doesn't mention it, then it's the
+// released theme of that name, to a report and to the components.
+pub proof fn compared_by_name(question: Question, renames: [Rename], theme: Name) {
+  spec (released, draft) = (question.released, question.draft)
+
+  require catalog.swaps_no_theme_unseen(released, draft), are_the_theme_renames(renames, question)
+  require released.themes.has(theme), draft.themes.has(theme)
+  require every line in renames { line.from != theme and line.to != theme }
+
+  claim draft.former_name(theme) == theme
+  claim identical(question.compare(theme).before, aliases.resolve(released, theme))
+  claim identical(question.compare(theme).baseline.values, aliases.resolve(released, theme))
+
+  prove every to: Name { not renames.has(Rename { from: theme, to }) }
+  prove every from: Name { not renames.has(Rename { from, to: theme }) }
+}
+
 spec fn Question.appeared(self, component: Component, theme: Name?) -> Bool {
   theme is some(name) and usage.appears(component.usage, @released, name)
 }

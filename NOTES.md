@@ -21,6 +21,7 @@
 14. A pair that's already low never stops a release that doesn't make it worse.
 15. Renaming a theme changes no resolved value, in it or in any other theme, and my component appears in the same themes as it did.
 16. A proposal that renames no theme has an empty `theme_renames`, and each theme is compared with the released one of its name.
+17. If a theme's name is there both before and after a proposal, and `theme_renames` doesn't mention it, it's compared with the released theme of that name. So my pair can't get worse there and end below its minimum, unless a maintainer accepts that.
 
 ## Other rules
 - A component appears in each theme that it names, and in every theme that inherits from one. One that names `base` appears in every theme, even where a proposal breaks a theme's parents.
@@ -43,8 +44,9 @@
 - A token can't be renamed to a name that the same proposal has removed, or has pointed an alias at while no token had it. Whatever referred to that name would silently get the renamed token.
 - A token that's removed and added again in one proposal is the same token to aliases and components. That's how to change its kind.
 - A theme that's removed and added again in one proposal is the same theme to components, though it has lost its own values. It has to be added under the name that it was removed by.
-- A theme may be renamed to a name that the same proposal has removed, and is still a different theme from the removed one. A component that names the removed one gets `missing_theme`. Both are listed under that name, with the removed one's changes first.
-- A theme that's renamed and then removed isn't in `theme_renames`, and is listed under its released name.
+- When a proposal ends with a released theme gone, and a new theme under its released name, they're the same theme, whatever edits led there. It's compared with itself, and a component that names it stays in it.
+- A released theme may be renamed to a name that the same proposal has removed, and is still a different theme from the removed one. A component that names the removed one gets `missing_theme`.
+- A theme that ends up removed isn't in `theme_renames`, and is listed under its released name.
 - A release that renames a theme renames it in every component too. Earlier releases' exceptions keep the old name.
 - If two proposals set the same value, the later release wins, and its report shows that.
 - A theme that's added or removed has no values on the other side, so all of its tokens count as changed.

@@ -156,6 +156,13 @@ pub spec fn is_carried_over(
     }
 }
 
+pub spec fn matches_rebuilt_themes(before: Catalog, after: Catalog, released: Set<Name>) -> Bool {
+  identical(after, Catalog { ..before, former_names: after.former_names }) and every theme: Name {
+    after.former_name(theme)
+      == if before.is_rebuilt(theme, released) { some(theme) } else { before.former_name(theme) }
+  }
+}
+
 // A name that both have is still the same theme's, unless a released theme has moved from it or to
 // it. A report shows such a move.
 pub spec fn swaps_no_theme_unseen(released: Catalog, draft: Catalog) -> Bool {
@@ -297,6 +304,29 @@ pub fn Catalog.keeps_theme(self, former: Name) -> Bool {
   claim result == any theme: Name { @themes.has(theme) and @former_name(theme) == former }
 
   @themes.any((theme, _) => @former_name(theme) == former)
+}
+
+// True of a new theme under the name of a released one that's gone. `released` has the names of the
+// release's themes.
+pub fn Catalog.is_rebuilt(self, theme: Name, released: Set<Name>) -> Bool {
+  is_new = not (@former_name(theme) is some(former) and released.has(former))
+  @themes.has(theme) and is_new and released.has(theme) and not @keeps_theme(theme)
+}
+
+// Has each rebuilt theme count as the released one. It's for after the last edit, since a later one
+// could still move either of them.
+pub fn Catalog.match_rebuilt_themes(edit self, released: Set<Name>) {
+  claim matches_rebuilt_themes(old self, self, released)
+
+  rebuilt = @themes.keys().filter(theme => @is_rebuilt(theme, released))
+  for at, theme in rebuilt {
+    invariant every name: Name {
+      @former_name(name)
+        == if rebuilt[..at].has(name) { some(name) } else { (old self).former_name(name) }
+    }
+
+    @former_names[theme] = theme
+  }
 }
 
 pub fn Catalog.forget_former_names(edit self) { @former_names.clear() }

@@ -78,15 +78,23 @@ pub fn apply(take before: Catalog, edits: [Edit]) -> Catalog {
   }
 
   claim if succeeds and (old before).is_consistent() { leaves_the_rest(edits, old before, result) }
-  claim if succeeds and (old before).is_consistent() { are_made(edits, old before, result) }
+  claim if succeeds and (old before).is_consistent() {
+    any made: Catalog {
+      are_made(edits, old before, made)
+        and catalog.matches_rebuilt_themes(made, result, Set.of((old before).themes.keys()))
+    }
+  }
 
   claim if succeeds { catalog.swaps_no_theme_unseen(old before, result) }
 
   // With no rename of a theme, each one is compared with the released theme of its name.
-  claim if succeeds and every one in edits { one is not :rename_theme(_) } {
-    identical(result.former_names, old before.former_names)
+  claim if succeeds
+      and (old before).former_names.is_empty()
+      and every one in edits { one is not :rename_theme(_) } {
+    every theme: Name { result.former_name(theme) == theme }
   }
 
+  released_themes = Set.of(before.themes.keys())
   var draft = before
   for index, one in edits {
     invariant if (old before).is_consistent() { draft.is_consistent() }
@@ -96,6 +104,7 @@ pub fn apply(take before: Catalog, edits: [Edit]) -> Catalog {
     apply_one(edit draft, one) catch refusal { fail RefusedEdit { index, refusal } }
   }
 
+  draft.match_rebuilt_themes(released_themes)
   draft
 }
 

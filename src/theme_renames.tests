@@ -290,6 +290,10 @@ fn with_card(named: Str, scene: fn()) {
   })
 }
 
+fn lend_natal() -> Text {
+  remove("natal") + rename("noite", "natal") + rename("natal", "noite")
+}
+
 fn expect_fall_in(theme: Str, report: Reply) {
   expect report.int_at("faults.total") == 0
   expect outline(report, "changes.items") == ["{theme} text #000000 #999999"]
@@ -302,6 +306,7 @@ test "a new theme under a removed one's released name is that theme, whatever ed
   rebuilding = each(
     add("novo") + remove("natal") + rename("novo", "natal"),
     rename("natal", "velho") + add("natal") + remove("velho"),
+    lend_natal() + add("natal"),
   )
 
   with_card(named, () => {
@@ -315,6 +320,26 @@ test "a new theme under a removed one's released name is that theme, whatever ed
     expect admin().post("/proposals/2/release", accepting(lines, over: 1)).status() == 201
     expect admin().get("/releases/2/exceptions").json_at("items") == lines
     expect admin().get("/components/1").json_at("themes") == json.encode([named])
+  })
+}
+
+test "a theme that's added again is the same one, even if another had its name in between" {
+  with_card(each("base", "natal"), () => {
+    report = report_on(lend_natal() + add("natal") + rename("natal", "festas"))
+    expect outline(report, "theme_renames") == ["natal festas"]
+    expect_fall_in("festas", report)
+  })
+}
+
+test "of two themes that were removed by one name, the later is added again first" {
+  with_card("base", () => {
+    both_removed = remove("natal") + rename("noite", "natal") + remove("natal")
+    one_back = both_removed + add("natal") + rename("natal", "a")
+    expect outline(report_on(one_back), "theme_renames") == ["noite a"]
+
+    both_back = report_on(one_back + add("natal") + rename("natal", "b"))
+    expect outline(both_back, "theme_renames") == ["natal b", "noite a"]
+    expect_fall_in("b", both_back)
   })
 }
 

@@ -177,12 +177,16 @@ fn Model.colors(self, component: Part, theme: Str, pair: Stack) -> Stack? {
 
 // ## Edits
 
+// A theme, by the name that it was removed by. `released` is none if the proposal had added it.
+data Removal { name: Text, released: Text? }
+
 pub data Draft {
   released: Model,
   before: Model,  // The release, with the draft's names.
   after: Model,
   new_names: Map<Text, Text>,  // By released name.
   new_theme_names: Map<Text, Text>,
+  removals: List<Removal> = [],  // In order, without those that have been added again.
   awaited: Set<Text> = Set(),  // Names that have been removed or pointed at, and have no token.
 }
 
@@ -231,32 +235,39 @@ pub fn Draft.apply(edit self, step: Step) {
     }
     :set(token, theme, cell) => @set(token, theme, cell)
     :unset(token, theme) => @after.cells.swap_remove(("{theme}", "{token}"))
-    :add_theme(theme, parent) | :set_parent(theme, parent) => @after.parents["{theme}"] = "{parent}"
+    :add_theme(theme, parent) => {
+      @after.parents["{theme}"] = "{parent}"
+      @bring_back(theme.name)
+    }
+    :set_parent(theme, parent) => @after.parents["{theme}"] = "{parent}"
     :remove_theme(theme) => {
       @after.parents.swap_remove("{theme}")
       @after.cells.retain((key, _) => key.0 != "{theme}")
+      @bury(theme.name)
     }
     :rename_theme(from, to) => {
-      @bury(to.name)
       @relabel(from.name, to.name)
       @after = @after.with_theme_renamed(from.name, to.name)
     }
   }
 }
 
-// If a released theme was removed by that name, it goes by its released name and a tilde from here
-// on, so that no other theme can be taken for it.
+// While a released theme is removed, it goes by its released name and a tilde, so that no other
+// theme can be taken for it.
 fn Draft.bury(edit self, theme: Str) {
-  if @after.parents.has(theme) { return }
-  for released, name in copy @new_theme_names {
-    if name == theme { @relabel(theme, "{released}~") }
-  }
+  released = copy @new_theme_names.keys().first_where(name => @new_theme_names[name] == theme)
+  if released is some(name) { @relabel(theme, "{name}~") }
+  @removals.push(Removal { name: theme, released })
+}
+
+fn Draft.bring_back(edit self, theme: Str) {
+  latest = @removals.find_last_where(removal => removal.name == theme) else return
+  if @removals.remove(latest).released is some(name) { @relabel("{name}~", theme) }
 }
 
 // After the last edit, a new theme under the name of a released one that's gone is that theme.
 pub fn Draft.finished(self) -> Draft {
   var draft = copy self
-  for theme in Layer.all { draft.bury(theme.name) }
   for released, _ in @released.parents {
     is_new = draft.after.parents.has(released) and not draft.new_theme_names.values().has(released)
     if is_new and draft.new_theme_names[released] == "{released}~" {

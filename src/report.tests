@@ -234,6 +234,30 @@ test "every four additions, removals and renames of themes agree with the model"
   if twins.try_step(each(moves)) { twins.explore(moves, depth: 3) }
 }
 
+// Each pick chooses among the edits that fit, so a run is long enough to pass a name on many times.
+test "any run of additions, removals and renames of themes agrees with the model" (
+  picks: [u8; 24],
+) {
+  var twins = Twins()
+  expect twins.try_step(:set_parent(:natal, :base)) and twins.try_release()
+  pair = steps.TokenPair { text: :c, background: :d, minimum: 7 }
+  expect twins.try_registering(Uses { pairs: [pair], themes: [:natal] })
+
+  var moves = List<Step>()
+  for theme in Layer.all[1..] {
+    moves.extend([:remove_theme(theme), :add_theme(theme, :base)])
+    for to in Layer.all[1..] { moves.push(:rename_theme(theme, to)) }
+  }
+
+  for pick in picks {
+    fitting = moves.filter(move => twins.plain.refusal(move) is none)
+    expect twins.try_step(fitting[pick % fitting.size])
+    twins.expect_agreement(21)
+  }
+
+  if twins.try_release() { twins.expect_agreement(21) }
+}
+
 fn Listing.cut_to<T: Copy>(self, window: Window) -> Listing<T> {
   Listing {
     total: @total,

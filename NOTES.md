@@ -43,7 +43,7 @@
 - A token may have a value in some themes only, such as a seasonal color. It's then left out of the others, and no alias or component may need it there.
 - A token can't be renamed to a name that the same proposal has removed, or has pointed an alias at while no token had it. Whatever referred to that name would silently get the renamed token.
 - A token that's removed and added again in one proposal is the same token to aliases and components. That's how to change its kind.
-- A theme that's removed and added again in one proposal is the same theme to components, though it has lost its own values. It has to be added under the name that it was removed by.
+- A theme that's removed and added again in one proposal is the same theme to components, though it has lost its own values. That goes by the name that it was removed by, even if another theme had that name in between. If two were removed by one name, the later comes back first, and the earlier if the name is freed and added once more.
 - When a proposal ends with a released theme gone, and a new theme under its released name, they're the same theme, whatever edits led there. It's compared with itself, and a component that names it stays in it.
 - A released theme may be renamed to a name that the same proposal has removed, and is still a different theme from the removed one. A component that names the removed one gets `missing_theme`.
 - A theme that ends up removed isn't in `theme_renames`, and is listed under its released name.

@@ -41,6 +41,10 @@ pub type Catalog {
 
   // Each name that a draft has renamed a theme to or from, for `former_name`. A release has none.
   pub readonly former_names: Map<Name, Name?> = Map(),
+
+  // What `former_name` gave for a name before each rename to it, with the latest last. It comes
+  // back when a rename frees the name, so a removed theme isn't forgotten.
+  displaced: Map<Name, List<Name?>> = Map(),
 }
   // As a claim on the type itself, this would be tested at each load, in quadratic time.
   claim every method except [forget_reserved] {
@@ -134,9 +138,14 @@ pub spec fn renames_theme(before: Catalog, after: Catalog, from: Name, to: Name)
     and not before.themes.has(to)
     and every child: Name { before.parent(child) != to }
     and not after.themes.has(from)
-    and after.former_name(from) is none
+    and after.former_name(from) == before.last_displaced(from)
+    and after.last_displaced(to) == before.former_name(to)
     and after.themes.size == before.themes.size
     and every name: Name { name == to or is_carried_over(before, after, from, to, name) }
+}
+
+pub spec fn Catalog.last_displaced(self, name: Name) -> Name? {
+  try (try @displaced.get(name)).last()
 }
 
 pub spec fn is_carried_over(
@@ -293,8 +302,9 @@ pub fn Catalog.define(edit self, token: Name, theme: Name, definition: Definitio
 
 // ## Themes
 
-// What a theme of that name was called before the draft's renames. It's none if a rename has freed
-// the name, since a theme that's added under it is another one.
+// What a theme of that name was called before the draft's renames. If no theme has the name, that
+// goes for one that's added under it, which is the last that was removed by it. It's none if a
+// rename has freed the name and there's no such theme to bring back.
 pub fn Catalog.former_name(self, theme: Name) -> Name? {
   if @former_names.get(theme) is some(former) { former } else { theme }
 }
@@ -329,7 +339,10 @@ pub fn Catalog.match_rebuilt_themes(edit self, released: Set<Name>) {
   }
 }
 
-pub fn Catalog.forget_former_names(edit self) { @former_names.clear() }
+pub fn Catalog.forget_former_names(edit self) {
+  @former_names.clear()
+  @displaced.clear()
+}
 
 pub fn Catalog.add_theme(edit self, name: Name, parent: Name) {
   if @themes.has(name) { fail Refusal.name_taken }
@@ -359,8 +372,10 @@ pub fn Catalog.rename_theme(edit self, from: Name, to: Name) {
     if theme.parent == from { theme.parent = to }
   }
 
-  @former_names[to] = @former_name(from)
-  @former_names[from] = none
+  (moving, waiting) = (@former_name(from), @former_name(to))
+  @displaced.get_or_insert(to, []).push(waiting)
+  @former_names[to] = moving
+  @former_names[from] = @displaced.get_or_insert(from, []).pop() else none
 }
 
 pub fn Catalog.remove_theme(edit self, name: Name) {

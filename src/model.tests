@@ -187,7 +187,7 @@ pub data Draft {
   new_names: Map<Text, Text>,  // By released name.
   new_theme_names: Map<Text, Text>,
   removals: List<Removal> = [],  // In order, without those that have been added again.
-  awaited: Set<Text> = Set(),  // Names that have been removed or pointed at, and have no token.
+  awaited: Set<Text> = Set(),    // Names that have been removed or pointed at, and have no token.
 }
 
 pub fn Draft.new(released: Model) -> Draft {

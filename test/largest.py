@@ -11,9 +11,11 @@ import json
 import os
 import subprocess
 import sys
+import threading
 import time
 import urllib.error
 import urllib.request
+from concurrent.futures import ThreadPoolExecutor
 
 KEY = "the admin's key for this script"
 TOKENS = [f"t{i}".ljust(100, "_") for i in range(5000)]
@@ -107,6 +109,37 @@ def rename_themes(over):
     return version
 
 
+def release_among_writes(over):
+    """Releases rename a token, first alone, and then while a component that doesn't list it is PUT again and again."""
+    body = call("GET", "/components/1")
+    del body["id"], body["owner_id"]
+    names = ["r" + SIZES[-1][1:], "first", "second", "third", "fourth"]
+    done = threading.Event()
+
+    def keep_writing():
+        while not done.wait(0.3):
+            call("PUT", "/components/1", body, 204)
+
+    def time_release(n, label):
+        renaming = propose([{"op": "rename_token", "token": names[n], "to": names[n + 1]}])
+        began = time.monotonic()
+        release(renaming, over + n, label=label)
+        return time.monotonic() - began
+
+    alone = time_release(0, "release alone")
+    with ThreadPoolExecutor() as pool:
+        writer = pool.submit(keep_writing)
+        try:
+            slowest = max(time_release(n, "release among writes") for n in [1, 2, 3])
+        finally:
+            done.set()
+        writer.result()
+
+    # The gate's machine may be busy, so only slow/all_themes.sh goes by the clock.
+    assert not IS_ALL or slowest < 1.5 * alone + 0.5, (alone, slowest)
+    return over + 4
+
+
 def try_each_route():
     call("PUT", "/components/1000", component(999), 204, "replace a component")
     assert len(call("GET", "/components/1000", label="show a component")["pairs"]) == 100
@@ -150,7 +183,7 @@ def try_each_route():
     assert report["faults"]["total"] == 31 and len(report["components"][999]["broken_in"]) == 31
     assert release(bare, 34, 409)["code"] == "has_faults"
 
-    over = rename_themes(34) if IS_ALL else 34
+    over = release_among_writes(rename_themes(34) if IS_ALL else 34)
 
     # With no components, every token is unused, and one proposal removes them all.
     for n in range(1000):

@@ -20,8 +20,10 @@ type Race =
   | theme_removal_and_seasonal_component
   | theme_rename_and_new_component
   | theme_rename_and_changed_component
+  | theme_rename_and_removed_component
   | regression_and_new_minimum
   | one_component_name
+  | one_name_for_old_and_new_component
   | shutting_out_and_new_key
 
 // `simulate` gives even the shortest scene only 16 orders, so each race is begun in five ways.
@@ -56,8 +58,11 @@ fn run(race: Race, send: Send) {
       :theme_removal_and_seasonal_component => theme_removed_or_named(send)
       :theme_rename_and_new_component => followed_or_refused(send, "POST", "/components", 2)
       :theme_rename_and_changed_component => followed_or_refused(send, "PUT", "/components/1", 1)
+      :theme_rename_and_removed_component => released_and_removed(send)
       :regression_and_new_minimum => harmed_or_protected(send)
-      :one_component_name => only_one_gets_the_name(send)
+      :one_component_name => only_one_gets_the_name(send, "POST", "/components", 201)
+      :one_name_for_old_and_new_component =>
+        only_one_gets_the_name(send, "PUT", "/components/1", 204)
       :shutting_out_and_new_key => stays_shut_out(send)
     }
   })
@@ -175,6 +180,15 @@ fn followed_or_refused(send: Send, method: Str, path: Str, id: Int) {
   expect shown.json_at("themes") == `["festas"]` and shown.json_at("sizes") == `["gap"]`
 }
 
+fn released_and_removed(send: Send) {
+  expect admin().post("/components", `{"name":"Tile","themes":["natal"]}`).int_at("id") == 1
+  renaming = propose(admin(), `{"op":"rename_theme","theme":"natal","to":"festas"}`)
+  replies =
+    send(release_call(admin(), renaming), admin().new_request("DELETE", "/components/1", ""))
+  expect replies[0].status() == 201 and replies[1].status() == 204
+  expect admin().get("/components/1").status() == 404
+}
+
 // The rename shows which came first, since the component asks for the old name.
 fn harmed_or_protected(send: Send) {
   id = propose(admin(), `
@@ -188,13 +202,12 @@ fn harmed_or_protected(send: Send) {
     or (is_refused(replies[0], "has_regressions") and replies[1].status() == 201)
 }
 
-fn only_one_gets_the_name(send: Send) {
-  calls = ["bia", "edu"].map(
-    name => add_person(name, :component_owner).new_request("POST", "/components", card)
-  )
-  replies = send(calls[0], calls[1])
-  expect replies.any(reply => reply.status() == 201)
-  expect replies.any(reply => is_refused(reply, "name_taken"))
+fn only_one_gets_the_name(send: Send, method: Str, path: Str, accepted: Int) {
+  (bia, edu) = (add_person("bia", :component_owner), add_person("edu", :component_owner))
+  expect edu.post("/components", `{"name":"Tile"}`).int_at("id") == 1
+  replies = send(bia.new_request("POST", "/components", card), edu.new_request(method, path, card))
+  expect (replies[0].status() == 201 and is_refused(replies[1], "name_taken"))
+    or (is_refused(replies[0], "name_taken") and replies[1].status() == accepted)
 }
 
 fn stays_shut_out(send: Send) {

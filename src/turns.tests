@@ -1,9 +1,11 @@
-// Releases among writes to components. The database is slow here, so that a release takes seconds,
-// as it does at the largest size.
+// Releases among writes to components. A release takes seconds here, as it does at the largest
+// size.
 import keys
 import sql
 import tasks
-import server/scenarios { Reply, set_peer, wait }
+import server/db
+import server/scenarios { Reply, TestClient, set_peer, wait }
+import server/test_db
 import ./samples { marketplace }
 import ./scenes { admin, propose, publish, test_keys, try_releasing, with_server }
 
@@ -23,16 +25,16 @@ fn with_writers(count: Int, scene: fn()) {
       expect admin().post("/components", body("{writer}")).status() == 201
     }
 
-    set_peer("sql", :slow(round_trip))
-    _ = tasks.map_index(16, _ => admin().get("/releases/latest"))  // This opens the connections.
     scene()
   })
 }
 
+fn patient() -> TestClient { admin().with_timeout(1m) }
+
 fn body(name: Str) -> Text { "\{\"name\":\"{name}\",\"sizes\":[\"gap\"]}" }
 
 fn Write.send(self, writer: Int, round: Int) {
-  (owner, path) = (admin().with_timeout(1m), "/components/{writer + 1}")
+  (owner, path) = (patient(), "/components/{writer + 1}")
   match self {
     :add => expect owner.post("/components", body("{writer}-{round}")).status() == 201
     :replace => expect owner.put(path, body("{writer}")).status() == 204
@@ -50,24 +52,26 @@ fn time_of(request: fn() -> Reply) -> Duration {
   Clock.now() - began
 }
 
-fn time_release(over: Int) -> Duration {
-  id = propose(admin(), wider)
-  time_of(() => try_releasing(admin().with_timeout(1m), id, over))
-}
-
-// It may have to wait for the writes that are under way, but not for later ones.
+// A request takes up to 12 round trips on a connection that has to prepare each statement. A
+// release may wait for the writes that are under way, so it has time for two, but not to start
+// over.
 test "writes that never stop hold off no release, and none of them fails" {
   (write, count) = (each(Write.all), each(1, 3))
   with_writers(count, () => {
-    alone = time_release(over: 1)
-    until = Clock.now() + alone * 10
+    ids = [1, 2, 3].map(_ => propose(admin(), wider))
+    set_peer("sql", :slow(round_trip))
+    longest = round_trip * 24
+    until = Clock.now() + longest * 3
     _ = tasks.map_index(count + 1, writer => {
+      wait(round_trip * writer)
       if writer == count {
-        for over in 2..5 { expect time_release(over) <= alone * 2 }
+        for at, id in ids {
+          expect time_of(() => try_releasing(patient(), id, at + 1)) <= longest
+        }
+
         return
       }
 
-      wait(round_trip * writer)
       var round = 0
       while Clock.now() < until {
         write.send(writer, round)
@@ -77,21 +81,34 @@ test "writes that never stop hold off no release, and none of them fails" {
   })
 }
 
-test "a crowd of writes holds up neither a release nor a read that comes during it" {
-  path = each("/report", "/releases/latest", "/components/1", "/components")
+test "a crowd of writes that come during a release holds up no read" {
+  write = each(Write.all)
   crowd = 20  // There are fewer connections than that.
   with_writers(crowd, () => {
-    (read_alone, release_alone) = (time_of(() => admin().get(path)), time_release(over: 1))
     id = propose(admin(), wider)
-    _ = tasks.map_index(crowd + 2, task => {
-      if task == crowd {
-        expect time_of(() => try_releasing(admin(), id, over: 2)) <= release_alone + round_trip
-      } else if task < crowd {
-        wait(round_trip)
-        Write.replace.send(task, 0)
-      } else {
-        wait(round_trip * 3)
-        expect time_of(() => admin().get(path)) <= read_alone + round_trip
+    _ = tasks.map_index(crowd + 3, task => match task - crowd {
+      0 => with db.Pool = db.new_pool(), db.Db = test_db.of_scene() {
+        // This keeps the release from being saved for ten seconds.
+        db.transaction_no_retry(tx => {
+          for _ in 0..10 {
+            _ = tx.execute_and_count(db.unchecked("lock table release in exclusive mode"))
+            wait(1s)
+          }
+        })
+      }
+      1 => {
+        wait(1s)
+        expect time_of(() => try_releasing(patient(), id, over: 1)) >= 9s
+      }
+      2 => {
+        wait(3s)
+        for path in ["/report", "/releases/latest", "/components/1", "/components"] {
+          expect time_of(() => admin().get(path)) < 100ms
+        }
+      }
+      else => {
+        wait(2s)
+        write.send(task, 0)
       }
     })
   })

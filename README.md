@@ -119,6 +119,9 @@ Other lines are ignored. The release keeps its regressions, the reason and the m
 
 The request has to fit in 2 MB, which is about 12,000 lines with short names, and 3,000 with names of 100 ASCII characters. A proposal with more regressions than that can't be accepted, so split it or lower the minimums.
 
+### Writing during a release
+A release waits for the writes to components that are under way. One that comes later waits for the release, and is then checked against it. Reads don't wait for either. Each copy of the service gives six of its 16 connections at most to releases and those writes, so keep `SQL_POOL` well above that. The rest of them queue, and get 503 after 25 seconds.
+
 ### Limits
 There may be 5,000 tokens, 32 themes and 1,000 components, each with 100 pairs, 100 other colors, 100 sizes and 32 themes. A proposal may be 2 MB, and so may a request to release one. With all of those reached, and a surface and a minimum on every pair, a report or a release took up to 2 seconds, or 2.5 for a release that renamed every theme. It took about one if most components named one theme and had no minimums.
 
@@ -152,7 +155,7 @@ Where those proofs stop, and tests take over:
 - **Removing the unused tokens by a proposal,** from its edits to its report, is tested on generated releases. Which code and field a refused registration gets is tested too.
 - **The ratio itself,** which is compared with WCAG's formula for generated colors at every opacity, painting a background over its surface, which is compared with the model, and reading colors and sizes.
 - **Signing in, which role each route asks for, and whose rows it may change.** Each route is tried as each role, and as a colleague in the same role, and each write with a key that's replaced partway through it.
-- **Races.** Twelve pairs of requests are each tried at every head start, one database round trip at a time, and in a sample of task orders. Retries and restarts have examples.
+- **Races.** Fifteen pairs of requests are each tried at every head start, one database round trip at a time, and in a sample of task orders. Releases are run among endless writes to components, and reads among a crowd of waiting ones. Retries and restarts have examples.
 - **Panics and the largest sizes,** by generated requests, and on the built program (test/largest.py).
 
 Checked by the database on every write: a release and its exceptions are never changed or deleted, it has a reason exactly when it has exceptions, no version or proposal is released twice, a proposal that's closed or released stays so, and no key is stored for the admin.

@@ -10,6 +10,7 @@ import server/db { Tx }
 import server/http { SignedIn, Staff }
 import server/tables
 import server/verbs
+import ./turns { InTurn }
 
 // ## Callers
 
@@ -87,6 +88,13 @@ fn check_key(edit tx: Tx, caller: SignedIn<Login>) {
   }
 }
 
+// Checks the maintainer's key once more, and has anyone who replaces it wait for this transaction.
+pub fn hold_key(edit tx: Tx, maintainer: Maintainer) {
+  caller = http.caller_of_staff(maintainer.staff)
+  _ = tx.find_for_update<KeyHolder>(Accounts.writable(caller.owner()), maintainer.id)
+  check_key(edit tx, caller)
+}
+
 // The first migration adds this account, which is a maintainer.
 pub const admin_id = 1
 
@@ -155,7 +163,9 @@ Releases is tables.Shared { name = "release" }
 pub fn releases() -> sql.Rows<Releases> { Releases.rows().read_only() }
 
 // package.stet lets only history.stet call this.
-pub fn releases_to_add(_: Maintainer) -> sql.Writable<Releases, sql.Everyone> { Releases.rows() }
+pub fn releases_to_add(_: InTurn<Maintainer>) -> sql.Writable<Releases, sql.Everyone> {
+  Releases.rows()
+}
 
 // ## Components
 
@@ -169,11 +179,12 @@ Components is tables.Shared {
 pub fn components() -> sql.Rows<Components> { Components.rows().read_only() }
 
 // An owner's own, or for a maintainer, everyone's.
-pub fn components_to_change(owner: Owner) -> sql.Writable<Components, sql.Everyone> {
-  if owner.person.is_maintainer { return Components.rows() }
-  Components.rows().restrict_to("owner_id = {owner.person.id}")
+pub fn components_to_change(owner: InTurn<Owner>) -> sql.Writable<Components, sql.Everyone> {
+  person = owner.caller.person
+  if person.is_maintainer { return Components.rows() }
+  Components.rows().restrict_to("owner_id = {person.id}")
 }
 
-pub fn components_to_release(_: Maintainer) -> sql.Writable<Components, sql.Everyone> {
+pub fn components_to_release(_: InTurn<Maintainer>) -> sql.Writable<Components, sql.Everyone> {
   Components.rows()
 }

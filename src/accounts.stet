@@ -42,6 +42,8 @@ fn replace_key(maintainer: Maintainer, edit tx: Tx, id: Int) -> http.Response {
     fail error.conflict("to replace the admin's key, change ADMIN_KEY", code: "key_is_a_setting")
   }
 
+  // Otherwise someone who's being shut out could undo that.
+  access.hold_key(edit tx, maintainer)
   key = auth.new_token()
   tx.must_change("update {access.accounts(maintainer)} set key_hash = {key.hash} where id = {id}")
   http.json_with_token(201, "key", key)

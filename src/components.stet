@@ -17,6 +17,7 @@ import ./contrast { Ratio }
 import ./faults { Need }
 import ./history
 import ./layers
+import ./turns { InTurn }
 import ./usage { Component, Pair, Usage }
 import ./values { Kind }
 
@@ -25,9 +26,9 @@ const max_components = 1_000
 pub fn add_routes(edit router: http.Router<Login>) {
   router.read("GET /components", list_components)
   router.query("GET /components/:id", show_component)
-  router.change("POST /components", add_component)
-  router.change("PUT /components/:id", replace_component)
-  router.change("DELETE /components/:id", remove_component)
+  turns.change(edit router, :addition, "POST /components", add_component)
+  turns.change(edit router, :change, "PUT /components/:id", replace_component)
+  turns.change(edit router, :change, "DELETE /components/:id", remove_component)
 }
 
 type ComponentName = Text where 1 <= it.char_count() <= 100
@@ -63,7 +64,7 @@ pub fn all(edit tx: Tx) -> List<Component> {
 }
 
 // Gives each component's themes the names that they have in the draft, which is being released.
-pub fn rename_themes(edit tx: Tx, by: Maintainer, registered: [Component], draft: Catalog) {
+pub fn rename_themes(edit tx: Tx, by: InTurn<Maintainer>, registered: [Component], draft: Catalog) {
   for component in registered {
     themes = component.usage.themes_in(draft)
     if themes == component.usage.themes { continue }
@@ -98,7 +99,7 @@ fn show_component(_: Reader, edit tx: Tx, id: Int) -> Details {
 
 data Added is Json, Row { id: Int }
 
-fn add_component(owner: Owner, edit tx: Tx, new: Registration) -> Created<Added> {
+fn add_component(owner: InTurn<Owner>, edit tx: Tx, new: Registration) -> Created<Added> {
   if row.required(tx.one<Int>("select count(*) from {access.components()}")) >= max_components {
     fail error.conflict(
       "there can't be more than {max_components} components",
@@ -108,23 +109,34 @@ fn add_component(owner: Owner, edit tx: Tx, new: Registration) -> Created<Added>
 
   if id_of(edit tx, new.name) is not none { fail name_taken() }
   used = new.usage(history.latest(edit tx).catalog)
-  Created(row.required(tx.execute_one<Added>("""
-    insert into {access.components_to_change(owner)} (owner_id, name, usage)
-    values ({owner.person.id}, {new.name}, {json.AsText(used)})
-    returning id
-    """)))
+
+  // Another write may have taken the name since, here and in `replace_component`.
+  Created(
+    tx.execute_one<Added>("""
+      insert into {access.components_to_change(owner)} (owner_id, name, usage)
+      values ({owner.caller.person.id}, {new.name}, {json.AsText(used)})
+      on conflict (name) do nothing returning id
+      """)
+      else fail name_taken()
+  )
 }
 
 // Someone else's component gets 404, here and in `remove_component`.
-fn replace_component(owner: Owner, edit tx: Tx, id: Int, new: Registration) {
+fn replace_component(owner: InTurn<Owner>, edit tx: Tx, id: Int, new: Registration) {
   rows = access.components_to_change(owner)
   _ = error.found(tx.find<Summary>(rows, id))
   if id_of(edit tx, new.name) is some(other) and other != id { fail name_taken() }
   used = new.usage(history.latest(edit tx).catalog)
-  tx.must_change("update {rows} set name = {new.name}, usage = {json.AsText(used)} where id = {id}")
+  changed = tx.execute_and_count(
+    "update {rows} set name = {new.name}, usage = {json.AsText(used)} where id = {id}"
+  ) catch error.Error { cause: :duplicate(_), .. } {
+    fail name_taken()
+  }
+
+  if changed == 0 { fail error.not_found() }
 }
 
-fn remove_component(owner: Owner, edit tx: Tx, id: Int) {
+fn remove_component(owner: InTurn<Owner>, edit tx: Tx, id: Int) {
   tx.must_change("delete from {access.components_to_change(owner)} where id = {id}")
 }
 

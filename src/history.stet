@@ -7,6 +7,7 @@ import ./catalog { Catalog }
 import ./exceptions { Accepted }
 import ./faults { Approved }
 import ./report { LowPair }
+import ./turns { InTurn }
 
 pub data Release { version: Int, catalog: Catalog }
 
@@ -59,7 +60,7 @@ pub fn exceptions_of(edit tx: Tx, version: Int) -> Exceptions? {
 
 pub fn add(
   edit tx: Tx,
-  by: Maintainer,
+  by: InTurn<Maintainer>,
   version: Int,
   proposal_id: Int,
   approved: Approved,
@@ -70,7 +71,7 @@ pub fn add(
   tx.execute("""
     insert into {access.releases_to_add(by)}
       (version, proposal_id, maintainer_id, catalog, exceptions, reason)
-    values ({version}, {proposal_id}, {by.id}, {json.AsText(approved.catalog)},
+    values ({version}, {proposal_id}, {by.caller.id}, {json.AsText(approved.catalog)},
       {json.AsText(Lines(accepted.lines))}, {kept_reason})
     """)
 }

@@ -8,7 +8,7 @@ import server/http { Created }
 import server/owned
 import server/row
 import server/verbs { Verbs }
-import ./access { Designer, Login, Reader }
+import ./access { Designer, Login, Proposals, Reader }
 import ./catalog { Catalog }
 import ./edits { Edit }
 import ./history
@@ -71,8 +71,15 @@ fn add_proposal(designer: Designer, edit tx: Tx, new: NewProposal) -> Created<Ad
 // Someone else's proposal gets 404.
 fn close(designer: Designer, edit tx: Tx, id: Int) {
   rows = access.proposals_to_change(designer)
-  if error.found(tx.find<Summary>(rows, id)).status != :open { fail not_open() }
-  tx.must_change("update {rows} set status = 'closed' where id = {id}")
+  _ = error.found(tx.find<Summary>(rows, id))
+  settle(edit tx, rows, id, :closed)
+}
+
+// Of a release and a closing that come at once, the second fails here.
+pub fn settle(edit tx: Tx, rows: sql.Writable<Proposals, sql.Everyone>, id: Int, status: Status) {
+  changed =
+    tx.execute_and_count("update {rows} set status = {status} where id = {id} and status = 'open'")
+  if changed == 0 { fail not_open() }
 }
 
 // Fails unless the proposal is open.

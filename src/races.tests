@@ -25,6 +25,7 @@ type Race =
   | one_component_name
   | one_name_for_old_and_new_component
   | shutting_out_and_new_key
+  | shutting_each_other_out
 
 // `simulate` gives even the shortest scene only 16 orders, so each race is begun in five ways.
 test "each race, with its tasks in different orders" {
@@ -64,6 +65,7 @@ fn run(race: Race, send: Send) {
       :one_name_for_old_and_new_component =>
         only_one_gets_the_name(send, "PUT", "/components/1", 204)
       :shutting_out_and_new_key => stays_shut_out(send)
+      :shutting_each_other_out => only_one_is_shut_out(send)
     }
   })
 }
@@ -71,7 +73,7 @@ fn run(race: Race, send: Send) {
 // ## Timing
 
 const round_trip = 10ms
-const longest_lead = 26
+const longest_lead = 28
 
 type Send = fn(Call, Call) -> List<Reply>
 
@@ -217,4 +219,13 @@ fn stays_shut_out(send: Send) {
   expect with_key("heir", replies[0].text_at("key")).get("/accounts").status() == 200
   expect replies[1].status() == 401
     or with_key("caio", replies[1].text_at("key")).get("/accounts").status() == 401
+}
+
+fn only_one_is_shut_out(send: Send) {
+  (caio, dani) = (add_person("caio", :maintainer), add_person("dani", :maintainer))
+  replies = send(
+    caio.new_request("POST", "/accounts/3/key", ""),
+    dani.new_request("POST", "/accounts/2/key", ""),
+  )
+  expect (replies[0].status(), replies[1].status()) is (201, 401) | (401, 201)
 }

@@ -3,7 +3,6 @@ import error
 import json { Json }
 import server/db { Tx }
 import server/http { Created }
-import server/verbs { Verbs }
 import ./access { Login, Maintainer }
 import ./components
 import ./exceptions
@@ -12,12 +11,13 @@ import ./history
 import ./listing { Window }
 import ./proposals
 import ./report { LowPair, Question }
+import ./turns { InTurn }
 import ./usage
 
 pub fn add_routes(edit router: http.Router<Login>) {
   // A review may accept thousands of lines.
   router.with(http.Options { max_body: 2_000_000 }, group => {
-    group.change("POST /proposals/:id/release", release)
+    turns.change(edit group, :release, "POST /proposals/:id/release", release)
   })
 }
 
@@ -38,7 +38,12 @@ fn as_line(sent: Object) -> LowPair? {
 
 data Released is Json { version: Int }
 
-fn release(maintainer: Maintainer, edit tx: Tx, id: Int, review: Review) -> Created<Released> {
+fn release(
+  maintainer: InTurn<Maintainer>,
+  edit tx: Tx,
+  id: Int,
+  review: Review,
+) -> Created<Released> {
   // What's saved is this proposal, on top of the release that was reviewed, and it was approved for
   // all the components.
   claim before proposals.open_edits(_, asked) { asked == id }
@@ -62,7 +67,7 @@ fn release(maintainer: Maintainer, edit tx: Tx, id: Int, review: Review) -> Crea
   }
 
   claim before history.add(_, by, _, _, _, recorded, reason) {
-    by.id == maintainer.id
+    by.caller.id == maintainer.caller.id
       and reason == review.reason
       and any exceptions.accept(_, _) returned verdict { identical(verdict, some(recorded)) }
   }
@@ -120,8 +125,6 @@ fn release(maintainer: Maintainer, edit tx: Tx, id: Int, review: Review) -> Crea
   version = latest.version + 1
   history.add(edit tx, maintainer, version, id, approved, accepted, review.reason)
   components.rename_themes(edit tx, maintainer, question.components, question.draft)
-  tx.must_change(
-    "update {access.proposals_to_release(maintainer)} set status = 'released' where id = {id}"
-  )
+  proposals.settle(edit tx, access.proposals_to_release(maintainer.caller), id, :released)
   Created(Released { version })
 }

@@ -1,0 +1,91 @@
+// A release takes turns with the writes to components. Whichever comes second waits for the first,
+// and then sees all of it, so neither has to start over.
+import error
+import json
+import type_parts
+import server/db { Tx }
+import server/http { Input }
+import server/marks
+import server/repeats
+import server/row_ids
+import server/slots
+import server/verbs { Caller, Outcome }
+import ./access { Login }
+
+// A request holds a connection while it waits for a lock. So only a few of each kind get that far
+// in each copy of the server, which leaves the other connections to reads.
+pub table Kind | at_once: Int {
+  release      | 1
+  addition     | 1
+  change       | 4
+}
+
+// The numbers of two advisory locks. Postgres grants each in the order that it was asked for.
+const release_lock = 1
+const addition_lock = 2
+
+// A release goes alone, and writes to components share their turn. Additions also go one at a time,
+// so that their count holds.
+fn Kind.wait_for_turn(self, edit tx: Tx) {
+  match self {
+    :release => lock(edit tx, release_lock)
+    :addition => {
+      lock(edit tx, addition_lock)
+      share_lock(edit tx, release_lock)
+    }
+    :change => share_lock(edit tx, release_lock)
+  }
+}
+
+fn lock(edit tx: Tx, number: Int) {
+  tx.execute("select pg_advisory_xact_lock(hashtext(current_schema()), {number}::int)")
+}
+
+fn share_lock(edit tx: Tx, number: Int) {
+  tx.execute("select pg_advisory_xact_lock_shared(hashtext(current_schema()), {number}::int)")
+}
+
+// A caller whose turn it is. Only `change` makes one, and no release or component can be written
+// without it.
+pub check InTurn<W> { pub readonly caller: read W }
+
+// Adds a route as `Verbs.change` does, but its handler runs in its turn.
+pub fn change<W: Caller<Login>, A: record of Input, O: row_ids.Searchable + Outcome of db.Recorded>(
+  edit router: http.Router<Login>,
+  kind: Kind,
+  route: Route<W, A>,
+  handler: pure fn(InTurn<W>, edit Tx, ..A) -> O fails error.Error | json.Error allowing marks.InTx,
+) {
+  from handler
+
+  use = router.use_of_keys<O>(:optional)
+  router.writes(route.planned, before_body: call => admit_early<W>(call), steps: call => {
+    key = repeats.key_sent(call, use)
+    slots.run_when_free(kind.name, () => kind.at_once, 25s, () => {
+      verbs.change_once<http.Router<Login>, W, A, O>(call, key, use, (caller, tx) => {
+        inputs = call.inputs<A>()
+        kind.wait_for_turn(edit tx)
+        handler(InTurn { caller }, edit tx, ..inputs)
+      })
+    }) else fail error.new(503, "too many writes are waiting for their turn")
+  })
+}
+
+// A caller who'd be refused is told so before a large body is read.
+fn admit_early<W: Caller<Login>>(call: http.Call<W.By>) {
+  W.Tx.by_itself(tx => _ = W.admit(call.verified(), call.inputs<W.Given>(), edit tx))
+}
+
+// A method and a path, as for any other route.
+pub type Route<W: Caller<Login>, A> { planned: read http.Planned<http.Writes, W.By> }
+
+pub Route<W: Caller<Login>, A: record of Input> is FromLiteral<()> {
+  fn plan(pieces: [Str], _known: [type_parts.Nothing?]) -> http.Planned<http.Writes, W.By>
+      fails type_parts.Refused {
+    http.plan<http.Writes, Login, W.By>(pieces[0], W.checks, http.taken_by<A>)
+  }
+
+  fn fill(plan: http.Planned<http.Writes, W.By>, .._holes: ()) -> Route<W, A> {
+    Route { planned: plan }
+  }
+}

@@ -24,6 +24,7 @@
 17. If a theme's name is there both before and after a proposal, and `theme_renames` doesn't mention it, it's compared with the released theme of that name. So my pair can't get worse there and end below its minimum, unless a maintainer accepts that.
 18. A release is judged by the components as they are when it's saved, and no write that was answered as saved is lost.
 19. Writes to components never make a release start over or fail, and reads don't wait for either.
+20. Once this build has opened a database, no earlier build starts on it.
 
 ## Other rules
 - A component appears in each theme that it names, and in every theme that inherits from one. One that names `base` appears in every theme, even where a proposal breaks a theme's parents.

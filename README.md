@@ -46,6 +46,13 @@ The report shows that `button.fill` changes along with `brand`, and that the But
        {"id": 1, "name": "Button", "changed_in": ["carnaval"], "unreadable_in": ["carnaval"], "broken_in": []}],
      "unused": []}
 
+### Upgrading
+**There's no going back.** Once this build has opened a database, every earlier build refuses to start on it. But a copy that's already running goes on. It releases by its own older rules, which may ignore minimums, and it doesn't take turns with this build's releases and writes. So don't run the two side by side:
+
+1. Stop every copy of the earlier build.
+2. Back up the database. Restoring that is the only way back, and loses whatever was written since.
+3. Start this build, which updates the database by itself.
+
 ## Routes
 Each takes a bearer key. `ADMIN_KEY` is a maintainer's, and a maintainer may do whatever another role may.
 
@@ -155,7 +162,7 @@ Where those proofs stop, and tests take over:
 - **Removing the unused tokens by a proposal,** from its edits to its report, is tested on generated releases. Which code and field a refused registration gets is tested too.
 - **The ratio itself,** which is compared with WCAG's formula for generated colors at every opacity, painting a background over its surface, which is compared with the model, and reading colors and sizes.
 - **Signing in, which role each route asks for, and whose rows it may change.** Each route is tried as each role, and as a colleague in the same role, and each write with a key that's replaced partway through it.
-- **Races.** Fifteen pairs of requests are each tried at every head start, one database round trip at a time, and in a sample of task orders. Releases are run among endless writes to components, and reads among a crowd of waiting ones. Retries and restarts have examples.
+- **Races.** Fifteen pairs of requests are each tried at every head start, one database round trip at a time, and in a sample of task orders. Releases are run among endless writes to components, and reads among a crowd of waiting ones. Retries, restarts and upgrading have examples.
 - **Panics and the largest sizes,** by generated requests, and on the built program (test/largest.py).
 
 Checked by the database on every write: a release and its exceptions are never changed or deleted, it has a reason exactly when it has exceptions, no version or proposal is released twice, a proposal that's closed or released stays so, and no key is stored for the admin.

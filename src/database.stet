@@ -7,6 +7,9 @@ pub type Migrations {}
 
 // At startup the server runs any of these that it hasn't run before. To change a table, add a step
 // at the end, and never edit one that has run.
+//
+// An earlier build would release what a later one refuses. So the last step has to keep those from
+// starting, and a change that adds a rule needs a step even if it alters no table.
 pub Migrations is db.Schema {
   steps = [
     db.app_id("e775579172db3b0e"),
@@ -88,5 +91,7 @@ pub Migrations is db.Schema {
           add constraint exceptions_have_a_reason check ((reason is null) = (exceptions = '[]'))
         """,
     ),
+    db.step("rebuilt_themes_keep_minimums", "select 1 as rebuilt_themes_keep_minimums")
+      .block_rollback(),
   ]
 }

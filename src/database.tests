@@ -1,6 +1,6 @@
 import keys
 import sql
-import server/scenarios { start }
+import server/scenarios { becomes_true, start }
 import server/test_db
 import ./main
 import ./scenes { admin, test_keys, with_server }
@@ -24,6 +24,7 @@ test "a build from before minimums can't start once this one has" {
   test_db.run(main.main, Migrations.steps[..10], autostart: false, () => {
     expect starts<Earlier<10>>()
     start([])
+    expect becomes_true(1m, () => admin().get("/healthz").end is :status(200))
     expect not starts<Earlier<10>>()
   })
 }

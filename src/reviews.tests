@@ -1,7 +1,7 @@
 import keys
 import server/scenarios { Reply, anonymous }
-import ./samples { card, marketplace }
-import ./scenes { add_person, admin, propose, publish, test_keys, with_server }
+import ./samples { card, marketplace, pale_text }
+import ./scenes { add_person, admin, outline, propose, publish, test_keys, with_server }
 
 with scenarios
 with Keys, KeyChecks = test_keys()
@@ -151,5 +151,75 @@ test "a threshold is from 1 to 21" {
     for text in ["0.99", "21.01", "4.555", "4,5", "high", ""] {
       expect admin().get("/report?threshold={text}").status() == 400
     }
+  })
+}
+
+// ## A token that's renamed and then removed
+
+// `lines` are further edits. The token was released as accent, and removed as highlight.
+fn with_report_on_removal(lines: Str, scene: fn(Reply)) {
+  with_server(() => {
+    publish(pale_text, over: 0)
+    scene(
+      report_on(
+        `
+          {"op":"rename_token","token":"accent","to":"highlight"}
+          {"op":"remove_token","token":"highlight"}
+          `
+          + "\n"
+          + lines
+      )
+    )
+  })
+}
+
+fn in_each_theme(changes: [Str]) -> List<Text> {
+  ["base", "natal", "noite"].flat_map(theme => changes.map(change => "{theme} {change}"))
+}
+
+test "a removed token isn't in renames, and its changes have its released name" {
+  with_report_on_removal("", report => {
+    expect report.json_at("renames") == "[]"
+    expect outline(report, "changes.items") == in_each_theme(["accent #cc0000 null"])
+  })
+}
+
+test "a token that ends with a removed one's released name is another, and is listed second" {
+  with_report_on_removal(
+    `{"op":"add_token","token":"accent","kind":"color","value":"#080"}`,
+    report => {
+      expect report.json_at("renames") == "[]"
+      expect outline(report, "changes.items")
+        == in_each_theme(["accent #cc0000 null", "accent null #008800"])
+    },
+  )
+}
+
+test "a released token that takes that name is listed second too" {
+  taking = `
+    {"op":"rename_token","token":"page","to":"accent"}
+    {"op":"set_value","token":"accent","value":"#080"}
+    `
+
+  with_report_on_removal(taking, report => {
+    expect outline(report, "renames") == ["page accent"]
+    expect outline(report, "changes.items")
+      == in_each_theme(["accent #cc0000 null", "accent #ffffff #008800"])
+  })
+}
+
+test "a token that's added again under its new name is still renamed" {
+  with_report_on_removal(
+    `{"op":"add_token","token":"highlight","kind":"color","value":"#080"}`,
+    report => {
+      expect outline(report, "renames") == ["accent highlight"]
+      expect outline(report, "changes.items") == in_each_theme(["highlight #cc0000 #008800"])
+    },
+  )
+}
+
+test "a fault has the name that a token was removed by" {
+  with_report_on_removal(`{"op":"set_value","token":"page","value":"{highlight}"}`, report => {
+    expect outline(report, "faults.items") == in_each_theme(["missing_target page highlight"])
   })
 }

@@ -56,3 +56,9 @@ pub fn accepting(lines: Str, over: Int, reason: Str = "New brand blue") -> Text 
 pub fn publish(lines: Str, over: Int) {
   expect try_releasing(admin(), propose(admin(), lines), over).int_at("version") == over + 1
 }
+
+// Each object in the list becomes a line of its values.
+pub fn outline(report: Reply, path: Str) -> List<Text> {
+  objects = json.decode<List<Map<Text, json.RawJson>>>(report.json_at(path))
+  objects.map(object => object.map((_, value) => value.text().replace(`"`, "")).join(" "))
+}

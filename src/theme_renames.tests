@@ -4,7 +4,7 @@ import keys
 import server/scenarios { Reply }
 import ./samples { pale_text }
 import ./scenes {
-  accepting, add_person, admin, propose, publish, test_keys, try_proposing, try_releasing,
+  accepting, add_person, admin, outline, propose, publish, test_keys, try_proposing, try_releasing,
   with_server,
 }
 
@@ -127,12 +127,6 @@ test "an open proposal doesn't follow a renamed theme" {
 
 // A test's first proposal has the id 2.
 fn report_on(lines: Str) -> Reply { admin().get("/proposals/{propose(admin(), lines)}/report") }
-
-// Each object in the list becomes a line of its values.
-fn outline(report: Reply, path: Str) -> List<Text> {
-  objects = json.decode<List<Map<Text, json.RawJson>>>(report.json_at(path))
-  objects.map(object => object.map((_, value) => value.text().replace(`"`, "")).join(" "))
-}
 
 fn all_new_in(theme: Str) -> List<Text> {
   ["{theme} accent null #1a1a1a", "{theme} page null #ffffff", "{theme} text null #1a1a1a"]

@@ -408,7 +408,10 @@ pub fn Draft.report(self, threshold: Int?) -> Lines {
   themes = Layer.all.map(theme => "{theme}").sorted().flat_map(theme => ["{theme}~", "{theme}"])
   var lines = Lines {
     faults: after.faults().map(fault => fault.replace("~", "")).sorted(),
-    renames: @new_names.filter((from, to) => from != to).map((from, to) => "{from} {to}").sorted(),
+    renames: @new_names
+      .filter((from, to) => from != to and after.kinds.has(to))
+      .map((from, to) => "{from} {to}")
+      .sorted(),
     theme_renames: @new_theme_names
       .filter((from, to) => from != to and after.parents.has(to))
       .map((from, to) => "{from} {to}")
@@ -417,11 +420,15 @@ pub fn Draft.report(self, threshold: Int?) -> Lines {
     regressions: @regressions(),
   }
 
+  // Each token's name in the report, and its name in the model. A removed one comes first.
+  removed = @new_names.filter((_, last) => not after.kinds.has(last)).into_list()
+  kept = after.kinds.keys().map(token => (copy token, copy token))
+  tokens = (removed + kept).sorted_by(names => names.0[..])
   for theme in themes {
-    for token in Token.all {
-      (was, now) = (before.value(theme, token.name), after.value(theme, token.name))
+    for (name, token) in tokens {
+      (was, now) = (before.value(theme, token), after.value(theme, token))
       if was != now {
-        lines.changes.push("{theme.trim_suffix("~")} {token} {was else "null"} {now else "null"}")
+        lines.changes.push("{theme.trim_suffix("~")} {name} {was else "null"} {now else "null"}")
       }
     }
 

@@ -266,6 +266,7 @@ pub fn make(question: Question) -> Report {
 
   claim result.regressions == regressions(question)
   claim are_the_renames(result.renames, question.released, named)
+  claim every line in result.renames { question.draft.token(line.to) is not none }
   claim are_the_theme_renames(result.theme_renames, question)
   claim are_the_names(result.unused, findings.unused(question.draft, needed.anywhere()), named)
 

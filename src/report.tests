@@ -258,6 +258,18 @@ test "any run of additions, removals and renames of themes agrees with the model
   if twins.try_release() { twins.expect_agreement(21) }
 }
 
+test "every four additions, removals and renames of tokens agree with the model" {
+  var twins = Twins()
+  tokens: List<Token> = [:c, :d, :f]
+  var moves = List<Step>()
+  for token in tokens {
+    moves.extend([:remove_token(token), :add_token(token, :color, steps.Cell.literal(:navy))])
+    for to in tokens { moves.push(:rename(token, to)) }
+  }
+
+  if twins.try_step(each(moves)) { twins.explore(moves, depth: 3) }
+}
+
 fn Listing.cut_to<T: Copy>(self, window: Window) -> Listing<T> {
   Listing {
     total: @total,

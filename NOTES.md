@@ -25,6 +25,7 @@
 18. A release is judged by the components as they are when it's saved, and no write that was answered as saved is lost.
 19. Writes to components never make a release start over or fail, and reads don't wait for either.
 20. Once this build has opened a database, no earlier build starts on it.
+21. Every `to` in `renames` is a token that the release will have.
 
 ## Other rules
 - A component appears in each theme that it names, and in every theme that inherits from one. One that names `base` appears in every theme, even where a proposal breaks a theme's parents.
@@ -50,6 +51,7 @@
 - When a proposal ends with a released theme gone, and a new theme under its released name, they're the same theme, whatever edits led there. It's compared with itself, and a component that names it stays in it.
 - A released theme may be renamed to a name that the same proposal has removed, and is still a different theme from the removed one. A component that names the removed one gets `missing_theme`.
 - A theme that ends up removed isn't in `theme_renames`, and is listed under its released name.
+- A token that ends up removed isn't in `renames`, and `changes` lists it under its released name. Another token that ends with that name is still a different token. A fault has the name that it was removed by.
 - A release that renames a theme renames it in every component too. Earlier releases' exceptions keep the old name.
 - If two proposals set the same value, the later release wins, and its report shows that.
 - A theme that's added or removed has no values on the other side, so all of its tokens count as changed.

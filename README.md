@@ -108,8 +108,8 @@ Each theme has to be in the latest release (`unknown_theme`), and each token nee
 ### Reports
 - `is_releasable` is true if there are no faults and no regressions.
 - `faults` always refuse the release: `alias_loop`, `missing_target`, `wrong_kind`, `theme_loop`, `missing_parent`, or `missing_theme` for a removed theme that a component names.
-- `renames` has a `{from, to}` for each released token that ends with another name, and `theme_renames` has one for each such theme. Both are sorted by `from`.
-- `changes` are the resolved values that differ, with null for no value. Here and in the other lists, a renamed token or theme is compared with itself, under its new name.
+- `renames` has a `{from, to}` for each released token that's still there under another name, and `theme_renames` has one for each such theme. Both are sorted by `from`.
+- `changes` are the resolved values that differ, with null for no value. Here and in the other lists, a renamed token or theme is compared with itself, under its new name. One that ends up removed is listed under its released name. If another has taken that name, each has its own lines, even identical ones, and the removed one's come first.
 - `low_contrast` has, for each theme where a component appears, every pair that's below its minimum, or below 4.5 if it has none. With `?threshold=`, which is from 1 to 21, every pair goes by that instead. A pair that can't be measured is always listed. In a new theme, `ratio_before` and `is_worse` go by the nearest ancestor that the release has.
 - `regressions` has the pairs with a minimum that are worse, and end below it or can't be measured. Its lines are like those of `low_contrast`, and `?threshold=` has no effect on it.
 - `components` are those that the proposal affects. `unreadable_in` lists the themes where a pair gets worse and ends low. A component has no values where it doesn't appear. So it's changed where it starts or stops appearing, and where it starts, its low pairs are worse, with a null `ratio_before`, unless the theme is new and it appeared in that ancestor. It's broken in a theme that it names and the proposal removes.

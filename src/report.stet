@@ -254,9 +254,30 @@ pub fn Question.faults_in(self, compared: Comparison, needs: Needs) -> Set<Fault
   found
 }
 
-// Tokens go by their names in the draft, which still has those of the tokens that it removes.
+// The draft's names, except that a token which ends up removed has its released one.
+pub fn Question.names_in_changes(self) -> Names {
+  claim every token: TokenId {
+    result.get(token)
+      == if not @draft.kinds.has(token) and @released.names().has(token) {
+        @released.names().get(token)
+      } else {
+        @draft.names().get(token)
+      }
+  }
+
+  var names = @draft.names()
+  for token, name in @released.names() {
+    if not @draft.kinds.has(token) { names[token] = name }
+  }
+
+  names
+}
+
+// Outside `changes`, tokens go by their names in the draft, which still has those of the tokens
+// that it removes.
 pub fn make(question: Question) -> Report {
   spec named = question.draft.names()
+  spec named_in_changes = question.names_in_changes()
   spec needed = usage.needs_of(question.components)
   claim result.over == question.over and result.threshold == (question.threshold else 4.5)
   claim result.is_releasable == (result.faults.total == 0 and result.regressions.total == 0)
@@ -265,7 +286,7 @@ pub fn make(question: Question) -> Report {
   }
 
   claim result.regressions == regressions(question)
-  claim are_the_renames(result.renames, question.released, named)
+  claim are_the_renames(result.renames, question)
   claim every line in result.renames { question.draft.token(line.to) is not none }
   claim are_the_theme_renames(result.theme_renames, question)
   claim are_the_names(result.unused, findings.unused(question.draft, needed.anywhere()), named)
@@ -275,9 +296,12 @@ pub fn make(question: Question) -> Report {
   claim result.counts(question, question.themes(), needed)
 
   // Each line is true, and a list that isn't cut short hides nothing.
-  claim every line in result.changes.items { line.is_true(question.compare(line.theme), named) }
+  claim every line in result.changes.items {
+    line.is_true(question.compare(line.theme), named_in_changes)
+  }
+
   claim every theme in question.themes() {
-    hides_no_change(result.changes, question.compare(theme), named)
+    hides_no_change(result.changes, question.compare(theme), named_in_changes)
   }
 
   claim every line in result.low_contrast.items {
@@ -324,12 +348,12 @@ pub fn make(question: Question) -> Report {
     }
   }
 
-  (released, draft, window) = (question.released, question.draft, question.window)
-  (names, needs) = (draft.names(), usage.needs_of(question.components))
+  (draft, window, needs) = (question.draft, question.window, usage.needs_of(question.components))
+  (names, names_in_changes) = (draft.names(), question.names_in_changes())
   var report = Report {
     over: question.over,
     threshold: question.threshold else default_threshold,
-    renames: renames(released, names),
+    renames: renames(question),
     theme_renames: theme_renames(question),
     unused: names_of(findings.unused(draft, needs.anywhere()), names),
   }
@@ -351,11 +375,11 @@ pub fn make(question: Question) -> Report {
     }
 
     invariant every line in report.changes.items {
-      line.is_true(question.compare(line.theme), names)
+      line.is_true(question.compare(line.theme), names_in_changes)
     }
 
     invariant every done in themes[..at] {
-      hides_no_change(report.changes, question.compare(done), names)
+      hides_no_change(report.changes, question.compare(done), names_in_changes)
     }
 
     invariant every line in report.low_contrast.items {
@@ -392,7 +416,7 @@ pub fn make(question: Question) -> Report {
     proof breaking_is_a_fault(question, compared, needs, found)
     proof counts_of_theme(question, theme, compared, needs, found)
     report.add_faults(theme, found, names, window)
-    report.add_changes(compared, names, window)
+    report.add_changes(compared, names_in_changes, draft, window)
     is_unreadable = add_pairs(edit report.low_contrast, low, question, compared, names)
     spec earlier = affected
     add_effects(
@@ -466,11 +490,14 @@ fn names_of(tokens: Set<TokenId>, names: Names) -> List<Name> {
   tokens.map(token => copy names[token]).sorted()
 }
 
-fn renames(released: Catalog, names: Names) -> List<Rename> {
-  claim are_the_renames(result, released, names)
+fn renames(question: Question) -> List<Rename> {
+  claim are_the_renames(result, question)
 
-  all = released.ids.map((from, token) => Rename { from, to: names[token] })
-  all.filter(rename => rename.from != rename.to).sorted_by(rename => rename.from[..])
+  names = question.draft.names()
+  all = question.released.ids.map((from, token) => Rename { from, to: names[token] })
+  all
+    .filter(rename => rename.from != rename.to and question.draft.token(rename.to) is not none)
+    .sorted_by(rename => rename.from[..])
 }
 
 fn theme_renames(question: Question) -> List<Rename> {
@@ -491,7 +518,13 @@ fn Report.add_faults(edit self, theme: Name, found: Set<Fault>, names: Names, wi
   for fault in found { @faults.add(window, () => fault_line(theme, fault, names)) }
 }
 
-fn Report.add_changes(edit self, compared: Comparison, names: Names, window: Window) {
+fn Report.add_changes(
+  edit self,
+  compared: Comparison,
+  names: Names,
+  draft: Catalog,
+  window: Window,
+) {
   proved require @changes.fills(window)
   claim @changes.fills(window) and @changes.extends(old @changes)
   claim @changes.total
@@ -513,6 +546,7 @@ fn Report.add_changes(edit self, compared: Comparison, names: Names, window: Win
     removed,
     Map(),
     names,
+    draft,
   )
   add_differences(
     edit @changes,
@@ -522,6 +556,7 @@ fn Report.add_changes(edit self, compared: Comparison, names: Names, window: Win
     compared.before,
     compared.after,
     names,
+    draft,
   )
 }
 
@@ -533,6 +568,7 @@ fn add_differences(
   before: Resolved,
   after: Resolved,
   names: Names,
+  draft: Catalog,
 ) {
   proved require lines.fills(window)
   claim lines.fills(window) and lines.extends(old lines)
@@ -548,7 +584,7 @@ fn add_differences(
     }
   }
 
-  entries = by_name(changed, names)
+  entries = by_name(changed, names, draft)
   for at, (name, token) in entries {
     invariant if lines.is_whole() {
       every done in entries[..at] {
@@ -565,14 +601,17 @@ fn add_differences(
   }
 }
 
-fn by_name(tokens: Set<TokenId>, names: Names) -> List<(Name, TokenId)> {
+// A token that the draft removes comes before one that has taken its name.
+fn by_name(tokens: Set<TokenId>, names: Names, draft: Catalog) -> List<(Name, TokenId)> {
   claim result.size == tokens.size
   claim every entry in result { tokens.has(entry.1) and names.get(entry.1) == entry.0 }
   claim every token in tokens {
     any entry in result { entry.1 == token }
   }
 
-  tokens.map(token => (copy names[token], token)).sorted_by(entry => entry.0[..])
+  tokens
+    .map(token => (copy names[token], token))
+    .sorted_by(entry => (entry.0[..], draft.kinds.has(entry.1)))
 }
 
 // Returns, for each component, whether any of its listed pairs has got worse.

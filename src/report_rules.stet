@@ -19,12 +19,13 @@ pub spec fn are_the_names(lines: [Name], tokens: Set<TokenId>, names: Names) -> 
   }
 }
 
-pub spec fn are_the_renames(lines: [Rename], released: Catalog, names: Names) -> Bool {
+pub spec fn are_the_renames(lines: [Rename], question: Question) -> Bool {
   every line: Rename {
     lines.has(line)
       == (line.from != line.to
-        and released.ids.get(line.from) is some(token)
-        and names.get(token) == line.to)
+        and question.released.ids.get(line.from) is some(token)
+        and question.draft.kinds.has(token)
+        and question.draft.names().get(token) == line.to)
   }
 }
 

@@ -1,8 +1,7 @@
 # Notes
 
 ## Open questions about the spec
-- **Does a component follow a theme that's renamed?** The ticket doesn't mention components. Taken as yes, as it follows a token. Otherwise no seasonal component's theme could be renamed (rule 10), or the component would silently move to whichever theme took the old name.
-- **May a theme be renamed to a name that no theme has, but that one still gives as its parent?** That happens after the parent is removed, or before it's added. The ticket doesn't list it as a refusal, but the child would start to inherit other values (rule 15), so it gets `edit_refused`. Move the child first.
+None.
 
 ## Rules that must always hold
 1. I get the value that my theme asks for: every step of an alias is looked up in my theme first, and then through its parents.
@@ -52,7 +51,9 @@
 - A released theme may be renamed to a name that the same proposal has removed, and is still a different theme from the removed one. A component that names the removed one gets `missing_theme`.
 - A theme that ends up removed isn't in `theme_renames`, and is listed under its released name.
 - A token that ends up removed isn't in `renames`, and `changes` lists it under its released name. Another token that ends with that name is still a different token. A fault has the name that it was removed by.
-- A release that renames a theme renames it in every component too. Earlier releases' exceptions keep the old name.
+- A theme can't be renamed to a name that no theme has, but that one still gives as its parent, since the child would start to inherit other values. Move the child first.
+- Where `renames` or `theme_renames` shows that a name has moved, a minimum follows the token or theme, and not the name.
+- A component follows a renamed theme: the release renames it in every component too. Earlier releases' exceptions keep the old name.
 - If two proposals set the same value, the later release wins, and its report shows that.
 - A theme that's added or removed has no values on the other side, so all of its tokens count as changed.
 - In a new theme, a pair's "before" comes from the nearest ancestor, by the proposal's parents, that the release has. A parent that the proposal removes isn't one. With no such ancestor, or if the component didn't appear there, it has no "before" and counts as worse.

@@ -91,6 +91,8 @@ They're made in order, but an alias or a theme may come before what it points to
 
 A renamed theme keeps its own values, its parent, its children and the components that name it. Later edits use the new name, and may give the old one to another theme. Earlier releases keep the old name. `base` can't be renamed, and `to` can't be the name of a theme, or of a theme's missing parent.
 
+A theme that's added under the name that one was removed by is that theme again, without its own values. And if a proposal ends with a released theme gone and a new one under its released name, they're the same theme, whatever edits led there. Either way it's compared with itself, and a component that names it stays in it.
+
 A value is a hex color (`#fff`, `#2d3277`, `#00000080`), a size (`16px`, `1.5rem`, `-0.02em`, with up to four places) or an alias (`{brand}`). A name is up to 100 ASCII letters, digits, dots, dashes and underscores, and starts with a letter or a digit.
 
 ### Pairs
@@ -142,27 +144,28 @@ Proved, for every catalog, of calls that don't panic:
 - **Names.** No two names stand for one token, and each token and each alias's target has a name. Aliases and components hold a token by its id, which never goes to another token. That's true of the empty catalog, and each edit and each approval keeps it true.
 - **Edits.** An edit is refused only for an unknown token or theme, a taken name, moving, renaming or removing `base`, or a limit. For a token's rename, a name that the proposal has removed or pointed an alias at is taken too, and for a theme's, so is that of a missing parent. Otherwise it does what it says. A proposal's edits are made in order, and leave alone every token, value and theme that they aren't about, except that a renamed theme's children follow it.
 - **Renames.** Renaming a token changes no resolved value in any theme. The new name stands for the same token, and other names for what they did.
-- **Renamed themes.** Renaming a theme changes no resolved value in it or in any other, and each component appears in the same themes as it did. A report compares a released theme with itself under the name that it ends with, or else as removed. If a proposal renames no theme, each is compared with the released one of its name. Once a component is given its themes' new names, it appears in just the themes where the release checked it.
+- **Renamed themes.** Renaming a theme changes no resolved value in it or in any other, and each component appears in the same themes as it did. A report compares a released theme with itself under the name that it ends with, or else as removed. If a proposal renames no theme, each is compared with the released one of its name. So is any theme whose name is there before and after, and isn't in `theme_renames`. Once a component is given its themes' new names, it appears in just the themes where the release checked it.
 - **Releases.** A draft is approved exactly when no theme has a loop, a missing target or parent, or a value of the wrong kind, each theme that a component names exists, and each of a component's tokens has a value of the right kind wherever it appears. What's sent to the database has that draft's tokens, names and values, including every token that a component uses. It's made from the proposal that was asked for, on top of the version in `over`.
 - **Regressions.** An approved draft goes ahead exactly when each of its regressions is in `accept`. Just those regressions are sent to the database, with the maintainer and the reason. They're the same lines as a report's, on the same release, proposal and components. A pair with a minimum is always a regression if its ratio in a theme falls and ends below that minimum, or can no longer be measured. It's never one without a minimum. Where its component already appeared, it's never one if it keeps its colors or its ratio doesn't fall.
 - **Components.** A registration's themes and tokens are accepted exactly when each theme exists, and each token is of the right kind and is defined or inherited in each of those themes. It then holds just the themes and tokens that were named, each pair with the highest minimum given for its three names, and in a release with no faults, each token has a value of that kind wherever the component appears.
-- **Reports.** `is_releasable` is true exactly when the draft would be approved and no regressions are counted. `renames`, `theme_renames`, `unused` and `components` have all that they should and nothing else, except that `renames` also has a token that's renamed and then removed. Each line of `changes`, `low_contrast`, `regressions` and `faults` is true, down to a fault's problem, and each `total` counts all that there are. If one of those four has as many items as its `total`, none is missing, and only `offset` and `limit` make it shorter. A component has values and low pairs just where it appears, by the release's parents before and the proposal's after. In a new theme, a pair's "before" is that of the nearest released ancestor. The route returns that report, on what it loaded and at the caller's threshold.
+- **Reports.** `is_releasable` is true exactly when the draft would be approved and no regressions are counted. `renames`, `theme_renames`, `unused` and `components` have all that they should and nothing else, and every `to` in `renames` is a token of the draft. `changes` gives a removed token its released name. Each line of `changes`, `low_contrast`, `regressions` and `faults` is true, down to a fault's problem, and each `total` counts all that there are. If one of those four has as many items as its `total`, none is missing, and only `offset` and `limit` make it shorter. A component has values and low pairs just where it appears, by the release's parents before and the proposal's after. In a new theme, a pair's "before" is that of the nearest released ancestor. The route returns that report, on what it loaded and at the caller's threshold.
 - **Unused tokens.** A token is called unused exactly when no chain of aliases, in any mix of themes, leads to it from one that a component lists. Without all of those, a theme that had no faults still has none, and each token that a component lists has the value that it had.
 - **Contrast.** Any text on an opaque background gets a ratio from 1 to 21, and 1 if it's fully transparent or the background's own color. A pair can be measured exactly when its background or its surface is opaque, and an opaque background hides its surface. Where its component appears both before and after, a pair is worse if its ratio falls or can no longer be measured, and isn't if it keeps its colors or its ratio doesn't fall. Where the component starts to appear, a low pair is worse even if no color changes.
 - **Roles.** Only a designer or a maintainer is let in as a designer, and likewise for a component owner.
 
-Those rules follow a theme, and not its name. If a rename lets another theme take the name `natal`, an app that asks for `natal` can get lower contrast with no regression. It isn't proved that a theme that's removed and added again counts as the same one, and REVIEWS.md has a case where it doesn't.
+Where `renames` or `theme_renames` shows that a name has moved, those rules follow the token or theme, and not the name. If such a rename lets another theme take the name `natal`, an app that asks for `natal` can get lower contrast with no regression.
 
 Where those proofs stop, and tests take over:
 - **The database.** The proofs about names, edits, components and values by name take for granted that a loaded catalog is one that was approved and saved. Saving and loading the right rows, checking a registration against the latest release, and reading and writing JSON, are tested by running generated histories through the whole server and a plain model.
 - **The rest of a report:** the order of the lines, that none is repeated, and which lines are on each page. Whole reports are compared with the model, and pages with whole reports.
+- **Which removed theme comes back** when its name is added again after renames. Long runs of theme edits are compared with the model.
 - **A pair that couldn't be measured before.** Whether it's worse once its colors change, and so whether it stops a release, is only tested.
 - **Writing a renamed theme's name into each component** that names it, which the generated histories and two of the races cover.
 - **Accepting and recording:** reading the lines of `accept`, asking for a reason, the order of a release's exceptions, and saving and showing them. In the generated histories, each line of a report's regressions is needed, and together they're enough.
 - **Removing the unused tokens by a proposal,** from its edits to its report, is tested on generated releases. Which code and field a refused registration gets is tested too.
 - **The ratio itself,** which is compared with WCAG's formula for generated colors at every opacity, painting a background over its surface, which is compared with the model, and reading colors and sizes.
 - **Signing in, which role each route asks for, and whose rows it may change.** Each route is tried as each role, and as a colleague in the same role, and each write with a key that's replaced partway through it.
-- **Races.** Fifteen pairs of requests are each tried at every head start, one database round trip at a time, and in a sample of task orders. Releases are run among endless writes to components, and reads among a crowd of waiting ones. Retries, restarts and upgrading have examples.
+- **Races.** That a release is judged by the components as they are when it's saved rests on locks, and is only tested. Fifteen pairs of requests are each tried at every head start, one database round trip at a time, and in a sample of task orders. Releases are run among endless writes to components, and reads among a crowd of waiting ones. Retries, restarts and upgrading have examples.
 - **Panics and the largest sizes,** by generated requests, and on the built program (test/largest.py).
 
 Checked by the database on every write: a release and its exceptions are never changed or deleted, it has a reason exactly when it has exceptions, no version or proposal is released twice, a proposal that's closed or released stays so, and no key is stored for the admin.

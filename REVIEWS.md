@@ -59,3 +59,6 @@ Each was seen, and each may be what you want. The numbers go on from the list ab
 12. **With `STET_MEMORY`, reports can crowd out everything else, and not always with the 503 that README.md gives.** At the largest size, with `1G` and 64 callers asking for reports, reading a theme's values got 503. A release got 500, "it may have been done", and wasn't done. With `256M`, some reports got 507. The server recovered when they stopped.
 13. **An older build still starts on today's database, and ignores the newer rules.** A copy from before minimums (161e8d7), left running beside today's, released a regression with no exception. The build from before theme renames (a3139f5) gives 500 for a proposal that has one. README.md says nothing about upgrading or going back.
 14. **A registration may be only 65,536 bytes,** which README.md's limits don't say. The largest one fits as compact JSON or indented by two spaces, and gets 413 when indented by four.
+
+## Since then
+The first review's bug and items 3, 4, 9 and 13 have been fixed. The owner chose to keep items 1, 5 and 10 as they are.

@@ -22,7 +22,7 @@ None.
 16. A proposal that renames no theme has an empty `theme_renames`, and each theme is compared with the released one of its name.
 17. If a theme's name is there both before and after a proposal, and `theme_renames` doesn't mention it, it's compared with the released theme of that name. So my pair can't get worse there and end below its minimum, unless a maintainer accepts that.
 18. A release is judged by the components as they are when it's saved, and no write that was answered as saved is lost.
-19. Writes to components never make a release start over or fail, and reads don't wait for either.
+19. Writes to components can't hold off a release. One that comes during a release waits for it and is then checked against it, and reads don't wait for either.
 20. Once this build has opened a database, no earlier build starts on it.
 21. Every `to` in `renames` is a token that the release will have.
 

@@ -49,7 +49,8 @@ fn share_lock(edit tx: Tx, number: Int) {
 // without it.
 pub check InTurn<W> { pub readonly caller: read W }
 
-// Adds a route as `Verbs.change` does, but its handler runs in its turn.
+// Adds a route as `Verbs.change` does, but its handler runs in its turn. It doesn't call a caller's
+// `enter`, which none of ours has.
 pub fn change<W: Caller<Login>, A: record of Input, O: row_ids.Searchable + Outcome of db.Recorded>(
   edit router: http.Router<Login>,
   kind: Kind,
@@ -82,7 +83,13 @@ pub type Route<W: Caller<Login>, A> { planned: read http.Planned<http.Writes, W.
 pub Route<W: Caller<Login>, A: record of Input> is FromLiteral<()> {
   fn plan(pieces: [Str], _known: [type_parts.Nothing?]) -> http.Planned<http.Writes, W.By>
       fails type_parts.Refused {
-    http.plan<http.Writes, Login, W.By>(pieces[0], W.checks, http.taken_by<A>)
+    http.plan<http.Writes, Login, W.By>(
+      pieces[0],
+      W.checks,
+      http.taken_by<A>,
+      http.taken_by<W.Given>,
+      W.role,
+    )
   }
 
   fn fill(plan: http.Planned<http.Writes, W.By>, .._holes: ()) -> Route<W, A> {

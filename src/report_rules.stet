@@ -59,6 +59,8 @@ pub proof fn compared_with_itself(question: Question, former: Name, theme: Name)
       or (is_same and not released.themes.has(former)) {
     question.compare(theme).before.is_empty()
   }
+
+  claim if draft.former_names.is_empty() { draft.former_name(theme) == theme }
 }
 
 // If a name is there before and after, and `theme_renames` doesn't mention it, then it's the

@@ -1,7 +1,7 @@
 import keys
 import server/scenarios
-import ./samples { card, marketplace }
-import ./scenes { add_person, admin, publish, test_keys, with_server }
+import ./samples { card, gray_text, marketplace, strict_card }
+import ./scenes { add_person, admin, publish, test_keys, with_release, with_server }
 
 with scenarios
 with Keys, KeyChecks = test_keys()
@@ -71,5 +71,60 @@ test "two components can't have one name" {
     expect admin().post("/components", card).text_at("code") == "name_taken"
     id = admin().post("/components", `{"name":"Tile"}`).int_at("id")
     expect admin().put("/components/{id}", card).text_at("code") == "name_taken"
+  })
+}
+
+fn named(name: Str) -> Text { json.object().put("name", name).finish() }
+
+test "names are compared byte for byte" {
+  with_release(gray_text, [strict_card], () => {
+    for name in ["card", "Card ", "Bot\u{e3}o", "Bota\u{303}o"] {
+      added = admin().post("/components", named(name))
+      expect added.status() == 201
+      expect admin().get("/components/{added.int_at("id")}").text_at("name") == name
+    }
+
+    refused = admin().post("/components", named("Card"))
+    expect refused.status() == 409 and refused.text_at("code") == "name_taken"
+  })
+}
+
+test "a retry under one idempotency key adds one component" {
+  with_release(gray_text, [strict_card], () => {
+    retrying = admin().with_header("idempotency-key", "k")
+    for _ in 0..2 {
+      added = retrying.post("/components", named("Tile"))
+      expect added.status() == 201 and added.int_at("id") == 2
+    }
+
+    expect admin().get("/components").int_at("items.size") == 2
+    refused = admin().post("/components", named("Tile"))
+    expect refused.status() == 409 and refused.text_at("code") == "name_taken"
+  })
+}
+
+data Listed is Json { items: List<Summary>, next: json.RawJson? = none }
+
+test "components are listed 100 at a time, oldest first" {
+  names = List.filled_by(100, i => "k{i}")
+  with_release(gray_text, [strict_card], () => {
+    for name in names {
+      expect admin().post("/components", named(name)).status() == 201
+    }
+
+    first = admin().get("/components")
+    expect json.decode<Listed>(first.body).items.map(item => copy item.name)
+      == ["Card"] + names[..99]
+
+    last = json.decode<Listed>(admin().get("/components?after={first.text_at("next")}").body)
+    expect last.items.map(item => copy item.name) == ["k99"] and last.next is none
+  })
+}
+
+test "a registration may be 65,536 bytes" {
+  with_release(gray_text, [strict_card], () => {
+    expect admin().post("/components", named("a").pad_end(65_536)).status() == 201
+    expect admin().post("/components", named("b").pad_end(65_537)).status() == 413
+    expect admin().get("/components").int_at("items.size") == 2
   })
 }

@@ -6,9 +6,10 @@ import server/scenarios { Reply, anonymous }
 import server/test_db
 import ./database
 import ./main
-import ./samples
+import ./samples { gray_text, strict_card }
 import ./scenes {
-  accepting, add_person, admin, propose, publish, test_keys, try_releasing, with_server,
+  accepting, add_person, admin, propose, publish, test_keys, try_releasing, with_release,
+  with_server,
 }
 
 with scenarios
@@ -258,6 +259,30 @@ test "a pair that can no longer be measured is a regression" {
     expect admin().delete("/components/2").status() == 204
     shown = report_on(set("page", "base", "#ffffff80"))
     expect outline(shown, "regressions") == ["base Chip null 3.22 true"]
+  })
+}
+
+test "ratios are compared after they're rounded down" {
+  with_release(gray_text, [strict_card], () => {
+    unseen = report_on(set("text", "base", "#777778"))  // The ratio falls from 4.478 to 4.473.
+    expect unseen.json_at("is_releasable") == "true"
+    expect outline(unseen, "low_contrast") == ["base Card 4.47 4.47 false"]
+    expect unseen.json_at("components")
+      == `[{"id":1,"name":"Card","changed_in":["base"],"unreadable_in":[],"broken_in":[]}]`
+
+    seen = report_on(set("text", "base", "#777779"))
+    expect outline(seen, "regressions") == ["base Card 4.46 4.47 true"]
+  })
+}
+
+test "a pair that couldn't be measured is a regression if it changes and doesn't reach its minimum" {
+  with_release(gray_text.replace("#fff", "#ffffff80"), [strict_card], () => {
+    opaque = set("page", "base", "#fff")
+    expect outline(report_on(opaque), "regressions") == ["base Card 4.47 null true"]
+    expect report_on(opaque + "\n" + set("text", "base", "#767676")).json_at("is_releasable")
+      == "true"
+    expect outline(report_on(set("text", "base", "#000")), "regressions")
+      == ["base Card null null true"]
   })
 }
 

@@ -1,9 +1,10 @@
 import keys
 import server/scenarios
 import server/test_db
-import ./samples { card, marketplace }
+import ./samples { card, gray_text, marketplace, strict_card }
 import ./scenes {
-  add_person, admin, propose, publish, test_keys, try_proposing, try_releasing, with_server,
+  add_person, admin, outline, propose, publish, test_keys, try_proposing, try_releasing,
+  with_release, with_server,
 }
 
 with scenarios
@@ -57,6 +58,17 @@ test "two proposals that are each sound can't be released into a loop" {
     expect try_releasing(admin(), first, over: 1).status() == 201
     expect try_releasing(admin(), second, over: 1).text_at("code") == "stale_review"
     expect try_releasing(admin(), second, over: 2).text_at("code") == "has_faults"
+  })
+}
+
+test "of two proposals that set one value, the later release wins, and its report shows that" {
+  with_release(gray_text, [strict_card], () => {
+    (first, second) = (propose(admin(), wider), propose(admin(), wider.replace("20px", "1rem")))
+    expect try_releasing(admin(), first, over: 1).status() == 201
+    expect outline(admin().get("/proposals/{second}/report"), "changes.items")
+      == ["base gap 20px 1rem"]
+    expect try_releasing(admin(), second, over: 2).status() == 201
+    expect admin().get("/releases/latest/themes/base").text_at("values.gap") == "1rem"
   })
 }
 

@@ -1,7 +1,9 @@
 import keys
 import server/scenarios { Reply, anonymous }
-import ./samples { card, marketplace, pale_text }
-import ./scenes { add_person, admin, outline, propose, publish, test_keys, with_server }
+import ./samples { card, gray_text, marketplace, pale_text, strict_card }
+import ./scenes {
+  add_person, admin, outline, propose, publish, test_keys, with_release, with_server,
+}
 
 with scenarios
 with Keys, KeyChecks = test_keys()
@@ -150,6 +152,22 @@ test "a threshold is from 1 to 21" {
   with_server(() => {
     for text in ["0.99", "21.01", "4.555", "4,5", "high", ""] {
       expect admin().get("/report?threshold={text}").status() == 400
+    }
+  })
+}
+
+test "a limit is from 0 to 10,000, and with 0 a report still counts every line" {
+  with_release(gray_text, [strict_card], () => {
+    shown = report_on(`{"op":"set_value","token":"text","value":"#777779"}`, "limit=0")
+    for list in ["changes", "low_contrast", "regressions"] {
+      expect shown.json_at(list) == `{"total":1,"items":[]}`
+    }
+
+    expect shown.json_at("is_releasable") == "false"
+      and shown.text_at("components.0.name") == "Card"
+    for (field, value) in [("limit", 10_001), ("limit", -1), ("offset", -1)] {
+      refused = admin().get("/proposals/2/report?{field}={value}")
+      expect refused.status() == 400 and refused.text_at("field") == field
     }
   })
 }

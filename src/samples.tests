@@ -27,6 +27,16 @@ pub const pale_text: Str = `
   {"op":"set_value","token":"text","theme":"natal","value":"#000"}
   `
 
+// Text on the page has a ratio of 4.47, just short of the card's minimum.
+pub const gray_text: Str = `
+  {"op":"add_token","token":"text","kind":"color","value":"#777777"}
+  {"op":"add_token","token":"page","kind":"color","value":"#fff"}
+  {"op":"add_token","token":"gap","kind":"size","value":"16px"}
+  `
+
+pub const strict_card: Str =
+  `{"name":"Card","pairs":[{"text":"text","background":"page","minimum":4.5}]}`
+
 // Tests write one edit on each line.
 pub fn as_list(lines: Str) -> Text { "[{lines.lines().join(",")}]" }
 

@@ -57,6 +57,16 @@ pub fn publish(lines: Str, over: Int) {
   expect try_releasing(admin(), propose(admin(), lines), over).int_at("version") == over + 1
 }
 
+// Begins with a release of these edits, and these components, whose ids count from 1. The scene's
+// first proposal has the id 2.
+pub fn with_release(edits: Str, components: [Str] = [], scene: fn()) {
+  with_server(() => {
+    publish(edits, over: 0)
+    for body in components { expect admin().post("/components", body).status() == 201 }
+    scene()
+  })
+}
+
 // Each object in the list becomes a line of its values.
 pub fn outline(report: Reply, path: Str) -> List<Text> {
   objects = json.decode<List<Map<Text, json.RawJson>>>(report.json_at(path))

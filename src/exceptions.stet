@@ -1,9 +1,10 @@
 // A release's exceptions are its regressions, each of which a maintainer has to accept.
 import ./aliases
 import ./catalog { Name }
+import ./comparison { Candidate }
 import ./contrast { Ratio }
 import ./findings
-import ./report { LowPair, Question }
+import ./report { LowPair }
 import ./usage { Component, Pair }
 
 // Only `accept` makes one, and a release can't be saved without it.
@@ -11,37 +12,39 @@ pub check Accepted { pub readonly lines: List<LowPair> }
 
 // Returns the draft's regressions in a report's order, if each of them is among those offered.
 // There may be millions, so it stops at the first that isn't.
-pub fn accept(question: Question, offered: Set<LowPair>) -> Accepted? {
+pub fn accept(candidate: Candidate, offered: Set<LowPair>) -> Accepted? {
   claim (result is not none) == every line: LowPair {
-    if question.has_regression(line) { offered.has(line) }
+    if report.has_regression(candidate, line) { offered.has(line) }
   }
 
   claim if result is some(accepted) {
-    every line: LowPair { accepted.lines.has(line) == question.has_regression(line) }
+    every line: LowPair {
+      accepted.lines.has(line) == report.has_regression(candidate, line)
+    }
   }
 
-  if not question.has_minimum() { return Accepted { lines: [] } }
-  names = question.draft.names()
+  if not candidate.has_minimum() { return Accepted { lines: [] } }
+  names = candidate.draft.names()
   var lines = List<LowPair>()
-  themes = question.themes()
+  themes = candidate.themes()
   for at, theme in themes {
     invariant every line in lines { offered.has(line) }
     invariant every line: LowPair {
-      lines.has(line) == (themes[..at].has(line.theme) and question.has_regression(line))
+      lines.has(line) == (themes[..at].has(line.theme) and report.has_regression(candidate, line))
     }
 
-    compared = question.compare(theme)
+    compared = candidate.compare(theme)
     spec earlier = lines
-    for i, component in question.components {
+    for i, component in candidate.components {
       invariant every line: LowPair {
         lines.has(line)
-          == (earlier.has(line) or any done in question.components[..i] {
+          == (earlier.has(line) or any done in candidate.components[..i] {
             line.is_true_of(:regressions, done, compared, names)
           })
       }
 
-      found = compared.regressions(component, names)
-      prove every line in found { question.has_regression(line) }
+      found = report.regressions_of(compared, component, names)
+      prove every line in found { report.has_regression(candidate, line) }
       if not found.all(line => offered.has(line)) { return none }
       lines.append(found)
     }
@@ -53,7 +56,7 @@ pub fn accept(question: Question, offered: Set<LowPair>) -> Accepted? {
 // If a pair ends below both its minimum and the ratio that it had, or can no longer be measured,
 // then its line was offered, and the release records it. `former` is the theme's released name.
 pub proof fn no_harm_goes_unrecorded(
-  question: Question,
+  candidate: Candidate,
   offered: Set<LowPair>,
   component: Component,
   pair: Pair,
@@ -62,32 +65,32 @@ pub proof fn no_harm_goes_unrecorded(
   had: Ratio,
   minimum: Ratio,
 ) {
-  spec names = question.draft.names()
+  spec names = candidate.draft.names()
 
-  require any listed in question.components { identical(listed, component) }
+  require any listed in candidate.components { identical(listed, component) }
   require component.usage.pairs.has(pair), pair.minimum == minimum
-  require question.themes() returns _,
-    question.compare(theme) returns _,
-    question.draft.names() returns _
+  require candidate.themes() returns _,
+    candidate.compare(theme) returns _,
+    candidate.draft.names() returns _
   require names.has(pair.text),
     names.has(pair.background),
     if pair.surface is some(token) { names.has(token) }
-  require question.draft.former_name(theme) == former
-  require usage.appears(component.usage, question.released, former),
-    usage.will_appear(component.usage, question.draft, theme)
-  require findings.measure(aliases.resolve(question.released, former), pair)?.ratio == had
-  require findings.measure(aliases.resolve(question.draft, theme), pair) is some(now)
+  require candidate.draft.former_name(theme) == former
+  require usage.appears(component.usage, candidate.released, former),
+    usage.will_appear(component.usage, candidate.draft, theme)
+  require findings.measure(aliases.resolve(candidate.released, former), pair)?.ratio == had
+  require findings.measure(aliases.resolve(candidate.draft, theme), pair) is some(now)
     and not (now.ratio is some(has) and (has >= had or has >= minimum))
 
-  claim if accept(question, offered) returns some(accepted) {
+  claim if accept(candidate, offered) returns some(accepted) {
     any line in accepted.lines {
       offered.has(line)
         and line.ratio_before == had
-        and line.describes(component, pair, question.compare(theme), names)
+        and line.describes(component, pair, candidate.compare(theme), names)
     }
   }
 
-  compared = question.compare(theme)
+  compared = candidate.compare(theme)
   line = LowPair {
     theme,
     component: component.name,
@@ -100,33 +103,33 @@ pub proof fn no_harm_goes_unrecorded(
     is_worse: true,
   }
 
-  prove compared.shows_after(component) and question.baseline_theme(theme) == former
+  prove compared.shows_after(component) and candidate.baseline_theme(theme) == former
   prove component.usage.themes.has_any(compared.baseline.lineage)
   prove line.describes(component, pair, compared, names)
   prove line.is_true_of(:regressions, component, compared, names)
-  prove question.has_regression(line)
+  prove report.has_regression(candidate, line)
 }
 
 // However low a pair is, it stops no release if it has no minimum, keeps its colors, or ends at
 // least as high as it was.
-pub proof fn only_harm_stops_a_release(question: Question, offered: Set<LowPair>) {
-  require question.themes() returns _
-  require every theme in question.themes() {
-    question.compare(theme) returns _ and every component in question.components {
+pub proof fn only_harm_stops_a_release(candidate: Candidate, offered: Set<LowPair>) {
+  require candidate.themes() returns _
+  require every theme in candidate.themes() {
+    candidate.compare(theme) returns _ and every component in candidate.components {
       every pair in component.usage.pairs {
         pair.minimum is none
-          or not question.compare(theme).shows_after(component)
+          or not candidate.compare(theme).shows_after(component)
           or is_no_worse(
-            question.compare(theme).baseline.measure(component, pair),
-            findings.measure(question.compare(theme).after, pair),
+            candidate.compare(theme).baseline.measure(component, pair),
+            findings.measure(candidate.compare(theme).after, pair),
           )
       }
     }
   }
 
-  claim if accept(question, offered) returns verdict { verdict is not none }
+  claim if accept(candidate, offered) returns verdict { verdict is not none }
 
-  prove every line: LowPair { not question.has_regression(line) }
+  prove every line: LowPair { not report.has_regression(candidate, line) }
 }
 
 spec fn is_no_worse(before: findings.Measured?, after: findings.Measured?) -> Bool {

@@ -4,13 +4,13 @@ import json { Json }
 import server/db { Tx }
 import server/http { Created }
 import ./access { Login, Maintainer }
+import ./comparison { Candidate }
 import ./components
 import ./exceptions
 import ./faults
 import ./history
-import ./listing { Window }
 import ./proposals
-import ./report { LowPair, Question }
+import ./report { LowPair }
 import ./turns { InTurn }
 import ./usage
 
@@ -108,23 +108,15 @@ fn release(
     code: "has_faults",
   )
 
-  question = Question {
-    over: latest.version,
-    released: latest.catalog,
-    draft,
-    components: registered,
-    threshold: none,
-    window: Window { offset: 0, limit: 0 },  // Only a report uses this and the threshold.
-  }
-
-  accepted = exceptions.accept(question, review.offered()) else fail error.conflict(
+  candidate = Candidate { released: latest.catalog, draft, components: registered }
+  accepted = exceptions.accept(candidate, review.offered()) else fail error.conflict(
     "a pair would have a regression that wasn't accepted, which the proposal's report lists",
     code: "has_regressions",
   )
 
   version = latest.version + 1
   history.add(edit tx, maintainer, version, id, approved, accepted, review.reason)
-  components.rename_themes(edit tx, maintainer, question.components, question.draft)
+  components.rename_themes(edit tx, maintainer, candidate.components, candidate.draft)
   proposals.settle(edit tx, access.proposals_to_release(maintainer.caller), id, :released)
   Created(Released { version })
 }

@@ -1,9 +1,10 @@
-// Compares a draft with the release that it was made from, in every theme.
+// A report lists what a draft would change, break or make unreadable, in every theme.
 part report_rules, proofs/report
 
 import json { Json }
 import ./aliases { Resolved }
 import ./catalog { Catalog, Name, Names, TokenId }
+import ./comparison { Candidate, Comparison }
 import ./contrast { Ratio }
 import ./faults { Fault, Need, Needs }
 import ./findings
@@ -92,15 +93,6 @@ fn Affected.is_untouched(self) -> Bool {
   @changed_in.is_empty() and @unreadable_in.is_empty() and @broken_in.is_empty()
 }
 
-pub data Question {
-  over: Int,
-  released: Catalog,
-  draft: Catalog,
-  components: List<Component>,
-  threshold: Ratio?,
-  window: Window,
-}
-
 // Which of the two lists of pairs is meant.
 pub type Filter = low(threshold: Ratio?) | regressions
 
@@ -112,162 +104,20 @@ fn Filter.bar(self, pair: Pair) -> Ratio? {
   }
 }
 
-// A theme as the release has it. Both parts are empty if there's no such theme.
-pub data ReleasedTheme { values: Resolved, lineage: Set<Name> }
-
-// What's listed under one name: the draft's theme, before and after, and the released theme if the
-// draft removes it. There are both only where one theme is renamed to a removed one's name.
-//
-// A theme that doesn't exist on one side has no values there, and a component has none on a side
-// whose lineage has none of its themes. Lineages have the release's names, as components do.
-pub type Comparison {
-  theme: Name,
-  before: Resolved,
-  pub readonly after: Resolved,
-  changed: Set<TokenId>,
-  lineage_before: Set<Name>,
-  lineage_after: Set<Name>,
-  removed: ReleasedTheme,
-
-  // This gives pairs their "before". For a new theme it's the nearest released ancestor, so that it
-  // isn't blamed for the low pairs that it inherits.
-  pub readonly baseline: ReleasedTheme,
-}
-  claim every token: TokenId {
-    @changed.has(token) == findings.differs(@before, @after, token)
-  }
-
-pub fn Question.compare(self, theme: Name) -> Comparison {
-  claim result.theme == theme
-  claim identical(result.before, @released_values(@origin(theme)))
-  claim identical(result.after, aliases.resolve(@draft, theme))
-  claim identical(result.lineage_before, @released_lineage(@origin(theme)))
-  claim identical(result.lineage_after, layers.former_lineage(@draft, theme))
-  claim identical(result.removed.values, @released_values(@if_removed(theme)))
-  claim identical(result.removed.lineage, @released_lineage(@if_removed(theme)))
-  claim identical(result.baseline.values, @released_values(@baseline_theme(theme)))
-  claim identical(result.baseline.lineage, @released_lineage(@baseline_theme(theme)))
-
-  (origin, removed) = (@origin(theme), @if_removed(theme))
-  (before, after) = (@released_values(origin), aliases.resolve(@draft, theme))
-  source = layers.nearest_known(@draft, @released.themes, theme)
-  baseline = ReleasedTheme {
-    values: if source == origin { before } else { @released_values(source) },
-    lineage: @released_lineage(source),
-  }
-
-  Comparison {
-    theme,
-    changed: findings.changed(before, after),
-    before,
-    after,
-    lineage_before: @released_lineage(origin),
-    lineage_after: layers.former_lineage(@draft, theme),
-    removed: ReleasedTheme {
-      values: @released_values(removed),
-      lineage: @released_lineage(removed),
-    },
-    baseline,
-  }
-}
-
-// The release's name for the draft's theme. It's none if either of them lacks that theme.
-pub fn Question.origin(self, theme: Name) -> Name? {
-  former = try @draft.former_name(theme)
-  if @draft.themes.has(theme) and @released.themes.has(former) { former } else { none }
-}
-
-fn Question.if_removed(self, theme: Name) -> Name? {
-  if @draft.keeps_theme(theme) { none } else { theme }
-}
-
-fn Question.released_values(self, theme: Name?) -> Resolved {
-  aliases.resolve(@released, theme else return Map())
-}
-
-fn Question.released_lineage(self, theme: Name?) -> Set<Name> {
-  layers.lineage(@released.themes, theme else return Set())
-}
-
-pub fn Comparison.shows_before(self, component: Component) -> Bool {
-  component.usage.themes.has_any(@lineage_before)
-}
-
-pub fn Comparison.shows_after(self, component: Component) -> Bool {
-  component.usage.themes.has_any(@lineage_after)
-}
-
-pub fn Question.themes(self) -> List<Name> {
-  claim every theme: Name {
-    result.has(theme)
-      == (@released.themes.has(theme)
-        or @draft.themes.has(theme)
-        or any component in @components { component.usage.themes.has(theme) })
-  }
-
-  var all = Set.of(@released.themes.keys() + @draft.themes.keys())
-  for at, component in @components {
-    invariant every theme: Name {
-      all.has(theme)
-        == (@released.themes.has(theme)
-          or @draft.themes.has(theme)
-          or any done in @components[..at] { done.usage.themes.has(theme) })
-    }
-
-    all.add_all(component.usage.themes)
-  }
-
-  all.keys().sorted()
-}
-
-// Without one there are no regressions, so the themes needn't be resolved again to look for them.
-pub fn Question.has_minimum(self) -> Bool {
-  @components.any(component => component.usage.pairs.any(pair => pair.minimum is not none))
-}
-
-// A theme that the draft removes has one fault if a component names it, and otherwise none.
-pub fn Question.faults_in(self, compared: Comparison, needs: Needs) -> Set<Fault> {
-  spec theme = compared.theme
-  claim result.is_empty()
-    == (not @is_missing(theme, needs)
-      and if @draft.themes.has(theme) {
-        faults.is_sound(@draft, theme, compared.after, needs.in_theme(@draft, theme))
-      })
-
-  claim every fault: Fault {
-    result.has(fault)
-      == if fault is :missing_theme {
-        @is_missing(theme, needs)
-      } else {
-        @draft.themes.has(theme)
-          and fault.is_in(@draft, theme, compared.after, needs.in_theme(@draft, theme))
-      }
-  }
-
-  name = compared.theme
-  var found = Set<Fault>()
-  if @draft.themes.has(name) {
-    found = faults.in_theme(@draft, name, compared.after, needs.in_theme(@draft, name))
-  }
-
-  if needs.by_theme.has(name) and not @draft.keeps_theme(name) { found.add(:missing_theme) }
-  found
-}
-
 // The draft's names, except that a token which ends up removed has its released one.
-pub fn Question.names_in_changes(self) -> Names {
+pub fn names_in_changes(candidate: Candidate) -> Names {
   claim every token: TokenId {
     result.get(token)
-      == if not @draft.kinds.has(token) and @released.names().has(token) {
-        @released.names().get(token)
+      == if not candidate.draft.kinds.has(token) and candidate.released.names().has(token) {
+        candidate.released.names().get(token)
       } else {
-        @draft.names().get(token)
+        candidate.draft.names().get(token)
       }
   }
 
-  var names = @draft.names()
-  for token, name in @released.names() {
-    if not @draft.kinds.has(token) { names[token] = name }
+  var names = candidate.draft.names()
+  for token, name in candidate.released.names() {
+    if not candidate.draft.kinds.has(token) { names[token] = name }
   }
 
   names
@@ -275,164 +125,170 @@ pub fn Question.names_in_changes(self) -> Names {
 
 // Outside `changes`, tokens go by their names in the draft, which still has those of the tokens
 // that it removes.
-pub fn make(question: Question) -> Report {
-  spec named = question.draft.names()
-  spec named_in_changes = question.names_in_changes()
-  spec needed = usage.needs_of(question.components)
-  claim result.over == question.over and result.threshold == (question.threshold else 4.5)
+pub fn make(candidate: Candidate, over: Int, threshold: Ratio?, window: Window) -> Report {
+  spec named = candidate.draft.names()
+  spec named_in_changes = names_in_changes(candidate)
+  spec needed = usage.needs_of(candidate.components)
+  claim result.over == over and result.threshold == (threshold else 4.5)
   claim result.is_releasable == (result.faults.total == 0 and result.regressions.total == 0)
-  claim if faults.approve(question.draft, needed) returns approved {
+  claim if faults.approve(candidate.draft, needed) returns approved {
     (result.faults.total == 0) == (approved is not none)
   }
 
-  claim result.regressions == regressions(question)
-  claim are_the_renames(result.renames, question)
-  claim every line in result.renames { question.draft.token(line.to) is not none }
-  claim are_the_theme_renames(result.theme_renames, question)
-  claim are_the_names(result.unused, findings.unused(question.draft, needed.anywhere()), named)
+  claim result.regressions == regressions(candidate, window)
+  claim are_the_renames(result.renames, candidate)
+  claim every line in result.renames { candidate.draft.token(line.to) is not none }
+  claim are_the_theme_renames(result.theme_renames, candidate)
+  claim are_the_names(result.unused, findings.unused(candidate.draft, needed.anywhere()), named)
 
   // Only the window cuts a list short.
-  claim result.fills(question.window)
-  claim result.counts(question, question.themes(), needed)
+  claim result.fills(window)
+  claim result.counts(candidate, threshold, candidate.themes(), needed)
 
   // Each line is true, and a list that isn't cut short hides nothing.
   claim every line in result.changes.items {
-    line.is_true(question.compare(line.theme), named_in_changes)
+    line.is_true(candidate.compare(line.theme), named_in_changes)
   }
 
-  claim every theme in question.themes() {
-    hides_no_change(result.changes, question.compare(theme), named_in_changes)
+  claim every theme in candidate.themes() {
+    hides_no_change(result.changes, candidate.compare(theme), named_in_changes)
   }
 
   claim every line in result.low_contrast.items {
-    line.is_true(:low(question.threshold), question, question.compare(line.theme), named)
+    line.is_true(:low(threshold), candidate, candidate.compare(line.theme), named)
   }
 
-  claim every theme in question.themes() {
-    hides_no_pair(
-      result.low_contrast,
-      :low(question.threshold),
-      question,
-      question.compare(theme),
+  claim every theme in candidate.themes() {
+    hides_no_pair(result.low_contrast, :low(threshold), candidate, candidate.compare(theme), named)
+  }
+
+  claim every line in result.faults.items {
+    line.is_true(candidate.faults_in(candidate.compare(line.theme), needed), named)
+  }
+
+  claim every theme in candidate.themes() {
+    hides_no_fault(
+      result.faults,
+      theme,
+      candidate.faults_in(candidate.compare(theme), needed),
       named,
     )
   }
 
-  claim every line in result.faults.items {
-    line.is_true(question.faults_in(question.compare(line.theme), needed), named)
-  }
-
-  claim every theme in question.themes() {
-    hides_no_fault(result.faults, theme, question.faults_in(question.compare(theme), needed), named)
-  }
-
   // A component is listed under just the themes in which it's changed, made unreadable or broken.
   claim every line in result.components {
-    any component in question.components {
-      line.is_for(component) and every theme in question.themes() {
-        line.effects(theme) == question.effects(component, question.compare(theme))
+    any component in candidate.components {
+      line.is_for(component) and every theme in candidate.themes() {
+        line.effects(theme) == effects_on(candidate, threshold, component, candidate.compare(theme))
       }
     }
   }
 
   claim every line in result.components {
     line.changed_in.size + line.unreadable_in.size + line.broken_in.size > 0 and every theme: Name {
-      question.themes().has(theme) or line.effects(theme).is_none()
+      candidate.themes().has(theme) or line.effects(theme).is_none()
     }
   }
 
-  claim every component in question.components {
-    every theme in question.themes() {
-      question.effects(component, question.compare(theme)).is_none()
+  claim every component in candidate.components {
+    every theme in candidate.themes() {
+      effects_on(candidate, threshold, component, candidate.compare(theme)).is_none()
         or any line in result.components { line.is_for(component) }
     }
   }
 
-  (draft, window, needs) = (question.draft, question.window, usage.needs_of(question.components))
-  (names, names_in_changes) = (draft.names(), question.names_in_changes())
+  (draft, needs) = (candidate.draft, usage.needs_of(candidate.components))
+  (names, changed_names) = (draft.names(), names_in_changes(candidate))
   var report = Report {
-    over: question.over,
-    threshold: question.threshold else default_threshold,
-    renames: renames(question),
-    theme_renames: theme_renames(question),
+    over,
+    threshold: threshold else default_threshold,
+    renames: renames(candidate),
+    theme_renames: theme_renames(candidate),
     unused: names_of(findings.unused(draft, needs.anywhere()), names),
   }
 
-  needs_of_each = question.components.map(component => component.usage.needs())
+  needs_of_each = candidate.components.map(component => component.usage.needs())
   var affected =
-    question.components.map(component => Affected { id: component.id, name: component.name })
+    candidate.components.map(component => Affected { id: component.id, name: component.name })
 
-  (themes, low) = (question.themes(), Filter.low(question.threshold))
+  (themes, low) = (candidate.themes(), Filter.low(threshold))
   for at, theme in themes {
-    invariant report.over == question.over and report.threshold == (question.threshold else 4.5)
+    invariant report.over == over and report.threshold == (threshold else 4.5)
     invariant report.fills(window)
-    invariant report.counts(question, themes[..at], needs)
+    invariant report.counts(candidate, threshold, themes[..at], needs)
     invariant (report.faults.total == 0) == every done in themes[..at] {
-      not question.is_missing(done, needs)
+      not candidate.is_missing(done, needs)
         and if draft.themes.has(done) {
           faults.is_sound(draft, done, aliases.resolve(draft, done), needs.in_theme(draft, done))
         }
     }
 
     invariant every line in report.changes.items {
-      line.is_true(question.compare(line.theme), names_in_changes)
+      line.is_true(candidate.compare(line.theme), changed_names)
     }
 
     invariant every done in themes[..at] {
-      hides_no_change(report.changes, question.compare(done), names_in_changes)
+      hides_no_change(report.changes, candidate.compare(done), changed_names)
     }
 
     invariant every line in report.low_contrast.items {
-      line.is_true(low, question, question.compare(line.theme), names)
+      line.is_true(low, candidate, candidate.compare(line.theme), names)
     }
 
     invariant every done in themes[..at] {
-      hides_no_pair(report.low_contrast, low, question, question.compare(done), names)
+      hides_no_pair(report.low_contrast, low, candidate, candidate.compare(done), names)
     }
 
     // As with the two lists above, the lines so far are true, and the themes so far hide none.
     invariant every line in report.faults.items {
-      line.is_true(question.faults_in(question.compare(line.theme), needs), names)
+      line.is_true(candidate.faults_in(candidate.compare(line.theme), needs), names)
     }
 
     invariant every done in themes[..at] {
-      hides_no_fault(report.faults, done, question.faults_in(question.compare(done), needs), names)
+      hides_no_fault(
+        report.faults,
+        done,
+        candidate.faults_in(candidate.compare(done), needs),
+        names,
+      )
     }
 
-    invariant affected.size == question.components.size
-    invariant every i, component in question.components { affected[i].is_for(component) }
+    invariant affected.size == candidate.components.size
+    invariant every i, component in candidate.components { affected[i].is_for(component) }
     invariant every line in affected {
       every other: Name { themes[..at].has(other) or line.effects(other).is_none() }
     }
 
-    invariant every i, component in question.components {
+    invariant every i, component in candidate.components {
       every done in themes[..at] {
-        affected[i].effects(done) == question.effects(component, question.compare(done))
+        affected[i].effects(done)
+          == effects_on(candidate, threshold, component, candidate.compare(done))
       }
     }
 
-    compared = question.compare(theme)
-    found = question.faults_in(compared, needs)
-    proof breaking_is_a_fault(question, compared, needs, found)
-    proof counts_of_theme(question, theme, compared, needs, found)
+    compared = candidate.compare(theme)
+    found = candidate.faults_in(compared, needs)
+    proof breaking_is_a_fault(candidate, compared, needs, found)
+    proof counts_of_theme(candidate, theme, compared, needs, found)
     report.add_faults(theme, found, names, window)
-    report.add_changes(compared, names_in_changes, draft, window)
-    is_unreadable = add_pairs(edit report.low_contrast, low, question, compared, names)
+    report.add_changes(compared, changed_names, draft, window)
+    is_unreadable = add_pairs(edit report.low_contrast, window, low, candidate, compared, names)
     spec earlier = affected
     add_effects(
       edit affected,
-      question,
+      candidate,
+      threshold,
       needs_of_each,
       compared,
       is_unreadable,
       not found.is_empty(),
     )
 
-    prove every i, component in question.components {
-      affected[i].effects(theme) == question.effects(component, compared)
+    prove every i, component in candidate.components {
+      affected[i].effects(theme) == effects_on(candidate, threshold, component, compared)
     } by {
       prove earlier[i].effects(theme).is_none()
-        or earlier[i].effects(theme) == question.effects(component, compared)
+        or earlier[i].effects(theme) == effects_on(candidate, threshold, component, compared)
     }
 
     prove every i in 0..affected.size {
@@ -450,35 +306,35 @@ pub fn make(question: Question) -> Report {
         faults.is_sound(draft, theme, aliases.resolve(draft, theme), needs.in_theme(draft, theme))
       })
 
-  report.regressions = regressions(question)
+  report.regressions = regressions(candidate, window)
   report.is_releasable = report.faults.total == 0 and report.regressions.total == 0
   report.components = affected.filter(component => not component.is_untouched())
   report
 }
 
-fn regressions(question: Question) -> Listing<LowPair> {
-  claim result.fills(question.window)
-  claim result.total == question.themes().sum(theme => question.count_pairs(:regressions, theme))
-  claim every line in result.items { question.has_regression(line) }
+fn regressions(candidate: Candidate, window: Window) -> Listing<LowPair> {
+  claim result.fills(window)
+  claim result.total == candidate.themes().sum(theme => count_pairs(candidate, :regressions, theme))
+  claim every line in result.items { has_regression(candidate, line) }
   claim if result.is_whole() {
     every line: LowPair {
-      if question.has_regression(line) { result.items.has(line) }
+      if has_regression(candidate, line) { result.items.has(line) }
     }
   }
 
   var lines = Listing<LowPair> {}
-  if not question.has_minimum() { return lines }
-  (themes, names) = (question.themes(), question.draft.names())
+  if not candidate.has_minimum() { return lines }
+  (themes, names) = (candidate.themes(), candidate.draft.names())
   for at, theme in themes {
-    invariant lines.fills(question.window)
-    invariant lines.total == themes[..at].sum(done => question.count_pairs(:regressions, done))
-    invariant every line in lines.items { question.has_regression(line) }
+    invariant lines.fills(window)
+    invariant lines.total == themes[..at].sum(done => count_pairs(candidate, :regressions, done))
+    invariant every line in lines.items { has_regression(candidate, line) }
     invariant every done in themes[..at] {
-      hides_no_pair(lines, :regressions, question, question.compare(done), names)
+      hides_no_pair(lines, :regressions, candidate, candidate.compare(done), names)
     }
 
-    compared = question.compare(theme)
-    _ = add_pairs(edit lines, :regressions, question, compared, names)
+    compared = candidate.compare(theme)
+    _ = add_pairs(edit lines, window, :regressions, candidate, compared, names)
   }
 
   lines
@@ -490,20 +346,21 @@ fn names_of(tokens: Set<TokenId>, names: Names) -> List<Name> {
   tokens.map(token => copy names[token]).sorted()
 }
 
-fn renames(question: Question) -> List<Rename> {
-  claim are_the_renames(result, question)
+fn renames(candidate: Candidate) -> List<Rename> {
+  claim are_the_renames(result, candidate)
 
-  names = question.draft.names()
-  all = question.released.ids.map((from, token) => Rename { from, to: names[token] })
+  names = candidate.draft.names()
+  all = candidate.released.ids.map((from, token) => Rename { from, to: names[token] })
   all
-    .filter(rename => rename.from != rename.to and question.draft.token(rename.to) is not none)
+    .filter(rename => rename.from != rename.to and candidate.draft.token(rename.to) is not none)
     .sorted_by(rename => rename.from[..])
 }
 
-fn theme_renames(question: Question) -> List<Rename> {
-  claim are_the_theme_renames(result, question)
+fn theme_renames(candidate: Candidate) -> List<Rename> {
+  claim are_the_theme_renames(result, candidate)
 
-  all = question.draft.themes.keys().filter_map(to => Rename { from: try question.origin(to), to })
+  all = candidate.draft.themes.keys()
+    .filter_map(to => Rename { from: try candidate.origin(to), to })
   all.filter(rename => rename.from != rename.to).sorted_by(rename => rename.from[..])
 }
 
@@ -617,33 +474,34 @@ fn by_name(tokens: Set<TokenId>, names: Names, draft: Catalog) -> List<(Name, To
 // Returns, for each component, whether any of its listed pairs has got worse.
 fn add_pairs(
   edit lines: Listing<LowPair>,
+  window: Window,
   filter: Filter,
-  question: Question,
+  candidate: Candidate,
   compared: Comparison,
   names: Names,
 ) -> List<Bool> {
-  proved require lines.fills(question.window)
-  claim lines.fills(question.window) and lines.extends(old lines)
+  proved require lines.fills(window)
+  claim lines.fills(window) and lines.extends(old lines)
   claim every line in lines.items {
-    (old lines.items).has(line) or line.is_true(filter, question, compared, names)
+    (old lines.items).has(line) or line.is_true(filter, candidate, compared, names)
   }
 
-  claim hides_no_pair(lines, filter, question, compared, names)
+  claim hides_no_pair(lines, filter, candidate, compared, names)
   claim lines.total
     == old lines.total + filter.count(
-      question, compared.after, compared.lineage_after, compared.baseline.values,
+      candidate, compared.after, compared.lineage_after, compared.baseline.values,
       compared.baseline.lineage,
     )
-  claim result.size == question.components.size
-  claim every i, component in question.components {
+  claim result.size == candidate.components.size
+  claim every i, component in candidate.components {
     result[i] == filter.lists_worse(component, compared)
   }
 
   var is_any_worse = List<Bool>()
-  for at, component in question.components {
+  for at, component in candidate.components {
     invariant is_any_worse.size == at
 
-    is_any_worse.push(add_pairs_of(edit lines, question.window, filter, component, compared, names))
+    is_any_worse.push(add_pairs_of(edit lines, window, filter, component, compared, names))
   }
 
   is_any_worse
@@ -719,49 +577,54 @@ fn add_pairs_of(
 }
 
 // The lines that a report has for the component in this theme.
-pub fn Comparison.regressions(self, component: Component, names: Names) -> List<LowPair> {
+pub fn regressions_of(compared: Comparison, component: Component, names: Names) -> List<LowPair> {
   claim every line: LowPair {
-    result.has(line) == line.is_true_of(:regressions, component, self, names)
+    result.has(line) == line.is_true_of(:regressions, component, compared, names)
   }
 
   var lines = Listing<LowPair> {}
   whole = Window { offset: 0, limit: component.usage.pairs.size }
-  _ = add_pairs_of(edit lines, whole, :regressions, component, self, names)
+  _ = add_pairs_of(edit lines, whole, :regressions, component, compared, names)
   lines.items
 }
 
 // Each list has an item for each component.
 fn add_effects(
   edit affected: [Affected],
-  question: Question,
+  candidate: Candidate,
+  threshold: Ratio?,
   needs_of_each: [Set<Need>],
   compared: Comparison,
   is_unreadable: [Bool],
   has_faults: Bool,
 ) {
-  spec count = question.components.size
+  spec count = candidate.components.size
   proved require affected.size == count
     and needs_of_each.size == count
     and is_unreadable.size == count
-  proved require every i, component in question.components {
-    is_unreadable[i] == question.makes_unreadable(component, compared)
+  proved require every i, component in candidate.components {
+    is_unreadable[i] == Filter.low(threshold).lists_worse(component, compared)
       and every need: Need {
         needs_of_each[i].has(need) == usage.relies_on(component.usage, need)
       }
-      and if question.breaks(component, compared) { has_faults }
+      and if candidate.breaks(component, compared) { has_faults }
   }
 
-  claim every i, component in question.components {
-    affected[i].adds_to((old affected)[i], compared.theme, question.effects(component, compared))
+  claim every i, component in candidate.components {
+    affected[i].adds_to(
+      (old affected)[i],
+      compared.theme,
+      effects_on(candidate, threshold, component, compared),
+    )
   }
 
-  is_removed = not question.draft.keeps_theme(compared.theme)
-  for i, component in question.components {
+  is_removed = not candidate.draft.keeps_theme(compared.theme)
+  for i, component in candidate.components {
     invariant every done in 0..i {
       affected[done].adds_to(
         (old affected)[done],
         compared.theme,
-        question.effects(question.components[done], compared),
+        effects_on(candidate, threshold, candidate.components[done], compared),
       )
     }
 
@@ -777,25 +640,8 @@ fn add_effects(
           and needs.any(need => need.fault(compared.after) is not none)),
     }
 
-    prove effects == question.effects(component, compared)
+    prove effects == effects_on(candidate, threshold, component, compared)
     affected[i].add(compared.theme, effects)
-  }
-}
-
-// `needs` are the component's own.
-fn Comparison.changes(self, component: Component, needs: Set<Need>) -> Bool {
-  claim result == any need in needs { @differs_for(component, need.token) }
-
-  if component.usage.themes.has_any(@removed.lineage)
-      and needs.any(need => findings.value_of(@removed.values, need.token) is not none) {
-    return true
-  }
-
-  match (@shows_before(component), @shows_after(component)) {
-    (true, true) => needs.any(need => @changed.has(need.token))
-    (true, false) => needs.any(need => findings.value_of(@before, need.token) is not none)
-    (false, true) => needs.any(need => findings.value_of(@after, need.token) is not none)
-    (false, false) => false
   }
 }
 

@@ -83,14 +83,12 @@ fn Twins.report(
   threshold: Ratio?,
   window: Window = Window { offset: 0, limit: 10_000 },
 ) -> Report {
-  make(Question {
-    over: 1,
-    released: @released,
-    draft: @draft,
-    components: @components,
+  make(
+    Candidate { released: @released, draft: @draft, components: @components },
+    1,
     threshold,
     window,
-  })
+  )
 }
 
 fn Twins.expect_agreement(self, threshold: Ratio?) {

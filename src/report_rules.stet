@@ -6,11 +6,16 @@ pub spec fn Report.fills(self, window: Window) -> Bool {
 }
 
 // True if each total is the number of lines in those themes, whatever the window is.
-pub spec fn Report.counts(self, question: Question, themes: [Name], needs: Needs) -> Bool {
-  @faults.total == themes.sum(theme => question.count_faults(theme, needs))
-    and @changes.total == themes.sum(theme => question.count_changes(theme))
-    and @low_contrast.total
-      == themes.sum(theme => question.count_pairs(:low(question.threshold), theme))
+pub spec fn Report.counts(
+  self,
+  candidate: Candidate,
+  threshold: Ratio?,
+  themes: [Name],
+  needs: Needs,
+) -> Bool {
+  @faults.total == themes.sum(theme => count_faults(candidate, theme, needs))
+    and @changes.total == themes.sum(theme => count_changes(candidate, theme))
+    and @low_contrast.total == themes.sum(theme => count_pairs(candidate, :low(threshold), theme))
 }
 
 pub spec fn are_the_names(lines: [Name], tokens: Set<TokenId>, names: Names) -> Bool {
@@ -19,90 +24,53 @@ pub spec fn are_the_names(lines: [Name], tokens: Set<TokenId>, names: Names) -> 
   }
 }
 
-pub spec fn are_the_renames(lines: [Rename], question: Question) -> Bool {
+pub spec fn are_the_renames(lines: [Rename], candidate: Candidate) -> Bool {
   every line: Rename {
     lines.has(line)
       == (line.from != line.to
-        and question.released.ids.get(line.from) is some(token)
-        and question.draft.kinds.has(token)
-        and question.draft.names().get(token) == line.to)
+        and candidate.released.ids.get(line.from) is some(token)
+        and candidate.draft.kinds.has(token)
+        and candidate.draft.names().get(token) == line.to)
   }
 }
 
-pub spec fn are_the_theme_renames(lines: [Rename], question: Question) -> Bool {
+pub spec fn are_the_theme_renames(lines: [Rename], candidate: Candidate) -> Bool {
   every line: Rename {
     lines.has(line)
       == (line.from != line.to
-        and question.released.themes.has(line.from)
-        and question.draft.themes.has(line.to)
-        and question.draft.former_name(line.to) == line.from)
+        and candidate.released.themes.has(line.from)
+        and candidate.draft.themes.has(line.to)
+        and candidate.draft.former_name(line.to) == line.from)
   }
-}
-
-// A released theme is compared with itself under the name that it ends with, or else it's removed.
-// No other theme has values before.
-pub proof fn compared_with_itself(question: Question, former: Name, theme: Name) {
-  spec (released, draft) = (question.released, question.draft)
-  spec is_same = draft.themes.has(theme) and draft.former_name(theme) == former
-
-  claim if released.themes.has(former) and is_same {
-    identical(question.compare(theme).before, aliases.resolve(released, former))
-      and question.compare(former).removed.values.is_empty()
-  }
-
-  claim if not draft.keeps_theme(former) {
-    identical(question.compare(former).removed.values, aliases.resolve(released, former))
-  }
-
-  claim if not draft.themes.has(theme)
-      or draft.former_name(theme) is none
-      or (is_same and not released.themes.has(former)) {
-    question.compare(theme).before.is_empty()
-  }
-
-  claim if draft.former_names.is_empty() { draft.former_name(theme) == theme }
 }
 
 // If a name is there before and after, and `theme_renames` doesn't mention it, then it's the
 // released theme of that name, to a report and to the components.
-pub proof fn compared_by_name(question: Question, renames: [Rename], theme: Name) {
-  spec (released, draft) = (question.released, question.draft)
+pub proof fn compared_by_name(candidate: Candidate, renames: [Rename], theme: Name) {
+  spec (released, draft) = (candidate.released, candidate.draft)
 
-  require catalog.swaps_no_theme_unseen(released, draft), are_the_theme_renames(renames, question)
+  require catalog.swaps_no_theme_unseen(released, draft), are_the_theme_renames(renames, candidate)
   require released.themes.has(theme), draft.themes.has(theme)
   require every line in renames { line.from != theme and line.to != theme }
 
   claim draft.former_name(theme) == theme
-  claim identical(question.compare(theme).before, aliases.resolve(released, theme))
-  claim identical(question.compare(theme).baseline.values, aliases.resolve(released, theme))
+  claim identical(candidate.compare(theme).before, aliases.resolve(released, theme))
+  claim identical(candidate.compare(theme).baseline.values, aliases.resolve(released, theme))
 
   prove every to: Name { not renames.has(Rename { from: theme, to }) }
   prove every from: Name { not renames.has(Rename { from, to: theme }) }
 }
 
-spec fn Question.appeared(self, component: Component, theme: Name?) -> Bool {
-  theme is some(name) and usage.appears(component.usage, @released, name)
-}
-
-// "Before" goes by the release's parents, and "after" by the draft's.
-pub proof fn shown_where_it_appears(question: Question, component: Component, theme: Name) {
-  claim question.compare(theme).shows_before(component)
-    == question.appeared(component, question.origin(theme))
-  claim question.compare(theme).shows_after(component)
-    == usage.will_appear(component.usage, question.draft, theme)
-  claim component.usage.themes.has_any(question.compare(theme).removed.lineage)
-    == question.appeared(component, question.if_removed(theme))
-  claim component.usage.themes.has_any(question.compare(theme).baseline.lineage)
-    == question.appeared(component, question.baseline_theme(theme))
-}
-
 // ## Changed values
 
-pub spec fn Question.count_changes(self, theme: Name) -> Int {
+pub spec fn count_changes(candidate: Candidate, theme: Name) -> Int {
   opaque
 
-  findings.changed(@released_values(@if_removed(theme)), Map()).size
-    + findings.changed(@released_values(@origin(theme)), aliases.resolve(@draft, theme)).size
+  findings.changed(candidate.released_values(candidate.if_removed(theme)), Map()).size
+    + findings.changed(
+      candidate.released_values(candidate.origin(theme)),
+      aliases.resolve(candidate.draft, theme),
+    ).size
 }
 
 pub spec fn Change.describes(
@@ -131,10 +99,6 @@ pub spec fn Change.is_true(self, compared: Comparison, names: Names) -> Bool {
     }
 }
 
-pub spec fn Comparison.loses(self, token: TokenId) -> Bool {
-  @removed.values.get(token) is some(:value(_))
-}
-
 pub spec fn hides_no_change(lines: Listing<Change>, compared: Comparison, names: Names) -> Bool {
   if lines.is_whole() {
     every token in compared.changed {
@@ -153,14 +117,6 @@ pub spec fn hides_no_change(lines: Listing<Change>, compared: Comparison, names:
 }
 
 // ## Low contrast and regressions
-
-pub spec fn Question.baseline_theme(self, theme: Name) -> Name? {
-  layers.nearest_known(@draft, @released.themes, theme)
-}
-
-pub spec fn ReleasedTheme.measure(self, component: Component, pair: Pair) -> findings.Measured? {
-  if component.usage.themes.has_any(@lineage) { findings.measure(@values, pair) } else { none }
-}
 
 pub spec fn LowPair.describes(
   self,
@@ -184,11 +140,6 @@ pub spec fn LowPair.describes(
     and @ratio == after.ratio
     and @ratio_before == before?.ratio
     and @is_worse == findings.is_worse(before, after)
-}
-
-pub spec fn Comparison.worsens(self, component: Component, pair: Pair) -> Bool {
-  findings.measure(@after, pair) is some(after)
-    and findings.is_worse(@baseline.measure(component, pair), after)
 }
 
 // True if the pair belongs on the list, in a theme where its component appears.
@@ -238,27 +189,27 @@ pub spec fn Filter.count_of(
 
 pub spec fn Filter.count(
   self,
-  question: Question,
+  candidate: Candidate,
   after: Resolved,
   lineage_after: Set<Name>,
   before: Resolved,
   lineage_before: Set<Name>,
 ) -> Int {
-  question.components.sum(
+  candidate.components.sum(
     component => @count_of(component, after, lineage_after, before, lineage_before)
   )
 }
 
-pub spec fn Question.count_pairs(self, filter: Filter, theme: Name) -> Int {
+pub spec fn count_pairs(candidate: Candidate, filter: Filter, theme: Name) -> Int {
   opaque
 
-  source = @baseline_theme(theme)
+  source = candidate.baseline_theme(theme)
   filter.count(
-    self,
-    aliases.resolve(@draft, theme),
-    layers.former_lineage(@draft, theme),
-    @released_values(source),
-    @released_lineage(source),
+    candidate,
+    aliases.resolve(candidate.draft, theme),
+    layers.former_lineage(candidate.draft, theme),
+    candidate.released_values(source),
+    candidate.released_lineage(source),
   )
 }
 
@@ -279,17 +230,22 @@ pub spec fn LowPair.is_true_of(
 pub spec fn LowPair.is_true(
   self,
   filter: Filter,
-  question: Question,
+  candidate: Candidate,
   compared: Comparison,
   names: Names,
 ) -> Bool {
   @theme == compared.theme
-    and any component in question.components { @is_true_of(filter, component, compared, names) }
+    and any component in candidate.components { @is_true_of(filter, component, compared, names) }
 }
 
-pub spec fn Question.has_regression(self, line: LowPair) -> Bool {
-  @themes().has(line.theme)
-    and line.is_true(:regressions, self, @compare(line.theme), @draft.names())
+pub spec fn has_regression(candidate: Candidate, line: LowPair) -> Bool {
+  candidate.themes().has(line.theme)
+    and line.is_true(
+      :regressions,
+      candidate,
+      candidate.compare(line.theme),
+      candidate.draft.names(),
+    )
 }
 
 pub spec fn has_pairs_of(
@@ -311,30 +267,28 @@ pub spec fn has_pairs_of(
 pub spec fn hides_no_pair(
   lines: Listing<LowPair>,
   filter: Filter,
-  question: Question,
+  candidate: Candidate,
   compared: Comparison,
   names: Names,
 ) -> Bool {
-  every component in question.components { has_pairs_of(lines, filter, component, compared, names) }
+  every component in candidate.components {
+    has_pairs_of(lines, filter, component, compared, names)
+  }
 }
 
 // ## Faults
 
-pub spec fn Question.is_missing(self, theme: Name, needs: Needs) -> Bool {
-  needs.by_theme.has(theme) and not @draft.keeps_theme(theme)
-}
-
-pub spec fn Question.count_faults(self, theme: Name, needs: Needs) -> Int {
+pub spec fn count_faults(candidate: Candidate, theme: Name, needs: Needs) -> Int {
   opaque
 
-  missing = if @is_missing(theme, needs) { 1 } else { 0 }
-  if not @draft.themes.has(theme) { return missing }
+  missing = if candidate.is_missing(theme, needs) { 1 } else { 0 }
+  if not candidate.draft.themes.has(theme) { return missing }
   missing
     + faults.in_theme(
-      @draft,
+      candidate.draft,
       theme,
-      aliases.resolve(@draft, theme),
-      needs.in_theme(@draft, theme),
+      aliases.resolve(candidate.draft, theme),
+      needs.in_theme(candidate.draft, theme),
     ).size
 }
 
@@ -370,37 +324,20 @@ pub spec fn hides_no_fault(
 
 // ## Affected components
 
-// A component has no values where it doesn't appear.
-pub spec fn Comparison.differs_for(self, component: Component, token: TokenId) -> Bool {
-  was = if @shows_before(component) { findings.value_of(@before, token) } else { none }
-  now = if @shows_after(component) { findings.value_of(@after, token) } else { none }
-  was != now or (component.usage.themes.has_any(@removed.lineage) and @loses(token))
-}
-
-pub spec fn Question.makes_unreadable(self, component: Component, compared: Comparison) -> Bool {
-  Filter.low(@threshold).lists_worse(component, compared)
-}
-
-pub spec fn Question.breaks(self, component: Component, compared: Comparison) -> Bool {
-  if component.usage.themes.has(compared.theme) and not @draft.keeps_theme(compared.theme) {
-    return true
-  }
-
-  compared.shows_after(component) and any need: Need {
-    usage.relies_on(component.usage, need)
-      and not faults.gives(compared.after, need.token, need.kind)
-  }
-}
-
-pub spec fn Question.effects(self, component: Component, compared: Comparison) -> Effects {
+pub spec fn effects_on(
+  candidate: Candidate,
+  threshold: Ratio?,
+  component: Component,
+  compared: Comparison,
+) -> Effects {
   opaque
 
   Effects {
     is_changed: any need: Need {
       usage.relies_on(component.usage, need) and compared.differs_for(component, need.token)
     },
-    is_unreadable: @makes_unreadable(component, compared),
-    is_broken: @breaks(component, compared),
+    is_unreadable: Filter.low(threshold).lists_worse(component, compared),
+    is_broken: candidate.breaks(component, compared),
   }
 }
 

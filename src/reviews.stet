@@ -3,12 +3,13 @@ import server/db
 import server/http
 import server/verbs { Verbs }
 import ./access { Login, Reader }
+import ./comparison { Candidate }
 import ./components
 import ./contrast { Ratio }
 import ./history
 import ./listing { Window }
 import ./proposals
-import ./report { Question, Report }
+import ./report { Report }
 
 pub fn add_routes(edit router: http.Router<Login>) {
   // A long report gives way to other requests, and isn't cut off.
@@ -53,21 +54,21 @@ fn answer(request: http.Request, proposal_id: Int?, options: Options) -> Report 
       }
   }
 
-  claim before report.make(asked) {
-    asked.threshold == options.threshold
-      and asked.window.offset == options.offset
-      and asked.window.limit == options.limit
+  claim before report.make(asked, _, threshold, window) {
+    threshold == options.threshold
+      and window.offset == options.offset
+      and window.limit == options.limit
       and any proposals.draft(_, _) returned made { identical(made, asked.draft) }
   }
 
-  claim before report.make(asked) {
+  claim before report.make(asked, over, _, _) {
     any history.latest(_) returned loaded {
-      loaded.version == asked.over and identical(loaded.catalog, asked.released)
+      loaded.version == over and identical(loaded.catalog, asked.released)
     } and any components.all(_) returned all { identical(all, asked.components) }
   }
 
   claim if succeeds {
-    any report.make(_) returned made { identical(made, result) }
+    any report.make(_, _, _, _) returned made { identical(made, result) }
   }
 
   (proposed, latest, registered) = db.snapshot(tx => {
@@ -75,14 +76,12 @@ fn answer(request: http.Request, proposal_id: Int?, options: Options) -> Report 
     (proposed, history.latest(edit tx), components.all(edit tx))
   })
 
-  question = Question {
-    over: latest.version,
+  candidate = Candidate {
     draft: proposals.draft(latest.catalog, proposed),
     released: latest.catalog,
     components: registered,
-    threshold: options.threshold,
-    window: Window { offset: options.offset, limit: options.limit },
   }
 
-  request.compute(() => report.make(question))
+  wanted = Window { offset: options.offset, limit: options.limit }
+  request.compute(() => report.make(candidate, latest.version, options.threshold, wanted))
 }

@@ -98,13 +98,13 @@ pub proof fn no_harm_goes_unrecorded(
     background: names[pair.background],
     surface: if pair.surface is some(token) { names.get(token) } else { none },
     minimum,
-    ratio: findings.measure(compared.after, pair)?.ratio,
+    ratio: findings.measure(compared.present.after.values, pair)?.ratio,
     ratio_before: had,
     is_worse: true,
   }
 
-  prove compared.shows_after(component) and candidate.baseline_theme(theme) == former
-  prove component.usage.themes.has_any(compared.baseline.lineage)
+  prove compared.present.after.shows(component) and candidate.baseline_theme(theme) == former
+  prove compared.baseline.shows(component)
   prove line.describes(component, pair, compared, names)
   prove line.is_true_of(:regressions, component, compared, names)
   prove report.has_regression(candidate, line)
@@ -118,10 +118,10 @@ pub proof fn only_harm_stops_a_release(candidate: Candidate, offered: Set<LowPai
     candidate.compare(theme) returns _ and every component in candidate.components {
       every pair in component.usage.pairs {
         pair.minimum is none
-          or not candidate.compare(theme).shows_after(component)
+          or not candidate.compare(theme).present.after.shows(component)
           or is_no_worse(
             candidate.compare(theme).baseline.measure(component, pair),
-            findings.measure(candidate.compare(theme).after, pair),
+            findings.measure(candidate.compare(theme).present.after.values, pair),
           )
       }
     }

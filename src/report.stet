@@ -4,14 +4,15 @@ part report_rules, proofs/report
 import json { Json }
 import ./aliases { Resolved }
 import ./catalog { Catalog, Name, Names, TokenId }
-import ./comparison { Candidate, Comparison }
+import ./comparison { Candidate, Comparison, Side }
 import ./contrast { Ratio }
 import ./faults { Fault, Need, Needs }
 import ./findings
 import ./layers
 import ./listing { Listing, Window }
+import ./report/changes { Change, Labels }
 import ./usage { Component, Pair }
-import ./values { Kind, Value }
+import ./values { Kind }
 
 // WCAG asks this of normal text, at level AA.
 const default_threshold: Ratio = 4.5
@@ -47,9 +48,6 @@ pub data FaultLine {
 }
 
 pub data Rename { from: Name, to: Name }
-
-pub data Change { theme: Name, token: Name, before: Value?, after: Value? }
-pub Change is Json { writes_null = true }
 
 // The two ratios are none where they can't be measured.
 pub data LowPair {
@@ -104,30 +102,11 @@ fn Filter.bar(self, pair: Pair) -> Ratio? {
   }
 }
 
-// The draft's names, except that a token which ends up removed has its released one.
-pub fn names_in_changes(candidate: Candidate) -> Names {
-  claim every token: TokenId {
-    result.get(token)
-      == if not candidate.draft.kinds.has(token) and candidate.released.names().has(token) {
-        candidate.released.names().get(token)
-      } else {
-        candidate.draft.names().get(token)
-      }
-  }
-
-  var names = candidate.draft.names()
-  for token, name in candidate.released.names() {
-    if not candidate.draft.kinds.has(token) { names[token] = name }
-  }
-
-  names
-}
-
 // Outside `changes`, tokens go by their names in the draft, which still has those of the tokens
 // that it removes.
 pub fn make(candidate: Candidate, over: Int, threshold: Ratio?, window: Window) -> Report {
   spec named = candidate.draft.names()
-  spec named_in_changes = names_in_changes(candidate)
+  spec named_in_changes = Labels(candidate).names
   spec needed = usage.needs_of(candidate.components)
   claim result.over == over and result.threshold == (threshold else 4.5)
   claim result.is_releasable == (result.faults.total == 0 and result.regressions.total == 0)
@@ -151,7 +130,7 @@ pub fn make(candidate: Candidate, over: Int, threshold: Ratio?, window: Window) 
   }
 
   claim every theme in candidate.themes() {
-    hides_no_change(result.changes, candidate.compare(theme), named_in_changes)
+    changes.hides_none(result.changes, candidate.compare(theme), named_in_changes)
   }
 
   claim every line in result.low_contrast.items {
@@ -198,7 +177,7 @@ pub fn make(candidate: Candidate, over: Int, threshold: Ratio?, window: Window) 
   }
 
   (draft, needs) = (candidate.draft, usage.needs_of(candidate.components))
-  (names, changed_names) = (draft.names(), names_in_changes(candidate))
+  (names, labels) = (draft.names(), Labels(candidate))
   var report = Report {
     over,
     threshold: threshold else default_threshold,
@@ -224,11 +203,11 @@ pub fn make(candidate: Candidate, over: Int, threshold: Ratio?, window: Window) 
     }
 
     invariant every line in report.changes.items {
-      line.is_true(candidate.compare(line.theme), changed_names)
+      line.is_true(candidate.compare(line.theme), labels.names)
     }
 
     invariant every done in themes[..at] {
-      hides_no_change(report.changes, candidate.compare(done), changed_names)
+      changes.hides_none(report.changes, candidate.compare(done), labels.names)
     }
 
     invariant every line in report.low_contrast.items {
@@ -271,7 +250,7 @@ pub fn make(candidate: Candidate, over: Int, threshold: Ratio?, window: Window) 
     proof breaking_is_a_fault(candidate, compared, needs, found)
     proof counts_of_theme(candidate, theme, compared, needs, found)
     report.add_faults(theme, found, names, window)
-    report.add_changes(compared, changed_names, draft, window)
+    changes.add(edit report.changes, window, compared, labels)
     is_unreadable = add_pairs(edit report.low_contrast, window, low, candidate, compared, names)
     spec earlier = affected
     add_effects(
@@ -375,102 +354,6 @@ fn Report.add_faults(edit self, theme: Name, found: Set<Fault>, names: Names, wi
   for fault in found { @faults.add(window, () => fault_line(theme, fault, names)) }
 }
 
-fn Report.add_changes(
-  edit self,
-  compared: Comparison,
-  names: Names,
-  draft: Catalog,
-  window: Window,
-) {
-  proved require @changes.fills(window)
-  claim @changes.fills(window) and @changes.extends(old @changes)
-  claim @changes.total
-    == old @changes.total
-      + findings.changed(compared.removed.values, Map()).size
-      + compared.changed.size
-  claim every line in @changes.items {
-    (old @changes.items).has(line) or line.is_true(compared, names)
-  }
-
-  claim hides_no_change(@changes, compared, names)
-
-  (theme, removed) = (compared.theme, compared.removed.values)
-  add_differences(
-    edit @changes,
-    window,
-    theme,
-    findings.changed(removed, Map()),
-    removed,
-    Map(),
-    names,
-    draft,
-  )
-  add_differences(
-    edit @changes,
-    window,
-    theme,
-    compared.changed,
-    compared.before,
-    compared.after,
-    names,
-    draft,
-  )
-}
-
-fn add_differences(
-  edit lines: Listing<Change>,
-  window: Window,
-  theme: Name,
-  changed: Set<TokenId>,
-  before: Resolved,
-  after: Resolved,
-  names: Names,
-  draft: Catalog,
-) {
-  proved require lines.fills(window)
-  claim lines.fills(window) and lines.extends(old lines)
-  claim lines.total == old lines.total + changed.size
-  claim every line in lines.items {
-    (old lines.items).has(line)
-      or any token in changed { line.describes(theme, token, before, after, names) }
-  }
-
-  claim if lines.is_whole() {
-    every token in changed {
-      any line in lines.items { line.describes(theme, token, before, after, names) }
-    }
-  }
-
-  entries = by_name(changed, names, draft)
-  for at, (name, token) in entries {
-    invariant if lines.is_whole() {
-      every done in entries[..at] {
-        any line in lines.items { line.describes(theme, done.1, before, after, names) }
-      }
-    }
-
-    lines.add(window, () => Change {
-      theme,
-      token: name,
-      before: findings.value_of(before, token),
-      after: findings.value_of(after, token),
-    })
-  }
-}
-
-// A token that the draft removes comes before one that has taken its name.
-fn by_name(tokens: Set<TokenId>, names: Names, draft: Catalog) -> List<(Name, TokenId)> {
-  claim result.size == tokens.size
-  claim every entry in result { tokens.has(entry.1) and names.get(entry.1) == entry.0 }
-  claim every token in tokens {
-    any entry in result { entry.1 == token }
-  }
-
-  tokens
-    .map(token => (copy names[token], token))
-    .sorted_by(entry => (entry.0[..], draft.kinds.has(entry.1)))
-}
-
 // Returns, for each component, whether any of its listed pairs has got worse.
 fn add_pairs(
   edit lines: Listing<LowPair>,
@@ -488,10 +371,7 @@ fn add_pairs(
 
   claim hides_no_pair(lines, filter, candidate, compared, names)
   claim lines.total
-    == old lines.total + filter.count(
-      candidate, compared.after, compared.lineage_after, compared.baseline.values,
-      compared.baseline.lineage,
-    )
+    == old lines.total + filter.count(candidate, compared.baseline, compared.present.after)
   claim result.size == candidate.components.size
   claim every i, component in candidate.components {
     result[i] == filter.lists_worse(component, compared)
@@ -523,14 +403,11 @@ fn add_pairs_of(
 
   claim has_pairs_of(lines, filter, component, compared, names)
   claim lines.total
-    == old lines.total + filter.count_of(
-      component, compared.after, compared.lineage_after, compared.baseline.values,
-      compared.baseline.lineage,
-    )
+    == old lines.total + filter.count_of(component, compared.baseline, compared.present.after)
   claim result == filter.lists_worse(component, compared)
 
-  if not compared.shows_after(component) { return false }
-  was_shown = component.usage.themes.has_any(compared.baseline.lineage)
+  if not compared.present.after.shows(component) { return false }
+  was_shown = compared.baseline.shows(component)
   var is_any_worse = false
   for pair in component.usage.pairs {
     invariant lines.fills(window)
@@ -549,7 +426,7 @@ fn add_pairs_of(
     }
 
     bar = filter.bar(pair) else continue
-    after = findings.low_contrast(compared.after, pair, bar) else continue
+    after = findings.low_contrast(compared.present.after.values, pair, bar) else continue
     before = if was_shown { findings.measure(compared.baseline.values, pair) } else { none }
     is_worse = findings.is_worse(before, after)
     if filter is :regressions and not is_worse { continue }
@@ -632,12 +509,13 @@ fn add_effects(
 
     needs = needs_of_each[i]
     effects = Effects {
-      is_changed: compared.changes(component, needs),
+      is_changed: compared.present.affects(component, needs)
+        or compared.removed.affects(component, needs),
       is_unreadable: is_unreadable[i],
       is_broken: (is_removed and component.usage.themes.has(compared.theme))
         or (has_faults
-          and compared.shows_after(component)
-          and needs.any(need => need.fault(compared.after) is not none)),
+          and compared.present.after.shows(component)
+          and needs.any(need => need.fault(compared.present.after.values) is not none)),
     }
 
     prove effects == effects_on(candidate, threshold, component, compared)

@@ -14,7 +14,7 @@ pub spec fn Report.counts(
   needs: Needs,
 ) -> Bool {
   @faults.total == themes.sum(theme => count_faults(candidate, theme, needs))
-    and @changes.total == themes.sum(theme => count_changes(candidate, theme))
+    and @changes.total == themes.sum(theme => changes.count(candidate, theme))
     and @low_contrast.total == themes.sum(theme => count_pairs(candidate, :low(threshold), theme))
 }
 
@@ -54,66 +54,11 @@ pub proof fn compared_by_name(candidate: Candidate, renames: [Rename], theme: Na
   require every line in renames { line.from != theme and line.to != theme }
 
   claim draft.former_name(theme) == theme
-  claim identical(candidate.compare(theme).before, aliases.resolve(released, theme))
+  claim identical(candidate.compare(theme).present.before.values, aliases.resolve(released, theme))
   claim identical(candidate.compare(theme).baseline.values, aliases.resolve(released, theme))
 
   prove every to: Name { not renames.has(Rename { from: theme, to }) }
   prove every from: Name { not renames.has(Rename { from, to: theme }) }
-}
-
-// ## Changed values
-
-pub spec fn count_changes(candidate: Candidate, theme: Name) -> Int {
-  opaque
-
-  findings.changed(candidate.released_values(candidate.if_removed(theme)), Map()).size
-    + findings.changed(
-      candidate.released_values(candidate.origin(theme)),
-      aliases.resolve(candidate.draft, theme),
-    ).size
-}
-
-pub spec fn Change.describes(
-  self,
-  theme: Name,
-  token: TokenId,
-  before: Resolved,
-  after: Resolved,
-  names: Names,
-) -> Bool {
-  @theme == theme
-    and names.get(token) == @token
-    and @before == findings.value_of(before, token)
-    and @after == findings.value_of(after, token)
-}
-
-pub spec fn Change.is_true(self, compared: Comparison, names: Names) -> Bool {
-  opaque
-
-  any token in compared.changed {
-    @describes(compared.theme, token, compared.before, compared.after, names)
-  }
-    or any token: TokenId {
-      compared.loses(token)
-        and @describes(compared.theme, token, compared.removed.values, Map(), names)
-    }
-}
-
-pub spec fn hides_no_change(lines: Listing<Change>, compared: Comparison, names: Names) -> Bool {
-  if lines.is_whole() {
-    every token in compared.changed {
-      any line in lines.items {
-        line.describes(compared.theme, token, compared.before, compared.after, names)
-      }
-    }
-      and every token: TokenId {
-        if compared.loses(token) {
-          any line in lines.items {
-            line.describes(compared.theme, token, compared.removed.values, Map(), names)
-          }
-        }
-      }
-  }
 }
 
 // ## Low contrast and regressions
@@ -136,7 +81,7 @@ pub spec fn LowPair.describes(
       @surface is none
     }
     and @minimum == pair.minimum
-    and findings.measure(compared.after, pair) is some(after)
+    and findings.measure(compared.present.after.values, pair) is some(after)
     and @ratio == after.ratio
     and @ratio_before == before?.ratio
     and @is_worse == findings.is_worse(before, after)
@@ -160,9 +105,9 @@ pub spec fn Filter.takes(
 }
 
 pub spec fn Filter.lists(self, component: Component, pair: Pair, compared: Comparison) -> Bool {
-  was_shown = component.usage.themes.has_any(compared.baseline.lineage)
-  compared.shows_after(component)
-    and @takes(pair, compared.after, compared.baseline.values, was_shown)
+  was_shown = compared.baseline.shows(component)
+  compared.present.after.shows(component)
+    and @takes(pair, compared.present.after.values, compared.baseline.values, was_shown)
 }
 
 pub spec fn Filter.lists_worse(self, component: Component, compared: Comparison) -> Bool {
@@ -173,44 +118,22 @@ pub spec fn Filter.lists_worse(self, component: Component, compared: Comparison)
   }
 }
 
-// These take a comparison's parts, since `compare` isn't known to return inside a sum.
-pub spec fn Filter.count_of(
-  self,
-  component: Component,
-  after: Resolved,
-  lineage_after: Set<Name>,
-  before: Resolved,
-  lineage_before: Set<Name>,
-) -> Int {
-  if not component.usage.themes.has_any(lineage_after) { return 0 }
-  was_shown = component.usage.themes.has_any(lineage_before)
-  component.usage.pairs.keys().count(pair => @takes(pair, after, before, was_shown))
+// These take a comparison's sides, since `compare` isn't known to return inside a sum.
+pub spec fn Filter.count_of(self, component: Component, before: Side, after: Side) -> Int {
+  if not after.shows(component) { return 0 }
+  was_shown = before.shows(component)
+  component.usage.pairs.keys().count(pair => @takes(pair, after.values, before.values, was_shown))
 }
 
-pub spec fn Filter.count(
-  self,
-  candidate: Candidate,
-  after: Resolved,
-  lineage_after: Set<Name>,
-  before: Resolved,
-  lineage_before: Set<Name>,
-) -> Int {
-  candidate.components.sum(
-    component => @count_of(component, after, lineage_after, before, lineage_before)
-  )
+pub spec fn Filter.count(self, candidate: Candidate, before: Side, after: Side) -> Int {
+  candidate.components.sum(component => @count_of(component, before, after))
 }
 
 pub spec fn count_pairs(candidate: Candidate, filter: Filter, theme: Name) -> Int {
   opaque
 
-  source = candidate.baseline_theme(theme)
-  filter.count(
-    candidate,
-    aliases.resolve(candidate.draft, theme),
-    layers.former_lineage(candidate.draft, theme),
-    candidate.released_values(source),
-    candidate.released_lineage(source),
-  )
+  baseline = candidate.in_release(candidate.baseline_theme(theme))
+  filter.count(candidate, baseline, candidate.in_draft(theme))
 }
 
 pub spec fn LowPair.is_true_of(
@@ -334,7 +257,9 @@ pub spec fn effects_on(
 
   Effects {
     is_changed: any need: Need {
-      usage.relies_on(component.usage, need) and compared.differs_for(component, need.token)
+      usage.relies_on(component.usage, need)
+        and (compared.present.differs_for(component, need.token)
+          or compared.removed.differs_for(component, need.token))
     },
     is_unreadable: Filter.low(threshold).lists_worse(component, compared),
     is_broken: candidate.breaks(component, compared),

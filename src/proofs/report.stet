@@ -7,7 +7,10 @@ proof fn breaking_is_a_fault(
   found: Set<Fault>,
 ) {
   require identical(needs, usage.needs_of(candidate.components))
-  require identical(compared.lineage_after, layers.former_lineage(candidate.draft, compared.theme))
+  require identical(
+    compared.present.after.lineage,
+    layers.former_lineage(candidate.draft, compared.theme),
+  )
   require identical(found, candidate.faults_in(compared, needs))
   claim every component in candidate.components {
     if candidate.breaks(component, compared) { not found.is_empty() }
@@ -24,12 +27,10 @@ proof fn counts_of_theme(
   require identical(compared, candidate.compare(theme))
   require identical(found, candidate.faults_in(compared, needs))
   claim count_faults(candidate, theme, needs) == found.size
-  claim count_changes(candidate, theme)
-    == findings.changed(compared.removed.values, Map()).size + compared.changed.size
+  claim changes.count(candidate, theme)
+    == compared.removed.changed.size + compared.present.changed.size
   claim every filter: Filter {
-    count_pairs(candidate, filter, theme) == filter.count(
-      candidate, compared.after, compared.lineage_after, compared.baseline.values,
-      compared.baseline.lineage,
-    )
+    count_pairs(candidate, filter, theme)
+      == filter.count(candidate, compared.baseline, compared.present.after)
   }
 }

@@ -4,7 +4,7 @@ import ./catalog { Name }
 import ./comparison { Candidate }
 import ./contrast { Ratio }
 import ./findings
-import ./report { LowPair }
+import ./report/pairs { LowPair }
 import ./usage { Component, Pair }
 
 // Only `accept` makes one, and a release can't be saved without it.
@@ -14,12 +14,12 @@ pub check Accepted { pub readonly lines: List<LowPair> }
 // There may be millions, so it stops at the first that isn't.
 pub fn accept(candidate: Candidate, offered: Set<LowPair>) -> Accepted? {
   claim (result is not none) == every line: LowPair {
-    if report.has_regression(candidate, line) { offered.has(line) }
+    if pairs.has_regression(candidate, line) { offered.has(line) }
   }
 
   claim if result is some(accepted) {
     every line: LowPair {
-      accepted.lines.has(line) == report.has_regression(candidate, line)
+      accepted.lines.has(line) == pairs.has_regression(candidate, line)
     }
   }
 
@@ -30,7 +30,7 @@ pub fn accept(candidate: Candidate, offered: Set<LowPair>) -> Accepted? {
   for at, theme in themes {
     invariant every line in lines { offered.has(line) }
     invariant every line: LowPair {
-      lines.has(line) == (themes[..at].has(line.theme) and report.has_regression(candidate, line))
+      lines.has(line) == (themes[..at].has(line.theme) and pairs.has_regression(candidate, line))
     }
 
     compared = candidate.compare(theme)
@@ -43,8 +43,8 @@ pub fn accept(candidate: Candidate, offered: Set<LowPair>) -> Accepted? {
           })
       }
 
-      found = report.regressions_of(compared, component, names)
-      prove every line in found { report.has_regression(candidate, line) }
+      found = pairs.regressions_of(component, compared, names)
+      prove every line in found { pairs.has_regression(candidate, line) }
       if not found.all(line => offered.has(line)) { return none }
       lines.append(found)
     }
@@ -107,7 +107,7 @@ pub proof fn no_harm_goes_unrecorded(
   prove compared.baseline.shows(component)
   prove line.describes(component, pair, compared, names)
   prove line.is_true_of(:regressions, component, compared, names)
-  prove report.has_regression(candidate, line)
+  prove pairs.has_regression(candidate, line)
 }
 
 // However low a pair is, it stops no release if it has no minimum, keeps its colors, or ends at
@@ -129,7 +129,7 @@ pub proof fn only_harm_stops_a_release(candidate: Candidate, offered: Set<LowPai
 
   claim if accept(candidate, offered) returns verdict { verdict is not none }
 
-  prove every line: LowPair { not report.has_regression(candidate, line) }
+  prove every line: LowPair { not pairs.has_regression(candidate, line) }
 }
 
 spec fn is_no_worse(before: findings.Measured?, after: findings.Measured?) -> Bool {

@@ -6,7 +6,7 @@ import ./access { Maintainer }
 import ./catalog { Catalog }
 import ./exceptions { Accepted }
 import ./faults { Approved }
-import ./report { LowPair }
+import ./report/pairs { LowPair }
 import ./turns { InTurn }
 
 pub data Release { version: Int, catalog: Catalog }

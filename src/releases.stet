@@ -10,7 +10,7 @@ import ./exceptions
 import ./faults
 import ./history
 import ./proposals
-import ./report { LowPair }
+import ./report/pairs { LowPair }
 import ./turns { InTurn }
 import ./usage
 

@@ -4,18 +4,16 @@ part report_rules, proofs/report
 import json { Json }
 import ./aliases { Resolved }
 import ./catalog { Catalog, Name, Names, TokenId }
-import ./comparison { Candidate, Comparison, Side }
+import ./comparison { Candidate, Comparison }
 import ./contrast { Ratio }
 import ./faults { Fault, Need, Needs }
 import ./findings
 import ./layers
 import ./listing { Listing, Window }
 import ./report/changes { Change, Labels }
-import ./usage { Component, Pair }
+import ./report/pairs { Filter, LowPair }
+import ./usage { Component }
 import ./values { Kind }
-
-// WCAG asks this of normal text, at level AA.
-const default_threshold: Ratio = 4.5
 
 pub data Report is Json {
   over: Int,  // The version that the draft is compared with.
@@ -49,24 +47,6 @@ pub data FaultLine {
 
 pub data Rename { from: Name, to: Name }
 
-// The two ratios are none where they can't be measured.
-pub data LowPair {
-  theme: Name,
-  component: Text,
-  text: Name,
-  background: Name,
-  surface: Name?,
-  minimum: Ratio?,
-  ratio: Ratio?,
-  ratio_before: Ratio?,
-  is_worse: Bool,
-}
-
-pub LowPair is Json {
-  writes_null = true
-  is_saved = true
-}
-
 // Each list has the names of themes.
 pub data Affected {
   id: Int,
@@ -91,17 +71,6 @@ fn Affected.is_untouched(self) -> Bool {
   @changed_in.is_empty() and @unreadable_in.is_empty() and @broken_in.is_empty()
 }
 
-// Which of the two lists of pairs is meant.
-pub type Filter = low(threshold: Ratio?) | regressions
-
-// The ratio that a pair has to reach to stay off the list, or none if it's never on it.
-fn Filter.bar(self, pair: Pair) -> Ratio? {
-  match self {
-    :low(threshold) => threshold else pair.minimum else default_threshold
-    :regressions => pair.minimum
-  }
-}
-
 // Outside `changes`, tokens go by their names in the draft, which still has those of the tokens
 // that it removes.
 pub fn make(candidate: Candidate, over: Int, threshold: Ratio?, window: Window) -> Report {
@@ -114,7 +83,7 @@ pub fn make(candidate: Candidate, over: Int, threshold: Ratio?, window: Window) 
     (result.faults.total == 0) == (approved is not none)
   }
 
-  claim result.regressions == regressions(candidate, window)
+  claim result.regressions == pairs.regressions(candidate, window)
   claim are_the_renames(result.renames, candidate)
   claim every line in result.renames { candidate.draft.token(line.to) is not none }
   claim are_the_theme_renames(result.theme_renames, candidate)
@@ -138,7 +107,13 @@ pub fn make(candidate: Candidate, over: Int, threshold: Ratio?, window: Window) 
   }
 
   claim every theme in candidate.themes() {
-    hides_no_pair(result.low_contrast, :low(threshold), candidate, candidate.compare(theme), named)
+    pairs.hides_none(
+      result.low_contrast,
+      :low(threshold),
+      candidate,
+      candidate.compare(theme),
+      named,
+    )
   }
 
   claim every line in result.faults.items {
@@ -180,7 +155,7 @@ pub fn make(candidate: Candidate, over: Int, threshold: Ratio?, window: Window) 
   (names, labels) = (draft.names(), Labels(candidate))
   var report = Report {
     over,
-    threshold: threshold else default_threshold,
+    threshold: threshold else pairs.default_threshold,
     renames: renames(candidate),
     theme_renames: theme_renames(candidate),
     unused: names_of(findings.unused(draft, needs.anywhere()), names),
@@ -215,7 +190,7 @@ pub fn make(candidate: Candidate, over: Int, threshold: Ratio?, window: Window) 
     }
 
     invariant every done in themes[..at] {
-      hides_no_pair(report.low_contrast, low, candidate, candidate.compare(done), names)
+      pairs.hides_none(report.low_contrast, low, candidate, candidate.compare(done), names)
     }
 
     // As with the two lists above, the lines so far are true, and the themes so far hide none.
@@ -251,7 +226,7 @@ pub fn make(candidate: Candidate, over: Int, threshold: Ratio?, window: Window) 
     proof counts_of_theme(candidate, theme, compared, needs, found)
     report.add_faults(theme, found, names, window)
     changes.add(edit report.changes, window, compared, labels)
-    is_unreadable = add_pairs(edit report.low_contrast, window, low, candidate, compared, names)
+    is_unreadable = pairs.add(edit report.low_contrast, window, low, candidate, compared, names)
     spec earlier = affected
     add_effects(
       edit affected,
@@ -285,38 +260,10 @@ pub fn make(candidate: Candidate, over: Int, threshold: Ratio?, window: Window) 
         faults.is_sound(draft, theme, aliases.resolve(draft, theme), needs.in_theme(draft, theme))
       })
 
-  report.regressions = regressions(candidate, window)
+  report.regressions = pairs.regressions(candidate, window)
   report.is_releasable = report.faults.total == 0 and report.regressions.total == 0
   report.components = affected.filter(component => not component.is_untouched())
   report
-}
-
-fn regressions(candidate: Candidate, window: Window) -> Listing<LowPair> {
-  claim result.fills(window)
-  claim result.total == candidate.themes().sum(theme => count_pairs(candidate, :regressions, theme))
-  claim every line in result.items { has_regression(candidate, line) }
-  claim if result.is_whole() {
-    every line: LowPair {
-      if has_regression(candidate, line) { result.items.has(line) }
-    }
-  }
-
-  var lines = Listing<LowPair> {}
-  if not candidate.has_minimum() { return lines }
-  (themes, names) = (candidate.themes(), candidate.draft.names())
-  for at, theme in themes {
-    invariant lines.fills(window)
-    invariant lines.total == themes[..at].sum(done => count_pairs(candidate, :regressions, done))
-    invariant every line in lines.items { has_regression(candidate, line) }
-    invariant every done in themes[..at] {
-      hides_no_pair(lines, :regressions, candidate, candidate.compare(done), names)
-    }
-
-    compared = candidate.compare(theme)
-    _ = add_pairs(edit lines, window, :regressions, candidate, compared, names)
-  }
-
-  lines
 }
 
 fn names_of(tokens: Set<TokenId>, names: Names) -> List<Name> {
@@ -352,117 +299,6 @@ fn Report.add_faults(edit self, theme: Name, found: Set<Fault>, names: Names, wi
   }
 
   for fault in found { @faults.add(window, () => fault_line(theme, fault, names)) }
-}
-
-// Returns, for each component, whether any of its listed pairs has got worse.
-fn add_pairs(
-  edit lines: Listing<LowPair>,
-  window: Window,
-  filter: Filter,
-  candidate: Candidate,
-  compared: Comparison,
-  names: Names,
-) -> List<Bool> {
-  proved require lines.fills(window)
-  claim lines.fills(window) and lines.extends(old lines)
-  claim every line in lines.items {
-    (old lines.items).has(line) or line.is_true(filter, candidate, compared, names)
-  }
-
-  claim hides_no_pair(lines, filter, candidate, compared, names)
-  claim lines.total
-    == old lines.total + filter.count(candidate, compared.baseline, compared.present.after)
-  claim result.size == candidate.components.size
-  claim every i, component in candidate.components {
-    result[i] == filter.lists_worse(component, compared)
-  }
-
-  var is_any_worse = List<Bool>()
-  for at, component in candidate.components {
-    invariant is_any_worse.size == at
-
-    is_any_worse.push(add_pairs_of(edit lines, window, filter, component, compared, names))
-  }
-
-  is_any_worse
-}
-
-fn add_pairs_of(
-  edit lines: Listing<LowPair>,
-  window: Window,
-  filter: Filter,
-  component: Component,
-  compared: Comparison,
-  names: Names,
-) -> Bool {
-  proved require lines.fills(window)
-  claim lines.fills(window) and lines.extends(old lines)
-  claim every line in lines.items {
-    (old lines.items).has(line) or line.is_true_of(filter, component, compared, names)
-  }
-
-  claim has_pairs_of(lines, filter, component, compared, names)
-  claim lines.total
-    == old lines.total + filter.count_of(component, compared.baseline, compared.present.after)
-  claim result == filter.lists_worse(component, compared)
-
-  if not compared.present.after.shows(component) { return false }
-  was_shown = compared.baseline.shows(component)
-  var is_any_worse = false
-  for pair in component.usage.pairs {
-    invariant lines.fills(window)
-    invariant if lines.is_whole() {
-      every done in component.usage.pairs {
-        if not _rest.has(done) and filter.lists(component, done, compared) {
-          any line in lines.items { line.describes(component, done, compared, names) }
-        }
-      }
-    }
-
-    invariant is_any_worse == any done in component.usage.pairs {
-      not _rest.has(done)
-        and filter.lists(component, done, compared)
-        and compared.worsens(component, done)
-    }
-
-    bar = filter.bar(pair) else continue
-    after = findings.low_contrast(compared.present.after.values, pair, bar) else continue
-    before = if was_shown { findings.measure(compared.baseline.values, pair) } else { none }
-    is_worse = findings.is_worse(before, after)
-    if filter is :regressions and not is_worse { continue }
-    if is_worse { is_any_worse = true }
-    spec earlier = lines
-    lines.add(window, () => LowPair {
-      theme: compared.theme,
-      component: component.name,
-      text: names[pair.text],
-      background: names[pair.background],
-      surface: pair.surface.map(token => copy names[token]),
-      minimum: pair.minimum,
-      ratio: after.ratio,
-      ratio_before: before?.ratio,
-      is_worse,
-    })
-
-    prove lines.extends(earlier)
-    prove if lines.is_whole() {
-      lines.items.last() is some(line) and line.describes(component, pair, compared, names)
-    }
-  }
-
-  is_any_worse
-}
-
-// The lines that a report has for the component in this theme.
-pub fn regressions_of(compared: Comparison, component: Component, names: Names) -> List<LowPair> {
-  claim every line: LowPair {
-    result.has(line) == line.is_true_of(:regressions, component, compared, names)
-  }
-
-  var lines = Listing<LowPair> {}
-  whole = Window { offset: 0, limit: component.usage.pairs.size }
-  _ = add_pairs_of(edit lines, whole, :regressions, component, compared, names)
-  lines.items
 }
 
 // Each list has an item for each component.

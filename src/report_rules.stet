@@ -15,7 +15,7 @@ pub spec fn Report.counts(
 ) -> Bool {
   @faults.total == themes.sum(theme => count_faults(candidate, theme, needs))
     and @changes.total == themes.sum(theme => changes.count(candidate, theme))
-    and @low_contrast.total == themes.sum(theme => count_pairs(candidate, :low(threshold), theme))
+    and @low_contrast.total == themes.sum(theme => pairs.count(candidate, :low(threshold), theme))
 }
 
 pub spec fn are_the_names(lines: [Name], tokens: Set<TokenId>, names: Names) -> Bool {
@@ -59,144 +59,6 @@ pub proof fn compared_by_name(candidate: Candidate, renames: [Rename], theme: Na
 
   prove every to: Name { not renames.has(Rename { from: theme, to }) }
   prove every from: Name { not renames.has(Rename { from, to: theme }) }
-}
-
-// ## Low contrast and regressions
-
-pub spec fn LowPair.describes(
-  self,
-  component: Component,
-  pair: Pair,
-  compared: Comparison,
-  names: Names,
-) -> Bool {
-  before = compared.baseline.measure(component, pair)
-  @theme == compared.theme
-    and @component == component.name
-    and names.get(pair.text) == @text
-    and names.get(pair.background) == @background
-    and if pair.surface is some(token) {
-      @surface is some(name) and names.get(token) == name
-    } else {
-      @surface is none
-    }
-    and @minimum == pair.minimum
-    and findings.measure(compared.present.after.values, pair) is some(after)
-    and @ratio == after.ratio
-    and @ratio_before == before?.ratio
-    and @is_worse == findings.is_worse(before, after)
-}
-
-// True if the pair belongs on the list, in a theme where its component appears.
-pub spec fn Filter.takes(
-  self,
-  pair: Pair,
-  after: Resolved,
-  before: Resolved,
-  was_shown: Bool,
-) -> Bool {
-  match self {
-    :low(threshold) =>
-      findings.low_contrast(after, pair, threshold else pair.minimum else 4.5) is not none
-    :regressions => pair.minimum is some(minimum)
-      and findings.low_contrast(after, pair, minimum) is some(now)
-      and (not was_shown or findings.is_worse(findings.measure(before, pair), now))
-  }
-}
-
-pub spec fn Filter.lists(self, component: Component, pair: Pair, compared: Comparison) -> Bool {
-  was_shown = compared.baseline.shows(component)
-  compared.present.after.shows(component)
-    and @takes(pair, compared.present.after.values, compared.baseline.values, was_shown)
-}
-
-pub spec fn Filter.lists_worse(self, component: Component, compared: Comparison) -> Bool {
-  opaque
-
-  any pair in component.usage.pairs {
-    @lists(component, pair, compared) and compared.worsens(component, pair)
-  }
-}
-
-// These take a comparison's sides, since `compare` isn't known to return inside a sum.
-pub spec fn Filter.count_of(self, component: Component, before: Side, after: Side) -> Int {
-  if not after.shows(component) { return 0 }
-  was_shown = before.shows(component)
-  component.usage.pairs.keys().count(pair => @takes(pair, after.values, before.values, was_shown))
-}
-
-pub spec fn Filter.count(self, candidate: Candidate, before: Side, after: Side) -> Int {
-  candidate.components.sum(component => @count_of(component, before, after))
-}
-
-pub spec fn count_pairs(candidate: Candidate, filter: Filter, theme: Name) -> Int {
-  opaque
-
-  baseline = candidate.in_release(candidate.baseline_theme(theme))
-  filter.count(candidate, baseline, candidate.in_draft(theme))
-}
-
-pub spec fn LowPair.is_true_of(
-  self,
-  filter: Filter,
-  component: Component,
-  compared: Comparison,
-  names: Names,
-) -> Bool {
-  opaque
-
-  any pair in component.usage.pairs {
-    filter.lists(component, pair, compared) and @describes(component, pair, compared, names)
-  }
-}
-
-pub spec fn LowPair.is_true(
-  self,
-  filter: Filter,
-  candidate: Candidate,
-  compared: Comparison,
-  names: Names,
-) -> Bool {
-  @theme == compared.theme
-    and any component in candidate.components { @is_true_of(filter, component, compared, names) }
-}
-
-pub spec fn has_regression(candidate: Candidate, line: LowPair) -> Bool {
-  candidate.themes().has(line.theme)
-    and line.is_true(
-      :regressions,
-      candidate,
-      candidate.compare(line.theme),
-      candidate.draft.names(),
-    )
-}
-
-pub spec fn has_pairs_of(
-  lines: Listing<LowPair>,
-  filter: Filter,
-  component: Component,
-  compared: Comparison,
-  names: Names,
-) -> Bool {
-  if lines.is_whole() {
-    every pair in component.usage.pairs {
-      if filter.lists(component, pair, compared) {
-        any line in lines.items { line.describes(component, pair, compared, names) }
-      }
-    }
-  }
-}
-
-pub spec fn hides_no_pair(
-  lines: Listing<LowPair>,
-  filter: Filter,
-  candidate: Candidate,
-  compared: Comparison,
-  names: Names,
-) -> Bool {
-  every component in candidate.components {
-    has_pairs_of(lines, filter, component, compared, names)
-  }
 }
 
 // ## Faults

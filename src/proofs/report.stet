@@ -30,7 +30,7 @@ proof fn counts_of_theme(
   claim changes.count(candidate, theme)
     == compared.removed.changed.size + compared.present.changed.size
   claim every filter: Filter {
-    count_pairs(candidate, filter, theme)
+    pairs.count(candidate, filter, theme)
       == filter.count(candidate, compared.baseline, compared.present.after)
   }
 }

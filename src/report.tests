@@ -1,9 +1,10 @@
 // Runs generated proposals through the real code and the model, and releases those that are sound.
 import json
+import ./catalog { Catalog }
 import ./edits { Edit }
 import ./model { Draft, Lines, Model }
 import ./steps { Layer, Literal, Step, Token, Uses, first_steps, first_uses }
-import ./usage { Pair, Usage }
+import ./usage { Component, Pair, Usage }
 
 // The real thing and the model, side by side.
 data Twins {

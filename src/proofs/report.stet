@@ -26,7 +26,7 @@ proof fn counts_of_theme(
 ) {
   require identical(compared, candidate.compare(theme))
   require identical(found, candidate.faults_in(compared, needs))
-  claim count_faults(candidate, theme, needs) == found.size
+  claim fault_lines.count(candidate, theme, needs) == found.size
   claim changes.count(candidate, theme)
     == compared.removed.changed.size + compared.present.changed.size
   claim every filter: Filter {

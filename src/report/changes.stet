@@ -98,6 +98,24 @@ fn add_difference(
 
 // ## What it means for the list to be true and complete
 
+// True if it counts every change in those themes, each line is true, and only the window cuts it
+// short.
+pub spec fn are_right(
+  lines: Listing<Change>,
+  window: Window,
+  candidate: Candidate,
+  themes: [Name],
+) -> Bool {
+  lines.fills(window)
+    and lines.total == themes.sum(theme => count(candidate, theme))
+    and every line in lines.items {
+      line.is_true(candidate.compare(line.theme), Labels(candidate).names)
+    }
+    and every theme in themes {
+      hides_none(lines, candidate.compare(theme), Labels(candidate).names)
+    }
+}
+
 pub spec fn count(candidate: Candidate, theme: Name) -> Int {
   opaque
 

@@ -197,6 +197,25 @@ fn add_component(
 
 // ## What it means for the lists to be true and complete
 
+// True if it counts every pair that belongs on it in those themes, each line is true, and only the
+// window cuts it short.
+pub spec fn are_right(
+  lines: Listing<LowPair>,
+  window: Window,
+  filter: Filter,
+  candidate: Candidate,
+  themes: [Name],
+) -> Bool {
+  lines.fills(window)
+    and lines.total == themes.sum(theme => count(candidate, filter, theme))
+    and every line in lines.items {
+      line.is_true(filter, candidate, candidate.compare(line.theme), candidate.draft.names())
+    }
+    and every theme in themes {
+      hides_none(lines, filter, candidate, candidate.compare(theme), candidate.draft.names())
+    }
+}
+
 pub spec fn LowPair.describes(
   self,
   component: Component,

@@ -38,13 +38,6 @@ pub type Catalog {
   pub readonly kinds: Map<TokenId, Kind>,  // The tokens that exist.
   pub readonly themes: Map<Name, Theme>,
   next_id: Int,
-
-  // Each name that a draft has renamed a theme to or from, for `former_name`. A release has none.
-  pub readonly former_names: Map<Name, Name?> = Map(),
-
-  // What `former_name` gave for a name before each rename to it, with the latest last. It comes
-  // back when a rename frees the name, so a removed theme isn't forgotten.
-  displaced: Map<Name, List<Name?>> = Map(),
 }
   // As a claim on the type itself, this would be tested at each load, in quadratic time.
   claim every method except [forget_reserved] {
@@ -55,7 +48,11 @@ pub type Catalog {
   claim every method except [forget_reserved] { keeps_names(old self, self) }
   claim every method { reuses_no_id(old self, self) }
 
-pub Catalog is Json { is_saved = true }
+// Earlier builds saved two more fields, which were always empty.
+pub Catalog is Json {
+  is_saved = true
+  removed = ["former_names", "displaced"]
+}
 
 // ## Rules about ids
 
@@ -130,22 +127,16 @@ pub spec fn renamed(name: Name, from: Name, to: Name) -> Name {
   if name == from { to } else { name }
 }
 
-// Each theme keeps its own values, its parent and its former name, and `from` is called `to`
-// wherever it's named. Nothing was called `to` before.
+// Each theme keeps its own values and its parent, and `from` is called `to` wherever it's named.
+// Nothing was called `to` before.
 pub spec fn renames_theme(before: Catalog, after: Catalog, from: Name, to: Name) -> Bool {
   from != base
     and before.themes.has(from)
     and not before.themes.has(to)
     and every child: Name { before.parent(child) != to }
     and not after.themes.has(from)
-    and after.former_name(from) == before.last_displaced(from)
-    and after.last_displaced(to) == before.former_name(to)
     and after.themes.size == before.themes.size
     and every name: Name { name == to or is_carried_over(before, after, from, to, name) }
-}
-
-pub spec fn Catalog.last_displaced(self, name: Name) -> Name? {
-  try (try @displaced.get(name)).last()
 }
 
 pub spec fn is_carried_over(
@@ -157,30 +148,11 @@ pub spec fn is_carried_over(
 ) -> Bool {
   now = renamed(name, from, to)
   after.themes.has(now) == before.themes.has(name)
-    and after.former_name(now) == before.former_name(name)
     and after.parent(now)
       == (if before.parent(name) == from { some(to) } else { before.parent(name) })
     and every token: TokenId {
       after.definition(now, token) == before.definition(name, token)
     }
-}
-
-pub spec fn matches_rebuilt_themes(before: Catalog, after: Catalog, released: Set<Name>) -> Bool {
-  identical(after, Catalog { ..before, former_names: after.former_names }) and every theme: Name {
-    after.former_name(theme)
-      == if before.is_rebuilt(theme, released) { some(theme) } else { before.former_name(theme) }
-  }
-}
-
-// A name that both have is still the same theme's, unless a released theme has moved from it or to
-// it. A report shows such a move.
-pub spec fn swaps_no_theme_unseen(released: Catalog, draft: Catalog) -> Bool {
-  every name: Name {
-    if released.themes.has(name) and draft.themes.has(name) {
-      draft.keeps_theme(name)
-        or (draft.former_name(name) is some(former) and released.themes.has(former))
-    }
-  }
 }
 
 pub table Refusal | reason: error.Sentence {
@@ -302,48 +274,6 @@ pub fn Catalog.define(edit self, token: Name, theme: Name, definition: Definitio
 
 // ## Themes
 
-// What a theme of that name was called before the draft's renames. If no theme has the name, that
-// goes for one that's added under it, which is the last that was removed by it. It's none if a
-// rename has freed the name and there's no such theme to bring back.
-pub fn Catalog.former_name(self, theme: Name) -> Name? {
-  if @former_names.get(theme) is some(former) { former } else { theme }
-}
-
-// True if the theme that had that name before the draft's renames is still there, under any name.
-pub fn Catalog.keeps_theme(self, former: Name) -> Bool {
-  claim result == any theme: Name { @themes.has(theme) and @former_name(theme) == former }
-
-  @themes.any((theme, _) => @former_name(theme) == former)
-}
-
-// True of a new theme under the name of a released one that's gone. `released` has the names of the
-// release's themes.
-pub fn Catalog.is_rebuilt(self, theme: Name, released: Set<Name>) -> Bool {
-  is_new = not (@former_name(theme) is some(former) and released.has(former))
-  @themes.has(theme) and is_new and released.has(theme) and not @keeps_theme(theme)
-}
-
-// Has each rebuilt theme count as the released one. It's for after the last edit, since a later one
-// could still move either of them.
-pub fn Catalog.match_rebuilt_themes(edit self, released: Set<Name>) {
-  claim matches_rebuilt_themes(old self, self, released)
-
-  rebuilt = @themes.keys().filter(theme => @is_rebuilt(theme, released))
-  for at, theme in rebuilt {
-    invariant every name: Name {
-      @former_name(name)
-        == if rebuilt[..at].has(name) { some(name) } else { (old self).former_name(name) }
-    }
-
-    @former_names[theme] = theme
-  }
-}
-
-pub fn Catalog.forget_former_names(edit self) {
-  @former_names.clear()
-  @displaced.clear()
-}
-
 pub fn Catalog.add_theme(edit self, name: Name, parent: Name) {
   if @themes.has(name) { fail Refusal.name_taken }
   if @themes.size >= max_themes { fail Refusal.too_many_themes }
@@ -371,11 +301,6 @@ pub fn Catalog.rename_theme(edit self, from: Name, to: Name) {
   for _, edit theme in @themes {
     if theme.parent == from { theme.parent = to }
   }
-
-  (moving, waiting) = (@former_name(from), @former_name(to))
-  @displaced.get_or_insert(to, []).push(waiting)
-  @former_names[to] = moving
-  @former_names[from] = @displaced.get_or_insert(from, []).pop() else none
 }
 
 pub fn Catalog.remove_theme(edit self, name: Name) {

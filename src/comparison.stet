@@ -2,6 +2,7 @@
 // release both go by these comparisons.
 import ./aliases { Resolved }
 import ./catalog { Catalog, Name, TokenId }
+import ./drafts { Draft }
 import ./faults { Fault, Need, Needs }
 import ./findings
 import ./layers
@@ -9,7 +10,7 @@ import ./usage { Component, Pair }
 import ./values { Value }
 
 // A draft that's up for release, and all that it's judged against.
-pub data Candidate { released: Catalog, draft: Catalog, components: List<Component> }
+pub data Candidate { released: Catalog, draft: Draft, components: List<Component> }
 
 // ## One theme, before and after
 
@@ -76,32 +77,22 @@ pub type Comparison {
 
 pub fn Candidate.compare(self, theme: Name) -> Comparison {
   claim result.theme == theme
-  claim identical(result.present.before, @in_release(@origin(theme)))
+  claim identical(result.present.before, @in_release(@draft.origin(theme)))
   claim identical(result.present.after, @in_draft(theme))
   claim identical(result.removed.before, @in_release(@if_removed(theme)))
   claim identical(result.removed.after, Side {})
-  claim identical(result.baseline, @in_release(@baseline_theme(theme)))
+  claim identical(result.baseline, @in_release(@draft.nearest_origin(theme)))
 
-  origin = @origin(theme)
+  origin = @draft.origin(theme)
   present = Difference(@in_release(origin), @in_draft(theme))
   removed = Difference(@in_release(@if_removed(theme)), Side {})
-  source = layers.nearest_known(@draft, @released.themes, theme)
+  source = @draft.nearest_origin(theme)
   baseline = if source == origin { present.before } else { @in_release(source) }
   Comparison { theme, baseline, present, removed }
 }
 
-// The release's name for the draft's theme. It's none if either of them lacks that theme.
-pub fn Candidate.origin(self, theme: Name) -> Name? {
-  former = try @draft.former_name(theme)
-  if @draft.themes.has(theme) and @released.themes.has(former) { former } else { none }
-}
-
 pub fn Candidate.if_removed(self, theme: Name) -> Name? {
-  if @draft.keeps_theme(theme) { none } else { theme }
-}
-
-pub spec fn Candidate.baseline_theme(self, theme: Name) -> Name? {
-  layers.nearest_known(@draft, @released.themes, theme)
+  if @draft.keeps(theme) { none } else { theme }
 }
 
 pub fn Candidate.in_release(self, theme: Name?) -> Side {
@@ -110,23 +101,23 @@ pub fn Candidate.in_release(self, theme: Name?) -> Side {
 }
 
 pub fn Candidate.in_draft(self, theme: Name) -> Side {
-  Side { values: aliases.resolve(@draft, theme), lineage: layers.former_lineage(@draft, theme) }
+  Side { values: aliases.resolve(@draft.catalog, theme), lineage: @draft.lineage(theme) }
 }
 
 pub fn Candidate.themes(self) -> List<Name> {
   claim every theme: Name {
     result.has(theme)
       == (@released.themes.has(theme)
-        or @draft.themes.has(theme)
+        or @draft.catalog.themes.has(theme)
         or any component in @components { component.usage.themes.has(theme) })
   }
 
-  var all = Set.of(@released.themes.keys() + @draft.themes.keys())
+  var all = Set.of(@released.themes.keys() + @draft.catalog.themes.keys())
   for at, component in @components {
     invariant every theme: Name {
       all.has(theme)
         == (@released.themes.has(theme)
-          or @draft.themes.has(theme)
+          or @draft.catalog.themes.has(theme)
           or any done in @components[..at] { done.usage.themes.has(theme) })
     }
 
@@ -153,8 +144,13 @@ pub fn Candidate.faults_in(self, compared: Comparison, needs: Needs) -> Set<Faul
   spec theme = compared.theme
   claim result.is_empty()
     == (not @is_missing(theme, needs)
-      and if @draft.themes.has(theme) {
-        faults.is_sound(@draft, theme, compared.present.after.values, needs.in_theme(@draft, theme))
+      and if @draft.catalog.themes.has(theme) {
+        faults.is_sound(
+          @draft.catalog,
+          theme,
+          compared.present.after.values,
+          needs.in_theme(@draft, theme),
+        )
       })
 
   claim every fault: Fault {
@@ -162,9 +158,9 @@ pub fn Candidate.faults_in(self, compared: Comparison, needs: Needs) -> Set<Faul
       == if fault is :missing_theme {
         @is_missing(theme, needs)
       } else {
-        @draft.themes.has(theme)
+        @draft.catalog.themes.has(theme)
           and fault.is_in(
-            @draft,
+            @draft.catalog,
             theme,
             compared.present.after.values,
             needs.in_theme(@draft, theme),
@@ -174,23 +170,25 @@ pub fn Candidate.faults_in(self, compared: Comparison, needs: Needs) -> Set<Faul
 
   name = compared.theme
   var found = Set<Fault>()
-  if @draft.themes.has(name) {
-    found =
-      faults.in_theme(@draft, name, compared.present.after.values, needs.in_theme(@draft, name))
+  if @draft.catalog.themes.has(name) {
+    found = faults.in_theme(
+      @draft.catalog,
+      name,
+      compared.present.after.values,
+      needs.in_theme(@draft, name),
+    )
   }
 
-  if needs.by_theme.has(name) and not @draft.keeps_theme(name) { found.add(:missing_theme) }
+  if needs.by_theme.has(name) and not @draft.keeps(name) { found.add(:missing_theme) }
   found
 }
 
 pub spec fn Candidate.is_missing(self, theme: Name, needs: Needs) -> Bool {
-  needs.by_theme.has(theme) and not @draft.keeps_theme(theme)
+  needs.by_theme.has(theme) and not @draft.keeps(theme)
 }
 
 pub spec fn Candidate.breaks(self, component: Component, compared: Comparison) -> Bool {
-  if component.usage.themes.has(compared.theme) and not @draft.keeps_theme(compared.theme) {
-    return true
-  }
+  if component.usage.themes.has(compared.theme) and not @draft.keeps(compared.theme) { return true }
 
   compared.present.after.shows(component) and any need: Need {
     usage.relies_on(component.usage, need)
@@ -202,26 +200,19 @@ pub spec fn Candidate.breaks(self, component: Component, compared: Comparison) -
 
 // A released theme is compared with itself under the name that it ends with, or else it's removed.
 // No other theme has values before.
-pub proof fn compared_with_itself(candidate: Candidate, former: Name, theme: Name) {
+pub proof fn compared_with_itself(candidate: Candidate, origin: Name, theme: Name) {
   spec (released, draft) = (candidate.released, candidate.draft)
-  spec is_same = draft.themes.has(theme) and draft.former_name(theme) == former
 
-  claim if released.themes.has(former) and is_same {
-    identical(candidate.compare(theme).present.before.values, aliases.resolve(released, former))
-      and candidate.compare(former).removed.before.values.is_empty()
+  claim if draft.origin(theme) == origin {
+    identical(candidate.compare(theme).present.before.values, aliases.resolve(released, origin))
+      and candidate.compare(origin).removed.before.values.is_empty()
   }
 
-  claim if not draft.keeps_theme(former) {
-    identical(candidate.compare(former).removed.before.values, aliases.resolve(released, former))
+  claim if not draft.keeps(origin) {
+    identical(candidate.compare(origin).removed.before.values, aliases.resolve(released, origin))
   }
 
-  claim if not draft.themes.has(theme)
-      or draft.former_name(theme) is none
-      or (is_same and not released.themes.has(former)) {
-    candidate.compare(theme).present.before.values.is_empty()
-  }
-
-  claim if draft.former_names.is_empty() { draft.former_name(theme) == theme }
+  claim if draft.origin(theme) is none { candidate.compare(theme).present.before.values.is_empty() }
 }
 
 spec fn Candidate.appeared(self, component: Component, theme: Name?) -> Bool {
@@ -231,11 +222,11 @@ spec fn Candidate.appeared(self, component: Component, theme: Name?) -> Bool {
 // "Before" goes by the release's parents, and "after" by the draft's.
 pub proof fn shown_where_it_appears(candidate: Candidate, component: Component, theme: Name) {
   claim candidate.compare(theme).present.before.shows(component)
-    == candidate.appeared(component, candidate.origin(theme))
+    == candidate.appeared(component, candidate.draft.origin(theme))
   claim candidate.compare(theme).present.after.shows(component)
     == usage.will_appear(component.usage, candidate.draft, theme)
   claim candidate.compare(theme).removed.before.shows(component)
     == candidate.appeared(component, candidate.if_removed(theme))
   claim candidate.compare(theme).baseline.shows(component)
-    == candidate.appeared(component, candidate.baseline_theme(theme))
+    == candidate.appeared(component, candidate.draft.nearest_origin(theme))
 }

@@ -14,6 +14,7 @@ import ./access { Login, Maintainer, Owner, Reader }
 import ./aliases
 import ./catalog { Catalog, Name, TokenId, base, max_themes }
 import ./contrast { Ratio }
+import ./drafts { Draft }
 import ./faults { Need }
 import ./history
 import ./layers
@@ -64,7 +65,7 @@ pub fn all(edit tx: Tx) -> List<Component> {
 }
 
 // Gives each component's themes the names that they have in the draft, which is being released.
-pub fn rename_themes(edit tx: Tx, by: InTurn<Maintainer>, registered: [Component], draft: Catalog) {
+pub fn rename_themes(edit tx: Tx, by: InTurn<Maintainer>, registered: [Component], draft: Draft) {
   for component in registered {
     themes = component.usage.themes_in(draft)
     if themes == component.usage.themes { continue }

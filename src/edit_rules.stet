@@ -50,20 +50,29 @@ spec fn Edit.is_made(self, before: Catalog, after: Catalog) -> Bool {
   }
 }
 
+spec fn Edit.is_followed(self, before: Origins, after: Origins) -> Bool {
+  match self {
+    :add_theme(place) => drafts.follows_addition(before, after, place.theme)
+    :remove_theme(remove) => drafts.follows_removal(before, after, remove.theme)
+    :rename_theme(rename) => drafts.follows_rename(before, after, rename.theme, rename.to)
+    else => identical(after, before)
+  }
+}
+
 // True if each edit is made on what the one before it left, and the last one leaves `after`.
-pub spec fn are_made(edits: [Edit], before: Catalog, after: Catalog) -> Bool {
+pub spec fn are_made(edits: [Edit], before: Draft, after: Draft) -> Bool {
   last = edits.last() else return identical(after, before)
-  any earlier: Catalog {
+  any earlier: Draft {
     last.leads(earlier, after) and are_made(edits[..edits.size - 1], before, earlier)
   }
 }
 
-spec fn Edit.leads(self, from: Catalog, to: Catalog) -> Bool {
+spec fn Edit.leads(self, from: Draft, to: Draft) -> Bool {
   opaque
 
-  @is_made(from, to)
-    and leaves_the_rest([self], from, to)
-    and (self is :rename_theme(_) or identical(to.former_names, from.former_names))
+  @is_made(from.catalog, to.catalog)
+    and leaves_the_rest([self], from.catalog, to.catalog)
+    and @is_followed(from.origins, to.origins)
 }
 
 // True if that's how the theme itself defines the token.

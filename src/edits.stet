@@ -5,6 +5,7 @@ import json { Json }
 import ./catalog {
   Catalog, Definition, Name, Names, Refusal, TokenId, base, keeps_names, reuses_no_id,
 }
+import ./drafts { Draft, Origins }
 import ./values { Kind, Value }
 
 // A definition that names its target. An alias is written in braces, as in the Design Tokens
@@ -62,8 +63,10 @@ pub Edit is Json { tag = :member("op") }
 
 pub data RefusedEdit { index: Int, refusal: Refusal }
 
-// Returns the catalog as the edits leave it, when they're made in order.
-pub fn apply(take before: Catalog, edits: [Edit]) -> Catalog {
+// Returns the draft that the edits make from a release, when they're made in order.
+pub fn apply(take released: Catalog, edits: [Edit]) -> Draft {
+  spec start = old released
+
   // Each edit is made once and in order, and only a refused edit refuses the list.
   claim before apply_one(_, next) { edits.get(apply_one.calls.size) == next }
   claim if succeeds {
@@ -72,40 +75,66 @@ pub fn apply(take before: Catalog, edits: [Edit]) -> Catalog {
     apply_one failed _
   }
 
-  claim if succeeds and (old before).is_consistent() { result.is_consistent() }
+  claim if succeeds and start.is_consistent() { result.catalog.is_consistent() }
   claim if succeeds {
-    keeps_names(old before, result) and reuses_no_id(old before, result)
+    keeps_names(start, result.catalog) and reuses_no_id(start, result.catalog)
   }
 
-  claim if succeeds and (old before).is_consistent() { leaves_the_rest(edits, old before, result) }
-  claim if succeeds and (old before).is_consistent() {
-    any made: Catalog {
-      are_made(edits, old before, made)
-        and catalog.matches_rebuilt_themes(made, result, Set.of((old before).themes.keys()))
+  claim if succeeds and start.is_consistent() { leaves_the_rest(edits, start, result.catalog) }
+  claim if succeeds and start.is_consistent() {
+    any made: Draft {
+      are_made(edits, Draft(start), made) and drafts.matches_rebuilt_themes(made, result)
     }
   }
 
-  claim if succeeds { catalog.swaps_no_theme_unseen(old before, result) }
-
-  // With no rename of a theme, each one is compared with the released theme of its name.
-  claim if succeeds
-      and (old before).former_names.is_empty()
-      and every one in edits { one is not :rename_theme(_) } {
-    every theme: Name { result.former_name(theme) == theme }
+  claim if succeeds {
+    every theme: Name {
+      if result.origin(theme) is some(origin) { start.themes.has(origin) }
+    }
   }
 
-  released_themes = Set.of(before.themes.keys())
-  var draft = before
+  claim if succeeds { drafts.swaps_no_theme_unseen(start, result) }
+
+  // With no rename of a theme, each one is the released theme of its name, if there is one.
+  claim if succeeds and every one in edits { one is not :rename_theme(_) } {
+    every theme, _ in result.catalog.themes {
+      result.origin(theme) == if start.themes.has(theme) { some(theme) } else { none }
+    }
+  }
+
+  var draft = Draft(released)
   for index, one in edits {
-    invariant if (old before).is_consistent() { draft.is_consistent() }
-    invariant if (old before).is_consistent() { leaves_the_rest(edits[..index], old before, draft) }
-    invariant if (old before).is_consistent() { are_made(edits[..index], old before, draft) }
+    invariant if start.is_consistent() { draft.catalog.is_consistent() }
+    invariant if start.is_consistent() { leaves_the_rest(edits[..index], start, draft.catalog) }
+    invariant if start.is_consistent() { are_made(edits[..index], Draft(start), draft) }
+    invariant every theme: Name { draft.origins.released.has(theme) == start.themes.has(theme) }
+    invariant if every done in edits[..index] { done is not :rename_theme(_) } {
+      draft.origins.go_by_name()
+    }
 
-    apply_one(edit draft, one) catch refusal { fail RefusedEdit { index, refusal } }
+    apply_one(edit draft.catalog, one) catch refusal { fail RefusedEdit { index, refusal } }
+    follow(edit draft.origins, one)
   }
 
-  draft.match_rebuilt_themes(released_themes)
+  draft.match_rebuilt_themes()
   draft
+}
+
+fn follow(edit origins: Origins, one: Edit) {
+  claim one.is_followed(old origins, origins)
+  claim if (old origins).go_by_name() and one is not :rename_theme(_) { origins.go_by_name() }
+
+  match one {
+    :add_theme(place) => origins.add(place.theme)
+    :remove_theme(remove) => origins.remove(remove.theme)
+    :rename_theme(rename) => origins.rename(rename.theme, rename.to)
+    :set_value(_)
+      | :add_token(_)
+      | :rename_token(_)
+      | :remove_token(_)
+      | :unset_value(_)
+      | :set_parent(_) => {}
+  }
 }
 
 fn apply_one(edit draft: Catalog, one: Edit) {
@@ -119,7 +148,6 @@ fn apply_one(edit draft: Catalog, one: Edit) {
 
   claim if succeeds and (old draft).is_consistent() { one.is_made(old draft, draft) }
   claim if succeeds and (old draft).is_consistent() { leaves_the_rest([one], old draft, draft) }
-  claim one is :rename_theme(_) or identical(draft.former_names, old draft.former_names)
 
   match one {
     :add_token(add) => {

@@ -24,7 +24,7 @@ pub fn accept(candidate: Candidate, offered: Set<LowPair>) -> Accepted? {
   }
 
   if not candidate.has_minimum() { return Accepted { lines: [] } }
-  names = candidate.draft.names()
+  names = candidate.draft.catalog.names()
   var lines = List<LowPair>()
   themes = candidate.themes()
   for at, theme in themes {
@@ -54,32 +54,33 @@ pub fn accept(candidate: Candidate, offered: Set<LowPair>) -> Accepted? {
 }
 
 // If a pair ends below both its minimum and the ratio that it had, or can no longer be measured,
-// then its line was offered, and the release records it. `former` is the theme's released name.
+// then its line was offered, and the release records it. `origin` is the theme's name in the
+// release.
 pub proof fn no_harm_goes_unrecorded(
   candidate: Candidate,
   offered: Set<LowPair>,
   component: Component,
   pair: Pair,
   theme: Name,
-  former: Name,
+  origin: Name,
   had: Ratio,
   minimum: Ratio,
 ) {
-  spec names = candidate.draft.names()
+  spec names = candidate.draft.catalog.names()
 
   require any listed in candidate.components { identical(listed, component) }
   require component.usage.pairs.has(pair), pair.minimum == minimum
   require candidate.themes() returns _,
     candidate.compare(theme) returns _,
-    candidate.draft.names() returns _
+    candidate.draft.catalog.names() returns _
   require names.has(pair.text),
     names.has(pair.background),
     if pair.surface is some(token) { names.has(token) }
-  require candidate.draft.former_name(theme) == former
-  require usage.appears(component.usage, candidate.released, former),
+  require candidate.draft.origin(theme) == origin
+  require usage.appears(component.usage, candidate.released, origin),
     usage.will_appear(component.usage, candidate.draft, theme)
-  require findings.measure(aliases.resolve(candidate.released, former), pair)?.ratio == had
-  require findings.measure(aliases.resolve(candidate.draft, theme), pair) is some(now)
+  require findings.measure(aliases.resolve(candidate.released, origin), pair)?.ratio == had
+  require findings.measure(aliases.resolve(candidate.draft.catalog, theme), pair) is some(now)
     and not (now.ratio is some(has) and (has >= had or has >= minimum))
 
   claim if accept(candidate, offered) returns some(accepted) {
@@ -103,7 +104,7 @@ pub proof fn no_harm_goes_unrecorded(
     is_worse: true,
   }
 
-  prove compared.present.after.shows(component) and candidate.baseline_theme(theme) == former
+  prove compared.present.after.shows(component) and candidate.draft.nearest_origin(theme) == origin
   prove compared.baseline.shows(component)
   prove line.describes(component, pair, compared, names)
   prove line.is_true_of(:regressions, component, compared, names)

@@ -4,6 +4,7 @@ part proofs/faults
 
 import ./aliases { Resolved }
 import ./catalog { Catalog, Name, TokenId, reuses_no_id }
+import ./drafts { Draft }
 import ./layers
 import ./values { Kind }
 
@@ -11,7 +12,7 @@ import ./values { Kind }
 // theme where it has a definition, and so is a component's use of it, wherever that appears.
 pub data Need { token: TokenId, kind: Kind }
 
-// What the components need, under each theme that they name, by its released name.
+// What the components need, under each theme that they name, by its name in the release.
 pub data Needs { by_theme: Map<Name, Set<Need>> = Map() }
 
 pub spec fn Needs.has(self, named: Name, need: Need) -> Bool {
@@ -43,13 +44,12 @@ pub fn Needs.add(edit self, themes: Set<Name>, more: Set<Need>) {
 }
 
 // Returns the needs of the components that appear in the theme.
-pub fn Needs.in_theme(self, draft: Catalog, theme: Name) -> Set<Need> {
+pub fn Needs.in_theme(self, draft: Draft, theme: Name) -> Set<Need> {
   claim every need: Need {
-    result.has(need)
-      == any named: Name { @has(named, need) and layers.will_cover(draft, named, theme) }
+    result.has(need) == any named: Name { @has(named, need) and draft.covers(named, theme) }
   }
 
-  @under(layers.former_lineage(draft, theme))
+  @under(draft.lineage(theme))
 }
 
 pub fn Needs.anywhere(self) -> Set<Need> {
@@ -170,46 +170,52 @@ pub fn in_theme(draft: Catalog, theme: Name, resolved: Resolved, needs: Set<Need
 pub check Approved { pub readonly catalog: Catalog }
 
 // It judges the very draft that a report shows, and only then frees the names that no token has.
-pub fn approve(take draft: Catalog, needs: Needs) -> Approved? {
+pub fn approve(draft: Draft, needs: Needs) -> Approved? {
   claim (result is not none)
-    == (every named, _ in needs.by_theme { draft.keeps_theme(named) }
-      and every theme, _ in draft.themes {
-        is_sound(draft, theme, aliases.resolve(draft, theme), needs.in_theme(draft, theme))
+    == (every named, _ in needs.by_theme { draft.keeps(named) }
+      and every theme, _ in draft.catalog.themes {
+        is_sound(
+          draft.catalog,
+          theme,
+          aliases.resolve(draft.catalog, theme),
+          needs.in_theme(draft, theme),
+        )
       })
 
   // What's saved has the draft's tokens, names, definitions and values.
   claim if result is some(approved) {
-    identical(approved.catalog.themes, draft.themes)
-      and identical(approved.catalog.kinds, draft.kinds)
-      and approved.catalog.former_names.is_empty()
-      and reuses_no_id(draft, approved.catalog)
-      and every name: Name { approved.catalog.ids.get(name) == draft.token(name) }
+    identical(approved.catalog.themes, draft.catalog.themes)
+      and identical(approved.catalog.kinds, draft.catalog.kinds)
+      and reuses_no_id(draft.catalog, approved.catalog)
+      and every name: Name { approved.catalog.ids.get(name) == draft.catalog.token(name) }
   }
 
   claim if result is some(approved) {
     every theme: Name {
-      aliases.resolve(approved.catalog, theme) == aliases.resolve(draft, theme)
+      aliases.resolve(approved.catalog, theme) == aliases.resolve(draft.catalog, theme)
     }
   }
 
   // No name is freed that an alias or a component still needs.
-  claim if result is some(approved) and draft.is_consistent() {
+  claim if result is some(approved) and draft.catalog.is_consistent() {
     approved.catalog.is_consistent() and every _, needed in needs.by_theme {
       every need in needed { approved.catalog.has_name_for(need.token) }
     }
   }
 
-  if needs.by_theme.any((named, _) => not draft.keeps_theme(named)) { return none }
-  for theme, _ in draft.themes {
+  if needs.by_theme.any((named, _) => not draft.keeps(named)) { return none }
+  for theme, _ in draft.catalog.themes {
     needed = needs.in_theme(draft, theme)
-    if not in_theme(draft, theme, aliases.resolve(draft, theme), needed).is_empty() { return none }
+    if not in_theme(draft.catalog, theme, aliases.resolve(draft.catalog, theme), needed)
+        .is_empty() {
+      return none
+    }
   }
 
-  prove draft.has_every_target()
+  prove draft.catalog.has_every_target()
   proof needed_tokens_exist(draft, needs)
 
-  var tidied = draft
+  var tidied = copy draft.catalog
   tidied.forget_reserved()
-  tidied.forget_former_names()
   Approved { catalog: tidied }
 }

@@ -1,5 +1,5 @@
 import ./catalog { base }
-import ./samples { edited, sample }
+import ./samples { drafted, edited, sample }
 
 fn Catalog.id(self, name: Name) -> TokenId { @ids.get(name) else panic("the test named it") }
 
@@ -8,7 +8,8 @@ fn faults_of(draft: Catalog, theme: Name, needs: [Need] = []) -> Set<Fault> {
 }
 
 test "a sound catalog is approved" {
-  expect approve(sample(), Needs {}) is not none and approve(Catalog.new(), Needs {}) is not none
+  expect approve(Draft(sample()), Needs {}) is not none
+    and approve(Draft(Catalog.new()), Needs {}) is not none
 }
 
 test "a loop that only two layers make together is found" {
@@ -16,7 +17,7 @@ test "a loop that only two layers make together is found" {
   expect faults_of(draft, "dark").is_empty()
   expect faults_of(draft, "natal")
     == Set.of([Fault.alias_loop(draft.id("text")), :alias_loop(draft.id("white"))])
-  expect approve(draft, Needs {}) is none
+  expect approve(Draft(draft), Needs {}) is none
 }
 
 test "removing a target breaks each alias to it" {
@@ -48,7 +49,7 @@ test "a token may be in one theme alone, unless something needs it" {
     `)
 
   holly = draft.id("holly")
-  expect approve(draft, Needs {}) is not none
+  expect approve(Draft(draft), Needs {}) is not none
   expect faults_of(draft, "dark", [Need { token: holly, kind: :color }])
     == Set.of([Fault.missing_target(holly, holly)])
 }
@@ -61,11 +62,12 @@ test "a need holds in the theme that's named and below it, and that theme has to
 
   var needs = Needs {}
   needs.add(Set.of<Name>(["dark"]), Set.of([Need { token: released.id("glow"), kind: :color }]))
-  expect needs.in_theme(released, base).is_empty() and needs.in_theme(released, "natal").size == 1
-  expect approve(released, needs) is not none
-  expect approve(edited(released, `{"op":"remove_token","token":"glow"}`), needs) is none
+  expect needs.in_theme(Draft(released), base).is_empty()
+    and needs.in_theme(Draft(released), "natal").size == 1
+  expect approve(Draft(released), needs) is not none
+  expect approve(drafted(released, `{"op":"remove_token","token":"glow"}`), needs) is none
 
   moved = edited(released, `{"op":"set_parent","theme":"natal"}`)
-  expect approve(moved, needs) is not none
-  expect approve(edited(moved, `{"op":"remove_theme","theme":"dark"}`), needs) is none
+  expect approve(Draft(moved), needs) is not none
+  expect approve(drafted(moved, `{"op":"remove_theme","theme":"dark"}`), needs) is none
 }

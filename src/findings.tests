@@ -1,4 +1,5 @@
 import ./catalog { Name, base }
+import ./drafts { Draft }
 import ./samples { edited, sample }
 
 fn named(draft: Catalog, tokens: Set<TokenId>) -> Text {
@@ -63,7 +64,7 @@ test "tokens that point to each other in different themes are unused, until one 
     {"op":"set_value","token":"sun","theme":"dark","value":"{moon}"}
     `)
 
-  expect faults.approve(draft, faults.Needs {}) is not none
+  expect faults.approve(Draft(draft), faults.Needs {}) is not none
   expect named(draft, unused(draft, Set())) == "moon sun"
   need = Need { token: draft.ids[each("sun", "moon")], kind: :color }
   expect unused(draft, Set.of([need])).is_empty()

@@ -75,50 +75,6 @@ pub fn lineage(themes: Themes, theme: Name) -> Set<Name> {
   found
 }
 
-// Like `covers`, for a draft that may have renamed the theme that the component names.
-pub spec fn will_cover(draft: Catalog, named: Name, theme: Name) -> Bool {
-  any name: Name {
-    draft.former_name(name) == named and covers(draft.themes, name, theme)
-  }
-}
-
-// The theme's lineage, under the names that components have until the draft is released.
-pub fn former_lineage(draft: Catalog, theme: Name) -> Set<Name> {
-  claim every named: Name { result.has(named) == will_cover(draft, named, theme) }
-
-  Set.of(lineage(draft.themes, theme).filter_map(name => draft.former_name(name)))
-}
-
-// The first of the theme and its parents that `known` has too, under its name there. This looks at
-// up to `levels` of them.
-pub spec fn first_known(draft: Catalog, known: Themes, theme: Name, levels: Int) -> Name? {
-  if levels <= 0 { return none }
-  layer = try draft.themes.get(theme)
-  if draft.former_name(theme) is some(former) and known.has(former) { return former }
-  first_known(draft, known, try layer.parent, levels - 1)
-}
-
-pub fn nearest_known(draft: Catalog, known: Themes, theme: Name) -> Name? {
-  claim result == first_known(draft, known, theme, draft.themes.size)
-  claim if draft.themes.has(theme)
-      and draft.former_name(theme) is some(former)
-      and known.has(former) {
-    result == former
-  }
-
-  var at = theme
-  for passed in 0..draft.themes.size {
-    invariant first_known(draft, known, theme, draft.themes.size)
-      == first_known(draft, known, at, draft.themes.size - passed)
-
-    layer = try draft.themes.get(at)
-    if draft.former_name(at) is some(former) and known.has(former) { return former }
-    at = try layer.parent
-  }
-
-  none
-}
-
 // What has a definition in a named theme has one in each theme that it covers, if that theme's
 // parents are sound.
 pub proof fn inherits_definitions(catalog: Catalog) {

@@ -10,6 +10,7 @@ import server/row
 import server/verbs { Verbs }
 import ./access { Designer, Login, Proposals, Reader }
 import ./catalog { Catalog }
+import ./drafts { Draft }
 import ./edits { Edit }
 import ./history
 
@@ -90,7 +91,7 @@ pub fn open_edits(edit tx: Tx, id: Int) -> List<Edit> {
 }
 
 // An edit that fitted when it was proposed may no longer fit a later release.
-pub fn draft(take released: Catalog, proposed: [Edit]) -> Catalog {
+pub fn draft(take released: Catalog, proposed: [Edit]) -> Draft {
   claim before edits.apply(start, list) { identical(start, old released) and list == proposed }
   claim if succeeds {
     any edits.apply(_, _) returned made { identical(made, result) }

@@ -9,7 +9,6 @@ import ./comparison { Candidate, Comparison }
 import ./contrast { Ratio }
 import ./faults { Fault, Needs }
 import ./findings
-import ./layers
 import ./listing { Listing, Window }
 import ./report/affected { Affected }
 import ./report/changes { Change, Labels }
@@ -44,7 +43,7 @@ pub fn make(candidate: Candidate, over: Int, threshold: Ratio?, window: Window) 
 
   claim fault_lines.are_right(result.faults, window, candidate, candidate.themes(), needed)
   claim renames.are_of_tokens(result.renames, candidate)
-  claim every line in result.renames { candidate.draft.token(line.to) is not none }
+  claim every line in result.renames { candidate.draft.catalog.token(line.to) is not none }
   claim renames.are_of_themes(result.theme_renames, candidate)
   claim changes.are_right(result.changes, window, candidate, candidate.themes())
   claim pairs.are_right(result.low_contrast, window, :low(threshold), candidate, candidate.themes())
@@ -52,18 +51,18 @@ pub fn make(candidate: Candidate, over: Int, threshold: Ratio?, window: Window) 
   claim affected.are_right(result.components, candidate, :low(threshold), candidate.themes())
   claim are_the_names(
     result.unused,
-    findings.unused(candidate.draft, needed.anywhere()),
-    candidate.draft.names(),
+    findings.unused(candidate.draft.catalog, needed.anywhere()),
+    candidate.draft.catalog.names(),
   )
 
   (draft, needs) = (candidate.draft, usage.needs_of(candidate.components))
-  (names, labels) = (draft.names(), Labels(candidate))
+  (names, labels) = (draft.catalog.names(), Labels(candidate))
   var report = Report {
     over,
     threshold: threshold else pairs.default_threshold,
     renames: renames.of_tokens(candidate),
     theme_renames: renames.of_themes(candidate),
-    unused: names_of(findings.unused(draft, needs.anywhere()), names),
+    unused: names_of(findings.unused(draft.catalog, needs.anywhere()), names),
   }
 
   needs_of_each = candidate.components.map(component => component.usage.needs())
@@ -74,8 +73,13 @@ pub fn make(candidate: Candidate, over: Int, threshold: Ratio?, window: Window) 
     invariant report.over == over and report.threshold == (threshold else 4.5)
     invariant (report.faults.total == 0) == every done in themes[..at] {
       not candidate.is_missing(done, needs)
-        and if draft.themes.has(done) {
-          faults.is_sound(draft, done, aliases.resolve(draft, done), needs.in_theme(draft, done))
+        and if draft.catalog.themes.has(done) {
+          faults.is_sound(
+            draft.catalog,
+            done,
+            aliases.resolve(draft.catalog, done),
+            needs.in_theme(draft, done),
+          )
         }
     }
 
@@ -118,17 +122,23 @@ pub fn make(candidate: Candidate, over: Int, threshold: Ratio?, window: Window) 
     }
   }
 
-  prove every theme, _ in draft.themes { themes.has(theme) }
+  prove every theme, _ in draft.catalog.themes { themes.has(theme) }
   prove every theme, _ in needs.by_theme { themes.has(theme) }
   prove (report.faults.total == 0)
-    == (every theme, _ in needs.by_theme { draft.keeps_theme(theme) }
-      and every theme, _ in draft.themes {
-        faults.is_sound(draft, theme, aliases.resolve(draft, theme), needs.in_theme(draft, theme))
+    == (every theme, _ in needs.by_theme { draft.keeps(theme) }
+      and every theme, _ in draft.catalog.themes {
+        faults.is_sound(
+          draft.catalog,
+          theme,
+          aliases.resolve(draft.catalog, theme),
+          needs.in_theme(draft, theme),
+        )
       })
 
   report.regressions = pairs.regressions(candidate, window)
   report.is_releasable = report.faults.total == 0 and report.regressions.total == 0
   report.components = tallies.filter(line => not line.is_untouched())
+  proof untouched_can_go(tallies, report.components, candidate, low, themes)
   report
 }
 

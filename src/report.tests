@@ -1,6 +1,7 @@
 // Runs generated proposals through the real code and the model, and releases those that are sound.
 import json
 import ./catalog { Catalog }
+import ./drafts
 import ./edits { Edit }
 import ./model { Draft, Lines, Model }
 import ./steps { Layer, Literal, Step, Token, Uses, first_steps, first_uses }
@@ -10,13 +11,18 @@ import ./usage { Component, Pair, Usage }
 data Twins {
   released: Catalog,
   proposed: List<Edit> = [],
-  draft: Catalog,
+  draft: drafts.Draft,
   components: List<Component> = [],
   plain: Draft,
 }
 
 fn Twins.new() -> Twins {
-  var twins = Twins { released: Catalog.new(), draft: Catalog.new(), plain: Draft(Model {}) }
+  var twins = Twins {
+    released: Catalog.new(),
+    draft: drafts.Draft(Catalog.new()),
+    plain: Draft(Model {}),
+  }
+
   for step in first_steps { expect twins.try_step(step) }
   expect twins.try_release()
   for used in first_uses { expect twins.try_registering(used) }
@@ -49,7 +55,7 @@ fn Twins.try_release(edit self) -> Bool {
   }
 
   @plain = Draft(if is_sound { after } else { @plain.released })
-  (@proposed, @draft) = ([], @released)
+  (@proposed, @draft) = ([], drafts.Draft(@released))
   is_sound
 }
 

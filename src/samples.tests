@@ -1,6 +1,7 @@
 // A small design system that several tests start from.
 import json
 import ./catalog { Catalog }
+import ./drafts { Draft }
 import ./edits { Edit }
 
 // natal inherits from dark, and dark from base.
@@ -40,9 +41,11 @@ pub const strict_card: Str =
 // Tests write one edit on each line.
 pub fn as_list(lines: Str) -> Text { "[{lines.lines().join(",")}]" }
 
-pub fn edited(before: Catalog, lines: Str) -> Catalog {
+pub fn drafted(before: Catalog, lines: Str) -> Draft {
   edits.apply(before, json.decode_strict<List<Edit>>(as_list(lines)))
 }
+
+pub fn edited(before: Catalog, lines: Str) -> Catalog { drafted(before, lines).catalog }
 
 pub fn sample() -> Catalog { edited(Catalog.new(), marketplace) }
 

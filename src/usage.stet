@@ -6,6 +6,7 @@ import json { Json }
 import ./aliases
 import ./catalog { Catalog, Name, TokenId, base, is_carried_over, renamed, renames_theme }
 import ./contrast { Ratio }
+import ./drafts { Draft }
 import ./faults { Need, Needs }
 import ./layers
 
@@ -38,22 +39,19 @@ pub spec fn appears(used: Usage, catalog: Catalog, theme: Name) -> Bool {
   any named in used.themes { layers.covers(catalog.themes, named, theme) }
 }
 
-pub spec fn will_appear(used: Usage, draft: Catalog, theme: Name) -> Bool {
-  any named in used.themes { layers.will_cover(draft, named, theme) }
+pub spec fn will_appear(used: Usage, draft: Draft, theme: Name) -> Bool {
+  any named in used.themes { draft.covers(named, theme) }
 }
 
 // Returns its themes under the draft's names. The draft has to keep them, as an approved one does.
-pub fn Usage.themes_in(self, draft: Catalog) -> NamedThemes {
+pub fn Usage.themes_in(self, draft: Draft) -> NamedThemes {
   claim every theme: Name {
-    result.has(theme)
-      == (draft.themes.has(theme)
-        and draft.former_name(theme) is some(named)
-        and @themes.has(named))
+    result.has(theme) == (draft.origin(theme) is some(named) and @themes.has(named))
   }
 
   Set.of(
-    draft.themes.keys()
-      .filter(theme => draft.former_name(theme) is some(named) and @themes.has(named))
+    draft.catalog.themes.keys()
+      .filter(theme => draft.origin(theme) is some(named) and @themes.has(named))
   )
 }
 
@@ -124,44 +122,49 @@ pub fn needs_of(components: [Component]) -> Needs {
 }
 
 // True if each of its tokens has a value of the right kind, or it doesn't appear in the theme.
-pub spec fn has_values(used: Usage, catalog: Catalog, theme: Name) -> Bool {
+pub spec fn has_values(used: Usage, draft: Draft, theme: Name) -> Bool {
   every need: Need {
-    if will_appear(used, catalog, theme) and relies_on(used, need) {
-      faults.gives(aliases.resolve(catalog, theme), need.token, need.kind)
+    if will_appear(used, draft, theme) and relies_on(used, need) {
+      faults.gives(aliases.resolve(draft.catalog, theme), need.token, need.kind)
     }
   }
 }
 
-pub spec fn works_in(used: Usage, catalog: Catalog) -> Bool {
-  every named in used.themes { catalog.keeps_theme(named) }
-    and every theme, _ in catalog.themes { has_values(used, catalog, theme) }
+pub spec fn works_in(used: Usage, draft: Draft) -> Bool {
+  every named in used.themes { draft.keeps(named) }
+    and every theme, _ in draft.catalog.themes { has_values(used, draft, theme) }
 }
 
 // No release breaks a component, and no component holds one back over a theme that it isn't in.
-pub proof fn approved_when_components_work(draft: Catalog, components: [Component]) {
+pub proof fn approved_when_components_work(draft: Draft, components: [Component]) {
   require faults.approve(draft, needs_of(components)) returns _
-  require every theme, _ in draft.themes {
-    aliases.resolve(draft, theme) returns _
+  require every theme, _ in draft.catalog.themes {
+    aliases.resolve(draft.catalog, theme) returns _
       and needs_of(components).in_theme(draft, theme) returns _
   }
 
   claim (faults.approve(draft, needs_of(components)) is not none)
     == (every component in components { works_in(component.usage, draft) }
-      and every theme, _ in draft.themes {
-        faults.is_sound_by_itself(draft, theme, aliases.resolve(draft, theme))
+      and every theme, _ in draft.catalog.themes {
+        faults.is_sound_by_itself(draft.catalog, theme, aliases.resolve(draft.catalog, theme))
       })
 
   needs = needs_of(components)
-  prove every theme, _ in draft.themes {
-    faults.is_sound(draft, theme, aliases.resolve(draft, theme), needs.in_theme(draft, theme))
-      == (faults.is_sound_by_itself(draft, theme, aliases.resolve(draft, theme))
+  prove every theme, _ in draft.catalog.themes {
+    faults.is_sound(
+      draft.catalog,
+      theme,
+      aliases.resolve(draft.catalog, theme),
+      needs.in_theme(draft, theme),
+    )
+      == (faults.is_sound_by_itself(draft.catalog, theme, aliases.resolve(draft.catalog, theme))
         and every component in components { has_values(component.usage, draft, theme) })
   } by {
     needed_in_theme(components, draft, theme)
   }
 }
 
-proof fn needed_in_theme(components: [Component], draft: Catalog, theme: Name) {
+proof fn needed_in_theme(components: [Component], draft: Draft, theme: Name) {
   require needs_of(components).in_theme(draft, theme) returns _
   claim every need: Need {
     needs_of(components).in_theme(draft, theme).has(need) == any component in components {
@@ -184,41 +187,49 @@ pub proof fn needed_anywhere(components: [Component]) {
 
 // ## Renaming a theme
 
+// True if that's all that has happened, as after a `rename_theme` edit.
+pub spec fn is_rename(before: Draft, after: Draft, from: Name, to: Name) -> Bool {
+  renames_theme(before.catalog, after.catalog, from, to)
+    and drafts.follows_rename(before.origins, after.origins, from, to)
+}
+
 // It changes no value in any theme, and a component appears in the same themes as it did.
 pub proof fn renaming_a_theme_is_harmless(
-  before: Catalog,
-  after: Catalog,
+  before: Draft,
+  after: Draft,
   from: Name,
   to: Name,
   theme: Name,
 ) {
   spec now = renamed(theme, from, to)
 
-  require renames_theme(before, after, from, to), before.themes.has(theme), to != base
-  require aliases.resolve(before, theme) returns _, aliases.resolve(after, now) returns _
+  require is_rename(before, after, from, to), before.catalog.themes.has(theme), to != base
+  require aliases.resolve(before.catalog, theme) returns _,
+    aliases.resolve(after.catalog, now) returns _
 
   claim every token: TokenId {
-    aliases.resolve(after, now).get(token) == aliases.resolve(before, theme).get(token)
+    aliases.resolve(after.catalog, now).get(token)
+      == aliases.resolve(before.catalog, theme).get(token)
   }
 
   claim every used: Usage {
     will_appear(used, after, now) == will_appear(used, before, theme)
   }
 
-  keeps_outcomes(before, after, from, to, theme)
+  keeps_outcomes(before.catalog, after.catalog, from, to, theme)
   keeps_cover(before, after, from, to, theme)
 }
 
 // With the themes that a release saves for it, a component appears just where it was judged.
-pub proof fn appears_where_it_was_judged(used: Usage, saved: Usage, draft: Catalog, theme: Name) {
-  require draft.is_consistent(), used.themes_in(draft) returns _
+pub proof fn appears_where_it_was_judged(used: Usage, saved: Usage, draft: Draft, theme: Name) {
+  require draft.catalog.is_consistent(), used.themes_in(draft) returns _
   require identical(saved.themes, used.themes_in(draft))
 
-  claim appears(saved, draft, theme) == will_appear(used, draft, theme)
+  claim appears(saved, draft.catalog, theme) == will_appear(used, draft, theme)
 
   prove every name: Name {
-    if layers.covers(draft.themes, name, theme) { draft.themes.has(name) }
+    if layers.covers(draft.catalog.themes, name, theme) { draft.catalog.themes.has(name) }
   } by {
-    inherits_from_a_theme(draft.themes, theme, name, draft.themes.size)
+    inherits_from_a_theme(draft.catalog.themes, theme, name, draft.catalog.themes.size)
   }
 }

@@ -23,32 +23,40 @@ proof fn none_is_missed(
   }
 }
 
-proof fn needed_token_exists(draft: Catalog, needs: Needs, named: Name, need: Need, theme: Name) {
-  require draft.themes.has(theme), draft.former_name(theme) == named, needs.has(named, need)
-  require needs.in_theme(draft, theme) returns _, aliases.resolve(draft, theme) returns _
-  require is_sound(draft, theme, aliases.resolve(draft, theme), needs.in_theme(draft, theme))
-  claim draft.kinds.has(need.token)
+proof fn needed_token_exists(draft: Draft, needs: Needs, named: Name, need: Need, theme: Name) {
+  require draft.origin(theme) == named, needs.has(named, need)
+  require needs.in_theme(draft, theme) returns _, aliases.resolve(draft.catalog, theme) returns _
+  require is_sound(
+    draft.catalog,
+    theme,
+    aliases.resolve(draft.catalog, theme),
+    needs.in_theme(draft, theme),
+  )
+  claim draft.catalog.kinds.has(need.token)
 
-  prove layers.covers(draft.themes, theme, theme)
-  prove layers.will_cover(draft, named, theme)
+  prove layers.covers(draft.catalog.themes, theme, theme)
+  prove draft.covers(named, theme)
   prove needs.in_theme(draft, theme).has(need)
 }
 
-proof fn needed_tokens_exist(draft: Catalog, needs: Needs) {
-  require every named, _ in needs.by_theme { draft.keeps_theme(named) }
-  require every theme, _ in draft.themes {
+proof fn needed_tokens_exist(draft: Draft, needs: Needs) {
+  require every named, _ in needs.by_theme { draft.keeps(named) }
+  require every theme, _ in draft.catalog.themes {
     needs.in_theme(draft, theme) returns _
-      and aliases.resolve(draft, theme) returns _
-      and is_sound(draft, theme, aliases.resolve(draft, theme), needs.in_theme(draft, theme))
+      and aliases.resolve(draft.catalog, theme) returns _
+      and is_sound(
+        draft.catalog,
+        theme,
+        aliases.resolve(draft.catalog, theme),
+        needs.in_theme(draft, theme),
+      )
   }
 
   claim every named, needed in needs.by_theme {
-    every need in needed { draft.kinds.has(need.token) }
+    every need in needed { draft.catalog.kinds.has(need.token) }
   } by {
     prove every theme: Name {
-      if draft.themes.has(theme) and draft.former_name(theme) == named {
-        draft.kinds.has(need.token)
-      }
+      if draft.origin(theme) == named { draft.catalog.kinds.has(need.token) }
     } by {
       needed_token_exists(draft, needs, named, need, theme)
     }

@@ -66,23 +66,21 @@ proof fn inherits_from_a_theme(themes: layers.Themes, theme: Name, above: Name, 
   }
 }
 
-proof fn keeps_cover(before: Catalog, after: Catalog, from: Name, to: Name, theme: Name) {
+proof fn keeps_cover(before: Draft, after: Draft, from: Name, to: Name, theme: Name) {
   spec now = renamed(theme, from, to)
 
-  require renames_theme(before, after, from, to), theme != to, to != base
+  require is_rename(before, after, from, to), theme != to, to != base
 
-  claim every named: Name {
-    layers.will_cover(after, named, now) == layers.will_cover(before, named, theme)
-  }
+  claim every named: Name { after.covers(named, now) == before.covers(named, theme) }
 
-  inherits_from_a_theme(before.themes, theme, to, before.themes.size)
+  inherits_from_a_theme(before.catalog.themes, theme, to, before.catalog.themes.size)
   prove every name: Name {
     if name != to {
-      layers.covers(after.themes, renamed(name, from, to), now)
-          == layers.covers(before.themes, name, theme)
-        and after.former_name(renamed(name, from, to)) == before.former_name(name)
+      layers.covers(after.catalog.themes, renamed(name, from, to), now)
+          == layers.covers(before.catalog.themes, name, theme)
+        and after.origin(renamed(name, from, to)) == before.origin(name)
     }
   } by {
-    keeps_line(before, after, from, to, theme, name, before.themes.size)
+    keeps_line(before.catalog, after.catalog, from, to, theme, name, before.catalog.themes.size)
   }
 }

@@ -7,10 +7,7 @@ proof fn breaking_is_a_fault(
   found: Set<Fault>,
 ) {
   require identical(needs, usage.needs_of(candidate.components))
-  require identical(
-    compared.present.after.lineage,
-    layers.former_lineage(candidate.draft, compared.theme),
-  )
+  require identical(compared.present.after.lineage, candidate.draft.lineage(compared.theme))
   require identical(found, candidate.faults_in(compared, needs))
   claim every component in candidate.components {
     if candidate.breaks(component, compared) { not found.is_empty() }
@@ -32,5 +29,28 @@ proof fn counts_of_theme(
   claim every filter: Filter {
     pairs.count(candidate, filter, theme)
       == filter.count(candidate, compared.baseline, compared.present.after)
+  }
+}
+
+// `all` has a line for each component, and `kept` has just those that show an effect.
+proof fn untouched_can_go(
+  all: [Affected],
+  kept: [Affected],
+  candidate: Candidate,
+  low: Filter,
+  themes: [Name],
+) {
+  require all.size == candidate.components.size
+  require every i, component in candidate.components {
+    all[i].is_right(candidate, low, component, themes)
+  }
+
+  require every line in kept { all.has(line) and not line.is_untouched() }
+  require every line in all { line.is_untouched() or kept.has(line) }
+
+  claim affected.are_right(kept, candidate, low, themes)
+
+  prove every i, component in candidate.components {
+    all[i].is_untouched() or any line in kept { line.is_for(component) }
   }
 }

@@ -54,7 +54,7 @@ pub fn add(
     )
   }
 
-  is_removed = not candidate.draft.keeps_theme(compared.theme)
+  is_removed = not candidate.draft.keeps(compared.theme)
   for i, component in candidate.components {
     invariant every done in 0..i {
       lines[done].adds_to(

@@ -18,16 +18,16 @@ pub fn Labels.new(candidate: Candidate) -> Labels {
   spec draft = candidate.draft
   claim every token: TokenId {
     result.names.get(token)
-      == if not draft.kinds.has(token) and released.names().has(token) {
+      == if not draft.catalog.kinds.has(token) and released.names().has(token) {
         released.names().get(token)
       } else {
-        draft.names().get(token)
+        draft.catalog.names().get(token)
       }
   }
 
-  var names = candidate.draft.names(), removed = Set<TokenId>()
+  var names = candidate.draft.catalog.names(), removed = Set<TokenId>()
   for token, name in candidate.released.names() {
-    if candidate.draft.kinds.has(token) { continue }
+    if candidate.draft.catalog.kinds.has(token) { continue }
     names[token] = name
     removed.add(token)
   }
@@ -120,7 +120,7 @@ pub spec fn count(candidate: Candidate, theme: Name) -> Int {
   opaque
 
   removed = candidate.in_release(candidate.if_removed(theme))
-  before = candidate.in_release(candidate.origin(theme))
+  before = candidate.in_release(candidate.draft.origin(theme))
   findings.changed(removed.values, Map()).size
     + findings.changed(before.values, candidate.in_draft(theme).values).size
 }

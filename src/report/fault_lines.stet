@@ -78,7 +78,7 @@ pub spec fn are_right(
     and every line in lines.items {
       line.is_true(
         candidate.faults_in(candidate.compare(line.theme), needs),
-        candidate.draft.names(),
+        candidate.draft.catalog.names(),
       )
     }
     and every theme in themes {
@@ -86,7 +86,7 @@ pub spec fn are_right(
         lines,
         theme,
         candidate.faults_in(candidate.compare(theme), needs),
-        candidate.draft.names(),
+        candidate.draft.catalog.names(),
       )
     }
 }
@@ -95,12 +95,12 @@ pub spec fn count(candidate: Candidate, theme: Name, needs: Needs) -> Int {
   opaque
 
   missing = if candidate.is_missing(theme, needs) { 1 } else { 0 }
-  if not candidate.draft.themes.has(theme) { return missing }
+  if not candidate.draft.catalog.themes.has(theme) { return missing }
   missing
     + faults.in_theme(
-      candidate.draft,
+      candidate.draft.catalog,
       theme,
-      aliases.resolve(candidate.draft, theme),
+      aliases.resolve(candidate.draft.catalog, theme),
       needs.in_theme(candidate.draft, theme),
     ).size
 }

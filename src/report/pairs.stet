@@ -94,7 +94,7 @@ pub fn regressions(candidate: Candidate, window: Window) -> Listing<LowPair> {
 
   var lines = Listing<LowPair> {}
   if not candidate.has_minimum() { return lines }
-  (themes, names) = (candidate.themes(), candidate.draft.names())
+  (themes, names) = (candidate.themes(), candidate.draft.catalog.names())
   for at, theme in themes {
     invariant lines.fills(window)
     invariant lines.total == themes[..at].sum(done => count(candidate, :regressions, done))
@@ -209,10 +209,21 @@ pub spec fn are_right(
   lines.fills(window)
     and lines.total == themes.sum(theme => count(candidate, filter, theme))
     and every line in lines.items {
-      line.is_true(filter, candidate, candidate.compare(line.theme), candidate.draft.names())
+      line.is_true(
+        filter,
+        candidate,
+        candidate.compare(line.theme),
+        candidate.draft.catalog.names(),
+      )
     }
     and every theme in themes {
-      hides_none(lines, filter, candidate, candidate.compare(theme), candidate.draft.names())
+      hides_none(
+        lines,
+        filter,
+        candidate,
+        candidate.compare(theme),
+        candidate.draft.catalog.names(),
+      )
     }
 }
 
@@ -285,7 +296,7 @@ pub spec fn Filter.count(self, candidate: Candidate, before: Side, after: Side) 
 pub spec fn count(candidate: Candidate, filter: Filter, theme: Name) -> Int {
   opaque
 
-  baseline = candidate.in_release(candidate.baseline_theme(theme))
+  baseline = candidate.in_release(candidate.draft.nearest_origin(theme))
   filter.count(candidate, baseline, candidate.in_draft(theme))
 }
 
@@ -320,7 +331,7 @@ pub spec fn has_regression(candidate: Candidate, line: LowPair) -> Bool {
       :regressions,
       candidate,
       candidate.compare(line.theme),
-      candidate.draft.names(),
+      candidate.draft.catalog.names(),
     )
 }
 

@@ -2,24 +2,27 @@
 import ../aliases
 import ../catalog { Name }
 import ../comparison { Candidate }
+import ../drafts
 
 pub data Rename { from: Name, to: Name }
 
 pub fn of_tokens(candidate: Candidate) -> List<Rename> {
   claim are_of_tokens(result, candidate)
 
-  names = candidate.draft.names()
+  names = candidate.draft.catalog.names()
   all = candidate.released.ids.map((from, token) => Rename { from, to: names[token] })
   all
-    .filter(rename => rename.from != rename.to and candidate.draft.token(rename.to) is not none)
+    .filter(
+      rename => rename.from != rename.to and candidate.draft.catalog.token(rename.to) is not none
+    )
     .sorted_by(rename => rename.from[..])
 }
 
 pub fn of_themes(candidate: Candidate) -> List<Rename> {
   claim are_of_themes(result, candidate)
 
-  all = candidate.draft.themes.keys()
-    .filter_map(to => Rename { from: try candidate.origin(to), to })
+  all = candidate.draft.catalog.themes.keys()
+    .filter_map(to => Rename { from: try candidate.draft.origin(to), to })
   all.filter(rename => rename.from != rename.to).sorted_by(rename => rename.from[..])
 }
 
@@ -30,18 +33,14 @@ pub spec fn are_of_tokens(lines: [Rename], candidate: Candidate) -> Bool {
     lines.has(line)
       == (line.from != line.to
         and candidate.released.ids.get(line.from) is some(token)
-        and candidate.draft.kinds.has(token)
-        and candidate.draft.names().get(token) == line.to)
+        and candidate.draft.catalog.kinds.has(token)
+        and candidate.draft.catalog.names().get(token) == line.to)
   }
 }
 
 pub spec fn are_of_themes(lines: [Rename], candidate: Candidate) -> Bool {
   every line: Rename {
-    lines.has(line)
-      == (line.from != line.to
-        and candidate.released.themes.has(line.from)
-        and candidate.draft.themes.has(line.to)
-        and candidate.draft.former_name(line.to) == line.from)
+    lines.has(line) == (line.from != line.to and candidate.draft.origin(line.to) == line.from)
   }
 }
 
@@ -50,11 +49,11 @@ pub spec fn are_of_themes(lines: [Rename], candidate: Candidate) -> Bool {
 pub proof fn compared_by_name(candidate: Candidate, renames: [Rename], theme: Name) {
   spec (released, draft) = (candidate.released, candidate.draft)
 
-  require catalog.swaps_no_theme_unseen(released, draft), are_of_themes(renames, candidate)
-  require released.themes.has(theme), draft.themes.has(theme)
+  require drafts.swaps_no_theme_unseen(released, draft), are_of_themes(renames, candidate)
+  require released.themes.has(theme), draft.catalog.themes.has(theme)
   require every line in renames { line.from != theme and line.to != theme }
 
-  claim draft.former_name(theme) == theme
+  claim draft.origin(theme) == theme
   claim identical(candidate.compare(theme).present.before.values, aliases.resolve(released, theme))
   claim identical(candidate.compare(theme).baseline.values, aliases.resolve(released, theme))
 

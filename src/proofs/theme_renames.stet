@@ -1,4 +1,4 @@
-part of usage
+part of theme_renames
 
 proof fn keeps_definition(
   before: Catalog,

@@ -3,6 +3,10 @@ import server/access_test { Customer }
 import server/request_search
 import server/scenarios
 import server/test_db
+import ./edit_lines {
+  add_theme, add_token, remove_theme, remove_token, rename_theme, rename_token, set_parent,
+  set_value, unset_value,
+}
 import ./samples { card, marketplace }
 import ./scenes {
   accepting, add_person, admin, propose, publish, test_keys, try_releasing, with_server,
@@ -11,16 +15,14 @@ import ./scenes {
 with scenarios
 with Keys, KeyChecks = test_keys()
 
-const other_edits: Str = `
-  {"op":"rename_token","token":"black","to":"ink"}
-  {"op":"unset_value","token":"ink","theme":"natal"}
-  {"op":"remove_token","token":"ink"}
-  {"op":"set_parent","theme":"natal","parent":"base"}
-  {"op":"remove_theme","theme":"dark"}
-  {"op":"add_theme","theme":"junina"}
-  {"op":"rename_theme","theme":"junina","to":"arraia"}
-  {"op":"add_token","token":"corn","kind":"color","value":"#fc0"}
-  `
+const other_edits: Text = rename_token("black", "ink")
+  + unset_value("ink", theme: "natal")
+  + remove_token("ink")
+  + set_parent("natal", parent: "base")
+  + remove_theme("dark")
+  + add_theme("junina")
+  + rename_theme("junina", "arraia")
+  + add_token("corn", "color", "#fc0")
 
 fn with_release(scene: fn()) {
   with_server(() => {
@@ -40,7 +42,7 @@ fn set_up_team(name: Str) -> Customer {
       .status()
     == 204
 
-  wider = `{"op":"set_value","token":"gap","value":"20px"}`
+  wider = set_value("gap", "20px")
   over = maintainer.get("/report").int_at("over")
   expect try_releasing(maintainer, propose(designer, wider), over).status() == 201
   review = accepting("[]", over + 1)

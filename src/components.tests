@@ -1,5 +1,6 @@
 import keys
 import server/scenarios
+import ./edit_lines { add_token, rename_token, set_value }
 import ./samples { card, gray_text, marketplace, strict_card }
 import ./scenes { add_person, admin, publish, test_keys, with_release, with_server }
 
@@ -28,13 +29,7 @@ test "only its owner or a maintainer changes a component" {
 test "a component that names no themes needs tokens that work in every theme" {
   with_server(() => {
     publish(marketplace, over: 0)
-    publish(
-      `
-        {"op":"add_token","token":"holly","kind":"color"}
-        {"op":"set_value","token":"holly","theme":"natal","value":"#080"}
-        `,
-      over: 1,
-    )
+    publish(add_token("holly", "color") + set_value("holly", "#080", theme: "natal"), over: 1)
 
     for (body, field) in [
       (`{"name":"A","pairs":[{"text":"ink","background":"white"}]}`, "pairs[0].text"),
@@ -52,13 +47,7 @@ test "a component follows a rename, even when the old name is used again" {
   with_server(() => {
     publish(marketplace, over: 0)
     id = admin().post("/components", card).int_at("id")
-    publish(
-      `
-        {"op":"rename_token","token":"text","to":"ink"}
-        {"op":"add_token","token":"text","kind":"size","value":"1rem"}
-        `,
-      over: 1,
-    )
+    publish(rename_token("text", "ink") + add_token("text", "size", "1rem"), over: 1)
     expect admin().get("/components/{id}").json_at("pairs")
       == `[{"text":"ink","background":"surface"}]`
   })

@@ -1,4 +1,5 @@
 import ./aliases
+import ./edit_lines { add_token, remove_theme, remove_token, rename_token, set_parent, unset_value }
 import ./samples { edited, sample }
 
 fn value_of(draft: Catalog, token: Name, theme: Name) -> Text? {
@@ -18,18 +19,15 @@ test "an alias may come before its target" {
 }
 
 test "a theme is moved, emptied and removed" {
-  moved = edited(sample(), `{"op":"set_parent","theme":"natal","parent":"base"}`)
+  moved = edited(sample(), set_parent("natal", parent: "base"))
   expect value_of(moved, "text", "natal") == "#003300"
-  emptied = edited(moved, `{"op":"unset_value","token":"black","theme":"natal"}`)
+  emptied = edited(moved, unset_value("black", theme: "natal"))
   expect value_of(emptied, "text", "natal") == "#000000"
-  expect edited(emptied, `{"op":"remove_theme","theme":"dark"}`).themes.size == 2
+  expect edited(emptied, remove_theme("dark")).themes.size == 2
 }
 
 test "aliases follow a rename, even when the old name is used again" {
-  draft = edited(sample(), `
-    {"op":"rename_token","token":"black","to":"ink"}
-    {"op":"add_token","token":"black","kind":"color","value":"#111"}
-    `)
+  draft = edited(sample(), rename_token("black", "ink") + add_token("black", "color", "#111"))
 
   expect value_of(draft, "text", base) == "#000000"
   expect value_of(draft, "surface", "natal") == "#003300"
@@ -37,9 +35,6 @@ test "aliases follow a rename, even when the old name is used again" {
 }
 
 test "a refused edit is pointed out" {
-  twice = `
-    {"op":"remove_token","token":"gap"}
-    {"op":"remove_token","token":"gap"}
-    `
+  twice = remove_token("gap") + remove_token("gap")
   expect edited(sample(), twice) fails RefusedEdit { index: 1, refusal: :unknown_token }
 }

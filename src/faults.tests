@@ -1,4 +1,5 @@
 import ./catalog { base }
+import ./edit_lines { add_token, remove_theme, remove_token, set_parent, set_value }
 import ./samples { drafted, edited, sample }
 
 fn Catalog.id(self, name: Name) -> TokenId { @ids.get(name) else panic("the test named it") }
@@ -13,7 +14,7 @@ test "a sound catalog is approved" {
 }
 
 test "a loop that only two layers make together is found" {
-  draft = edited(sample(), `{"op":"set_value","token":"white","theme":"natal","value":"{text}"}`)
+  draft = edited(sample(), set_value("white", `{text}`, theme: "natal"))
   expect faults_of(draft, "dark").is_empty()
   expect faults_of(draft, "natal")
     == Set.of([Fault.alias_loop(draft.id("text")), :alias_loop(draft.id("white"))])
@@ -21,7 +22,7 @@ test "a loop that only two layers make together is found" {
 }
 
 test "removing a target breaks each alias to it" {
-  draft = edited(sample(), `{"op":"remove_token","token":"white"}`)
+  draft = edited(sample(), remove_token("white"))
   white = draft.id("white")
   expect faults_of(draft, base) == Set.of([Fault.missing_target(draft.id("surface"), white)])
   expect faults_of(draft, "natal") == Set.of([Fault.missing_target(draft.id("text"), white)])
@@ -29,24 +30,20 @@ test "removing a target breaks each alias to it" {
 
 test "a color can't be used as a size, directly or through an alias" {
   value = each("#fff", `{text}`)
-  draft =
-    edited(sample(), `{"op":"set_value","token":"gap","theme":"natal","value":"` + value + `"}`)
+  draft = edited(sample(), set_value("gap", value, theme: "natal"))
   expect faults_of(draft, "natal")
     == Set.of([Fault.wrong_kind(Need { token: draft.id("gap"), kind: :size })])
 }
 
 test "themes can't inherit in a circle, or from one that's gone" {
-  circle = edited(sample(), `{"op":"set_parent","theme":"dark","parent":"natal"}`)
+  circle = edited(sample(), set_parent("dark", parent: "natal"))
   expect faults_of(circle, "natal").has(:theme_loop)
-  orphaned = edited(sample(), `{"op":"remove_theme","theme":"dark"}`)
+  orphaned = edited(sample(), remove_theme("dark"))
   expect faults_of(orphaned, "natal") == Set.of([Fault.missing_parent("dark")])
 }
 
 test "a token may be in one theme alone, unless something needs it" {
-  draft = edited(sample(), `
-    {"op":"add_token","token":"holly","kind":"color"}
-    {"op":"set_value","token":"holly","theme":"natal","value":"#080"}
-    `)
+  draft = edited(sample(), add_token("holly", "color") + set_value("holly", "#080", theme: "natal"))
 
   holly = draft.id("holly")
   expect approve(Draft(draft), Needs {}) is not none
@@ -55,19 +52,16 @@ test "a token may be in one theme alone, unless something needs it" {
 }
 
 test "a need holds in the theme that's named and below it, and that theme has to stay" {
-  released = edited(sample(), `
-    {"op":"add_token","token":"glow","kind":"color"}
-    {"op":"set_value","token":"glow","theme":"dark","value":"#0ff"}
-    `)
+  released = edited(sample(), add_token("glow", "color") + set_value("glow", "#0ff", theme: "dark"))
 
   var needs = Needs {}
   needs.add(Set.of<Name>(["dark"]), Set.of([Need { token: released.id("glow"), kind: :color }]))
   expect needs.in_theme(Draft(released), base).is_empty()
     and needs.in_theme(Draft(released), "natal").size == 1
   expect approve(Draft(released), needs) is not none
-  expect approve(drafted(released, `{"op":"remove_token","token":"glow"}`), needs) is none
+  expect approve(drafted(released, remove_token("glow")), needs) is none
 
-  moved = edited(released, `{"op":"set_parent","theme":"natal"}`)
+  moved = edited(released, set_parent("natal"))
   expect approve(Draft(moved), needs) is not none
-  expect approve(drafted(moved, `{"op":"remove_theme","theme":"dark"}`), needs) is none
+  expect approve(drafted(moved, remove_theme("dark")), needs) is none
 }

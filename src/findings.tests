@@ -1,5 +1,6 @@
 import ./catalog { Name, base }
 import ./drafts { Draft }
+import ./edit_lines { add_theme, add_token, remove_token, rename_token, set_value }
 import ./samples { edited, sample }
 
 fn named(draft: Catalog, tokens: Set<TokenId>) -> Text {
@@ -13,16 +14,16 @@ fn changed_in(theme: Name, lines: Str) -> Text {
 }
 
 test "a change reaches through aliases, as far as a theme that overrides it" {
-  softer = `{"op":"set_value","token":"black","value":"#222"}`
+  softer = set_value("black", "#222")
   expect changed_in(base, softer) == "black text"
   expect changed_in("dark", softer) == "black surface"
   expect changed_in("natal", softer) == ""
 }
 
 test "another way to the same value is no change, and losing a value is one" {
-  expect changed_in(base, `{"op":"set_value","token":"text","value":"#000000FF"}`) == ""
-  expect changed_in(base, `{"op":"rename_token","token":"black","to":"ink"}`) == ""
-  expect changed_in(base, `{"op":"remove_token","token":"black"}`) == "black text"
+  expect changed_in(base, set_value("text", "#000000FF")) == ""
+  expect changed_in(base, rename_token("black", "ink")) == ""
+  expect changed_in(base, remove_token("black")) == "black text"
 }
 
 test "a pair is measured in the theme's own colors" {
@@ -51,18 +52,19 @@ test "a component's need is a use, and so is a used token's alias in any theme" 
   expect named(draft, unused(draft, Set())) == "black gap surface text white"
   needs = Set.of([Need { token: draft.reserve("black"), kind: :color }])
   expect named(draft, unused(draft, needs)) == "gap surface text white"
-  draft = edited(draft, `{"op":"set_value","token":"black","theme":"natal","value":"{text}"}`)
+  draft = edited(draft, set_value("black", `{text}`, theme: "natal"))
   expect named(draft, unused(draft, needs)) == "gap surface"
 }
 
 test "tokens that point to each other in different themes are unused, until one is needed" {
-  draft = edited(Catalog.new(), `
-    {"op":"add_theme","theme":"dark"}
-    {"op":"add_token","token":"sun","kind":"color","value":"#fc0"}
-    {"op":"add_token","token":"moon","kind":"color","value":"{sun}"}
-    {"op":"set_value","token":"moon","theme":"dark","value":"#ccc"}
-    {"op":"set_value","token":"sun","theme":"dark","value":"{moon}"}
-    `)
+  draft = edited(
+    Catalog.new(),
+    add_theme("dark")
+      + add_token("sun", "color", "#fc0")
+      + add_token("moon", "color", `{sun}`)
+      + set_value("moon", "#ccc", theme: "dark")
+      + set_value("sun", `{moon}`, theme: "dark"),
+  )
 
   expect faults.approve(Draft(draft), faults.Needs {}) is not none
   expect named(draft, unused(draft, Set())) == "moon sun"

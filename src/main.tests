@@ -36,7 +36,7 @@ fn History.draft(self, proposed: [Step], reply: Reply) -> Draft? {
 }
 
 fn History.propose(edit self, proposed: [Step]) {
-  reply = try_proposing(admin(), proposed.map(step => step.as_json()).join("\n"))
+  reply = try_proposing(admin(), proposed.map(step => step.as_json()).join(""))
   if @draft(proposed, reply) is none { return }
   @open.push(Proposed { id: reply.int_at("id"), steps: proposed })
 }

@@ -1,10 +1,10 @@
 // A hero, a caption and a tinted chip, in base and dark.
-import json
 import keys
 import server/db { Schema }
 import server/scenarios { Reply, anonymous }
 import server/test_db
 import ./database
+import ./edit_lines { add_theme, add_token, remove_token, rename_token, set_parent, set_value }
 import ./main
 import ./samples { gray_text, strict_card }
 import ./scenes {
@@ -15,15 +15,13 @@ import ./scenes {
 with scenarios
 with Keys, KeyChecks = test_keys()
 
-const brand: Str = `
-  {"op":"add_token","token":"white","kind":"color","value":"#fff"}
-  {"op":"add_token","token":"page","kind":"color","value":"#fff"}
-  {"op":"add_token","token":"blue","kind":"color","value":"#3483fa"}
-  {"op":"add_token","token":"gray","kind":"color","value":"#767676"}
-  {"op":"add_token","token":"tint","kind":"color","value":"#3483fa1a"}
-  {"op":"add_theme","theme":"dark"}
-  {"op":"set_value","token":"page","theme":"dark","value":"#1a1a1a"}
-  `
+const brand: Text = add_token("white", "color", "#fff")
+  + add_token("page", "color", "#fff")
+  + add_token("blue", "color", "#3483fa")
+  + add_token("gray", "color", "#767676")
+  + add_token("tint", "color", "#3483fa1a")
+  + add_theme("dark")
+  + set_value("page", "#1a1a1a", theme: "dark")
 
 const hero: Str = `{"name":"Hero","pairs":[{"text":"white","background":"blue","minimum":3}]}`
 
@@ -33,7 +31,7 @@ const caption: Str =
 const chip: Str =
   `{"name":"Chip","pairs":[{"text":"blue","background":"tint","surface":"page","minimum":3}]}`
 
-const paler: Str = `{"op":"set_value","token":"blue","value":"#4a90fa"}`
+const paler: Text = set_value("blue", "#4a90fa")
 
 // They get the ids 1, 2 and 3.
 fn with_three(scene: fn()) {
@@ -84,14 +82,14 @@ test "a component lists its surface like any other color" {
 
     expect admin().delete("/components/2").status() == 204
     expect admin().get("/report").json_at("unused") == `["gray"]`
-    shown = report_on(`{"op":"remove_token","token":"page"}`)
+    shown = report_on(remove_token("page"))
     expect shown.json_at("faults.items")
       == `[{"theme":"base","problem":"missing_target","token":"page","target":"page"},{"theme":"dark","problem":"missing_target","token":"page","target":"page"}]`
     expect shown.json_at("components")
       == `[{"id":3,"name":"Chip","changed_in":["base","dark"],"unreadable_in":[],"broken_in":["base","dark"]}]`
     expect try_releasing(admin(), 2, over: 1).text_at("code") == "has_faults"
 
-    publish(`{"op":"rename_token","token":"page","to":"paper"}`, over: 1)
+    publish(rename_token("page", "paper"), over: 1)
     expect admin().get("/components/3").text_at("pairs.0.surface") == "paper"
   })
 }
@@ -150,14 +148,14 @@ test "a pair that was stored before minimums has neither field" {
       expect admin().get("/components/1").json_at("pairs")
         == `[{"text":"white","background":"blue"}]`
       expect admin().get("/report").int_at("low_contrast.total") == 2
-      publish(`{"op":"set_value","token":"blue","value":"#fff"}`, over: 1)
+      publish(set_value("blue", "#fff"), over: 1)
     },
   )
 }
 
 // ## New themes
 
-const natal: Str = `{"op":"add_theme","theme":"natal","parent":"dark"}`
+const natal: Text = add_theme("natal", parent: "dark")
 
 test "a new theme isn't blamed for its parent's low pairs" {
   with_three(() => {
@@ -176,11 +174,11 @@ test "a new theme isn't blamed for its parent's low pairs" {
 
 test "a new theme's pairs are compared with its nearest released ancestor, as that was released" {
   with_three(() => {
-    shown = report_on(`
-      {"op":"add_theme","theme":"natal","parent":"dark"}
-      {"op":"add_theme","theme":"noite","parent":"natal"}
-      {"op":"set_value","token":"page","theme":"dark","value":"#333"}
-      `)
+    shown = report_on(
+      add_theme("natal", parent: "dark")
+        + add_theme("noite", parent: "natal")
+        + set_value("page", "#333", theme: "dark")
+    )
 
     expect outline(shown, "low_contrast")
       == ["dark", "natal", "noite"].map(theme => "{theme} Caption 2.78 3.83 true")
@@ -189,10 +187,10 @@ test "a new theme's pairs are compared with its nearest released ancestor, as th
 
 test "a new theme's pair has no before if its component didn't appear in the ancestor" {
   with_three(() => {
-    publish(`{"op":"add_theme","theme":"night"}`, over: 1)
+    publish(add_theme("night"), over: 1)
     seasonal = caption.replace("]}", `],"themes":["night"]}`)
     expect admin().put("/components/2", seasonal).status() == 204
-    shown = report_on(natal + "\n" + `{"op":"set_parent","theme":"dark","parent":"night"}`)
+    shown = report_on(natal + set_parent("dark", parent: "night"))
     expect outline(shown, "low_contrast")
       == ["dark Caption 3.83 null true", "natal Caption 3.83 null true"]
   })
@@ -201,15 +199,6 @@ test "a new theme's pair has no before if its component didn't appear in the anc
 // ## Regressions
 
 const paler_chip: Str = `{"theme":"base","component":"Chip","text":"blue","background":"tint","surface":"page","minimum":3.00,"ratio":2.79,"ratio_before":3.22,"is_worse":true}`
-
-fn set(token: Str, theme: Str, value: Str) -> Text {
-  json.object()
-    .put("op", "set_value")
-    .put("token", token)
-    .put("theme", theme)
-    .put("value", value)
-    .finish()
-}
 
 test "a pair that falls below its minimum is a regression, at any threshold" {
   with_three(() => {
@@ -228,10 +217,10 @@ test "a pair that falls below its minimum is a regression, at any threshold" {
 
 test "a pair that's already low is a regression only if it gets worse" {
   with_three(() => {
-    darker = report_on(set("gray", "dark", "#707070"))
+    darker = report_on(set_value("gray", "#707070", theme: "dark"))
     expect outline(darker, "regressions") == ["dark Caption 3.51 3.83 true"]
 
-    lighter = report_on(set("gray", "dark", "#7a7a7a"))
+    lighter = report_on(set_value("gray", "#7a7a7a", theme: "dark"))
     expect outline(lighter, "low_contrast") == ["dark Caption 4.05 3.83 false"]
     expect lighter.json_at("is_releasable") == "true"
     expect try_releasing(admin(), 3, over: 1).status() == 201
@@ -242,14 +231,15 @@ test "a pair that ends just at its minimum is no regression" {
   with_three(() => {
     for (minimum, count) in [("3.51", 0), ("3.52", 1)] {
       expect admin().put("/components/2", caption.replace("4.5", minimum)).status() == 204
-      expect report_on(set("gray", "dark", "#707070")).int_at("regressions.total") == count
+      expect report_on(set_value("gray", "#707070", theme: "dark")).int_at("regressions.total")
+        == count
     }
   })
 }
 
 test "a new theme's own colors can be a regression" {
   with_three(() => {
-    shown = report_on("{natal}\n{set("page", "natal", "#333")}")
+    shown = report_on(natal + set_value("page", "#333", theme: "natal"))
     expect outline(shown, "regressions") == ["natal Caption 2.78 3.83 true"]
   })
 }
@@ -257,31 +247,30 @@ test "a new theme's own colors can be a regression" {
 test "a pair that can no longer be measured is a regression" {
   with_three(() => {
     expect admin().delete("/components/2").status() == 204
-    shown = report_on(set("page", "base", "#ffffff80"))
+    shown = report_on(set_value("page", "#ffffff80"))
     expect outline(shown, "regressions") == ["base Chip null 3.22 true"]
   })
 }
 
 test "ratios are compared after they're rounded down" {
   with_release(gray_text, [strict_card], () => {
-    unseen = report_on(set("text", "base", "#777778"))  // The ratio falls from 4.478 to 4.473.
+    unseen = report_on(set_value("text", "#777778"))  // The ratio falls from 4.478 to 4.473.
     expect unseen.json_at("is_releasable") == "true"
     expect outline(unseen, "low_contrast") == ["base Card 4.47 4.47 false"]
     expect unseen.json_at("components")
       == `[{"id":1,"name":"Card","changed_in":["base"],"unreadable_in":[],"broken_in":[]}]`
 
-    seen = report_on(set("text", "base", "#777779"))
+    seen = report_on(set_value("text", "#777779"))
     expect outline(seen, "regressions") == ["base Card 4.46 4.47 true"]
   })
 }
 
 test "a pair that couldn't be measured is a regression if it changes and doesn't reach its minimum" {
   with_release(gray_text.replace("#fff", "#ffffff80"), [strict_card], () => {
-    opaque = set("page", "base", "#fff")
+    opaque = set_value("page", "#fff")
     expect outline(report_on(opaque), "regressions") == ["base Card 4.47 null true"]
-    expect report_on(opaque + "\n" + set("text", "base", "#767676")).json_at("is_releasable")
-      == "true"
-    expect outline(report_on(set("text", "base", "#000")), "regressions")
+    expect report_on(opaque + set_value("text", "#767676")).json_at("is_releasable") == "true"
+    expect outline(report_on(set_value("text", "#000")), "regressions")
       == ["base Card null null true"]
   })
 }
@@ -314,7 +303,7 @@ test "a regression stops a release, until that very line is accepted with a reas
 
 test "a line that differs in any field accepts nothing, and is ignored" {
   with_three(() => {
-    shown = report_on(set("gray", "dark", "#707070"))
+    shown = report_on(set_value("gray", "#707070", theme: "dark"))
     line = shown.json_at("regressions.items.0")
     others = [
       (`"dark"`, `"base"`),
@@ -341,7 +330,7 @@ test "a line that differs in any field accepts nothing, and is ignored" {
 
 test "a stale review and faults come first, and can't be accepted" {
   with_three(() => {
-    shown = report_on(paler + "\n" + `{"op":"remove_token","token":"gray"}`)
+    shown = report_on(paler + remove_token("gray"))
     expect shown.json_at("regressions.items") == "[{paler_chip}]"
     expect is_refused(try_releasing(admin(), 2, over: 0), "stale_review")
     expect is_refused(try_releasing(admin(), 2, over: 1), "has_faults")
@@ -354,7 +343,7 @@ test "a stale review and faults come first, and can't be accepted" {
 test "a release is judged by the components as they are at that moment" {
   with_three(() => {
     expect admin().delete("/components/2").status() == 204
-    expect report_on(set("gray", "base", "#999")).json_at("is_releasable") == "true"
+    expect report_on(set_value("gray", "#999")).json_at("is_releasable") == "true"
     id = admin().post("/components", caption).int_at("id")
     expect is_refused(try_releasing(admin(), 2, over: 1))
     expect outline(admin().get("/proposals/2/report"), "regressions")
@@ -369,7 +358,7 @@ test "accepting doesn't carry over" {
   with_three(() => {
     expect release(propose(admin(), paler), accepting("[{paler_chip}]", over: 1)).status() == 201
     publish(natal, over: 2)
-    again = report_on(set("blue", "base", "#4b91fa"))
+    again = report_on(set_value("blue", "#4b91fa"))
     expect outline(again, "regressions") == ["base Chip 2.76 2.79 true"]
     expect is_refused(release(4, accepting("[{paler_chip}]", over: 3)))
   })
@@ -394,7 +383,7 @@ test "a release records who accepted what, and later changes leave that alone" {
 
     // With nothing to accept, the lines and the reason aren't kept.
     expect admin().delete("/components/3").status() == 204
-    rename = propose(admin(), `{"op":"rename_token","token":"blue","to":"azul"}`)
+    rename = propose(admin(), rename_token("blue", "azul"))
     expect release(rename, accepting(lines, over: 2)).status() == 201
     expect exceptions_of("2") == record and exceptions_of("latest") == no_exceptions(3)
 

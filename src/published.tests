@@ -1,6 +1,7 @@
 import keys
 import server/scenarios { anonymous, kill, start }
 import server/test_db
+import ./edit_lines { remove_token, rename_token }
 import ./samples { marketplace }
 import ./scenes { add_person, admin, publish, test_keys, with_server }
 
@@ -32,7 +33,7 @@ test "each theme gets its own values" {
 test "a rename shows in the aliases, and changes no value" {
   with_server(() => {
     publish(marketplace, over: 0)
-    publish(`{"op":"rename_token","token":"black","to":"dark-ink"}`, over: 1)
+    publish(rename_token("black", "dark-ink"), over: 1)
     expect values_in("2", "natal") == values_in("1", "natal").replace("black", "dark-ink")
 
     shown = admin().get("/releases/latest")
@@ -46,7 +47,7 @@ test "a release stays as it was, through later ones and a restart" {
   with_server(() => {
     publish(marketplace, over: 0)
     first = admin().get("/releases/1").body
-    publish(`{"op":"remove_token","token":"gap"}`, over: 1)
+    publish(remove_token("gap"), over: 1)
     kill()
     start([])
     expect admin().get("/releases/1").body == first

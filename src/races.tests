@@ -4,6 +4,7 @@ import keys
 import tasks
 import server/scenarios { Call, Reply, TestClient, set_peer, wait }
 import server/test_db
+import ./edit_lines { remove_theme, remove_token, rename_theme, rename_token, set_value }
 import ./samples { card, marketplace }
 import ./scenes { add_person, admin, propose, publish, test_keys, with_key, with_server }
 
@@ -103,7 +104,7 @@ fn send_both(first: Call, second: Call, lead: Int) -> List<Reply> {
 
 // ## The races
 
-const wider: Str = `{"op":"set_value","token":"gap","value":"20px"}`
+const wider: Text = set_value("gap", "20px")
 
 fn release_call(maintainer: TestClient, id: Int) -> Call {
   maintainer.new_request("POST", "/proposals/{id}/release", `{"over":1}`)
@@ -153,7 +154,7 @@ fn report_names_its_version(send: Send) {
 fn removed_or_registered(send: Send, method: Str, path: Str, accepted: Int) {
   bia = add_person("bia", :component_owner)
   expect bia.post("/components", `{"name":"Tile"}`).int_at("id") == 1
-  id = propose(admin(), `{"op":"remove_token","token":"gap"}`)
+  id = propose(admin(), remove_token("gap"))
   replies = send(release_call(admin(), id), bia.new_request(method, path, card))
   expect (replies[0].status() == 201 and is_refused(replies[1], "unusable_token"))
     or (is_refused(replies[0], "has_faults") and replies[1].status() == accepted)
@@ -161,7 +162,7 @@ fn removed_or_registered(send: Send, method: Str, path: Str, accepted: Int) {
 }
 
 fn theme_removed_or_named(send: Send) {
-  id = propose(admin(), `{"op":"remove_theme","theme":"natal"}`)
+  id = propose(admin(), remove_theme("natal"))
   register = admin().new_request("POST", "/components", `{"name":"Bell","themes":["natal"]}`)
   replies = send(release_call(admin(), id), register)
   expect (replies[0].status() == 201 and is_refused(replies[1], "unknown_theme"))
@@ -172,7 +173,7 @@ fn theme_removed_or_named(send: Send) {
 // Nothing is left with the old name, and the release undoes no owner's change.
 fn followed_or_refused(send: Send, method: Str, path: Str, id: Int) {
   expect admin().post("/components", `{"name":"Tile","themes":["natal"]}`).int_at("id") == 1
-  renaming = propose(admin(), `{"op":"rename_theme","theme":"natal","to":"festas"}`)
+  renaming = propose(admin(), rename_theme("natal", "festas"))
   bell = `{"name":"Bell","sizes":["gap"],"themes":["natal"]}`
   replies = send(release_call(admin(), renaming), admin().new_request(method, path, bell))
   expect replies[0].status() == 201
@@ -184,7 +185,7 @@ fn followed_or_refused(send: Send, method: Str, path: Str, id: Int) {
 
 fn released_and_removed(send: Send) {
   expect admin().post("/components", `{"name":"Tile","themes":["natal"]}`).int_at("id") == 1
-  renaming = propose(admin(), `{"op":"rename_theme","theme":"natal","to":"festas"}`)
+  renaming = propose(admin(), rename_theme("natal", "festas"))
   replies =
     send(release_call(admin(), renaming), admin().new_request("DELETE", "/components/1", ""))
   expect replies[0].status() == 201 and replies[1].status() == 204
@@ -193,10 +194,7 @@ fn released_and_removed(send: Send) {
 
 // The rename shows which came first, since the component asks for the old name.
 fn harmed_or_protected(send: Send) {
-  id = propose(admin(), `
-    {"op":"set_value","token":"text","value":"{surface}"}
-    {"op":"rename_token","token":"gap","to":"space"}
-    `)
+  id = propose(admin(), set_value("text", `{surface}`) + rename_token("gap", "space"))
 
   held = card.replace(`"surface"}`, `"surface","minimum":4.5}`)
   replies = send(release_call(admin(), id), admin().new_request("POST", "/components", held))

@@ -1,6 +1,9 @@
 import keys
 import server/scenarios
 import server/test_db
+import ./edit_lines {
+  add_token, remove_theme, remove_token, rename_token, set_parent, set_value, unset_value,
+}
 import ./samples { card, gray_text, marketplace, strict_card }
 import ./scenes {
   add_person, admin, outline, propose, publish, test_keys, try_proposing, try_releasing,
@@ -10,7 +13,7 @@ import ./scenes {
 with scenarios
 with Keys, KeyChecks = test_keys()
 
-const wider: Str = `{"op":"set_value","token":"gap","value":"20px"}`
+const wider: Text = set_value("gap", "20px")
 
 fn release_count() -> Int { test_db.rows("select version from release").size }
 
@@ -35,12 +38,12 @@ test "a fault in any theme refuses the release" {
   with_server(() => {
     publish(marketplace, over: 0)
     for faulty in [
-      `{"op":"set_value","token":"white","theme":"natal","value":"{text}"}`,
-      `{"op":"set_value","token":"white","theme":"natal","value":"{snow}"}`,
-      `{"op":"set_value","token":"gap","theme":"natal","value":"{text}"}`,
-      `{"op":"set_value","token":"text","theme":"natal","value":"2px"}`,
-      `{"op":"set_parent","theme":"dark","parent":"natal"}`,
-      `{"op":"remove_theme","theme":"dark"}`,
+      set_value("white", `{text}`, theme: "natal"),
+      set_value("white", `{snow}`, theme: "natal"),
+      set_value("gap", `{text}`, theme: "natal"),
+      set_value("text", "2px", theme: "natal"),
+      set_parent("dark", parent: "natal"),
+      remove_theme("dark"),
     ] {
       refused = try_releasing(admin(), propose(admin(), faulty), over: 1)
       expect refused.status() == 409 and refused.text_at("code") == "has_faults"
@@ -53,8 +56,8 @@ test "a fault in any theme refuses the release" {
 test "two proposals that are each sound can't be released into a loop" {
   with_server(() => {
     publish(marketplace, over: 0)
-    first = propose(admin(), `{"op":"set_value","token":"black","value":"{white}"}`)
-    second = propose(admin(), `{"op":"set_value","token":"white","value":"{black}"}`)
+    first = propose(admin(), set_value("black", `{white}`))
+    second = propose(admin(), set_value("white", `{black}`))
     expect try_releasing(admin(), first, over: 1).status() == 201
     expect try_releasing(admin(), second, over: 1).text_at("code") == "stale_review"
     expect try_releasing(admin(), second, over: 2).text_at("code") == "has_faults"
@@ -79,7 +82,7 @@ test "an edit has to fit the latest release, when it's proposed and when it's re
 
     publish(marketplace, over: 0)
     id = propose(admin(), wider)
-    publish(`{"op":"rename_token","token":"gap","to":"space"}`, over: 1)
+    publish(rename_token("gap", "space"), over: 1)
     expect try_releasing(admin(), id, over: 2).text_at("code") == "edit_refused"
   })
 }
@@ -87,9 +90,9 @@ test "an edit has to fit the latest release, when it's proposed and when it's re
 test "a removed token's name is free once that's released" {
   with_server(() => {
     publish(marketplace, over: 0)
-    remove = `{"op":"remove_token","token":"gap"}`
-    rename = `{"op":"rename_token","token":"black","to":"gap"}`
-    expect try_proposing(admin(), "{remove}\n{rename}").text_at("field") == "edits[1]"
+    remove = remove_token("gap")
+    rename = rename_token("black", "gap")
+    expect try_proposing(admin(), remove + rename).text_at("field") == "edits[1]"
     publish(remove, over: 1)
     publish(rename, over: 2)
   })
@@ -109,12 +112,9 @@ test "a release can't take a token away from a component, or change its kind" {
     publish(marketplace, over: 0)
     component = admin().post("/components", card).int_at("id")
     ids = [
-      `{"op":"remove_token","token":"gap"}`,
-      `{"op":"unset_value","token":"surface"}`,
-      `
-        {"op":"remove_token","token":"gap"}
-        {"op":"add_token","token":"gap","kind":"color","value":"#fff"}
-        `,
+      remove_token("gap"),
+      unset_value("surface"),
+      remove_token("gap") + add_token("gap", "color", "#fff"),
     ].map(lines => propose(admin(), lines))
 
     for id in ids {
@@ -129,7 +129,7 @@ test "a release can't take a token away from a component, or change its kind" {
 test "a pair without a minimum doesn't hold a release back, even if it's registered after the review" {
   with_server(() => {
     publish(marketplace, over: 0)
-    id = propose(admin(), `{"op":"set_value","token":"text","value":"{surface}"}`)
+    id = propose(admin(), set_value("text", `{surface}`))
     expect admin().get("/proposals/{id}/report").int_at("low_contrast.total") == 0
     expect admin().post("/components", card).status() == 201
     expect try_releasing(admin(), id, over: 1).status() == 201

@@ -1,5 +1,8 @@
 import keys
 import server/scenarios { Reply, anonymous }
+import ./edit_lines {
+  add_theme, add_token, remove_theme, remove_token, rename_token, set_parent, set_value,
+}
 import ./samples { card, gray_text, marketplace, pale_text, strict_card }
 import ./scenes {
   add_person, admin, outline, propose, publish, test_keys, with_release, with_server,
@@ -22,7 +25,7 @@ fn report_on(lines: Str, query: Str = "") -> Reply {
 
 test "a report has each value that changes, in each theme" {
   with_card(() => {
-    softer = `{"op":"set_value","token":"black","value":"#222"}`
+    softer = set_value("black", "#222")
     shown = report_on(softer)
     expect shown.int_at("over") == 1 and shown.json_at("is_releasable") == "true"
     expect shown.int_at("changes.total") == 4 and shown.int_at("changes.items.size") == 4
@@ -37,11 +40,11 @@ test "a report has each value that changes, in each theme" {
 
 test "a rename is reported, and changes nothing" {
   with_card(() => {
-    shown = report_on(`
-      {"op":"rename_token","token":"black","to":"spare"}
-      {"op":"rename_token","token":"white","to":"black"}
-      {"op":"rename_token","token":"spare","to":"white"}
-      `)
+    shown = report_on(
+      rename_token("black", "spare")
+        + rename_token("white", "black")
+        + rename_token("spare", "white")
+    )
 
     expect shown.json_at("renames")
       == `[{"from":"black","to":"white"},{"from":"white","to":"black"}]`
@@ -51,10 +54,10 @@ test "a rename is reported, and changes nothing" {
 
 test "a theme that's added or removed has no values on one side" {
   with_card(() => {
-    added = report_on(`{"op":"add_theme","theme":"junina"}`)
+    added = report_on(add_theme("junina"))
     expect added.json_at("changes.items.1")
       == `{"theme":"junina","token":"gap","before":null,"after":"16px"}`
-    removed = report_on(`{"op":"remove_theme","theme":"natal"}`)
+    removed = report_on(remove_theme("natal"))
     expect removed.json_at("changes.items.1")
       == `{"theme":"natal","token":"gap","before":"16px","after":null}`
     expect removed.json_at("is_releasable") == "true"
@@ -65,29 +68,23 @@ test "a report names each fault" {
   with_card(() => {
     for (lines, first) in [
       (
-        `{"op":"set_value","token":"gap","theme":"natal","value":"{gap}"}`,
+        set_value("gap", `{gap}`, theme: "natal"),
         `{"theme":"natal","problem":"alias_loop","token":"gap"}`,
       ),
       (
-        `{"op":"set_value","token":"gap","value":"{gpa}"}`,
+        set_value("gap", `{gpa}`),
         `{"theme":"base","problem":"missing_target","token":"gap","target":"gpa"}`,
       ),
       (
-        `{"op":"remove_token","token":"gap"}`,
+        remove_token("gap"),
         `{"theme":"base","problem":"missing_target","token":"gap","target":"gap"}`,
       ),
       (
-        `{"op":"set_value","token":"gap","theme":"dark","value":"{text}"}`,
+        set_value("gap", `{text}`, theme: "dark"),
         `{"theme":"dark","problem":"wrong_kind","token":"gap","expected":"size"}`,
       ),
-      (
-        `{"op":"set_parent","theme":"natal","parent":"natal"}`,
-        `{"theme":"natal","problem":"theme_loop"}`,
-      ),
-      (
-        `{"op":"remove_theme","theme":"dark"}`,
-        `{"theme":"natal","problem":"missing_parent","target":"dark"}`,
-      ),
+      (set_parent("natal", parent: "natal"), `{"theme":"natal","problem":"theme_loop"}`),
+      (remove_theme("dark"), `{"theme":"natal","problem":"missing_parent","target":"dark"}`),
     ] {
       shown = report_on(lines)
       expect shown.json_at("is_releasable") == "false" and shown.json_at("faults.items.0") == first
@@ -99,8 +96,7 @@ test "anyone with an account sees what nothing uses" {
   with_card(() => {
     ana = add_person("ana", :designer)
     expect ana.get("/report").json_at("unused") == "[]"
-    expect report_on(`{"op":"add_token","token":"spare","kind":"size"}`).json_at("unused")
-      == `["spare"]`
+    expect report_on(add_token("spare", "size")).json_at("unused") == `["spare"]`
     expect admin().delete("/components/1").status() == 204
     expect ana.get("/report").json_at("unused") == `["black","gap","surface","text","white"]`
     expect anonymous().get("/report").status() == 401
@@ -111,7 +107,7 @@ test "anyone with an account sees what nothing uses" {
 test "a report shows the components that an edit changes or makes unreadable" {
   with_card(() => {
     expect admin().post("/components", `{"name":"Rule","colors":["white"]}`).status() == 201
-    paler = `{"op":"set_value","token":"black","theme":"natal","value":"#777"}`
+    paler = set_value("black", "#777", theme: "natal")
     shown = report_on(paler)
     expect shown.json_at("low_contrast.items")
       == `[{"theme":"natal","component":"Card","text":"text","background":"surface","surface":null,"minimum":null,"ratio":4.47,"ratio_before":14.25,"is_worse":true}]`
@@ -122,7 +118,7 @@ test "a report shows the components that an edit changes or makes unreadable" {
     expect lenient.int_at("low_contrast.total") == 0
     expect lenient.json_at("components.0.unreadable_in") == "[]"
 
-    broken = report_on(`{"op":"set_value","token":"gap","theme":"dark","value":"{gap}"}`)
+    broken = report_on(set_value("gap", `{gap}`, theme: "dark"))
     expect broken.json_at("components.0.broken_in") == `["dark","natal"]`
 
     // Low contrast is for the maintainer to weigh.
@@ -132,7 +128,7 @@ test "a report shows the components that an edit changes or makes unreadable" {
 
 test "a pair that was already low is listed, but isn't blamed on the proposal" {
   with_card(() => {
-    shown = report_on(`{"op":"add_token","token":"spare","kind":"size"}`, "threshold=15")
+    shown = report_on(add_token("spare", "size"), "threshold=15")
     expect shown.json_at("low_contrast.items.0.is_worse") == "false"
     expect shown.json_at("components") == "[]"
     expect admin().get("/report?threshold=15").json_at("low_contrast")
@@ -142,7 +138,7 @@ test "a pair that was already low is listed, but isn't blamed on the proposal" {
 
 test "a pair on a translucent background is listed at any threshold" {
   with_card(() => {
-    shown = report_on(`{"op":"set_value","token":"surface","value":"#fff8"}`, "threshold=1")
+    shown = report_on(set_value("surface", "#fff8"), "threshold=1")
     expect shown.int_at("low_contrast.total") == 1
     expect shown.json_at("low_contrast.items.0.ratio") == "null"
   })
@@ -158,7 +154,7 @@ test "a threshold is from 1 to 21" {
 
 test "a limit is from 0 to 10,000, and with 0 a report still counts every line" {
   with_release(gray_text, [strict_card], () => {
-    shown = report_on(`{"op":"set_value","token":"text","value":"#777779"}`, "limit=0")
+    shown = report_on(set_value("text", "#777779"), "limit=0")
     for list in ["changes", "low_contrast", "regressions"] {
       expect shown.json_at(list) == `{"total":1,"items":[]}`
     }
@@ -178,16 +174,7 @@ test "a limit is from 0 to 10,000, and with 0 a report still counts every line" 
 fn with_report_on_removal(lines: Str, scene: fn(Reply)) {
   with_server(() => {
     publish(pale_text, over: 0)
-    scene(
-      report_on(
-        `
-          {"op":"rename_token","token":"accent","to":"highlight"}
-          {"op":"remove_token","token":"highlight"}
-          `
-          + "\n"
-          + lines
-      )
-    )
+    scene(report_on(rename_token("accent", "highlight") + remove_token("highlight") + lines))
   })
 }
 
@@ -203,21 +190,15 @@ test "a removed token isn't in renames, and its changes have its released name" 
 }
 
 test "a token that ends with a removed one's released name is another, and is listed second" {
-  with_report_on_removal(
-    `{"op":"add_token","token":"accent","kind":"color","value":"#080"}`,
-    report => {
-      expect report.json_at("renames") == "[]"
-      expect outline(report, "changes.items")
-        == in_each_theme(["accent #cc0000 null", "accent null #008800"])
-    },
-  )
+  with_report_on_removal(add_token("accent", "color", "#080"), report => {
+    expect report.json_at("renames") == "[]"
+    expect outline(report, "changes.items")
+      == in_each_theme(["accent #cc0000 null", "accent null #008800"])
+  })
 }
 
 test "a released token that takes that name is listed second too" {
-  taking = `
-    {"op":"rename_token","token":"page","to":"accent"}
-    {"op":"set_value","token":"accent","value":"#080"}
-    `
+  taking = rename_token("page", "accent") + set_value("accent", "#080")
 
   with_report_on_removal(taking, report => {
     expect outline(report, "renames") == ["page accent"]
@@ -227,17 +208,14 @@ test "a released token that takes that name is listed second too" {
 }
 
 test "a token that's added again under its new name is still renamed" {
-  with_report_on_removal(
-    `{"op":"add_token","token":"highlight","kind":"color","value":"#080"}`,
-    report => {
-      expect outline(report, "renames") == ["accent highlight"]
-      expect outline(report, "changes.items") == in_each_theme(["highlight #cc0000 #008800"])
-    },
-  )
+  with_report_on_removal(add_token("highlight", "color", "#080"), report => {
+    expect outline(report, "renames") == ["accent highlight"]
+    expect outline(report, "changes.items") == in_each_theme(["highlight #cc0000 #008800"])
+  })
 }
 
 test "a fault has the name that a token was removed by" {
-  with_report_on_removal(`{"op":"set_value","token":"page","value":"{highlight}"}`, report => {
+  with_report_on_removal(set_value("page", `{highlight}`), report => {
     expect outline(report, "faults.items") == in_each_theme(["missing_target page highlight"])
   })
 }

@@ -2,43 +2,38 @@
 import json
 import ./catalog { Catalog }
 import ./drafts { Draft }
+import ./edit_lines { add_theme, add_token, set_value }
 import ./edits { Edit }
 
 // natal inherits from dark, and dark from base.
-pub const marketplace: Str = `
-  {"op":"add_theme","theme":"dark"}
-  {"op":"add_theme","theme":"natal","parent":"dark"}
-  {"op":"add_token","token":"text","kind":"color","value":"{black}"}
-  {"op":"add_token","token":"surface","kind":"color","value":"{white}"}
-  {"op":"add_token","token":"black","kind":"color","value":"#000"}
-  {"op":"add_token","token":"white","kind":"color","value":"#fff"}
-  {"op":"add_token","token":"gap","kind":"size","value":"16px"}
-  {"op":"set_value","token":"text","theme":"dark","value":"{white}"}
-  {"op":"set_value","token":"surface","theme":"dark","value":"{black}"}
-  {"op":"set_value","token":"black","theme":"natal","value":"#030"}
-  `
+pub const marketplace: Text = add_theme("dark")
+  + add_theme("natal", parent: "dark")
+  + add_token("text", "color", `{black}`)
+  + add_token("surface", "color", `{white}`)
+  + add_token("black", "color", "#000")
+  + add_token("white", "color", "#fff")
+  + add_token("gap", "size", "16px")
+  + set_value("text", `{white}`, theme: "dark")
+  + set_value("surface", `{black}`, theme: "dark")
+  + set_value("black", "#030", theme: "natal")
 
 // Text on the page has a ratio of 21.00 in natal, and 2.84 elsewhere.
-pub const pale_text: Str = `
-  {"op":"add_token","token":"text","kind":"color","value":"#999"}
-  {"op":"add_token","token":"page","kind":"color","value":"#fff"}
-  {"op":"add_token","token":"accent","kind":"color","value":"#c00"}
-  {"op":"add_theme","theme":"natal"}
-  {"op":"add_theme","theme":"noite"}
-  {"op":"set_value","token":"text","theme":"natal","value":"#000"}
-  `
+pub const pale_text: Text = add_token("text", "color", "#999")
+  + add_token("page", "color", "#fff")
+  + add_token("accent", "color", "#c00")
+  + add_theme("natal")
+  + add_theme("noite")
+  + set_value("text", "#000", theme: "natal")
 
 // Text on the page has a ratio of 4.47, just short of the card's minimum.
-pub const gray_text: Str = `
-  {"op":"add_token","token":"text","kind":"color","value":"#777777"}
-  {"op":"add_token","token":"page","kind":"color","value":"#fff"}
-  {"op":"add_token","token":"gap","kind":"size","value":"16px"}
-  `
+pub const gray_text: Text = add_token("text", "color", "#777777")
+  + add_token("page", "color", "#fff")
+  + add_token("gap", "size", "16px")
 
 pub const strict_card: Str =
   `{"name":"Card","pairs":[{"text":"text","background":"page","minimum":4.5}]}`
 
-// Tests write one edit on each line.
+// Makes a JSON list of what has an item on each line, as edits do.
 pub fn as_list(lines: Str) -> Text { "[{lines.lines().join(",")}]" }
 
 pub fn drafted(before: Catalog, lines: Str) -> Draft {

@@ -1,20 +1,19 @@
 // A Christmas banner, whose red exists only in natal and in natal's child noite.
 import keys
 import server/scenarios { Reply }
+import ./edit_lines { add_theme, add_token, remove_theme, set_parent, set_value, unset_value }
 import ./scenes { admin, propose, publish, test_keys, try_releasing, with_server }
 
 with scenarios
 with Keys, KeyChecks = test_keys()
 
-const christmas: Str = `
-  {"op":"add_token","token":"white","kind":"color","value":"#fff"}
-  {"op":"add_theme","theme":"dark"}
-  {"op":"add_theme","theme":"natal"}
-  {"op":"add_theme","theme":"noite","parent":"natal"}
-  {"op":"add_token","token":"red","kind":"color"}
-  {"op":"set_value","token":"red","theme":"natal","value":"#cc0000"}
-  {"op":"set_value","token":"red","theme":"noite","value":"#ff0000"}
-  `
+const christmas: Text = add_token("white", "color", "#fff")
+  + add_theme("dark")
+  + add_theme("natal")
+  + add_theme("noite", parent: "natal")
+  + add_token("red", "color")
+  + set_value("red", "#cc0000", theme: "natal")
+  + set_value("red", "#ff0000", theme: "noite")
 
 const plain_banner: Str = `{"name":"Banner","pairs":[{"text":"white","background":"red"}]}`
 
@@ -80,7 +79,7 @@ test "a component names 1 to 32 themes, which read back sorted and once each" {
 
 test "a release can't take a token away where a component appears" {
   with_banner(() => {
-    shown = report_on(`{"op":"unset_value","token":"red","theme":"natal"}`)
+    shown = report_on(unset_value("red", theme: "natal"))
     expect shown.json_at("faults.items")
       == `[{"theme":"natal","problem":"missing_target","token":"red","target":"red"}]`
     expect shown.json_at("components")
@@ -91,10 +90,7 @@ test "a release can't take a token away where a component appears" {
 
 test "a component changes where it starts or stops appearing" {
   with_banner(() => {
-    moves = `
-      {"op":"set_parent","theme":"dark","parent":"natal"}
-      {"op":"set_parent","theme":"noite","parent":"base"}
-      `
+    moves = set_parent("dark", parent: "natal") + set_parent("noite", parent: "base")
 
     shown = report_on(moves, "threshold=7")
     expect shown.json_at("is_releasable") == "true" and shown.int_at("low_contrast.total") == 2
@@ -110,10 +106,7 @@ test "a component changes where it starts or stops appearing" {
 
 test "a theme can't be removed while a component names it" {
   with_banner(() => {
-    shown = report_on(`
-      {"op":"remove_theme","theme":"noite"}
-      {"op":"remove_theme","theme":"natal"}
-      `)
+    shown = report_on(remove_theme("noite") + remove_theme("natal"))
 
     expect shown.json_at("faults")
       == `{"total":1,"items":[{"theme":"natal","problem":"missing_theme"}]}`
@@ -137,11 +130,9 @@ test "a theme can't be removed while a component names it" {
 
 test "a theme that's removed and added again is the same theme" {
   with_banner(() => {
-    shown = report_on(`
-      {"op":"remove_theme","theme":"natal"}
-      {"op":"add_theme","theme":"natal"}
-      {"op":"set_value","token":"red","theme":"natal","value":"#cc0000"}
-      `)
+    shown = report_on(
+      remove_theme("natal") + add_theme("natal") + set_value("red", "#cc0000", theme: "natal")
+    )
 
     expect shown.json_at("is_releasable") == "true" and shown.json_at("components") == "[]"
     expect try_releasing(admin(), 2, over: 1).status() == 201
@@ -153,7 +144,7 @@ test "in a theme that has lost its parent, a component appears only if it names 
     expect admin().post("/components", `{"name":"Rule","colors":["white"]}`).status() == 201
     star = `{"name":"Star","colors":["white"],"themes":["noite"]}`
     expect admin().post("/components", star).status() == 201
-    shown = report_on(`{"op":"remove_theme","theme":"natal"}`)
+    shown = report_on(remove_theme("natal"))
     expect shown.json_at("components.0.changed_in") == `["natal","noite"]`
     expect shown.json_at("components.0.broken_in") == `["natal"]`
     expect shown.json_at("components.1.broken_in") == `["noite"]`
@@ -163,16 +154,16 @@ test "in a theme that has lost its parent, a component appears only if it names 
 
 test "dead tokens don't hide each other, and an alias counts even where no component appears" {
   with_banner(() => {
-    shown = report_on(`
-      {"op":"add_token","token":"old.blue","kind":"color","value":"#00f"}
-      {"op":"add_token","token":"old.link","kind":"color","value":"{old.blue}"}
-      {"op":"add_token","token":"a","kind":"color","value":"#000"}
-      {"op":"add_token","token":"b","kind":"color","value":"{a}"}
-      {"op":"add_token","token":"snow","kind":"color","value":"#eee"}
-      {"op":"set_value","token":"a","theme":"dark","value":"{b}"}
-      {"op":"set_value","token":"b","theme":"dark","value":"#fff"}
-      {"op":"set_value","token":"white","theme":"dark","value":"{snow}"}
-      `)
+    shown = report_on(
+      add_token("old.blue", "color", "#00f")
+        + add_token("old.link", "color", `{old.blue}`)
+        + add_token("a", "color", "#000")
+        + add_token("b", "color", `{a}`)
+        + add_token("snow", "color", "#eee")
+        + set_value("a", `{b}`, theme: "dark")
+        + set_value("b", "#fff", theme: "dark")
+        + set_value("white", `{snow}`, theme: "dark")
+    )
 
     expect shown.json_at("is_releasable") == "true" and shown.json_at("components") == "[]"
     expect shown.json_at("unused") == `["a","b","old.blue","old.link"]`
@@ -190,7 +181,7 @@ test "a component that was stored without themes names base" {
       expect admin().get("/components/1").body
         == `{"id":1,"owner_id":1,"name":"Rule","pairs":[],"colors":["white"],"sizes":[],"themes":["base"]}`
 
-      shown = report_on(`{"op":"set_value","token":"white","value":"#eee"}`)
+      shown = report_on(set_value("white", "#eee"))
       expect shown.json_at("components.0.changed_in") == `["base","dark","natal","noite"]`
       expect shown.json_at("components.1.changed_in") == `["natal","noite"]`
     },

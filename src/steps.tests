@@ -1,6 +1,10 @@
 // The edits and components that the model tests generate. With so few names, they often meet.
 import json { Json }
 import ./contrast { Ratio }
+import ./edit_lines {
+  add_theme, add_token, remove_theme, remove_token, rename_theme, rename_token, set_parent,
+  set_value, unset_value,
+}
 
 pub type Token = a | b | c | d | e | f
 pub type Layer = base | dark | natal | junina
@@ -40,21 +44,18 @@ pub type Step =
   | rename_theme(Layer, Layer)
 
 pub fn Step.as_json(self) -> Text {
-  fields = match self {
-    :add_token(token, kind, none) => "op:add_token token:{token} kind:{kind}"
-    :add_token(token, kind, some(cell)) =>
-      "op:add_token token:{token} kind:{kind} value:{cell.spelled()}"
-    :rename(token, to) => "op:rename_token token:{token} to:{to}"
-    :remove_token(token) => "op:remove_token token:{token}"
-    :set(token, theme, cell) => "op:set_value token:{token} theme:{theme} value:{cell.spelled()}"
-    :unset(token, theme) => "op:unset_value token:{token} theme:{theme}"
-    :add_theme(theme, parent) => "op:add_theme theme:{theme} parent:{parent}"
-    :set_parent(theme, parent) => "op:set_parent theme:{theme} parent:{parent}"
-    :remove_theme(theme) => "op:remove_theme theme:{theme}"
-    :rename_theme(theme, to) => "op:rename_theme theme:{theme} to:{to}"
+  match self {
+    :add_token(token, kind, none) => add_token(token.name, kind.name)
+    :add_token(token, kind, some(cell)) => add_token(token.name, kind.name, cell.spelled())
+    :rename(token, to) => rename_token(token.name, to.name)
+    :remove_token(token) => remove_token(token.name)
+    :set(token, theme, cell) => set_value(token.name, cell.spelled(), theme.name)
+    :unset(token, theme) => unset_value(token.name, theme.name)
+    :add_theme(theme, parent) => add_theme(theme.name, parent.name)
+    :set_parent(theme, parent) => set_parent(theme.name, parent.name)
+    :remove_theme(theme) => remove_theme(theme.name)
+    :rename_theme(theme, to) => rename_theme(theme.name, to.name)
   }
-
-  `{"` + fields.replace(":", `":"`).replace(" ", `","`) + `"}`
 }
 
 pub data TokenPair {

@@ -2,6 +2,7 @@
 import json
 import keys
 import server/scenarios { Reply }
+import ./edit_lines { add_theme, add_token, remove_theme, rename_theme, set_parent, set_value }
 import ./samples { pale_text }
 import ./scenes {
   accepting, add_person, admin, outline, propose, publish, test_keys, try_proposing, try_releasing,
@@ -11,36 +12,20 @@ import ./scenes {
 with scenarios
 with Keys, KeyChecks = test_keys()
 
-const christmas: Str = `
-  {"op":"add_token","token":"text","kind":"color","value":"#1a1a1a"}
-  {"op":"add_token","token":"page","kind":"color","value":"#fff"}
-  {"op":"add_token","token":"accent","kind":"color","value":"{text}"}
-  {"op":"add_theme","theme":"natal"}
-  {"op":"set_value","token":"accent","theme":"natal","value":"#c00"}
-  {"op":"add_theme","theme":"noite","parent":"natal"}
-  {"op":"set_value","token":"text","theme":"noite","value":"#fff"}
-  {"op":"set_value","token":"page","theme":"noite","value":"#000"}
-  `
+const christmas: Text = add_token("text", "color", "#1a1a1a")
+  + add_token("page", "color", "#fff")
+  + add_token("accent", "color", `{text}`)
+  + add_theme("natal")
+  + set_value("accent", "#c00", theme: "natal")
+  + add_theme("noite", parent: "natal")
+  + set_value("text", "#fff", theme: "noite")
+  + set_value("page", "#000", theme: "noite")
 
 fn with_christmas(scene: fn()) {
   with_server(() => {
     publish(christmas, over: 0)
     scene()
   })
-}
-
-fn rename(theme: Str, to: Str) -> Text {
-  "\{\"op\":\"rename_theme\",\"theme\":\"{theme}\",\"to\":\"{to}\"}\n"
-}
-
-fn add(theme: Str, parent: Str = "base") -> Text {
-  "\{\"op\":\"add_theme\",\"theme\":\"{theme}\",\"parent\":\"{parent}\"}\n"
-}
-
-fn remove(theme: Str) -> Text { "\{\"op\":\"remove_theme\",\"theme\":\"{theme}\"}\n" }
-
-fn set_accent(theme: Str, value: Str) -> Text {
-  "\{\"op\":\"set_value\",\"token\":\"accent\",\"theme\":\"{theme}\",\"value\":\"{value}\"}\n"
 }
 
 fn accent_in(theme: Str, version: Str = "latest") -> Text {
@@ -58,7 +43,7 @@ fn is_refused(reply: Reply, edit_at: Int) -> Bool {
 test "a renamed theme is served under its new name, and earlier releases keep the old one" {
   with_christmas(() => {
     earlier = admin().get("/releases/1").json_at("themes")
-    publish(rename("natal", "festas"), over: 1)
+    publish(rename_theme("natal", "festas"), over: 1)
     expect admin().get("/proposals/2").json_at("edits")
       == `[{"op":"rename_theme","theme":"natal","to":"festas"}]`
 
@@ -74,10 +59,10 @@ test "a renamed theme is served under its new name, and earlier releases keep th
 
 test "later edits use the new name, and may give the old one to another theme" {
   with_christmas(() => {
-    stale = rename("natal", "festas") + set_accent("natal", "#080")
+    stale = rename_theme("natal", "festas") + set_value("accent", "#080", theme: "natal")
     expect is_refused(try_proposing(admin(), stale), 1)
 
-    publish(rename("natal", "natal-2026") + add("natal"), over: 1)
+    publish(rename_theme("natal", "natal-2026") + add_theme("natal"), over: 1)
     expect accent_in("natal") == "#1a1a1a"
     expect accent_in("natal-2026") == "#cc0000" and accent_in("noite") == "#cc0000"
   })
@@ -92,10 +77,10 @@ test "base and unknown themes can't be renamed, and the new name has to be free 
       ("natal", "base"),
       ("natal", "natal"),
     ] {
-      expect is_refused(try_proposing(admin(), rename(theme, to)), 0)
+      expect is_refused(try_proposing(admin(), rename_theme(theme, to)), 0)
     }
 
-    for line in [rename("natal", "a b"), `{"op":"rename_theme","theme":"natal"}`] {
+    for line in [rename_theme("natal", "a b"), `{"op":"rename_theme","theme":"natal"}`] {
       reply = try_proposing(admin(), line)
       expect reply.status() == 400 and reply.text_at("field") == "edits[0].to"
     }
@@ -104,21 +89,24 @@ test "base and unknown themes can't be renamed, and the new name has to be free 
 
 test "a theme can't take the name of a missing parent, whose children would get its values" {
   with_christmas(() => {
-    expect is_refused(try_proposing(admin(), add("eve", "festas") + rename("natal", "festas")), 1)
-    orphaning = remove("natal") + add("verao")
-    expect is_refused(try_proposing(admin(), orphaning + rename("verao", "natal")), 2)
-    expect is_refused(try_proposing(admin(), orphaning + rename("noite", "natal")), 2)
+    expect is_refused(
+      try_proposing(admin(), add_theme("eve", parent: "festas") + rename_theme("natal", "festas")),
+      1,
+    )
+    orphaning = remove_theme("natal") + add_theme("verao")
+    expect is_refused(try_proposing(admin(), orphaning + rename_theme("verao", "natal")), 2)
+    expect is_refused(try_proposing(admin(), orphaning + rename_theme("noite", "natal")), 2)
 
-    moving = `{"op":"set_parent","theme":"noite","parent":"verao"}` + "\n"
-    publish(orphaning + moving + rename("verao", "natal"), over: 1)
+    moving = set_parent("noite", parent: "verao")
+    publish(orphaning + moving + rename_theme("verao", "natal"), over: 1)
     expect admin().get("/releases/latest").text_at("themes.noite.parent") == "natal"
   })
 }
 
 test "an open proposal doesn't follow a renamed theme" {
   with_christmas(() => {
-    waiting = propose(admin(), set_accent("natal", "#080"))
-    publish(rename("natal", "festas"), over: 1)
+    waiting = propose(admin(), set_value("accent", "#080", theme: "natal"))
+    publish(rename_theme("natal", "festas"), over: 1)
     expect is_refused(admin().get("/proposals/{waiting}/report"), 0)
   })
 }
@@ -138,13 +126,13 @@ fn natal_removed() -> List<Text> {
 
 test "a report lists a renamed theme, and none of its values" {
   with_christmas(() => {
-    report = report_on(rename("natal", "festas"))
+    report = report_on(rename_theme("natal", "festas"))
     expect report.json_at("theme_renames") == `[{"from":"natal","to":"festas"}]`
     expect report.json_at("is_releasable") == "true"
     expect report.int_at("changes.total") == 0 and report.json_at("renames") == "[]"
     expect admin().get("/report").json_at("theme_renames") == "[]"
 
-    publish(rename("natal", "festas"), over: 1)
+    publish(rename_theme("natal", "festas"), over: 1)
     expect admin().get("/report").json_at("theme_renames") == "[]"
     expect admin().get("/report").int_at("changes.total") == 0
   })
@@ -152,7 +140,8 @@ test "a report lists a renamed theme, and none of its values" {
 
 test "a renamed theme is compared with itself, under its new name" {
   with_christmas(() => {
-    report = report_on(rename("natal", "festas") + set_accent("festas", "#080"))
+    report =
+      report_on(rename_theme("natal", "festas") + set_value("accent", "#080", theme: "festas"))
     expect outline(report, "changes.items")
       == ["festas accent #cc0000 #008800", "noite accent #cc0000 #008800"]
   })
@@ -160,11 +149,13 @@ test "a renamed theme is compared with itself, under its new name" {
 
 test "only the name that a theme ends with counts" {
   with_christmas(() => {
-    twice = report_on(rename("natal", "a") + rename("a", "b"))
+    twice = report_on(rename_theme("natal", "a") + rename_theme("a", "b"))
     expect outline(twice, "theme_renames") == ["natal b"] and twice.int_at("changes.total") == 0
-    back = report_on(rename("natal", "a") + rename("a", "natal"))
+    back = report_on(rename_theme("natal", "a") + rename_theme("a", "natal"))
     expect back.json_at("theme_renames") == "[]" and back.int_at("changes.total") == 0
-    swapped = report_on(rename("noite", "a") + rename("natal", "noite") + rename("a", "natal"))
+    swapped = report_on(
+      rename_theme("noite", "a") + rename_theme("natal", "noite") + rename_theme("a", "natal")
+    )
     expect outline(swapped, "theme_renames") == ["natal noite", "noite natal"]
     expect swapped.int_at("changes.total") == 0
   })
@@ -172,11 +163,11 @@ test "only the name that a theme ends with counts" {
 
 test "a new theme is new under any name, even one that a rename has freed" {
   with_christmas(() => {
-    added = report_on(add("a") + rename("a", "verao"))
+    added = report_on(add_theme("a") + rename_theme("a", "verao"))
     expect added.json_at("theme_renames") == "[]"
     expect outline(added, "changes.items") == all_new_in("verao")
 
-    reused = report_on(rename("natal", "natal-2026") + add("natal"))
+    reused = report_on(rename_theme("natal", "natal-2026") + add_theme("natal"))
     expect outline(reused, "theme_renames") == ["natal natal-2026"]
     expect outline(reused, "changes.items") == all_new_in("natal")
   })
@@ -184,11 +175,11 @@ test "a new theme is new under any name, even one that a rename has freed" {
 
 test "a theme that's renamed and then removed goes by its released name, unless it's added again" {
   with_christmas(() => {
-    publish(remove("noite"), over: 1)
-    removal = rename("natal", "a") + remove("a")
-    expect report_on(removal).body == report_on(remove("natal")).body
+    publish(remove_theme("noite"), over: 1)
+    removal = rename_theme("natal", "a") + remove_theme("a")
+    expect report_on(removal).body == report_on(remove_theme("natal")).body
 
-    again = report_on(removal + add("a"))
+    again = report_on(removal + add_theme("a"))
     expect outline(again, "theme_renames") == ["natal a"]
     expect outline(again, "changes.items") == ["a accent #cc0000 #1a1a1a"]
   })
@@ -196,8 +187,12 @@ test "a theme that's renamed and then removed goes by its released name, unless 
 
 test "a theme that takes a removed one's name hides none of that one's changes" {
   with_christmas(() => {
-    publish(remove("noite") + add("verao"), over: 1)
-    report = report_on(remove("natal") + rename("verao", "natal") + set_accent("natal", "#080"))
+    publish(remove_theme("noite") + add_theme("verao"), over: 1)
+    report = report_on(
+      remove_theme("natal")
+        + rename_theme("verao", "natal")
+        + set_value("accent", "#080", theme: "natal")
+    )
     expect outline(report, "theme_renames") == ["verao natal"]
     expect outline(report, "changes.items") == natal_removed() + ["natal accent #1a1a1a #008800"]
     expect report.json_at("is_releasable") == "true"
@@ -221,7 +216,7 @@ test "a component follows its theme, and not the name, even if it has a low pair
     expect admin().post("/components", `{"name":"Star","themes":["noite","base"]}`).status() == 201
     (was_banner, was_star) = (admin().get("/components/1"), admin().get("/components/2"))
 
-    report = report_on(rename("natal", "festas") + each("", add("natal")))
+    report = report_on(rename_theme("natal", "festas") + each("", add_theme("natal")))
     expect report.json_at("is_releasable") == "true" and report.json_at("components") == "[]"
     expect outline(report, "low_contrast.items")
       == ["noite Banner accent page null 4.50 3.56 3.56 false"]
@@ -237,7 +232,8 @@ test "a component follows its theme, and not the name, even if it has a low pair
 
 test "a rename hides no regression, and a release's exceptions keep the names that it had" {
   with_banner(() => {
-    report = report_on(rename("natal", "festas") + set_accent("festas", "#f00"))
+    report =
+      report_on(rename_theme("natal", "festas") + set_value("accent", "#f00", theme: "festas"))
     expect outline(report, "regressions.items")
       == ["festas Banner accent page null 4.50 3.99 5.88 true"]
     expect outline(report, "components") == ["1 Banner [festas,noite] [festas] []"]
@@ -246,7 +242,7 @@ test "a rename hides no regression, and a release's exceptions keep the names th
 
     lines = report.json_at("regressions.items")
     expect admin().post("/proposals/2/release", accepting(lines, over: 1)).status() == 201
-    publish(rename("festas", "fim-de-ano"), over: 2)
+    publish(rename_theme("festas", "fim-de-ano"), over: 2)
     expect admin().get("/releases/2/exceptions").json_at("items") == lines
     expect admin().get("/components/1").json_at("themes") == `["fim-de-ano"]`
   })
@@ -254,7 +250,11 @@ test "a rename hides no regression, and a release's exceptions keep the names th
 
 test "a new theme's pairs are compared with its renamed ancestor, even under a freed name" {
   with_banner(() => {
-    report = report_on(rename("natal", "festas") + rename("noite", "ceia") + add("natal", "ceia"))
+    report = report_on(
+      rename_theme("natal", "festas")
+        + rename_theme("noite", "ceia")
+        + add_theme("natal", parent: "ceia")
+    )
     expect report.json_at("is_releasable") == "true"
     expect outline(report, "low_contrast.items") == [
       "ceia Banner accent page null 4.50 3.56 3.56 false",
@@ -265,8 +265,8 @@ test "a new theme's pairs are compared with its renamed ancestor, even under a f
 
 test "a component whose theme is removed doesn't get the one that takes its name" {
   with_banner(() => {
-    publish(remove("noite") + add("verao"), over: 1)
-    report = report_on(remove("natal") + rename("verao", "natal"))
+    publish(remove_theme("noite") + add_theme("verao"), over: 1)
+    report = report_on(remove_theme("natal") + rename_theme("verao", "natal"))
     expect outline(report, "faults.items") == ["natal missing_theme"]
     expect outline(report, "components") == ["1 Banner [natal] [] [natal]"]
     expect try_releasing(admin(), 3, over: 2).text_at("code") == "has_faults"
@@ -285,7 +285,7 @@ fn with_card(named: Str, scene: fn()) {
 }
 
 fn lend_natal() -> Text {
-  remove("natal") + rename("noite", "natal") + rename("natal", "noite")
+  remove_theme("natal") + rename_theme("noite", "natal") + rename_theme("natal", "noite")
 }
 
 fn expect_fall_in(theme: Str, report: Reply) {
@@ -298,16 +298,16 @@ fn expect_fall_in(theme: Str, report: Reply) {
 test "a new theme under a removed one's released name is that theme, whatever edits led there" {
   named = each("base", "natal")
   rebuilding = each(
-    add("novo") + remove("natal") + rename("novo", "natal"),
-    rename("natal", "velho") + add("natal") + remove("velho"),
-    lend_natal() + add("natal"),
+    add_theme("novo") + remove_theme("natal") + rename_theme("novo", "natal"),
+    rename_theme("natal", "velho") + add_theme("natal") + remove_theme("velho"),
+    lend_natal() + add_theme("natal"),
   )
 
   with_card(named, () => {
     report = report_on(rebuilding)
     expect_fall_in("natal", report)
     expect report.json_at("theme_renames") == "[]"
-    expect report.body == report_on(remove("natal") + add("natal")).body
+    expect report.body == report_on(remove_theme("natal") + add_theme("natal")).body
     expect try_releasing(admin(), 2, over: 1).text_at("code") == "has_regressions"
 
     lines = report.json_at("regressions.items")
@@ -319,7 +319,7 @@ test "a new theme under a removed one's released name is that theme, whatever ed
 
 test "a theme that's added again is the same one, even if another had its name in between" {
   with_card(each("base", "natal"), () => {
-    report = report_on(lend_natal() + add("natal") + rename("natal", "festas"))
+    report = report_on(lend_natal() + add_theme("natal") + rename_theme("natal", "festas"))
     expect outline(report, "theme_renames") == ["natal festas"]
     expect_fall_in("festas", report)
   })
@@ -327,11 +327,11 @@ test "a theme that's added again is the same one, even if another had its name i
 
 test "of two themes that were removed by one name, the later is added again first" {
   with_card("base", () => {
-    both_removed = remove("natal") + rename("noite", "natal") + remove("natal")
-    one_back = both_removed + add("natal") + rename("natal", "a")
+    both_removed = remove_theme("natal") + rename_theme("noite", "natal") + remove_theme("natal")
+    one_back = both_removed + add_theme("natal") + rename_theme("natal", "a")
     expect outline(report_on(one_back), "theme_renames") == ["noite a"]
 
-    both_back = report_on(one_back + add("natal") + rename("natal", "b"))
+    both_back = report_on(one_back + add_theme("natal") + rename_theme("natal", "b"))
     expect outline(both_back, "theme_renames") == ["natal b", "noite a"]
     expect_fall_in("b", both_back)
   })
@@ -339,8 +339,9 @@ test "of two themes that were removed by one name, the later is added again firs
 
 test "a theme that's rebuilt with the same values changes nothing" {
   with_card(each("base", "natal"), () => {
-    black = `{"op":"set_value","token":"text","theme":"novo","value":"#000"}` + "\n"
-    report = report_on(add("novo") + black + remove("natal") + rename("novo", "natal"))
+    black = set_value("text", "#000", theme: "novo")
+    report =
+      report_on(add_theme("novo") + black + remove_theme("natal") + rename_theme("novo", "natal"))
     expect report.json_at("is_releasable") == "true" and report.int_at("changes.total") == 0
     expect report.json_at("theme_renames") == "[]" and report.json_at("components") == "[]"
   })
@@ -349,13 +350,13 @@ test "a theme that's rebuilt with the same values changes nothing" {
 test "a minimum follows a theme that the report shows as renamed, and not its name" {
   named = each("base", "natal")
   with_card(named, () => {
-    kept = report_on(rename("natal", "natal-2026") + add("natal"))
+    kept = report_on(rename_theme("natal", "natal-2026") + add_theme("natal"))
     expect kept.json_at("is_releasable") == "true"
     expect outline(kept, "theme_renames") == ["natal natal-2026"]
     expect outline(kept, "changes.items")
       == ["natal accent null #cc0000", "natal page null #ffffff", "natal text null #999999"]
 
-    taken = report_on(remove("natal") + rename("noite", "natal"))
+    taken = report_on(remove_theme("natal") + rename_theme("noite", "natal"))
     expect outline(taken, "theme_renames") == ["noite natal"]
     expect outline(taken, "changes.items")
       == ["natal accent #cc0000 null", "natal page #ffffff null", "natal text #000000 null"]

@@ -6,6 +6,7 @@ import tasks
 import server/db
 import server/scenarios { Reply, TestClient, set_peer, wait }
 import server/test_db
+import ./edit_lines { set_value }
 import ./samples { marketplace }
 import ./scenes { admin, propose, publish, test_keys, try_releasing, with_server }
 
@@ -13,7 +14,7 @@ with scenarios
 with Keys, KeyChecks = test_keys()
 
 const round_trip = 500ms
-const wider: Str = `{"op":"set_value","token":"gap","value":"20px"}`
+const wider: Text = set_value("gap", "20px")
 
 type Write = add | replace | rename | remove
 

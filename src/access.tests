@@ -7,9 +7,10 @@ import ./edit_lines {
   add_theme, add_token, remove_theme, remove_token, rename_theme, rename_token, set_parent,
   set_value, unset_value,
 }
-import ./samples { card, marketplace }
+import ./samples { card, marketplace, wider }
 import ./scenes {
-  accepting, add_person, admin, propose, publish, test_keys, try_releasing, with_server,
+  accepting, add_person, admin, propose, publish, test_keys, try_releasing, with_release,
+  with_server,
 }
 
 with scenarios
@@ -24,12 +25,7 @@ const other_edits: Text = rename_token("black", "ink")
   + rename_theme("junina", "arraia")
   + add_token("corn", "color", "#fc0")
 
-fn with_release(scene: fn()) {
-  with_server(() => {
-    publish(marketplace, over: 0)
-    scene()
-  })
-}
+fn with_marketplace(scene: fn()) { with_release(marketplace, [], scene) }
 
 fn set_up_team(name: Str) -> Customer {
   maintainer = add_person("{name} maintains", :maintainer)
@@ -42,7 +38,6 @@ fn set_up_team(name: Str) -> Customer {
       .status()
     == 204
 
-  wider = set_value("gap", "20px")
   over = maintainer.get("/report").int_at("over")
   expect try_releasing(maintainer, propose(designer, wider), over).status() == 201
   review = accepting("[]", over + 1)
@@ -78,12 +73,12 @@ fn set_up_team(name: Str) -> Customer {
 // it's only the roles that are kept apart.
 test "no route lets a role change what isn't its own" {
   set_time_limit(5m)
-  access_test.run(with_release, set_up_team, [:shared("/*")], read_rows: test_db.rows)
+  access_test.run(with_marketplace, set_up_team, [:shared("/*")], read_rows: test_db.rows)
 }
 
 type Seed = u8 where it < 12  // Each takes a few seconds.
 
 test "no request panics, gets a 500 or breaks a rule of the database" (seed: Seed) {
   set_time_limit(5m)
-  request_search.run(with_release, seed, set_up_team, requests: 300)
+  request_search.run(with_marketplace, seed, set_up_team, requests: 300)
 }

@@ -6,10 +6,10 @@ import server/test_db
 import ./database
 import ./edit_lines { add_theme, add_token, remove_token, rename_token, set_parent, set_value }
 import ./main
-import ./samples { gray_text, strict_card }
+import ./samples { gray_text, in_themes, strict_card }
 import ./scenes {
-  accepting, add_person, admin, propose, publish, test_keys, try_releasing, with_release,
-  with_server,
+  accepting, add_person, admin, is_refused, propose, publish, ratios, report_on, test_keys,
+  try_releasing, with_release, with_server,
 }
 
 with scenarios
@@ -34,33 +34,14 @@ const chip: Str =
 const paler: Text = set_value("blue", "#4a90fa")
 
 // They get the ids 1, 2 and 3.
-fn with_three(scene: fn()) {
-  with_server(() => {
-    publish(brand, over: 0)
-    for body in [hero, caption, chip] { expect admin().post("/components", body).status() == 201 }
-    scene()
-  })
-}
-
-// A test's first proposal has the id 2.
-fn report_on(lines: Str, query: Str = "") -> Reply {
-  admin().get("/proposals/{propose(admin(), lines)}/report?{query}")
-}
-
-// Each line's theme, component, ratio, ratio before, and whether it's worse.
-fn outline(report: Reply, list: Str) -> List<Text> {
-  List.filled_by(report.int_at("{list}.total"), i => {
-    fields = ["theme", "component", "ratio", "ratio_before", "is_worse"]
-    fields.map(field => report.json_at("{list}.items.{i}.{field}")).join(" ").replace(`"`, "")
-  })
-}
+fn with_storefront(scene: fn()) { with_release(brand, [hero, caption, chip], scene) }
 
 // ## Surfaces
 
 test "a tinted chip is measured on its surface" {
-  with_three(() => {
+  with_storefront(() => {
     shown = admin().get("/report?threshold=4.5")
-    expect outline(shown, "low_contrast") == [
+    expect ratios(shown, "low_contrast") == [
       "base Hero 3.63 3.63 false",
       "base Chip 3.22 3.22 false",
       "dark Hero 3.63 3.63 false",
@@ -75,7 +56,7 @@ test "a tinted chip is measured on its surface" {
 }
 
 test "a component lists its surface like any other color" {
-  with_three(() => {
+  with_storefront(() => {
     refused = admin().post("/components", chip.replace("Chip", "Tag").replace("page", "paper"))
     expect refused.status() == 409 and refused.text_at("code") == "unusable_token"
     expect refused.text_at("field") == "pairs[0].surface"
@@ -97,7 +78,7 @@ test "a component lists its surface like any other color" {
 // ## Minimums
 
 test "a pair is low below its own minimum, unless the caller gives a threshold" {
-  with_three(() => {
+  with_storefront(() => {
     shown = admin().get("/report")
     expect shown.json_at("is_releasable") == "true" and shown.json_at("threshold") == "4.50"
     expect shown.json_at("regressions") == `{"total":0,"items":[]}`
@@ -112,7 +93,7 @@ test "a pair is low below its own minimum, unless the caller gives a threshold" 
 }
 
 test "a minimum is from 1 to 21, with up to two places, and a pair may already be below it" {
-  with_three(() => {
+  with_storefront(() => {
     for minimum in ["0.99", "21.01", "4.499"] {
       expect admin().put("/components/2", caption.replace("4.5", minimum)).status() == 400
     }
@@ -124,7 +105,7 @@ test "a minimum is from 1 to 21, with up to two places, and a pair may already b
 }
 
 test "pairs of the same three tokens count once, with the highest minimum" {
-  with_three(() => {
+  with_storefront(() => {
     pairs = samples.as_list(`
       {"text":"white","background":"blue","minimum":3}
       {"text":"white","background":"blue","surface":"page"}
@@ -158,10 +139,10 @@ test "a pair that was stored before minimums has neither field" {
 const natal: Text = add_theme("natal", parent: "dark")
 
 test "a new theme isn't blamed for its parent's low pairs" {
-  with_three(() => {
+  with_storefront(() => {
     shown = report_on(natal)
     expect shown.json_at("is_releasable") == "true" and shown.int_at("components.size") == 3
-    expect outline(shown, "low_contrast")
+    expect ratios(shown, "low_contrast")
       == ["dark Caption 3.83 3.83 false", "natal Caption 3.83 3.83 false"]
     for i in 0..3 {
       expect shown.json_at("components.{i}.changed_in") == `["natal"]`
@@ -173,25 +154,25 @@ test "a new theme isn't blamed for its parent's low pairs" {
 }
 
 test "a new theme's pairs are compared with its nearest released ancestor, as that was released" {
-  with_three(() => {
+  with_storefront(() => {
     shown = report_on(
       add_theme("natal", parent: "dark")
         + add_theme("noite", parent: "natal")
         + set_value("page", "#333", theme: "dark")
     )
 
-    expect outline(shown, "low_contrast")
+    expect ratios(shown, "low_contrast")
       == ["dark", "natal", "noite"].map(theme => "{theme} Caption 2.78 3.83 true")
   })
 }
 
 test "a new theme's pair has no before if its component didn't appear in the ancestor" {
-  with_three(() => {
+  with_storefront(() => {
     publish(add_theme("night"), over: 1)
-    seasonal = caption.replace("]}", `],"themes":["night"]}`)
+    seasonal = in_themes(caption, `["night"]`)
     expect admin().put("/components/2", seasonal).status() == 204
     shown = report_on(natal + set_parent("dark", parent: "night"))
-    expect outline(shown, "low_contrast")
+    expect ratios(shown, "low_contrast")
       == ["dark Caption 3.83 null true", "natal Caption 3.83 null true"]
   })
 }
@@ -201,7 +182,7 @@ test "a new theme's pair has no before if its component didn't appear in the anc
 const paler_chip: Str = `{"theme":"base","component":"Chip","text":"blue","background":"tint","surface":"page","minimum":3.00,"ratio":2.79,"ratio_before":3.22,"is_worse":true}`
 
 test "a pair that falls below its minimum is a regression, at any threshold" {
-  with_three(() => {
+  with_storefront(() => {
     for query in ["", "threshold=1", "threshold=21"] {
       shown = report_on(paler, query)
       expect shown.json_at("is_releasable") == "false"
@@ -216,19 +197,19 @@ test "a pair that falls below its minimum is a regression, at any threshold" {
 }
 
 test "a pair that's already low is a regression only if it gets worse" {
-  with_three(() => {
+  with_storefront(() => {
     darker = report_on(set_value("gray", "#707070", theme: "dark"))
-    expect outline(darker, "regressions") == ["dark Caption 3.51 3.83 true"]
+    expect ratios(darker, "regressions") == ["dark Caption 3.51 3.83 true"]
 
     lighter = report_on(set_value("gray", "#7a7a7a", theme: "dark"))
-    expect outline(lighter, "low_contrast") == ["dark Caption 4.05 3.83 false"]
+    expect ratios(lighter, "low_contrast") == ["dark Caption 4.05 3.83 false"]
     expect lighter.json_at("is_releasable") == "true"
     expect try_releasing(admin(), 3, over: 1).status() == 201
   })
 }
 
 test "a pair that ends just at its minimum is no regression" {
-  with_three(() => {
+  with_storefront(() => {
     for (minimum, count) in [("3.51", 0), ("3.52", 1)] {
       expect admin().put("/components/2", caption.replace("4.5", minimum)).status() == 204
       expect report_on(set_value("gray", "#707070", theme: "dark")).int_at("regressions.total")
@@ -238,17 +219,17 @@ test "a pair that ends just at its minimum is no regression" {
 }
 
 test "a new theme's own colors can be a regression" {
-  with_three(() => {
+  with_storefront(() => {
     shown = report_on(natal + set_value("page", "#333", theme: "natal"))
-    expect outline(shown, "regressions") == ["natal Caption 2.78 3.83 true"]
+    expect ratios(shown, "regressions") == ["natal Caption 2.78 3.83 true"]
   })
 }
 
 test "a pair that can no longer be measured is a regression" {
-  with_three(() => {
+  with_storefront(() => {
     expect admin().delete("/components/2").status() == 204
     shown = report_on(set_value("page", "#ffffff80"))
-    expect outline(shown, "regressions") == ["base Chip null 3.22 true"]
+    expect ratios(shown, "regressions") == ["base Chip null 3.22 true"]
   })
 }
 
@@ -256,21 +237,21 @@ test "ratios are compared after they're rounded down" {
   with_release(gray_text, [strict_card], () => {
     unseen = report_on(set_value("text", "#777778"))  // The ratio falls from 4.478 to 4.473.
     expect unseen.json_at("is_releasable") == "true"
-    expect outline(unseen, "low_contrast") == ["base Card 4.47 4.47 false"]
+    expect ratios(unseen, "low_contrast") == ["base Card 4.47 4.47 false"]
     expect unseen.json_at("components")
       == `[{"id":1,"name":"Card","changed_in":["base"],"unreadable_in":[],"broken_in":[]}]`
 
     seen = report_on(set_value("text", "#777779"))
-    expect outline(seen, "regressions") == ["base Card 4.46 4.47 true"]
+    expect ratios(seen, "regressions") == ["base Card 4.46 4.47 true"]
   })
 }
 
 test "a pair that couldn't be measured is a regression if it changes and doesn't reach its minimum" {
   with_release(gray_text.replace("#fff", "#ffffff80"), [strict_card], () => {
     opaque = set_value("page", "#fff")
-    expect outline(report_on(opaque), "regressions") == ["base Card 4.47 null true"]
+    expect ratios(report_on(opaque), "regressions") == ["base Card 4.47 null true"]
     expect report_on(opaque + set_value("text", "#767676")).json_at("is_releasable") == "true"
-    expect outline(report_on(set_value("text", "#000")), "regressions")
+    expect ratios(report_on(set_value("text", "#000")), "regressions")
       == ["base Card null null true"]
   })
 }
@@ -279,16 +260,15 @@ test "a pair that couldn't be measured is a regression if it changes and doesn't
 
 fn release(id: Int, body: Str) -> Reply { admin().post("/proposals/{id}/release", body) }
 
-fn is_refused(reply: Reply, code: Str = "has_regressions") -> Bool {
-  reply.status() == 409 and reply.text_at("code") == code
-}
-
 test "a regression stops a release, until that very line is accepted with a reason" {
-  with_three(() => {
+  with_storefront(() => {
     id = propose(admin(), paler)
-    expect is_refused(try_releasing(admin(), id, over: 1))
-    expect is_refused(release(id, accepting("[]", over: 1)))
-    expect is_refused(release(id, accepting("[{paler_chip.replace("2.79", "2.8")}]", over: 1)))
+    expect is_refused(try_releasing(admin(), id, over: 1), "has_regressions")
+    expect is_refused(release(id, accepting("[]", over: 1)), "has_regressions")
+    expect is_refused(
+      release(id, accepting("[{paler_chip.replace("2.79", "2.8")}]", over: 1)),
+      "has_regressions",
+    )
 
     unexplained = release(id, `{"over":1,"accept":[` + paler_chip + "]}")
     expect unexplained.status() == 400 and unexplained.text_at("field") == "reason"
@@ -302,7 +282,7 @@ test "a regression stops a release, until that very line is accepted with a reas
 }
 
 test "a line that differs in any field accepts nothing, and is ignored" {
-  with_three(() => {
+  with_storefront(() => {
     shown = report_on(set_value("gray", "#707070", theme: "dark"))
     line = shown.json_at("regressions.items.0")
     others = [
@@ -323,13 +303,13 @@ test "a line that differs in any field accepts nothing, and is ignored" {
       .map(((from, to)) => line.replace(from, to))
       .join(",")
 
-    expect is_refused(release(2, accepting("[{others}]", over: 1)))
+    expect is_refused(release(2, accepting("[{others}]", over: 1)), "has_regressions")
     expect release(2, accepting("[{others},{line},{paler_chip}]", over: 1)).status() == 201
   })
 }
 
 test "a stale review and faults come first, and can't be accepted" {
-  with_three(() => {
+  with_storefront(() => {
     shown = report_on(paler + remove_token("gray"))
     expect shown.json_at("regressions.items") == "[{paler_chip}]"
     expect is_refused(try_releasing(admin(), 2, over: 0), "stale_review")
@@ -341,12 +321,12 @@ test "a stale review and faults come first, and can't be accepted" {
 }
 
 test "a release is judged by the components as they are at that moment" {
-  with_three(() => {
+  with_storefront(() => {
     expect admin().delete("/components/2").status() == 204
     expect report_on(set_value("gray", "#999")).json_at("is_releasable") == "true"
     id = admin().post("/components", caption).int_at("id")
-    expect is_refused(try_releasing(admin(), 2, over: 1))
-    expect outline(admin().get("/proposals/2/report"), "regressions")
+    expect is_refused(try_releasing(admin(), 2, over: 1), "has_regressions")
+    expect ratios(admin().get("/proposals/2/report"), "regressions")
       == ["base Caption 2.84 4.54 true"]
 
     expect admin().put("/components/{id}", caption.replace(`,"minimum":4.5`, "")).status() == 204
@@ -355,12 +335,12 @@ test "a release is judged by the components as they are at that moment" {
 }
 
 test "accepting doesn't carry over" {
-  with_three(() => {
+  with_storefront(() => {
     expect release(propose(admin(), paler), accepting("[{paler_chip}]", over: 1)).status() == 201
     publish(natal, over: 2)
     again = report_on(set_value("blue", "#4b91fa"))
-    expect outline(again, "regressions") == ["base Chip 2.76 2.79 true"]
-    expect is_refused(release(4, accepting("[{paler_chip}]", over: 3)))
+    expect ratios(again, "regressions") == ["base Chip 2.76 2.79 true"]
+    expect is_refused(release(4, accepting("[{paler_chip}]", over: 3)), "has_regressions")
   })
 }
 
@@ -373,7 +353,7 @@ fn no_exceptions(version: Int) -> Text {
 }
 
 test "a release records who accepted what, and later changes leave that alone" {
-  with_three(() => {
+  with_storefront(() => {
     caio = add_person("caio", :maintainer)
     lines = "[{paler_chip},{paler_chip.replace("Chip", "Tag")},{paler_chip}]"
     id = propose(admin(), paler)

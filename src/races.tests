@@ -5,8 +5,10 @@ import tasks
 import server/scenarios { Call, Reply, TestClient, set_peer, wait }
 import server/test_db
 import ./edit_lines { remove_theme, remove_token, rename_theme, rename_token, set_value }
-import ./samples { card, marketplace }
-import ./scenes { add_person, admin, propose, publish, test_keys, with_key, with_server }
+import ./samples { card, marketplace, wider }
+import ./scenes {
+  add_person, admin, is_refused, propose, publish, test_keys, with_key, with_server,
+}
 
 with scenarios
 with Keys, KeyChecks = test_keys()
@@ -104,14 +106,8 @@ fn send_both(first: Call, second: Call, lead: Int) -> List<Reply> {
 
 // ## The races
 
-const wider: Text = set_value("gap", "20px")
-
 fn release_call(maintainer: TestClient, id: Int) -> Call {
   maintainer.new_request("POST", "/proposals/{id}/release", `{"over":1}`)
-}
-
-fn is_refused(reply: Reply, code: Str) -> Bool {
-  reply.status() == 409 and reply.text_at("code") == code
 }
 
 fn expect_releases(count: Int) {

@@ -4,7 +4,7 @@ import server/test_db
 import ./edit_lines {
   add_token, remove_theme, remove_token, rename_token, set_parent, set_value, unset_value,
 }
-import ./samples { card, gray_text, marketplace, strict_card }
+import ./samples { card, gray_text, marketplace, strict_card, wider }
 import ./scenes {
   add_person, admin, outline, propose, publish, test_keys, try_proposing, try_releasing,
   with_release, with_server,
@@ -12,8 +12,6 @@ import ./scenes {
 
 with scenarios
 with Keys, KeyChecks = test_keys()
-
-const wider: Text = set_value("gap", "20px")
 
 fn release_count() -> Int { test_db.rows("select version from release").size }
 

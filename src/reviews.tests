@@ -5,26 +5,16 @@ import ./edit_lines {
 }
 import ./samples { card, gray_text, marketplace, pale_text, strict_card }
 import ./scenes {
-  add_person, admin, outline, propose, publish, test_keys, with_release, with_server,
+  add_person, admin, outline, propose, publish, report_on, test_keys, with_release, with_server,
 }
 
 with scenarios
 with Keys, KeyChecks = test_keys()
 
-fn with_card(scene: fn()) {
-  with_server(() => {
-    publish(marketplace, over: 0)
-    expect admin().post("/components", card).status() == 201
-    scene()
-  })
-}
-
-fn report_on(lines: Str, query: Str = "") -> Reply {
-  admin().get("/proposals/{propose(admin(), lines)}/report?{query}")
-}
+fn with_marketplace_card(scene: fn()) { with_release(marketplace, [card], scene) }
 
 test "a report has each value that changes, in each theme" {
-  with_card(() => {
+  with_marketplace_card(() => {
     softer = set_value("black", "#222")
     shown = report_on(softer)
     expect shown.int_at("over") == 1 and shown.json_at("is_releasable") == "true"
@@ -39,7 +29,7 @@ test "a report has each value that changes, in each theme" {
 }
 
 test "a rename is reported, and changes nothing" {
-  with_card(() => {
+  with_marketplace_card(() => {
     shown = report_on(
       rename_token("black", "spare")
         + rename_token("white", "black")
@@ -53,7 +43,7 @@ test "a rename is reported, and changes nothing" {
 }
 
 test "a theme that's added or removed has no values on one side" {
-  with_card(() => {
+  with_marketplace_card(() => {
     added = report_on(add_theme("junina"))
     expect added.json_at("changes.items.1")
       == `{"theme":"junina","token":"gap","before":null,"after":"16px"}`
@@ -65,7 +55,7 @@ test "a theme that's added or removed has no values on one side" {
 }
 
 test "a report names each fault" {
-  with_card(() => {
+  with_marketplace_card(() => {
     for (lines, first) in [
       (
         set_value("gap", `{gap}`, theme: "natal"),
@@ -93,7 +83,7 @@ test "a report names each fault" {
 }
 
 test "anyone with an account sees what nothing uses" {
-  with_card(() => {
+  with_marketplace_card(() => {
     ana = add_person("ana", :designer)
     expect ana.get("/report").json_at("unused") == "[]"
     expect report_on(add_token("spare", "size")).json_at("unused") == `["spare"]`
@@ -105,7 +95,7 @@ test "anyone with an account sees what nothing uses" {
 }
 
 test "a report shows the components that an edit changes or makes unreadable" {
-  with_card(() => {
+  with_marketplace_card(() => {
     expect admin().post("/components", `{"name":"Rule","colors":["white"]}`).status() == 201
     paler = set_value("black", "#777", theme: "natal")
     shown = report_on(paler)
@@ -127,7 +117,7 @@ test "a report shows the components that an edit changes or makes unreadable" {
 }
 
 test "a pair that was already low is listed, but isn't blamed on the proposal" {
-  with_card(() => {
+  with_marketplace_card(() => {
     shown = report_on(add_token("spare", "size"), "threshold=15")
     expect shown.json_at("low_contrast.items.0.is_worse") == "false"
     expect shown.json_at("components") == "[]"
@@ -137,7 +127,7 @@ test "a pair that was already low is listed, but isn't blamed on the proposal" {
 }
 
 test "a pair on a translucent background is listed at any threshold" {
-  with_card(() => {
+  with_marketplace_card(() => {
     shown = report_on(set_value("surface", "#fff8"), "threshold=1")
     expect shown.int_at("low_contrast.total") == 1
     expect shown.json_at("low_contrast.items.0.ratio") == "null"
@@ -172,8 +162,7 @@ test "a limit is from 0 to 10,000, and with 0 a report still counts every line" 
 
 // `lines` are further edits. The token was released as accent, and removed as highlight.
 fn with_report_on_removal(lines: Str, scene: fn(Reply)) {
-  with_server(() => {
-    publish(pale_text, over: 0)
+  with_release(pale_text, [], () => {
     scene(report_on(rename_token("accent", "highlight") + remove_token("highlight") + lines))
   })
 }

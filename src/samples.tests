@@ -1,4 +1,4 @@
-// A small design system that several tests start from.
+// Small design systems and components that several tests start from.
 import json
 import ./catalog { Catalog }
 import ./drafts { Draft }
@@ -46,3 +46,11 @@ pub fn sample() -> Catalog { edited(Catalog.new(), marketplace) }
 
 pub const card: Str =
   `{"name":"Card","pairs":[{"text":"text","background":"surface"}],"sizes":["gap"]}`
+
+// An edit that fits the marketplace, and harms nothing.
+pub const wider: Text = set_value("gap", "20px")
+
+// Adds `themes`, which is JSON, to a registration that has none.
+pub fn in_themes(registration: Str, themes: Str) -> Text {
+  registration.trim_suffix("}") + `,"themes":` + themes + "}"
+}

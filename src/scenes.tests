@@ -67,8 +67,29 @@ pub fn with_release(edits: Str, components: [Str] = [], scene: fn()) {
   })
 }
 
-// Each object in the list becomes a line of its values.
-pub fn outline(report: Reply, path: Str) -> List<Text> {
+// Proposes the edits, and returns their report.
+pub fn report_on(lines: Str, query: Str = "") -> Reply {
+  admin().get("/proposals/{propose(admin(), lines)}/report?{query}")
+}
+
+// True of a 409 with that code, and with that field if one is given.
+pub fn is_refused(reply: Reply, code: Str, field: Str? = none) -> Bool {
+  if reply.status() != 409 or reply.text_at("code") != code { return false }
+  wanted = field else return true
+  reply.text_at("field") == wanted
+}
+
+// Each object in the list becomes a line of its values, or of just those in `only`.
+pub fn outline(report: Reply, path: Str, only: [Str] = []) -> List<Text> {
   objects = json.decode<List<Map<Text, json.RawJson>>>(report.json_at(path))
-  objects.map(object => object.map((_, value) => value.text().replace(`"`, "")).join(" "))
+  objects.map(object => {
+    values = if only.is_empty() { object.values() } else { only.map(field => copy object[field]) }
+    values.map(value => value.text().replace(`"`, "")).join(" ")
+  })
+}
+
+// Outlines the whole of `low_contrast` or `regressions`, as in "dark Card 3.51 3.83 true".
+pub fn ratios(report: Reply, list: Str) -> List<Text> {
+  expect report.int_at("{list}.total") == report.int_at("{list}.items.size")
+  outline(report, "{list}.items", ["theme", "component", "ratio", "ratio_before", "is_worse"])
 }

@@ -2,12 +2,16 @@
 import keys
 import server/scenarios { Reply }
 import ./edit_lines { add_theme, add_token, remove_theme, set_parent, set_value, unset_value }
-import ./scenes { admin, propose, publish, test_keys, try_releasing, with_server }
+import ./samples { in_themes }
+import ./scenes {
+  admin, is_refused, propose, publish, report_on, test_keys, try_releasing, with_release,
+  with_server,
+}
 
 with scenarios
 with Keys, KeyChecks = test_keys()
 
-const christmas: Text = add_token("white", "color", "#fff")
+const seasonal_red: Text = add_token("white", "color", "#fff")
   + add_theme("dark")
   + add_theme("natal")
   + add_theme("noite", parent: "natal")
@@ -15,29 +19,14 @@ const christmas: Text = add_token("white", "color", "#fff")
   + set_value("red", "#cc0000", theme: "natal")
   + set_value("red", "#ff0000", theme: "noite")
 
-const plain_banner: Str = `{"name":"Banner","pairs":[{"text":"white","background":"red"}]}`
+const red_banner: Str = `{"name":"Banner","pairs":[{"text":"white","background":"red"}]}`
 
-fn banner(themes: Str) -> Text { plain_banner.trim_suffix("}") + `,"themes":` + themes + "}" }
-
-fn with_banner(scene: fn()) {
-  with_server(() => {
-    publish(christmas, over: 0)
-    expect admin().post("/components", banner(`["natal"]`)).status() == 201
-    scene()
-  })
-}
-
-// A test's first proposal has the id 2.
-fn report_on(lines: Str, query: Str = "") -> Reply {
-  admin().get("/proposals/{propose(admin(), lines)}/report?{query}")
-}
-
-fn is_refused(reply: Reply, code: Str, field: Str) -> Bool {
-  reply.status() == 409 and reply.text_at("code") == code and reply.text_at("field") == field
+fn with_red_banner(scene: fn()) {
+  with_release(seasonal_red, [in_themes(red_banner, `["natal"]`)], scene)
 }
 
 test "a seasonal component's contrast is checked where it appears, and its color is used" {
-  with_banner(() => {
+  with_red_banner(() => {
     shown = admin().get("/report")
     expect shown.json_at("low_contrast")
       == `{"total":1,"items":[{"theme":"noite","component":"Banner","text":"white","background":"red","surface":null,"minimum":null,"ratio":3.99,"ratio_before":3.99,"is_worse":false}]}`
@@ -47,8 +36,8 @@ test "a seasonal component's contrast is checked where it appears, and its color
 }
 
 test "a component's themes have to exist, and then each has to have its tokens" {
-  with_banner(() => {
-    for body in [banner(`["natal","dark"]`), plain_banner] {
+  with_red_banner(() => {
+    for body in [in_themes(red_banner, `["natal","dark"]`), red_banner] {
       expect is_refused(admin().put("/components/1", body), "unusable_token", "pairs[0].background")
     }
 
@@ -56,7 +45,11 @@ test "a component's themes have to exist, and then each has to have its tokens" 
       (`["dark","pascoa"]`, "themes[1]"),
       (`["natal","natal","Natal","ano-novo"]`, "themes[2]"),
     ] {
-      expect is_refused(admin().put("/components/1", banner(themes)), "unknown_theme", field)
+      expect is_refused(
+        admin().put("/components/1", in_themes(red_banner, themes)),
+        "unknown_theme",
+        field,
+      )
     }
 
     expect admin().get("/components/1").json_at("themes") == `["natal"]`
@@ -64,21 +57,21 @@ test "a component's themes have to exist, and then each has to have its tokens" 
 }
 
 test "a component names 1 to 32 themes, which read back sorted and once each" {
-  with_banner(() => {
+  with_red_banner(() => {
     many = `["noite"` + `,"natal"`.repeat(31)
     for themes in [copy "[]", "null", `[""]`, many + `,"natal"]`] {
-      expect admin().put("/components/1", banner(themes)).status() == 400
+      expect admin().put("/components/1", in_themes(red_banner, themes)).status() == 400
     }
 
     for themes in [copy `["noite","natal","noite"]`, many + "]"] {
-      expect admin().put("/components/1", banner(themes)).status() == 204
+      expect admin().put("/components/1", in_themes(red_banner, themes)).status() == 204
       expect admin().get("/components/1").json_at("themes") == `["natal","noite"]`
     }
   })
 }
 
 test "a release can't take a token away where a component appears" {
-  with_banner(() => {
+  with_red_banner(() => {
     shown = report_on(unset_value("red", theme: "natal"))
     expect shown.json_at("faults.items")
       == `[{"theme":"natal","problem":"missing_target","token":"red","target":"red"}]`
@@ -89,7 +82,7 @@ test "a release can't take a token away where a component appears" {
 }
 
 test "a component changes where it starts or stops appearing" {
-  with_banner(() => {
+  with_red_banner(() => {
     moves = set_parent("dark", parent: "natal") + set_parent("noite", parent: "base")
 
     shown = report_on(moves, "threshold=7")
@@ -105,7 +98,7 @@ test "a component changes where it starts or stops appearing" {
 }
 
 test "a theme can't be removed while a component names it" {
-  with_banner(() => {
+  with_red_banner(() => {
     shown = report_on(remove_theme("noite") + remove_theme("natal"))
 
     expect shown.json_at("faults")
@@ -129,7 +122,7 @@ test "a theme can't be removed while a component names it" {
 }
 
 test "a theme that's removed and added again is the same theme" {
-  with_banner(() => {
+  with_red_banner(() => {
     shown = report_on(
       remove_theme("natal") + add_theme("natal") + set_value("red", "#cc0000", theme: "natal")
     )
@@ -140,7 +133,7 @@ test "a theme that's removed and added again is the same theme" {
 }
 
 test "in a theme that has lost its parent, a component appears only if it names that theme or base" {
-  with_banner(() => {
+  with_red_banner(() => {
     expect admin().post("/components", `{"name":"Rule","colors":["white"]}`).status() == 201
     star = `{"name":"Star","colors":["white"],"themes":["noite"]}`
     expect admin().post("/components", star).status() == 201
@@ -153,7 +146,7 @@ test "in a theme that has lost its parent, a component appears only if it names 
 }
 
 test "dead tokens don't hide each other, and an alias counts even where no component appears" {
-  with_banner(() => {
+  with_red_banner(() => {
     shown = report_on(
       add_token("old.blue", "color", "#00f")
         + add_token("old.link", "color", `{old.blue}`)
@@ -176,8 +169,8 @@ test "a component that was stored without themes names base" {
       `insert into component (owner_id, name, usage) values (1, 'Rule', '{"pairs":[],"colors":[1],"sizes":[]}')`,
     ],
     () => {
-      publish(christmas, over: 0)  // This gives white the id 1.
-      expect admin().post("/components", banner(`["natal"]`)).status() == 201
+      publish(seasonal_red, over: 0)  // This gives white the id 1.
+      expect admin().post("/components", in_themes(red_banner, `["natal"]`)).status() == 201
       expect admin().get("/components/1").body
         == `{"id":1,"owner_id":1,"name":"Rule","pairs":[],"colors":["white"],"sizes":[],"themes":["base"]}`
 

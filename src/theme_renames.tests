@@ -3,16 +3,16 @@ import json
 import keys
 import server/scenarios { Reply }
 import ./edit_lines { add_theme, add_token, remove_theme, rename_theme, set_parent, set_value }
-import ./samples { pale_text }
+import ./samples { in_themes, pale_text, strict_card }
 import ./scenes {
-  accepting, add_person, admin, outline, propose, publish, test_keys, try_proposing, try_releasing,
-  with_server,
+  accepting, add_person, admin, is_refused, outline, propose, publish, report_on, test_keys,
+  try_proposing, try_releasing, with_release, with_server,
 }
 
 with scenarios
 with Keys, KeyChecks = test_keys()
 
-const christmas: Text = add_token("text", "color", "#1a1a1a")
+const nested_themes: Text = add_token("text", "color", "#1a1a1a")
   + add_token("page", "color", "#fff")
   + add_token("accent", "color", `{text}`)
   + add_theme("natal")
@@ -21,27 +21,16 @@ const christmas: Text = add_token("text", "color", "#1a1a1a")
   + set_value("text", "#fff", theme: "noite")
   + set_value("page", "#000", theme: "noite")
 
-fn with_christmas(scene: fn()) {
-  with_server(() => {
-    publish(christmas, over: 0)
-    scene()
-  })
-}
+fn with_nested_themes(scene: fn()) { with_release(nested_themes, [], scene) }
 
 fn accent_in(theme: Str, version: Str = "latest") -> Text {
   admin().get("/releases/{version}/themes/{theme}").text_at("values.accent")
 }
 
-fn is_refused(reply: Reply, edit_at: Int) -> Bool {
-  reply.status() == 409
-    and reply.text_at("code") == "edit_refused"
-    and reply.text_at("field") == "edits[{edit_at}]"
-}
-
 // ## The edit
 
 test "a renamed theme is served under its new name, and earlier releases keep the old one" {
-  with_christmas(() => {
+  with_nested_themes(() => {
     earlier = admin().get("/releases/1").json_at("themes")
     publish(rename_theme("natal", "festas"), over: 1)
     expect admin().get("/proposals/2").json_at("edits")
@@ -58,9 +47,9 @@ test "a renamed theme is served under its new name, and earlier releases keep th
 }
 
 test "later edits use the new name, and may give the old one to another theme" {
-  with_christmas(() => {
+  with_nested_themes(() => {
     stale = rename_theme("natal", "festas") + set_value("accent", "#080", theme: "natal")
-    expect is_refused(try_proposing(admin(), stale), 1)
+    expect is_refused(try_proposing(admin(), stale), "edit_refused", "edits[1]")
 
     publish(rename_theme("natal", "natal-2026") + add_theme("natal"), over: 1)
     expect accent_in("natal") == "#1a1a1a"
@@ -69,7 +58,7 @@ test "later edits use the new name, and may give the old one to another theme" {
 }
 
 test "base and unknown themes can't be renamed, and the new name has to be free and well formed" {
-  with_christmas(() => {
+  with_nested_themes(() => {
     for (theme, to) in [
       ("base", "festas"),
       ("verao", "festas"),
@@ -77,7 +66,7 @@ test "base and unknown themes can't be renamed, and the new name has to be free 
       ("natal", "base"),
       ("natal", "natal"),
     ] {
-      expect is_refused(try_proposing(admin(), rename_theme(theme, to)), 0)
+      expect is_refused(try_proposing(admin(), rename_theme(theme, to)), "edit_refused", "edits[0]")
     }
 
     for line in [rename_theme("natal", "a b"), `{"op":"rename_theme","theme":"natal"}`] {
@@ -88,14 +77,23 @@ test "base and unknown themes can't be renamed, and the new name has to be free 
 }
 
 test "a theme can't take the name of a missing parent, whose children would get its values" {
-  with_christmas(() => {
+  with_nested_themes(() => {
     expect is_refused(
       try_proposing(admin(), add_theme("eve", parent: "festas") + rename_theme("natal", "festas")),
-      1,
+      "edit_refused",
+      "edits[1]",
     )
     orphaning = remove_theme("natal") + add_theme("verao")
-    expect is_refused(try_proposing(admin(), orphaning + rename_theme("verao", "natal")), 2)
-    expect is_refused(try_proposing(admin(), orphaning + rename_theme("noite", "natal")), 2)
+    expect is_refused(
+      try_proposing(admin(), orphaning + rename_theme("verao", "natal")),
+      "edit_refused",
+      "edits[2]",
+    )
+    expect is_refused(
+      try_proposing(admin(), orphaning + rename_theme("noite", "natal")),
+      "edit_refused",
+      "edits[2]",
+    )
 
     moving = set_parent("noite", parent: "verao")
     publish(orphaning + moving + rename_theme("verao", "natal"), over: 1)
@@ -104,17 +102,14 @@ test "a theme can't take the name of a missing parent, whose children would get 
 }
 
 test "an open proposal doesn't follow a renamed theme" {
-  with_christmas(() => {
+  with_nested_themes(() => {
     waiting = propose(admin(), set_value("accent", "#080", theme: "natal"))
     publish(rename_theme("natal", "festas"), over: 1)
-    expect is_refused(admin().get("/proposals/{waiting}/report"), 0)
+    expect is_refused(admin().get("/proposals/{waiting}/report"), "edit_refused", "edits[0]")
   })
 }
 
 // ## Reports
-
-// A test's first proposal has the id 2.
-fn report_on(lines: Str) -> Reply { admin().get("/proposals/{propose(admin(), lines)}/report") }
 
 fn all_new_in(theme: Str) -> List<Text> {
   ["{theme} accent null #1a1a1a", "{theme} page null #ffffff", "{theme} text null #1a1a1a"]
@@ -125,7 +120,7 @@ fn natal_removed() -> List<Text> {
 }
 
 test "a report lists a renamed theme, and none of its values" {
-  with_christmas(() => {
+  with_nested_themes(() => {
     report = report_on(rename_theme("natal", "festas"))
     expect report.json_at("theme_renames") == `[{"from":"natal","to":"festas"}]`
     expect report.json_at("is_releasable") == "true"
@@ -139,7 +134,7 @@ test "a report lists a renamed theme, and none of its values" {
 }
 
 test "a renamed theme is compared with itself, under its new name" {
-  with_christmas(() => {
+  with_nested_themes(() => {
     report =
       report_on(rename_theme("natal", "festas") + set_value("accent", "#080", theme: "festas"))
     expect outline(report, "changes.items")
@@ -148,7 +143,7 @@ test "a renamed theme is compared with itself, under its new name" {
 }
 
 test "only the name that a theme ends with counts" {
-  with_christmas(() => {
+  with_nested_themes(() => {
     twice = report_on(rename_theme("natal", "a") + rename_theme("a", "b"))
     expect outline(twice, "theme_renames") == ["natal b"] and twice.int_at("changes.total") == 0
     back = report_on(rename_theme("natal", "a") + rename_theme("a", "natal"))
@@ -162,7 +157,7 @@ test "only the name that a theme ends with counts" {
 }
 
 test "a new theme is new under any name, even one that a rename has freed" {
-  with_christmas(() => {
+  with_nested_themes(() => {
     added = report_on(add_theme("a") + rename_theme("a", "verao"))
     expect added.json_at("theme_renames") == "[]"
     expect outline(added, "changes.items") == all_new_in("verao")
@@ -174,7 +169,7 @@ test "a new theme is new under any name, even one that a rename has freed" {
 }
 
 test "a theme that's renamed and then removed goes by its released name, unless it's added again" {
-  with_christmas(() => {
+  with_nested_themes(() => {
     publish(remove_theme("noite"), over: 1)
     removal = rename_theme("natal", "a") + remove_theme("a")
     expect report_on(removal).body == report_on(remove_theme("natal")).body
@@ -186,7 +181,7 @@ test "a theme that's renamed and then removed goes by its released name, unless 
 }
 
 test "a theme that takes a removed one's name hides none of that one's changes" {
-  with_christmas(() => {
+  with_nested_themes(() => {
     publish(remove_theme("noite") + add_theme("verao"), over: 1)
     report = report_on(
       remove_theme("natal")
@@ -202,17 +197,17 @@ test "a theme that takes a removed one's name hides none of that one's changes" 
 // ## Components
 
 // Its ratio is 5.88 in natal, and 3.56 in noite.
-const banner: Str = `{"name":"Banner","pairs":[{"text":"accent","background":"page","minimum":4.5}],"themes":["natal"]}`
+const accent_banner: Str = `{"name":"Banner","pairs":[{"text":"accent","background":"page","minimum":4.5}],"themes":["natal"]}`
 
-fn with_banner(scene: fn()) {
-  with_christmas(() => {
-    expect add_person("bia", :component_owner).post("/components", banner).status() == 201
+fn with_accent_banner(scene: fn()) {
+  with_nested_themes(() => {
+    expect add_person("bia", :component_owner).post("/components", accent_banner).status() == 201
     scene()
   })
 }
 
 test "a component follows its theme, and not the name, even if it has a low pair" {
-  with_banner(() => {
+  with_accent_banner(() => {
     expect admin().post("/components", `{"name":"Star","themes":["noite","base"]}`).status() == 201
     (was_banner, was_star) = (admin().get("/components/1"), admin().get("/components/2"))
 
@@ -231,7 +226,7 @@ test "a component follows its theme, and not the name, even if it has a low pair
 }
 
 test "a rename hides no regression, and a release's exceptions keep the names that it had" {
-  with_banner(() => {
+  with_accent_banner(() => {
     report =
       report_on(rename_theme("natal", "festas") + set_value("accent", "#f00", theme: "festas"))
     expect outline(report, "regressions.items")
@@ -249,7 +244,7 @@ test "a rename hides no regression, and a release's exceptions keep the names th
 }
 
 test "a new theme's pairs are compared with its renamed ancestor, even under a freed name" {
-  with_banner(() => {
+  with_accent_banner(() => {
     report = report_on(
       rename_theme("natal", "festas")
         + rename_theme("noite", "ceia")
@@ -264,7 +259,7 @@ test "a new theme's pairs are compared with its renamed ancestor, even under a f
 }
 
 test "a component whose theme is removed doesn't get the one that takes its name" {
-  with_banner(() => {
+  with_accent_banner(() => {
     publish(remove_theme("noite") + add_theme("verao"), over: 1)
     report = report_on(remove_theme("natal") + rename_theme("verao", "natal"))
     expect outline(report, "faults.items") == ["natal missing_theme"]
@@ -275,13 +270,9 @@ test "a component whose theme is removed doesn't get the one that takes its name
 
 // ## Rebuilding a theme
 
-fn with_card(named: Str, scene: fn()) {
-  with_server(() => {
-    publish(pale_text, over: 0)
-    card = `{"name":"Card","pairs":[{"text":"text","background":"page","minimum":4.5}],"themes":["base"]}`
-    expect admin().post("/components", card.replace("base", named)).status() == 201
-    scene()
-  })
+// The card names that one theme.
+fn with_pale_card(named: Str, scene: fn()) {
+  with_release(pale_text, [in_themes(strict_card, json.encode([named]))], scene)
 }
 
 fn lend_natal() -> Text {
@@ -303,7 +294,7 @@ test "a new theme under a removed one's released name is that theme, whatever ed
     lend_natal() + add_theme("natal"),
   )
 
-  with_card(named, () => {
+  with_pale_card(named, () => {
     report = report_on(rebuilding)
     expect_fall_in("natal", report)
     expect report.json_at("theme_renames") == "[]"
@@ -318,7 +309,7 @@ test "a new theme under a removed one's released name is that theme, whatever ed
 }
 
 test "a theme that's added again is the same one, even if another had its name in between" {
-  with_card(each("base", "natal"), () => {
+  with_pale_card(each("base", "natal"), () => {
     report = report_on(lend_natal() + add_theme("natal") + rename_theme("natal", "festas"))
     expect outline(report, "theme_renames") == ["natal festas"]
     expect_fall_in("festas", report)
@@ -326,7 +317,7 @@ test "a theme that's added again is the same one, even if another had its name i
 }
 
 test "of two themes that were removed by one name, the later is added again first" {
-  with_card("base", () => {
+  with_pale_card("base", () => {
     both_removed = remove_theme("natal") + rename_theme("noite", "natal") + remove_theme("natal")
     one_back = both_removed + add_theme("natal") + rename_theme("natal", "a")
     expect outline(report_on(one_back), "theme_renames") == ["noite a"]
@@ -338,7 +329,7 @@ test "of two themes that were removed by one name, the later is added again firs
 }
 
 test "a theme that's rebuilt with the same values changes nothing" {
-  with_card(each("base", "natal"), () => {
+  with_pale_card(each("base", "natal"), () => {
     black = set_value("text", "#000", theme: "novo")
     report =
       report_on(add_theme("novo") + black + remove_theme("natal") + rename_theme("novo", "natal"))
@@ -349,7 +340,7 @@ test "a theme that's rebuilt with the same values changes nothing" {
 
 test "a minimum follows a theme that the report shows as renamed, and not its name" {
   named = each("base", "natal")
-  with_card(named, () => {
+  with_pale_card(named, () => {
     kept = report_on(rename_theme("natal", "natal-2026") + add_theme("natal"))
     expect kept.json_at("is_releasable") == "true"
     expect outline(kept, "theme_renames") == ["natal natal-2026"]

@@ -6,15 +6,13 @@ import tasks
 import server/db
 import server/scenarios { Reply, TestClient, set_peer, wait }
 import server/test_db
-import ./edit_lines { set_value }
-import ./samples { marketplace }
+import ./samples { marketplace, wider }
 import ./scenes { admin, propose, publish, test_keys, try_releasing, with_server }
 
 with scenarios
 with Keys, KeyChecks = test_keys()
 
 const round_trip = 500ms
-const wider: Text = set_value("gap", "20px")
 
 type Write = add | replace | rename | remove
 

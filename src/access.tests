@@ -5,13 +5,10 @@ import server/scenarios
 import server/test_db
 import ./edit_lines {
   add_theme, add_token, remove_theme, remove_token, rename_theme, rename_token, set_parent,
-  set_value, unset_value,
+  unset_value,
 }
 import ./samples { card, marketplace, wider }
-import ./scenes {
-  accepting, add_person, admin, propose, publish, test_keys, try_releasing, with_release,
-  with_server,
-}
+import ./scenes { accepting, add_person, propose, test_keys, try_releasing, with_release }
 
 with scenarios
 with Keys, KeyChecks = test_keys()

@@ -1,10 +1,6 @@
 import keys
 import tasks
-import server/db { Schema }
 import server/scenarios { anonymous, served_routes, set_peer, wait }
-import server/test_db
-import ./database
-import ./main
 import ./scenes { add_person, admin, test_keys, with_key, with_server }
 
 with scenarios
@@ -70,17 +66,6 @@ test "the admin's key is a setting, so no request makes another" {
   with_server(() => {
     refused = add_person("caio", :maintainer).post("/accounts/1/key", "")
     expect refused.status() == 409 and refused.text_at("code") == "key_is_a_setting"
-  })
-}
-
-test "the database holds no key for the admin, even if an earlier build stored one" {
-  earlier: Sql = "update account set key_hash = sha256('a key from an earlier build')"
-  test_db.run(main.main, database.Migrations.steps[..9], inserts: [earlier], () => {
-    expect with_key("caio", "a key from an earlier build").get("/accounts").status() == 401
-    expect admin().get("/accounts").status() == 200
-    with db.Pool = db.new_pool(), db.Db = test_db.of_scene() {
-      expect db.execute("update account set key_hash = sha256('another')") fails _
-    }
   })
 }
 

@@ -2,9 +2,7 @@
 part edit_rules
 
 import json { Json }
-import ./catalog {
-  Catalog, Definition, Name, Names, Refusal, TokenId, base, keeps_names, reuses_no_id,
-}
+import ./catalog { Catalog, Definition, Name, Names, Refusal, base, keeps_names, reuses_no_id }
 import ./drafts { Draft, Origins }
 import ./values { Kind, Value }
 

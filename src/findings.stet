@@ -3,7 +3,7 @@ part proofs/findings
 
 import colors { Color }
 import graph
-import ./aliases { Definitions, Outcome, Resolved, Steps }
+import ./aliases { Resolved, Steps }
 import ./catalog { Catalog, Name, TokenId }
 import ./contrast { Ratio }
 import ./faults { Need }

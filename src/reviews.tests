@@ -5,7 +5,7 @@ import ./edit_lines {
 }
 import ./samples { card, gray_text, marketplace, pale_text, strict_card }
 import ./scenes {
-  add_person, admin, outline, propose, publish, report_on, test_keys, with_release, with_server,
+  add_person, admin, outline, publish, report_on, test_keys, with_release, with_server,
 }
 
 with scenarios

@@ -54,3 +54,14 @@ pub const wider: Text = set_value("gap", "20px")
 pub fn in_themes(registration: Str, themes: Str) -> Text {
   registration.trim_suffix("}") + `,"themes":` + themes + "}"
 }
+
+// Red exists only in natal, and in natal's child noite.
+pub const seasonal_red: Text = add_token("white", "color", "#fff")
+  + add_theme("dark")
+  + add_theme("natal")
+  + add_theme("noite", parent: "natal")
+  + add_token("red", "color")
+  + set_value("red", "#cc0000", theme: "natal")
+  + set_value("red", "#ff0000", theme: "noite")
+
+pub const red_banner: Str = `{"name":"Banner","pairs":[{"text":"white","background":"red"}]}`

@@ -47,6 +47,11 @@ pub fn try_releasing(maintainer: TestClient, proposal: Int, over: Int) -> Reply 
   maintainer.post("/proposals/{proposal}/release", json.object().put("over", over).finish())
 }
 
+// The admin asks for the release, with a body such as `accepting` makes.
+pub fn send_review(proposal: Int, body: Str) -> Reply {
+  admin().post("/proposals/{proposal}/release", body)
+}
+
 // `lines` is a JSON list.
 pub fn accepting(lines: Str, over: Int, reason: Str = "New brand blue") -> Text {
   "\{\"over\":{over},\"accept\":{lines},\"reason\":{json.quote(reason)}}"

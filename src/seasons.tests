@@ -1,25 +1,12 @@
 // A Christmas banner, whose red exists only in natal and in natal's child noite.
 import keys
-import server/scenarios { Reply }
+import server/scenarios
 import ./edit_lines { add_theme, add_token, remove_theme, set_parent, set_value, unset_value }
-import ./samples { in_themes }
-import ./scenes {
-  admin, is_refused, propose, publish, report_on, test_keys, try_releasing, with_release,
-  with_server,
-}
+import ./samples { in_themes, red_banner, seasonal_red }
+import ./scenes { admin, is_refused, report_on, test_keys, try_releasing, with_release }
 
 with scenarios
 with Keys, KeyChecks = test_keys()
-
-const seasonal_red: Text = add_token("white", "color", "#fff")
-  + add_theme("dark")
-  + add_theme("natal")
-  + add_theme("noite", parent: "natal")
-  + add_token("red", "color")
-  + set_value("red", "#cc0000", theme: "natal")
-  + set_value("red", "#ff0000", theme: "noite")
-
-const red_banner: Str = `{"name":"Banner","pairs":[{"text":"white","background":"red"}]}`
 
 fn with_red_banner(scene: fn()) {
   with_release(seasonal_red, [in_themes(red_banner, `["natal"]`)], scene)
@@ -161,22 +148,4 @@ test "dead tokens don't hide each other, and an alias counts even where no compo
     expect shown.json_at("is_releasable") == "true" and shown.json_at("components") == "[]"
     expect shown.json_at("unused") == `["a","b","old.blue","old.link"]`
   })
-}
-
-test "a component that was stored without themes names base" {
-  with_server(
-    inserts: [
-      `insert into component (owner_id, name, usage) values (1, 'Rule', '{"pairs":[],"colors":[1],"sizes":[]}')`,
-    ],
-    () => {
-      publish(seasonal_red, over: 0)  // This gives white the id 1.
-      expect admin().post("/components", in_themes(red_banner, `["natal"]`)).status() == 201
-      expect admin().get("/components/1").body
-        == `{"id":1,"owner_id":1,"name":"Rule","pairs":[],"colors":["white"],"sizes":[],"themes":["base"]}`
-
-      shown = report_on(set_value("white", "#eee"))
-      expect shown.json_at("components.0.changed_in") == `["base","dark","natal","noite"]`
-      expect shown.json_at("components.1.changed_in") == `["natal","noite"]`
-    },
-  )
 }

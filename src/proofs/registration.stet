@@ -1,4 +1,4 @@
-part of components
+part of registration
 
 proof fn has_definitions(new: Registration, released: Catalog, used: Usage) {
   require every theme in used.themes { new.themes.has(theme) }

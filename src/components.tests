@@ -2,7 +2,7 @@ import keys
 import server/scenarios
 import ./edit_lines { add_token, rename_token, set_value }
 import ./samples { card, gray_text, marketplace, strict_card }
-import ./scenes { add_person, admin, publish, test_keys, with_release, with_server }
+import ./scenes { add_person, admin, is_refused, publish, test_keys, with_release, with_server }
 
 with scenarios
 with Keys, KeyChecks = test_keys()
@@ -65,6 +65,16 @@ test "two components can't have one name" {
 
 fn named(name: Str) -> Text { json.object().put("name", name).finish() }
 
+test "a taken name is refused ahead of a bad token, and uses up no id" {
+  with_release(gray_text, [strict_card], () => {
+    unusable = `{"name":"Card","colors":["ink"]}`
+    expect is_refused(admin().post("/components", unusable), "name_taken")
+    expect is_refused(admin().post("/components", named("Card")), "name_taken")
+    expect admin().post("/components", named("Tile")).int_at("id") == 2
+    expect is_refused(admin().put("/components/2", unusable), "name_taken")
+  })
+}
+
 test "names are compared byte for byte" {
   with_release(gray_text, [strict_card], () => {
     for name in ["card", "Card ", "Bot\u{e3}o", "Bota\u{303}o"] {
@@ -73,8 +83,7 @@ test "names are compared byte for byte" {
       expect admin().get("/components/{added.int_at("id")}").text_at("name") == name
     }
 
-    refused = admin().post("/components", named("Card"))
-    expect refused.status() == 409 and refused.text_at("code") == "name_taken"
+    expect is_refused(admin().post("/components", named("Card")), "name_taken")
   })
 }
 
@@ -87,8 +96,7 @@ test "a retry under one idempotency key adds one component" {
     }
 
     expect admin().get("/components").int_at("items.size") == 2
-    refused = admin().post("/components", named("Tile"))
-    expect refused.status() == 409 and refused.text_at("code") == "name_taken"
+    expect is_refused(admin().post("/components", named("Tile")), "name_taken")
   })
 }
 

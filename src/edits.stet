@@ -1,5 +1,5 @@
 // The edits that a proposal is made of, as designers write them.
-part edit_rules
+part edit_rules, proofs/theme_renames
 
 import json { Json }
 import ./catalog { Catalog, Definition, Name, Names, Refusal, base, keeps_names, reuses_no_id }

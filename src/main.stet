@@ -21,7 +21,8 @@ import ./reviews
 fn add_routes(edit router: http.Router<Login>) {
   accounts.add_routes(edit router)
 
-  // These read a whole catalog. At the largest size that takes most of a second (test/largest.py).
+  // These read a whole catalog. At the largest size, a report or a release takes up to about 2.5
+  // seconds (slow/all_themes.sh).
   router.with(http.Options { cpu: 5s }, group => {
     proposals.add_routes(edit group)
     reviews.add_routes(edit group)

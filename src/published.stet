@@ -32,20 +32,27 @@ fn list_releases(_: Reader, paging: owned.Wanted<100>) -> Page<Summary> {
   db.page<Summary>(access.releases(), "version desc", paging.page())
 }
 
-// `version` is a number or "latest".
+type Version = latest | numbered(Int)
+
+// Anything that isn't a number or "latest" gets 404.
+fn read_version(text: Str) -> Version {
+  if text == "latest" { :latest } else { :numbered(error.found(text.to_int())) }
+}
+
 fn find_release(edit tx: Tx, version: Str) -> Release {
-  if version == "latest" { return history.latest(edit tx) }
-  error.found(history.numbered(edit tx, error.found(version.to_int())))
+  match read_version(version) {
+    :latest => history.latest(edit tx)
+    :numbered(number) => error.found(history.numbered(edit tx, number))
+  }
 }
 
 fn show_exceptions(_: Reader, edit tx: Tx, version: Str) -> Exceptions {
-  number = if version == "latest" {
-    history.latest_version(edit tx)
-  } else {
-    error.found(version.to_int())
+  wanted = match read_version(version) {
+    :latest => history.latest_version(edit tx)
+    :numbered(number) => number
   }
 
-  error.found(history.exceptions_of(edit tx, number))
+  error.found(history.exceptions_of(edit tx, wanted))
 }
 
 data ThemeView { parent: Name?, values: Map<Name, Written> }
@@ -59,13 +66,14 @@ fn show_definitions(_: Reader, edit tx: Tx, version: Str) -> Definitions {
   var themes = Map<Name, ThemeView>()
   for name in release.catalog.themes.keys().sorted() {
     theme = release.catalog.themes[name]
-    written = by_name(theme.definitions, names, definition => edits.written(definition, names))
+    written =
+      keyed_by_name(theme.definitions, names, definition => edits.written(definition, names))
     themes[name] = ThemeView { parent: theme.parent, values: written }
   }
 
   Definitions {
     version: release.version,
-    tokens: by_name(release.catalog.kinds, names, kind => kind),
+    tokens: keyed_by_name(release.catalog.kinds, names, kind => kind),
     themes,
   }
 }
@@ -99,14 +107,14 @@ fn named_values(released: Catalog, theme: Name) -> Map<Name, Value> {
     }
   }
 
-  by_name(aliases.resolve(released, theme), released.names(), outcome => {
+  keyed_by_name(aliases.resolve(released, theme), released.names(), outcome => {
     :value(value) = outcome else panic("a release has no faults")
     value
   })
 }
 
 // The result is in order of name.
-fn by_name<T, U>(by_id: Map<TokenId, T>, names: Names, show: fn(T) -> U) -> Map<Name, U> {
+fn keyed_by_name<T, U>(by_id: Map<TokenId, T>, names: Names, show: fn(T) -> U) -> Map<Name, U> {
   var entries = by_id.map((id, item) => (copy names[id], show(item)))
   entries.sort_by(entry => entry.0[..])
   Map.of_pairs(entries)

@@ -62,12 +62,15 @@ pub fn Difference.affects(self, component: Component, needs: Set<Need>) -> Bool 
 
 // ## All that goes by one theme's name
 
-// Usually one of the two differences is empty. Neither is where a theme is renamed to a removed
-// one's name.
+// Usually `present` or `removed` is empty. Both have values only where a theme is renamed to a
+// removed one's name.
 pub type Comparison {
   pub readonly theme: Name,
-  pub readonly present: Difference,  // The draft's theme. If it's new, it has nothing before.
-  // The release's, if the draft removes it. It has nothing after.
+
+  // The draft's theme of that name, against its origin. If it's new, it has nothing before.
+  pub readonly present: Difference,
+
+  // The released theme of that name, if the draft removes it. It has nothing after.
   pub readonly removed: Difference,
 
   // This gives pairs their "before". For a new theme it's the nearest released ancestor, so that it
@@ -91,6 +94,7 @@ pub fn Candidate.compare(self, theme: Name) -> Comparison {
   Comparison { theme, baseline, present, removed }
 }
 
+// The theme, unless the draft keeps it.
 pub fn Candidate.if_removed(self, theme: Name) -> Name? {
   if @draft.keeps(theme) { none } else { theme }
 }
@@ -104,6 +108,7 @@ pub fn Candidate.in_draft(self, theme: Name) -> Side {
   Side { values: aliases.resolve(@draft.catalog, theme), lineage: @draft.lineage(theme) }
 }
 
+// The names to compare, in a report's order.
 pub fn Candidate.themes(self) -> List<Name> {
   claim every theme: Name {
     result.has(theme)

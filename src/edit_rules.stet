@@ -2,27 +2,27 @@
 // it leaves alone.
 part of edits
 
-spec fn Edit.refusal(self, draft: Catalog) -> Refusal? {
+spec fn Edit.refusal(self, catalog: Catalog) -> Refusal? {
   match self {
-    :add_token(add) if draft.token(add.token) is not none => :name_taken
-    :add_token(_) if draft.kinds.size >= 5_000 => :too_many_tokens
-    :rename_token(rename) if draft.token(rename.token) is none => :unknown_token
-    :rename_token(rename) if draft.ids.has(rename.to) => :name_taken
-    :remove_token(remove) if draft.token(remove.token) is none => :unknown_token
-    :set_value(set) if draft.token(set.token) is none => :unknown_token
-    :set_value(set) if not draft.themes.has(set.theme) => :unknown_theme
-    :unset_value(unset) if draft.token(unset.token) is none => :unknown_token
-    :unset_value(unset) if not draft.themes.has(unset.theme) => :unknown_theme
-    :add_theme(place) if draft.themes.has(place.theme) => :name_taken
-    :add_theme(_) if draft.themes.size >= 32 => :too_many_themes
+    :add_token(add) if catalog.token(add.token) is not none => :name_taken
+    :add_token(_) if catalog.kinds.size >= 5_000 => :too_many_tokens
+    :rename_token(rename) if catalog.token(rename.token) is none => :unknown_token
+    :rename_token(rename) if catalog.ids.has(rename.to) => :name_taken
+    :remove_token(remove) if catalog.token(remove.token) is none => :unknown_token
+    :set_value(set) if catalog.token(set.token) is none => :unknown_token
+    :set_value(set) if not catalog.themes.has(set.theme) => :unknown_theme
+    :unset_value(unset) if catalog.token(unset.token) is none => :unknown_token
+    :unset_value(unset) if not catalog.themes.has(unset.theme) => :unknown_theme
+    :add_theme(place) if catalog.themes.has(place.theme) => :name_taken
+    :add_theme(_) if catalog.themes.size >= 32 => :too_many_themes
     :set_parent(place) if place.theme == base => :base_is_fixed
-    :set_parent(place) if not draft.themes.has(place.theme) => :unknown_theme
+    :set_parent(place) if not catalog.themes.has(place.theme) => :unknown_theme
     :remove_theme(remove) if remove.theme == base => :base_is_fixed
-    :remove_theme(remove) if not draft.themes.has(remove.theme) => :unknown_theme
+    :remove_theme(remove) if not catalog.themes.has(remove.theme) => :unknown_theme
     :rename_theme(rename) if rename.theme == base => :base_keeps_name
-    :rename_theme(rename) if not draft.themes.has(rename.theme) => :unknown_theme
-    :rename_theme(rename) if draft.themes.has(rename.to) => :name_taken
-    :rename_theme(rename) if any child: Name { draft.parent(child) == rename.to } =>
+    :rename_theme(rename) if not catalog.themes.has(rename.theme) => :unknown_theme
+    :rename_theme(rename) if catalog.themes.has(rename.to) => :name_taken
+    :rename_theme(rename) if any child: Name { catalog.parent(child) == rename.to } =>
       :name_is_awaited
     else => none
   }
@@ -76,12 +76,12 @@ spec fn Edit.leads(self, from: Draft, to: Draft) -> Bool {
 }
 
 // True if that's how the theme itself defines the token.
-spec fn says(draft: Catalog, token: Name, theme: Name, value: Written?) -> Bool {
-  id = draft.ids.get(token) else return false
-  found = draft.definition(theme, id)
+spec fn says(catalog: Catalog, token: Name, theme: Name, value: Written?) -> Bool {
+  id = catalog.ids.get(token) else return false
+  found = catalog.definition(theme, id)
   match value {
     some(:literal(literal)) => found is some(:literal(stored)) and stored == literal
-    some(:alias(name)) => found is some(:alias(target)) and draft.ids.get(name) == target
+    some(:alias(name)) => found is some(:alias(target)) and catalog.ids.get(name) == target
     none => found is none
   }
 }

@@ -1,4 +1,4 @@
-// The edits that a proposal is made of, as designers write them.
+// The edits that a proposal is made of, as designers write them, and the draft that they make.
 part edit_rules, proofs/theme_renames
 
 import json { Json }
@@ -135,39 +135,45 @@ fn follow(edit origins: Origins, one: Edit) {
   }
 }
 
-fn apply_one(edit draft: Catalog, one: Edit) {
-  claim if (old draft).is_consistent() { draft.is_consistent() }
-  claim keeps_names(old draft, draft) and reuses_no_id(old draft, draft)
+fn apply_one(edit catalog: Catalog, one: Edit) {
+  claim if (old catalog).is_consistent() { catalog.is_consistent() }
+  claim keeps_names(old catalog, catalog) and reuses_no_id(old catalog, catalog)
 
   // A valid edit is never refused, and does what it says.
-  claim if (old draft).is_consistent() {
-    if one.refusal(old draft) is some(reason) { fails given and given == reason } else { succeeds }
+  claim if (old catalog).is_consistent() {
+    if one.refusal(old catalog) is some(reason) {
+      fails given and given == reason
+    } else {
+      succeeds
+    }
   }
 
-  claim if succeeds and (old draft).is_consistent() { one.is_made(old draft, draft) }
-  claim if succeeds and (old draft).is_consistent() { leaves_the_rest([one], old draft, draft) }
+  claim if succeeds and (old catalog).is_consistent() { one.is_made(old catalog, catalog) }
+  claim if succeeds and (old catalog).is_consistent() {
+    leaves_the_rest([one], old catalog, catalog)
+  }
 
   match one {
     :add_token(add) => {
-      draft.add_token(add.token, add.kind)
-      if add.value is some(value) { set_value(edit draft, add.token, base, value) }
+      catalog.add_token(add.token, add.kind)
+      if add.value is some(value) { set_value(edit catalog, add.token, base, value) }
     }
-    :rename_token(rename) => draft.rename_token(rename.token, rename.to)
-    :remove_token(remove) => draft.remove_token(remove.token)
-    :set_value(set) => set_value(edit draft, set.token, set.theme, set.value)
-    :unset_value(unset) => draft.define(unset.token, unset.theme, none)
-    :add_theme(place) => draft.add_theme(place.theme, place.parent)
-    :set_parent(place) => draft.set_parent(place.theme, place.parent)
-    :remove_theme(remove) => draft.remove_theme(remove.theme)
-    :rename_theme(rename) => draft.rename_theme(rename.theme, rename.to)
+    :rename_token(rename) => catalog.rename_token(rename.token, rename.to)
+    :remove_token(remove) => catalog.remove_token(remove.token)
+    :set_value(set) => set_value(edit catalog, set.token, set.theme, set.value)
+    :unset_value(unset) => catalog.define(unset.token, unset.theme, none)
+    :add_theme(place) => catalog.add_theme(place.theme, place.parent)
+    :set_parent(place) => catalog.set_parent(place.theme, place.parent)
+    :remove_theme(remove) => catalog.remove_theme(remove.theme)
+    :rename_theme(rename) => catalog.rename_theme(rename.theme, rename.to)
   }
 }
 
-fn set_value(edit draft: Catalog, token: Name, theme: Name, value: Written) {
+fn set_value(edit catalog: Catalog, token: Name, theme: Name, value: Written) {
   definition: Definition = match value {
     :literal(literal) => :literal(literal)
-    :alias(target) => :alias(draft.reserve(target))
+    :alias(target) => :alias(catalog.reserve(target))
   }
 
-  draft.define(token, theme, definition)
+  catalog.define(token, theme, definition)
 }

@@ -1,5 +1,5 @@
-// What stops a release: a loop, a missing target or a value of the wrong kind, in any theme, or
-// the removal of a theme that a component names.
+// A draft's faults, which always stop its release: a loop, a missing target or a value of the wrong
+// kind, in any theme, or the removal of a theme that a component names.
 part proofs/faults
 
 import ./aliases { Resolved }
@@ -88,14 +88,14 @@ pub spec fn gives(resolved: Resolved, token: TokenId, kind: Kind) -> Bool {
   }
 }
 
-pub spec fn is_sound_by_itself(draft: Catalog, theme: Name, resolved: Resolved) -> Bool {
-  layers.is_rooted(draft.themes, theme, draft.themes.size) and every token, _ in resolved {
-    draft.kinds.get(token) is some(kind) and gives(resolved, token, kind)
+pub spec fn is_sound_by_itself(catalog: Catalog, theme: Name, resolved: Resolved) -> Bool {
+  layers.is_rooted(catalog.themes, theme, catalog.themes.size) and every token, _ in resolved {
+    catalog.kinds.get(token) is some(kind) and gives(resolved, token, kind)
   }
 }
 
-pub spec fn is_sound(draft: Catalog, theme: Name, resolved: Resolved, needs: Set<Need>) -> Bool {
-  is_sound_by_itself(draft, theme, resolved)
+pub spec fn is_sound(catalog: Catalog, theme: Name, resolved: Resolved, needs: Set<Need>) -> Bool {
+  is_sound_by_itself(catalog, theme, resolved)
     and every need in needs { gives(resolved, need.token, need.kind) }
 }
 
@@ -111,36 +111,36 @@ pub fn Need.fault(self, resolved: Resolved) -> Fault? {
 
 pub spec fn Fault.is_in(
   self,
-  draft: Catalog,
+  catalog: Catalog,
   theme: Name,
   resolved: Resolved,
   needs: Set<Need>,
 ) -> Bool {
   match self {
     :missing_theme => false  // That's for a theme that the draft doesn't have.
-    :theme_loop => layers.ancestry(draft.themes, theme) is :looped
-    :missing_parent(parent) => layers.ancestry(draft.themes, theme) == :missing(parent)
+    :theme_loop => layers.ancestry(catalog.themes, theme) is :looped
+    :missing_parent(parent) => layers.ancestry(catalog.themes, theme) == :missing(parent)
     :alias_loop(token) => resolved.get(token) is some(:looped)
     :missing_target(token, target) => if resolved.get(token) is some(outcome) {
       outcome == :missing(target)
     } else {
       target == token and any need in needs { need.token == token }
     }
-    :wrong_kind(need) => (needs.has(need) or draft.kinds.get(need.token) == need.kind)
+    :wrong_kind(need) => (needs.has(need) or catalog.kinds.get(need.token) == need.kind)
       and resolved.get(need.token) is some(:value(_))
       and not gives(resolved, need.token, need.kind)
   }
 }
 
 // Returns each of the theme's faults once. `resolved` is that theme's.
-pub fn in_theme(draft: Catalog, theme: Name, resolved: Resolved, needs: Set<Need>) -> Set<Fault> {
-  claim result.is_empty() == is_sound(draft, theme, resolved, needs)
+pub fn in_theme(catalog: Catalog, theme: Name, resolved: Resolved, needs: Set<Need>) -> Set<Fault> {
+  claim result.is_empty() == is_sound(catalog, theme, resolved, needs)
   claim every fault: Fault {
-    result.has(fault) == fault.is_in(draft, theme, resolved, needs)
+    result.has(fault) == fault.is_in(catalog, theme, resolved, needs)
   }
 
   var found = Set<Fault>()
-  match layers.ancestry(draft.themes, theme) {
+  match layers.ancestry(catalog.themes, theme) {
     :rooted => {}
     :looped => found.add(:theme_loop)
     :missing(parent) => found.add(:missing_parent(parent))
@@ -149,20 +149,20 @@ pub fn in_theme(draft: Catalog, theme: Name, resolved: Resolved, needs: Set<Need
   spec of_parents = found
   for token, _ in resolved {
     invariant every fault in of_parents { found.has(fault) }
-    invariant every fault in found { fault.is_in(draft, theme, resolved, needs) }
+    invariant every fault in found { fault.is_in(catalog, theme, resolved, needs) }
 
-    kind = draft.kinds.get(token) else panic("a token's definitions are removed with it")
+    kind = catalog.kinds.get(token) else panic("a token's definitions are removed with it")
     if Need { token, kind }.fault(resolved) is some(fault) { found.add(fault) }
   }
 
   for need in needs {
     invariant every fault in of_parents { found.has(fault) }
-    invariant every fault in found { fault.is_in(draft, theme, resolved, needs) }
+    invariant every fault in found { fault.is_in(catalog, theme, resolved, needs) }
 
     if need.fault(resolved) is some(fault) { found.add(fault) }
   }
 
-  proof none_is_missed(draft, theme, resolved, needs, found)
+  proof none_is_missed(catalog, theme, resolved, needs, found)
   found
 }
 
@@ -205,11 +205,8 @@ pub fn approve(draft: Draft, needs: Needs) -> Approved? {
 
   if needs.by_theme.any((named, _) => not draft.keeps(named)) { return none }
   for theme, _ in draft.catalog.themes {
-    needed = needs.in_theme(draft, theme)
-    if not in_theme(draft.catalog, theme, aliases.resolve(draft.catalog, theme), needed)
-        .is_empty() {
-      return none
-    }
+    (resolved, needed) = (aliases.resolve(draft.catalog, theme), needs.in_theme(draft, theme))
+    if not in_theme(draft.catalog, theme, resolved, needed).is_empty() { return none }
   }
 
   prove draft.catalog.has_every_target()

@@ -1,4 +1,4 @@
-// What a report is made of: changed values, pairs that are hard to read, and unused tokens.
+// Finds the values that change, the pairs that are hard to read, and the tokens that nothing uses.
 part proofs/findings
 
 import colors { Color }
@@ -104,47 +104,47 @@ pub fn is_worse(before: Measured?, after: Measured) -> Bool {
   earlier != after
 }
 
-pub spec fn points_to(draft: Catalog, token: TokenId, target: TokenId) -> Bool {
+pub spec fn points_to(catalog: Catalog, token: TokenId, target: TokenId) -> Bool {
   any theme: Name {
-    draft.definition(theme, token) is some(:alias(to)) and to == target
+    catalog.definition(theme, token) is some(:alias(to)) and to == target
   }
 }
 
 // True if at most so many aliases lead to it from a token that a component lists. Each of them may
 // be in a different theme.
-pub spec fn is_reached(draft: Catalog, needs: Set<Need>, token: TokenId, steps: Int) -> Bool {
+pub spec fn is_reached(catalog: Catalog, needs: Set<Need>, token: TokenId, steps: Int) -> Bool {
   if any need in needs { need.token == token } { return true }
   steps > 0 and any source: TokenId {
-    points_to(draft, source, token) and is_reached(draft, needs, source, steps - 1)
+    points_to(catalog, source, token) and is_reached(catalog, needs, source, steps - 1)
   }
 }
 
-pub spec fn is_used(draft: Catalog, needs: Set<Need>, token: TokenId) -> Bool {
-  any steps: Steps { is_reached(draft, needs, token, steps.count) }
+pub spec fn is_used(catalog: Catalog, needs: Set<Need>, token: TokenId) -> Bool {
+  any steps: Steps { is_reached(catalog, needs, token, steps.count) }
 }
 
 // Returns the tokens that no component reaches.
-pub fn unused(draft: Catalog, needs: Set<Need>) -> Set<TokenId> {
+pub fn unused(catalog: Catalog, needs: Set<Need>) -> Set<TokenId> {
   claim every token: TokenId {
-    result.has(token) == (draft.kinds.has(token) and not is_used(draft, needs, token))
+    result.has(token) == (catalog.kinds.has(token) and not is_used(catalog, needs, token))
   }
 
-  used = graph.reachable(needs.map(need => need.token), token => targets(draft, token))
+  used = graph.reachable(needs.map(need => need.token), token => targets(catalog, token))
 
-  proof are_the_used(draft, needs, used)
-  Set.of(draft.kinds.keys()).difference(used)
+  proof are_the_used(catalog, needs, used)
+  Set.of(catalog.kinds.keys()).difference(used)
 }
 
-fn targets(draft: Catalog, token: TokenId) -> List<TokenId> {
+fn targets(catalog: Catalog, token: TokenId) -> List<TokenId> {
   claim never panics
   claim terminates
-  claim every target: TokenId { result.has(target) == points_to(draft, token, target) }
+  claim every target: TokenId { result.has(target) == points_to(catalog, token, target) }
 
-  prove every name, theme in draft.themes {
-    draft.definition(name, token) == theme.definitions.get(token)
+  prove every name, theme in catalog.themes {
+    catalog.definition(name, token) == theme.definitions.get(token)
   }
 
-  draft.themes.filter_map((_, theme) => {
+  catalog.themes.filter_map((_, theme) => {
     :alias(target) = try theme.definitions.get(token) else return none
     target
   })

@@ -1,5 +1,5 @@
-// A slow, plain design system, written from SPEC.md and NOTES.md. It shares nothing with the real
-// one: it goes by names, keeps values as text, and looks up one step at a time.
+// A slow, plain design system, written from SPEC.md, README.md and NOTES.md. It shares nothing with
+// the real one: it goes by names, keeps values as text, and looks up one step at a time.
 import json { Json }
 import ./contrast { Ratio }
 import ./steps { Cell, Layer, Step, Token, Uses }

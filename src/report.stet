@@ -1,5 +1,5 @@
 // A report shows what a draft would change, break or make unreadable. This goes through the themes
-// once, and each of its lists is written by a module in report/.
+// once, and has the modules in report/ write its lists.
 part proofs/report
 
 import json { Json }
@@ -31,8 +31,8 @@ pub data Report is Json {
   unused: List<Name> = [],
 }
 
-// Outside `changes`, tokens go by their names in the draft, which still has those of the tokens
-// that it removes.
+// `over` is the release's version, and the window cuts the four long lists. Outside `changes`,
+// tokens go by their names in the draft, which still has those of the tokens that it removes.
 pub fn make(candidate: Candidate, over: Int, threshold: Ratio?, window: Window) -> Report {
   spec needed = usage.needs_of(candidate.components)
   claim result.over == over and result.threshold == (threshold else 4.5)
@@ -66,6 +66,8 @@ pub fn make(candidate: Candidate, over: Int, threshold: Ratio?, window: Window) 
   }
 
   needs_of_each = candidate.components.map(component => component.usage.needs())
+
+  // Every component has a line until the end, when those that show no effect are dropped.
   var tallies =
     candidate.components.map(component => Affected { id: component.id, name: component.name })
   (themes, low) = (candidate.themes(), Filter.low(threshold))

@@ -1,14 +1,14 @@
 part of faults
 
 proof fn none_is_missed(
-  draft: Catalog,
+  catalog: Catalog,
   theme: Name,
   resolved: Resolved,
   needs: Set<Need>,
   found: Set<Fault>,
 ) {
   require every token, _ in resolved {
-    draft.kinds.get(token) is some(kind)
+    catalog.kinds.get(token) is some(kind)
       and if Need { token, kind }.fault(resolved) is some(fault) { found.has(fault) }
   }
 
@@ -17,7 +17,7 @@ proof fn none_is_missed(
   }
 
   claim every fault: Fault {
-    if fault.is_in(draft, theme, resolved, needs) {
+    if fault.is_in(catalog, theme, resolved, needs) {
       found.has(fault) or fault is :theme_loop | :missing_parent(_)
     }
   }

@@ -1,72 +1,72 @@
 part of findings
 
-spec fn is_closed(draft: Catalog, needs: Set<Need>, tokens: Set<TokenId>) -> Bool {
+spec fn is_closed(catalog: Catalog, needs: Set<Need>, tokens: Set<TokenId>) -> Bool {
   every need in needs { tokens.has(need.token) } and every token in tokens {
     every target: TokenId {
-      if points_to(draft, token, target) { tokens.has(target) }
+      if points_to(catalog, token, target) { tokens.has(target) }
     }
   }
 }
 
-spec fn is_in_order(draft: Catalog, needs: Set<Need>, tokens: [TokenId]) -> Bool {
+spec fn is_in_order(catalog: Catalog, needs: Set<Need>, tokens: [TokenId]) -> Bool {
   every at, token in tokens {
     any need in needs { need.token == token }
-      or any earlier in 0..at { points_to(draft, tokens[earlier], token) }
+      or any earlier in 0..at { points_to(catalog, tokens[earlier], token) }
   }
 }
 
-proof fn has_reached(draft: Catalog, needs: Set<Need>, tokens: Set<TokenId>, steps: Int) {
-  require is_closed(draft, needs, tokens)
+proof fn has_reached(catalog: Catalog, needs: Set<Need>, tokens: Set<TokenId>, steps: Int) {
+  require is_closed(catalog, needs, tokens)
   claim every token: TokenId {
-    if is_reached(draft, needs, token, steps) { tokens.has(token) }
+    if is_reached(catalog, needs, token, steps) { tokens.has(token) }
   }
 
   decreases max(steps, 0)
 
-  if steps > 0 { has_reached(draft, needs, tokens, steps - 1) }
+  if steps > 0 { has_reached(catalog, needs, tokens, steps - 1) }
 }
 
-proof fn are_reached(draft: Catalog, needs: Set<Need>, tokens: [TokenId], steps: Int) {
-  require is_in_order(draft, needs, tokens)
+proof fn are_reached(catalog: Catalog, needs: Set<Need>, tokens: [TokenId], steps: Int) {
+  require is_in_order(catalog, needs, tokens)
   claim every at, token in tokens {
-    if at <= steps { is_reached(draft, needs, token, steps) }
+    if at <= steps { is_reached(catalog, needs, token, steps) }
   }
 
   decreases max(steps, 0)
 
-  if steps > 0 { are_reached(draft, needs, tokens, steps - 1) }
+  if steps > 0 { are_reached(catalog, needs, tokens, steps - 1) }
 }
 
-proof fn is_used_after(draft: Catalog, needs: Set<Need>, token: TokenId, steps: Steps) {
-  require is_reached(draft, needs, token, steps.count)
-  claim is_used(draft, needs, token)
+proof fn is_used_after(catalog: Catalog, needs: Set<Need>, token: TokenId, steps: Steps) {
+  require is_reached(catalog, needs, token, steps.count)
+  claim is_used(catalog, needs, token)
 }
 
-proof fn are_the_used(draft: Catalog, needs: Set<Need>, tokens: Set<TokenId>) {
-  require is_closed(draft, needs, tokens), is_in_order(draft, needs, tokens.keys())
-  claim every token: TokenId { tokens.has(token) == is_used(draft, needs, token) }
+proof fn are_the_used(catalog: Catalog, needs: Set<Need>, tokens: Set<TokenId>) {
+  require is_closed(catalog, needs, tokens), is_in_order(catalog, needs, tokens.keys())
+  claim every token: TokenId { tokens.has(token) == is_used(catalog, needs, token) }
 
-  are_reached(draft, needs, tokens.keys(), tokens.size)
+  are_reached(catalog, needs, tokens.keys(), tokens.size)
 
   prove every steps: Steps {
     every token: TokenId {
-      if is_reached(draft, needs, token, steps.count) { tokens.has(token) }
+      if is_reached(catalog, needs, token, steps.count) { tokens.has(token) }
     }
   } by {
-    has_reached(draft, needs, tokens, steps.count)
+    has_reached(catalog, needs, tokens, steps.count)
   }
 }
 
 // ## Removing the unused tokens
 
-proof fn uses_targets(draft: Catalog, needs: Set<Need>, token: TokenId, target: TokenId) {
-  require is_used(draft, needs, token), points_to(draft, token, target)
-  claim is_used(draft, needs, target)
+proof fn uses_targets(catalog: Catalog, needs: Set<Need>, token: TokenId, target: TokenId) {
+  require is_used(catalog, needs, token), points_to(catalog, token, target)
+  claim is_used(catalog, needs, target)
 
   prove every steps: Steps {
-    if is_reached(draft, needs, token, steps.count) { is_used(draft, needs, target) }
+    if is_reached(catalog, needs, token, steps.count) { is_used(catalog, needs, target) }
   } by {
-    is_used_after(draft, needs, target, Steps { count: max(steps.count, 0) + 1 })
+    is_used_after(catalog, needs, target, Steps { count: max(steps.count, 0) + 1 })
   }
 }
 

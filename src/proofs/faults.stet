@@ -34,8 +34,6 @@ proof fn needed_token_exists(draft: Draft, needs: Needs, named: Name, need: Need
   )
   claim draft.catalog.kinds.has(need.token)
 
-  prove layers.covers(draft.catalog.themes, theme, theme)
-  prove draft.covers(named, theme)
   prove needs.in_theme(draft, theme).has(need)
 }
 

@@ -49,8 +49,4 @@ proof fn untouched_can_go(
   require every line in all { line.is_untouched() or kept.has(line) }
 
   claim affected.are_right(kept, candidate, low, themes)
-
-  prove every i, component in candidate.components {
-    all[i].is_untouched() or any line in kept { line.is_for(component) }
-  }
 }

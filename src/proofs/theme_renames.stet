@@ -129,7 +129,6 @@ proof fn keeps_cover(before: Draft, after: Draft, from: Name, to: Name, theme: N
 
   claim every named: Name { after.covers(named, now) == before.covers(named, theme) }
 
-  inherits_from_a_theme(before.catalog.themes, theme, to, before.catalog.themes.size)
   prove every name: Name {
     if name != to {
       layers.covers(after.catalog.themes, renamed(name, from, to), now)

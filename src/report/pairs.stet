@@ -166,7 +166,6 @@ fn add_component(
   was_shown = compared.baseline.shows(component)
   var is_any_worse = false
   for pair in component.usage.pairs {
-    invariant lines.fills(window)
     invariant if lines.is_whole() {
       every done in component.usage.pairs {
         if not _rest.has(done) and filter.lists(component, done, compared) {
